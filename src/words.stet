@@ -1,0 +1,75 @@
+// Splits names into words, so that "12_OakSt" and "12 oak st." read the same.
+import unicode
+
+// How a word is attached to the one before it.
+pub type Joint =
+  | touching  // as the A in 12A
+  | hyphen    // by one hyphen or point, as the 14 in 12-14
+  | apart
+
+// A run of digits, or a run of letters in lower case and without accents.
+pub data Word { text: Text, is_number: Bool, joint: Joint }
+
+type CharKind = digit | upper | lower | accent | separator
+
+fn kind_of(char: Char) -> CharKind {
+  match char {
+    '0'..='9' => :digit
+    'a'..='z' => :lower
+    'A'..='Z' => :upper
+    '\u{300}'..='\u{36f}' => :accent
+    else => if unicode.is_upper(char) {
+      :upper
+    } else if unicode.is_letter(char) {
+      :lower
+    } else {
+      :separator
+    }
+  }
+}
+
+table continues_word(previous: CharKind, next: CharKind) -> Bool {
+  :digit           | :digit => true
+  :upper           | :upper => true
+  :upper or :lower | :lower => true
+  _                | _      => false
+}
+
+pub fn split(name: Str) -> List<Word> {
+  decomposed: Text = if name.is_ascii() { name } else { unicode.nfkd(name) }
+  var words = List<Word>(), previous = CharKind.separator, joint = Joint.apart
+  for char in decomposed.chars {
+    kind = kind_of(char)
+    if kind is :accent { continue }
+    if kind is :separator {
+      joint = if joint is :touching and char is '-' | '.' { :hyphen } else { :apart }
+    } else {
+      if not continues_word(previous, kind) {
+        words.push(Word { text: "", is_number: kind is :digit, joint })
+      }
+
+      words[words.size - 1].text.push_char(unicode.fold_char(char))
+      joint = :touching
+    }
+
+    previous = kind
+  }
+
+  words
+}
+
+// Adds a word to a key, which is what two spellings of the same thing have in common. Letters run
+// together, so O'Brien matches OBRIEN. Numbers lose their leading zeros and stay apart, so 21-042
+// matches 21-42 and not 214-2.
+pub fn extend_key(edit key: Text, word: Word) {
+  if not word.is_number { return key.add(word.text) }
+  key.push('<')
+  key.add(word.text[word.text.skip(0, "0")..])
+  key.push('>')
+}
+
+pub fn key_of(words: [Word]) -> Text {
+  var key = ""
+  for word in words { extend_key(edit key, word) }
+  key
+}
