@@ -1,0 +1,188 @@
+// The office's register of permits, and what it says belongs together.
+import csv
+import ./addresses
+import ./words
+
+pub type PermitId = index of Register.permits
+pub type AddressId = index of Register.addresses
+pub type StreetId = index of Register.streets
+
+pub data Permit {
+  number: Text,
+  address: AddressId?,  // none if the register has no house number and street for it
+  related: List<PermitId> = [],
+}
+
+pub data Address {
+  text: Text,
+  parts: addresses.Parts,
+  street: StreetId,
+  permits: List<PermitId> = [],
+}
+
+// Something in the register that a name can be about.
+pub type Subject = permit(PermitId) | address(AddressId) | street(StreetId)
+
+pub type Register {
+  pub readonly permits: List<Permit> = [],
+  pub readonly addresses: List<Address> = [],
+  pub readonly streets: List<Text> = [],  // as keys
+  // What was odd in the file, but doesn't prevent a survey.
+  pub readonly warnings: List<Text> = [],
+  permit_ids: Map<Text, PermitId> = Map(),
+  address_ids: Map<(Text, Text), AddressId> = Map(),
+  street_ids: Map<Text, StreetId> = Map(),
+}
+
+pub data Invalid { message: Text }
+
+const permit_headings: List<Text> = ["permit", "permitnumber", "permitno", "number"]
+const address_headings: List<Text> = ["address", "siteaddress", "streetaddress"]
+const related_headings: List<Text> = ["related", "relatedto", "relatedpermit", "relatedpermits"]
+const list_separators = ascii_set(";,|\n")
+
+fn key_of(text: Str) -> Text { words.key_of(words.split(text)) }
+
+fn find_column(names: [Text], headings: [Text]) -> Size? {
+  for heading in headings {
+    if names.find_where(name => key_of(name) == heading) is some(column) { return column }
+  }
+
+  none
+}
+
+data Row { line: Size, number: Text, address: Text, related: Text }
+
+fn read_rows(text: Str) -> List<Row> {
+  var reader = csv.named_reader(text, csv.guess_separator(text))
+  number = find_column(reader.names, permit_headings)
+    else fail Invalid { message: "the first line has no column called permit" }
+  address = find_column(reader.names, address_headings)
+    else fail Invalid { message: "the first line has no column called address" }
+  related = find_column(reader.names, related_headings)
+
+  var rows = List<Row>()
+  while reader.next() {
+    if reader.row.all(cell => cell.is_blank()) { continue }
+    rows.push(Row {
+      line: reader.line,
+      number: reader.row[number].trim(),
+      address: reader.row[address].trim(),
+      related: if related is some(column) { reader.row[column] } else { "" },
+    })
+  }
+
+  rows
+}
+
+pub fn parse(text: Str) -> Register {
+  rows = read_rows(text) catch csv.ParseError(e) { fail Invalid { message: "{e}" } }
+  if rows.is_empty() { fail Invalid { message: "it lists no permits" } }
+
+  var register = Register {}
+  for row in rows { register.add_permit(row) }
+
+  // This comes second because a row may name a permit that's further down.
+  for at, row in rows {
+    register.add_relatives(PermitId.at(register.permits, at), row)
+  }
+
+  register
+}
+
+fn Register.add_permit(edit self, row: Row) {
+  if not words.split(row.number).any(word => word.is_number) {
+    fail Invalid { message: "line {row.line}: a permit number needs a digit" }
+  }
+
+  key = key_of(row.number)
+  if @permit_ids.get(key) is some(earlier) {
+    fail Invalid { message: "line {row.line}: {row.number} repeats {@permits[earlier].number}" }
+  }
+
+  address = @add_address(row.address)
+  @permits.push(Permit { number: row.number, address })
+  permit = PermitId.at(@permits, @permits.size - 1)
+  @permit_ids[key] = permit
+  if address is some(id) {
+    @addresses[id].permits.push(permit)
+  } else {
+    @warnings.push("line {row.line}: {row.number} has no house number and street to look for")
+  }
+}
+
+fn Register.add_address(edit self, text: Str) -> AddressId? {
+  parts = try addresses.parse(text)
+  key = (parts.house, parts.street)
+  if not @address_ids.has(key) {
+    street = @add_street(parts.street)
+    @addresses.push(Address { text, parts, street })
+    @address_ids[key] = AddressId.at(@addresses, @addresses.size - 1)
+  }
+
+  @address_ids.get(key)
+}
+
+fn Register.add_street(edit self, key: Str) -> StreetId {
+  if @street_ids.get(key) is some(known) { return known }
+  @streets.push(key)
+  street = StreetId.at(@streets, @streets.size - 1)
+  @street_ids[key] = street
+  street
+}
+
+fn Register.add_relatives(edit self, permit: PermitId, row: Row) {
+  for number in row.related.split_in(list_separators) {
+    if number.is_blank() { continue }
+    if @find_permit(number) is some(other) {
+      @permits[permit].related.push(other)
+      @permits[other].related.push(permit)
+    } else {
+      @warnings.push("line {row.line}: the related permit {number.trim()} isn't in the register")
+    }
+  }
+}
+
+pub fn Register.find_permit(self, number: Str) -> PermitId? { @permit_ids.get(key_of(number)) }
+
+pub fn Register.find_street(self, key: Str) -> StreetId? { @street_ids.get(key) }
+
+// The next wider subject: a permit's address, or an address's street.
+pub fn Register.wider(self, subject: Subject) -> Subject? {
+  match subject {
+    :permit(permit) => Subject.address(try @permits[permit].address)
+    :address(address) => Subject.street(@addresses[address].street)
+    :street(_) => none
+  }
+}
+
+// Whether `inner` is `outer`, or is at that address or on that street.
+pub fn Register.covers(self, outer: Subject, inner: Subject) -> Bool {
+  if inner == outer { return true }
+  wider = @wider(inner) else return false
+  wider == outer or @wider(wider) == outer
+}
+
+fn Register.permit_agrees(self, permit: PermitId, other: Subject) -> Bool {
+  // An address can't contradict a permit whose own address isn't known.
+  if other is not :permit(_) and @permits[permit].address is none { return true }
+
+  @covers(other, :permit(permit))
+    or @permits[permit].related.any(relative => @covers(other, :permit(relative)))
+}
+
+// Whether something about one subject may be filed with the other.
+pub fn Register.agree(self, a: Subject, b: Subject) -> Bool {
+  // Two permits agree only if they're the same or related, even at one address.
+  claim if a is :permit(first) and b is :permit(second) {
+    result == (first == second or @permits[first].related.has(second))
+  }
+
+  match (a, b) {
+    (:permit(permit), _) => @permit_agrees(permit, b)
+    (_, :permit(permit)) => @permit_agrees(permit, a)
+    (:address(address), _) => @addresses[address].permits.any(id => @permit_agrees(id, b))
+    (_, :address(address)) => @addresses[address].permits.any(id => @permit_agrees(id, a))
+    (:street(first), :street(second)) => first == second
+  }
+}
