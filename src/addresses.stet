@@ -60,7 +60,7 @@ pub fn key_of(address: [Word]) -> Text {
   key
 }
 
-fn is_street_type(word: Word) -> Bool {
+pub fn is_street_type(word: Word) -> Bool {
   street_types.any((long, short) => word.text == long or word.text == short)
 }
 
@@ -88,10 +88,10 @@ fn parts_of(house: [Word], street: [Word], is_street_first: Bool) -> Parts? {
   (house_key, street_key) = (key_of(house), key_of(street))
   if house_key.is_empty() or street_key.is_empty() { return none }
 
-  // Without its type, "E Street" or "5th Avenue" would leave too little to be called a street.
+  // Without its type, "North Street" or "5th Avenue" would leave too little to be called a street.
   rest = street[..street.size - 1]
   has_short_form = is_street_type(street[street.size - 1])
-    and rest.any(word => not word.is_number and word.text.char_count() > 2)
+    and rest.any(word => not word.is_number and key_of([word]).char_count() > 2)
 
   short_street: Text? = if has_short_form { key_of(rest) } else { none }
   Parts { house: house_key, street: street_key, short_street, is_street_first }

@@ -28,7 +28,8 @@ test "an address needs both a house number and a street" {
 
 test "a street has a short form only if enough of it is left" {
   expect parse("12 Oak Street")?.short_street == "oak"
-  expect parse(each("12 E Street", "12 5th Avenue", "12 Broadway"))?.short_street is none
+  expect parse(each("12 E Street", "12 North Street", "12 5th Avenue", "12 Broadway"))?.short_street
+    is none
 }
 
 test "any text is read or refused" (text: Text) { _ = parse(text) }

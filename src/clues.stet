@@ -1,0 +1,186 @@
+// Finds the register's permit numbers and addresses in the name of a file or a folder.
+import ./addresses
+import ./register { AddressId, PermitId, Register, Subject }
+import ./words { Word }
+
+// What one name says.
+pub data Clues {
+  subjects: List<Subject> = [],  // permits come first
+  // The other words, without numbers. "BP-7 Site plan 2.pdf" has the kind "siteplan".
+  kind: Text = "",
+  serial: u32? = none,  // the last of its other numbers, which is 2 there
+}
+
+// The ways to spell some subjects, by key. A spelling that two of them share stands for neither.
+type Spellings { subjects: Map<Text, Subject?> = Map(), longest: Size = 0 }
+
+// A subject that's spelled by the words before `end`.
+data Match { subject: Subject, end: Size }
+
+fn Spellings.add(edit self, key: Str, subject: Subject) {
+  edit known = @subjects.get_or_insert(key, subject)
+  if known != subject { known = none }
+  @longest = max(@longest, key.size)
+}
+
+fn Spellings.get(self, key: Str) -> Subject? { try @subjects.get(key) }
+
+fn Spellings.longest_at(self, name: [Word], start: Size, extend: fn(edit Text, Word)) -> Match? {
+  var key = "", found: Match? = none
+  for at in start..name.size {
+    extend(edit key, name[at])
+    if key.size > @longest { break }
+    if @get(key) is some(subject) { found = Match { subject, end: at + 1 } }
+  }
+
+  found
+}
+
+// The key for a permit number that starts with a digit. Its zeros count, or the month 2021-04 would
+// be the permit 2021-0004.
+fn extend_exactly(edit key: Text, word: Word) { key.add("{word.text} ") }
+
+pub type Finder {
+  register: read Register,
+  lettered_permits: Spellings = Spellings {},
+  run_together_permits: Spellings = Spellings {},  // BP20210042
+  numeric_permits: Spellings = Spellings {},
+  addresses: Spellings = Spellings {},
+  // "Oak St 2.jpg" is likelier a second photo than a house, so these are for folders alone.
+  reversed_addresses: Spellings = Spellings {},
+  // "3 Front elevation" isn't 3 Front Street, so these have to be the whole name.
+  short_addresses: Spellings = Spellings {},
+  house_numbers: Set<Text> = Set(),
+}
+
+pub fn Finder.new(register: Register) -> Finder {
+  var finder = Finder { register }
+  for id: PermitId, permit in register.permits { finder.add_permit(id, words.split(permit.number)) }
+  for id: AddressId, address in register.addresses { finder.add_address(id, address.parts) }
+  finder
+}
+
+fn Finder.add_permit(edit self, id: PermitId, number: [Word]) {
+  if number[0].is_number {
+    var key = ""
+    for word in number { extend_exactly(edit key, word) }
+    @numeric_permits.add(key, :permit(id))
+  } else {
+    @lettered_permits.add(words.key_of(number), :permit(id))
+    run_together = words.split(number.map(word => word.text).join(""))
+    @run_together_permits.add(words.key_of(run_together), :permit(id))
+  }
+}
+
+fn Finder.add_address(edit self, id: AddressId, parts: addresses.Parts) {
+  @house_numbers.add(parts.house)
+  @addresses.add(parts.house + parts.street, :address(id))
+  edit reversed = if parts.is_street_first { @addresses } else { @reversed_addresses }
+  reversed.add(parts.street + parts.house, :address(id))
+  if parts.short_street is some(street) { @short_addresses.add(parts.house + street, :address(id)) }
+}
+
+fn is_year(word: Word) -> Bool {
+  word.text.size == 4 and word.text.to_int() is some(1900..=2099)
+}
+
+fn starts_with_date(name: [Word]) -> Bool {
+  [first, second, third, ..] = name else return false
+  is_short = [first, second, third].map(word => word.is_number and word.text.size <= 2)
+  is_short[1] and ((is_year(first) and is_short[2]) or (is_short[0] and is_year(third)))
+}
+
+// Digits alone may be a house number, a year or a camera's counter. This says whether those in
+// `start..end` are plainly a permit's.
+fn Finder.is_permit_number(self, name: [Word], start: Size, end: Size) -> Bool {
+  before = name[..start].last_where(word => word.text != "no" and word.text != "number")
+  if before?.text == "permit" { return true }
+
+  number = name[start..end]
+  if @house_numbers.has(words.key_of(number)) { return false }
+  if number.count(word => word.is_number) > 1 { return number.sum(word => word.text.size) > 4 }
+
+  start == 0
+    and number[0].text.size - number[0].text.skip(0, "0") >= 4
+    and not is_year(number[0])
+    and not name.any(addresses.is_street_type)
+}
+
+fn Finder.match_at(self, name: [Word], start: Size, is_folder: Bool) -> Match? {
+  address = @addresses.longest_at(name, start, addresses.extend_key)
+  if address is not none { return address }
+
+  if name[start].is_number {
+    found = try @numeric_permits.longest_at(name, start, extend_exactly)
+    return if @is_permit_number(name, start, found.end) { found } else { none }
+  }
+
+  permit = @lettered_permits.longest_at(name, start, words.extend_key)
+    else @run_together_permits.longest_at(name, start, words.extend_key)
+  if permit is not none or not is_folder { return permit }
+
+  @reversed_addresses.longest_at(name, start, addresses.extend_key)
+}
+
+// Returns the subjects in `name`, and the words that are left over.
+fn Finder.scan(self, name: [Word], is_folder: Bool) -> (List<Subject>, List<Word>) {
+  var subjects = List<Subject>(), rest = List<Word>(), at: Size = 0, is_after_number = false
+  while at < name.size {
+    word = name[at]
+
+    // The 12 of "2021-04-12 Oak St" or of "100-12 Oak St" is no house number.
+    is_continuation = is_after_number and word.is_number and word.joint is :hyphen
+    is_after_number = false
+    if starts_with_date(name[at..]) and not is_continuation {
+      at += 3
+    } else if not is_continuation and @match_at(name, at, is_folder) is some(found) {
+      subjects.push_unique(found.subject)
+      at = found.end
+    } else {
+      rest.push(word)
+      is_after_number = word.is_number
+      at += 1
+    }
+  }
+
+  (subjects, rest)
+}
+
+// Puts permits first, and drops an address that only repeats a permit's. Otherwise "BP-2 12 Oak St"
+// would seem at home in the folder of any permit for 12 Oak St.
+fn Finder.most_exact(self, subjects: [Subject]) -> List<Subject> {
+  subjects
+    .filter(subject => not subjects.any(other => @register.wider(other) == subject))
+    .sorted_by(subject => subject is not :permit(_))
+}
+
+fn last_number(name: [Word]) -> u32? {
+  last = try name.last_where(word => word.is_number)
+  u32.of(try last.text.to_int())
+}
+
+fn Finder.read(self, name: [Word], is_folder: Bool) -> Clues {
+  (subjects, rest) = @scan(name, is_folder)
+  if rest.first() is some(first) and not first.text.starts_with("0") {
+    if @short_addresses.get(addresses.key_of(rest)) is some(address) {
+      return Clues { subjects: @most_exact(subjects + [address]) }
+    }
+  }
+
+  Clues {
+    subjects: @most_exact(subjects),
+    kind: words.key_of(rest.filter(word => not word.is_number)),
+    serial: last_number(rest),
+  }
+}
+
+fn without_extension(name: Str) -> Str {
+  (stem, some(extension)) = name.cut_last('.') else return name
+  if extension.size <= 4 and extension.bytes.any(byte => byte.is_letter()) { stem } else { name }
+}
+
+pub fn Finder.read_file(self, name: Str) -> Clues {
+  @read(words.split(without_extension(name)), false)
+}
+
+pub fn Finder.read_folder(self, name: Str) -> Clues { @read(words.split(name), true) }

@@ -1,0 +1,103 @@
+const sample = """
+  permit,address
+  BP-2021-0042,12 Oak Street
+  BP-2021-0042-A,12 Oak Street
+  BP-2021-0043,12A Oak Street
+  BP-7,3 Front Street
+  BP-8,5 Elm Road
+  BP-9,5 Elm Avenue
+  2021-0004,1042 North Main Street
+  1042,8 O'Brien Lane
+  5150,Hauptstraße 6
+  2021,9 Elm Road
+  """
+
+fn show(register: Register, clues: Clues) -> Text {
+  shown: List<Text> = clues.subjects.map(subject => match subject {
+    :permit(permit) => register.permits[permit].number
+    :address(address) => register.addresses[address].text
+    :street(street) => register.streets[street]
+  })
+
+  shown.join(" + ")
+}
+
+fn in_file(name: Str) -> Text {
+  known = register.parse(sample)
+  show(known, Finder(known).read_file(name))
+}
+
+fn in_folder(name: Str) -> Text {
+  known = register.parse(sample)
+  show(known, Finder(known).read_folder(name))
+}
+
+test "a permit number is found however it's punctuated" {
+  name = each("BP-2021-0042.pdf", "plan bp_2021_42.pdf", "BP20210042plan.pdf", "x(BP 2021.0042)")
+  expect in_file(name) == "BP-2021-0042"
+}
+
+test "a permit number is matched whole, and the longest wins" {
+  expect in_file("BP-2021-0042-A.pdf") == "BP-2021-0042-A"
+  expect in_file(each("BP-2021-00421.pdf", "BP-77.pdf", "XBP-7.pdf", "BP.pdf")) == ""
+}
+
+test "an address is found however it's abbreviated" {
+  expect in_file(each("12 Oak St.pdf", "survey_12_oak_street", "12OakSt", "12 Oak.pdf"))
+    == "12 Oak Street"
+  expect in_file("12a oak st") == "12A Oak Street"
+  expect in_file("1042 N Main St") == "1042 North Main Street"
+  expect in_file("8 OBRIEN LN") == "8 O'Brien Lane"
+  expect in_file("Plan Hauptstraße 6.pdf") == "Hauptstraße 6"
+}
+
+test "another house or another street is no match" {
+  expect in_file(each("112 Oak St", "12B Oak St", "12 Oak Ave", "5 Elm", "Oak St.pdf")) == ""
+}
+
+test "a house number without its street says nothing, even if a permit has that number" {
+  house = each("12", "12A", "3", "1042", "No. 12", "#1042")
+  name = each("{house}", "{house}.pdf", "{house} plans", "photo {house}.jpg", "{house} St")
+  expect in_file(name) == "" and in_folder(name) == ""
+}
+
+test "dates, counters and ordinary words aren't mistaken for clues" {
+  expect in_file(
+    each(
+      "2021-04-12 Oak St.jpg",
+      "2021_04_12 Oak St.jpg",
+      "100-12 Oak St.pdf",
+      "2021-04 report.pdf",
+      "2021 budget.xls",
+      "IMG_5150.jpg",
+      "5150 Unlisted Road.pdf",
+      "3 Front elevation.pdf",
+      "Photo 3 Front.jpg",
+      "03 Front.jpg",
+      "Oak St 12.jpg",
+    )
+  ) == ""
+
+  expect in_file("2021-04-30-12-Oak-St.jpg") == "12 Oak Street"
+}
+
+test "a permit number of digits alone counts where it's plainly one" {
+  expect in_file("plan 2021-0004.pdf") == "2021-0004"
+  expect in_file("5150 plan.pdf") == "5150"
+  expect in_file("Permit No. 1042.pdf") == "1042"
+}
+
+test "a folder may give the street first" { expect in_folder("Oak St 12") == "12 Oak Street" }
+
+test "a permit's own address adds nothing, but another does" {
+  expect in_folder(each("BP-7 3 Front St", "3 Front St (BP-7)", "BP-7 - 3 Front")) == "BP-7"
+  expect in_file("12 Oak St letter to BP-7.pdf") == "BP-7 + 12 Oak Street"
+}
+
+test "the rest of a name gives its kind and its serial number" {
+  known = register.parse(sample)
+  clues = Finder(known).read_file("BP-7 Site plan 02 2021-04-12.pdf")
+  expect clues.kind == "siteplan" and clues.serial == 2
+}
+
+test "any name can be read" (name: Text) { _ = (in_file(name), in_folder(name)) }
