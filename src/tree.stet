@@ -1,0 +1,64 @@
+// The names in the office's tree, held in memory.
+
+pub type Kind = file | folder | link
+
+// Entries are numbered in the order of a walk, so those inside a folder are the ones from just
+// after it up to its `end`.
+pub data Entry { name: Text, kind: Kind, parent: Size, end: Size, is_unreadable: Bool = false }
+
+// The number of the top folder, which is its own parent.
+pub const top: Size = 0
+
+pub type Tree { pub readonly entries: List<Entry> }
+
+pub fn Tree.new() -> Tree {
+  Tree { entries: [Entry { name: "", kind: :folder, parent: top, end: 1 }] }
+}
+
+// Adds an entry to a folder that the walk hasn't left yet, and returns its number.
+pub fn Tree.add(edit self, parent: Size, name: Str, kind: Kind) -> Size {
+  require parent < @entries.size and @entries[parent].end == @entries.size
+
+  at = @entries.size
+  @entries.push(Entry { name, kind, parent, end: at + 1 })
+  var above = at
+  while above != top {
+    above = @entries[above].parent
+    @entries[above].end = at + 1
+  }
+
+  at
+}
+
+pub fn Tree.mark_unreadable(edit self, at: Size) { @entries[at].is_unreadable = true }
+
+pub fn Tree.is_folder(self, at: Size) -> Bool { @entries[at].kind is :folder }
+
+// Whether `inner` is `outer`, or is anywhere below it.
+pub fn Tree.holds(self, outer: Size, inner: Size) -> Bool { outer <= inner < @entries[outer].end }
+
+pub fn Tree.children(self, folder: Size) -> List<Size> {
+  var children = List<Size>(), at: Size = folder + 1
+  while at < @entries[folder].end {
+    children.push(at)
+    at = @entries[at].end
+  }
+
+  children
+}
+
+pub fn Tree.file_count(self, at: Size) -> Int {
+  @entries[at..@entries[at].end].count(entry => entry.kind is :file)
+}
+
+// The path from the top. A folder's ends with a slash, and the top's is "./".
+pub fn Tree.path(self, at: Size) -> Text {
+  if at == top { return "./" }
+  var names = List<Str>(), above = at
+  while above != top {
+    names.push(@entries[above].name)
+    above = @entries[above].parent
+  }
+
+  names.reversed().join("/") + if @is_folder(at) { "/" } else { "" }
+}
