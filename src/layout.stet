@@ -1,0 +1,78 @@
+// Works out which folders belong to a permit or an address, and what disagrees with them.
+import ./clues { Clues, Finder }
+import ./register { Register, Subject }
+import ./tree { Tree }
+
+// What's known about one entry of the tree.
+pub data Place {
+  clues: Clues = Clues {},
+  // Whether this is the folder of its subjects, so that what's inside should be about them.
+  is_owner: Bool = false,
+  host: Size? = none,  // the nearest owner above it
+}
+
+pub type Layout {
+  pub readonly register: read Register,
+  pub readonly tree: read Tree,
+  pub readonly places: List<Place>,
+}
+
+pub fn Layout.new(register: Register, tree: Tree) -> Layout {
+  var layout = Layout { register, tree, places: read_names(register, tree) }
+  layout.find_owners()
+  layout
+}
+
+// The top's name is ignored, since an office may well name it after its own address.
+fn read_names(register: Register, names: Tree) -> List<Place> {
+  finder = Finder(register)
+  var places: List<Place> = [Place {}]
+  for entry in names.entries[1..] {
+    places.push(Place {
+      clues: if entry.kind is :file {
+        finder.read_file(entry.name)
+      } else {
+        finder.read_folder(entry.name)
+      },
+    })
+  }
+
+  places
+}
+
+fn Layout.find_owners(edit self) {
+  for at in 1..@places.size {
+    @places[at].host = @owner_at(@tree.entries[at].parent)
+    @places[at].is_owner = @tree.is_folder(at) and @adds_to_host(at)
+  }
+}
+
+// "BP-1 plans" or "12 Oak St photos" in BP-1's folder is only a part of that folder.
+fn Layout.adds_to_host(self, at: Size) -> Bool {
+  @subjects(at).any(own => not @host_subjects(at).any(outer => @register.covers(own, outer)))
+}
+
+// The folder itself if it's an owner, and otherwise the nearest owner above it.
+pub fn Layout.owner_at(self, folder: Size) -> Size? {
+  if @places[folder].is_owner { folder } else { @places[folder].host }
+}
+
+pub fn Layout.subjects(self, at: Size) -> [Subject] { @places[at].clues.subjects }
+
+pub fn Layout.host_subjects(self, at: Size) -> [Subject] {
+  if @places[at].host is some(host) { @subjects(host) } else { [] }
+}
+
+pub fn Layout.agrees(self, subject: Subject, others: [Subject]) -> Bool {
+  others.any(other => @register.agree(subject, other))
+}
+
+// Whether something about this subject would be out of place at `at`.
+pub fn Layout.rejects(self, at: Size, subject: Subject) -> Bool {
+  @places[at].host is some(host) and not @agrees(subject, @subjects(host))
+}
+
+// Whether an entry's name has subjects, and all of them are out of place.
+pub fn Layout.dissents(self, at: Size) -> Bool {
+  not @subjects(at).is_empty() and @subjects(at).all(subject => @rejects(at, subject))
+}
