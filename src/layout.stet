@@ -8,18 +8,21 @@ pub data Place {
   clues: Clues = Clues {},
   // Whether this is the folder of its subjects, so that what's inside should be about them.
   is_owner: Bool = false,
-  host: Size? = none,  // the nearest owner above it
+  host: Size? = none,       // the nearest owner above it
+  is_buried: Bool = false,  // whether it, or a folder above it, dissents
 }
 
 pub type Layout {
   pub readonly register: read Register,
   pub readonly tree: read Tree,
   pub readonly places: List<Place>,
+  main_folders: Map<Subject, Size> = Map(),
 }
 
 pub fn Layout.new(register: Register, tree: Tree) -> Layout {
   var layout = Layout { register, tree, places: read_names(register, tree) }
   layout.find_owners()
+  layout.choose_main_folders()
   layout
 }
 
@@ -50,6 +53,47 @@ fn Layout.find_owners(edit self) {
 // "BP-1 plans" or "12 Oak St photos" in BP-1's folder is only a part of that folder.
 fn Layout.adds_to_host(self, at: Size) -> Bool {
   @subjects(at).any(own => not @host_subjects(at).any(outer => @register.covers(own, outer)))
+}
+
+// Of a subject's folders, the main one is in its place, is that subject's alone and is the fullest,
+// in that order of importance.
+fn Layout.choose_main_folders(edit self) {
+  for at in 1..@places.size {
+    @places[at].is_buried = @dissents(at) or @places[@tree.entries[at].parent].is_buried
+
+    // "BP-1 and BP-2 party wall" in BP-1's folder is no home for BP-2.
+    is_shared_part = @subjects(at).size > 1 and @places[at].host is not none
+    if not @places[at].is_owner or is_shared_part { continue }
+    for subject in @places[at].clues.subjects {
+      if not (@main_folders.get(subject) is some(best) and @standing(best) >= @standing(at)) {
+        @main_folders[subject] = at
+      }
+    }
+  }
+}
+
+fn Layout.standing(self, folder: Size) -> (Bool, Bool, Int) {
+  size = @tree.entries[folder].end - folder
+  (not @places[folder].is_buried, @subjects(folder).size == 1, size)
+}
+
+// A subject's main folder, unless that's the branch at `outside` or is in it.
+pub fn Layout.folder_of(self, subject: Subject, outside: Size) -> Size? {
+  folder = try @main_folders.get(subject)
+  if @tree.holds(outside, folder) { none } else { folder }
+}
+
+// The folders that keep a subject's documents. An office may have a folder for each permit, for
+// each address or for both.
+pub fn Layout.keepers(self, subject: Subject, outside: Size) -> List<Size> {
+  if @folder_of(subject, outside) is some(folder) { return [folder] }
+  match subject {
+    :permit(_) => [@register.wider(subject)].filter_map(wider => @folder_of(try wider, outside))
+    :address(address) => @register.addresses[address].permits.filter_map(
+      permit => @folder_of(:permit(permit), outside)
+    )
+    :street(_) => []
+  }
 }
 
 // The folder itself if it's an owner, and otherwise the nearest owner above it.

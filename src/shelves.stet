@@ -1,0 +1,74 @@
+// Finds where a permit's folder would stand. A shelf is a folder of permits, such as a year's.
+import ./layout { Layout }
+import ./register { PermitId, Subject }
+import ./words
+
+// A permit number as a place in a series. BP-2021-0042 is number 42 of the series BP-2021.
+pub data Position { series: Text, serial: Int }
+
+pub fn position_of(number: Str) -> Position? {
+  parts = words.split(number)
+  last = try parts.find_last_where(word => word.is_number)
+  Position { series: words.key_of(parts[..last]), serial: try parts[last].text.to_int() }
+}
+
+data Slot { serial: Int, shelf: Size }
+data Span { lowest: Int, highest: Int }
+
+pub type Shelves {
+  office: read Layout,
+  slots: Map<Text, List<Slot>> = Map(),    // by series, and in order
+  spans: Map<(Text, Size), Span> = Map(),  // by series and shelf
+}
+
+pub fn Shelves.new(office: Layout) -> Shelves {
+  var shelves = Shelves { office }
+  for at, place in office.places {
+    if place.is_owner and place.host is none and office.subjects(at)[0] is :permit(permit) {
+      shelves.add(permit, office.tree.entries[at].parent)
+    }
+  }
+
+  for _, edit slots in shelves.slots { slots.sort_by(slot => slot.serial) }
+  shelves
+}
+
+fn Shelves.add(edit self, permit: PermitId, shelf: Size) {
+  Position { series, serial } = position_of(@office.register.permits[permit].number) else return
+  @slots.get_or_insert(series, []).push(Slot { serial, shelf })
+  edit span = @spans.get_or_insert((series, shelf), Span { lowest: serial, highest: serial })
+  span = Span { lowest: min(span.lowest, serial), highest: max(span.highest, serial) }
+}
+
+// The nearest folder above `at` that belongs to no permit or address.
+pub fn Shelves.above(self, at: Size) -> Size {
+  var outermost = at
+  while @office.places[outermost].host is some(host) { outermost = host }
+  @office.tree.entries[outermost].parent
+}
+
+// The shelf with the nearest number in the permit's series. A slip of the mouse seldom goes far, so
+// `nearby` wins if it has numbers on both sides, or if it ties.
+fn Shelves.by_number(self, permit: PermitId, nearby: Size) -> Size? {
+  Position { series, serial } = try position_of(@office.register.permits[permit].number)
+  if @spans.get((series, nearby)) is some(span) and span.lowest < serial < span.highest {
+    return nearby
+  }
+
+  slots = try @slots.get(series)
+  next = slots.partition_point(slot => slot.serial < serial)
+  neighbors = slots[max(next - 1, 0)..min(next + 1, slots.size)]
+  neighbors.min_by(slot => ((slot.serial - serial).abs(), slot.shelf != nearby))?.shelf
+}
+
+// Where the subject's own folder would go, if it came from the stray at `at`.
+pub fn Shelves.place_for(self, subject: Subject, at: Size) -> Size {
+  var wider = @office.register.wider(subject)
+  while wider is some(outer) {
+    if @office.folder_of(outer, at) is some(folder) { return folder }
+    wider = @office.register.wider(outer)
+  }
+
+  nearby = @above(at)
+  if subject is :permit(permit) { @by_number(permit, nearby) else nearby } else { nearby }
+}
