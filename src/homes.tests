@@ -1,7 +1,7 @@
 import ./samples
 
 // The home of the first stray.
-fn home_in(paths: [Str]) -> Text {
+fn home_in(paths: [Text]) -> Text {
   (register, names) = (samples.known_permits(), samples.tree_of(paths))
   office = Layout(register, names)
   names.path(Guide(office).home_of(strays.find(office)[0]).folder)
@@ -47,4 +47,8 @@ test "it stays on the same shelf if that's as likely as another" {
 
 test "a buried permit goes to its address's folder, if there is one" {
   expect home_in(["12 Oak St/BP-20-1/BP-20-2/", "14 Oak St/"]) == "14 Oak St/"
+}
+
+test "a year's folder goes beside the other years" {
+  expect home_in(["all/2020/BP-20-1/2021/BP-21-1/", "all/2020/BP-20-1/2021/BP-21-2/"]) == "all/"
 }

@@ -1,11 +1,13 @@
 // Works out which folders belong to a permit or an address, and what disagrees with them.
 import ./clues { Clues, Finder }
+import ./leanings { Leaning }
 import ./register { Register, Subject }
 import ./tree { Tree }
 
 // What's known about one entry of the tree.
 pub data Place {
-  clues: Clues = Clues {},
+  clues: Clues,
+  leaning: Leaning?,
   // Whether this is the folder of its subjects, so that what's inside should be about them.
   is_owner: Bool = false,
   host: Size? = none,       // the nearest owner above it
@@ -17,30 +19,37 @@ pub type Layout {
   pub readonly tree: read Tree,
   pub readonly places: List<Place>,
   main_folders: Map<Subject, Size> = Map(),
+  subfolder_hosts: Map<Text, Set<Size>> = Map(),  // by the subfolder's kind
 }
 
 pub fn Layout.new(register: Register, tree: Tree) -> Layout {
-  var layout = Layout { register, tree, places: read_names(register, tree) }
+  names = read_names(register, tree)
+  gathered = leanings.gather(register, tree, names)
+  var places = List<Place>()
+  for at, clues in take names { places.push(Place { clues, leaning: gathered[at] }) }
+
+  var layout = Layout { register, tree, places }
   layout.find_owners()
   layout.choose_main_folders()
+  layout.note_subfolders()
   layout
 }
 
 // The top's name is ignored, since an office may well name it after its own address.
-fn read_names(register: Register, names: Tree) -> List<Place> {
+fn read_names(register: Register, tree: Tree) -> List<Clues> {
   finder = Finder(register)
-  var places: List<Place> = [Place {}]
-  for entry in names.entries[1..] {
-    places.push(Place {
-      clues: if entry.kind is :file {
+  var names: List<Clues> = [Clues {}]
+  for entry in tree.entries[1..] {
+    names.push(
+      if entry.kind is :file {
         finder.read_file(entry.name)
       } else {
         finder.read_folder(entry.name)
-      },
-    })
+      }
+    )
   }
 
-  places
+  names
 }
 
 fn Layout.find_owners(edit self) {
@@ -75,6 +84,25 @@ fn Layout.choose_main_folders(edit self) {
 fn Layout.standing(self, folder: Size) -> (Bool, Bool, Int) {
   size = @tree.entries[folder].end - folder
   (not @places[folder].is_buried, @subjects(folder).size == 1, size)
+}
+
+fn Layout.note_subfolders(edit self) {
+  for at, place in @places {
+    if @tree.is_folder(at) and not place.is_owner and place.host is some(host) {
+      _ = @subfolder_hosts.get_or_insert(place.clues.kind, Set()).add(host)
+    }
+  }
+}
+
+// Whether `owner` has a subfolder of the same kind as the one at `at`.
+pub fn Layout.has_subfolder_like(self, owner: Size, at: Size) -> Bool {
+  @subfolder_hosts.get(@places[at].clues.kind) is some(hosts) and hosts.has(owner)
+}
+
+// Whether several permits have a subfolder that's called what the folder at `at` is.
+pub fn Layout.is_common_subfolder(self, at: Size) -> Bool {
+  kind = @places[at].clues.kind
+  not kind.is_empty() and @subfolder_hosts.get(kind) is some(hosts) and hosts.size > 1
 }
 
 // A subject's main folder, unless that's the branch at `outside` or is in it.

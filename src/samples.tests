@@ -17,7 +17,7 @@ pub const register_text = """
 pub fn known_permits() -> Register { register.parse(register_text) }
 
 // Builds a tree from paths. A folder's ends with a slash, and a link's with " -> " and its target.
-pub fn tree_of(paths: [Str]) -> Tree {
+pub fn tree_of(paths: [Text]) -> Tree {
   var built = Tree(), folders = Map<Text, Size>()
   for line in paths.sorted() {
     (path, target) = line.cut_text(" -> ")

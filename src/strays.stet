@@ -1,17 +1,82 @@
 // Finds the highest point at which each branch stops agreeing with its surroundings.
 import ./layout { Layout }
+import ./leanings { Leaning }
 import ./register { Subject }
 
 // Why an entry is taken for a stray.
 pub type Cause =
-  | name  // its own name disagrees with the folder that it's in
+  | name                       // its own name disagrees with the folder that it's in
+  | contents                   // its name says nothing, but what it holds disagrees
+  | collection(permits: Size)  // it holds permits' folders, as a year's does, and is in a permit's
 
 pub data Stray { at: Size, subject: Subject, cause: Cause }
 
+// Whether the folder holds something that belongs where it is, and wouldn't with `subject`. A clerk
+// who moved the folder would misfile that.
+fn is_anchored(office: Layout, folder: Size, subject: Subject) -> Bool {
+  for at in folder + 1..office.tree.entries[folder].end {
+    subjects = office.subjects(at)
+    if office.tree.entries[at].kind is not :link
+        and subjects.any(own => not office.rejects(folder, own))
+        and not office.agrees(subject, subjects)
+        and office.places[at].host == office.places[folder].host {
+      return true
+    }
+  }
+
+  false
+}
+
+fn dissenter_count(office: Layout, folder: Size) -> Int {
+  var count = 0
+  for at in folder + 1..office.tree.entries[folder].end {
+    if office.tree.entries[at].kind is not :link and office.dissents(at) { count += 1 }
+  }
+
+  count
+}
+
+// Tells a folder that moved from one that some documents were dropped into. If the home still has
+// its own folder of this kind, it takes more to believe that this one came from there too.
+fn moved_whole(office: Layout, folder: Size, leaning: Leaning) -> Bool {
+  // A witness may agree with both sides, as a shared address does, so one dissenter isn't enough.
+  if leaning.witnesses > 1 and dissenter_count(office, folder) < 2 { return false }
+
+  keepers = office.keepers(leaning.subject, folder)
+  is_missed = keepers.is_empty() or keepers.any(home => not office.has_subfolder_like(home, folder))
+  is_dominant = leaning.witnesses > 1 and leaning.witnesses * 2 > leaning.entries
+  is_dominant or (is_missed and leaning.is_firm)
+}
+
+fn judge_contents(office: Layout, at: Size) -> Stray? {
+  leaning = try office.places[at].leaning
+  is_stray = office.rejects(at, leaning.subject)
+    and moved_whole(office, at, leaning)
+    and not is_anchored(office, at, leaning.subject)
+
+  if is_stray { Stray { at, subject: leaning.subject, cause: :contents } } else { none }
+}
+
+fn judge_collection(office: Layout, at: Size) -> Stray? {
+  if office.places[at].host is none or office.is_common_subfolder(at) { return none }
+  entries = office.tree.children(at).filter(child => office.tree.entries[child].kind is not :link)
+  permits = entries.filter(child => office.places[child].is_owner and office.dissents(child))
+  if permits.size < 2 or permits.size * 2 <= entries.size { return none }
+
+  subject = office.subjects(permits[0])[0]
+  if is_anchored(office, at, subject) { return none }
+  Stray { at, subject, cause: :collection(permits.size) }
+}
+
 // Judges one entry, without asking whether a folder above it has strayed.
 fn judge(office: Layout, at: Size) -> Stray? {
-  if office.tree.entries[at].kind is :link or not office.dissents(at) { return none }
-  Stray { at, subject: office.subjects(at)[0], cause: :name }
+  if office.tree.entries[at].kind is :link { return none }
+  if office.dissents(at) {
+    return Stray { at, subject: office.subjects(at)[0], cause: :name }
+  }
+
+  if not office.tree.is_folder(at) or not office.subjects(at).is_empty() { return none }
+  judge_contents(office, at) else judge_collection(office, at)
 }
 
 // Returns the strays in the tree's order. None of them is inside another.

@@ -1,6 +1,6 @@
 import ./samples
 
-fn strays_in(paths: [Str]) -> List<Text> {
+fn strays_in(paths: [Text]) -> List<Text> {
   (register, names) = (samples.known_permits(), samples.tree_of(paths))
   find(Layout(register, names)).map(stray => names.path(stray.at))
 }
@@ -52,4 +52,68 @@ test "a link is never a stray" {
 
 test "a house number alone is never a stray" {
   expect strays_in(["BP-20-1/14.pdf", "BP-20-1/14/7 plans.pdf", "BP-20-2/"]) == []
+}
+
+test "a folder is reported for what it holds, if its name says nothing" {
+  expect strays_in([
+    "BP-20-1/BP-20-1 application.pdf",
+    "BP-20-1/Photos/14 Oak St front.jpg",
+    "BP-20-1/Photos/BP-20-2 back.jpg",
+    "BP-20-1/Photos/IMG_1.jpg",
+    "BP-20-1/Photos/IMG_2.jpg",
+    "BP-20-2/",
+  ]) == ["BP-20-1/Photos/"]
+}
+
+test "the report is for the highest folder that moved" {
+  expect strays_in([
+    "BP-20-1/Inspections/Final/BP-20-2.pdf",
+    "BP-20-1/Inspections/Framing/BP-20-2.pdf",
+    "BP-20-2/",
+  ]) == ["BP-20-1/Inspections/"]
+}
+
+test "the folder that it was dropped into isn't blamed" {
+  moved: List<Text> = ["BP-20-1/Plans/Photos/BP-20-2 a.jpg", "BP-20-1/Plans/Photos/BP-20-2 b.jpg"]
+  expect strays_in(moved + ["BP-20-1/Plans/sheet.pdf", "BP-20-2/"]) == ["BP-20-1/Plans/Photos/"]
+  expect strays_in(moved + ["BP-20-2/Plans/"]) == ["BP-20-1/Plans/Photos/"]
+}
+
+test "one document condemns its folder only if it's alone there, and its home lacks that folder" {
+  document = "BP-20-1/Plans/BP-20-2.pdf"
+  expect strays_in([document, "BP-20-2/"]) == ["BP-20-1/Plans/"]
+  expect strays_in([document, "BP-20-2/plans/"]) == [document]
+  expect strays_in([document, "BP-20-2/", "BP-20-1/Plans/sheet.pdf"]) == [document]
+}
+
+test "a folder stays if it holds something that belongs here" {
+  documents: List<Text> = ["BP-20-1/Plans/BP-20-2 a.pdf", "BP-20-1/Plans/BP-20-2 b.pdf"]
+  native = each("BP-20-1/Plans/BP-20-1.pdf", "BP-20-1/Plans/old/EL-21-1.pdf")
+  expect strays_in(documents + [native, "BP-20-2/"]) == documents
+}
+
+test "but not for what would be just as well placed at its home" {
+  expect strays_in([
+    "BP-20-1/Plans/12 Oak St.pdf",
+    "BP-20-1/Plans/BP-20-4 a.pdf",
+    "BP-20-1/Plans/BP-20-4 b.pdf",
+  ]) == ["BP-20-1/Plans/"]
+
+  expect strays_in(["BP-20-1/Plans/12 Oak St.pdf", "BP-20-1/Plans/BP-20-4.pdf"])
+    == ["BP-20-1/Plans/BP-20-4.pdf"]
+}
+
+test "documents of different permits are reported one by one" {
+  documents: List<Text> = ["BP-20-1/Letters/BP-20-2.pdf", "BP-20-1/Letters/BP-20-3.pdf"]
+  expect strays_in(documents) == documents
+}
+
+test "a year's folder that's buried in a permit is reported once" {
+  expect strays_in(["2020/BP-20-1/2021/BP-21-1/a.pdf", "2020/BP-20-1/2021/BP-21-2/b.pdf"])
+    == ["2020/BP-20-1/2021/"]
+}
+
+test "two permits that were dropped into an ordinary subfolder are no collection" {
+  permits: List<Text> = ["BP-20-1/Plans/BP-21-1/", "BP-20-1/Plans/BP-21-2/"]
+  expect strays_in(permits + ["BP-20-2/Plans/"]) == permits
 }
