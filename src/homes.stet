@@ -1,25 +1,120 @@
-// Suggests where a stray came from.
+// Suggests where a stray came from, and looks there for a gap that it would fill.
+import ./inventory { Inventory, Share }
 import ./layout { Layout }
 import ./shelves { Shelves }
 import ./strays { Stray }
 
+// What the home shows.
+pub type Gap =
+  | missing_folder  // the stray is a subject's own folder, and there's no other
+  | skipped_number(Int)
+  | lacks_usual(Share)
+  | empty
+  | name_taken
+  | no_folder_yet  // the stray is a document, and its subject has no folder to put it in
+  | nothing_missing
+  | unreadable
+
+pub type Fit = matching | absent | unknown
+
+pub fn Gap.fit(self) -> Fit {
+  match self {
+    :missing_folder | :skipped_number(_) | :lacks_usual(_) | :empty => :matching
+    :name_taken | :no_folder_yet | :nothing_missing => :absent
+    :unreadable => :unknown
+  }
+}
+
 pub data Home {
   folder: Size,
+  gap: Gap,
   // How many other folders could be meant, when a name gives an address that has several permits.
   rivals: Int = 0,
 }
 
-pub type Guide { office: read Layout, shelves: Shelves }
+pub type Guide {
+  office: read Layout,
+  shelves: Shelves,
+  inventory: Inventory,
+  namesakes: Map<(Size, Text), Size>,  // the entries that are called what a stray is, by parent
+}
 
-pub fn Guide.new(office: Layout) -> Guide { Guide { office, shelves: Shelves(office) } }
-
-pub fn Guide.home_of(self, stray: Stray) -> Home {
-  // A collection is a shelf itself, so it goes beside the shelf that it's buried in.
-  if stray.cause is :collection(_) {
-    return Home { folder: @office.tree.entries[@shelves.above(stray.at)].parent }
+pub fn Guide.new(office: Layout, found: [Stray]) -> Guide {
+  names = Set.of(found.map(stray => office.tree.entries[stray.at].name))
+  var namesakes = Map<(Size, Text), Size>()
+  for at, entry in office.tree.entries {
+    if names.has(entry.name) { namesakes[(entry.parent, entry.name)] = at }
   }
 
+  Guide { office, shelves: Shelves(office), inventory: Inventory(office, found), namesakes }
+}
+
+// The other entry in `folder` that a move would collide with.
+fn Guide.namesake(self, stray: Stray, folder: Size) -> Size? {
+  other = try @namesakes.get((folder, @office.tree.entries[stray.at].name))
+  if other == stray.at { none } else { other }
+}
+
+fn Guide.is_empty_folder(self, at: Size) -> Bool {
+  entry = @office.tree.entries[at]
+  entry.kind is :folder and entry.end == at + 1 and not entry.is_unreadable
+}
+
+fn Guide.gap_in(self, stray: Stray, owner: Size, folder: Size) -> Gap {
+  if @namesake(stray, folder) is some(other) {
+    return if @is_empty_folder(other) { :empty } else { :name_taken }
+  }
+
+  if @inventory.is_partly_unread(owner) { return :unreadable }
+  if @office.places[stray.at].clues.serial is some(serial)
+      and @inventory.skips(owner, stray.at, Int(serial)) {
+    return :skipped_number(Int(serial))
+  }
+
+  if @inventory.lacks_usual(owner, stray.at) is some(share) { return :lacks_usual(share) }
+  if @is_empty_folder(folder) { :empty } else { :nothing_missing }
+}
+
+fn Guide.home_on_shelf(self, stray: Stray, shelf: Size) -> Home {
+  gap: Gap = if @namesake(stray, shelf) is not none {
+    :name_taken
+  } else if @inventory.is_partly_unread(none) {
+    :unreadable
+  } else if @office.tree.is_folder(stray.at) {
+    :missing_folder
+  } else {
+    :no_folder_yet
+  }
+
+  Home { folder: shelf, gap }
+}
+
+// Whether the stray is its permit's only folder, and so no part of its address's.
+fn Guide.is_permit_folder(self, stray: Stray) -> Bool {
+  stray.subject is :permit(_)
+    and @office.places[stray.at].is_owner
+    and @office.folder_of(stray.subject, stray.at) is none
+}
+
+pub fn Guide.home_of(self, stray: Stray) -> Home {
   keepers = @office.keepers(stray.subject, stray.at)
-  latest = keepers.last() else return Home { folder: @shelves.place_for(stray.subject, stray.at) }
-  Home { folder: latest, rivals: keepers.size - 1 }
+
+  // A collection is a shelf itself, so it goes beside the shelf that it's buried in.
+  if stray.cause is :collection(_) {
+    home = @home_on_shelf(stray, @office.tree.entries[@shelves.above(stray.at)].parent)
+    is_copy = home.gap is :missing_folder and @office.folder_of(stray.subject, stray.at) is not none
+    return if is_copy { Home { ..home, gap: :nothing_missing } } else { home }
+  }
+
+  if keepers.is_empty() or @is_permit_folder(stray) {
+    return @home_on_shelf(stray, @shelves.place_for(stray.subject, stray.at))
+  }
+
+  homes = keepers.map(owner => {
+    folder = @inventory.spot_for(stray.at, owner)
+    Home { folder, gap: @gap_in(stray, owner, folder), rivals: keepers.size - 1 }
+  })
+
+  // Of an address's permits, the register's last is likeliest to be in use.
+  homes.last_where(home => home.gap.fit() is :matching) else homes[homes.size - 1]
 }

@@ -1,11 +1,21 @@
 import ./samples
 
-// The home of the first stray.
-fn home_in(paths: [Text]) -> Text {
-  (register, names) = (samples.known_permits(), samples.tree_of(paths))
+// The home of the first stray, and its gap. Folders called "locked" can't be read.
+fn first_home(paths: [Text]) -> (Text, Gap) {
+  register = samples.known_permits()
+  var names = samples.tree_of(paths)
+  for at in 0..names.entries.size {
+    if names.entries[at].name == "locked" { names.mark_unreadable(at) }
+  }
+
   office = Layout(register, names)
-  names.path(Guide(office).home_of(strays.find(office)[0]).folder)
+  found = strays.find(office)
+  home = Guide(office, found).home_of(found[0])
+  (names.path(home.folder), home.gap)
 }
+
+fn home_in(paths: [Text]) -> Text { first_home(paths).0 }
+fn gap_in(paths: [Text]) -> Gap { first_home(paths).1 }
 
 test "a document goes to its permit's folder, or else its address's" {
   stray = each("BP-20-1/BP-20-2.pdf", "BP-20-1/14 Oak St.pdf")
@@ -51,4 +61,61 @@ test "a buried permit goes to its address's folder, if there is one" {
 
 test "a year's folder goes beside the other years" {
   expect home_in(["all/2020/BP-20-1/2021/BP-21-1/", "all/2020/BP-20-1/2021/BP-21-2/"]) == "all/"
+}
+
+test "a permit that has no other folder leaves a gap" {
+  expect gap_in(["BP-20-1/BP-20-2/"]) == :missing_folder
+  expect first_home(["12 Oak St/BP-20-2/", "14 Oak St/a.pdf"]) == ("14 Oak St/", :missing_folder)
+  expect gap_in(["BP-20-1/BP-20-2/", "BP-20-2/a.pdf"]) == :nothing_missing
+  expect gap_in(["BP-20-1/BP-20-2.pdf"]) == :no_folder_yet
+}
+
+test "a document fills a hole in a numbered series, in the subfolder that has the series" {
+  series: List<Text> = ["BP-20-2/Site/inspection 01.pdf", "BP-20-2/Site/inspection 03.pdf"]
+  expect first_home(series + ["BP-20-1/BP-20-2 inspection 2.pdf"])
+    == ("BP-20-2/Site/", :skipped_number(2))
+  expect gap_in(series + ["BP-20-1/BP-20-2 inspection {each(1, 3, 4)}.pdf"]) == :nothing_missing
+}
+
+test "a document is missed if most permits have one, and goes where they keep theirs" {
+  office: List<Text> = [
+    "BP-20-1/BP-20-2 application.pdf",
+    "BP-20-2/Forms/fee.pdf",
+    "BP-20-3/Forms/BP-20-3 Application 2020-04-01.docx",
+    "BP-20-4/notes.txt",
+  ]
+
+  expect first_home(office) == ("BP-20-2/Forms/", :lacks_usual(Share { having: 1, total: 2 }))
+  expect gap_in(office + ["BP-21-1/notes.txt"]) == :nothing_missing
+  expect gap_in(office + ["BP-20-2/application.pdf"]) == :nothing_missing
+}
+
+test "so is a subfolder" {
+  expect first_home([
+    "BP-20-1/Plans/Photos/BP-20-2 a.jpg",
+    "BP-20-1/Photos/a.jpg",
+    "BP-20-1/Plans/a.pdf",
+    "BP-20-2/Plans/a.pdf",
+  ]) == ("BP-20-2/", :lacks_usual(Share { having: 1, total: 1 }))
+}
+
+test "a document goes to a subfolder like the one that it's in, and an empty one is a gap" {
+  expect first_home(["BP-20-1/Plans/BP-20-2 roof.pdf", "BP-20-2/plans/"])
+    == ("BP-20-2/plans/", :empty)
+}
+
+test "a name that's taken at the home is no gap" {
+  expect gap_in(["BP-20-1/BP-20-2 roof.pdf", "BP-20-2/BP-20-2 roof.pdf"]) == :name_taken
+}
+
+test "of the permits at an address, the one with a gap is chosen" {
+  office: List<Text> = ["BP-20-2/12 Oak St fee.pdf", "BP-20-4/fee.pdf", "BP-20-1/a.pdf"]
+  expect home_in(office) == "BP-20-1/"
+  expect home_in(office + ["BP-20-1/fee.pdf"]) == "BP-20-4/"
+}
+
+test "no gap is claimed where something couldn't be read" {
+  expect gap_in(["BP-20-1/fee.pdf", "BP-20-1/BP-20-2 fee.pdf", "BP-20-2/locked/"]) == :unreadable
+  expect gap_in(["BP-20-1/BP-20-2/", "locked/"]) == :unreadable
+  expect gap_in(["BP-20-1/BP-20-2/", "BP-20-3/locked/"]) == :missing_folder
 }

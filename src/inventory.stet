@@ -1,0 +1,103 @@
+// What each permit's folder has, and what such folders usually have. Strays aren't counted.
+import ./layout { Layout }
+import ./strays { Stray }
+
+// What two entries have in common if they play the same part for different permits.
+data Role { kind: Text, is_folder: Bool }
+
+// How widely a role is filled.
+data Custom {
+  owners: Int = 0,
+  parents: Map<Text, Int> = Map(),  // the kinds of subfolder that it's kept in, or "" for none
+}
+
+// How many permits' folders have something, of those that have anything at all.
+pub data Share { having: Int, total: Int }
+
+pub type Inventory {
+  office: read Layout,
+  examples: Map<(Size, Role), Size> = Map(),  // by owner
+  serials: Set<(Size, Role, Int)> = Set(),
+  customs: Map<Role, Custom> = Map(),
+  stocked_owners: Set<Size> = Set(),
+  // The owners that have a part that couldn't be read. None stands for the shelves.
+  partly_unread: Set<Size?> = Set(),
+}
+
+pub fn Inventory.new(office: Layout, found: [Stray]) -> Inventory {
+  var inventory = Inventory { office }, at: Size = 0
+  stray_places = Set.of(found.map(stray => stray.at))
+  while at < office.places.size {
+    if stray_places.has(at) {
+      at = office.tree.entries[at].end
+    } else {
+      inventory.add(at)
+      at += 1
+    }
+  }
+
+  inventory
+}
+
+fn Inventory.role_of(self, at: Size) -> Role {
+  Role { kind: @office.places[at].clues.kind, is_folder: @office.tree.is_folder(at) }
+}
+
+// The kind of the subfolder that an entry is in, or "" if it's directly in an owner.
+fn Inventory.parent_kind(self, at: Size) -> Text {
+  parent = @office.places[@office.tree.entries[at].parent]
+  if parent.is_owner { "" } else { parent.clues.kind }
+}
+
+fn Inventory.add(edit self, at: Size) {
+  if @office.tree.entries[at].is_unreadable { _ = @partly_unread.add(@office.owner_at(at)) }
+  place = @office.places[at]
+  owner = place.host else return
+  if place.is_owner { return }
+
+  role = @role_of(at)
+  _ = @stocked_owners.add(owner)
+  if place.clues.serial is some(serial) { _ = @serials.add((owner, role, Int(serial))) }
+  if @examples.has((owner, role)) { return }
+
+  @examples[(owner, role)] = at
+  parent_kind = @parent_kind(at)
+  edit custom = @customs.get_or_insert(role, Custom {})
+  custom.owners += 1
+  custom.parents.increment(parent_kind)
+}
+
+fn Inventory.subfolder(self, owner: Size, kind: Str) -> Size? {
+  if kind.is_empty() { none } else { @examples.get((owner, Role { kind, is_folder: true })) }
+}
+
+// Where in `owner` the entry at `at` would be kept: with others like it, or where other permits
+// keep theirs, or in a subfolder like the one that it's in now.
+pub fn Inventory.spot_for(self, at: Size, owner: Size) -> Size {
+  role = @role_of(at)
+  if @examples.get((owner, role)) is some(example) { return @office.tree.entries[example].parent }
+  if @customs.get(role)?.parents.entry_list().max_by(entry => entry.value) is some(usual) {
+    return @subfolder(owner, usual.key) else owner
+  }
+
+  if role.is_folder { owner } else { @subfolder(owner, @parent_kind(at)) else owner }
+}
+
+// Whether `owner` has the numbers on both sides of this entry's, but not that one.
+pub fn Inventory.skips(self, owner: Size, at: Size, serial: Int) -> Bool {
+  role = @role_of(at)
+  not @serials.has((owner, role, serial))
+    and @serials.has((owner, role, serial + 1))
+    and (serial == 1 or @serials.has((owner, role, serial - 1)))
+}
+
+// If `owner` has nothing like the entry at `at`, but at least half of the others do, says how many.
+pub fn Inventory.lacks_usual(self, owner: Size, at: Size) -> Share? {
+  role = @role_of(at)
+  if @examples.has((owner, role)) { return none }
+  having = (try @customs.get(role)).owners
+  total = @stocked_owners.size - if @stocked_owners.has(owner) { 1 } else { 0 }
+  if having * 2 >= total { Share { having, total } } else { none }
+}
+
+pub fn Inventory.is_partly_unread(self, owner: Size?) -> Bool { @partly_unread.has(owner) }
