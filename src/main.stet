@@ -1,16 +1,17 @@
 import cli
 import io
-import printf
 import system
 import ./layout { Layout }
 import ./register
-import ./strays
+import ./report
+import ./survey
 import ./walk
 
 // Finds misfiled permit documents and dragged folders, and changes nothing.
 data Options {
   register: cli.File,  // a CSV file with the columns permit, address and, optionally, related
   folder: cli.File,    // the top of the office's tree
+  csv: Bool,           // print the list as CSV, for a spreadsheet
 }
 
 Options is cli.Cli { register as "REGISTER", folder as "FOLDER" }
@@ -54,9 +55,15 @@ fn run(options: Options) -> Outcome {
     warn("couldn't read {listing.tree.path(problem.at)}: {problem.reason}")
   }
 
-  found = strays.find(Layout(known, listing.tree))
-  lines = found.map(stray => printf.replace_control_chars(listing.tree.path(stray.at)) + "\n")
-  io.with_stdout(add => add(lines.join(""))) catch e {
+  office = Layout(known, listing.tree)
+  found = survey.findings(office)
+  text = if options.csv {
+    report.as_csv(office, found)
+  } else {
+    report.as_text(office, found, listing.problems.is_empty())
+  }
+
+  io.with_stdout(add => add(text)) catch e {
     warn("the list is incomplete: {e.unquoted()}")
     return :incomplete
   }

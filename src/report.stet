@@ -1,0 +1,137 @@
+// Words the findings for clerks.
+import csv
+import printf
+import ./layout { Layout }
+import ./register { Subject }
+import ./survey { Finding }
+
+fn describe(office: Layout, subject: Subject) -> Text {
+  match subject {
+    :permit(id) => {
+      permit = office.register.permits[id]
+      address = permit.address else return permit.number
+      "{permit.number} ({office.register.addresses[address].text})"
+    }
+    :address(id) => office.register.addresses[id].text
+    :street(_) => "another street"
+  }
+}
+
+fn what(office: Layout, finding: Finding) -> Text {
+  if not office.tree.is_folder(finding.stray.at) { return "a document" }
+  "a folder with {finding.file_count.with_noun("file", "files")}"
+}
+
+fn why(office: Layout, finding: Finding) -> Text {
+  stray = finding.stray
+  subject = describe(office, stray.subject)
+  evidence = match stray.cause {
+    :name => "its name says {subject}"
+    :contents => "the names in it say {subject}"
+    :collection(permits) => "it holds the folders of {subject} and {permits - 1} more"
+  }
+
+  "{evidence}, but it's filed under {describe(office, office.host_subjects(stray.at)[0])}"
+}
+
+fn gap_answer(finding: Finding) -> Str {
+  match finding.home.gap.fit() {
+    :matching => "yes"
+    :absent => "no"
+    :unknown => "unknown"
+  }
+}
+
+fn gap_detail(finding: Finding) -> Text {
+  match finding.home.gap {
+    :missing_folder => "its folder is missing there"
+    :skipped_number(number) => "the series there skips number {number}"
+    :lacks_usual(share) =>
+      "it has none, unlike {share.having} of {share.total} other permit folders"
+    :empty => "the folder there is empty"
+    :name_taken => "that name is already taken there, so compare the two before moving it"
+    :no_folder_yet => "there's no folder for it yet, and this is where one would go"
+    :nothing_missing => "nothing like it seems to be missing there"
+    :unreadable => "part of the tree couldn't be read"
+  }
+}
+
+fn notes(finding: Finding) -> List<Text> {
+  var lines = List<Text>()
+  if finding.home.rivals > 0 {
+    lines.push("{finding.home.rivals + 1} permits at this address have folders")
+  }
+
+  if finding.is_mixed {
+    lines.push("not everything in it belongs together, so survey again after moving it")
+  }
+
+  lines
+}
+
+fn summary(office: Layout, stray_count: Int, is_complete: Bool) -> Text {
+  strays = if stray_count == 0 {
+    "No likely strays"
+  } else {
+    stray_count.with_noun("likely stray", "likely strays")
+  }
+
+  files = office.tree.file_count(0).with_noun("file", "files")
+  folders =
+    (office.tree.entries.count(entry => entry.kind is :folder) - 1).with_noun("folder", "folders")
+
+  // Too few of these is the sign of a wrong register, or of a wrong top folder.
+  known = office.places.count(place => place.is_owner)
+  caveat = if is_complete {
+    ""
+  } else {
+    "\nPart of the tree couldn't be read, so there may be more."
+  }
+
+  "{strays} among {files} in {folders} ({known} matched to the register).{caveat}\n"
+}
+
+pub fn as_text(office: Layout, findings: [Finding], is_complete: Bool) -> Text {
+  var text = summary(office, findings.size, is_complete)
+  for index, finding in findings {
+    var lines: List<Text> = [
+      "{index + 1}. {office.tree.path(finding.stray.at)}",
+      "   What: {what(office, finding)}, {finding.confidence().name} confidence",
+      "   Why:  {why(office, finding)}",
+      "   Home: {office.tree.path(finding.home.folder)}",
+      "   Gap:  {gap_answer(finding)}, {gap_detail(finding)}",
+    ]
+
+    for note in notes(finding) { lines.push("   Note: {note}") }
+
+    text.add("\n")
+    for line in lines { text.add(printf.replace_control_chars(line) + "\n") }
+  }
+
+  text
+}
+
+pub fn as_csv(office: Layout, findings: [Finding]) -> Text {
+  var writer = csv.Writer.for_people(',')
+  writer.write_row([
+    "rank", "confidence", "stray", "files", "why", "home", "gap", "detail", "notes",
+  ])
+  for index, finding in findings {
+    cells: List<Text> = [
+      "{index + 1}",
+      finding.confidence().name,
+      office.tree.path(finding.stray.at),
+      "{finding.file_count}",
+      why(office, finding),
+      office.tree.path(finding.home.folder),
+      gap_answer(finding),
+      gap_detail(finding),
+      notes(finding).join("; "),
+    ]
+
+    writer.write_row(cells.map(cell => printf.replace_control_chars(cell)))
+  }
+
+  // Without the byte-order mark, Excel garbles accented names.
+  "\u{feff}{writer.take_text()}"
+}

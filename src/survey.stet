@@ -1,0 +1,87 @@
+// Puts each stray with its home, and ranks them.
+import ./homes { Guide, Home }
+import ./layout { Layout }
+import ./strays { Stray }
+
+pub data Finding {
+  stray: Stray,
+  home: Home,
+  score: Int,
+  file_count: Int,
+  // Whether something in the folder will still be out of place after the folder is moved.
+  is_mixed: Bool,
+}
+
+pub type Confidence = high | medium | low
+
+pub fn Finding.confidence(self) -> Confidence {
+  if @score >= 5 { :high } else if @score >= 3 { :medium } else { :low }
+}
+
+table Sign             | points: Int {
+  names_permit         | 4
+  names_address        | 3
+  gap_matches          | 2
+  contents_confirm     | 1
+  contents_contradict  | -1
+  name_is_taken        | -1  // it may be a copy that someone wanted here
+  shares_hosts_address | -1  // the register may only lack a mark
+}
+
+fn signs(office: Layout, stray: Stray, home: Home) -> List<Sign> {
+  var found: List<Sign> = [if stray.subject is :permit(_) { :names_permit } else { :names_address }]
+  if home.gap.fit() is :matching { found.push(:gap_matches) }
+  if home.gap is :name_taken { found.push(:name_is_taken) }
+
+  if stray.cause is :collection(_) {
+    found.push(:contents_confirm)
+  } else if office.places[stray.at].leaning is some(leaning) {
+    if not office.register.agree(leaning.subject, stray.subject) {
+      found.push(:contents_contradict)
+    } else if stray.cause is :name or leaning.witnesses > 1 {
+      found.push(:contents_confirm)
+    }
+  }
+
+  if office.register.wider(stray.subject) is some(:address(address))
+      and office.host_subjects(stray.at)
+        .any(host => office.register.covers(:address(address), host)) {
+    found.push(:shares_hosts_address)
+  }
+
+  found
+}
+
+fn is_mixed(office: Layout, stray: Stray) -> Bool {
+  for at in stray.at + 1..office.tree.entries[stray.at].end {
+    if office.tree.entries[at].kind is :link or office.subjects(at).is_empty() { continue }
+    if office.places[at].host != office.places[stray.at].host {
+      if office.dissents(at) { return true }
+    } else if stray.cause is not :collection(_) {
+      if not office.agrees(stray.subject, office.subjects(at)) { return true }
+    }
+  }
+
+  false
+}
+
+fn examine(office: Layout, guide: Guide, stray: Stray) -> Finding {
+  home = guide.home_of(stray)
+  Finding {
+    stray,
+    home,
+    score: signs(office, stray, home).sum(sign => sign.points),
+    file_count: office.tree.file_count(stray.at),
+    is_mixed: is_mixed(office, stray),
+  }
+}
+
+// Returns the likeliest stray first. Of two that are as likely, the one that hides more files
+// leads.
+pub fn findings(office: Layout) -> List<Finding> {
+  found = strays.find(office)
+  guide = Guide(office, found)
+  found
+    .map(stray => examine(office, guide, stray))
+    .sorted_by(finding => (-finding.score, -finding.file_count))
+}
