@@ -1,6 +1,7 @@
 // Works out which folders belong to a permit or an address, and what disagrees with them.
 import ./clues { Clues, Finder }
 import ./leanings { Leaning }
+import ./links
 import ./register { Register, Subject }
 import ./tree { Tree }
 
@@ -11,6 +12,7 @@ pub data Place {
   // Whether this is the folder of its subjects, so that what's inside should be about them.
   is_owner: Bool = false,
   host: Size? = none,       // the nearest owner above it
+  is_shelf: Bool = false,   // whether it has no owner, and there are owners below it
   is_buried: Bool = false,  // whether it, or a folder above it, dissents
 }
 
@@ -18,6 +20,9 @@ pub type Layout {
   pub readonly register: read Register,
   pub readonly tree: read Tree,
   pub readonly places: List<Place>,
+  pub readonly links: List<links.Resolved>,
+  // the subjects that link to an entry from their places
+  vouchers: Map<Size, List<Subject>> = Map(),
   main_folders: Map<Subject, Size> = Map(),
   subfolder_hosts: Map<Text, Set<Size>> = Map(),  // by the subfolder's kind
 }
@@ -28,8 +33,10 @@ pub fn Layout.new(register: Register, tree: Tree) -> Layout {
   var places = List<Place>()
   for at, clues in take names { places.push(Place { clues, leaning: gathered[at] }) }
 
-  var layout = Layout { register, tree, places }
+  var layout = Layout { register, tree, places, links: links.resolve(tree) }
   layout.find_owners()
+  layout.find_shelves()
+  layout.note_vouchers()
   layout.choose_main_folders()
   layout.note_subfolders()
   layout
@@ -62,6 +69,38 @@ fn Layout.find_owners(edit self) {
 // "BP-1 plans" or "12 Oak St photos" in BP-1's folder is only a part of that folder.
 fn Layout.adds_to_host(self, at: Size) -> Bool {
   @subjects(at).any(own => not @host_subjects(at).any(outer => @register.covers(own, outer)))
+}
+
+fn Layout.find_shelves(edit self) {
+  for at in reverse 1..@places.size {
+    if @places[at].host is none and (@places[at].is_owner or @places[at].is_shelf) {
+      @places[@tree.entries[at].parent].is_shelf = true
+    }
+  }
+}
+
+// A link in a permit's folder, or one that stands in for that folder on a shelf, shows that someone
+// keeps the permit's papers at its target on purpose. A list of recent files shows no such thing.
+fn Layout.note_vouchers(edit self) {
+  for resolved in copy @links {
+    link = resolved.link
+    :entry(target) = resolved.destination else continue
+    if @tree.holds(target, link) { continue }
+
+    is_on_shelf = @places[@tree.entries[link].parent].is_shelf
+    subjects = copy if is_on_shelf { @subjects(link) } else { @host_subjects(link) }
+    for subject in subjects { @vouchers.get_or_insert(target, []).push_unique(subject) }
+  }
+}
+
+// Whether the subject links to the entry, or to a folder around it that's no higher than its host.
+pub fn Layout.is_vouched_for(self, at: Size, subject: Subject) -> Bool {
+  var above = at
+  loop {
+    if @vouchers.get(above) is some(subjects) and @agrees(subject, subjects) { return true }
+    if above == (@places[at].host else tree.top) { return false }
+    above = @tree.entries[above].parent
+  }
 }
 
 // Of a subject's folders, the main one is in its place, is that subject's alone and is the fullest,
@@ -141,7 +180,9 @@ pub fn Layout.agrees(self, subject: Subject, others: [Subject]) -> Bool {
 
 // Whether something about this subject would be out of place at `at`.
 pub fn Layout.rejects(self, at: Size, subject: Subject) -> Bool {
-  @places[at].host is some(host) and not @agrees(subject, @subjects(host))
+  @places[at].host is some(host)
+    and not @agrees(subject, @subjects(host))
+    and not @is_vouched_for(at, subject)
 }
 
 // Whether an entry's name has subjects, and all of them are out of place.

@@ -1,6 +1,6 @@
 // A small office for the other tests.
 import ./register { Register }
-import ./tree { Kind, Tree }
+import ./tree { Tree }
 
 pub const register_text = """
   permit,address,related
@@ -17,6 +17,7 @@ pub const register_text = """
 pub fn known_permits() -> Register { register.parse(register_text) }
 
 // Builds a tree from paths. A folder's ends with a slash, and a link's with " -> " and its target.
+// The top is at /office.
 pub fn tree_of(paths: [Text]) -> Tree {
   var built = Tree(), folders = Map<Text, Size>()
   for line in paths.sorted() {
@@ -31,8 +32,11 @@ pub fn tree_of(paths: [Text]) -> Tree {
     }
 
     last = names[names.size - 1]
-    kind: Kind = if target is none { :file } else { :link }
-    if not last.is_empty() { _ = built.add(parent, last, kind) }
+    if target is some(text) {
+      built.set_target(built.add(parent, last, :link), text, ["/office"])
+    } else if not last.is_empty() {
+      _ = built.add(parent, last, :file)
+    }
   }
 
   built

@@ -15,11 +15,14 @@ pub data Stray { at: Size, subject: Subject, cause: Cause }
 // who moved the folder would misfile that.
 fn is_anchored(office: Layout, folder: Size, subject: Subject) -> Bool {
   for at in folder + 1..office.tree.entries[folder].end {
+    if office.tree.entries[at].kind is :link
+        or office.places[at].host != office.places[folder].host {
+      continue
+    }
+
     subjects = office.subjects(at)
-    if office.tree.entries[at].kind is not :link
-        and subjects.any(own => not office.rejects(folder, own))
-        and not office.agrees(subject, subjects)
-        and office.places[at].host == office.places[folder].host {
+    if office.is_vouched_for(at, subject) { return true }
+    if subjects.any(own => not office.rejects(at, own)) and not office.agrees(subject, subjects) {
       return true
     }
   }

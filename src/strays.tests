@@ -117,3 +117,34 @@ test "two permits that were dropped into an ordinary subfolder are no collection
   permits: List<Text> = ["BP-20-1/Plans/BP-21-1/", "BP-20-1/Plans/BP-21-2/"]
   expect strays_in(permits + ["BP-20-2/Plans/"]) == permits
 }
+
+test "what a permit links to from its own place is kept there on purpose" {
+  link = each(
+    "2020/BP-20-2 -> BP-20-1/Shared/BP-20-2",
+    "2020/BP-20-2 -> BP-20-1",
+    "2020/BP-20-2/plans -> /office/2020/BP-20-1/Shared",
+  )
+
+  expect strays_in([link, "2020/BP-20-1/Shared/BP-20-2/a.pdf"]) == []
+}
+
+test "other links excuse nothing" {
+  link = each(
+    "Recent/BP-20-2 -> ../2020/BP-20-1/BP-20-2",
+    "2020/BP-20-3/neighbor -> ../BP-20-1/BP-20-2",
+    "2020/BP-20-2/up -> ..",
+    "2020/BP-20-1/BP-20-2/up -> ..",
+    "2020/BP-20-1/BP-20-2/here -> .",
+  )
+
+  expect strays_in([link, "2020/BP-20-1/BP-20-2/a.pdf"]) == ["2020/BP-20-1/BP-20-2/"]
+}
+
+test "a folder isn't moved from under a link to one of its documents" {
+  expect strays_in([
+    "BP-20-1/Plans/BP-20-2 a.pdf",
+    "BP-20-1/Plans/BP-20-2 b.pdf",
+    "BP-20-1/Plans/BP-20-2 c.pdf",
+    "BP-20-2/a.pdf -> ../BP-20-1/Plans/BP-20-2 a.pdf",
+  ]) == ["BP-20-1/Plans/BP-20-2 b.pdf", "BP-20-1/Plans/BP-20-2 c.pdf"]
+}

@@ -9,7 +9,10 @@ pub data Entry { name: Text, kind: Kind, parent: Size, end: Size, is_unreadable:
 // The number of the top folder, which is its own parent.
 pub const top: Size = 0
 
-pub type Tree { pub readonly entries: List<Entry> }
+// The symbolic link at `at` leads from the folder `start` through `names`, which may include "..".
+pub data Link { at: Size, start: Size, names: List<Text> }
+
+pub type Tree { pub readonly entries: List<Entry>, pub readonly links: List<Link> = [] }
 
 pub fn Tree.new() -> Tree {
   Tree { entries: [Entry { name: "", kind: :folder, parent: top, end: 1 }] }
@@ -28,6 +31,25 @@ pub fn Tree.add(edit self, parent: Size, name: Str, kind: Kind) -> Size {
   }
 
   at
+}
+
+fn names_in(path: Str) -> List<Text> {
+  path.split('/').filter(name => name != "" and name != ".").map(name => copy name)
+}
+
+// Records a link's target. An absolute one is dropped unless it starts with one of `top_paths`.
+pub fn Tree.set_target(edit self, at: Size, target: Str, top_paths: [Text]) {
+  names = names_in(target)
+  if not target.starts_with("/") {
+    return @links.push(Link { at, start: @entries[at].parent, names })
+  }
+
+  for path in top_paths {
+    prefix = names_in(path)
+    if path.starts_with("/") and names.first_items(prefix.size) == prefix[..] {
+      return @links.push(Link { at, start: top, names: names[prefix.size..] })
+    }
+  }
 }
 
 pub fn Tree.mark_unreadable(edit self, at: Size) { @entries[at].is_unreadable = true }

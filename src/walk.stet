@@ -34,7 +34,9 @@ fn kind_of(found: system.FileKind, name: Str) -> Kind? {
 pub fn list(top: Path) -> Listing {
   var found = Tree(), problems = List<Problem>()
   var open: List<Size> = [tree.top]  // the folders that the walk is in, by depth
-  file_trees.walk_in(io.Folder.open_to_read(top), entry => {
+  folder = io.Folder.open_to_read(top)
+  top_paths: List<Text> = [io.real_path(top), folder.name]
+  file_trees.walk_in(folder, entry => {
     name = system.decode_file_name(entry.name)
     if is_hidden(name) { return :skip }
     match entry.event {
@@ -43,6 +45,14 @@ pub fn list(top: Path) -> Listing {
         open.truncate(entry.depth)
         at = found.add(open[entry.depth - 1], name, kind)
         if kind is :folder { open.push(at) }
+        if file_kind is :link {
+          target = file_trees.link_target_of(entry) catch e {
+            problems.push(Problem { at, reason: "{e.reason}" })
+            return :skip
+          }
+
+          found.set_target(at, system.decode_file_name(target), top_paths)
+        }
       }
       :failed(reason) => {
         if entry.depth == 0 { fail io.error(top, reason) }

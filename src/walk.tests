@@ -33,6 +33,7 @@ test "links and shortcuts are listed, and not followed" {
   listing = list("office")
   expect paths(listing) == everything + ["c/two.LNK", "c/up"]
   expect listing.tree.entries[7..].all(entry => entry.kind is :link)
+  expect listing.tree.links == [tree.Link { at: 8, start: 5, names: [".."] }]
 }
 
 test "a folder that can't be read is noted, and the walk goes on" {
