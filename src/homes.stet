@@ -6,7 +6,8 @@ import ./strays { Stray }
 
 // What the home shows.
 pub type Gap =
-  | missing_folder  // the stray is a subject's own folder, and there's no other
+  | missing_folder     // the stray is a subject's own folder, and there's no other
+  | broken_link(Size)  // that link still expects the stray there
   | skipped_number(Int)
   | lacks_usual(Share)
   | empty
@@ -19,7 +20,7 @@ pub type Fit = matching | absent | unknown
 
 pub fn Gap.fit(self) -> Fit {
   match self {
-    :missing_folder | :skipped_number(_) | :lacks_usual(_) | :empty => :matching
+    :missing_folder | :broken_link(_) | :skipped_number(_) | :lacks_usual(_) | :empty => :matching
     :name_taken | :no_folder_yet | :nothing_missing => :absent
     :unreadable => :unknown
   }
@@ -32,11 +33,15 @@ pub data Home {
   rivals: Int = 0,
 }
 
+// A link that expects to find some name in `folder`.
+data Trail { link: Size, folder: Size }
+
 pub type Guide {
   office: read Layout,
   shelves: Shelves,
   inventory: Inventory,
   namesakes: Map<(Size, Text), Size>,  // the entries that are called what a stray is, by parent
+  trails: Map<Text, List<Trail>>,      // by the missing name
 }
 
 pub fn Guide.new(office: Layout, found: [Stray]) -> Guide {
@@ -46,7 +51,13 @@ pub fn Guide.new(office: Layout, found: [Stray]) -> Guide {
     if names.has(entry.name) { namesakes[(entry.parent, entry.name)] = at }
   }
 
-  Guide { office, shelves: Shelves(office), inventory: Inventory(office, found), namesakes }
+  var trails = Map<Text, List<Trail>>()
+  for resolved in office.links {
+    :missing(folder, name) = resolved.destination else continue
+    trails.get_or_insert(name, []).push(Trail { link: resolved.link, folder })
+  }
+
+  Guide { office, shelves: Shelves(office), inventory: Inventory(office, found), namesakes, trails }
 }
 
 // The other entry in `folder` that a move would collide with.
@@ -96,8 +107,28 @@ fn Guide.is_permit_folder(self, stray: Stray) -> Bool {
     and @office.folder_of(stray.subject, stray.at) is none
 }
 
+// A link that broke when the stray left shows exactly where it was. But many permits have a
+// "Plans", so the place has to suit the stray too.
+fn Guide.home_by_link(self, stray: Stray, keepers: [Size]) -> Home? {
+  trails = try @trails.get(@office.tree.entries[stray.at].name)
+  trail = try trails.first_where(trail => {
+    if @office.tree.holds(stray.at, trail.folder) { return false }
+    owner = @office.owner_at(trail.folder)
+    if keepers.any(keeper => owner == keeper) { return true }
+    if stray.cause is :contents and not keepers.is_empty() { return false }
+    if owner is some(folder) {
+      @office.subjects(folder).any(subject => @office.register.covers(subject, stray.subject))
+    } else {
+      @office.tree.is_folder(stray.at)
+    }
+  })
+
+  Home { folder: trail.folder, gap: :broken_link(trail.link) }
+}
+
 pub fn Guide.home_of(self, stray: Stray) -> Home {
   keepers = @office.keepers(stray.subject, stray.at)
+  if @home_by_link(stray, keepers) is some(home) { return home }
 
   // A collection is a shelf itself, so it goes beside the shelf that it's buried in.
   if stray.cause is :collection(_) {

@@ -119,3 +119,16 @@ test "no gap is claimed where something couldn't be read" {
   expect gap_in(["BP-20-1/BP-20-2/", "locked/"]) == :unreadable
   expect gap_in(["BP-20-1/BP-20-2/", "BP-20-3/locked/"]) == :missing_folder
 }
+
+test "a link that broke shows where the stray was" {
+  (folder, gap) =
+    first_home(["2020/BP-20-1/BP-20-2/a.pdf", "closed/", "Recent/a.pdf -> ../closed/BP-20-2/a.pdf"])
+
+  expect folder == "closed/" and gap is :broken_link(_)
+}
+
+test "but only if it leads to a place that suits the stray" {
+  office: List<Text> = ["BP-20-1/Plans/BP-20-2.pdf", "BP-20-2/Old/", "BP-20-3/"]
+  expect home_in(office + ["link -> BP-20-2/Old/Plans"]) == "BP-20-2/Old/"
+  expect home_in(office + ["link -> {each("BP-20-3/Plans", "Plans")}"]) == "BP-20-2/"
+}

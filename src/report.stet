@@ -42,9 +42,10 @@ fn gap_answer(finding: Finding) -> Str {
   }
 }
 
-fn gap_detail(finding: Finding) -> Text {
+fn gap_detail(office: Layout, finding: Finding) -> Text {
   match finding.home.gap {
     :missing_folder => "its folder is missing there"
+    :broken_link(link) => "the link {office.tree.path(link)} still looks for it there"
     :skipped_number(number) => "the series there skips number {number}"
     :lacks_usual(share) =>
       "it has none, unlike {share.having} of {share.total} other permit folders"
@@ -99,7 +100,7 @@ pub fn as_text(office: Layout, findings: [Finding], is_complete: Bool) -> Text {
       "   What: {what(office, finding)}, {finding.confidence().name} confidence",
       "   Why:  {why(office, finding)}",
       "   Home: {office.tree.path(finding.home.folder)}",
-      "   Gap:  {gap_answer(finding)}, {gap_detail(finding)}",
+      "   Gap:  {gap_answer(finding)}, {gap_detail(office, finding)}",
     ]
 
     for note in notes(finding) { lines.push("   Note: {note}") }
@@ -125,7 +126,7 @@ pub fn as_csv(office: Layout, findings: [Finding]) -> Text {
       why(office, finding),
       office.tree.path(finding.home.folder),
       gap_answer(finding),
-      gap_detail(finding),
+      gap_detail(office, finding),
       notes(finding).join("; "),
     ]
 
