@@ -183,4 +183,15 @@ pub fn Finder.read_file(self, name: Str) -> Clues {
   @read(words.split(without_extension(name)), false)
 }
 
-pub fn Finder.read_folder(self, name: Str) -> Clues { @read(words.split(name), true) }
+// A folder may also be a whole street's, or have just a house number if `parent` is its street's.
+pub fn Finder.read_folder(self, name: Str, parent: Subject? = none) -> Clues {
+  parts = words.split(name)
+  key = addresses.key_of(parts)
+  if @register.find_street(key) is some(street) { return Clues { subjects: [:street(street)] } }
+  if parent is some(:street(street))
+      and @addresses.get(key + @register.streets[street]) is some(house) {
+    return Clues { subjects: [house] }
+  }
+
+  @read(parts, true)
+}

@@ -89,6 +89,15 @@ test "a permit number of digits alone counts where it's plainly one" {
 
 test "a folder may give the street first" { expect in_folder("Oak St 12") == "12 Oak Street" }
 
+test "a folder may be a street's, and then those in it need only their numbers" {
+  known = register.parse(sample)
+  finder = Finder(known)
+  street = finder.read_folder("Oak Street").subjects[0]
+  expect street is :street(_)
+  expect show(known, finder.read_folder("12A", street)) == "12A Oak Street"
+  expect show(known, finder.read_folder("3", street)) == ""
+}
+
 test "a permit's own address adds nothing, but another does" {
   expect in_folder(each("BP-7 3 Front St", "3 Front St (BP-7)", "BP-7 - 3 Front")) == "BP-7"
   expect in_file("12 Oak St letter to BP-7.pdf") == "BP-7 + 12 Oak Street"

@@ -132,3 +132,9 @@ test "but only if it leads to a place that suits the stray" {
   expect home_in(office + ["link -> BP-20-2/Old/Plans"]) == "BP-20-2/Old/"
   expect home_in(office + ["link -> {each("BP-20-3/Plans", "Plans")}"]) == "BP-20-2/"
 }
+
+test "where an office files by street, a folder goes back to its street" {
+  expect first_home(["Elm Rd/", "Oak St/7 Elm Rd/"]) == ("Elm Rd/", :missing_folder)
+  expect home_in(["Oak St/2020/BP-20-1/BP-20-2/"]) == "Oak St/2020/"
+  expect first_home(["all/Oak St/12/Elm Rd/7/"]) == ("all/", :missing_folder)
+}

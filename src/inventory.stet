@@ -49,11 +49,17 @@ fn Inventory.parent_kind(self, at: Size) -> Text {
   if parent.is_owner { "" } else { parent.clues.kind }
 }
 
+// The permit's or address's folder that an entry is, or is in. A street's is only a shelf.
+fn Inventory.keeper_at(self, at: Size) -> Size? {
+  owner = try @office.owner_at(at)
+  if @office.subjects(owner)[0] is :street(_) { none } else { owner }
+}
+
 fn Inventory.add(edit self, at: Size) {
-  if @office.tree.entries[at].is_unreadable { _ = @partly_unread.add(@office.owner_at(at)) }
+  if @office.tree.entries[at].is_unreadable { _ = @partly_unread.add(@keeper_at(at)) }
   place = @office.places[at]
-  owner = place.host else return
   if place.is_owner { return }
+  owner = @keeper_at(at) else return
 
   role = @role_of(at)
   _ = @stocked_owners.add(owner)

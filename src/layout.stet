@@ -12,7 +12,7 @@ pub data Place {
   // Whether this is the folder of its subjects, so that what's inside should be about them.
   is_owner: Bool = false,
   host: Size? = none,       // the nearest owner above it
-  is_shelf: Bool = false,   // whether it has no owner, and there are owners below it
+  is_shelf: Bool = false,   // whether it has owners below it, and is no permit's or address's
   is_buried: Bool = false,  // whether it, or a folder above it, dissents
 }
 
@@ -47,13 +47,12 @@ fn read_names(register: Register, tree: Tree) -> List<Clues> {
   finder = Finder(register)
   var names: List<Clues> = [Clues {}]
   for entry in tree.entries[1..] {
-    names.push(
-      if entry.kind is :file {
-        finder.read_file(entry.name)
-      } else {
-        finder.read_folder(entry.name)
-      }
-    )
+    clues = match entry.kind {
+      :file => finder.read_file(entry.name)
+      :folder | :link => finder.read_folder(entry.name, names[entry.parent].subjects.first())
+    }
+
+    names.push(clues)
   }
 
   names
@@ -62,8 +61,23 @@ fn read_names(register: Register, tree: Tree) -> List<Clues> {
 fn Layout.find_owners(edit self) {
   for at in 1..@places.size {
     @places[at].host = @owner_at(@tree.entries[at].parent)
+    if @only_mentions_street(at) { @places[at].clues.subjects.clear() }
     @places[at].is_owner = @tree.is_folder(at) and @adds_to_host(at)
   }
+}
+
+// "Elm Road" in a permit's folder may be photos from around the corner. It's the street's own
+// folder only if it holds a folder for something on that street.
+fn Layout.only_mentions_street(self, at: Size) -> Bool {
+  [:street(street)] = @subjects(at) else return false
+  not @is_unfiled(at) and not @tree.children(at).any(child => {
+    @tree.is_folder(child) and @subjects(child).any(own => @register.covers(:street(street), own))
+  })
+}
+
+// Whether the entry is in no permit's folder, and no address's.
+pub fn Layout.is_unfiled(self, at: Size) -> Bool {
+  @host_subjects(at).all(subject => subject is :street(_))
 }
 
 // "BP-1 plans" or "12 Oak St photos" in BP-1's folder is only a part of that folder.
@@ -73,7 +87,7 @@ fn Layout.adds_to_host(self, at: Size) -> Bool {
 
 fn Layout.find_shelves(edit self) {
   for at in reverse 1..@places.size {
-    if @places[at].host is none and (@places[at].is_owner or @places[at].is_shelf) {
+    if @is_unfiled(at) and (@places[at].is_owner or @places[at].is_shelf) {
       @places[@tree.entries[at].parent].is_shelf = true
     }
   }
@@ -110,7 +124,7 @@ fn Layout.choose_main_folders(edit self) {
     @places[at].is_buried = @dissents(at) or @places[@tree.entries[at].parent].is_buried
 
     // "BP-1 and BP-2 party wall" in BP-1's folder is no home for BP-2.
-    is_shared_part = @subjects(at).size > 1 and @places[at].host is not none
+    is_shared_part = @subjects(at).size > 1 and not @is_unfiled(at)
     if not @places[at].is_owner or is_shared_part { continue }
     for subject in @places[at].clues.subjects {
       if not (@main_folders.get(subject) is some(best) and @standing(best) >= @standing(at)) {

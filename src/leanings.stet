@@ -13,13 +13,18 @@ pub data Leaning {
   is_firm: Bool,
 }
 
+// A street is too wide to say whose a folder is.
+fn vote_of(name: Clues) -> Subject? {
+  name.subjects.first_where(subject => subject is not :street(_))
+}
+
 data Branch { has_clues: Bool = false, leaning: Leaning? = none }
 
 // Returns each entry's leaning. `names` has each entry's clues.
 pub fn gather(register: Register, tree: Tree, names: [Clues]) -> List<Leaning?> {
   var branches = List.filled(names.size, Branch {})
   for at in reverse 0..names.size {
-    is_named = not names[at].subjects.is_empty()
+    is_named = vote_of(names[at]) is not none
     branches[at] = match tree.entries[at].kind {
       :link => Branch {}
       :file => Branch { has_clues: is_named }
@@ -50,9 +55,8 @@ fn leaning_of(
   names: [Clues],
   branches: [Branch],
 ) -> Leaning? {
-  votes = entries.filter_map(child => {
-    names[child].subjects.first() else branches[child].leaning?.subject
-  })
+  votes =
+    entries.filter_map(child => { vote_of(names[child]) else branches[child].leaning?.subject })
 
   subject = try commonest(votes)
   witnesses = votes.count(vote => register.agree(vote, subject))

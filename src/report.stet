@@ -5,7 +5,8 @@ import ./layout { Layout }
 import ./register { Subject }
 import ./survey { Finding }
 
-fn describe(office: Layout, subject: Subject) -> Text {
+// `at` is the entry that has the subject.
+fn describe(office: Layout, subject: Subject, at: Size) -> Text {
   match subject {
     :permit(id) => {
       permit = office.register.permits[id]
@@ -13,7 +14,7 @@ fn describe(office: Layout, subject: Subject) -> Text {
       "{permit.number} ({office.register.addresses[address].text})"
     }
     :address(id) => office.register.addresses[id].text
-    :street(_) => "another street"
+    :street(_) => office.tree.entries[at].name
   }
 }
 
@@ -24,14 +25,15 @@ fn what(office: Layout, finding: Finding) -> Text {
 
 fn why(office: Layout, finding: Finding) -> Text {
   stray = finding.stray
-  subject = describe(office, stray.subject)
+  subject = describe(office, stray.subject, stray.at)
   evidence = match stray.cause {
     :name => "its name says {subject}"
     :contents => "the names in it say {subject}"
     :collection(permits) => "it holds the folders of {subject} and {permits - 1} more"
   }
 
-  "{evidence}, but it's filed under {describe(office, office.host_subjects(stray.at)[0])}"
+  host = office.places[stray.at].host else panic("a stray disagrees with its host")
+  "{evidence}, but it's filed under {describe(office, office.subjects(host)[0], host)}"
 }
 
 fn gap_answer(finding: Finding) -> Str {

@@ -40,10 +40,10 @@ fn Shelves.add(edit self, permit: PermitId, shelf: Size) {
   span = Span { lowest: min(span.lowest, serial), highest: max(span.highest, serial) }
 }
 
-// The nearest folder above `at` that belongs to no permit or address.
-pub fn Shelves.above(self, at: Size) -> Size {
+// The nearest folder above `at` that has no owner, or whose owner is `within`.
+pub fn Shelves.above(self, at: Size, within: Size? = none) -> Size {
   var outermost = at
-  while @office.places[outermost].host is some(host) { outermost = host }
+  while @office.places[outermost].host is some(host) and within != host { outermost = host }
   @office.tree.entries[outermost].parent
 }
 
@@ -65,7 +65,10 @@ fn Shelves.by_number(self, permit: PermitId, nearby: Size) -> Size? {
 pub fn Shelves.place_for(self, subject: Subject, at: Size) -> Size {
   var wider = @office.register.wider(subject)
   while wider is some(outer) {
-    if @office.folder_of(outer, at) is some(folder) { return folder }
+    if @office.folder_of(outer, at) is some(folder) {
+      return if @office.tree.holds(folder, at) { @above(at, folder) } else { folder }
+    }
+
     wider = @office.register.wider(outer)
   }
 

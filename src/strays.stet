@@ -61,7 +61,7 @@ fn judge_contents(office: Layout, at: Size) -> Stray? {
 }
 
 fn judge_collection(office: Layout, at: Size) -> Stray? {
-  if office.places[at].host is none or office.is_common_subfolder(at) { return none }
+  if office.is_unfiled(at) or office.is_common_subfolder(at) { return none }
   entries = office.tree.children(at).filter(child => office.tree.entries[child].kind is not :link)
   permits = entries.filter(child => office.places[child].is_owner and office.dissents(child))
   if permits.size < 2 or permits.size * 2 <= entries.size { return none }

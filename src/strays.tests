@@ -148,3 +148,23 @@ test "a folder isn't moved from under a link to one of its documents" {
     "BP-20-2/a.pdf -> ../BP-20-1/Plans/BP-20-2 a.pdf",
   ]) == ["BP-20-1/Plans/BP-20-2 b.pdf", "BP-20-1/Plans/BP-20-2 c.pdf"]
 }
+
+test "an office may file by street" {
+  expect strays_in(["Oak St/12/BP-20-1.pdf", "Oak St/14 Oak St/", "Elm Rd/2020/BP-20-3/"]) == []
+  path = each("Oak St/7 Elm Rd/", "Oak St/BP-20-3/", "Oak St/12/BP-20-2.pdf", "Oak St/Elm Rd/")
+  expect strays_in([path]) == [path]
+}
+
+test "a street's folder that's buried is reported once" {
+  expect strays_in(["Oak St/12/Elm Rd/7/BP-20-3.pdf", "Oak St/12/Elm Rd/9/"])
+    == ["Oak St/12/Elm Rd/"]
+}
+
+test "a house's folder that's buried is found by what it holds, and not by its number" {
+  expect strays_in(["Oak St/12/14/scan.pdf"]) == []
+  expect strays_in(["Oak St/12/14/BP-20-2.pdf"]) == ["Oak St/12/14/"]
+}
+
+test "a street that's only mentioned is no stray" {
+  expect strays_in(["BP-20-1/Photos/Elm Rd/IMG_1.jpg", "BP-20-1/Elm Rd.jpg"]) == []
+}
