@@ -11,9 +11,10 @@ pub data Place {
   leaning: Leaning?,
   // Whether this is the folder of its subjects, so that what's inside should be about them.
   is_owner: Bool = false,
-  host: Size? = none,       // the nearest owner above it
-  is_shelf: Bool = false,   // whether it has owners below it, and is no permit's or address's
-  is_buried: Bool = false,  // whether it, or a folder above it, dissents
+  is_inferred: Bool = false,  // whether its subject comes from what it holds, and not from its name
+  host: Size? = none,         // the nearest owner above it
+  is_shelf: Bool = false,     // whether it has owners below it, and is no permit's or address's
+  is_buried: Bool = false,    // whether it, or a folder above it, dissents
 }
 
 pub type Layout {
@@ -59,10 +60,45 @@ fn read_names(register: Register, tree: Tree) -> List<Clues> {
 }
 
 fn Layout.find_owners(edit self) {
+  named = @subjects_with_folders()
   for at in 1..@places.size {
     @places[at].host = @owner_at(@tree.entries[at].parent)
     if @only_mentions_street(at) { @places[at].clues.subjects.clear() }
+    if @inferred_subject(at, named) is some(subject) {
+      @places[at].clues.subjects.push(subject)
+      @places[at].is_inferred = true
+    }
+
     @places[at].is_owner = @tree.is_folder(at) and @adds_to_host(at)
+  }
+}
+
+fn Layout.subjects_with_folders(self) -> Set<Subject> {
+  var named = Set<Subject>()
+  for at, place in @places {
+    if @tree.is_folder(at) { named.extend(place.clues.subjects) }
+  }
+
+  named
+}
+
+// "Smith garage" is a permit's folder if its contents say so, and no folder is named for that
+// permit.
+fn Layout.inferred_subject(self, at: Size, named: Set<Subject>) -> Subject? {
+  leaning = try @places[at].leaning
+  if not @subjects(at).is_empty() or not @is_unfiled(at) or leaning.witnesses < 2 { return none }
+  subject = leaning.subject
+  has_folder = named.has(subject) or @stand_ins(subject).any(other => named.has(other))
+  if has_folder { none } else { subject }
+}
+
+// An office may have a folder for each permit, for each address or for both. These are the subjects
+// whose folders keep this one's documents, if it has no folder itself.
+fn Layout.stand_ins(self, subject: Subject) -> List<Subject> {
+  match subject {
+    :permit(_) => if @register.wider(subject) is some(address) { [address] } else { [] }
+    :address(address) => @register.addresses[address].permits.map(id => Subject.permit(id))
+    :street(_) => []
   }
 }
 
@@ -164,17 +200,10 @@ pub fn Layout.folder_of(self, subject: Subject, outside: Size) -> Size? {
   if @tree.holds(outside, folder) { none } else { folder }
 }
 
-// The folders that keep a subject's documents. An office may have a folder for each permit, for
-// each address or for both.
+// The folders that keep a subject's documents.
 pub fn Layout.keepers(self, subject: Subject, outside: Size) -> List<Size> {
   if @folder_of(subject, outside) is some(folder) { return [folder] }
-  match subject {
-    :permit(_) => [@register.wider(subject)].filter_map(wider => @folder_of(try wider, outside))
-    :address(address) => @register.addresses[address].permits.filter_map(
-      permit => @folder_of(:permit(permit), outside)
-    )
-    :street(_) => []
-  }
+  @stand_ins(subject).filter_map(other => @folder_of(other, outside))
 }
 
 // The folder itself if it's an owner, and otherwise the nearest owner above it.
