@@ -115,7 +115,7 @@ fn Guide.home_by_link(self, stray: Stray, keepers: [Size]) -> Home? {
     if @office.tree.holds(stray.at, trail.folder) { return false }
     owner = @office.owner_at(trail.folder)
     if keepers.any(keeper => owner == keeper) { return true }
-    if stray.cause is :contents and not keepers.is_empty() { return false }
+    if stray.cause is :contents | :loose and not keepers.is_empty() { return false }
     if owner is some(folder) {
       @office.subjects(folder).any(subject => @office.register.covers(subject, stray.subject))
     } else {

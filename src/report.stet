@@ -29,6 +29,7 @@ fn why(office: Layout, finding: Finding) -> Text {
   evidence = match stray.cause {
     :name => "its name says {subject}"
     :contents => "the names in it say {subject}"
+    :loose => return "it's about {subject}, but lies outside every permit's folder"
     :collection(permits) => "it holds the folders of {subject} and {permits - 1} more"
   }
 

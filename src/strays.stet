@@ -8,6 +8,7 @@ pub type Cause =
   | name                       // its own name disagrees with the folder that it's in
   | contents                   // its name says nothing, but what it holds disagrees
   | collection(permits: Size)  // it holds permits' folders, as a year's does, and is in a permit's
+  | loose                      // it lies on a shelf, and not in the folder that its subject has
 
 pub data Stray { at: Size, subject: Subject, cause: Cause }
 
@@ -71,6 +72,32 @@ fn judge_collection(office: Layout, at: Size) -> Stray? {
   Stray { at, subject, cause: :collection(permits.size) }
 }
 
+// A loose folder might be anything, such as an inbox, so it counts only if it's what permits
+// commonly have, and its permit lacks one.
+fn judge_loose(office: Layout, at: Size) -> Stray? {
+  place = office.places[at]
+  if place.is_owner
+      or place.is_shelf
+      or not office.places[office.tree.entries[at].parent].is_shelf {
+    return none
+  }
+
+  if not office.tree.is_folder(at) {
+    [subject] = office.subjects(at) else return none
+    has_home = not office.keepers(subject, at).is_empty()
+    is_stray = has_home and not office.is_vouched_for(at, subject)
+    return if is_stray { Stray { at, subject, cause: :loose } } else { none }
+  }
+
+  leaning = try place.leaning
+  is_stray = leaning.is_firm
+    and office.is_common_subfolder(at)
+    and office.keepers(leaning.subject, at).any(home => not office.has_subfolder_like(home, at))
+    and not office.is_vouched_for(at, leaning.subject)
+
+  if is_stray { Stray { at, subject: leaning.subject, cause: :loose } } else { none }
+}
+
 // Judges one entry, without asking whether a folder above it has strayed.
 fn judge(office: Layout, at: Size) -> Stray? {
   if office.tree.entries[at].kind is :link { return none }
@@ -78,8 +105,12 @@ fn judge(office: Layout, at: Size) -> Stray? {
     return Stray { at, subject: office.subjects(at)[0], cause: :name }
   }
 
-  if not office.tree.is_folder(at) or not office.subjects(at).is_empty() { return none }
-  judge_contents(office, at) else judge_collection(office, at)
+  if office.tree.is_folder(at) and office.subjects(at).is_empty() {
+    moved = judge_contents(office, at) else judge_collection(office, at)
+    if moved is not none { return moved }
+  }
+
+  if office.is_unfiled(at) { judge_loose(office, at) } else { none }
 }
 
 // Returns the strays in the tree's order. None of them is inside another.

@@ -168,3 +168,17 @@ test "a house's folder that's buried is found by what it holds, and not by its n
 test "a street that's only mentioned is no stray" {
   expect strays_in(["BP-20-1/Photos/Elm Rd/IMG_1.jpg", "BP-20-1/Elm Rd.jpg"]) == []
 }
+
+test "a document that was dropped beside the permits' folders is a stray, if it has a home" {
+  loose = each("2020/BP-20-1 plan.pdf", "BP-20-1 plan.pdf")
+  expect strays_in(["2020/BP-20-1/", loose]) == [loose]
+  expect strays_in(["2020/BP-20-2/", loose]) == []
+  expect strays_in(["2020/BP-20-1/plan -> /office/{loose}", loose]) == []
+  expect strays_in(["2020/BP-20-1/", "2020/BP-20-1 to BP-20-4 index.pdf"]) == []
+}
+
+test "so is a subfolder, if its permit is missing one" {
+  office: List<Text> = ["BP-20-1/", "BP-20-2/Plans/", "BP-20-3/Plans/", "Plans/BP-20-1.pdf"]
+  expect strays_in(office) == ["Plans/"]
+  expect strays_in(office + ["BP-20-1/Plans/"]) == []
+}

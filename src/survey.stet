@@ -26,11 +26,13 @@ table Sign             | points: Int {
   contents_contradict  | -1
   name_is_taken        | -1  // it may be a copy that someone wanted here
   shares_hosts_address | -1  // the register may only lack a mark
+  is_loose             | -2  // it may only be waiting to be filed
 }
 
 fn signs(office: Layout, stray: Stray, home: Home) -> List<Sign> {
   var found: List<Sign> = [if stray.subject is :permit(_) { :names_permit } else { :names_address }]
   if home.gap.fit() is :matching { found.push(:gap_matches) }
+  if stray.cause is :loose { found.push(:is_loose) }
   if home.gap is :name_taken { found.push(:name_is_taken) }
 
   if stray.cause is :collection(_) {

@@ -39,3 +39,7 @@ test "a folder that holds a stray of its own is marked" {
   expect ranking(["BP-20-1/x/BP-20-2 a", "BP-20-1/x/BP-20-2 b", "BP-20-1/x/BP-20-3"])
     == ["BP-20-1/x/ high, mixed"]
 }
+
+test "what's only loose ranks low" {
+  expect ranking(["BP-20-1/a.pdf", "BP-20-1 fee.pdf"]) == ["BP-20-1 fee.pdf low"]
+}
