@@ -138,3 +138,8 @@ test "where an office files by street, a folder goes back to its street" {
   expect home_in(["Oak St/2020/BP-20-1/BP-20-2/"]) == "Oak St/2020/"
   expect first_home(["all/Oak St/12/Elm Rd/7/"]) == ("all/", :missing_folder)
 }
+
+test "a home may be known only by its contents" {
+  expect home_in(["BP-20-1/BP-20-3 c.pdf", "Jones/BP-20-3 a.pdf", "Jones/BP-20-3 b.pdf"])
+    == "Jones/"
+}

@@ -102,7 +102,8 @@ fn judge_loose(office: Layout, at: Size) -> Stray? {
 fn judge(office: Layout, at: Size) -> Stray? {
   if office.tree.entries[at].kind is :link { return none }
   if office.dissents(at) {
-    return Stray { at, subject: office.subjects(at)[0], cause: :name }
+    cause: Cause = if office.places[at].is_inferred { :contents } else { :name }
+    return Stray { at, subject: office.subjects(at)[0], cause }
   }
 
   if office.tree.is_folder(at) and office.subjects(at).is_empty() {

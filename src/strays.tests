@@ -169,6 +169,25 @@ test "a street that's only mentioned is no stray" {
   expect strays_in(["BP-20-1/Photos/Elm Rd/IMG_1.jpg", "BP-20-1/Elm Rd.jpg"]) == []
 }
 
+test "a permit's folder is known by its contents, if no folder is named for it" {
+  office: List<Text> = [
+    "2020/Jones deck/BP-20-3 a.pdf",
+    "2020/Jones deck/BP-20-3 b.pdf",
+    "2020/Smith garage/BP-20-1 application.pdf",
+    "2020/Smith garage/Plans/12 Oak St.pdf",
+  ]
+
+  expect strays_in(office) == []
+  stray = each("2020/Smith garage/BP-20-2/", "2020/Smith garage/BP-20-3 c.pdf")
+  expect strays_in(office + [stray]) == [stray]
+  expect strays_in(office + ["2020/Smith garage/Lee/BP-20-2.pdf"]) == ["2020/Smith garage/Lee/"]
+}
+
+test "an inbox belongs to no permit" {
+  expect strays_in(["BP-20-1/", "Inbox/BP-20-1 a.pdf", "Inbox/BP-20-1 b.pdf", "Inbox/BP-20-2.pdf"])
+    == []
+}
+
 test "a document that was dropped beside the permits' folders is a stray, if it has a home" {
   loose = each("2020/BP-20-1 plan.pdf", "BP-20-1 plan.pdf")
   expect strays_in(["2020/BP-20-1/", loose]) == [loose]

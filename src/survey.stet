@@ -25,6 +25,7 @@ table Sign             | points: Int {
   contents_confirm     | 1
   contents_contradict  | -1
   name_is_taken        | -1  // it may be a copy that someone wanted here
+  host_is_inferred     | -1
   shares_hosts_address | -1  // the register may only lack a mark
   is_loose             | -2  // it may only be waiting to be filed
 }
@@ -34,6 +35,10 @@ fn signs(office: Layout, stray: Stray, home: Home) -> List<Sign> {
   if home.gap.fit() is :matching { found.push(:gap_matches) }
   if stray.cause is :loose { found.push(:is_loose) }
   if home.gap is :name_taken { found.push(:name_is_taken) }
+
+  if office.places[stray.at].host is some(host) and office.places[host].is_inferred {
+    found.push(:host_is_inferred)
+  }
 
   if stray.cause is :collection(_) {
     found.push(:contents_confirm)

@@ -43,3 +43,8 @@ test "a folder that holds a stray of its own is marked" {
 test "what's only loose ranks low" {
   expect ranking(["BP-20-1/a.pdf", "BP-20-1 fee.pdf"]) == ["BP-20-1 fee.pdf low"]
 }
+
+test "a stray ranks lower in a folder that's known only by its contents" {
+  expect ranking(["Jones/7 Elm Rd a.pdf", "Jones/7 Elm Rd b.pdf", "Jones/9 Elm Rd.pdf"])
+    == ["Jones/9 Elm Rd.pdf low"]
+}
