@@ -4,6 +4,9 @@ import ./leanings { Leaning }
 import ./links
 import ./register { Register, Subject }
 import ./tree { Tree }
+import ./words
+
+const range_words: List<Text> = ["to", "thru", "through", "permits"]
 
 // What's known about one entry of the tree.
 pub data Place {
@@ -63,7 +66,7 @@ fn Layout.find_owners(edit self) {
   named = @subjects_with_folders()
   for at in 1..@places.size {
     @places[at].host = @owner_at(@tree.entries[at].parent)
-    if @only_mentions_street(at) { @places[at].clues.subjects.clear() }
+    if @only_mentions_street(at) or @is_range(at) { @places[at].clues.subjects.clear() }
     if @inferred_subject(at, named) is some(subject) {
       @places[at].clues.subjects.push(subject)
       @places[at].is_inferred = true
@@ -109,6 +112,35 @@ fn Layout.only_mentions_street(self, at: Size) -> Bool {
   not @is_unfiled(at) and not @tree.children(at).any(child => {
     @tree.is_folder(child) and @subjects(child).any(own => @register.covers(:street(street), own))
   })
+}
+
+// The serial numbers of the permits in an entry's name.
+fn Layout.serials(self, at: Size) -> List<Int> {
+  @subjects(at).filter_map(subject => {
+    :permit(permit) = subject else return none
+    @register.position_of(permit)?.serial
+  })
+}
+
+// "BP-100 to 199" is a shelf, and not BP-100's folder. Its name has no other words, and it holds a
+// folder for the permit that it names, and one for another in the range.
+fn Layout.is_range(self, at: Size) -> Bool {
+  if not @tree.is_folder(at) or not @is_unfiled(at) { return false }
+  [:permit(permit), ..] = @subjects(at) else return false
+  number = words.split(@register.permits[permit].number).map(word => word.text)
+  has_other_words = words.split(@tree.entries[at].name).any(
+    word => not word.is_number and not number.has(word.text) and not range_words.has(word.text)
+  )
+  if has_other_words { return false }
+
+  named = @serials(at)
+  bounds = if @places[at].clues.serial is some(other) { named + [Int(other)] } else { named }
+  [low, high] = bounds.sorted() else return false
+
+  held =
+    @tree.children(at).filter(child => @tree.is_folder(child)).flat_map(child => @serials(child))
+  held.any(serial => named.has(serial))
+    and held.any(serial => low <= serial <= high and serial != held[0])
 }
 
 // Whether the entry is in no permit's folder, and no address's.

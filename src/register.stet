@@ -147,6 +147,15 @@ pub fn Register.find_permit(self, number: Str) -> PermitId? { @permit_ids.get(ke
 
 pub fn Register.find_street(self, key: Str) -> StreetId? { @street_ids.get(key) }
 
+// A permit number as a place in a series. BP-2021-0042 is number 42 of the series BP-2021.
+pub data Position { series: Text, serial: Int }
+
+pub fn Register.position_of(self, permit: PermitId) -> Position? {
+  parts = words.split(@permits[permit].number)
+  last = try parts.find_last_where(word => word.is_number)
+  Position { series: words.key_of(parts[..last]), serial: try parts[last].text.to_int() }
+}
+
 // The next wider subject: a permit's address, or an address's street.
 pub fn Register.wider(self, subject: Subject) -> Subject? {
   match subject {

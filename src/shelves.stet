@@ -1,16 +1,6 @@
 // Finds where a permit's folder would stand. A shelf is a folder of permits, such as a year's.
 import ./layout { Layout }
-import ./register { PermitId, Subject }
-import ./words
-
-// A permit number as a place in a series. BP-2021-0042 is number 42 of the series BP-2021.
-pub data Position { series: Text, serial: Int }
-
-pub fn position_of(number: Str) -> Position? {
-  parts = words.split(number)
-  last = try parts.find_last_where(word => word.is_number)
-  Position { series: words.key_of(parts[..last]), serial: try parts[last].text.to_int() }
-}
+import ./register { PermitId, Position, Subject }
 
 data Slot { serial: Int, shelf: Size }
 data Span { lowest: Int, highest: Int }
@@ -34,7 +24,7 @@ pub fn Shelves.new(office: Layout) -> Shelves {
 }
 
 fn Shelves.add(edit self, permit: PermitId, shelf: Size) {
-  Position { series, serial } = position_of(@office.register.permits[permit].number) else return
+  Position { series, serial } = @office.register.position_of(permit) else return
   @slots.get_or_insert(series, []).push(Slot { serial, shelf })
   edit span = @spans.get_or_insert((series, shelf), Span { lowest: serial, highest: serial })
   span = Span { lowest: min(span.lowest, serial), highest: max(span.highest, serial) }
@@ -50,7 +40,7 @@ pub fn Shelves.above(self, at: Size, within: Size? = none) -> Size {
 // The shelf with the nearest number in the permit's series. A slip of the mouse seldom goes far, so
 // `nearby` wins if it has numbers on both sides, or if it ties.
 fn Shelves.by_number(self, permit: PermitId, nearby: Size) -> Size? {
-  Position { series, serial } = try position_of(@office.register.permits[permit].number)
+  Position { series, serial } = try @office.register.position_of(permit)
   if @spans.get((series, nearby)) is some(span) and span.lowest < serial < span.highest {
     return nearby
   }

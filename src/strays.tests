@@ -201,3 +201,15 @@ test "so is a subfolder, if its permit is missing one" {
   expect strays_in(office) == ["Plans/"]
   expect strays_in(office + ["BP-20-1/Plans/"]) == []
 }
+
+test "a folder that's named for a range of permits is a shelf" {
+  shelf = each("BP-20-1 to BP-20-3", "BP-20-1 - 99", "BP-20-0 thru BP-20-3")
+  office: List<Text> = ["{shelf}/BP-20-1/", "{shelf}/BP-20-2/", "{shelf}/BP-20-3/BP-20-4/"]
+  expect strays_in(office) == ["{shelf}/BP-20-3/BP-20-4/"]
+}
+
+test "a permit's folder with another number in its name is not" {
+  expect strays_in(["BP-20-1 deck 2021/BP-20-2/"]) == ["BP-20-1 deck 2021/BP-20-2/"]
+  expect strays_in(["BP-20-1 deck 2021/BP-20-1 plans/", "BP-20-1 deck 2021/BP-20-2/"])
+    == ["BP-20-1 deck 2021/BP-20-2/"]
+}
