@@ -8,8 +8,9 @@ SPEC.md is a short brief, so these were decided here. The owner may want them ot
 - **Is the relative of a relative related?** No. A mark on either permit's row relates those two
   permits, and no others. Sharing an address doesn't relate two permits either.
 - **Which symbolic links are deliberate?** All of them, since dragging doesn't make one by accident.
-- **Is a permit in the wrong year's folder a stray?** No. The register has no dates, and offices
-  differ on whether they file by the year of application, issue or closing.
+- **Is a permit in another year's folder a stray?** Only if nearly all the permits beside it have
+  that folder's year in their numbers, since some offices file by the year of closing. Even then its
+  confidence is never high.
 
 ## Rules that must always hold
 1. The survey never changes, moves or removes anything.

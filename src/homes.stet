@@ -91,6 +91,8 @@ fn Guide.home_on_shelf(self, stray: Stray, shelf: Size) -> Home {
     :name_taken
   } else if @inventory.is_partly_unread(none) {
     :unreadable
+  } else if @office.folder_of(stray.subject, stray.at) is not none {
+    :nothing_missing
   } else if @office.tree.is_folder(stray.at) {
     :missing_folder
   } else {
@@ -130,11 +132,11 @@ pub fn Guide.home_of(self, stray: Stray) -> Home {
   keepers = @office.keepers(stray.subject, stray.at)
   if @home_by_link(stray, keepers) is some(home) { return home }
 
+  if stray.cause is :other_year(shelf) { return @home_on_shelf(stray, shelf) }
+
   // A collection is a shelf itself, so it goes beside the shelf that it's buried in.
   if stray.cause is :collection(_) {
-    home = @home_on_shelf(stray, @office.tree.entries[@shelves.above(stray.at)].parent)
-    is_copy = home.gap is :missing_folder and @office.folder_of(stray.subject, stray.at) is not none
-    return if is_copy { Home { ..home, gap: :nothing_missing } } else { home }
+    return @home_on_shelf(stray, @office.tree.entries[@shelves.above(stray.at)].parent)
   }
 
   if keepers.is_empty() or @is_permit_folder(stray) {

@@ -143,3 +143,9 @@ test "a home may be known only by its contents" {
   expect home_in(["BP-20-1/BP-20-3 c.pdf", "Jones/BP-20-3 a.pdf", "Jones/BP-20-3 b.pdf"])
     == "Jones/"
 }
+
+test "what's in the wrong year goes to its own" {
+  year: List<Text> = ["all/2020/BP-20-2/", "all/2020/BP-20-3/"]
+  expect first_home(year + ["all/2020/BP-21-1/", "all/2021/"]) == ("all/2021/", :missing_folder)
+  expect first_home(year + ["all/2020/2021/BP-21-1/"]) == ("all/", :missing_folder)
+}

@@ -29,6 +29,10 @@ fn why(office: Layout, finding: Finding) -> Text {
   evidence = match stray.cause {
     :name => "its name says {subject}"
     :contents => "the names in it say {subject}"
+    :other_year(_) => {
+      verb = if office.places[stray.at].is_owner { "is" } else { "holds" }
+      return "it {verb} the folder of {subject}, but it's among another year's permits"
+    }
     :loose => return "it's about {subject}, but lies outside every permit's folder"
     :collection(permits) => "it holds the folders of {subject} and {permits - 1} more"
   }

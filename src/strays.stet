@@ -2,6 +2,7 @@
 import ./layout { Layout }
 import ./leanings { Leaning }
 import ./register { Subject }
+import ./years { Misplaced }
 
 // Why an entry is taken for a stray.
 pub type Cause =
@@ -9,6 +10,7 @@ pub type Cause =
   | contents                   // its name says nothing, but what it holds disagrees
   | collection(permits: Size)  // it holds permits' folders, as a year's does, and is in a permit's
   | loose                      // it lies on a shelf, and not in the folder that its subject has
+  | other_year(home: Size)     // its number or its name is of another year than its shelf
 
 pub data Stray { at: Size, subject: Subject, cause: Cause }
 
@@ -99,11 +101,15 @@ fn judge_loose(office: Layout, at: Size) -> Stray? {
 }
 
 // Judges one entry, without asking whether a folder above it has strayed.
-fn judge(office: Layout, at: Size) -> Stray? {
+fn judge(office: Layout, misdated: Map<Size, Misplaced>, at: Size) -> Stray? {
   if office.tree.entries[at].kind is :link { return none }
   if office.dissents(at) {
     cause: Cause = if office.places[at].is_inferred { :contents } else { :name }
     return Stray { at, subject: office.subjects(at)[0], cause }
+  }
+
+  if misdated.get(at) is some(misplaced) {
+    return Stray { at, subject: misplaced.subject, cause: :other_year(misplaced.home) }
   }
 
   if office.tree.is_folder(at) and office.subjects(at).is_empty() {
@@ -116,9 +122,10 @@ fn judge(office: Layout, at: Size) -> Stray? {
 
 // Returns the strays in the tree's order. None of them is inside another.
 pub fn find(office: Layout) -> List<Stray> {
+  misdated = years.find(office)
   var strays = List<Stray>(), at: Size = 1
   while at < office.tree.entries.size {
-    if judge(office, at) is some(stray) {
+    if judge(office, misdated, at) is some(stray) {
       strays.push(stray)
       at = office.tree.entries[at].end
     } else {

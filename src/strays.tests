@@ -213,3 +213,18 @@ test "a permit's folder with another number in its name is not" {
   expect strays_in(["BP-20-1 deck 2021/BP-20-1 plans/", "BP-20-1 deck 2021/BP-20-2/"])
     == ["BP-20-1 deck 2021/BP-20-2/"]
 }
+
+test "a permit or a whole year among another year's permits is a stray" {
+  year: List<Text> = ["2020/BP-20-2/", "2020/BP-20-3/"]
+  expect strays_in(year + ["2020/BP-21-1/a.pdf", "2021/"]) == ["2020/BP-21-1/"]
+  expect strays_in(year + ["2020/2021/BP-21-1/", "2020/2021/BP-21-2/"]) == ["2020/2021/"]
+}
+
+test "unless the office plainly doesn't go by the number's year, or has a reason" {
+  year: List<Text> = ["2020/BP-20-1/", "2020/BP-20-2/"]
+  expect strays_in(year + ["2020/BP-21-1/", "2020/BP-21-2/", "2021/"]) == []
+  expect strays_in(year + ["2020/BP-21-1/"]) == []
+  expect strays_in(year + ["2020/EL-21-1/", "2021/"]) == []
+  expect strays_in(year + ["2020/BP-21-1/", "2021/BP-21-2/", "2021/BP-21-1 -> ../2020/BP-21-1"])
+    == []
+}

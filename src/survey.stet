@@ -28,11 +28,13 @@ table Sign             | points: Int {
   host_is_inferred     | -1
   shares_hosts_address | -1  // the register may only lack a mark
   is_loose             | -2  // it may only be waiting to be filed
+  is_in_other_year     | -3  // it may have been carried over on purpose
 }
 
 fn signs(office: Layout, stray: Stray, home: Home) -> List<Sign> {
   var found: List<Sign> = [if stray.subject is :permit(_) { :names_permit } else { :names_address }]
   if home.gap.fit() is :matching { found.push(:gap_matches) }
+  if stray.cause is :other_year(_) { found.push(:is_in_other_year) }
   if stray.cause is :loose { found.push(:is_loose) }
   if home.gap is :name_taken { found.push(:name_is_taken) }
 
@@ -64,7 +66,7 @@ fn is_mixed(office: Layout, stray: Stray) -> Bool {
     if office.tree.entries[at].kind is :link or office.subjects(at).is_empty() { continue }
     if office.places[at].host != office.places[stray.at].host {
       if office.dissents(at) { return true }
-    } else if stray.cause is not :collection(_) {
+    } else if stray.cause is :contents | :loose | :name {
       if not office.agrees(stray.subject, office.subjects(at)) { return true }
     }
   }

@@ -1,0 +1,82 @@
+// Finds permits' folders, and whole years, that were dropped into another year's folder.
+import ./layout { Layout }
+import ./register { PermitId, Subject }
+import ./words
+
+// Only the last two digits of a year are compared, since a permit number may have no more.
+type Year = Int where 0 <= it < 100
+
+pub data Misplaced { subject: Subject, home: Size }
+
+// A folder that's plainly of one year, with a permit that shows it.
+data Dated { at: Size, year: Year, permit: PermitId }
+
+fn full_year(word: words.Word) -> Year? {
+  number = try word.text.to_int()
+  if word.text.size == 4 and 1900 <= number <= 2099 { number % 100 } else { none }
+}
+
+// BP-2021-0042 and BP-21-0042 have a year, and BP-2021 doesn't.
+fn year_of_permit(office: Layout, permit: PermitId) -> Year? {
+  numbers = words.split(office.register.permits[permit].number).filter(word => word.is_number)
+  [first, _, ..] = numbers else return none
+  if first.text.size == 2 { Year.of(try first.text.to_int()) } else { full_year(first) }
+}
+
+fn year_in_name(office: Layout, at: Size) -> Year? {
+  if not office.tree.is_folder(at) or not office.subjects(at).is_empty() { return none }
+  [number] =
+    words.split(office.tree.entries[at].name).filter(word => word.is_number) else return none
+  full_year(number)
+}
+
+fn dated_permit(office: Layout, at: Size) -> Dated? {
+  [:permit(permit)] = office.subjects(at) else return none
+  if not office.places[at].is_owner { return none }
+  Dated { at, year: try year_of_permit(office, permit), permit }
+}
+
+fn dated_shelf(office: Layout, at: Size) -> Dated? {
+  year = try year_in_name(office, at)
+  held = office.tree.children(at).filter_map(child => dated_permit(office, child))
+  Dated { ..try held.first_where(dated => dated.year == year), at }
+}
+
+// Some offices file by the year of closing, so that many numbers differ from their folder's year.
+fn files_by_number(natives: Int, others: Int) -> Bool {
+  natives >= 2 and (others == 1 or natives >= 5 * others)
+}
+
+fn misplaced_on(office: Layout, shelf: Size, year: Year) -> List<(Size, Misplaced)> {
+  held = office.tree.children(shelf)
+    .filter_map(child => dated_permit(office, child) else dated_shelf(office, child))
+  others = held.filter(dated => dated.year != year)
+  if others.is_empty() or not files_by_number(held.size - others.size, others.size) { return [] }
+
+  above = office.tree.entries[shelf].parent
+  siblings = office.tree.children(above)
+  others.filter_map(dated => {
+    subject = Subject.permit(dated.permit)
+    if office.is_vouched_for(dated.at, subject) { return none }
+    if not office.places[dated.at].is_owner {
+      return (dated.at, Misplaced { subject, home: above })
+    }
+
+    relatives = office.register.permits[dated.permit].related
+    if relatives.any(relative => year_of_permit(office, relative) == year) { return none }
+    home = try siblings.first_where(sibling => year_in_name(office, sibling) == dated.year)
+    (dated.at, Misplaced { subject, home })
+  })
+}
+
+// Returns what's misplaced, by entry.
+pub fn find(office: Layout) -> Map<Size, Misplaced> {
+  var found = Map<Size, Misplaced>()
+  for shelf, place in office.places {
+    if place.is_shelf and year_in_name(office, shelf) is some(year) {
+      for (at, misplaced) in misplaced_on(office, shelf, year) { found[at] = misplaced }
+    }
+  }
+
+  found
+}
