@@ -234,8 +234,15 @@ pub fn Layout.folder_of(self, subject: Subject, outside: Size) -> Size? {
 
 // The folders that keep a subject's documents.
 pub fn Layout.keepers(self, subject: Subject, outside: Size) -> List<Size> {
-  if @folder_of(subject, outside) is some(folder) { return [folder] }
-  @stand_ins(subject).filter_map(other => @folder_of(other, outside))
+  others = @stand_ins(subject).filter_map(other => @folder_of(other, outside))
+  folder = @folder_of(subject, outside) else return others
+
+  // An address's folder may be only a wrapper for its permits'.
+  is_wrapper = subject is :address(_)
+    and not others.is_empty()
+    and @tree.children(folder).all(child => @places[child].is_owner)
+
+  if is_wrapper { others } else { [folder] }
 }
 
 // The folder itself if it's an owner, and otherwise the nearest owner above it.

@@ -1,3 +1,4 @@
+import ./report
 import ./samples
 
 fn ranking(paths: [Text]) -> List<Text> {
@@ -47,4 +48,137 @@ test "what's only loose ranks low" {
 test "a stray ranks lower in a folder that's known only by its contents" {
   expect ranking(["Jones/7 Elm Rd a.pdf", "Jones/7 Elm Rd b.pdf", "Jones/9 Elm Rd.pdf"])
     == ["Jones/9 Elm Rd.pdf low"]
+}
+
+// The tests below drag things about in a tidy office, so they know the truth without the survey's
+// help.
+
+table Job | number: Str | year: Str | house: Str | street: Str {
+  garage  | "BP-20-1"   | "2020"    | "12"       | "Oak St"
+  deck    | "BP-20-2"   | "2020"    | "14"       | "Oak St"
+  roof    | "BP-20-3"   | "2020"    | "7"        | "Elm Rd"
+  porch   | "BP-21-1"   | "2021"    | "9"        | "Elm Rd"
+  shed    | "BP-21-2"   | "2021"    | "30"       | "Pine Ave"
+  pool    | "BP-21-3"   | "2021"    | "32"       | "Pine Ave"
+}
+
+type Scheme =
+  | by_number
+  | by_year
+  | by_address
+  | by_address_and_number
+  | by_street
+  | by_street_and_house
+
+fn Job.folder(self, scheme: Scheme) -> Text {
+  match scheme {
+    :by_number => "{@number}/"
+    :by_year => "{@year}/{@number} {@house} {@street}/"
+    :by_address => "{@house} {@street}/"
+    :by_address_and_number => "{@house} {@street}/{@number}/"
+    :by_street => "{@street}/{@house} {@street}/"
+    :by_street_and_house => "{@street}/{@house}/"
+  }
+}
+
+fn tidy_office(scheme: Scheme) -> List<Text> {
+  Job.all.flat_map(job => {
+    papers: List<Text> = [
+      "{job.number} application.pdf",
+      "Inspections/{job.number} inspection 1.pdf",
+      "Inspections/{job.number} inspection 2.pdf",
+      "Inspections/{job.number} inspection 3.pdf",
+      "Photos/{job.house} {job.street} front.jpg",
+      "Photos/{job.house} {job.street} back.jpg",
+      "Photos/IMG_0014.jpg",
+      "Notes/call.txt",
+    ]
+
+    papers.map(paper => job.folder(scheme) + paper)
+  })
+}
+
+// Splits a path into its folder, with a final slash, and its last name.
+fn split_path(path: Str) -> (Text, Text) {
+  at = path.trim_suffix("/").find_last('/') else return ("./", path)
+  (path[..at + 1], path[at + 1..])
+}
+
+test "a tidy office is clean, however it files" {
+  expect ranking(tidy_office(each(Scheme.all))) == []
+}
+
+test "after any one slip there's one report, which leads back to where the thing was" {
+  set_time_limit(120s)
+  (scheme, from, into) = (each(Scheme.all), each(Job.all), each(Job.all))
+  if from == into { return }
+
+  part = each(
+    "",
+    "Photos/",
+    "{from.number} application.pdf",
+    "Inspections/{from.number} inspection 2.pdf",
+  )
+  dragged = from.folder(scheme) + part
+  (home, name) = split_path(dragged)
+  dropped = into.folder(scheme) + each("Notes/", "Inspections/", "") + name
+  tidy = tidy_office(scheme)
+  if tidy.any(path => path.starts_with(dropped)) { return }  // The two folders would merge.
+
+  paths =
+    tidy.map(path => if path.strip_prefix(dragged) is some(rest) { dropped + rest } else { path })
+  (register, names) = (samples.known_permits(), samples.tree_of(paths + [home.trim_prefix("./")]))
+  found = findings(Layout(register, names))
+  expect found.map(finding => names.path(finding.stray.at)) == [dropped]
+  expect names.path(found[0].home.folder) == home and found[0].home.gap.fit() is :matching
+}
+
+table Name     | text: Str {
+  first        | "BP-20-1"
+  second       | "BP-20-2"
+  same_address | "BP-20-4"
+  relative     | "EL-21-1"
+  later        | "BP-21-1"
+  joint        | "BP-20-1 to BP-20-3"
+  address      | "12 Oak St"
+  street       | "Elm Rd"
+  house        | "7"
+  year         | "2020"
+  next_year    | "2021"
+  plain        | "Plans"
+}
+
+type Ending = folder | document(Name) | link(up: Bool, to: Name)
+data Line { folders: List<Name>, ending: Ending }
+
+fn Line.path(self) -> Text {
+  @folders.map(name => "{name.text}/").join("") + match @ending {
+    :folder => ""
+    :document(name) => "{name.text}.pdf"
+    :link(up, to) => "{to.text} link -> {if up { "../" } else { "/office/" }}{to.text}"
+  }
+}
+
+test "in any tree, reports don't nest, spare links, and lead to a folder elsewhere" (
+  lines: List<Line>,
+) {
+  (register, names) = (samples.known_permits(), samples.tree_of(lines.map(line => line.path())))
+  office = Layout(register, names)
+  found = findings(office)
+  paths = found.map(finding => names.path(finding.stray.at))
+  for index, finding in found {
+    (path, home) = (paths[index], names.path(finding.home.folder))
+    expect not path.ends_with("link") and home.ends_with("/")
+    expect not home.starts_with(path) and home != split_path(path).0
+    expect not paths.any(other => other != path and other.starts_with(path))
+  }
+
+  expect report.as_text(office, found, true).count("Home:") == found.size
+}
+
+test "house numbers alone never lead anywhere" (lines: List<List<u8>>) {
+  houses = ["12", "14", "7", "9", "No. 30", "32 plans", "1"]
+  paths =
+    lines.map(line => "BP-20-1/" + line.map(pick => "{houses[Int(pick) % 7]}/").join("") + "14.pdf")
+  expect ranking(paths + ["BP-20-2/", "7 Elm Rd/", "Oak St/"]) == []
 }
