@@ -2,7 +2,7 @@
 import ./clues { Clues, Finder }
 import ./leanings { Leaning }
 import ./links
-import ./register { Register, Subject }
+import ./register { PermitId, Register, Subject }
 import ./tree { Tree }
 import ./words
 
@@ -175,8 +175,19 @@ fn Layout.note_vouchers(edit self) {
   }
 }
 
+// Whether the only links that vouch for anything do so for permits that are unrelated to this one.
+pub spec fn Layout.has_no_link_for(self, permit: PermitId) -> Bool {
+  every _, subjects in @vouchers {
+    every subject in subjects {
+      subject is :permit(other) and not @register.is_same_or_related(permit, other)
+    }
+  }
+}
+
 // Whether the subject links to the entry, or to a folder around it that's no higher than its host.
 pub fn Layout.is_vouched_for(self, at: Size, subject: Subject) -> Bool {
+  claim if subject is :permit(permit) and @has_no_link_for(permit) { not result }
+
   var above = at
   loop {
     if @vouchers.get(above) is some(subjects) and @agrees(subject, subjects) { return true }

@@ -33,7 +33,8 @@ fn read_register(file: cli.File) -> register.Register {
 }
 
 fn run(options: Options) -> Outcome {
-  claim never uses files except [files.read]
+  // A survey that missed part of the tree never passes for a whole one.
+  claim if result is :clean | :found_strays { walk.list returned walk.Listing { problems: [], .. } }
 
   known = read_register(options.register) catch e {
     match e {
@@ -76,6 +77,8 @@ fn outcome(stray_count: Size, problem_count: Size) -> Outcome {
 }
 
 fn main() -> u8 {
+  claim never uses files except [files.read]
+
   options = cli.read<Options>("strays") catch e { return cli.report(e) }
   run(options).exit_code
 }

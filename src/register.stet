@@ -180,11 +180,15 @@ fn Register.permit_agrees(self, permit: PermitId, other: Subject) -> Bool {
     or @permits[permit].related.any(relative => @covers(other, :permit(relative)))
 }
 
+pub spec fn Register.is_same_or_related(self, first: PermitId, second: PermitId) -> Bool {
+  first == second or (@permits.get(Int(first)) is some(permit) and permit.related.has(second))
+}
+
 // Whether something about one subject may be filed with the other.
 pub fn Register.agree(self, a: Subject, b: Subject) -> Bool {
   // Two permits agree only if they're the same or related, even at one address.
   claim if a is :permit(first) and b is :permit(second) {
-    result == (first == second or @permits[first].related.has(second))
+    result == @is_same_or_related(first, second)
   }
 
   match (a, b) {

@@ -100,15 +100,52 @@ fn judge_loose(office: Layout, at: Size) -> Stray? {
   if is_stray { Stray { at, subject: leaning.subject, cause: :loose } } else { none }
 }
 
+spec fn named_in(office: Layout, at: Size) -> [Subject] {
+  if at < office.places.size { office.places[at].clues.subjects } else { [] }
+}
+
+spec fn named_by_host(office: Layout, at: Size) -> [Subject] {
+  if office.places.get(at)?.host is some(host) { named_in(office, host) } else { [] }
+}
+
+// Whether the entry names the permit whose folder it's in, or one that's marked as related.
+pub spec fn names_own_or_related_permit(office: Layout, at: Size) -> Bool {
+  any own in named_in(office, at) {
+    any host in named_by_host(office, at) {
+      own is :permit(first)
+        and host is :permit(second)
+        and office.register.is_same_or_related(first, second)
+    }
+  }
+}
+
+// Whether the entry names one permit and is in an unrelated permit's folder, with no link to say
+// why.
+pub spec fn is_in_unrelated_permit(office: Layout, at: Size) -> Bool {
+  office.tree.entries.get(at)?.kind is some(:file | :folder)
+    and named_in(office, at) is [:permit(own)]
+    and named_by_host(office, at) is [:permit(host)]
+    and not office.register.is_same_or_related(own, host)
+    and office.has_no_link_for(own)
+}
+
 // Judges one entry, without asking whether a folder above it has strayed.
 fn judge(office: Layout, misdated: Map<Size, Misplaced>, at: Size) -> Stray? {
+  claim if result is some(stray) {
+    stray.at == at
+      and office.tree.entries[at].kind is not :link
+      and not names_own_or_related_permit(office, at)
+  }
+
+  claim if is_in_unrelated_permit(office, at) { result is not none }
+
   if office.tree.entries[at].kind is :link { return none }
   if office.dissents(at) {
     cause: Cause = if office.places[at].is_inferred { :contents } else { :name }
     return Stray { at, subject: office.subjects(at)[0], cause }
   }
 
-  if misdated.get(at) is some(misplaced) {
+  if office.is_unfiled(at) and misdated.get(at) is some(misplaced) {
     return Stray { at, subject: misplaced.subject, cause: :other_year(misplaced.home) }
   }
 
@@ -122,9 +159,29 @@ fn judge(office: Layout, misdated: Map<Size, Misplaced>, at: Size) -> Stray? {
 
 // Returns the strays in the tree's order. None of them is inside another.
 pub fn find(office: Layout) -> List<Stray> {
+  claim every stray in result { stray.at < office.tree.entries.size }
+  claim every i, stray in result {
+    every j in 0..i { office.tree.entries[result[j].at].end <= stray.at }
+  }
+
+  claim every stray in result {
+    office.tree.entries[stray.at].kind is not :link
+      and not names_own_or_related_permit(office, stray.at)
+  }
+
+  claim every at in 1..office.tree.entries.size {
+    if is_in_unrelated_permit(office, at) {
+      any stray in result { office.tree.holds(stray.at, at) }
+    }
+  }
+
   misdated = years.find(office)
   var strays = List<Stray>(), at: Size = 1
   while at < office.tree.entries.size {
+    invariant every stray in strays {
+      stray.at < office.tree.entries.size and office.tree.entries[stray.at].end <= at
+    }
+
     if judge(office, misdated, at) is some(stray) {
       strays.push(stray)
       at = office.tree.entries[at].end

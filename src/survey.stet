@@ -75,6 +75,8 @@ fn is_mixed(office: Layout, stray: Stray) -> Bool {
 }
 
 fn examine(office: Layout, guide: Guide, stray: Stray) -> Finding {
+  claim result.stray == stray
+
   home = guide.home_of(stray)
   Finding {
     stray,
@@ -88,6 +90,28 @@ fn examine(office: Layout, guide: Guide, stray: Stray) -> Finding {
 // Returns the likeliest stray first. Of two that are as likely, the one that hides more files
 // leads.
 pub fn findings(office: Layout) -> List<Finding> {
+  // Nothing is reported twice, or inside something else that's reported.
+  claim every i, outer in result {
+    every j, inner in result {
+      i == j or not office.tree.holds(outer.stray.at, inner.stray.at)
+    }
+  }
+
+  // No link is reported, and nothing that names its folder's permit or a related one.
+  claim every finding in result {
+    office.tree.entries[finding.stray.at].kind is not :link
+      and not strays.names_own_or_related_permit(office, finding.stray.at)
+  }
+
+  // Whatever is in an unrelated permit's folder is reported, or is in a folder that is.
+  claim every at in 1..office.tree.entries.size {
+    if strays.is_in_unrelated_permit(office, at) {
+      any finding in result { office.tree.holds(finding.stray.at, at) }
+    }
+  }
+
+  claim every i in 1..result.size { result[i - 1].score >= result[i].score }
+
   found = strays.find(office)
   guide = Guide(office, found)
   found

@@ -13,6 +13,7 @@ pub const top: Size = 0
 pub data Link { at: Size, start: Size, names: List<Text> }
 
 pub type Tree { pub readonly entries: List<Entry>, pub readonly links: List<Link> = [] }
+  claim every at, entry in @entries { at < entry.end <= @entries.size }
 
 pub fn Tree.new() -> Tree {
   Tree { entries: [Entry { name: "", kind: :folder, parent: top, end: 1 }] }
