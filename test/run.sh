@@ -24,9 +24,33 @@ mkdir -p office/BP-1 office/BP-2
 touch office/BP-1/BP-1.pdf office/BP-2/BP-2.pdf
 expect_exit 0 "$PROGRAM" register.csv office
 
+# None of these is a stray, and none may hang the walk or lead it out of the tree.
+mkdir -p elsewhere/BP-1/BP-2 office/Recent
+ln -s ../BP-2 office/BP-1/BP-2-next-door
+ln -s ../../elsewhere office/BP-1/outside
+ln -s ring office/BP-1/ring
+ln -s .. office/BP-1/up
+mkfifo office/BP-1/BP-2.pipe
+ln -s office by-another-name
+ln -s "$PWD/by-another-name/BP-2/BP-2.pdf" office/Recent/latest.pdf
+expect_exit 0 "$PROGRAM" register.csv office
+[ ! -s err ]
+
 mv office/BP-2 office/BP-1
-expect_exit 1 "$PROGRAM" register.csv office
-expect_text out 'BP-1/BP-2/'
+touch "office/BP-1/$(printf 'caf\351\n14 Oak St.pdf')"
+ls -lRi --full-time office > before
+expect_exit 1 "$PROGRAM" register.csv "$PWD/by-another-name"
+ls -lRi --full-time office | diff before -
+expect_text out '2 likely strays'
+expect_text out '1. BP-1/BP-2/'
+expect_text out 'still looks for it there'
+expect_text out '2. BP-1/caf��14 Oak St.pdf'
+
+# An absolute link is understood, whether it has the top's real path or the one that was given.
+for top in "$(pwd -P)/office" "$PWD/by-another-name"; do
+  ln -sfn "$top/BP-1" office/BP-2
+  expect_exit 0 "$PROGRAM" register.csv "$PWD/by-another-name"
+done
 
 expect_exit 2 "$PROGRAM" register.csv missing
 expect_text err 'no such file or folder'
