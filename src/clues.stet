@@ -93,6 +93,9 @@ fn starts_with_date(name: [Word]) -> Bool {
 // Digits alone may be a house number, a year or a camera's counter. This says whether those in
 // `start..end` are plainly a permit's.
 fn Finder.is_permit_number(self, name: [Word], start: Size, end: Size) -> Bool {
+  after = name[end..].first_items(4)
+  if after.any(addresses.is_street_type) and not after[0].is_number { return false }
+
   before = name[..start].last_where(word => word.text != "no" and word.text != "number")
   if before?.text == "permit" { return true }
 
@@ -100,10 +103,7 @@ fn Finder.is_permit_number(self, name: [Word], start: Size, end: Size) -> Bool {
   if @house_numbers.has(words.key_of(number)) { return false }
   if number.count(word => word.is_number) > 1 { return number.sum(word => word.text.size) > 4 }
 
-  start == 0
-    and number[0].text.size - number[0].text.skip(0, "0") >= 4
-    and not is_year(number[0])
-    and not name.any(addresses.is_street_type)
+  start == 0 and number[0].text.size - number[0].text.skip(0, "0") >= 4 and not is_year(number[0])
 }
 
 fn Finder.match_at(self, name: [Word], start: Size, is_folder: Bool) -> Match? {

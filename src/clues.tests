@@ -71,6 +71,7 @@ test "dates, counters and ordinary words aren't mistaken for clues" {
       "2021 budget.xls",
       "IMG_5150.jpg",
       "5150 Unlisted Road.pdf",
+      "Roofing permit 1042 Unlisted Road.pdf",
       "3 Front elevation.pdf",
       "Photo 3 Front.jpg",
       "03 Front.jpg",
@@ -84,6 +85,7 @@ test "dates, counters and ordinary words aren't mistaken for clues" {
 test "a permit number of digits alone counts where it's plainly one" {
   expect in_file("plan 2021-0004.pdf") == "2021-0004"
   expect in_file("5150 plan.pdf") == "5150"
+  expect in_file("5150 - 12 Oak St.pdf") == "5150 + 12 Oak Street"
   expect in_file("Permit No. 1042.pdf") == "1042"
 }
 
