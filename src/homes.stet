@@ -12,7 +12,7 @@ pub type Gap =
   | lacks_usual(Share)
   | empty
   | name_taken
-  | no_folder_yet  // the stray is a document, and its subject has no folder to put it in
+  | no_folder_yet  // the stray belongs in a folder that doesn't exist
   | nothing_missing
   | unreadable
 
@@ -86,6 +86,10 @@ fn Guide.gap_in(self, stray: Stray, owner: Size, folder: Size) -> Gap {
   if @is_empty_folder(folder) { :empty } else { :nothing_missing }
 }
 
+fn Guide.is_mere_subfolder(self, stray: Stray) -> Bool {
+  not @office.places[stray.at].is_owner and @office.is_common_subfolder(stray.at)
+}
+
 fn Guide.home_on_shelf(self, stray: Stray, shelf: Size) -> Home {
   gap: Gap = if @namesake(stray, shelf) is not none {
     :name_taken
@@ -93,7 +97,7 @@ fn Guide.home_on_shelf(self, stray: Stray, shelf: Size) -> Home {
     :unreadable
   } else if @office.folder_of(stray.subject, stray.at) is not none {
     :nothing_missing
-  } else if @office.tree.is_folder(stray.at) {
+  } else if @office.tree.is_folder(stray.at) and not @is_mere_subfolder(stray) {
     :missing_folder
   } else {
     :no_folder_yet
