@@ -18,5 +18,59 @@ SPEC.md is a short brief, so these were decided here. The owner may want them ot
 3. What names the permit whose folder it's in, or a related permit, is never called a stray.
 4. A symbolic link is never called a stray, and the survey never wanders through one.
 5. A house number without its street never suggests a home.
-6. A permit's folder that's buried in an unrelated permit's folder is always found.
+6. A permit's folder that's buried in an unrelated permit's folder is found, unless its name also
+   gives that permit or a link shows that it's there on purpose.
 7. If part of the tree couldn't be read, I'm told, and the survey doesn't pass for a clean one.
+
+## Other rules
+### The register
+- Cells may be separated by commas, semicolons, tabs or bars. Other columns are ignored. `Permit No.`,
+  `Permit Number`, `Site Address`, `Related Permits` and a few such headings are understood too.
+- A permit number that's repeated or has no digit stops the survey, as does an empty register.
+- An address with no house number and street, or a related permit that isn't listed, gets a warning.
+  A permit without an address is found by its number alone, and no address contradicts it.
+- Flats and towns are ignored, so "12 Oak St Apt 4, Ely" is 12 Oak St.
+
+### Names
+- Case, accents, punctuation and the usual abbreviations (St, Ave, N) don't count. Nor do leading
+  zeros, except in a permit number that starts with a digit.
+- Only what's in the register is a clue, and a permit number needs its prefix. Dates are skipped.
+- A permit number of digits alone counts after the word "permit". Otherwise it mustn't be one of the
+  register's house numbers, and it needs two groups with five digits in all, or else has to start
+  the name, have four digits and not be a year. It never counts just before a street's name.
+- "12 Oak" counts only if that's the whole name, apart from a permit number. "Oak St 12" counts only
+  for a folder, or if the register writes it that way.
+- A folder called "12" is an address only if it's directly in its street's folder.
+- A name with several permits or addresses may stay wherever one of them belongs.
+- The top folder's name is ignored. So are names that start with a point or `~$`, system files such
+  as Thumbs.db and lost+found, trash folders, pipes, sockets and devices.
+
+### Folders
+- Each entry is judged against the nearest folder above it that has a permit, an address or a street.
+- A folder such as "Smith garage" is a permit's if at least two of its entries, and most of those
+  with clues, say so, and no folder is named for that permit or its address.
+- "BP-100 to 199" is a shelf of permits if it holds BP-100's folder and another in that range.
+- A folder whose name says nothing moved whole if most of its clues point to one other permit, and
+  nothing in it belongs only where it is. If the home still has a folder of that name, at least two
+  of its entries, and most of all of them, have to point there. One document is enough only if it's
+  alone.
+- A stray inside a stray folder isn't listed. The folder's report says to survey again after the move.
+- A loose document is a stray only if its permit has a folder. A loose folder also has to be of a
+  kind that several permits have and its own lacks. So an inbox is left alone.
+
+### Links
+- A Windows shortcut (.lnk) is treated as a link, though its target isn't read.
+- A link in a permit's folder, or one named for the permit beside the other permits' folders, shows
+  that the permit's papers at its target are there on purpose. Other links excuse nothing.
+- An absolute link is understood only if it starts with the top's real path, or the path as given.
+
+### Homes and ranks
+- A permit's folder goes where a broken link expects it, or to its address's or street's folder, or
+  beside the nearest number in its series, or beside the folder that it was dropped into.
+- If a name gives an address with several permits, the home is the register's last one that has a
+  gap, or else its last one, and the report says that there are several.
+- The gap is "unknown" if the place where it would show couldn't be read.
+- A permit number counts for more than an address. A matching gap and contents that agree raise a
+  stray's rank. A name that's taken at the home, a shared address, lying loose or being in another
+  year lower it. Of two that rank alike, the one with more files is first.
+- Control characters and bytes that aren't UTF-8 are shown as �.
