@@ -52,9 +52,9 @@ Proved:
 - Nothing is listed twice, or inside something else that's listed, and the list is in order of score.
 - No link is listed.
 - Nothing is listed that names the permit whose folder it's in, or a permit that's related to that one.
-- Whatever names just one permit, and sits in the folder of just one unrelated permit, is listed or is
-  inside a folder that is. This covers a permit only if no link stands for it, for a relative, or
-  for any address or street.
+- If a name's only clue is a permit, and it sits in a folder whose only clue is an unrelated permit,
+  it's listed or is inside a folder that is. This covers a permit only if no link stands for it, for
+  a relative, or for any address or street.
 - If the walk notes something that it couldn't read, the exit code is neither 0 nor 1.
 
 Those proofs start from what was read, and end at the list. These are only tested: reading the
