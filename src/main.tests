@@ -96,3 +96,95 @@ test "odd rows in the register are mentioned" with scenarios {
       == "strays: register.csv: line 2: BP-20-1 has no house number and street to look for\n"
   })
 }
+
+// Surveys an office that has just these files.
+fn expect_survey(register_text: Str, paths: [Text], exit_code: u8, lines: [Text]) {
+  scenarios.run(main, autostart: false, files: [("register.csv", register_text)], () => {
+    for path in paths { write_file("office/{path}", "") }
+    expect run_survey() == CommandResult { exit_code, stdout: lines.join("\n") + "\n" }
+  })
+}
+
+const street_register = """
+  permit,address,related
+  BP-2021-0041,12 Oak Street,
+  BP-2021-0042,14 Oak Street,
+  BP-2021-0043,12 Elm Road,
+  BP-2021-0044,14 Oak Street,
+  """
+
+test "a house that was dragged into its neighbor goes back to its street" with scenarios {
+  paths: List<Text> = [
+    "Oak Street/12/BP-2021-0041/fee.pdf",
+    "Oak Street/12/14/BP-2021-0042/fee.pdf",
+    "Oak Street/12/14/deed.pdf",
+  ]
+  expect_survey(street_register, paths, 1, [
+    "1 likely stray among 3 files in 5 folders (5 matched to the register).",
+    "",
+    "1. Oak Street/12/14/",
+    "   What: a folder with 2 files, high confidence",
+    "   Why:  the names in it say 14 Oak Street, but it's filed under 12 Oak Street",
+    "   Home: Oak Street/",
+    "   Gap:  yes, its folder is missing there",
+  ])
+}
+
+test "so does a house with two permits, from its neighbor's permit" with scenarios {
+  paths: List<Text> = [
+    "Oak Street/12/BP-2021-0041/fee.pdf",
+    "Oak Street/12/BP-2021-0041/14/BP-2021-0042/fee.pdf",
+    "Oak Street/12/BP-2021-0041/14/BP-2021-0044/fee.pdf",
+  ]
+  expect_survey(street_register, paths, 1, [
+    "1 likely stray among 3 files in 6 folders (6 matched to the register).",
+    "",
+    "1. Oak Street/12/BP-2021-0041/14/",
+    "   What: a folder with 2 files, high confidence",
+    "   Why:  the names in it say 14 Oak Street, but it's filed under BP-2021-0041 (12 Oak Street)",
+    "   Home: Oak Street/",
+    "   Gap:  yes, its folder is missing there",
+  ])
+}
+
+test "so does a house that was dragged into another street" with scenarios {
+  paths: List<Text> = [
+    "Oak Street/12/BP-2021-0041/fee.pdf",
+    "Elm Road/12/BP-2021-0043/fee.pdf",
+    "Elm Road/14/BP-2021-0042/fee.pdf",
+  ]
+  expect_survey(street_register, paths, 1, [
+    "1 likely stray among 3 files in 8 folders (8 matched to the register).",
+    "",
+    "1. Elm Road/14/",
+    "   What: a folder with 1 file, high confidence",
+    "   Why:  the names in it say 14 Oak Street, but it's filed under Elm Road",
+    "   Home: Oak Street/",
+    "   Gap:  yes, its folder is missing there",
+  ])
+}
+
+test "a numbered folder with nothing to give its street is left alone" with scenarios {
+  paths: List<Text> = ["Oak Street/12/BP-2021-0041/fee.pdf", "Oak Street/12/14/photo.jpg"]
+  expect_survey(street_register, paths, 0, [
+    "No likely strays among 2 files in 4 folders (3 matched to the register).",
+  ])
+}
+
+test "a folder with another number than its permit's house is no house" with scenarios {
+  paths: List<Text> = [
+    "Oak Street/12/BP-2021-0041/fee.pdf",
+    "Oak Street/14/BP-2021-0044/fee.pdf",
+    "Oak Street/12/3/photo.jpg",
+    "Oak Street/12/3/BP-2021-0042/fee.pdf",
+  ]
+  expect_survey(street_register, paths, 1, [
+    "1 likely stray among 4 files in 7 folders (6 matched to the register).",
+    "",
+    "1. Oak Street/12/3/BP-2021-0042/",
+    "   What: a folder with 1 file, high confidence",
+    "   Why:  its name says BP-2021-0042 (14 Oak Street), but it's filed under 12 Oak Street",
+    "   Home: Oak Street/14/",
+    "   Gap:  yes, its folder is missing there",
+  ])
+}
