@@ -1,3 +1,4 @@
+import ./register
 import ./report
 import ./samples
 
@@ -69,6 +70,7 @@ type Scheme =
   | by_address_and_number
   | by_street
   | by_street_and_house
+  | by_street_house_and_number
 
 fn Job.folder(self, scheme: Scheme) -> Text {
   match scheme {
@@ -78,6 +80,7 @@ fn Job.folder(self, scheme: Scheme) -> Text {
     :by_address_and_number => "{@house} {@street}/{@number}/"
     :by_street => "{@street}/{@house} {@street}/"
     :by_street_and_house => "{@street}/{@house}/"
+    :by_street_house_and_number => "{@street}/{@house}/{@number}/"
   }
 }
 
@@ -131,6 +134,33 @@ test "after any one slip there's one report, which leads back to where the thing
   found = findings(Layout(register, names))
   expect found.map(finding => names.path(finding.stray.at)) == [dropped]
   expect names.path(found[0].home.folder) == home and found[0].home.gap.fit() is :matching
+}
+
+// Each report's path, home, gap and confidence.
+fn advice(paths: [Text], register_text: Str = samples.register_text) -> List<Text> {
+  (known, names) = (register.parse(register_text), samples.tree_of(paths))
+  findings(Layout(known, names)).map(finding => {
+    (path, home) = (names.path(finding.stray.at), names.path(finding.home.folder))
+    "{path} to {home}, {finding.home.gap.fit().name}, {finding.confidence().name}"
+  })
+}
+
+test "a house that's dragged anywhere on any street is reported once, and goes back to its own" {
+  set_time_limit(120s)
+  (from, into) = (each(Job.all), each(Job.all))
+  neighbor = "{into.street}/{into.house}/"
+  target =
+    each("{into.street}/", neighbor, "{neighbor}{into.number}/", "{neighbor}{into.number}/Notes/")
+  if from == into or target == "{from.street}/" { return }
+
+  (dragged, dropped) = ("{from.street}/{from.house}/", "{target}{from.house}/")
+  extra = each("", "deed.pdf", "{from.house} {from.street} deed.pdf", "PL-22-1/fee.pdf")
+  paths = (tidy_office(:by_street_house_and_number) + [dragged + extra]).map(
+    path => if path.strip_prefix(dragged) is some(rest) { dropped + rest } else { path }
+  )
+
+  expect advice(paths, "{samples.register_text}\nPL-22-1,{from.house} {from.street},")
+    == ["{dropped} to {from.street}/, matching, high"]
 }
 
 table Name     | text: Str {
