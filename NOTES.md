@@ -40,7 +40,10 @@ SPEC.md is a short brief, so these were decided here. The owner may want them ot
   the name, have four digits and not be a year. It never counts just before a street's name.
 - "12 Oak" counts only if that's the whole name, apart from a permit number. "Oak St 12" counts only
   for a folder, or if the register writes it that way.
-- A folder called "12" is an address only if it's directly in its street's folder.
+- A folder called "12" that's directly in a street's folder is that street's house 12, if the register
+  has one. Otherwise, anywhere beneath a street's folder, it's a *numbered house* if more than half of
+  the permits' folders directly in it are at one address with that number. It then counts as if it
+  were named for that address. A folder with several permits counts once for each of their addresses.
 - A name with several permits or addresses may stay wherever one of them belongs.
 - The top folder's name is ignored. So are names that start with a point or `~$`, system files such
   as Thumbs.db and lost+found, trash folders, pipes, sockets and devices.
@@ -73,4 +76,5 @@ SPEC.md is a short brief, so these were decided here. The owner may want them ot
 - A permit number counts for more than an address. A matching gap and contents that agree raise a
   stray's rank. A name that's taken at the home, a shared address, lying loose or being in another
   year lower it. Of two that rank alike, the one with more files is first.
+- A numbered house with a matching gap always has high confidence.
 - Control characters and bytes that aren't UTF-8 are shown as �.

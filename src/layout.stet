@@ -1,5 +1,6 @@
 // Works out which folders belong to a permit or an address, and what disagrees with them.
 import ./clues { Clues, Finder }
+import ./houses
 import ./leanings { Leaning }
 import ./links
 import ./register { PermitId, Register, Subject }
@@ -15,9 +16,11 @@ pub data Place {
   // Whether this is the folder of its subjects, so that what's inside should be about them.
   is_owner: Bool = false,
   is_inferred: Bool = false,  // whether its subject comes from what it holds, and not from its name
-  host: Size? = none,         // the nearest owner above it
-  is_shelf: Bool = false,     // whether it has owners below it, and is no permit's or address's
-  is_buried: Bool = false,    // whether it, or a folder above it, dissents
+  // Whether its name is only a house number, and the permits' folders in it give its street.
+  is_numbered_house: Bool = false,
+  host: Size? = none,       // the nearest owner above it
+  is_shelf: Bool = false,   // whether it has owners below it, and is no permit's or address's
+  is_buried: Bool = false,  // whether it, or a folder above it, dissents
 }
 
 pub type Layout {
@@ -32,10 +35,15 @@ pub type Layout {
 }
 
 pub fn Layout.new(register: Register, tree: Tree) -> Layout {
-  names = read_names(register, tree)
+  var names = read_names(register, tree)
+  numbered = houses.find(register, tree, names)
+  for at, address in numbered { names[at] = Clues { subjects: [:address(address)] } }
+
   gathered = leanings.gather(register, tree, names)
   var places = List<Place>()
-  for at, clues in take names { places.push(Place { clues, leaning: gathered[at] }) }
+  for at, clues in take names {
+    places.push(Place { clues, leaning: gathered[at], is_numbered_house: numbered.has(at) })
+  }
 
   var layout = Layout { register, tree, places, links: links.resolve(tree) }
   layout.find_owners()
@@ -67,6 +75,11 @@ fn Layout.find_owners(edit self) {
   for at in 1..@places.size {
     @places[at].host = @owner_at(@tree.entries[at].parent)
     if @only_mentions_street(at) or @is_range(at) { @places[at].clues.subjects.clear() }
+    if @places[at].is_numbered_house and not @is_beneath_street(at) {
+      @places[at].clues.subjects.clear()
+      @places[at].is_numbered_house = false
+    }
+
     if @inferred_subject(at, named) is some(subject) {
       @places[at].clues.subjects.push(subject)
       @places[at].is_inferred = true
@@ -112,6 +125,17 @@ fn Layout.only_mentions_street(self, at: Size) -> Bool {
   not @is_unfiled(at) and not @tree.children(at).any(child => {
     @tree.is_folder(child) and @subjects(child).any(own => @register.covers(:street(street), own))
   })
+}
+
+// Whether a folder above the entry is a street's own, and doesn't only mention it.
+fn Layout.is_beneath_street(self, at: Size) -> Bool {
+  var above = at
+  while above != tree.top {
+    above = @tree.entries[above].parent
+    if @subjects(above) is [:street(_)] { return true }
+  }
+
+  false
 }
 
 // The serial numbers of the permits in an entry's name.

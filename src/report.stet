@@ -27,8 +27,8 @@ fn why(office: Layout, finding: Finding) -> Text {
   stray = finding.stray
   subject = describe(office, stray.subject, stray.at)
   evidence = match stray.cause {
-    :name => "its name says {subject}"
-    :contents => "the names in it say {subject}"
+    :name if not office.places[stray.at].is_numbered_house => "its name says {subject}"
+    :name | :contents => "the names in it say {subject}"
     :other_year(_) => {
       verb = if office.places[stray.at].is_owner { "is" } else { "holds" }
       return "it {verb} the folder of {subject}, but it's among another year's permits"

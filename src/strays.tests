@@ -165,6 +165,30 @@ test "a house's folder that's buried is found by what it holds, and not by its n
   expect strays_in(["Oak St/12/14/BP-20-2.pdf"]) == ["Oak St/12/14/"]
 }
 
+test "a numbered folder is a house if more than half of its permits' folders say so" {
+  house: List<Text> = ["Elm Rd/7/12/BP-20-1/", "Elm Rd/7/12/BP-21-2/"]
+  expect strays_in(house + ["Elm Rd/7/12/BP-20-4/", "Elm Rd/7/12/BP-20-3.pdf"]) == ["Elm Rd/7/12/"]
+  expect strays_in(house + ["Elm Rd/7/12/BP-20-4 -> /gone", "Elm Rd/7/12/BP-20-3.pdf"]) == house
+}
+
+test "but only beneath a street's folder, by its number alone, and for what's directly in it" {
+  path = each(
+    "BP-20-1/14/BP-20-2/",
+    "BP-20-1/Elm Rd/14/BP-20-2/",
+    "Oak St/12/14 old/BP-20-2/",
+    "Oak St/12/14A/BP-20-2/",
+    "Oak St/12/14/Old/BP-20-2/",
+  )
+
+  expect strays_in([path, "Oak St/"]) == [path]
+}
+
+test "a number that's a house on its folder's street is that house, whatever it holds" {
+  known = register.parse("{samples.register_text}\nPL-22-1,14 Elm Road,")
+  names = samples.tree_of(["Elm Rd/14/BP-20-2/", "Oak St/"])
+  expect find(Layout(known, names)).map(stray => names.path(stray.at)) == ["Elm Rd/14/BP-20-2/"]
+}
+
 test "a street that's only mentioned is no stray" {
   expect strays_in(["BP-20-1/Photos/Elm Rd/IMG_1.jpg", "BP-20-1/Elm Rd.jpg"]) == []
 }

@@ -58,6 +58,11 @@ fn signs(office: Layout, stray: Stray, home: Home) -> List<Sign> {
     found.push(:shares_hosts_address)
   }
 
+  // Nothing counts against a house whose number, permits and gap all agree.
+  if office.places[stray.at].is_numbered_house and home.gap.fit() is :matching {
+    found.retain(sign => sign.points > 0)
+  }
+
   found
 }
 

@@ -163,6 +163,14 @@ test "a house that's dragged anywhere on any street is reported once, and goes b
     == ["{dropped} to {from.street}/, matching, high"]
 }
 
+test "a house with a matching gap ranks high, whatever is in it or around it" {
+  others: List<Text> = ["Oak St/12/14/BP-20-3 a.pdf", "Oak St/12/14/BP-20-3 b.pdf"]
+  expect ranking(others + ["Oak St/12/14/BP-20-2/"]) == ["Oak St/12/14/ high, mixed"]
+
+  inferred: List<Text> = ["Oak St/Lee/BP-20-1 a.pdf", "Oak St/Lee/BP-20-1 b.pdf"]
+  expect ranking(inferred + ["Oak St/Lee/14/BP-20-2/"]) == ["Oak St/Lee/14/ high"]
+}
+
 table Name     | text: Str {
   first        | "BP-20-1"
   second       | "BP-20-2"

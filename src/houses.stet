@@ -1,0 +1,49 @@
+// Tells which house a folder such as "14" is, by the permits' folders in it.
+import ./addresses
+import ./clues { Clues }
+import ./register { AddressId, Register }
+import ./tree { Tree }
+import ./words
+
+// The address that most of the permits' folders directly in `folder` are registered at, if the
+// folder's name is only its house number.
+fn address_of(register: Register, tree: Tree, names: [Clues], folder: Size) -> AddressId? {
+  permit_folders = tree.children(folder)
+    .filter(child => tree.is_folder(child) and names[child].subjects is [:permit(_), ..])
+  if permit_folders.is_empty() { return none }
+
+  // A folder that's named for several permits counts once for each of their addresses.
+  var tally = Map<AddressId, Int>()
+  for child in permit_folders {
+    registered = names[child].subjects.filter_map(subject => {
+      :permit(permit) = subject else return none
+      register.permits[permit].address
+    })
+
+    for address in Set.of(registered) { tally.increment(address) }
+  }
+
+  house = addresses.key_of(words.split(tree.entries[folder].name))
+  tally.retain((address, count) => {
+    count * 2 > permit_folders.size and register.addresses[address].parts.house == house
+  })
+
+  [address] = tally.keys() else return none
+  address
+}
+
+// Returns the address of each such folder that's beneath a street's name. `names` has each entry's
+// clues, where a number that's a house on the street that it's directly in has its address already.
+pub fn find(register: Register, tree: Tree, names: [Clues]) -> Map<Size, AddressId> {
+  var found = Map<Size, AddressId>(), street_end: Size = 0
+  for at, name in names {
+    if not tree.is_folder(at) or name.subjects is [:address(_)] { continue }
+    if name.subjects is [:street(_)] {
+      street_end = max(street_end, tree.entries[at].end)
+    } else if at < street_end and address_of(register, tree, names, at) is some(address) {
+      found[at] = address
+    }
+  }
+
+  found
+}
