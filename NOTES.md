@@ -21,6 +21,8 @@ SPEC.md is a short brief, so these were decided here. The owner may want them ot
 6. A permit's folder that's buried in an unrelated permit's folder is found, unless its name also
    gives that permit or a link shows that it's there on purpose.
 7. If part of the tree couldn't be read, I'm told, and the survey doesn't pass for a clean one.
+8. A house's folder that moved whole, and whose permits show its address, is reported once, with its
+   own street's folder as its home if there is one.
 
 ## Other rules
 ### The register
@@ -70,6 +72,9 @@ SPEC.md is a short brief, so these were decided here. The owner may want them ot
 ### Homes and ranks
 - A permit's folder goes where a broken link expects it, or to its address's or street's folder, or
   beside the nearest number in its series, or beside the folder that it was dropped into.
+- A numbered house goes to its street's folder, even if its address has permits elsewhere. If the
+  street still has a folder for that house, other than one that holds only permits' folders, the house
+  didn't move whole, and that folder is the home.
 - If a name gives an address with several permits, the home is the register's last one that has a
   gap, or else its last one, and the report says that there are several.
 - The gap is "unknown" if the place where it would show couldn't be read.

@@ -132,8 +132,26 @@ fn Guide.home_by_link(self, stray: Stray, keepers: [Size]) -> Home? {
   Home { folder: trail.folder, gap: :broken_link(trail.link) }
 }
 
+// A numbered house goes back to its street's folder, and not to a permit of its own that's kept
+// elsewhere, or to wherever some link misses a "14".
+fn Guide.home_on_street(self, stray: Stray, keepers: [Size]) -> Home? {
+  if not @office.places[stray.at].is_numbered_house { return none }
+  street = try @office.folder_of(try @office.register.wider(stray.subject), stray.at)
+
+  // If the street still has a folder of the house's papers, this is only a part of the house.
+  if @office.folder_of(stray.subject, stray.at) is some(other)
+      and @office.places[other].host == street
+      and keepers.has(other) {
+    return none
+  }
+
+  if @home_by_link(stray, []) is some(home) and home.folder == street { return home }
+  @home_on_shelf(stray, street)
+}
+
 pub fn Guide.home_of(self, stray: Stray) -> Home {
   keepers = @office.keepers(stray.subject, stray.at)
+  if @home_on_street(stray, keepers) is some(home) { return home }
   if @home_by_link(stray, keepers) is some(home) { return home }
 
   if stray.cause is :other_year(shelf) { return @home_on_shelf(stray, shelf) }

@@ -140,6 +140,32 @@ test "where an office files by street, a folder goes back to its street" {
   expect first_home(["all/Oak St/12/Elm Rd/7/"]) == ("all/", :missing_folder)
 }
 
+test "a numbered house goes back to its street, whatever else the office has" {
+  other = each(
+    "Oak St/BP-20-4/a.pdf",
+    "Archive/BP-20-4/a.pdf",
+    "Photos/12 Oak St/a/b/c.jpg",
+    "Pine Ave/30/12 Oak St photos/a/b/c.jpg",
+    "link -> Scans/12",
+  )
+
+  host = each("Oak St/14", "Oak St/Lee/BP-20-2", "Elm Rd", "Elm Rd/7/BP-20-3")
+  expect home_in(["{host}/12/BP-20-1/", "Oak St/", "Scans/", other]) == "Oak St/"
+}
+
+test "its gap is told as any folder's is" {
+  house = "Oak St/14/12/BP-20-1/"
+  expect gap_in([house, "Archive/BP-20-4/"]) == :missing_folder
+  expect gap_in([house, "link -> Oak St/12"]) is :broken_link(_)
+  expect gap_in([house, "locked/"]) == :unreadable
+  expect first_home([house, "Oak St/12/BP-20-4/"]) == ("Oak St/", :name_taken)
+}
+
+test "part of a house joins the rest, and a house with no street's folder goes beside the streets" {
+  expect home_in(["Oak St/14/12/BP-20-1/", "Oak St/12/deed.pdf"]) == "Oak St/12/"
+  expect home_in(["all/Elm Rd/12/BP-20-1/"]) == "all/"
+}
+
 test "a home may be known only by its contents" {
   expect home_in(["BP-20-1/BP-20-3 c.pdf", "Jones/BP-20-3 a.pdf", "Jones/BP-20-3 b.pdf"])
     == "Jones/"
