@@ -59,7 +59,10 @@ SPEC.md is a short brief, so these were decided here. The owner may want them ot
   nothing in it belongs only where it is. If the home still has a folder of that name, at least two
   of its entries, and most of all of them, have to point there. One document is enough only if it's
   alone.
-- A stray inside a stray folder isn't listed. The folder's report says to survey again after the move.
+- A numbered house's address may agree with its place only through a relative, or because it's in a
+  permit with no address. It's still a stray if none of its permits' folders belongs there. Inside a
+  permit's folder, one that doesn't belong is enough.
+ isn't listed. The folder's report says to survey again after the move.
 - A loose document is a stray only if its permit has a folder. A loose folder also has to be of a
   kind that several permits have and its own lacks. So an inbox is left alone.
 

@@ -74,6 +74,35 @@ fn judge_collection(office: Layout, at: Size) -> Stray? {
   Stray { at, subject, cause: :collection(permits.size) }
 }
 
+// An address agrees with any permit that has none, and with the relatives of all its permits. That
+// mustn't hide the permits that a numbered house brought with it.
+fn judge_house(office: Layout, house: Size) -> Stray? {
+  place = office.places[house]
+  if not place.is_numbered_house or not place.is_owner { return none }
+  [:address(address)] = office.subjects(house) else return none
+  if office.is_vouched_for(house, :address(address)) { return none }
+
+  var has_stranger = false, has_native = false
+  for at in house + 1..office.tree.entries[house].end {
+    if office.places[at].host != house or not office.places[at].is_owner or office.dissents(at) {
+      continue
+    }
+
+    is_stranger = office.subjects(at)
+      .all(own => office.rejects(house, own) and not office.is_vouched_for(at, own))
+    if is_stranger { has_stranger = true } else { has_native = true }
+  }
+
+  // One permit that belongs here keeps the house here, unless that would bury another in a permit.
+  is_in_permit = office.host_subjects(house) is [:permit(_), ..]
+  is_stray = has_stranger and (is_in_permit or not has_native)
+  if is_stray {
+    Stray { at: house, subject: :address(address), cause: :name }
+  } else {
+    none
+  }
+}
+
 // A loose folder might be anything, such as an inbox, so it counts only if it's what permits
 // commonly have, and its permit lacks one.
 fn judge_loose(office: Layout, at: Size) -> Stray? {
@@ -144,6 +173,8 @@ fn judge(office: Layout, misdated: Map<Size, Misplaced>, at: Size) -> Stray? {
     cause: Cause = if office.places[at].is_inferred { :contents } else { :name }
     return Stray { at, subject: office.subjects(at)[0], cause }
   }
+
+  if judge_house(office, at) is some(house) { return house }
 
   if office.is_unfiled(at) and misdated.get(at) is some(misplaced) {
     return Stray { at, subject: misplaced.subject, cause: :other_year(misplaced.home) }

@@ -1,8 +1,9 @@
 import ./samples
 
-fn strays_in(paths: [Text]) -> List<Text> {
-  (register, names) = (samples.known_permits(), samples.tree_of(paths))
-  find(Layout(register, names)).map(stray => names.path(stray.at))
+// `rows` are added to the sample register.
+fn strays_in(paths: [Text], rows: Str = "") -> List<Text> {
+  (known, names) = (register.parse("{samples.register_text}\n{rows}"), samples.tree_of(paths))
+  find(Layout(known, names)).map(stray => names.path(stray.at))
 }
 
 test "a tidy office has no strays" {
@@ -184,9 +185,28 @@ test "but only beneath a street's folder, by its number alone, and for what's di
 }
 
 test "a number that's a house on its folder's street is that house, whatever it holds" {
-  known = register.parse("{samples.register_text}\nPL-22-1,14 Elm Road,")
-  names = samples.tree_of(["Elm Rd/14/BP-20-2/", "Oak St/"])
-  expect find(Layout(known, names)).map(stray => names.path(stray.at)) == ["Elm Rd/14/BP-20-2/"]
+  path = "Elm Rd/14/BP-20-2/"
+  expect strays_in([path, "Oak St/"], "PL-22-1,14 Elm Road,") == [path]
+}
+
+test "a numbered house may stay with a relative, or where a link keeps it" {
+  host = each("Oak St", "Oak St/12", "Oak St/12/BP-20-1")
+  expect strays_in(["{host}/1/EL-21-1/"]) == []
+  expect strays_in(["Oak St/12/1/EL-21-1/", "Oak St/12/1/PL-22-1/"], "PL-22-1,1 Mill Lane,") == []
+  expect strays_in(["Oak St/12/14/BP-20-2/", "Oak St/14 -> 12/14"]) == []
+}
+
+test "but not for the sake of a relative that it doesn't hold" {
+  host = each("Oak St", "Oak St/12", "Oak St/12/BP-20-1")
+  expect strays_in(["{host}/1/PL-22-1/"], "PL-22-1,1 Mill Lane,") == ["{host}/1/"]
+}
+
+test "a numbered house never hides a permit that's buried in an unrelated one" {
+  house = "Oak St/12/BP-20-1/1/"
+  expect strays_in(["{house}EL-21-1/", "{house}{each("", "Old/")}PL-22-1/"], "PL-22-1,1 Mill Lane,")
+    == [house]
+  expect strays_in(["Oak St/PL-22-1/14/BP-20-2/"], "PL-22-1,,") == ["Oak St/PL-22-1/14/"]
+  expect strays_in(["Oak St/12/BP-20-1/12/BP-20-4/"]) == ["Oak St/12/BP-20-1/12/BP-20-4/"]
 }
 
 test "a street that's only mentioned is no stray" {
