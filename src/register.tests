@@ -84,3 +84,94 @@ test "a damaged register is read or refused" (position: u8, byte: u8) {
   damaged[Int(position) % damaged.size] = byte
   _ = refusal(damaged.utf8_lossy())
 }
+
+// Each of these is a different street.
+const streets: List<Text> = [
+  "Main St",
+  "Main St N",
+  "Main St S",
+  "Main St N.W.",
+  "North Main Street",
+  "Main St Extension",
+  "County Road 12",
+  "County Road 14",
+  "County Road 12A",
+  "County Road B",
+  "Route 66",
+  "Avenue A",
+  "Old Court",
+  "Old Court Road",
+  "Old Court Lane",
+  "Old Court House Road",
+  "Court Street",
+  "St James Place",
+  "West 5th Avenue",
+  "Old Flat Rock Road",
+]
+
+const towns: List<Text> = [
+  "Springfield IL 62701",
+  "Hartford CT 06101",
+  "OMAHA NE 68102-1234",
+  "Salt Lake City UT 84101",
+  "St. Louis MO 63101",
+  "Charleston West Virginia 25301",
+  "El Paso, TX 79901",
+]
+
+fn register_of(first: Str, second: Str) -> Register {
+  parse("permit,address\nBP-1,\"{first}\"\nBP-2,\"{second}\"")
+}
+
+fn Register.all_parts(self) -> List<addresses.Parts> { @addresses.map(address => address.parts) }
+
+test "a register reads the same with or without a comma before its towns" {
+  (street, town, other_town) = (each(streets), each(towns), each(towns))
+  register = register_of("12 {street} {town}", "14 {street} {other_town}")
+  expect register.all_parts()
+    == register_of("12 {street}, {town}", "14 {street}, {other_town}").all_parts()
+  expect register.streets.size == 1 and register.warnings == []
+  expect register.addresses[0].text == "12 {street} {town}"
+}
+
+test "two streets stay two, with or without a town after them" {
+  set_time_limit(120s)
+  (first, town) = (each(streets), each(towns))
+  for second in streets.filter(street => street != first) {
+    for other in ["12 {second}", "12 {second} {town}", "12 {second}, {town}"] {
+      expect register_of("12 {first} {town}", other).streets.size == 2
+    }
+  }
+}
+
+test "so do streets of one town that end in words the program doesn't know" {
+  odd: List<Text> = [
+    "Old Court", "Old Court Mews", "Old Court Chase", "Old Court St", "Old Court North",
+    "Old Court South", "County Road JJ", "County Road KK", "Avenue of Oaks", "Avenue of Elms",
+    "N St James Close", "N St John Close", "Broadway", "Broadway East", "Camino Real",
+    "Camino Alto",
+  ]
+
+  (first, town) = (each(odd), each(towns + ["West Haven CT 06516", "Federal Way WA 98003"]))
+  for second in odd.filter(street => street != first) {
+    expect register_of("12 {first} {town}", "12 {second} {town}").streets.size == 2
+  }
+}
+
+test "if it's unclear where a street ends, the warning gives the line" {
+  address = each(
+    "14 Broadway Springfield IL 62701",
+    "14 Broadway Hartford CT 06101",
+    "14 Avenue of the Americas New York NY 10013",
+    "14 St James Close Springfield IL 62701",
+    "14 Oak Street Federal Way WA 98003",
+    "14 Oak Street West Hartford CT 06107",
+    "14 Oak Street Port St Lucie FL 34952",
+    "14 Oak Street O'Fallon IL 62269",
+    "14 Old Court Mews Springfield IL 62701",
+    "Springfield IL 62701",
+  )
+
+  warnings = register_of("12 Old Court Springfield IL 62701", address).warnings
+  expect warnings.size == 1 and warnings[0].starts_with("line 3: BP-2 ")
+}
