@@ -23,6 +23,7 @@ SPEC.md is a short brief, so these were decided here. The owner may want them ot
 7. If part of the tree couldn't be read, I'm told, and the survey doesn't pass for a clean one.
 8. A house's folder that moved whole, and whose permits show its address, is reported once, with its
    own street's folder as its home if there is one.
+9. Ignoring a town never makes two different streets into one.
 
 ## Other rules
 ### The register
@@ -31,7 +32,10 @@ SPEC.md is a short brief, so these were decided here. The owner may want them ot
 - A permit number that's repeated or has no digit stops the survey, as does an empty register.
 - An address with no house number and street, or a related permit that isn't listed, gets a warning.
   A permit without an address is found by its number alone, and no address contradicts it.
-- Flats and towns are ignored, so "12 Oak St Apt 4, Ely" is 12 Oak St.
+- Flats and towns are ignored, so "12 Oak St Apt 4, Ely" is 12 Oak St, and streets of one name in two
+  towns are one street. README.md says how a town with no comma before it is found.
+- A permit keeps its address when there's a warning about where its street ends. If no end was found,
+  the town counts as part of the street.
 
 ### Names
 - Case, accents, punctuation and the usual abbreviations (St, Ave, N) don't count. Nor do leading

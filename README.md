@@ -46,6 +46,35 @@ A home has a matching gap if the permit's folder is missing, a broken link still
 numbered series skips the stray's number, it lacks what at least half of the other permits have, or
 it's empty. NOTES.md has the finer rules.
 
+### Folders named by house number
+Beneath a street's folder, a folder called `14` is known for 14 Oak Street's if it's directly in Oak
+Street's folder, or if more than half of the permits' folders directly in it are registered there. So
+it's found when it's dragged into another house, street or permit. The limits:
+- A numbered folder with nothing in it to give its street is left alone.
+- If it lands directly in a street that has a registered 14 of its own, it's taken for that house, and
+  only what's in it is listed.
+- On its own street, it isn't noticed in a folder that matches nothing in the register, such as a
+  house with no permits.
+
+### Towns
+A town after a comma is ignored. So is one with no comma, if a US state and a ZIP code follow it, as in
+`14 Oak Street Springfield IL 62701`. **The street is then taken to end at its last street type (Street,
+Rd, Court and so on) or number,** with any direction, single letter, Extension, Bypass, Business, Spur
+or Loop after that. After a Street, Avenue, Road, Drive, Lane or Boulevard, a St begins the town.
+
+That's a guess, and a comma before the town always settles it. A warning gives the line if:
+- the rule finds no end or leaves no town, as in `14 Broadway Salem` or `14 Oak St Federal Way`. Names
+  without the town won't match that address.
+- the street's last word may be the town's. `14 Oak St West Haven` is read as Oak St West, unless
+  another town has an Oak St West.
+- one street's towns end alike but differ, as in `Old Court Mews Salem` and `Old Court Salem`. The
+  words that differ are kept with the street, so that the two stay apart.
+
+Three cases get no warning. Without a state and a ZIP code, the town stays part of the street. A town
+with a street type or an initial in it, such as Circle Pines or N Haven, loses those words to the
+street. And an ending that the rule doesn't know, such as Mews, is dropped with the town if no other
+row has Old Court in that town.
+
 ## What's proved, and what's tested
 Proved:
 - The program only ever reads from the disk.

@@ -65,7 +65,7 @@ pub fn is_street_type(word: Word) -> Bool {
 }
 
 // Counts the words of the house number that `address` starts with, such as 12, 12A or 12-14.
-fn house_size(address: [Word]) -> Size {
+pub fn house_size(address: [Word]) -> Size {
   if address.is_empty() or not address[0].is_number { return 0 }
   next = address.get(1) else return 1
   is_letter = next.joint is :touching and next.text.size == 1
@@ -73,7 +73,7 @@ fn house_size(address: [Word]) -> Size {
 }
 
 // Drops a flat or suite from the end. "12 Flat Rock Road" has none.
-fn without_unit(address: [Word]) -> [Word] {
+pub fn without_unit(address: [Word]) -> [Word] {
   for at in 2..address.size {
     if unit_words.has(address[at].text) and not address[at..].any(is_street_type) {
       return address[..at]
@@ -103,11 +103,28 @@ fn is_unit(line: [Word]) -> Bool {
   (unit_words.has(first.text) or first.text == "lot") and second.is_number
 }
 
-// Reads a house number and a street, in either order. A flat, and a town after a comma, are
-// dropped.
-pub fn parse(text: Str) -> Parts? {
-  lines = text.split(',').map(line => words.split(line.cut('#').0))
-  address = without_unit(try lines.first_where(line => not line.is_empty() and not is_unit(line)))
+// The words of the part that has the street, up to a comma or a #, and all the words after them.
+pub fn street_line(text: Str) -> (List<Word>, List<Word>)? {
+  var start: Size = 0
+  for part in text.split(',') {
+    before = part.cut('#').0
+    line = words.split(before)
+    if not line.is_empty() and not is_unit(line) {
+      return (line, words.split(text[start + before.size..]))
+    }
+
+    start += part.size + 1
+  }
+
+  none
+}
+
+// Reads an address. A flat, and a town after a comma, are dropped.
+pub fn parse(text: Str) -> Parts? { parse_line((try street_line(text)).0) }
+
+// Reads a house number and a street, in either order.
+pub fn parse_line(line: [Word]) -> Parts? {
+  address = without_unit(line)
   size = house_size(address)
   if size > 0 { return parts_of(address[..size], address[size..], false) }
 

@@ -1,6 +1,7 @@
 // The office's register of permits, and what it says belongs together.
 import csv
 import ./addresses
+import ./towns
 import ./words
 
 pub type PermitId = index of Register.permits
@@ -80,7 +81,8 @@ pub fn parse(text: Str) -> Register {
   if rows.is_empty() { fail Invalid { message: "it lists no permits" } }
 
   var register = Register {}
-  for row in rows { register.add_permit(row) }
+  readings = towns.read_all(rows.map(row => row.address))
+  for at, row in rows { register.add_permit(row, readings[at]) }
 
   // This comes second because a row may name a permit that's further down.
   for at, row in rows {
@@ -90,7 +92,7 @@ pub fn parse(text: Str) -> Register {
   register
 }
 
-fn Register.add_permit(edit self, row: Row) {
+fn Register.add_permit(edit self, row: Row, reading: towns.Reading) {
   if not words.split(row.number).any(word => word.is_number) {
     fail Invalid { message: "line {row.line}: a permit number needs a digit" }
   }
@@ -100,19 +102,21 @@ fn Register.add_permit(edit self, row: Row) {
     fail Invalid { message: "line {row.line}: {row.number} repeats {@permits[earlier].number}" }
   }
 
-  address = @add_address(row.address)
+  address = if reading.parts is some(parts) { @add_address(row.address, parts) } else { none }
   @permits.push(Permit { number: row.number, address })
   permit = PermitId.at(@permits, @permits.size - 1)
   @permit_ids[key] = permit
   if address is some(id) {
     @addresses[id].permits.push(permit)
+    if reading.is_unsure {
+      @warnings.push("line {row.line}: {row.number} needs a comma to show where its street ends")
+    }
   } else {
     @warnings.push("line {row.line}: {row.number} has no house number and street to look for")
   }
 }
 
-fn Register.add_address(edit self, text: Str) -> AddressId? {
-  parts = try addresses.parse(text)
+fn Register.add_address(edit self, text: Str, parts: addresses.Parts) -> AddressId? {
   key = (parts.house, parts.street)
   if not @address_ids.has(key) {
     street = @add_street(parts.street)

@@ -86,7 +86,7 @@ test "a damaged register is read or refused" (position: u8, byte: u8) {
 }
 
 // Each of these is a different street.
-const streets: List<Text> = [
+const street_names: List<Text> = [
   "Main St",
   "Main St N",
   "Main St S",
@@ -109,7 +109,7 @@ const streets: List<Text> = [
   "Old Flat Rock Road",
 ]
 
-const towns: List<Text> = [
+const town_names: List<Text> = [
   "Springfield IL 62701",
   "Hartford CT 06101",
   "OMAHA NE 68102-1234",
@@ -126,18 +126,26 @@ fn register_of(first: Str, second: Str) -> Register {
 fn Register.all_parts(self) -> List<addresses.Parts> { @addresses.map(address => address.parts) }
 
 test "a register reads the same with or without a comma before its towns" {
-  (street, town, other_town) = (each(streets), each(towns), each(towns))
+  (street, town, other_town) = (each(street_names), each(town_names), each(town_names))
   register = register_of("12 {street} {town}", "14 {street} {other_town}")
+
+  // After these, St may be part of the street, as in Old Court St, so they get a warning instead.
+  unclear = [town, other_town].count(
+    name => name.starts_with("St.") and street is "Old Court" | "St James Place" | "Route 66"
+  )
+  expect register.warnings.size == unclear
+  if unclear > 0 { return }
+
   expect register.all_parts()
     == register_of("12 {street}, {town}", "14 {street}, {other_town}").all_parts()
-  expect register.streets.size == 1 and register.warnings == []
+  expect register.streets.size == 1
   expect register.addresses[0].text == "12 {street} {town}"
 }
 
 test "two streets stay two, with or without a town after them" {
   set_time_limit(120s)
-  (first, town) = (each(streets), each(towns))
-  for second in streets.filter(street => street != first) {
+  (first, town) = (each(street_names), each(town_names))
+  for second in street_names.filter(street => street != first) {
     for other in ["12 {second}", "12 {second} {town}", "12 {second}, {town}"] {
       expect register_of("12 {first} {town}", other).streets.size == 2
     }
@@ -152,7 +160,7 @@ test "so do streets of one town that end in words the program doesn't know" {
     "Camino Alto",
   ]
 
-  (first, town) = (each(odd), each(towns + ["West Haven CT 06516", "Federal Way WA 98003"]))
+  (first, town) = (each(odd), each(town_names + ["West Haven CT 06516", "Federal Way WA 98003"]))
   for second in odd.filter(street => street != first) {
     expect register_of("12 {first} {town}", "12 {second} {town}").streets.size == 2
   }
