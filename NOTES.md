@@ -1,16 +1,9 @@
 # Notes
 
 ## Open questions
-SPEC.md is a short brief, so these were decided here. The owner may want them otherwise.
-
-- **What does the register look like?** It's taken to be a CSV file with the columns `permit`,
-  `address` and, optionally, `related`.
-- **Is the relative of a relative related?** No. A mark on either permit's row relates those two
-  permits, and no others. Sharing an address doesn't relate two permits either.
-- **Which symbolic links are deliberate?** All of them, since dragging doesn't make one by accident.
-- **Is a permit in another year's folder a stray?** Only if nearly all the permits beside it have
-  that folder's year in their numbers, since some offices file by the year of closing. Even then its
-  confidence is never high.
+- **Is it acceptable that rule 9 rests on a guess where a town has no comma?** The words alone can't
+  tell "Old Court Mews" in Salem from "Old Court" in a town called Mews Salem. The two are kept apart
+  if the register gives both streets the same town. README.md has the limits.
 
 ## Rules that must always hold
 1. The survey never changes, moves or removes anything.
@@ -27,6 +20,9 @@ SPEC.md is a short brief, so these were decided here. The owner may want them ot
 
 ## Other rules
 ### The register
+- It's a CSV file with the columns `permit`, `address` and, optionally, `related`.
+- A mark on either permit's row relates those two permits, and no others, so the relative of a
+  relative isn't related. Sharing an address doesn't relate two permits either.
 - Cells may be separated by commas, semicolons, tabs or bars. Other columns are ignored. `Permit No.`,
   `Permit Number`, `Site Address`, `Related Permits` and a few such headings are understood too.
 - A permit number that's repeated or has no digit stops the survey, as does an empty register.
@@ -69,8 +65,12 @@ SPEC.md is a short brief, so these were decided here. The owner may want them ot
  isn't listed. The folder's report says to survey again after the move.
 - A loose document is a stray only if its permit has a folder. A loose folder also has to be of a
   kind that several permits have and its own lacks. So an inbox is left alone.
+- A permit in another year's folder is a stray only if nearly all the permits beside it have that
+  folder's year in their numbers, since some offices file by the year of closing. Even then its
+  confidence is never high.
 
 ### Links
+- Every symbolic link is deliberate, since dragging doesn't make one by accident.
 - A Windows shortcut (.lnk) is treated as a link, though its target isn't read.
 - A link in a permit's folder, or one named for the permit beside the other permits' folders, shows
   that the permit's papers at its target are there on purpose. Other links excuse nothing.

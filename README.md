@@ -66,7 +66,7 @@ That's a guess, and a comma before the town always settles it. A warning gives t
 - the rule finds no end or leaves no town, as in `14 Broadway Salem` or `14 Oak St Federal Way`. Names
   without the town won't match that address.
 - the street's last word may be the town's. `14 Oak St West Haven` is read as Oak St West, unless
-  another town has an Oak St West.
+  another town has an Oak St West. `14 Oak Court St Louis` is read as Oak Court St.
 - one street's towns end alike but differ, as in `Old Court Mews Salem` and `Old Court Salem`. The
   words that differ are kept with the street, so that the two stay apart.
 
@@ -87,8 +87,10 @@ Proved:
 - If the walk notes something that it couldn't read, the exit code is neither 0 nor 1.
 
 Those proofs start from what was read, and end at the list. These are only tested: reading the
-register and its marks, walking the tree, finding permits and addresses in names (including that a
-house number alone is never a clue), deciding whose folder something is in, telling that a folder
-moved whole, homes, gaps, scores and the printed text. The tests drag a permit, a subfolder or a
-document into every other permit under six filing schemes, and run the built program on 50,000
-real files. Indexes and sums are checked at run time.
+register, its marks and its towns, walking the tree, finding permits and addresses in names (including
+that a house number alone is never a clue), deciding whose folder something is in (including which
+house a numbered folder is), telling that a folder moved whole, homes, gaps, scores and the printed
+text. The tests drag a permit, a subfolder or a document into every other permit under seven filing
+schemes, and a house into every other street, house and permit. They compare registers with and
+without commas, and run the built program on 50,000 real files. Indexes and sums are checked at run
+time.
