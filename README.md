@@ -73,7 +73,8 @@ That's a guess, and a comma before the town always settles it. A warning gives t
 Three cases get no warning. Without a state and a ZIP code, the town stays part of the street. A town
 with a street type or an initial in it, such as Circle Pines or N Haven, loses those words to the
 street. And an ending that the rule doesn't know, such as Mews, is dropped with the town if no other
-row has Old Court in that town.
+row has Old Court in that town. If an address has a state and a ZIP code but no town, such an ending is
+taken for the town.
 
 ## What's proved, and what's tested
 Proved:
