@@ -62,7 +62,7 @@
 - A numbered house's address may agree with its place only through a relative, or because it's in a
   permit with no address. It's still a stray if none of its permits' folders belongs there. Inside a
   permit's folder, one that doesn't belong is enough.
- isn't listed. The folder's report says to survey again after the move.
+- A stray inside a stray folder isn't listed. The folder's report says to survey again after the move.
 - A loose document is a stray only if its permit has a folder. A loose folder also has to be of a
   kind that several permits have and its own lacks. So an inbox is left alone.
 - A permit in another year's folder is a stray only if nearly all the permits beside it have that
