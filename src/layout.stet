@@ -1,27 +1,8 @@
-// Works out which folders belong to a permit or an address, and what disagrees with them.
-import ./clues { Clues, Finder }
-import ./houses
-import ./leanings { Leaning }
+// Says what disagrees with the folder that it's in, and which folders keep a subject's papers.
 import ./links
+import ./places { Place }
 import ./register { PermitId, Register, Subject }
 import ./tree { Tree }
-import ./words
-
-const range_words: List<Text> = ["to", "thru", "through", "permits"]
-
-// What's known about one entry of the tree.
-pub data Place {
-  clues: Clues,
-  leaning: Leaning?,
-  // Whether this is the folder of its subjects, so that what's inside should be about them.
-  is_owner: Bool = false,
-  is_inferred: Bool = false,  // whether its subject comes from what it holds, and not from its name
-  // Whether its name is only a house number, and the permits' folders in it give its street.
-  is_numbered_house: Bool = false,
-  host: Size? = none,       // the nearest owner above it
-  is_shelf: Bool = false,   // whether it has owners below it, and is no permit's or address's
-  is_buried: Bool = false,  // whether it, or a folder above it, dissents
-}
 
 pub type Layout {
   pub readonly register: read Register,
@@ -35,154 +16,17 @@ pub type Layout {
 }
 
 pub fn Layout.new(register: Register, tree: Tree) -> Layout {
-  var names = read_names(register, tree)
-  numbered = houses.find(register, tree, names)
-  for at, address in numbered { names[at] = Clues { subjects: [:address(address)] } }
-
-  gathered = leanings.gather(register, tree, names)
-  var places = List<Place>()
-  for at, clues in take names {
-    places.push(Place { clues, leaning: gathered[at], is_numbered_house: numbered.has(at) })
+  var layout = Layout {
+    register,
+    tree,
+    places: places.find(register, tree),
+    links: links.resolve(tree),
   }
 
-  var layout = Layout { register, tree, places, links: links.resolve(tree) }
-  layout.find_owners()
-  layout.find_shelves()
   layout.note_vouchers()
   layout.choose_main_folders()
   layout.note_subfolders()
   layout
-}
-
-// The top's name is ignored, since an office may well name it after its own address.
-fn read_names(register: Register, tree: Tree) -> List<Clues> {
-  finder = Finder(register)
-  var names: List<Clues> = [Clues {}]
-  for entry in tree.entries[1..] {
-    clues = match entry.kind {
-      :file => finder.read_file(entry.name)
-      :folder | :link => finder.read_folder(entry.name, names[entry.parent].subjects.first())
-    }
-
-    names.push(clues)
-  }
-
-  names
-}
-
-fn Layout.find_owners(edit self) {
-  named = @subjects_with_folders()
-  for at in 1..@places.size {
-    @places[at].host = @owner_at(@tree.entries[at].parent)
-    if @only_mentions_street(at) or @is_range(at) { @places[at].clues.subjects.clear() }
-    if @places[at].is_numbered_house and not @is_beneath_street(at) {
-      @places[at].clues.subjects.clear()
-      @places[at].is_numbered_house = false
-    }
-
-    if @inferred_subject(at, named) is some(subject) {
-      @places[at].clues.subjects.push(subject)
-      @places[at].is_inferred = true
-    }
-
-    @places[at].is_owner = @tree.is_folder(at) and @adds_to_host(at)
-  }
-}
-
-fn Layout.subjects_with_folders(self) -> Set<Subject> {
-  var named = Set<Subject>()
-  for at, place in @places {
-    if @tree.is_folder(at) { named.extend(place.clues.subjects) }
-  }
-
-  named
-}
-
-// "Smith garage" is a permit's folder if its contents say so, and no folder is named for that
-// permit.
-fn Layout.inferred_subject(self, at: Size, named: Set<Subject>) -> Subject? {
-  leaning = try @places[at].leaning
-  if not @subjects(at).is_empty() or not @is_unfiled(at) or leaning.witnesses < 2 { return none }
-  subject = leaning.subject
-  has_folder = named.has(subject) or @stand_ins(subject).any(other => named.has(other))
-  if has_folder { none } else { subject }
-}
-
-// An office may have a folder for each permit, for each address or for both. These are the subjects
-// whose folders keep this one's documents, if it has no folder itself.
-fn Layout.stand_ins(self, subject: Subject) -> List<Subject> {
-  match subject {
-    :permit(_) => if @register.wider(subject) is some(address) { [address] } else { [] }
-    :address(address) => @register.addresses[address].permits.map(id => Subject.permit(id))
-    :street(_) => []
-  }
-}
-
-// "Elm Road" in a permit's folder may be photos from around the corner. It's the street's own
-// folder only if it holds a folder for something on that street.
-fn Layout.only_mentions_street(self, at: Size) -> Bool {
-  [:street(street)] = @subjects(at) else return false
-  not @is_unfiled(at) and not @tree.children(at).any(child => {
-    @tree.is_folder(child) and @subjects(child).any(own => @register.covers(:street(street), own))
-  })
-}
-
-// Whether a folder above the entry is a street's own, and doesn't only mention it.
-fn Layout.is_beneath_street(self, at: Size) -> Bool {
-  var above = at
-  while above != tree.top {
-    above = @tree.entries[above].parent
-    if @subjects(above) is [:street(_)] { return true }
-  }
-
-  false
-}
-
-// The serial numbers of the permits in an entry's name.
-fn Layout.serials(self, at: Size) -> List<Int> {
-  @subjects(at).filter_map(subject => {
-    :permit(permit) = subject else return none
-    @register.position_of(permit)?.serial
-  })
-}
-
-// "BP-100 to 199" is a shelf, and not BP-100's folder. Its name has no other words, and it holds a
-// folder for the permit that it names, and one for another in the range.
-fn Layout.is_range(self, at: Size) -> Bool {
-  if not @tree.is_folder(at) or not @is_unfiled(at) { return false }
-  [:permit(permit), ..] = @subjects(at) else return false
-  number = words.split(@register.permits[permit].number).map(word => word.text)
-  has_other_words = words.split(@tree.entries[at].name).any(
-    word => not word.is_number and not number.has(word.text) and not range_words.has(word.text)
-  )
-  if has_other_words { return false }
-
-  named = @serials(at)
-  bounds = if @places[at].clues.serial is some(other) { named + [Int(other)] } else { named }
-  [low, high] = bounds.sorted() else return false
-
-  held =
-    @tree.children(at).filter(child => @tree.is_folder(child)).flat_map(child => @serials(child))
-  held.any(serial => named.has(serial))
-    and held.any(serial => low <= serial <= high and serial != held[0])
-}
-
-// Whether the entry is in no permit's folder, and no address's.
-pub fn Layout.is_unfiled(self, at: Size) -> Bool {
-  @host_subjects(at).all(subject => subject is :street(_))
-}
-
-// "BP-1 plans" or "12 Oak St photos" in BP-1's folder is only a part of that folder.
-fn Layout.adds_to_host(self, at: Size) -> Bool {
-  @subjects(at).any(own => not @host_subjects(at).any(outer => @register.covers(own, outer)))
-}
-
-fn Layout.find_shelves(edit self) {
-  for at in reverse 1..@places.size {
-    if @is_unfiled(at) and (@places[at].is_owner or @places[at].is_shelf) {
-      @places[@tree.entries[at].parent].is_shelf = true
-    }
-  }
 }
 
 // A link in a permit's folder, or one that stands in for that folder on a shelf, shows that someone
@@ -269,7 +113,7 @@ pub fn Layout.folder_of(self, subject: Subject, outside: Size) -> Size? {
 
 // The folders that keep a subject's documents.
 pub fn Layout.keepers(self, subject: Subject, outside: Size) -> List<Size> {
-  others = @stand_ins(subject).filter_map(other => @folder_of(other, outside))
+  others = @register.stand_ins(subject).filter_map(other => @folder_of(other, outside))
   folder = @folder_of(subject, outside) else return others
 
   // An address's folder may be only a wrapper for its permits'.
@@ -287,9 +131,9 @@ pub fn Layout.owner_at(self, folder: Size) -> Size? {
 
 pub fn Layout.subjects(self, at: Size) -> [Subject] { @places[at].clues.subjects }
 
-pub fn Layout.host_subjects(self, at: Size) -> [Subject] {
-  if @places[at].host is some(host) { @subjects(host) } else { [] }
-}
+pub fn Layout.host_subjects(self, at: Size) -> [Subject] { places.host_subjects(@places, at) }
+
+pub fn Layout.is_unfiled(self, at: Size) -> Bool { places.is_unfiled(@places, at) }
 
 pub fn Layout.agrees(self, subject: Subject, others: [Subject]) -> Bool {
   others.any(other => @register.agree(subject, other))

@@ -169,6 +169,16 @@ pub fn Register.wider(self, subject: Subject) -> Subject? {
   }
 }
 
+// An office may have a folder for each permit, for each address or for both. These are the subjects
+// whose folders keep this one's documents, if it has no folder itself.
+pub fn Register.stand_ins(self, subject: Subject) -> List<Subject> {
+  match subject {
+    :permit(_) => if @wider(subject) is some(address) { [address] } else { [] }
+    :address(address) => @addresses[address].permits.map(id => Subject.permit(id))
+    :street(_) => []
+  }
+}
+
 // Whether `inner` is `outer`, or is at that address or on that street.
 pub fn Register.covers(self, outer: Subject, inner: Subject) -> Bool {
   if inner == outer { return true }
