@@ -121,7 +121,7 @@ fn Guide.home_by_link(self, stray: Stray, keepers: [Size]) -> Home? {
     if @office.tree.holds(stray.at, trail.folder) { return false }
     owner = @office.owner_at(trail.folder)
     if keepers.any(keeper => owner == keeper) { return true }
-    if stray.cause is :contents | :loose and not keepers.is_empty() { return false }
+    if stray.cause is :contents(_) | :loose and not keepers.is_empty() { return false }
     if owner is some(folder) {
       @office.subjects(folder).any(subject => @office.register.covers(subject, stray.subject))
     } else {
@@ -157,7 +157,7 @@ pub fn Guide.home_of(self, stray: Stray) -> Home {
   if stray.cause is :other_year(shelf) { return @home_on_shelf(stray, shelf) }
 
   // A collection is a shelf itself, so it goes beside the shelf that it's buried in.
-  if stray.cause is :collection(_) {
+  if stray.cause is :collection(..) {
     return @home_on_shelf(stray, @office.tree.entries[@shelves.above(stray.at)].parent)
   }
 

@@ -3,6 +3,7 @@ import csv
 import printf
 import ./layout { Layout }
 import ./register { Subject }
+import ./strays { Host, Stray }
 import ./survey { Finding }
 
 // `at` is the entry that has the subject.
@@ -23,22 +24,25 @@ fn what(office: Layout, finding: Finding) -> Text {
   "a folder with {finding.file_count.with_noun("file", "files")}"
 }
 
-fn why(office: Layout, finding: Finding) -> Text {
-  stray = finding.stray
+fn filed_under(office: Layout, host: Host) -> Text {
+  "it's filed under {describe(office, host.subject, host.at)}"
+}
+
+fn why(office: Layout, stray: Stray) -> Text {
   subject = describe(office, stray.subject, stray.at)
-  evidence = match stray.cause {
-    :name if not office.places[stray.at].is_numbered_house => "its name says {subject}"
-    :name | :contents => "the names in it say {subject}"
+  match stray.cause {
+    :name(host) if not office.places[stray.at].is_numbered_house =>
+      "its name says {subject}, but {filed_under(office, host)}"
+    :name(host) | :contents(host) =>
+      "the names in it say {subject}, but {filed_under(office, host)}"
+    :collection(host, permits) =>
+      "it holds the folders of {subject} and {permits - 1} more, but {filed_under(office, host)}"
+    :loose => "it's about {subject}, but lies outside every permit's folder"
     :other_year(_) => {
       verb = if office.places[stray.at].is_owner { "is" } else { "holds" }
-      return "it {verb} the folder of {subject}, but it's among another year's permits"
+      "it {verb} the folder of {subject}, but it's among another year's permits"
     }
-    :loose => return "it's about {subject}, but lies outside every permit's folder"
-    :collection(permits) => "it holds the folders of {subject} and {permits - 1} more"
   }
-
-  host = office.places[stray.at].host else panic("a stray disagrees with its host")
-  "{evidence}, but it's filed under {describe(office, office.subjects(host)[0], host)}"
 }
 
 fn gap_answer(finding: Finding) -> Str {
@@ -105,7 +109,7 @@ pub fn as_text(office: Layout, findings: [Finding], is_complete: Bool) -> Text {
     var lines: List<Text> = [
       "{index + 1}. {office.tree.path(finding.stray.at)}",
       "   What: {what(office, finding)}, {finding.confidence().name} confidence",
-      "   Why:  {why(office, finding)}",
+      "   Why:  {why(office, finding.stray)}",
       "   Home: {office.tree.path(finding.home.folder)}",
       "   Gap:  {gap_answer(finding)}, {gap_detail(office, finding)}",
     ]
@@ -130,7 +134,7 @@ pub fn as_csv(office: Layout, findings: [Finding]) -> Text {
       finding.confidence().name,
       office.tree.path(finding.stray.at),
       "{finding.file_count}",
-      why(office, finding),
+      why(office, finding.stray),
       office.tree.path(finding.home.folder),
       gap_answer(finding),
       gap_detail(office, finding),

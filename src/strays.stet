@@ -4,15 +4,22 @@ import ./leanings { Leaning }
 import ./register { Subject }
 import ./years { Misplaced }
 
+// The folder that a stray disagrees with, and whose it is.
+pub data Host { at: Size, subject: Subject }
+
 // Why an entry is taken for a stray.
 pub type Cause =
-  | name                       // its own name disagrees with the folder that it's in
-  | contents                   // its name says nothing, but what it holds disagrees
-  | collection(permits: Size)  // it holds permits' folders, as a year's does, and is in a permit's
-  | loose                      // it lies on a shelf, and not in the folder that its subject has
-  | other_year(home: Size)     // its number or its name is of another year than its shelf
+  | name(Host)                       // its own name disagrees with the folder that it's in
+  | contents(Host)                   // its name says nothing, but what it holds disagrees
+  | collection(Host, permits: Size)  // it holds permits' folders, as a year's does
+  | loose                            // it lies on a shelf, and not in its subject's folder
+  | other_year(home: Size)           // its number or its name is of another year than its shelf
 
 pub data Stray { at: Size, subject: Subject, cause: Cause }
+
+fn host_at(office: Layout, owner: Size) -> Host {
+  Host { at: owner, subject: office.subjects(owner)[0] }
+}
 
 // Whether the folder holds something that belongs where it is, and wouldn't with `subject`. A clerk
 // who moved the folder would misfile that.
@@ -54,16 +61,20 @@ fn moved_whole(office: Layout, folder: Size, leaning: Leaning) -> Bool {
   is_dominant or (is_missed and leaning.is_firm)
 }
 
-fn judge_contents(office: Layout, at: Size) -> Stray? {
+fn judge_contents(office: Layout, at: Size, host: Host) -> Stray? {
   leaning = try office.places[at].leaning
   is_stray = office.rejects(at, leaning.subject)
     and moved_whole(office, at, leaning)
     and not is_anchored(office, at, leaning.subject)
 
-  if is_stray { Stray { at, subject: leaning.subject, cause: :contents } } else { none }
+  if is_stray {
+    Stray { at, subject: leaning.subject, cause: :contents(host) }
+  } else {
+    none
+  }
 }
 
-fn judge_collection(office: Layout, at: Size) -> Stray? {
+fn judge_collection(office: Layout, at: Size, host: Host) -> Stray? {
   if office.is_unfiled(at) or office.is_common_subfolder(at) { return none }
   entries = office.tree.children(at).filter(child => office.tree.entries[child].kind is not :link)
   permits = entries.filter(child => office.places[child].is_owner and office.dissents(child))
@@ -71,12 +82,12 @@ fn judge_collection(office: Layout, at: Size) -> Stray? {
 
   subject = office.subjects(permits[0])[0]
   if is_anchored(office, at, subject) { return none }
-  Stray { at, subject, cause: :collection(permits.size) }
+  Stray { at, subject, cause: :collection(host, permits.size) }
 }
 
 // An address agrees with any permit that has none, and with the relatives of all its permits. That
 // mustn't hide the permits that a numbered house brought with it.
-fn judge_house(office: Layout, house: Size) -> Stray? {
+fn judge_house(office: Layout, house: Size, host: Host) -> Stray? {
   place = office.places[house]
   if not place.is_numbered_house or not place.is_owner { return none }
   [:address(address)] = office.subjects(house) else return none
@@ -97,10 +108,16 @@ fn judge_house(office: Layout, house: Size) -> Stray? {
   is_in_permit = office.host_subjects(house) is [:permit(_), ..]
   is_stray = has_stranger and (is_in_permit or not has_native)
   if is_stray {
-    Stray { at: house, subject: :address(address), cause: :name }
+    Stray { at: house, subject: :address(address), cause: :name(host) }
   } else {
     none
   }
+}
+
+fn judge_name(office: Layout, at: Size, host: Host) -> Stray? {
+  if not office.dissents(at) { return judge_house(office, at, host) }
+  cause: Cause = if office.places[at].is_inferred { :contents(host) } else { :name(host) }
+  Stray { at, subject: office.subjects(at)[0], cause }
 }
 
 // A loose folder might be anything, such as an inbox, so it counts only if it's what permits
@@ -169,19 +186,15 @@ fn judge(office: Layout, misdated: Map<Size, Misplaced>, at: Size) -> Stray? {
   claim if is_in_unrelated_permit(office, at) { result is not none }
 
   if office.tree.entries[at].kind is :link { return none }
-  if office.dissents(at) {
-    cause: Cause = if office.places[at].is_inferred { :contents } else { :name }
-    return Stray { at, subject: office.subjects(at)[0], cause }
-  }
-
-  if judge_house(office, at) is some(house) { return house }
+  host = office.places[at].host.map(owner => host_at(office, owner))
+  if host is some(owner) and judge_name(office, at, owner) is some(stray) { return stray }
 
   if office.is_unfiled(at) and misdated.get(at) is some(misplaced) {
     return Stray { at, subject: misplaced.subject, cause: :other_year(misplaced.home) }
   }
 
-  if office.tree.is_folder(at) and office.subjects(at).is_empty() {
-    moved = judge_contents(office, at) else judge_collection(office, at)
+  if host is some(owner) and office.tree.is_folder(at) and office.subjects(at).is_empty() {
+    moved = judge_contents(office, at, owner) else judge_collection(office, at, owner)
     if moved is not none { return moved }
   }
 

@@ -42,12 +42,12 @@ fn signs(office: Layout, stray: Stray, home: Home) -> List<Sign> {
     found.push(:host_is_inferred)
   }
 
-  if stray.cause is :collection(_) {
+  if stray.cause is :collection(..) {
     found.push(:contents_confirm)
   } else if office.places[stray.at].leaning is some(leaning) {
     if not office.register.agree(leaning.subject, stray.subject) {
       found.push(:contents_contradict)
-    } else if stray.cause is :name or leaning.witnesses > 1 {
+    } else if stray.cause is :name(_) or leaning.witnesses > 1 {
       found.push(:contents_confirm)
     }
   }
@@ -71,7 +71,7 @@ fn is_mixed(office: Layout, stray: Stray) -> Bool {
     if office.tree.entries[at].kind is :link or office.subjects(at).is_empty() { continue }
     if office.places[at].host != office.places[stray.at].host {
       if office.dissents(at) { return true }
-    } else if stray.cause is :contents | :loose | :name {
+    } else if stray.cause is :contents(_) | :loose | :name(_) {
       if not office.agrees(stray.subject, office.subjects(at)) { return true }
     }
   }

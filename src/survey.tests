@@ -220,3 +220,26 @@ test "house numbers alone never lead anywhere" (lines: List<List<u8>>) {
     lines.map(line => "BP-20-1/" + line.map(pick => "{houses[Int(pick) % 7]}/").join("") + "14.pdf")
   expect ranking(paths + ["BP-20-2/", "7 Elm Rd/", "Oak St/"]) == []
 }
+
+fn reasons(paths: [Text]) -> List<Text> {
+  (known, names) = (samples.known_permits(), samples.tree_of(paths))
+  office = Layout(known, names)
+  text = report.as_text(office, findings(office), true)
+  text.lines().filter_map(line => line.strip_prefix("   Why:  ")).map(reason => copy reason)
+}
+
+test "each kind of stray has its reason" {
+  (first, second) = ("BP-20-1 (12 Oak Street)", "BP-21-1 (9 Elm Road)")
+  expect reasons(["BP-20-1/Plans/BP-21-1.pdf"])
+    == ["the names in it say {second}, but it's filed under {first}"]
+  expect reasons(["BP-20-1/2021/BP-21-1/", "BP-20-1/2021/BP-21-2/"])
+    == ["it holds the folders of {second} and 1 more, but it's filed under {first}"]
+  expect reasons(["BP-20-1/", "BP-20-1.pdf"])
+    == ["it's about {first}, but lies outside every permit's folder"]
+
+  year: List<Text> = ["2020/BP-20-2/", "2020/BP-20-3/"]
+  expect reasons(year + ["2020/BP-21-1/", "2021/"])
+    == ["it is the folder of {second}, but it's among another year's permits"]
+  expect reasons(year + ["2020/2021/BP-21-1/"])
+    == ["it holds the folder of {second}, but it's among another year's permits"]
+}
