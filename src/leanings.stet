@@ -48,6 +48,19 @@ fn commonest(votes: [Subject]) -> Subject? {
   tally.entry_list().max_by(entry => (entry.value, entry.key is :permit(_)))?.key
 }
 
+// No address contradicts a permit that has none. But a few such papers beside the folders of many
+// addresses don't make the whole shelf that permit's.
+fn bystander_count(
+  register: Register,
+  tree: Tree,
+  entries: [Size],
+  names: [Clues],
+  subject: Subject,
+) -> Size {
+  if subject is not :permit(_) or register.wider(subject) is not none { return 0 }
+  entries.count(child => tree.is_folder(child) and vote_of(names[child]) is some(:address(_)))
+}
+
 fn leaning_of(
   register: Register,
   tree: Tree,
@@ -60,6 +73,7 @@ fn leaning_of(
 
   subject = try commonest(votes)
   witnesses = votes.count(vote => register.agree(vote, subject))
+    - bystander_count(register, tree, entries, names, subject)
   telling = entries.filter(child => branches[child].has_clues)
   if witnesses * 2 <= telling.size { return none }
   if witnesses > 1 {

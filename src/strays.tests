@@ -227,6 +227,11 @@ test "a permit's folder is known by its contents, if no folder is named for it" 
   expect strays_in(office + ["2020/Smith garage/Lee/BP-20-2.pdf"]) == ["2020/Smith garage/Lee/"]
 }
 
+test "a shelf of addresses isn't the folder of a permit that has no address" {
+  shelf: List<Text> = ["all/12 Oak St/BP-20-1/", "all/14 Oak St/BP-20-2/", "all/PL-22-1.pdf"]
+  expect strays_in(shelf + ["all/PL-22-1 fee.pdf", "all/BP-20-3/"], "PL-22-1,,") == []
+}
+
 test "an inbox belongs to no permit" {
   expect strays_in(["BP-20-1/", "Inbox/BP-20-1 a.pdf", "Inbox/BP-20-1 b.pdf", "Inbox/BP-20-2.pdf"])
     == []
