@@ -52,23 +52,27 @@ pub spec fn Layout.has_no_link_for(self, permit: PermitId) -> Bool {
   }
 }
 
-// Whether the subject links to the entry, or to a folder around it that's no higher than its host.
-pub fn Layout.is_vouched_for(self, at: Size, subject: Subject) -> Bool {
+// Whether the subject links to the entry, or to a folder around it that's no higher than `highest`.
+fn Layout.is_linked(self, at: Size, highest: Size, subject: Subject) -> Bool {
   claim if subject is :permit(permit) and @has_no_link_for(permit) { not result }
 
   var above = at
   loop {
     if @vouchers.get(above) is some(subjects) and @agrees(subject, subjects) { return true }
-    if above == (@places[at].host else tree.top) { return false }
+    if above <= highest { return false }
     above = @tree.entries[above].parent
   }
+}
+
+pub fn Layout.is_vouched_for(self, at: Size, subject: Subject) -> Bool {
+  @is_linked(at, @places[at].host else tree.top, subject)
 }
 
 // Of a subject's folders, the main one is in its place, is that subject's alone and is the fullest,
 // in that order of importance.
 fn Layout.choose_main_folders(edit self) {
   for at in 1..@places.size {
-    @places[at].is_buried = @dissents(at) or @places[@tree.entries[at].parent].is_buried
+    @places[at].is_buried = @objector(at) is not none or @places[@tree.entries[at].parent].is_buried
 
     // "BP-1 and BP-2 party wall" in BP-1's folder is no home for BP-2.
     is_shared_part = @subjects(at).size > 1 and not @is_unfiled(at)
@@ -146,7 +150,34 @@ pub fn Layout.rejects(self, at: Size, subject: Subject) -> Bool {
     and not @is_vouched_for(at, subject)
 }
 
-// Whether an entry's name has subjects, and all of them are out of place.
+// Whether `owner` is the folder of this permit, or of a related one.
+fn Layout.is_related_to(self, owner: Size, permit: PermitId) -> Bool {
+  @subjects(owner).any(other => other is :permit(_) and @register.agree(:permit(permit), other))
+}
+
+// Whether this is a permit's folder in an unrelated permit's. No address excuses that, whether it's
+// in either name or on a folder between them, since an address agrees with too much.
+pub fn Layout.is_buried_permit(self, at: Size) -> Bool {
+  host = @places[at].permit_host else return false
+  @places[at].is_permit_folder()
+    and not @subjects(at).any(own => own is :permit(permit) and @is_related_to(host, permit))
+    and not @subjects(at).any(own => @is_linked(at, host, own))
+}
+
+// Whether an entry's name has subjects, and its host rejects them all.
 pub fn Layout.dissents(self, at: Size) -> Bool {
   not @subjects(at).is_empty() and @subjects(at).all(subject => @rejects(at, subject))
+}
+
+// The folder above an entry that its name disagrees with, if there is one.
+pub fn Layout.objector(self, at: Size) -> Size? {
+  if @dissents(at) { return @places[at].host }
+  if @is_buried_permit(at) { @places[at].permit_host } else { none }
+}
+
+// Whether a folder for this permit would be buried if it were put in `folder`.
+pub fn Layout.would_bury(self, folder: Size, permit: PermitId) -> Bool {
+  host = @places[folder].permit_host
+  keeper: Size? = if @places[folder].is_permit_folder() { folder } else { host }
+  keeper is some(owner) and not @is_related_to(owner, permit)
 }

@@ -17,9 +17,14 @@ pub data Place {
   is_inferred: Bool = false,  // whether its subject comes from what it holds, and not from its name
   // Whether its name is only a house number, and the permits' folders in it give its street.
   is_numbered_house: Bool = false,
-  host: Size? = none,       // the nearest owner above it
-  is_shelf: Bool = false,   // whether it has owners below it, and is no permit's or address's
-  is_buried: Bool = false,  // whether it, or a folder above it, dissents
+  host: Size? = none,         // the nearest owner above it
+  permit_host: Size? = none,  // the nearest owner above it that has a permit
+  is_shelf: Bool = false,     // whether it has owners below it, and is no permit's or address's
+  is_buried: Bool = false,    // whether it, or a folder above it, is out of place
+}
+
+pub fn Place.is_permit_folder(self) -> Bool {
+  @is_owner and @clues.subjects.any(subject => subject is :permit(_))
 }
 
 // The places, while they're being worked out.
@@ -63,6 +68,12 @@ fn Draft.find_owners(edit self) {
   for at in 1..@places.size {
     parent = @tree.entries[at].parent
     @places[at].host = if @places[parent].is_owner { parent } else { @places[parent].host }
+    @places[at].permit_host = if @places[parent].is_permit_folder() {
+      parent
+    } else {
+      @places[parent].permit_host
+    }
+
     if @only_mentions_street(at) or @is_range(at) { @places[at].clues.subjects.clear() }
     if @places[at].is_numbered_house and not @is_beneath_street(at) {
       @places[at].clues.subjects.clear()

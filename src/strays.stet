@@ -77,7 +77,8 @@ fn judge_contents(office: Layout, at: Size, host: Host) -> Stray? {
 fn judge_collection(office: Layout, at: Size, host: Host) -> Stray? {
   if office.is_unfiled(at) or office.is_common_subfolder(at) { return none }
   entries = office.tree.children(at).filter(child => office.tree.entries[child].kind is not :link)
-  permits = entries.filter(child => office.places[child].is_owner and office.dissents(child))
+  permits =
+    entries.filter(child => office.places[child].is_owner and office.objector(child) is not none)
   if permits.size < 2 or permits.size * 2 <= entries.size { return none }
 
   subject = office.subjects(permits[0])[0]
@@ -114,8 +115,8 @@ fn judge_house(office: Layout, house: Size, host: Host) -> Stray? {
   }
 }
 
-fn judge_name(office: Layout, at: Size, host: Host) -> Stray? {
-  if not office.dissents(at) { return judge_house(office, at, host) }
+fn judge_name(office: Layout, at: Size) -> Stray? {
+  host = host_at(office, try office.objector(at))
   cause: Cause = if office.places[at].is_inferred { :contents(host) } else { :name(host) }
   Stray { at, subject: office.subjects(at)[0], cause }
 }
@@ -186,8 +187,10 @@ fn judge(office: Layout, misdated: Map<Size, Misplaced>, at: Size) -> Stray? {
   claim if is_in_unrelated_permit(office, at) { result is not none }
 
   if office.tree.entries[at].kind is :link { return none }
+  if judge_name(office, at) is some(stray) { return stray }
+
   host = office.places[at].host.map(owner => host_at(office, owner))
-  if host is some(owner) and judge_name(office, at, owner) is some(stray) { return stray }
+  if host is some(owner) and judge_house(office, at, owner) is some(stray) { return stray }
 
   if office.is_unfiled(at) and misdated.get(at) is some(misplaced) {
     return Stray { at, subject: misplaced.subject, cause: :other_year(misplaced.home) }

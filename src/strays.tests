@@ -38,6 +38,27 @@ test "sharing an address doesn't put a permit in its place" {
   expect strays_in([path]) == [path]
 }
 
+// A permit with no address, and one at the address of BP-20-1's relative.
+const odd_rows = "PL-22-1,1 Mill Lane,\nPL-22-2,,"
+
+test "nor does an address in either name, or on a folder between them" {
+  path = each(
+    "PL-22-2 14 Oak St/BP-20-2/",
+    "PL-22-2/BP-20-2 and 7 Elm Rd/",
+    "PL-22-2/14 Oak St photos/BP-20-2/",
+    "BP-20-1/PL-22-2 12 Oak St/",
+    "BP-20-1/1 Mill Lane photos/PL-22-1/",
+    "BP-20-1/12 Oak St and 14 Oak St/BP-20-2/",
+  )
+
+  expect strays_in([path], odd_rows) == [path]
+}
+
+test "a relative or a link still excuses a permit beyond such a folder" {
+  expect strays_in(["BP-20-1/1 Mill Lane photos/EL-21-1/"]) == []
+  expect strays_in(["PL-22-2/14 Oak St/BP-20-2/", "BP-20-2 -> PL-22-2"], odd_rows) == []
+}
+
 test "related permits may be filed together, either way round" {
   expect strays_in(["BP-20-1/EL-21-1/BP-20-1.pdf", "BP-20-1/1 Mill Lane.pdf"]) == []
   expect strays_in(["EL-21-1/BP-20-1/EL-21-1.pdf"]) == []

@@ -69,6 +69,11 @@ fn signs(office: Layout, stray: Stray, home: Home) -> List<Sign> {
 fn is_mixed(office: Layout, stray: Stray) -> Bool {
   for at in stray.at + 1..office.tree.entries[stray.at].end {
     if office.tree.entries[at].kind is :link or office.subjects(at).is_empty() { continue }
+    if office.places[at].permit_host != office.places[stray.at].permit_host
+        and office.is_buried_permit(at) {
+      return true
+    }
+
     if office.places[at].host != office.places[stray.at].host {
       if office.dissents(at) { return true }
     } else if stray.cause is :contents(_) | :loose | :name(_) {

@@ -38,6 +38,7 @@ test "a permit for the same address is less likely to be a slip" {
 
 test "a folder that holds a stray of its own is marked" {
   expect ranking(["BP-20-1/BP-20-2/BP-20-3/"]) == ["BP-20-1/BP-20-2/ high, mixed"]
+  expect ranking(["BP-20-1/BP-20-2/BP-20-3 14 Oak St/"]) == ["BP-20-1/BP-20-2/ high, mixed"]
   expect ranking(["BP-20-1/x/BP-20-2 a", "BP-20-1/x/BP-20-2 b", "BP-20-1/x/BP-20-3"])
     == ["BP-20-1/x/ high, mixed"]
 }
