@@ -113,6 +113,14 @@ fn Guide.is_permit_folder(self, stray: Stray) -> Bool {
     and @office.folder_of(stray.subject, stray.at) is none
 }
 
+// The folders that the stray may be a part of. A house is no part of a permit, where its own
+// permits would be buried.
+fn Guide.keepers(self, stray: Stray) -> List<Size> {
+  keepers = @office.keepers(stray.subject, stray.at)
+  if not @office.places[stray.at].is_house { return keepers }
+  keepers.filter(keeper => not @office.places[keeper].is_permit_folder())
+}
+
 // A link that broke when the stray left shows exactly where it was. But many permits have a
 // "Plans", so the place has to suit the stray too.
 fn Guide.home_by_link(self, stray: Stray, keepers: [Size]) -> Home? {
@@ -132,10 +140,10 @@ fn Guide.home_by_link(self, stray: Stray, keepers: [Size]) -> Home? {
   Home { folder: trail.folder, gap: :broken_link(trail.link) }
 }
 
-// A numbered house goes back to its street's folder, and not to a permit of its own that's kept
-// elsewhere, or to wherever some link misses a "14".
+// A house goes back to its street's folder, and not to a permit of its own that's kept elsewhere,
+// or to wherever some link misses a "14".
 fn Guide.home_on_street(self, stray: Stray, keepers: [Size]) -> Home? {
-  if not @office.places[stray.at].is_numbered_house { return none }
+  if not @office.places[stray.at].is_house { return none }
   street = try @office.folder_of(try @office.register.wider(stray.subject), stray.at)
 
   // If the street still has a folder of the house's papers, this is only a part of the house.
@@ -145,12 +153,15 @@ fn Guide.home_on_street(self, stray: Stray, keepers: [Size]) -> Home? {
     return none
   }
 
-  if @home_by_link(stray, []) is some(home) and home.folder == street { return home }
+  if @home_by_link(stray, []) is some(home) and @office.owner_at(home.folder) == street {
+    return home
+  }
+
   @home_on_shelf(stray, street)
 }
 
 pub fn Guide.home_of(self, stray: Stray) -> Home {
-  keepers = @office.keepers(stray.subject, stray.at)
+  keepers = @keepers(stray)
   if @home_on_street(stray, keepers) is some(home) { return home }
   if @home_by_link(stray, keepers) is some(home) { return home }
 

@@ -160,6 +160,21 @@ test "a numbered house goes back to its street, whatever else the office has" {
   expect home_in(["{host}/12/BP-20-1/", "Oak St/", "Scans/", other]) == "Oak St/"
 }
 
+test "so does a house that's named with its whole address, and it never goes into a permit" {
+  office: List<Text> = [
+    "all/Elm Rd/{each("12", "12 Oak St", "12 Oak St (Lee)")}/BP-20-1/",
+    "Archive/BP-20-4/a.pdf",
+  ]
+  expect first_home(office + ["all/Oak St/"]) == ("all/Oak St/", :missing_folder)
+  expect first_home(office) == ("all/", :missing_folder)
+}
+
+test "a broken link may show where on its street a house was" {
+  house = "Elm Rd/{each("12", "12 Oak St")}"
+  link = "link -> {house.replace("Elm Rd", "Oak St/Even")}"
+  expect home_in(["{house}/BP-20-1/", "Oak St/Even/", link]) == "Oak St/Even/"
+}
+
 test "its gap is told as any folder's is" {
   house = "Oak St/14/12/BP-20-1/"
   expect gap_in([house, "Archive/BP-20-4/"]) == :missing_folder

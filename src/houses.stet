@@ -1,4 +1,4 @@
-// Tells which house a folder such as "14" is, by the permits' folders in it.
+// Tells which house a folder such as "14" or "14 Oak Street" is, by the permits' folders in it.
 import ./addresses
 import ./clues { Clues }
 import ./register { AddressId, Register }
@@ -6,7 +6,7 @@ import ./tree { Tree }
 import ./words
 
 // The address that most of the permits' folders directly in `folder` are registered at, if the
-// folder's name is only its house number.
+// folder's name gives that address, or is only its house number.
 fn address_of(register: Register, tree: Tree, names: [Clues], folder: Size) -> AddressId? {
   permit_folders = tree.children(folder)
     .filter(child => tree.is_folder(child) and names[child].subjects is [:permit(_), ..])
@@ -25,23 +25,30 @@ fn address_of(register: Register, tree: Tree, names: [Clues], folder: Size) -> A
 
   house = addresses.key_of(words.split(tree.entries[folder].name))
   tally.retain((address, count) => {
-    count * 2 > permit_folders.size and register.addresses[address].parts.house == house
+    is_named = if names[folder].subjects is [:address(named)] {
+      address == named
+    } else {
+      register.addresses[address].parts.house == house
+    }
+
+    is_named and count * 2 > permit_folders.size
   })
 
   [address] = tally.keys() else return none
   address
 }
 
-// Returns the address of each such folder that's beneath a street's name. `names` has each entry's
-// clues, where a number that's a house on the street that it's directly in has its address already.
+// Returns the address of each such folder. A number alone counts only beneath a street's name.
+// `names` has each entry's clues, where a number that's a house on the street that it's directly in
+// has its address already.
 pub fn find(register: Register, tree: Tree, names: [Clues]) -> Map<Size, AddressId> {
   var found = Map<Size, AddressId>(), street_end: Size = 0
   for at, name in names {
-    if not tree.is_folder(at) or name.subjects is [:address(_)] { continue }
+    if not tree.is_folder(at) { continue }
     if name.subjects is [:street(_)] {
       street_end = max(street_end, tree.entries[at].end)
-    } else if at < street_end and address_of(register, tree, names, at) is some(address) {
-      found[at] = address
+    } else if at < street_end or name.subjects is [:address(_)] {
+      if address_of(register, tree, names, at) is some(address) { found[at] = address }
     }
   }
 

@@ -15,6 +15,8 @@ pub data Place {
   // Whether this is the folder of its subjects, so that what's inside should be about them.
   is_owner: Bool = false,
   is_inferred: Bool = false,  // whether its subject comes from what it holds, and not from its name
+  // whether it's an address's, and most of the permits' folders in it say so
+  is_house: Bool = false,
   // Whether its name is only a house number, and the permits' folders in it give its street.
   is_numbered_house: Bool = false,
   host: Size? = none,         // the nearest owner above it
@@ -33,13 +35,23 @@ type Draft { register: read Register, tree: read Tree, places: List<Place> }
 // Returns a place for each entry of the tree.
 pub fn find(register: Register, tree: Tree) -> List<Place> {
   var names = read_names(register, tree)
-  numbered = houses.find(register, tree, names)
-  for at, address in numbered { names[at] = Clues { subjects: [:address(address)] } }
+  found_houses = houses.find(register, tree, names)
+  var numbered = Set<Size>()
+  for at, address in found_houses {
+    if names[at].subjects is [:address(_)] { continue }
+    names[at] = Clues { subjects: [:address(address)] }
+    _ = numbered.add(at)
+  }
 
   gathered = leanings.gather(register, tree, names)
   var draft = Draft { register, tree, places: [] }
   for at, clues in take names {
-    draft.places.push(Place { clues, leaning: gathered[at], is_numbered_house: numbered.has(at) })
+    draft.places.push(Place {
+      clues,
+      leaning: gathered[at],
+      is_house: found_houses.has(at),
+      is_numbered_house: numbered.has(at),
+    })
   }
 
   draft.find_owners()
@@ -77,6 +89,7 @@ fn Draft.find_owners(edit self) {
     if @only_mentions_street(at) or @is_range(at) { @places[at].clues.subjects.clear() }
     if @places[at].is_numbered_house and not @is_beneath_street(at) {
       @places[at].clues.subjects.clear()
+      @places[at].is_house = false
       @places[at].is_numbered_house = false
     }
 
