@@ -1,4 +1,5 @@
 // Says what disagrees with the folder that it's in, and which folders keep a subject's papers.
+import ./carriers
 import ./links
 import ./places { Place }
 import ./register { PermitId, Register, Subject }
@@ -155,12 +156,18 @@ fn Layout.is_related_to(self, owner: Size, permit: PermitId) -> Bool {
   @subjects(owner).any(other => other is :permit(_) and @register.agree(:permit(permit), other))
 }
 
+// Whether the entry names the nearest permit whose folder it's in, or a related one.
+pub fn Layout.is_with_relative(self, at: Size) -> Bool {
+  host = @places[at].permit_host else return false
+  @subjects(at).any(own => own is :permit(permit) and @is_related_to(host, permit))
+}
+
 // Whether this is a permit's folder in an unrelated permit's. No address excuses that, whether it's
 // in either name or on a folder between them, since an address agrees with too much.
 pub fn Layout.is_buried_permit(self, at: Size) -> Bool {
   host = @places[at].permit_host else return false
   @places[at].is_permit_folder()
-    and not @subjects(at).any(own => own is :permit(permit) and @is_related_to(host, permit))
+    and not @is_with_relative(at)
     and not @subjects(at).any(own => @is_linked(at, host, own))
 }
 
@@ -169,10 +176,11 @@ pub fn Layout.dissents(self, at: Size) -> Bool {
   not @subjects(at).is_empty() and @subjects(at).all(subject => @rejects(at, subject))
 }
 
-// The folder above an entry that its name disagrees with, if there is one.
+// The folder above an entry that it's out of place in, if there is one.
 pub fn Layout.objector(self, at: Size) -> Size? {
+  if @is_with_relative(at) { return none }
   if @dissents(at) { return @places[at].host }
-  if @is_buried_permit(at) { @places[at].permit_host } else { none }
+  if @is_buried_permit(at) { @places[at].permit_host } else { carriers.objector(self, at) }
 }
 
 // Whether a folder for this permit would be buried if it were put in `folder`.

@@ -98,10 +98,16 @@ test "odd rows in the register are mentioned" with scenarios {
 }
 
 // Surveys an office that has just these files.
-fn expect_survey(register_text: Str, paths: [Text], exit_code: u8, lines: [Text]) {
+fn expect_survey(
+  register_text: Str,
+  paths: [Text],
+  exit_code: u8,
+  lines: [Text],
+  stderr: Str = "",
+) {
   scenarios.run(main, autostart: false, files: [("register.csv", register_text)], () => {
     for path in paths { write_file("office/{path}", "") }
-    expect run_survey() == CommandResult { exit_code, stdout: lines.join("\n") + "\n" }
+    expect run_survey() == CommandResult { exit_code, stdout: lines.join("\n") + "\n", stderr }
   })
 }
 
@@ -162,6 +168,24 @@ test "so does a house that was dragged into another street" with scenarios {
     "   Home: Oak Street/",
     "   Gap:  yes, its folder is missing there",
   ])
+}
+
+test "a permit with no address doesn't hide the house that's buried in it" with scenarios {
+  expect_survey(
+    "{street_register}\nBP-2021-0060,,",
+    ["BP-2021-0060/14 Oak Street/BP-2021-0042/fee.pdf"],
+    1,
+    [
+      "1 likely stray among 1 file in 3 folders (3 matched to the register).",
+      "",
+      "1. BP-2021-0060/14 Oak Street/",
+      "   What: a folder with 1 file, high confidence",
+      "   Why:  its name says 14 Oak Street, but it's filed under BP-2021-0060",
+      "   Home: ./",
+      "   Gap:  yes, its folder is missing there",
+    ],
+    stderr: "strays: register.csv: line 6: BP-2021-0060 has no house number and street to look for\n",
+  )
 }
 
 test "a numbered folder with nothing to give its street is left alone" with scenarios {

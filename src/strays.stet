@@ -32,9 +32,8 @@ fn is_anchored(office: Layout, folder: Size, subject: Subject) -> Bool {
 
     subjects = office.subjects(at)
     if office.is_vouched_for(at, subject) { return true }
-    if subjects.any(own => not office.rejects(at, own)) and not office.agrees(subject, subjects) {
-      return true
-    }
+    belongs = office.is_with_relative(at) or subjects.any(own => not office.rejects(at, own))
+    if belongs and not office.agrees(subject, subjects) { return true }
   }
 
   false
@@ -84,35 +83,6 @@ fn judge_collection(office: Layout, at: Size, host: Host) -> Stray? {
   subject = office.subjects(permits[0])[0]
   if is_anchored(office, at, subject) { return none }
   Stray { at, subject, cause: :collection(host, permits.size) }
-}
-
-// An address agrees with any permit that has none, and with the relatives of all its permits. That
-// mustn't hide the permits that a numbered house brought with it.
-fn judge_house(office: Layout, house: Size, host: Host) -> Stray? {
-  place = office.places[house]
-  if not place.is_numbered_house or not place.is_owner { return none }
-  [:address(address)] = office.subjects(house) else return none
-  if office.is_vouched_for(house, :address(address)) { return none }
-
-  var has_stranger = false, has_native = false
-  for at in house + 1..office.tree.entries[house].end {
-    if office.places[at].host != house or not office.places[at].is_owner or office.dissents(at) {
-      continue
-    }
-
-    is_stranger = office.subjects(at)
-      .all(own => office.rejects(house, own) and not office.is_vouched_for(at, own))
-    if is_stranger { has_stranger = true } else { has_native = true }
-  }
-
-  // One permit that belongs here keeps the house here, unless that would bury another in a permit.
-  is_in_permit = office.host_subjects(house) is [:permit(_), ..]
-  is_stray = has_stranger and (is_in_permit or not has_native)
-  if is_stray {
-    Stray { at: house, subject: :address(address), cause: :name(host) }
-  } else {
-    none
-  }
 }
 
 fn judge_name(office: Layout, at: Size) -> Stray? {
@@ -186,18 +156,18 @@ fn judge(office: Layout, misdated: Map<Size, Misplaced>, at: Size) -> Stray? {
 
   claim if is_in_unrelated_permit(office, at) { result is not none }
 
-  if office.tree.entries[at].kind is :link { return none }
+  if office.tree.entries[at].kind is :link or office.is_with_relative(at) { return none }
   if judge_name(office, at) is some(stray) { return stray }
-
-  host = office.places[at].host.map(owner => host_at(office, owner))
-  if host is some(owner) and judge_house(office, at, owner) is some(stray) { return stray }
 
   if office.is_unfiled(at) and misdated.get(at) is some(misplaced) {
     return Stray { at, subject: misplaced.subject, cause: :other_year(misplaced.home) }
   }
 
-  if host is some(owner) and office.tree.is_folder(at) and office.subjects(at).is_empty() {
-    moved = judge_contents(office, at, owner) else judge_collection(office, at, owner)
+  if office.tree.is_folder(at)
+      and office.subjects(at).is_empty()
+      and office.places[at].host is some(owner) {
+    host = host_at(office, owner)
+    moved = judge_contents(office, at, host) else judge_collection(office, at, host)
     if moved is not none { return moved }
   }
 

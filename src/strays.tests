@@ -230,6 +230,32 @@ test "a numbered house never hides a permit that's buried in an unrelated one" {
   expect strays_in(["Oak St/12/BP-20-1/12/BP-20-4/"]) == ["Oak St/12/BP-20-1/12/BP-20-4/"]
 }
 
+test "nor does a house that's named with its whole address, or a street" {
+  expect strays_in(["PL-22-2/14 Oak St/BP-20-2/"], odd_rows) == ["PL-22-2/14 Oak St/"]
+  expect strays_in(
+    ["PL-22-2/12 Oak St (Lee)/BP-20-1/", "PL-22-2/12 Oak St (Lee)/BP-20-4/"],
+    odd_rows,
+  ) == ["PL-22-2/12 Oak St (Lee)/"]
+  expect strays_in(["PL-22-2/Oak St/12/BP-20-1/", "PL-22-2/Oak St/BP-20-2/"], odd_rows)
+    == ["PL-22-2/Oak St/"]
+
+  host = each("BP-20-1", "12 Oak St")
+  expect strays_in(["{host}/1 Mill Lane/PL-22-1/"], odd_rows) == ["{host}/1 Mill Lane/"]
+}
+
+test "but such a folder stays if it holds papers of the permit that it's in" {
+  folder = each("PL-22-2/14 Oak St", "PL-22-2/Oak St")
+  expect strays_in(["{folder}/BP-20-2/", "{folder}/PL-22-2.pdf"], odd_rows) == ["{folder}/BP-20-2/"]
+}
+
+test "a permit with no address doesn't keep a house where it was dropped" {
+  house = "Oak St/12/1/"
+  expect strays_in(
+    ["{house}PL-22-1/", "{house}PL-22-2/", "{house}PL-22-3/"],
+    "{odd_rows}\nPL-22-3,1 Mill Lane,",
+  ) == [house]
+}
+
 test "a street that's only mentioned is no stray" {
   expect strays_in(["BP-20-1/Photos/Elm Rd/IMG_1.jpg", "BP-20-1/Elm Rd.jpg"]) == []
 }

@@ -1,0 +1,91 @@
+// Finds a house's or a street's folder that brought permits where they don't belong. Its own name
+// may not show that, since an address agrees with any permit that has none, and with the relatives
+// of all its permits.
+import ./layout { Layout }
+import ./register { Subject }
+
+// Whether the folder holds something of the permit that it's in, which a move would misfile.
+fn holds_papers_of(office: Layout, folder: Size, permit_host: Size) -> Bool {
+  for at in folder + 1..office.tree.entries[folder].end {
+    if office.tree.entries[at].kind is not :link
+        and office.places[at].permit_host == permit_host
+        and office.subjects(at)
+          .any(own => own is :permit(_) and office.subjects(permit_host).has(own)) {
+      return true
+    }
+  }
+
+  false
+}
+
+// How many of the permits' folders in a folder are out of place where it is, and how many aren't.
+data Load { strangers: Int = 0, natives: Int = 0 }
+
+// A permit that disagrees with the folder too didn't come with it, and isn't counted.
+fn load_in_permit(office: Layout, folder: Size, permit_host: Size) -> Load {
+  var load = Load {}
+  for at in folder + 1..office.tree.entries[folder].end {
+    place = office.places[at]
+    if place.permit_host != permit_host or not place.is_permit_folder() or office.dissents(at) {
+      continue
+    }
+
+    if office.is_buried_permit(at) { load.strangers += 1 } else { load.natives += 1 }
+  }
+
+  load
+}
+
+fn strayed_into_permit(office: Layout, folder: Size, subject: Subject, permit_host: Size) -> Bool {
+  // The permit's own address or street may be a part of its folder, but a bare number is the house
+  // itself, unless the permit is in that house.
+  place = office.places[folder]
+  is_own_house = place.is_numbered_house and not office.host_subjects(permit_host).has(subject)
+  if not place.is_owner and not is_own_house { return false }
+
+  Load { strangers, natives } = load_in_permit(office, folder, permit_host)
+  if place.is_numbered_house { return strangers > 0 }
+  if holds_papers_of(office, folder, permit_host) { return false }
+  if subject is :street(_) { return strangers > natives }
+
+  // One permit in "14 Oak St photos" was more likely dropped there.
+  strangers > if place.clues.kind.is_empty() { 0 } else { 1 }
+}
+
+// One permit that belongs in the other house or street keeps the house there.
+fn strayed_into_host(office: Layout, house: Size) -> Bool {
+  var load = Load {}
+  for at in house + 1..office.tree.entries[house].end {
+    if office.places[at].host != house or not office.places[at].is_owner or office.dissents(at) {
+      continue
+    }
+
+    // A permit with no address is no more at home here than anywhere.
+    subjects = office.subjects(at)
+    if subjects is [:permit(permit)] and office.register.permits[permit].address is none {
+      continue
+    }
+
+    is_stranger =
+      subjects.all(own => office.rejects(house, own) and not office.is_vouched_for(at, own))
+    if is_stranger { load.strangers += 1 } else { load.natives += 1 }
+  }
+
+  load.strangers > 0 and load.natives == 0
+}
+
+// If the entry is such a folder, returns the one above it that its permits don't belong in.
+pub fn objector(office: Layout, at: Size) -> Size? {
+  place = office.places[at]
+  [subject] = office.subjects(at) else return none
+  is_carrier = (subject is :address(_) and place.is_house) or subject is :street(_)
+  if not is_carrier or office.is_vouched_for(at, subject) { return none }
+
+  if place.permit_host is some(permit_host) {
+    if strayed_into_permit(office, at, subject, permit_host) { return permit_host }
+  } else if place.is_house and place.host is some(host) {
+    if strayed_into_host(office, at) { return host }
+  }
+
+  none
+}
