@@ -39,20 +39,30 @@ fn is_anchored(office: Layout, folder: Size, subject: Subject) -> Bool {
   false
 }
 
-fn dissenter_count(office: Layout, folder: Size) -> Int {
-  var count = 0
+// The entries in a folder that are out of place, but for those in another owner's folder there.
+fn dissenters(office: Layout, folder: Size) -> List<Size> {
+  var found = List<Size>()
   for at in folder + 1..office.tree.entries[folder].end {
-    if office.tree.entries[at].kind is not :link and office.dissents(at) { count += 1 }
+    if office.tree.entries[at].kind is not :link
+        and office.places[at].host == office.places[folder].host
+        and office.objector(at) is not none {
+      found.push(at)
+    }
   }
 
-  count
+  found
 }
 
 // Tells a folder that moved from one that some documents were dropped into. If the home still has
 // its own folder of this kind, it takes more to believe that this one came from there too.
 fn moved_whole(office: Layout, folder: Size, leaning: Leaning) -> Bool {
-  // A witness may agree with both sides, as a shared address does, so one dissenter isn't enough.
-  if leaning.witnesses > 1 and dissenter_count(office, folder) < 2 { return false }
+  // A witness may agree with both sides, as a shared address does. So one dissenter is enough only
+  // if it's a document, and the only witness.
+  match dissenters(office, folder) {
+    [] => return false
+    [only] => if leaning.witnesses > 1 or office.tree.is_folder(only) { return false }
+    else => {}
+  }
 
   keepers = office.keepers(leaning.subject, folder)
   is_missed = keepers.is_empty() or keepers.any(home => not office.has_subfolder_like(home, folder))

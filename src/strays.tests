@@ -125,6 +125,16 @@ test "but not for what would be just as well placed at its home" {
     == ["BP-20-1/Plans/BP-20-4.pdf"]
 }
 
+test "a folder isn't blamed for a document that may stay" {
+  expect strays_in(["BP-20-1/Plans/BP-20-2 and BP-20-1 party wall.pdf", "BP-20-2/"]) == []
+  expect strays_in(["BP-20-1/1 Mill Lane/Plans/PL-22-1.pdf"], "PL-22-1,3 Mill Lane,BP-20-1") == []
+}
+
+test "nor for one permit's folder, though that holds a stray of its own" {
+  expect strays_in(["BP-20-1/Photos/12 Oak St.jpg", "BP-20-1/Photos/BP-20-4/BP-20-2.pdf"])
+    == ["BP-20-1/Photos/BP-20-4/"]
+}
+
 test "documents of different permits are reported one by one" {
   documents: List<Text> = ["BP-20-1/Letters/BP-20-2.pdf", "BP-20-1/Letters/BP-20-3.pdf"]
   expect strays_in(documents) == documents
