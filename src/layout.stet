@@ -40,7 +40,12 @@ fn Layout.note_vouchers(edit self) {
 
     is_on_shelf = @places[@tree.entries[link].parent].is_shelf
     subjects = copy if is_on_shelf { @subjects(link) } else { @host_subjects(link) }
-    for subject in subjects { @vouchers.get_or_insert(target, []).push_unique(subject) }
+    for subject in subjects {
+      // A street's folder is only a shelf, so a link in it speaks for nobody.
+      if is_on_shelf or subject is not :street(_) {
+        @vouchers.get_or_insert(target, []).push_unique(subject)
+      }
+    }
   }
 }
 
@@ -59,7 +64,11 @@ fn Layout.is_linked(self, at: Size, highest: Size, subject: Subject) -> Bool {
 
   var above = at
   loop {
-    if @vouchers.get(above) is some(subjects) and @agrees(subject, subjects) { return true }
+    if @vouchers.get(above) is some(subjects)
+        and subjects.any(voucher => @register.speaks_for(voucher, subject)) {
+      return true
+    }
+
     if above <= highest { return false }
     above = @tree.entries[above].parent
   }

@@ -186,12 +186,15 @@ pub fn Register.covers(self, outer: Subject, inner: Subject) -> Bool {
   wider == outer or @wider(wider) == outer
 }
 
-fn Register.permit_agrees(self, permit: PermitId, other: Subject) -> Bool {
-  // An address can't contradict a permit whose own address isn't known.
-  if other is not :permit(_) and @permits[permit].address is none { return true }
-
+// Whether `other` is this permit or a relative, or the address or the street of one of them.
+fn Register.is_tied(self, permit: PermitId, other: Subject) -> Bool {
   @covers(other, :permit(permit))
     or @permits[permit].related.any(relative => @covers(other, :permit(relative)))
+}
+
+fn Register.permit_agrees(self, permit: PermitId, other: Subject) -> Bool {
+  // An address can't contradict a permit whose own address isn't known.
+  (other is not :permit(_) and @permits[permit].address is none) or @is_tied(permit, other)
 }
 
 pub spec fn Register.is_same_or_related(self, first: PermitId, second: PermitId) -> Bool {
@@ -212,4 +215,10 @@ pub fn Register.agree(self, a: Subject, b: Subject) -> Bool {
     (_, :address(address)) => @addresses[address].permits.any(id => @permit_agrees(id, a))
     (:street(first), :street(second)) => first == second
   }
+}
+
+// Whether a link of `voucher`'s can excuse something about `subject`. Any address agrees with a
+// permit that has none, but it doesn't speak for that permit.
+pub fn Register.speaks_for(self, voucher: Subject, subject: Subject) -> Bool {
+  if subject is :permit(permit) { @is_tied(permit, voucher) } else { @agree(subject, voucher) }
 }

@@ -172,6 +172,18 @@ test "other links excuse nothing" {
   expect strays_in([link, "2020/BP-20-1/BP-20-2/a.pdf"]) == ["2020/BP-20-1/BP-20-2/"]
 }
 
+test "nor do a street's list of recent files, or the links of another address" {
+  buried = "Oak St/BP-20-1/{each("BP-20-2", "PL-22-2")}/"
+  link = each("Oak St/Recent/x -> ../BP-20-1", "7 Elm Rd/x -> /office/{buried}")
+  expect strays_in([buried, link], odd_rows) == [buried]
+}
+
+test "a link from a permit's address, or from a relative, speaks for the permit" {
+  link = each("12 Oak St/x -> ../BP-20-2", "12 Oak St -> BP-20-2", "EL-21-1/x -> ../BP-20-2")
+  expect strays_in(["BP-20-2/BP-20-1/", link]) == []
+  expect strays_in(["BP-20-2/", "BP-20-3/BP-20-1/", link]) == ["BP-20-3/BP-20-1/"]
+}
+
 test "a folder isn't moved from under a link to one of its documents" {
   expect strays_in([
     "BP-20-1/Plans/BP-20-2 a.pdf",
