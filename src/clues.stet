@@ -1,6 +1,6 @@
 // Finds the register's permit numbers and addresses in the name of a file or a folder.
 import ./addresses
-import ./register { AddressId, PermitId, Register, Subject }
+import ./register { AddressId, PermitId, Register, StreetId, Subject }
 import ./words { Word }
 
 // What one name says.
@@ -183,13 +183,19 @@ pub fn Finder.read_file(self, name: Str) -> Clues {
   @read(words.split(without_extension(name)), false)
 }
 
+fn Finder.house_on(self, street: StreetId, number: Str) -> Subject? {
+  house = try @addresses.get(number + @register.streets[street])
+
+  // 12E on Main St is spelled like 12 E Main St, which is on another street.
+  if @register.wider(house) == Subject.street(street) { house } else { none }
+}
+
 // A folder may also be a whole street's, or have just a house number if `parent` is its street's.
 pub fn Finder.read_folder(self, name: Str, parent: Subject? = none) -> Clues {
   parts = words.split(name)
   key = addresses.key_of(parts)
   if @register.find_street(key) is some(street) { return Clues { subjects: [:street(street)] } }
-  if parent is some(:street(street))
-      and @addresses.get(key + @register.streets[street]) is some(house) {
+  if parent is some(:street(street)) and @house_on(street, key) is some(house) {
     return Clues { subjects: [house] }
   }
 

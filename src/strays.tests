@@ -76,6 +76,10 @@ test "a house number alone is never a stray" {
   expect strays_in(["BP-20-1/14.pdf", "BP-20-1/14/7 plans.pdf", "BP-20-2/"]) == []
 }
 
+test "a house number's letter isn't taken for the start of another street" {
+  expect strays_in(["Oak St/12E/deed.pdf", "E Oak St/"], "PL-22-1,12 East Oak Street,") == []
+}
+
 test "a folder is reported for what it holds, if its name says nothing" {
   expect strays_in([
     "BP-20-1/BP-20-1 application.pdf",
