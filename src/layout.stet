@@ -4,6 +4,7 @@ import ./links
 import ./places { Place }
 import ./register { PermitId, Register, Subject }
 import ./tree { Tree }
+import ./unlisted
 
 pub type Layout {
   pub readonly register: read Register,
@@ -82,7 +83,9 @@ pub fn Layout.is_vouched_for(self, at: Size, subject: Subject) -> Bool {
 // in that order of importance.
 fn Layout.choose_main_folders(edit self) {
   for at in 1..@places.size {
-    @places[at].is_buried = @objector(at) is not none or @places[@tree.entries[at].parent].is_buried
+    @places[at].is_buried = @objector(at) is not none
+      or @unlisted_host(at) is not none
+      or @places[@tree.entries[at].parent].is_buried
 
     // "BP-1 and BP-2 party wall" in BP-1's folder is no home for BP-2.
     is_shared_part = @subjects(at).size > 1 and not @is_unfiled(at)
@@ -190,6 +193,12 @@ pub fn Layout.objector(self, at: Size) -> Size? {
   if @is_with_relative(at) { return none }
   if @dissents(at) { return @places[at].host }
   if @is_buried_permit(at) { @places[at].permit_host } else { carriers.objector(self, at) }
+}
+
+// The house with no permits that a house's folder was dropped into, if there is one.
+pub fn Layout.unlisted_host(self, at: Size) -> Size? {
+  house = try unlisted.house_around(@register, @tree, @places, at)
+  if @subjects(at).any(own => @is_vouched_for(at, own)) { none } else { house }
 }
 
 // Whether a folder for this permit would be buried if it were put in `folder`.

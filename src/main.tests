@@ -170,6 +170,18 @@ test "so does a house that was dragged into another street" with scenarios {
   ])
 }
 
+test "so does one that was dragged into a house with no permits" with scenarios {
+  expect_survey(street_register, ["Oak Street/16/14/BP-2021-0042/fee.pdf"], 1, [
+    "1 likely stray among 1 file in 4 folders (3 matched to the register).",
+    "",
+    "1. Oak Street/16/14/",
+    "   What: a folder with 1 file, high confidence",
+    "   Why:  the names in it say 14 Oak Street, but it's filed under 16, a house that isn't in the register",
+    "   Home: Oak Street/",
+    "   Gap:  yes, its folder is missing there",
+  ])
+}
+
 test "a permit with no address doesn't hide the house that's buried in it" with scenarios {
   expect_survey(
     "{street_register}\nBP-2021-0060,,",

@@ -30,11 +30,19 @@ fn filed_under(office: Layout, host: Host) -> Text {
 
 fn why(office: Layout, stray: Stray) -> Text {
   subject = describe(office, stray.subject, stray.at)
+  says = if office.places[stray.at].is_numbered_house {
+    "the names in it say"
+  } else {
+    "its name says"
+  }
+
   match stray.cause {
-    :name(host) if not office.places[stray.at].is_numbered_house =>
-      "its name says {subject}, but {filed_under(office, host)}"
-    :name(host) | :contents(host) =>
-      "the names in it say {subject}, but {filed_under(office, host)}"
+    :name(host) => "{says} {subject}, but {filed_under(office, host)}"
+    :contents(host) => "the names in it say {subject}, but {filed_under(office, host)}"
+    :in_unlisted_house(house) => {
+      name = office.tree.entries[house].name
+      "{says} {subject}, but it's filed under {name}, a house that isn't in the register"
+    }
     :collection(host, permits) =>
       "it holds the folders of {subject} and {permits - 1} more, but {filed_under(office, host)}"
     :loose => "it's about {subject}, but lies outside every permit's folder"

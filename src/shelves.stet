@@ -30,11 +30,12 @@ fn Shelves.add(edit self, permit: PermitId, shelf: Size) {
   span = Span { lowest: min(span.lowest, serial), highest: max(span.highest, serial) }
 }
 
-// The nearest folder above `at` that has no owner, or whose owner is `within`.
+// The nearest folder above `at` that has no owner, or whose owner is `within`. A house with no
+// permits is passed over too.
 pub fn Shelves.above(self, at: Size, within: Size? = none) -> Size {
   var outermost = at
   while @office.places[outermost].host is some(host) and within != host { outermost = host }
-  @office.tree.entries[outermost].parent
+  @office.tree.entries[@office.unlisted_host(outermost) else outermost].parent
 }
 
 // The shelf with the nearest number in the permit's series. A slip of the mouse seldom goes far, so

@@ -12,6 +12,7 @@ pub type Cause =
   | name(Host)                       // its own name disagrees with the folder that it's in
   | contents(Host)                   // its name says nothing, but what it holds disagrees
   | collection(Host, permits: Size)  // it holds permits' folders, as a year's does
+  | in_unlisted_house(Size)          // it's a house's folder, in that of one with no permits
   | loose                            // it lies on a shelf, and not in its subject's folder
   | other_year(home: Size)           // its number or its name is of another year than its shelf
 
@@ -168,6 +169,10 @@ fn judge(office: Layout, misdated: Map<Size, Misplaced>, at: Size) -> Stray? {
 
   if office.tree.entries[at].kind is :link or office.is_with_relative(at) { return none }
   if judge_name(office, at) is some(stray) { return stray }
+
+  if office.unlisted_host(at) is some(house) {
+    return Stray { at, subject: office.subjects(at)[0], cause: :in_unlisted_house(house) }
+  }
 
   if office.is_unfiled(at) and misdated.get(at) is some(misplaced) {
     return Stray { at, subject: misplaced.subject, cause: :other_year(misplaced.home) }

@@ -1,0 +1,83 @@
+// Finds houses that were dropped into a house that has no permits, and so isn't in the register.
+// Only its name shows that such a folder is a house's, and not a year's or a block's.
+import ./addresses
+import ./places { Place }
+import ./register { Register }
+import ./tree { Tree }
+import ./words { Word }
+
+data Span { low: Int, high: Int }
+
+const years = Span { low: 1900, high: 2099 }
+const months = Span { low: 1, high: 12 }
+const block_size = 100
+const max_digits = 5  // A longer number is likelier a date or a parcel than a house.
+
+fn Span.has(self, number: Int) -> Bool { @low <= number <= @high }
+
+fn numbers_in(name: [Word]) -> List<Int> { name.filter_map(word => word.text.to_int()) }
+
+type Office { register: read Register, tree: read Tree, places: [Place] }
+
+fn Office.name(self, at: Size) -> List<Word> { words.split(@tree.entries[at].name) }
+
+// The address of a registered house's folder.
+fn Office.house_at(self, at: Size) -> read addresses.Parts? {
+  [:address(address)] = @places[at].clues.subjects else return none
+  if @places[at].is_house { @register.addresses[address].parts } else { none }
+}
+
+fn Office.is_house_in(self, at: Size, span: Span) -> Bool {
+  parts = @house_at(at) else return false
+  numbers_in(words.split(parts.house)).any(number => span.has(number))
+}
+
+// The house number in a name that's only that, or is an address. "Oak Street 2" is likelier a
+// second volume, unless the register puts streets first.
+fn Office.house_number(self, name: [Word], is_street_first: Bool) -> [Word]? {
+  start = try name.find_where(word => word.is_number)
+  number = name[start..start + addresses.house_size(name[start..])]
+  if number[0].text.starts_with("0") or number[0].text.size > max_digits { return none }
+  if number.size == name.size { return number }
+
+  parts = try addresses.parse_line(name)
+  is_street = parts.short_street is not none or @register.find_street(parts.street) is not none
+  if is_street and (is_street_first or not parts.is_street_first) { number } else { none }
+}
+
+// Whether a folder with these numbers is a year's, a month's, or a block's that the house is in. If
+// a house with such a number stands beside it, the office doesn't file that way.
+fn Office.is_grouping(self, folder: Size, numbers: [Int], house: Size) -> Bool {
+  parent = @tree.entries[folder].parent
+  is_in_year = numbers_in(@name(parent)).any(number => years.has(number))
+  span = match numbers {
+    [first, ..] if years.has(first) => years
+    [first] if is_in_year and months.has(first) => months
+    [low, high] => Span { low, high }
+    [low] if low % block_size == 0 => Span { low, high: low + block_size - 1 }
+    else => return false
+  }
+
+  (span == years or span == months or @is_house_in(house, span))
+    and not @tree.children(parent).any(other => @is_house_in(other, span))
+}
+
+// If the entry is a house's folder, returns the unlisted house that it's in, below its host.
+pub fn house_around(register: Register, tree: Tree, places: [Place], at: Size) -> Size? {
+  office = Office { register, tree, places }
+  parts = try office.house_at(at)
+  var above = tree.entries[at].parent
+  while above > (places[at].host else 0) {
+    if places[above].clues.subjects.is_empty() {
+      name = office.name(above)
+      if office.house_number(name, parts.is_street_first) is some(number)
+          and not office.is_grouping(above, numbers_in(number), at) {
+        return above
+      }
+    }
+
+    above = tree.entries[above].parent
+  }
+
+  none
+}

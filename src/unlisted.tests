@@ -1,0 +1,69 @@
+import ./layout { Layout }
+import ./samples
+import ./survey
+
+const rows = """
+  PL-22-1,114 Oak Street,
+  PL-22-2,116 Oak Street,
+  PL-22-3,2012 Oak Street,
+  PL-22-4,Hauptstraße 6,
+  """
+
+fn moves(paths: [Text]) -> List<Text> {
+  (known, names) = (register.parse("{samples.register_text}\n{rows}"), samples.tree_of(paths))
+  survey.findings(Layout(known, names))
+    .map(finding => "{names.path(finding.stray.at)} to {names.path(finding.home.folder)}")
+}
+
+test "a house in a house that has no permits goes back to its street" {
+  host = each("16", "16A", "16-18", "16 Oak Street", "16/Photos", "200", "Even/16")
+  house = "Oak St/{host}/{each("14", "14 Oak St")}/"
+  expect moves(["{house}BP-20-2/a.pdf", "{house}deed.pdf"]) == ["{house} to Oak St/"]
+}
+
+test "or beside that house, if its street has no folder" {
+  house = "all/{each("16 Oak Street", "5 Birch Lane")}/14 Oak St/"
+  expect moves(["{house}BP-20-2/"]) == ["{house} to all/"]
+  expect moves(["Hauptstraße 8/Hauptstraße 6/PL-22-4/"]) == ["Hauptstraße 8/Hauptstraße 6/ to ./"]
+}
+
+test "or into the rest of the house, though that's the smaller part" {
+  expect moves(["Oak St/16/14/BP-20-2/a.pdf", "Oak St/14/deed.pdf"])
+    == ["Oak St/16/14/ to Oak St/14/"]
+}
+
+test "a street's houses may be grouped" {
+  group = each(
+    "Archive",
+    "Even",
+    "2021",
+    "2021-22",
+    "2021/11",
+    "2021 Oak St",
+    "01",
+    "1-99",
+    "10-20 Oak St",
+    "1 to 99",
+    "1 Closed",
+    "Oak St 2",
+  )
+
+  expect moves(["Oak St/{group}/14/BP-20-2/"]) == []
+  expect moves(["Oak St/{each("100", "100s", "100 block", "100-199")}/114/PL-22-1/"]) == []
+}
+
+test "a number that could be a year or a block is a house, beside another such house" {
+  expect moves(["Oak St/100/114/PL-22-1/", "Oak St/116/PL-22-2/"]) == ["Oak St/100/114/ to Oak St/"]
+  expect moves(["Oak St/2016/14/BP-20-2/", "Oak St/2012/PL-22-3/"])
+    == ["Oak St/2016/14/ to Oak St/"]
+}
+
+test "a link keeps a house there, and a number alone shows nothing" {
+  expect moves(["Oak St/16/14/BP-20-2/", "Oak St/14 -> 16/14"]) == []
+  expect moves(["Oak St/16/14/deed.pdf"]) == []
+}
+
+test "a number may be too large for any house" {
+  group = each("20210412", "9223372036854775800", "99999999999999999999")
+  expect moves(["Oak St/{group}/14/BP-20-2/"]) == []
+}
