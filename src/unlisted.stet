@@ -62,6 +62,20 @@ fn Office.is_grouping(self, folder: Size, numbers: [Int], house: Size) -> Bool {
     and not @tree.children(parent).any(other => @is_house_in(other, span))
 }
 
+// Whether the folder has three houses in it and none beside it, as a ward's does, or one that's
+// named for the office's own address.
+fn Office.is_district(self, folder: Size) -> Bool {
+  var houses = 0
+  for place in @places[folder..@tree.entries[folder].end] {
+    if place.is_house { houses += 1 }
+    if houses == 3 {
+      return not @tree.children(@tree.entries[folder].parent).any(other => @places[other].is_house)
+    }
+  }
+
+  false
+}
+
 // If the entry is a house's folder, returns the unlisted house that it's in, below its host.
 pub fn house_around(register: Register, tree: Tree, places: [Place], at: Size) -> Size? {
   office = Office { register, tree, places }
@@ -71,7 +85,8 @@ pub fn house_around(register: Register, tree: Tree, places: [Place], at: Size) -
     if places[above].clues.subjects.is_empty() {
       name = office.name(above)
       if office.house_number(name, parts.is_street_first) is some(number)
-          and not office.is_grouping(above, numbers_in(number), at) {
+          and not office.is_grouping(above, numbers_in(number), at)
+          and not office.is_district(above) {
         return above
       }
     }

@@ -58,6 +58,13 @@ test "a number that could be a year or a block is a house, beside another such h
     == ["Oak St/2016/14/ to Oak St/"]
 }
 
+test "a folder of many houses is no house, unless others stand beside it" {
+  folder = "Oak St/{each("3", "50 Civic Drive")}"
+  houses: List<Text> = ["{folder}/12/BP-20-1/", "{folder}/14/BP-20-2/", "{folder}/114/PL-22-1/"]
+  expect moves(houses) == []
+  expect moves(houses + ["Oak St/116/PL-22-2/"]).size == 3
+}
+
 test "a link keeps a house there, and a number alone shows nothing" {
   expect moves(["Oak St/16/14/BP-20-2/", "Oak St/14 -> 16/14"]) == []
   expect moves(["Oak St/16/14/deed.pdf"]) == []
