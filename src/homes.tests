@@ -175,6 +175,10 @@ test "a broken link may show where on its street a house was" {
   expect home_in(["{house}/BP-20-1/", "Oak St/Even/", link]) == "Oak St/Even/"
 }
 
+test "a street's folder that belongs to a permit is no home for a house" {
+  expect home_in(["EL-21-1/Oak St/BP-20-1/", "EL-21-1/Oak St/14/BP-20-2/"]) == "./"
+}
+
 test "its gap is told as any folder's is" {
   house = "Oak St/14/12/BP-20-1/"
   expect gap_in([house, "Archive/BP-20-4/"]) == :missing_folder

@@ -90,6 +90,9 @@ fn Layout.choose_main_folders(edit self) {
     // "BP-1 and BP-2 party wall" in BP-1's folder is no home for BP-2.
     is_shared_part = @subjects(at).size > 1 and not @is_unfiled(at)
     if not @places[at].is_owner or is_shared_part { continue }
+
+    // Nor is a street's folder that stays in a permit's, where its houses would be buried.
+    if @subjects(at) is [:street(_)] and @lasting_permit(at) is not none { continue }
     for subject in @places[at].clues.subjects {
       if not (@main_folders.get(subject) is some(best) and @standing(best) >= @standing(at)) {
         @main_folders[subject] = at
@@ -201,9 +204,16 @@ pub fn Layout.unlisted_host(self, at: Size) -> Size? {
   if @subjects(at).any(own => @is_vouched_for(at, own)) { none } else { house }
 }
 
-// Whether a folder for this permit would be buried if it were put in `folder`.
-pub fn Layout.would_bury(self, folder: Size, permit: PermitId) -> Bool {
-  host = @places[folder].permit_host
-  keeper: Size? = if @places[folder].is_permit_folder() { folder } else { host }
-  keeper is some(owner) and not @is_related_to(owner, permit)
+// The permit's folder that `folder` is, or will still be in when the strays have been moved.
+fn Layout.lasting_permit(self, folder: Size) -> Size? {
+  if @places[folder].is_permit_folder() { return folder }
+  host = try @places[folder].permit_host
+  if @places[folder].is_buried and not @places[host].is_buried { none } else { host }
+}
+
+// Whether a folder for this subject would be a buried permit if it were put in `folder`.
+pub fn Layout.would_bury(self, folder: Size, subject: Subject) -> Bool {
+  subject is :permit(permit)
+    and @lasting_permit(folder) is some(owner)
+    and not @is_related_to(owner, permit)
 }

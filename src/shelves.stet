@@ -52,18 +52,11 @@ fn Shelves.by_number(self, permit: PermitId, nearby: Size) -> Size? {
   neighbors.min_by(slot => ((slot.serial - serial).abs(), slot.shelf != nearby))?.shelf
 }
 
-// An address's folder in an unrelated permit is no place for a permit, unless it's to be moved too.
-fn Shelves.can_take(self, folder: Size, subject: Subject) -> Bool {
-  :permit(permit) = subject else return true
-  place = @office.places[folder]
-  not @office.would_bury(folder, permit) or (place.is_buried and not place.is_permit_folder())
-}
-
 // Where the subject's own folder would go, if it came from the stray at `at`.
 pub fn Shelves.place_for(self, subject: Subject, at: Size) -> Size {
   var wider = @office.register.wider(subject)
   while wider is some(outer) {
-    if @office.folder_of(outer, at) is some(folder) and @can_take(folder, subject) {
+    if @office.folder_of(outer, at) is some(folder) and not @office.would_bury(folder, subject) {
       return if @office.tree.holds(folder, at) { @above(at, folder) } else { folder }
     }
 

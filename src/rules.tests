@@ -1,0 +1,204 @@
+// Tries the rules of NOTES.md on random registers and trees. A name here is built from what it
+// means, so these tests know the truth without reading names or finding hosts as the program does.
+import random { Rng }
+import ./layout { Layout }
+import ./register
+import ./report
+import ./samples
+import ./survey
+
+table House | number: Str | street: Str {
+  oak_12    | "12"        | "Oak St"
+  oak_14    | "14"        | "Oak St"
+  elm_7     | "7"         | "Elm Rd"
+  elm_9     | "9"         | "Elm Rd"
+}
+
+fn House.address(self) -> Text { "{@number} {@street}" }
+
+const permit_count = 7
+
+// Permit n is BP-n. The first four are at the four houses, and the rest anywhere or nowhere.
+data World { houses: List<House?>, marks: List<(Int, Int)> }
+
+fn World.draw(edit rng: Rng) -> World {
+  var world = World { houses: [], marks: [] }
+  for permit in 0..permit_count {
+    world.houses.push(House.all.get(if permit < 4 { permit } else { rng.below(6) }))
+    if rng.below(4) == 0 { world.marks.push((permit, rng.below(permit_count))) }
+  }
+
+  world
+}
+
+fn World.relates(self, a: Int, b: Int) -> Bool {
+  a == b or @marks.has((a, b)) or @marks.has((b, a))
+}
+
+data Move { path: Text, home: Text }
+
+fn World.survey(self, paths: [Text]) -> List<Move> {
+  var text = "permit,address,related\n"
+  for permit, house in @houses {
+    related = @marks.filter(mark => mark.0 == permit).map(mark => "BP-{mark.1}").join(";")
+    text.add("BP-{permit},{house?.address() else ""},{related}\n")
+  }
+
+  (known, names) = (register.parse(text), samples.tree_of(paths))
+  office = Layout(known, names)
+  found = survey.findings(office)
+  expect report.as_text(office, found, true).count("Why:") == found.size
+  found.map(finding => Move {
+    path: names.path(finding.stray.at),
+    home: names.path(finding.home.folder),
+  })
+}
+
+data Name { text: Text, permits: List<Int> = [] }
+
+fn World.draw_name(self, edit rng: Rng) -> Name {
+  (permit, house) = (rng.below(permit_count), House.all[rng.below(4)])
+  match rng.below(11) {
+    0..=3 => Name { text: "BP-{permit}", permits: [permit] }
+    4 => Name { text: "BP-{permit} at {house.address()}", permits: [permit] }
+    5 => Name { text: house.address() }
+    6 => Name { text: "{house.address()} photos" }
+    7 => Name { text: house.street }
+    8 => Name { text: house.number }
+    9 => Name { text: "16" }
+    else => Name { text: "Plans" }
+  }
+}
+
+// `around` has the permits of the nearest folder above that names any.
+data Item { path: Text, parent: Text, permits: List<Int>, around: List<Int> }
+
+fn Item.is_folder(self) -> Bool { @path.ends_with("/") }
+
+fn Item.innermost(self) -> [Int] {
+  if @permits.is_empty() { @around } else { @permits }
+}
+
+fn World.draw_tree(self, edit rng: Rng) -> List<Item> {
+  var items: List<Item> = [Item { path: "./", parent: "", permits: [], around: [] }]
+  for _ in 0..2 + rng.below(10) {
+    folders = items.filter(item => item.is_folder())
+    parent = folders[max(rng.below(folders.size), rng.below(folders.size))]
+    name = @draw_name(edit rng)
+    ending = if rng.below(4) == 0 { ".pdf" } else { "/" }
+    path = parent.path.trim_prefix("./") + name.text + ending
+    items.push(Item {
+      path,
+      parent: parent.path,
+      permits: name.permits,
+      around: parent.innermost(),
+    })
+  }
+
+  items
+}
+
+fn World.is_among_strangers(self, permits: [Int], around: [Int]) -> Bool {
+  permits is [own] and around is [host] and not @relates(own, host)
+}
+
+fn expect_rules(world: World, items: [Item]) {
+  paths = items[1..].map(item => item.path)
+  moves = world.survey(paths)
+  var broken = List<Text>()
+  for item in items {
+    is_buried = item.is_folder() and world.is_among_strangers(item.permits, item.around)
+    if is_buried and not moves.any(move => item.path.starts_with(move.path)) {
+      broken.push("{item.path} is missed")
+    }
+
+    move = moves.first_where(move => move.path == item.path) else continue
+    if item.permits is [own] and item.around is [host] and world.relates(own, host) {
+      broken.push("{item.path} is listed, though it's with a relative")
+    }
+
+    home = items.first_where(other => other.path == move.home) else panic("a home is in the tree")
+    if not home.is_folder() or home.path == item.parent or home.path.starts_with(item.path) {
+      broken.push("{item.path} can't be moved to {home.path}")
+    }
+
+    is_home_listed = moves.any(other => home.path.starts_with(other.path))
+    if item.is_folder()
+        and world.is_among_strangers(item.permits, home.innermost())
+        and not is_home_listed {
+      broken.push("{item.path} would be buried in {home.path}")
+    }
+  }
+
+  addresses = world.houses.map(house => house?.address() else "")
+  expect broken.map(rule => "{rule}: {paths} {addresses} {world.marks}") == []
+}
+
+test "buried permits are found, relatives are spared, and no move buries a permit" (seed: u64) {
+  set_time_limit(120s)
+  var rng = random.new(seed)
+  for _ in 0..40 {
+    world = World.draw(edit rng)
+    expect_rules(world, world.draw_tree(edit rng))
+  }
+}
+
+fn House.folder(self, is_numbered: Bool) -> Text {
+  "{@street}/{if is_numbered { @number } else { @address() }}/"
+}
+
+fn expect_house_found(world: World, edit rng: Rng) {
+  (house, is_numbered) = (House.all[rng.below(4)], rng.below(2) == 0)
+  dragged = house.folder(is_numbered)
+  var paths: List<Text> = ["{dragged}deed.pdf"], targets = List<Text>()
+  for street in ["Oak St", "Elm Rd"] {
+    targets.append(["{street}/16/", "{street}/16/Plans/", "{street}/18 {street}/"])
+  }
+
+  for permit, site in world.houses {
+    // Some permits have no house, and some are kept outside theirs.
+    shelf: Text = match site {
+      some(own) => if permit < 4 or rng.below(3) > 0 { own.folder(is_numbered) } else { "Archive/" }
+      none => "Oak St/"
+    }
+
+    paths.push("{shelf}BP-{permit}/Plans/BP-{permit}.pdf")
+    if site == house or shelf == "Archive/" { continue }
+
+    // A house may stay with the relatives of its permits.
+    if not world.has_relative_at(permit, house) {
+      targets.append(["{shelf}BP-{permit}/", "{shelf}BP-{permit}/Plans/"])
+    }
+
+    if permit < 4 and site is some(other) and not world.ties(house, other) { targets.push(shelf) }
+  }
+
+  dropped = targets[rng.below(targets.size)] + dragged.trim_prefix("{house.street}/")
+  moved =
+    paths.map(path => if path.strip_prefix(dragged) is some(rest) { dropped + rest } else { path })
+  expect world.survey(moved + targets) == [Move { path: dropped, home: "{house.street}/" }]
+}
+
+fn World.has_relative_at(self, permit: Int, house: House) -> Bool {
+  for other, site in @houses {
+    if site == house and @relates(permit, other) { return true }
+  }
+
+  false
+}
+
+fn World.ties(self, first: House, second: House) -> Bool {
+  for permit, site in @houses {
+    if site == first and @has_relative_at(permit, second) { return true }
+  }
+
+  false
+}
+
+test "with any register, a dragged house is the one report, and goes back to its street" (
+  seed: u64,
+) {
+  set_time_limit(120s)
+  var rng = random.new(seed)
+  for _ in 0..10 { expect_house_found(World.draw(edit rng), edit rng) }
+}
