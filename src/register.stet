@@ -34,6 +34,19 @@ pub type Register {
   address_ids: Map<(Text, Text), AddressId> = Map(),
   street_ids: Map<Text, StreetId> = Map(),
 }
+  // A mark relates two permits both ways.
+  claim every first: PermitId, permit in @permits {
+    every second in permit.related {
+      @permits.get(Int(second)) is some(other) and other.related.has(first)
+    }
+  }
+  // An address's permits are registered there.
+  claim every id: AddressId, address in @addresses {
+    every permit in address.permits { @permits.get(Int(permit)) is some(own) and own.address == id }
+  }
+  claim every permit in @permits {
+    if permit.address is some(id) { Int(id) < @addresses.size }
+  }
 
 pub data Invalid { message: Text }
 
@@ -205,7 +218,7 @@ pub spec fn Register.is_same_or_related(self, first: PermitId, second: PermitId)
 pub fn Register.agree(self, a: Subject, b: Subject) -> Bool {
   // Two permits agree only if they're the same or related, even at one address.
   claim if a is :permit(first) and b is :permit(second) {
-    result == @is_same_or_related(first, second)
+    result == @is_same_or_related(first, second) and result == @is_same_or_related(second, first)
   }
 
   match (a, b) {

@@ -14,6 +14,18 @@ pub data Link { at: Size, start: Size, names: List<Text> }
 
 pub type Tree { pub readonly entries: List<Entry>, pub readonly links: List<Link> = [] }
   claim every at, entry in @entries { at < entry.end <= @entries.size }
+  claim @entries.size > 0 and @entries[top].parent == top and @entries[top].end == @entries.size
+  // A parent is a folder, and is the nearest one whose range holds the entry.
+  claim every at, entry in @entries {
+    (at == top or entry.parent < at)
+      and @entries[entry.parent].kind is :folder
+      and at < @entries[entry.parent].end
+  }
+  claim every outer in 0..@entries.size {
+    every inner in outer + 1..@entries[outer].end {
+      outer <= @entries[inner].parent and @entries[inner].end <= @entries[outer].end
+    }
+  }
 
 pub fn Tree.new() -> Tree {
   Tree { entries: [Entry { name: "", kind: :folder, parent: top, end: 1 }] }
@@ -22,11 +34,23 @@ pub fn Tree.new() -> Tree {
 // Adds an entry to a folder that the walk hasn't left yet, and returns its number.
 pub fn Tree.add(edit self, parent: Size, name: Str, kind: Kind) -> Size {
   require parent < @entries.size and @entries[parent].end == @entries.size
+  require @entries[parent].kind is :folder
 
   at = @entries.size
   @entries.push(Entry { name, kind, parent, end: at + 1 })
+  spec pushed = @entries
   var above = at
   while above != top {
+    // The folders that the walk is in have grown, as far up as `above`.
+    invariant @entries.size == pushed.size
+      and (above == at or (above <= parent and pushed[above].end == at))
+    invariant every i, entry in @entries {
+      entry.parent == pushed[i].parent
+        and entry.kind == pushed[i].kind
+        and entry.end
+          == if above <= i <= parent and pushed[i].end == at { at + 1 } else { pushed[i].end }
+    }
+
     above = @entries[above].parent
     @entries[above].end = at + 1
   }
@@ -61,8 +85,15 @@ pub fn Tree.is_folder(self, at: Size) -> Bool { @entries[at].kind is :folder }
 pub fn Tree.holds(self, outer: Size, inner: Size) -> Bool { outer <= inner < @entries[outer].end }
 
 pub fn Tree.children(self, folder: Size) -> List<Size> {
+  claim every child in result {
+    folder < child < @entries[folder].end and @entries[child].parent == folder
+  }
+
   var children = List<Size>(), at: Size = folder + 1
   while at < @entries[folder].end {
+    invariant at > folder
+      and every inner in folder + 1..min(at, @entries.size) { @entries[inner].end <= at }
+
     children.push(at)
     at = @entries[at].end
   }
