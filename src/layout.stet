@@ -16,6 +16,14 @@ pub type Layout {
   main_folders: Map<Subject, Size> = Map(),
   subfolder_hosts: Map<Text, Set<Size>> = Map(),  // by the subfolder's kind
 }
+  claim @places.size == @tree.entries.size and not @places[tree.top].is_owner
+  // Each entry's host is the nearest owner above it, and its permit host the nearest permit's
+  // folder.
+  claim every at in 0..@places.size { places.has_true_host(@tree, @places, at) }
+  claim every at in 0..@places.size { places.has_true_permit_host(@tree, @places, at) }
+  claim every at, place in @places {
+    if place.is_owner { @tree.is_folder(at) and not place.clues.subjects.is_empty() }
+  }
 
 pub fn Layout.new(register: Register, tree: Tree) -> Layout {
   var layout = Layout {

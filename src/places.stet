@@ -15,7 +15,7 @@ pub data Place {
   // Whether this is the folder of its subjects, so that what's inside should be about them.
   is_owner: Bool = false,
   is_inferred: Bool = false,  // whether its subject comes from what it holds, and not from its name
-  // whether it's an address's, and most of the permits' folders in it say so
+  // Whether it's an address's, and most of the permits' folders in it say so
   is_house: Bool = false,
   // Whether its name is only a house number, and the permits' folders in it give its street.
   is_numbered_house: Bool = false,
@@ -32,8 +32,41 @@ pub fn Place.is_permit_folder(self) -> Bool {
 // The places, while they're being worked out.
 type Draft { register: read Register, tree: read Tree, places: List<Place> }
 
+// Whether the entry's `host` is the nearest owner above it.
+pub spec fn has_true_host(tree: Tree, places: [Place], at: Int) -> Bool {
+  require 0 <= at < places.size
+
+  (if places[at].host is some(host) { tree.is_above(host, at) and places[host].is_owner })
+    and every outer in 0..at {
+      if tree.is_above(outer, at) and places[outer].is_owner {
+        places[at].host is some(host) and outer <= host
+      }
+    }
+}
+
+// Whether its `permit_host` is the nearest permit's folder above it.
+pub spec fn has_true_permit_host(tree: Tree, places: [Place], at: Int) -> Bool {
+  require 0 <= at < places.size
+
+  (if places[at].permit_host is some(host) {
+    tree.is_above(host, at) and places[host].is_permit_folder()
+  })
+    and every outer in 0..at {
+      if tree.is_above(outer, at) and places[outer].is_permit_folder() {
+        places[at].permit_host is some(host) and outer <= host
+      }
+    }
+}
+
 // Returns a place for each entry of the tree.
 pub fn find(register: Register, tree: Tree) -> List<Place> {
+  claim result.size == tree.entries.size and not result[0].is_owner
+  claim every at in 0..result.size { has_true_host(tree, result, at) }
+  claim every at in 0..result.size { has_true_permit_host(tree, result, at) }
+  claim every at, place in result {
+    if place.is_owner { tree.is_folder(at) and not place.clues.subjects.is_empty() }
+  }
+
   var names = read_names(register, tree)
   found_houses = houses.find(register, tree, names)
   var numbered = Set<Size>()
@@ -61,6 +94,8 @@ pub fn find(register: Register, tree: Tree) -> List<Place> {
 
 // The top's name is ignored, since an office may well name it after its own address.
 fn read_names(register: Register, tree: Tree) -> List<Clues> {
+  claim result.size == tree.entries.size
+
   finder = Finder(register)
   var names: List<Clues> = [Clues {}]
   for entry in tree.entries[1..] {
@@ -76,8 +111,20 @@ fn read_names(register: Register, tree: Tree) -> List<Clues> {
 }
 
 fn Draft.find_owners(edit self) {
+  proved require @places.size == @tree.entries.size
+  proved require every place in @places {
+    not place.is_owner and place.host is none and place.permit_host is none
+  }
+
+  claim @places.size == @tree.entries.size and not @places[0].is_owner
+  claim every at in 0..@places.size { has_true_host(@tree, @places, at) }
+  claim every at in 0..@places.size { has_true_permit_host(@tree, @places, at) }
+
   named = @subjects_with_folders()
   for at in 1..@places.size {
+    invariant every done in 0..at { has_true_host(@tree, @places, done) }
+    invariant every done in 0..at { has_true_permit_host(@tree, @places, done) }
+
     parent = @tree.entries[at].parent
     @places[at].host = if @places[parent].is_owner { parent } else { @places[parent].host }
     @places[at].permit_host = if @places[parent].is_permit_folder() {
@@ -86,19 +133,27 @@ fn Draft.find_owners(edit self) {
       @places[parent].permit_host
     }
 
-    if @only_mentions_street(at) or @is_range(at) { @places[at].clues.subjects.clear() }
-    if @places[at].is_numbered_house and not @is_beneath_street(at) {
-      @places[at].clues.subjects.clear()
-      @places[at].is_house = false
-      @places[at].is_numbered_house = false
-    }
-
-    if @inferred_subject(at, named) is some(subject) {
-      @places[at].clues.subjects.push(subject)
-      @places[at].is_inferred = true
-    }
-
+    @settle_subjects(at, named)
     @places[at].is_owner = @tree.is_folder(at) and @adds_to_host(at)
+  }
+}
+
+// Drops what a name only seems to say, and adds what a folder's contents say.
+fn Draft.settle_subjects(edit self, at: Size, named: Set<Subject>) {
+  claim @places == (old @places).with_item_at(at, @places[at])
+  claim @places[at].host == (old @places)[at].host
+  claim @places[at].permit_host == (old @places)[at].permit_host
+
+  if @only_mentions_street(at) or @is_range(at) { @places[at].clues.subjects.clear() }
+  if @places[at].is_numbered_house and not @is_beneath_street(at) {
+    @places[at].clues.subjects.clear()
+    @places[at].is_house = false
+    @places[at].is_numbered_house = false
+  }
+
+  if @inferred_subject(at, named) is some(subject) {
+    @places[at].clues.subjects.push(subject)
+    @places[at].is_inferred = true
   }
 }
 
