@@ -21,8 +21,18 @@ pub type Layout {
   // folder.
   claim every at in 0..@places.size { places.has_true_host(@tree, @places, at) }
   claim every at in 0..@places.size { places.has_true_permit_host(@tree, @places, at) }
+  claim every at in 1..@places.size { places.is_owner_if_named(@register, @tree, @places, at) }
   claim every at, place in @places {
-    if place.is_owner { @tree.is_folder(at) and not place.clues.subjects.is_empty() }
+    if place.is_owner {
+      @tree.entries[at].kind is :folder and not place.clues.subjects.is_empty()
+    }
+  }
+  claim every target, subjects in @vouchers {
+    every voucher in subjects {
+      any resolved in @links {
+        resolved.destination == :entry(target) and vouches(@tree, @places, resolved, voucher)
+      }
+    }
   }
 
 pub fn Layout.new(register: Register, tree: Tree) -> Layout {
@@ -58,21 +68,43 @@ fn Layout.note_vouchers(edit self) {
   }
 }
 
-// Whether the only links that vouch for anything do so for permits that are unrelated to this one.
-pub spec fn Layout.has_no_link_for(self, permit: PermitId) -> Bool {
-  every _, subjects in @vouchers {
-    every subject in subjects {
-      subject is :permit(other) and not @register.is_same_or_related(permit, other)
-    }
+spec fn vouches(tree: Tree, places: [Place], resolved: links.Resolved, voucher: Subject) -> Bool {
+  :entry(target) = resolved.destination else return false
+  (some(entry), some(place)) =
+    (tree.entries.get(resolved.link), places.get(resolved.link)) else return false
+  if tree.is_above(target, resolved.link) { return false }
+  if places.get(entry.parent)?.is_shelf == true { return place.clues.subjects.has(voucher) }
+
+  voucher is not :street(_)
+    and place.host is some(host)
+    and places.get(host) is some(owner)
+    and owner.clues.subjects.has(voucher)
+}
+
+// Whether such a link of the subject's leads to the entry, or to a folder around it that's no
+// higher than `highest`. For an address or a street, anyone's link is counted.
+pub spec fn Layout.has_link_for(self, at: Size, highest: Size, subject: Subject) -> Bool {
+  any resolved in @links {
+    resolved.destination is :entry(target)
+      and highest <= target
+      and (target == at or @tree.is_above(target, at))
+      and any voucher: Subject {
+        vouches(@tree, @places, resolved, voucher)
+          and if subject is :permit(permit) { @register.is_connected(permit, voucher) }
+      }
   }
 }
 
 // Whether the subject links to the entry, or to a folder around it that's no higher than `highest`.
 fn Layout.is_linked(self, at: Size, highest: Size, subject: Subject) -> Bool {
-  claim if subject is :permit(permit) and @has_no_link_for(permit) { not result }
+  proved require highest == at or @tree.is_above(highest, at)
+  claim if result { @has_link_for(at, highest, subject) }
 
   var above = at
   loop {
+    invariant above == at or @tree.is_above(above, at)
+    invariant highest <= above
+
     if @vouchers.get(above) is some(subjects)
         and subjects.any(voucher => @register.speaks_for(voucher, subject)) {
       return true
@@ -189,7 +221,8 @@ pub fn Layout.is_with_relative(self, at: Size) -> Bool {
 // in either name or on a folder between them, since an address agrees with too much.
 pub fn Layout.is_buried_permit(self, at: Size) -> Bool {
   host = @places[at].permit_host else return false
-  @places[at].is_permit_folder()
+  @tree.is_folder(at)
+    and @subjects(at).any(own => own is :permit(_))
     and not @is_with_relative(at)
     and not @subjects(at).any(own => @is_linked(at, host, own))
 }

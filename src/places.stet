@@ -58,11 +58,25 @@ pub spec fn has_true_permit_host(tree: Tree, places: [Place], at: Int) -> Bool {
     }
 }
 
+// Whether a folder with a subject is an owner, unless its host is within that subject.
+pub spec fn is_owner_if_named(register: Register, tree: Tree, places: [Place], at: Int) -> Bool {
+  require 0 <= at < places.size
+
+  places[at].is_owner
+    or tree.entries.get(at)?.kind is not some(:folder)
+    or every own in places[at].clues.subjects {
+      places[at].host is some(host)
+        and host < at
+        and any outer in places[host].clues.subjects { register.is_within(outer, own) }
+    }
+}
+
 // Returns a place for each entry of the tree.
 pub fn find(register: Register, tree: Tree) -> List<Place> {
   claim result.size == tree.entries.size and not result[0].is_owner
   claim every at in 0..result.size { has_true_host(tree, result, at) }
   claim every at in 0..result.size { has_true_permit_host(tree, result, at) }
+  claim every at in 1..result.size { is_owner_if_named(register, tree, result, at) }
   claim every at, place in result {
     if place.is_owner { tree.is_folder(at) and not place.clues.subjects.is_empty() }
   }
@@ -119,11 +133,13 @@ fn Draft.find_owners(edit self) {
   claim @places.size == @tree.entries.size and not @places[0].is_owner
   claim every at in 0..@places.size { has_true_host(@tree, @places, at) }
   claim every at in 0..@places.size { has_true_permit_host(@tree, @places, at) }
+  claim every at in 1..@places.size { is_owner_if_named(@register, @tree, @places, at) }
 
   named = @subjects_with_folders()
   for at in 1..@places.size {
     invariant every done in 0..at { has_true_host(@tree, @places, done) }
     invariant every done in 0..at { has_true_permit_host(@tree, @places, done) }
+    invariant every done in 1..at { is_owner_if_named(@register, @tree, @places, done) }
 
     parent = @tree.entries[at].parent
     @places[at].host = if @places[parent].is_owner { parent } else { @places[parent].host }

@@ -192,15 +192,44 @@ pub fn Register.stand_ins(self, subject: Subject) -> List<Subject> {
   }
 }
 
+// Whether the subject is this permit, or the address or the street that it's registered at.
+pub spec fn Register.is_at(self, permit: PermitId, subject: Subject) -> Bool {
+  address = @permits.get(Int(permit))?.address
+  match subject {
+    :permit(other) => other == permit
+    :address(other) => address == other
+    :street(street) => address is some(id) and @addresses.get(Int(id))?.street == street
+  }
+}
+
+pub spec fn Register.is_within(self, inner: Subject, outer: Subject) -> Bool {
+  inner == outer
+    or (inner is :permit(permit) and @is_at(permit, outer))
+    or (inner is :address(id)
+      and outer is :street(street)
+      and @addresses.get(Int(id))?.street == street)
+}
+
 // Whether `inner` is `outer`, or is at that address or on that street.
 pub fn Register.covers(self, outer: Subject, inner: Subject) -> Bool {
+  claim result == @is_within(inner, outer)
+
   if inner == outer { return true }
   wider = @wider(inner) else return false
   wider == outer or @wider(wider) == outer
 }
 
+// Whether the permit or a relative is at the subject.
+pub spec fn Register.is_connected(self, permit: PermitId, subject: Subject) -> Bool {
+  @is_at(permit, subject)
+    or (@permits.get(Int(permit)) is some(own)
+      and any other in own.related { @is_at(other, subject) })
+}
+
 // Whether `other` is this permit or a relative, or the address or the street of one of them.
 fn Register.is_tied(self, permit: PermitId, other: Subject) -> Bool {
+  claim result == @is_connected(permit, other)
+
   @covers(other, :permit(permit))
     or @permits[permit].related.any(relative => @covers(other, :permit(relative)))
 }

@@ -2,6 +2,7 @@
 import ./layout { Layout }
 import ./leanings { Leaning }
 import ./register { Subject }
+import ./rules
 import ./years { Misplaced }
 
 // The folder that a stray disagrees with, and whose it is.
@@ -128,44 +129,15 @@ fn judge_loose(office: Layout, at: Size) -> Stray? {
   if is_stray { Stray { at, subject: leaning.subject, cause: :loose } } else { none }
 }
 
-spec fn named_in(office: Layout, at: Size) -> [Subject] {
-  if at < office.places.size { office.places[at].clues.subjects } else { [] }
-}
-
-spec fn named_by_host(office: Layout, at: Size) -> [Subject] {
-  if office.places.get(at)?.host is some(host) { named_in(office, host) } else { [] }
-}
-
-// Whether the entry names the permit whose folder it's in, or one that's marked as related.
-pub spec fn names_own_or_related_permit(office: Layout, at: Size) -> Bool {
-  any own in named_in(office, at) {
-    any host in named_by_host(office, at) {
-      own is :permit(first)
-        and host is :permit(second)
-        and office.register.is_same_or_related(first, second)
-    }
-  }
-}
-
-// Whether the entry names one permit and is in an unrelated permit's folder, with no link to say
-// why.
-pub spec fn is_in_unrelated_permit(office: Layout, at: Size) -> Bool {
-  office.tree.entries.get(at)?.kind is some(:file | :folder)
-    and named_in(office, at) is [:permit(own)]
-    and named_by_host(office, at) is [:permit(host)]
-    and not office.register.is_same_or_related(own, host)
-    and office.has_no_link_for(own)
-}
-
 // Judges one entry, without asking whether a folder above it has strayed.
 fn judge(office: Layout, misdated: Map<Size, Misplaced>, at: Size) -> Stray? {
   claim if result is some(stray) {
     stray.at == at
       and office.tree.entries[at].kind is not :link
-      and not names_own_or_related_permit(office, at)
+      and not rules.names_own_or_related_permit(office, at)
   }
 
-  claim if is_in_unrelated_permit(office, at) { result is not none }
+  claim if rules.must_be_found(office, at) { result is not none }
 
   if office.tree.entries[at].kind is :link or office.is_with_relative(at) { return none }
   if judge_name(office, at) is some(stray) { return stray }
@@ -198,11 +170,11 @@ pub fn find(office: Layout) -> List<Stray> {
 
   claim every stray in result {
     office.tree.entries[stray.at].kind is not :link
-      and not names_own_or_related_permit(office, stray.at)
+      and not rules.names_own_or_related_permit(office, stray.at)
   }
 
   claim every at in 1..office.tree.entries.size {
-    if is_in_unrelated_permit(office, at) {
+    if rules.must_be_found(office, at) {
       any stray in result { office.tree.holds(stray.at, at) }
     }
   }

@@ -1,6 +1,7 @@
 // Puts each stray with its home, and ranks them.
 import ./homes { Guide, Home }
 import ./layout { Layout }
+import ./rules
 import ./strays { Stray }
 
 pub data Finding {
@@ -110,12 +111,12 @@ pub fn findings(office: Layout) -> List<Finding> {
   // No link is reported, and nothing that names its folder's permit or a related one.
   claim every finding in result {
     office.tree.entries[finding.stray.at].kind is not :link
-      and not strays.names_own_or_related_permit(office, finding.stray.at)
+      and not rules.names_own_or_related_permit(office, finding.stray.at)
   }
 
   // Whatever is in an unrelated permit's folder is reported, or is in a folder that is.
   claim every at in 1..office.tree.entries.size {
-    if strays.is_in_unrelated_permit(office, at) {
+    if rules.must_be_found(office, at) {
       any finding in result { office.tree.holds(finding.stray.at, at) }
     }
   }
