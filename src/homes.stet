@@ -1,6 +1,7 @@
 // Suggests where a stray came from, and looks there for a gap that it would fill.
 import ./inventory { Inventory, Share }
 import ./layout { Layout }
+import ./rules
 import ./shelves { Shelves }
 import ./strays { Stray }
 
@@ -37,14 +38,21 @@ pub data Home {
 data Trail { link: Size, folder: Size }
 
 pub type Guide {
-  office: read Layout,
+  pub readonly office: read Layout,
   shelves: Shelves,
-  inventory: Inventory,
+  pub readonly inventory: Inventory,
   namesakes: Map<(Size, Text), Size>,  // the entries that are called what a stray is, by parent
   trails: Map<Text, List<Trail>>,      // by the missing name
 }
+  claim identical(@shelves.office, @office) and identical(@inventory.office, @office)
+  claim every _, trails in @trails {
+    every trail in trails { @office.tree.has_folder(trail.folder) }
+  }
 
 pub fn Guide.new(office: Layout, found: [Stray]) -> Guide {
+  claim identical(result.office, office)
+  claim every stray in found { result.inventory.strays.has(stray.at) }
+
   names = Set.of(found.map(stray => office.tree.entries[stray.at].name))
   var namesakes = Map<(Size, Text), Size>()
   for at, entry in office.tree.entries {
@@ -124,6 +132,9 @@ fn Guide.keepers(self, stray: Stray) -> List<Size> {
 // A link that broke when the stray left shows exactly where it was. But many permits have a
 // "Plans", so the place has to suit the stray too.
 fn Guide.home_by_link(self, stray: Stray, keepers: [Size]) -> Home? {
+  proved require every keeper in keepers { rules.suits(@office, keeper, stray.subject) }
+  claim if result is some(home) { rules.is_fit_home(@office, stray, home.folder) }
+
   trails = try @trails.get(@office.tree.entries[stray.at].name)
   trail = try trails.first_where(trail => {
     if @office.tree.holds(stray.at, trail.folder) { return false }
@@ -161,6 +172,9 @@ fn Guide.home_on_street(self, stray: Stray, keepers: [Size]) -> Home? {
 }
 
 pub fn Guide.home_of(self, stray: Stray) -> Home {
+  proved require @inventory.strays.has(stray.at) and rules.can_be_homed(@office, stray)
+  claim rules.is_fit_home(@office, stray, result.folder)
+
   keepers = @keepers(stray)
   if @home_on_street(stray, keepers) is some(home) { return home }
   if @home_by_link(stray, keepers) is some(home) { return home }

@@ -1,5 +1,6 @@
 // What each permit's folder has, and what such folders usually have. Strays aren't counted.
 import ./layout { Layout }
+import ./rules
 import ./strays { Stray }
 
 // What two entries have in common if they play the same part for different permits.
@@ -15,7 +16,8 @@ data Custom {
 pub data Share { having: Int, total: Int }
 
 pub type Inventory {
-  office: read Layout,
+  pub readonly office: read Layout,
+  pub readonly strays: Set<Size>,
   examples: Map<(Size, Role), Size> = Map(),  // by owner
   serials: Set<(Size, Role, Int)> = Set(),
   customs: Map<Role, Custom> = Map(),
@@ -23,12 +25,22 @@ pub type Inventory {
   // The owners that have a part that couldn't be read. None stands for the shelves.
   partly_unread: Set<Size?> = Set(),
 }
+  claim every (owner, role), example in @examples {
+    @office.places.get(example) is some(place)
+      and place.host == owner
+      and not place.is_owner
+      and role.is_folder == @office.tree.has_folder(example)
+      and every stray in @strays { rules.is_outside(@office, example, stray) }
+  }
 
 pub fn Inventory.new(office: Layout, found: [Stray]) -> Inventory {
-  var inventory = Inventory { office }, at: Size = 0
-  stray_places = Set.of(found.map(stray => stray.at))
+  claim identical(result.office, office) and every stray in found { result.strays.has(stray.at) }
+
+  var inventory = Inventory { office, strays: Set.of(found.map(stray => stray.at)) }, at: Size = 0
   while at < office.places.size {
-    if stray_places.has(at) {
+    invariant every stray in inventory.strays { not office.tree.is_above(stray, at) }
+
+    if inventory.strays.has(at) {
       at = office.tree.entries[at].end
     } else {
       inventory.add(at)
@@ -56,6 +68,8 @@ fn Inventory.keeper_at(self, at: Size) -> Size? {
 }
 
 fn Inventory.add(edit self, at: Size) {
+  proved require every stray in @strays { rules.is_outside(@office, at, stray) }
+
   if @office.tree.entries[at].is_unreadable { _ = @partly_unread.add(@keeper_at(at)) }
   place = @office.places[at]
   if place.is_owner { return }
@@ -80,6 +94,11 @@ fn Inventory.subfolder(self, owner: Size, kind: Str) -> Size? {
 // Where in `owner` the entry at `at` would be kept: with others like it, or where other permits
 // keep theirs, or in a subfolder like the one that it's in now.
 pub fn Inventory.spot_for(self, at: Size, owner: Size) -> Size {
+  proved require @strays.has(at)
+    and rules.is_part_of(@office, owner, owner)
+    and rules.is_outside(@office, owner, at)
+  claim rules.is_part_of(@office, result, owner) and rules.is_outside(@office, result, at)
+
   role = @role_of(at)
   if @examples.get((owner, role)) is some(example) { return @office.tree.entries[example].parent }
   if @customs.get(role)?.parents.entry_list().max_by(entry => entry.value) is some(usual) {

@@ -3,6 +3,7 @@ import ./carriers
 import ./links
 import ./places { Place }
 import ./register { PermitId, Register, Subject }
+import ./rules
 import ./tree { Tree }
 import ./unlisted
 
@@ -22,10 +23,9 @@ pub type Layout {
   claim every at in 0..@places.size { places.has_true_host(@tree, @places, at) }
   claim every at in 0..@places.size { places.has_true_permit_host(@tree, @places, at) }
   claim every at in 1..@places.size { places.is_owner_if_named(@register, @tree, @places, at) }
+  claim every at in 1..@places.size { places.is_shelved(@tree, @places, at) }
   claim every at, place in @places {
-    if place.is_owner {
-      @tree.entries[at].kind is :folder and not place.clues.subjects.is_empty()
-    }
+    if place.is_owner { @tree.has_folder(at) and not place.clues.subjects.is_empty() }
   }
   claim every target, subjects in @vouchers {
     every voucher in subjects {
@@ -33,6 +33,12 @@ pub type Layout {
         resolved.destination == :entry(target) and vouches(@tree, @places, resolved, voucher)
       }
     }
+  }
+  claim every subject, folder in @main_folders {
+    @places.get(folder) is some(place) and place.is_owner and place.clues.subjects.has(subject)
+  }
+  claim every resolved in @links {
+    if resolved.destination is :missing(folder, _) { @tree.has_folder(folder) }
   }
 
 pub fn Layout.new(register: Register, tree: Tree) -> Layout {
@@ -173,6 +179,12 @@ pub fn Layout.folder_of(self, subject: Subject, outside: Size) -> Size? {
 
 // The folders that keep a subject's documents.
 pub fn Layout.keepers(self, subject: Subject, outside: Size) -> List<Size> {
+  claim every keeper in result {
+    rules.is_part_of(self, keeper, keeper)
+      and rules.suits(self, keeper, subject)
+      and rules.is_outside(self, keeper, outside)
+  }
+
   others = @register.stand_ins(subject).filter_map(other => @folder_of(other, outside))
   folder = @folder_of(subject, outside) else return others
 
@@ -241,6 +253,10 @@ pub fn Layout.objector(self, at: Size) -> Size? {
 
 // The house with no permits that a house's folder was dropped into, if there is one.
 pub fn Layout.unlisted_host(self, at: Size) -> Size? {
+  claim if result is some(house) {
+    @tree.is_above(house, at) and house > (@places[at].host else 0)
+  }
+
   house = try unlisted.house_around(@register, @tree, @places, at)
   if @subjects(at).any(own => @is_vouched_for(at, own)) { none } else { house }
 }

@@ -14,6 +14,8 @@ const max_hops = 40  // as in Linux
 type Index { children: Map<(Size, Text), Size>, links: Map<Size, Link> }
 
 fn destination_of(listed: Tree, index: Index, link: Link) -> Destination {
+  claim if result is :missing(folder, _) { listed.has_folder(folder) }
+
   var at = link.start, pending = link.names.reversed(), hops = 0
   while pending.pop() is some(name) {
     if not listed.is_folder(at) or listed.entries[at].is_unreadable { return :unknown }

@@ -71,14 +71,24 @@ pub spec fn is_owner_if_named(register: Register, tree: Tree, places: [Place], a
     }
 }
 
+// Whether an owner or a shelf that has no host stands on a shelf.
+pub spec fn is_shelved(tree: Tree, places: [Place], at: Int) -> Bool {
+  require 0 <= at < places.size and places.size == tree.entries.size
+
+  if places[at].host is none and (places[at].is_owner or places[at].is_shelf) {
+    places[tree.entries[at].parent].is_shelf
+  }
+}
+
 // Returns a place for each entry of the tree.
 pub fn find(register: Register, tree: Tree) -> List<Place> {
   claim result.size == tree.entries.size and not result[0].is_owner
   claim every at in 0..result.size { has_true_host(tree, result, at) }
   claim every at in 0..result.size { has_true_permit_host(tree, result, at) }
   claim every at in 1..result.size { is_owner_if_named(register, tree, result, at) }
+  claim every at in 1..result.size { is_shelved(tree, result, at) }
   claim every at, place in result {
-    if place.is_owner { tree.is_folder(at) and not place.clues.subjects.is_empty() }
+    if place.is_owner { tree.has_folder(at) and not place.clues.subjects.is_empty() }
   }
 
   var names = read_names(register, tree)
@@ -134,6 +144,9 @@ fn Draft.find_owners(edit self) {
   claim every at in 0..@places.size { has_true_host(@tree, @places, at) }
   claim every at in 0..@places.size { has_true_permit_host(@tree, @places, at) }
   claim every at in 1..@places.size { is_owner_if_named(@register, @tree, @places, at) }
+  claim every at, place in @places {
+    if place.is_owner { @tree.has_folder(at) and not place.clues.subjects.is_empty() }
+  }
 
   named = @subjects_with_folders()
   for at in 1..@places.size {
@@ -247,7 +260,17 @@ fn Draft.adds_to_host(self, at: Size) -> Bool {
 }
 
 fn Draft.find_shelves(edit self) {
+  proved require @places.size == @tree.entries.size
+  claim @places.size == old @places.size
+  claim every at, place in @places {
+    place == Place { ..(old @places)[at], is_shelf: place.is_shelf }
+  }
+
+  claim every at in 1..@places.size { is_shelved(@tree, @places, at) }
+
   for at in reverse 1..@places.size {
+    invariant every done in at..@places.size { is_shelved(@tree, @places, done) }
+
     if @is_unfiled(at) and (@places[at].is_owner or @places[at].is_shelf) {
       @places[@tree.entries[at].parent].is_shelf = true
     }

@@ -2,6 +2,7 @@
 // mustn't be merged with the code that they judge.
 import ./layout { Layout }
 import ./register { Subject }
+import ./strays { Stray }
 
 spec fn named_in(office: Layout, at: Size) -> [Subject] {
   if at < office.places.size { office.places[at].clues.subjects } else { [] }
@@ -68,4 +69,55 @@ pub spec fn must_be_found(office: Layout, at: Size) -> Bool {
   is_buried_permit(office, at)
     or is_lost_among_strangers(office, at)
     or is_in_unrelated_permit(office, at)
+}
+
+// Whether `folder` is `owner` or a plain subfolder of it. With no owner, whether it's in nobody's.
+pub spec fn is_part_of(office: Layout, folder: Size, owner: Size?) -> Bool {
+  office.tree.has_folder(folder)
+    and if office.places[folder].is_owner {
+      owner == folder
+    } else {
+      owner == office.places[folder].host
+    }
+}
+
+pub spec fn is_outside(office: Layout, folder: Size, stray: Size) -> Bool {
+  folder != stray and not office.tree.is_above(stray, folder)
+}
+
+// Whether `owner` is named for the subject, for its address or street, or for a permit at it.
+pub spec fn suits(office: Layout, owner: Size, subject: Subject) -> Bool {
+  any own in named_in(office, owner) {
+    office.register.is_within(subject, own) or office.register.is_within(own, subject)
+  }
+}
+
+// Whether `home` is a folder outside the stray, which is nobody's or suits the stray. What's only
+// in the wrong year may also stay with the owner that it has.
+pub spec fn is_fit_home(office: Layout, stray: Stray, home: Size) -> Bool {
+  if not office.tree.has_folder(home) or not is_outside(office, home, stray.at) { return false }
+  owner = office.owner_at(home) else return true
+  suits(office, owner, stray.subject)
+    or (stray.cause is :other_year(_) and office.places.get(stray.at)?.host == owner)
+}
+
+// Whether no shelf of permits that have no owner is in the entry.
+pub spec fn is_off_the_shelves(office: Layout, at: Size) -> Bool {
+  at != 0
+    and office.places.get(at) is some(place)
+    and (place.host is not none or not place.clues.subjects.is_empty() or not place.is_shelf)
+}
+
+// What the search for a home relies on.
+pub spec fn can_be_homed(office: Layout, stray: Stray) -> Bool {
+  match stray.cause {
+    :other_year(home) => is_fit_home(office, stray, home)
+    else => is_off_the_shelves(office, stray.at)
+  }
+}
+
+// An entry's host is its parent, or else its parent's host.
+pub proof fn parent_is_part_of_host(office: Layout, at: Size) {
+  require 0 < at < office.places.size
+  claim is_part_of(office, office.tree.entries[at].parent, office.places[at].host)
 }

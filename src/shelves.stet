@@ -1,15 +1,21 @@
 // Finds where a permit's folder would stand. A shelf is a folder of permits, such as a year's.
 import ./layout { Layout }
 import ./register { PermitId, Position, Subject }
+import ./rules
 
 data Slot { serial: Int, shelf: Size }
 data Span { lowest: Int, highest: Int }
 
 pub type Shelves {
-  office: read Layout,
+  pub readonly office: read Layout,
   slots: Map<Text, List<Slot>> = Map(),    // by series, and in order
   spans: Map<(Text, Size), Span> = Map(),  // by series and shelf
 }
+  claim every _, slots in @slots {
+    every slot in slots {
+      rules.is_part_of(@office, slot.shelf, none) and @office.places[slot.shelf].is_shelf
+    }
+  }
 
 pub fn Shelves.new(office: Layout) -> Shelves {
   var shelves = Shelves { office }
@@ -24,6 +30,8 @@ pub fn Shelves.new(office: Layout) -> Shelves {
 }
 
 fn Shelves.add(edit self, permit: PermitId, shelf: Size) {
+  proved require rules.is_part_of(@office, shelf, none) and @office.places[shelf].is_shelf
+
   Position { series, serial } = @office.register.position_of(permit) else return
   @slots.get_or_insert(series, []).push(Slot { serial, shelf })
   edit span = @spans.get_or_insert((series, shelf), Span { lowest: serial, highest: serial })
@@ -33,14 +41,31 @@ fn Shelves.add(edit self, permit: PermitId, shelf: Size) {
 // The nearest folder above `at` that has no owner, or whose owner is `within`. A house with no
 // permits is passed over too.
 pub fn Shelves.above(self, at: Size, within: Size? = none) -> Size {
+  proved require at != 0
+    and if within is some(owner) {
+      @office.tree.is_above(owner, at) and @office.places[owner].is_owner
+    }
+
+  claim @office.tree.is_above(result, at) and rules.is_part_of(@office, result, within)
+
   var outermost = at
-  while @office.places[outermost].host is some(host) and within != host { outermost = host }
+  while @office.places[outermost].host is some(host) and within != host {
+    invariant outermost != 0 and (outermost == at or @office.tree.is_above(outermost, at))
+    invariant if within is some(owner) { @office.tree.is_above(owner, outermost) }
+
+    outermost = host
+  }
+
   @office.tree.entries[@office.unlisted_host(outermost) else outermost].parent
 }
 
 // The shelf with the nearest number in the permit's series. A slip of the mouse seldom goes far, so
 // `nearby` wins if it has numbers on both sides, or if it ties.
 fn Shelves.by_number(self, permit: PermitId, nearby: Size) -> Size? {
+  claim if result is some(shelf) and shelf != nearby {
+    rules.is_part_of(@office, shelf, none) and @office.places[shelf].is_shelf
+  }
+
   Position { series, serial } = try @office.register.position_of(permit)
   if @spans.get((series, nearby)) is some(span) and span.lowest < serial < span.highest {
     return nearby
@@ -52,10 +77,30 @@ fn Shelves.by_number(self, permit: PermitId, nearby: Size) -> Size? {
   neighbors.min_by(slot => ((slot.serial - serial).abs(), slot.shelf != nearby))?.shelf
 }
 
+proof fn only_shelves_hold_shelves(office: Layout, outer: Size, shelf: Size) {
+  decreases shelf
+  claim if office.tree.is_above(outer, shelf)
+      and rules.is_part_of(office, shelf, none)
+      and office.places[shelf].is_shelf {
+    not rules.is_off_the_shelves(office, outer)
+  }
+
+  if office.tree.is_above(outer, shelf) {
+    rules.parent_is_part_of_host(office, shelf)
+    only_shelves_hold_shelves(office, outer, office.tree.entries[shelf].parent)
+  }
+}
+
 // Where the subject's own folder would go, if it came from the stray at `at`.
 pub fn Shelves.place_for(self, subject: Subject, at: Size) -> Size {
+  proved require rules.is_off_the_shelves(@office, at)
+  claim @office.tree.has_folder(result) and rules.is_outside(@office, result, at)
+  claim if @office.owner_at(result) is some(owner) { rules.suits(@office, owner, subject) }
+
   var wider = @office.register.wider(subject)
   while wider is some(outer) {
+    invariant if wider is some(next) { @office.register.is_within(subject, next) }
+
     if @office.folder_of(outer, at) is some(folder) and not @office.would_bury(folder, subject) {
       return if @office.tree.holds(folder, at) { @above(at, folder) } else { folder }
     }
@@ -64,5 +109,8 @@ pub fn Shelves.place_for(self, subject: Subject, at: Size) -> Size {
   }
 
   nearby = @above(at)
-  if subject is :permit(permit) { @by_number(permit, nearby) else nearby } else { nearby }
+  :permit(permit) = subject else return nearby
+  shelf = @by_number(permit, nearby) else return nearby
+  proof only_shelves_hold_shelves(@office, at, shelf)
+  shelf
 }

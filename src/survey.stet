@@ -86,6 +86,9 @@ fn is_mixed(office: Layout, stray: Stray) -> Bool {
 }
 
 fn examine(office: Layout, guide: Guide, stray: Stray) -> Finding {
+  proved require identical(guide.office, office) and guide.inventory.strays.has(stray.at)
+  proved require rules.can_be_homed(office, stray)
+  claim rules.is_fit_home(office, stray, result.home.folder)
   claim result.stray == stray
 
   home = guide.home_of(stray)
@@ -119,6 +122,11 @@ pub fn findings(office: Layout) -> List<Finding> {
     if rules.must_be_found(office, at) {
       any finding in result { office.tree.holds(finding.stray.at, at) }
     }
+  }
+
+  // A home is a folder outside the stray, and is never another permit's, address's or street's.
+  claim every finding in result {
+    rules.is_fit_home(office, finding.stray, finding.home.folder)
   }
 
   claim every i in 1..result.size { result[i - 1].score >= result[i].score }

@@ -84,6 +84,8 @@ pub fn Tree.is_folder(self, at: Size) -> Bool { @entries[at].kind is :folder }
 // Whether `inner` is `outer`, or is anywhere below it.
 pub fn Tree.holds(self, outer: Size, inner: Size) -> Bool { outer <= inner < @entries[outer].end }
 
+pub spec fn Tree.has_folder(self, at: Int) -> Bool { @entries.get(at)?.kind is some(:folder) }
+
 pub spec fn Tree.is_above(self, outer: Int, inner: Int) -> Bool {
   0 <= outer < inner < @entries.size and inner < @entries[outer].end
 }

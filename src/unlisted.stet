@@ -78,6 +78,10 @@ fn Office.is_district(self, folder: Size) -> Bool {
 
 // If the entry is a house's folder, returns the unlisted house that it's in, below its host.
 pub fn house_around(register: Register, tree: Tree, places: [Place], at: Size) -> Size? {
+  claim if result is some(house) {
+    tree.is_above(house, at) and house > (places[at].host else 0)
+  }
+
   office = Office { register, tree, places }
   parts = try office.house_at(at)
   var above = tree.entries[at].parent

@@ -1,6 +1,7 @@
 // Finds permits' folders, and whole years, that were dropped into another year's folder.
 import ./layout { Layout }
 import ./register { PermitId, Subject }
+import ./rules
 import ./words
 
 // Only the last two digits of a year are compared, since a permit number may have no more.
@@ -24,6 +25,10 @@ fn year_of_permit(office: Layout, permit: PermitId) -> Year? {
 }
 
 fn year_in_name(office: Layout, at: Size) -> Year? {
+  claim if result is not none {
+    office.tree.has_folder(at) and not office.places[at].is_owner
+  }
+
   if not office.tree.is_folder(at) or not office.subjects(at).is_empty() { return none }
   [number] =
     words.split(office.tree.entries[at].name).filter(word => word.is_number) else return none
@@ -31,12 +36,16 @@ fn year_in_name(office: Layout, at: Size) -> Year? {
 }
 
 fn dated_permit(office: Layout, at: Size) -> Dated? {
+  claim if result is some(dated) { dated.at == at }
+
   [:permit(permit)] = office.subjects(at) else return none
   if not office.places[at].is_owner { return none }
   Dated { at, year: try year_of_permit(office, permit), permit }
 }
 
 fn dated_shelf(office: Layout, at: Size) -> Dated? {
+  claim if result is some(found) { found.at == at }
+
   year = try year_in_name(office, at)
   held = office.tree.children(at).filter_map(child => dated_permit(office, child))
   Dated { ..try held.first_where(dated => dated.year == year), at }
@@ -47,30 +56,48 @@ fn files_by_number(natives: Int, others: Int) -> Bool {
   natives >= 2 and (others == 1 or natives >= 5 * others)
 }
 
+pub spec fn keeps_owner(office: Layout, at: Size, home: Size) -> Bool {
+  office.places.get(at) is some(place)
+    and rules.is_part_of(office, home, place.host)
+    and rules.is_outside(office, home, at)
+}
+
+// Where something that's on the shelf of another year should be, unless it has a reason to stay.
+fn home_of(office: Layout, dated: Dated, shelf: Size, year: Year) -> Size? {
+  proved require shelf < dated.at and office.tree.entries.get(dated.at)?.parent == shelf
+  proved require not office.places[shelf].is_owner
+  claim if result is some(home) { keeps_owner(office, dated.at, home) }
+
+  if office.is_vouched_for(dated.at, :permit(dated.permit)) { return none }
+  above = office.tree.entries[shelf].parent
+  if not office.places[dated.at].is_owner { return above }
+
+  relatives = office.register.permits[dated.permit].related
+  if relatives.any(relative => year_of_permit(office, relative) == year) { return none }
+  office.tree.children(above).first_where(sibling => year_in_name(office, sibling) == dated.year)
+}
+
 fn misplaced_on(office: Layout, shelf: Size, year: Year) -> List<(Size, Misplaced)> {
+  proved require office.places.get(shelf)?.is_owner == false
+  claim every (at, misplaced) in result { keeps_owner(office, at, misplaced.home) }
+
   held = office.tree.children(shelf)
     .filter_map(child => dated_permit(office, child) else dated_shelf(office, child))
   others = held.filter(dated => dated.year != year)
   if others.is_empty() or not files_by_number(held.size - others.size, others.size) { return [] }
 
-  above = office.tree.entries[shelf].parent
-  siblings = office.tree.children(above)
   others.filter_map(dated => {
-    subject = Subject.permit(dated.permit)
-    if office.is_vouched_for(dated.at, subject) { return none }
-    if not office.places[dated.at].is_owner {
-      return (dated.at, Misplaced { subject, home: above })
-    }
-
-    relatives = office.register.permits[dated.permit].related
-    if relatives.any(relative => year_of_permit(office, relative) == year) { return none }
-    home = try siblings.first_where(sibling => year_in_name(office, sibling) == dated.year)
-    (dated.at, Misplaced { subject, home })
+    (
+      dated.at,
+      Misplaced { subject: :permit(dated.permit), home: try home_of(office, dated, shelf, year) },
+    )
   })
 }
 
 // Returns what's misplaced, by entry.
 pub fn find(office: Layout) -> Map<Size, Misplaced> {
+  claim every at, misplaced in result { keeps_owner(office, at, misplaced.home) }
+
   var found = Map<Size, Misplaced>()
   for shelf, place in office.places {
     if place.is_shelf and year_in_name(office, shelf) is some(year) {
