@@ -3,6 +3,7 @@
 // of all its permits.
 import ./layout { Layout }
 import ./register { Subject }
+import ./rules
 
 // Whether the folder holds something of the permit that it's in, which a move would misfile.
 fn holds_papers_of(office: Layout, folder: Size, permit_host: Size) -> Bool {
@@ -23,6 +24,12 @@ data Load { strangers: Int = 0, natives: Int = 0 }
 
 // A permit that disagrees with the folder too didn't come with it, and isn't counted.
 fn load_in_permit(office: Layout, folder: Size, permit_host: Size) -> Load {
+  claim every at in folder + 1..office.tree.entries[folder].end {
+    if rules.is_brought_by(office, at, folder) and office.places[at].permit_host == permit_host {
+      result.strangers > 0
+    }
+  }
+
   var load = Load {}
   for at in folder + 1..office.tree.entries[folder].end {
     place = office.places[at]
@@ -76,6 +83,13 @@ fn strayed_into_host(office: Layout, house: Size) -> Bool {
 
 // If the entry is such a folder, returns the one above it that its permits don't belong in.
 pub fn objector(office: Layout, at: Size) -> Size? {
+  claim if rules.buries_own_permit(office, at)
+      and office.places[at].is_house
+      and office.places[at].host is some(host)
+      and rules.has_no_link(office, at, host) {
+    result is not none
+  }
+
   place = office.places[at]
   [subject] = office.subjects(at) else return none
   is_carrier = (subject is :address(_) and place.is_house) or subject is :street(_)

@@ -174,6 +174,11 @@ fn Guide.home_on_street(self, stray: Stray, keepers: [Size]) -> Home? {
 pub fn Guide.home_of(self, stray: Stray) -> Home {
   proved require @inventory.strays.has(stray.at) and rules.can_be_homed(@office, stray)
   claim rules.is_fit_home(@office, stray, result.folder)
+  claim if @office.knows_streets()
+      and @office.places[stray.at].is_house
+      and stray.subject is :address(_) {
+    rules.goes_to_street(@office, stray, result.folder)
+  }
 
   keepers = @keepers(stray)
   if @home_on_street(stray, keepers) is some(home) { return home }

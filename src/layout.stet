@@ -12,6 +12,7 @@ pub type Layout {
   pub readonly tree: read Tree,
   pub readonly places: List<Place>,
   pub readonly links: List<links.Resolved>,
+  pub readonly unlisted_hosts: Map<Size, Size>,  // by the house that's in each
   // the subjects that link to an entry from their places
   vouchers: Map<Size, List<Subject>> = Map(),
   main_folders: Map<Subject, Size> = Map(),
@@ -34,6 +35,7 @@ pub type Layout {
       }
     }
   }
+  claim every at, house in @unlisted_hosts { unlisted.is_below_host(@tree, @places, at, house) }
   claim every subject, folder in @main_folders {
     @places.get(folder) is some(place) and place.is_owner and place.clues.subjects.has(subject)
   }
@@ -41,14 +43,21 @@ pub type Layout {
     if resolved.destination is :missing(folder, _) { @tree.has_folder(folder) }
   }
 
-pub fn Layout.new(register: Register, tree: Tree) -> Layout {
-  var layout = Layout {
-    register,
-    tree,
-    places: places.find(register, tree),
-    links: links.resolve(tree),
+// Whether each street that has a folder outside the permits' has a main one.
+pub spec fn Layout.knows_streets(self) -> Bool {
+  every place in @places {
+    if place.is_owner and place.permit_host is none and place.clues.subjects is [:street(street)] {
+      @main_folders.has(:street(street))
+    }
   }
+}
 
+pub fn Layout.new(register: Register, tree: Tree) -> Layout {
+  claim result.knows_streets()
+
+  found = places.find(register, tree)
+  unlisted_hosts = unlisted.find(register, tree, found)
+  var layout = Layout { register, tree, places: found, links: links.resolve(tree), unlisted_hosts }
   layout.note_vouchers()
   layout.choose_main_folders()
   layout.note_subfolders()
@@ -128,7 +137,17 @@ pub fn Layout.is_vouched_for(self, at: Size, subject: Subject) -> Bool {
 // Of a subject's folders, the main one is in its place, is that subject's alone and is the fullest,
 // in that order of importance.
 fn Layout.choose_main_folders(edit self) {
+  claim @knows_streets()
+
   for at in 1..@places.size {
+    invariant every place in @places[..at] {
+      if place.is_owner
+          and place.permit_host is none
+          and place.clues.subjects is [:street(street)] {
+        @main_folders.has(:street(street))
+      }
+    }
+
     @places[at].is_buried = @objector(at) is not none
       or @unlisted_host(at) is not none
       or @places[@tree.entries[at].parent].is_buried
@@ -232,6 +251,8 @@ pub fn Layout.is_with_relative(self, at: Size) -> Bool {
 // Whether this is a permit's folder in an unrelated permit's. No address excuses that, whether it's
 // in either name or on a folder between them, since an address agrees with too much.
 pub fn Layout.is_buried_permit(self, at: Size) -> Bool {
+  claim if rules.is_buried_permit(self, at) { result }
+
   host = @places[at].permit_host else return false
   @tree.is_folder(at)
     and @subjects(at).any(own => own is :permit(_))
@@ -246,6 +267,8 @@ pub fn Layout.dissents(self, at: Size) -> Bool {
 
 // The folder above an entry that it's out of place in, if there is one.
 pub fn Layout.objector(self, at: Size) -> Size? {
+  claim if rules.is_strayed_house(self, at) and not @unlisted_hosts.has(at) { result is not none }
+
   if @is_with_relative(at) { return none }
   if @dissents(at) { return @places[at].host }
   if @is_buried_permit(at) { @places[at].permit_host } else { carriers.objector(self, at) }
@@ -257,7 +280,7 @@ pub fn Layout.unlisted_host(self, at: Size) -> Size? {
     @tree.is_above(house, at) and house > (@places[at].host else 0)
   }
 
-  house = try unlisted.house_around(@register, @tree, @places, at)
+  house = try @unlisted_hosts.get(at)
   if @subjects(at).any(own => @is_vouched_for(at, own)) { none } else { house }
 }
 

@@ -1,7 +1,7 @@
 // The terms in which the claims state the rules of NOTES.md. The program never runs these, and they
 // mustn't be merged with the code that they judge.
 import ./layout { Layout }
-import ./register { Subject }
+import ./register { AddressId, PermitId, Subject }
 import ./strays { Stray }
 
 spec fn named_in(office: Layout, at: Size) -> [Subject] {
@@ -23,7 +23,7 @@ pub spec fn names_own_or_related_permit(office: Layout, at: Size) -> Bool {
   office.places.get(at)?.permit_host is some(owner) and names_permit_of(office, at, owner)
 }
 
-spec fn has_no_link(office: Layout, at: Size, highest: Size) -> Bool {
+pub spec fn has_no_link(office: Layout, at: Size, highest: Size) -> Bool {
   every own in named_in(office, at) { not office.has_link_for(at, highest, own) }
 }
 
@@ -65,20 +65,74 @@ pub spec fn is_in_unrelated_permit(office: Layout, at: Size) -> Bool {
     and has_no_link(office, at, host)
 }
 
+// Whether the register shows that the address has nothing to do with the other subject.
+spec fn is_foreign(office: Layout, address: AddressId, other: Subject) -> Bool {
+  if other is :permit(permit) {
+    return office.register.permits.get(Int(permit))?.address is not none
+      and not office.register.is_connected(permit, :address(address))
+  }
+
+  every id: PermitId, own in office.register.permits {
+    own.address != address or not office.register.is_connected(id, other)
+  }
+}
+
+// Whether the entry is a buried permit, whose host is the house that it's registered at.
+pub spec fn is_brought_by(office: Layout, at: Size, house: Size) -> Bool {
+  is_buried_permit(office, at)
+    and office.places[at].host == house
+    and named_in(office, at) is [:permit(own)]
+    and named_in(office, house) is [:address(address)]
+    and office.register.is_at(own, :address(address))
+}
+
+// Whether the house has brought one of its own permits into an unrelated permit's folder. Unless
+// its name is a bare number, it has to be only the address, and hold nothing of that other permit.
+pub spec fn buries_own_permit(office: Layout, house: Size) -> Bool {
+  place = office.places.get(house) else return false
+  owner = place.permit_host else return false
+  end = office.tree.entries[house].end
+  has_buried = any at in house + 1..end { is_brought_by(office, at, house) }
+  is_plain = place.clues.kind.is_empty() and every at in house + 1..end {
+    every own in named_in(office, at) { not named_in(office, owner).has(own) }
+  }
+
+  has_buried and (place.is_numbered_house or is_plain)
+}
+
+// Whether this is a house's folder in another house's, street's or permit's, with no link to say
+// why. Which folders are houses, with or without permits, is only tested.
+pub spec fn is_strayed_house(office: Layout, at: Size) -> Bool {
+  [:address(address)] = named_in(office, at) else return false
+  if not office.tree.has_folder(at) or not office.places[at].is_house { return false }
+  if office.unlisted_hosts.has(at) {
+    return has_no_link(office, at, office.places[at].host else 0)
+  }
+
+  host = office.places[at].host else return false
+  is_abroad = every other in named_in(office, host) { is_foreign(office, address, other) }
+  has_no_link(office, at, host) and (is_abroad or buries_own_permit(office, at))
+}
+
 pub spec fn must_be_found(office: Layout, at: Size) -> Bool {
   is_buried_permit(office, at)
     or is_lost_among_strangers(office, at)
     or is_in_unrelated_permit(office, at)
+    or is_strayed_house(office, at)
+}
+
+pub spec fn is_listed_as_house(office: Layout, stray: Stray) -> Bool {
+  if is_strayed_house(office, stray.at) { named_in(office, stray.at) == [stray.subject] }
+}
+
+pub spec fn owner_of(office: Layout, folder: Size) -> Size? {
+  place = office.places.get(folder) else return none
+  if place.is_owner { folder } else { place.host }
 }
 
 // Whether `folder` is `owner` or a plain subfolder of it. With no owner, whether it's in nobody's.
 pub spec fn is_part_of(office: Layout, folder: Size, owner: Size?) -> Bool {
-  office.tree.has_folder(folder)
-    and if office.places[folder].is_owner {
-      owner == folder
-    } else {
-      owner == office.places[folder].host
-    }
+  office.tree.has_folder(folder) and owner_of(office, folder) == owner
 }
 
 pub spec fn is_outside(office: Layout, folder: Size, stray: Size) -> Bool {
@@ -96,9 +150,31 @@ pub spec fn suits(office: Layout, owner: Size, subject: Subject) -> Bool {
 // in the wrong year may also stay with the owner that it has.
 pub spec fn is_fit_home(office: Layout, stray: Stray, home: Size) -> Bool {
   if not office.tree.has_folder(home) or not is_outside(office, home, stray.at) { return false }
-  owner = office.owner_at(home) else return true
+  owner = owner_of(office, home) else return true
   suits(office, owner, stray.subject)
     or (stray.cause is :other_year(_) and office.places.get(stray.at)?.host == owner)
+}
+
+// Whether a house's home is in its street's folder. That's owed if the street has a folder that's
+// in no permit's and none in the house, and the house has no other folder.
+pub spec fn goes_to_street(office: Layout, stray: Stray, home: Size) -> Bool {
+  :address(address) = stray.subject else return false
+  registered = office.register.addresses.get(Int(address)) else return true
+  street = Subject.street(registered.street)
+  has_street = any at, place in office.places {
+    place.is_owner and place.permit_host is none and named_in(office, at) == [street]
+  }
+
+  is_whole = every at, place in office.places {
+    other = if is_outside(office, at, stray.at) { stray.subject } else { street }
+    not (place.is_owner and place.clues.subjects.has(other))
+  }
+
+  if has_street and is_whole {
+    office.tree.has_folder(home)
+      and owner_of(office, home) is some(owner)
+      and named_in(office, owner).has(street)
+  }
 }
 
 // Whether no shelf of permits that have no owner is in the entry.

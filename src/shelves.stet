@@ -95,7 +95,7 @@ proof fn only_shelves_hold_shelves(office: Layout, outer: Size, shelf: Size) {
 pub fn Shelves.place_for(self, subject: Subject, at: Size) -> Size {
   proved require rules.is_off_the_shelves(@office, at)
   claim @office.tree.has_folder(result) and rules.is_outside(@office, result, at)
-  claim if @office.owner_at(result) is some(owner) { rules.suits(@office, owner, subject) }
+  claim if rules.owner_of(@office, result) is some(owner) { rules.suits(@office, owner, subject) }
 
   var wider = @office.register.wider(subject)
   while wider is some(outer) {

@@ -134,6 +134,7 @@ fn judge(office: Layout, misdated: Map<Size, Misplaced>, at: Size) -> Stray? {
   proved require at != 0
     and every entry, misplaced in misdated { years.keeps_owner(office, entry, misplaced.home) }
   claim if result is some(stray) { rules.can_be_homed(office, stray) }
+  claim if result is some(stray) { rules.is_listed_as_house(office, stray) }
   claim if result is some(stray) {
     stray.at == at
       and office.tree.entries[at].kind is not :link
@@ -167,6 +168,7 @@ fn judge(office: Layout, misdated: Map<Size, Misplaced>, at: Size) -> Stray? {
 // Returns the strays in the tree's order. None of them is inside another.
 pub fn find(office: Layout) -> List<Stray> {
   claim every stray in result { rules.can_be_homed(office, stray) }
+  claim every stray in result { rules.is_listed_as_house(office, stray) }
   claim every stray in result { stray.at < office.tree.entries.size }
   claim every i, stray in result {
     every j in 0..i { office.tree.entries[result[j].at].end <= stray.at }

@@ -87,7 +87,12 @@ fn is_mixed(office: Layout, stray: Stray) -> Bool {
 
 fn examine(office: Layout, guide: Guide, stray: Stray) -> Finding {
   proved require identical(guide.office, office) and guide.inventory.strays.has(stray.at)
-  proved require rules.can_be_homed(office, stray)
+  proved require rules.can_be_homed(office, stray) and rules.is_listed_as_house(office, stray)
+  proved require office.knows_streets()
+  claim if rules.is_strayed_house(office, stray.at) {
+    rules.goes_to_street(office, stray, result.home.folder)
+  }
+
   claim rules.is_fit_home(office, stray, result.home.folder)
   claim result.stray == stray
 
@@ -104,6 +109,8 @@ fn examine(office: Layout, guide: Guide, stray: Stray) -> Finding {
 // Returns the likeliest stray first. Of two that are as likely, the one that hides more files
 // leads.
 pub fn findings(office: Layout) -> List<Finding> {
+  proved require office.knows_streets()
+
   // Nothing is reported twice, or inside something else that's reported.
   claim every i, outer in result {
     every j, inner in result {
@@ -117,7 +124,7 @@ pub fn findings(office: Layout) -> List<Finding> {
       and not rules.names_own_or_related_permit(office, finding.stray.at)
   }
 
-  // Whatever is in an unrelated permit's folder is reported, or is in a folder that is.
+  // A buried permit or a dragged house is reported, or is in a folder that is.
   claim every at in 1..office.tree.entries.size {
     if rules.must_be_found(office, at) {
       any finding in result { office.tree.holds(finding.stray.at, at) }
@@ -127,6 +134,14 @@ pub fn findings(office: Layout) -> List<Finding> {
   // A home is a folder outside the stray, and is never another permit's, address's or street's.
   claim every finding in result {
     rules.is_fit_home(office, finding.stray, finding.home.folder)
+  }
+
+  // A dragged house is reported by its address, and goes back to its street.
+  claim every finding in result {
+    if rules.is_strayed_house(office, finding.stray.at) {
+      rules.is_listed_as_house(office, finding.stray)
+        and rules.goes_to_street(office, finding.stray, finding.home.folder)
+    }
   }
 
   claim every i in 1..result.size { result[i - 1].score >= result[i].score }

@@ -77,26 +77,39 @@ fn Office.is_district(self, folder: Size) -> Bool {
 }
 
 // If the entry is a house's folder, returns the unlisted house that it's in, below its host.
-pub fn house_around(register: Register, tree: Tree, places: [Place], at: Size) -> Size? {
-  claim if result is some(house) {
-    tree.is_above(house, at) and house > (places[at].host else 0)
-  }
+fn Office.house_around(self, at: Size) -> Size? {
+  claim if result is some(house) { is_below_host(@tree, @places, at, house) }
 
-  office = Office { register, tree, places }
-  parts = try office.house_at(at)
-  var above = tree.entries[at].parent
-  while above > (places[at].host else 0) {
-    if places[above].clues.subjects.is_empty() {
-      name = office.name(above)
-      if office.house_number(name, parts.is_street_first) is some(number)
-          and not office.is_grouping(above, numbers_in(number), at)
-          and not office.is_district(above) {
-        return above
-      }
+  parts = try @house_at(at)
+  var above = @tree.entries[at].parent
+  while above > (@places[at].host else tree.top) {
+    name = @name(above)
+    if @places[above].clues.subjects.is_empty()
+        and @house_number(name, parts.is_street_first) is some(number)
+        and not @is_grouping(above, numbers_in(number), at)
+        and not @is_district(above) {
+      return above
     }
 
-    above = tree.entries[above].parent
+    above = @tree.entries[above].parent
   }
 
   none
+}
+
+pub spec fn is_below_host(tree: Tree, places: [Place], at: Size, folder: Size) -> Bool {
+  tree.is_above(folder, at) and folder > (places.get(at)?.host else 0)
+}
+
+// Returns the unlisted house that each such house is in.
+pub fn find(register: Register, tree: Tree, places: [Place]) -> Map<Size, Size> {
+  claim every at, house in result { is_below_host(tree, places, at, house) }
+
+  office = Office { register, tree, places }
+  var found = Map<Size, Size>()
+  for at in 0..places.size {
+    if office.house_around(at) is some(house) { found[at] = house }
+  }
+
+  found
 }
