@@ -93,7 +93,9 @@ pub fn objector(office: Layout, at: Size) -> Size? {
   place = office.places[at]
   [subject] = office.subjects(at) else return none
   is_carrier = (subject is :address(_) and place.is_house) or subject is :street(_)
-  if not is_carrier or office.is_vouched_for(at, subject) { return none }
+  if not is_carrier or not office.tree.is_folder(at) or office.is_vouched_for(at, subject) {
+    return none
+  }
 
   if place.permit_host is some(permit_host) {
     if strayed_into_permit(office, at, subject, permit_host) { return permit_host }

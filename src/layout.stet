@@ -267,6 +267,10 @@ pub fn Layout.dissents(self, at: Size) -> Bool {
 
 // The folder above an entry that it's out of place in, if there is one.
 pub fn Layout.objector(self, at: Size) -> Size? {
+  claim if result is not none {
+    not @places[at].clues.subjects.is_empty() and not rules.names_own_or_related_permit(self, at)
+  }
+
   claim if rules.is_strayed_house(self, at) and not @unlisted_hosts.has(at) { result is not none }
 
   if @is_with_relative(at) { return none }

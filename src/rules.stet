@@ -125,6 +125,49 @@ pub spec fn is_listed_as_house(office: Layout, stray: Stray) -> Bool {
   if is_strayed_house(office, stray.at) { named_in(office, stray.at) == [stray.subject] }
 }
 
+// Whether the entry's name could be held against the folder that it's in.
+pub spec fn is_evidence(office: Layout, at: Size, folder: Size) -> Bool {
+  if not office.tree.is_above(folder, at) { return false }
+  host = office.places[folder].host else return false
+  is_hosts_document = office.tree.entries[at].kind is :file and any own in named_in(office, at) {
+    any other in named_in(office, host) { other is :permit(id) and office.register.is_at(id, own) }
+  }
+
+  office.places[at].host == host
+    and office.tree.entries[at].kind is not :link
+    and not named_in(office, at).is_empty()
+    and not names_own_or_related_permit(office, at)
+    and not is_hosts_document
+}
+
+// Whether more speaks against the folder than one other folder, which may have been dropped in it.
+pub spec fn has_evidence(office: Layout, folder: Size) -> Bool {
+  any first: Size {
+    is_evidence(office, first, folder)
+      and (not office.tree.has_folder(first)
+        or any second: Size { second != first and is_evidence(office, second, folder) })
+  }
+}
+
+// Whether the folder holds nothing that's named just as its host is, which a move would misfile.
+pub spec fn holds_nothing_of_host(office: Layout, folder: Size) -> Bool {
+  host = office.places.get(folder)?.host else return true
+  every at in folder + 1..office.tree.entries[folder].end {
+    office.tree.entries[at].kind is :link
+      or office.places[at].host != host
+      or named_in(office, at) != named_in(office, host)
+  }
+}
+
+// Whether both are so, if the entry is a plain subfolder of a permit's or an address's folder.
+pub spec fn is_fairly_blamed(office: Layout, at: Size) -> Bool {
+  host = office.places.get(at)?.host else return true
+  if named_in(office, at).is_empty()
+      and (any own in named_in(office, host) { own is not :street(_) }) {
+    has_evidence(office, at) and holds_nothing_of_host(office, at)
+  }
+}
+
 pub spec fn owner_of(office: Layout, folder: Size) -> Size? {
   place = office.places.get(folder) else return none
   if place.is_owner { folder } else { place.host }

@@ -26,6 +26,8 @@ fn host_at(office: Layout, owner: Size) -> Host {
 // Whether the folder holds something that belongs where it is, and wouldn't with `subject`. A clerk
 // who moved the folder would misfile that.
 fn is_anchored(office: Layout, folder: Size, subject: Subject) -> Bool {
+  claim result or rules.holds_nothing_of_host(office, folder)
+
   for at in folder + 1..office.tree.entries[folder].end {
     if office.tree.entries[at].kind is :link
         or office.places[at].host != office.places[folder].host {
@@ -33,8 +35,8 @@ fn is_anchored(office: Layout, folder: Size, subject: Subject) -> Bool {
     }
 
     subjects = office.subjects(at)
-    if office.is_vouched_for(at, subject) { return true }
-    belongs = office.is_with_relative(at) or subjects.any(own => not office.rejects(at, own))
+    if subjects == office.host_subjects(at) or office.is_vouched_for(at, subject) { return true }
+    belongs = not subjects.is_empty() and office.objector(at) is none
     if belongs and not office.agrees(subject, subjects) { return true }
   }
 
@@ -43,6 +45,12 @@ fn is_anchored(office: Layout, folder: Size, subject: Subject) -> Bool {
 
 // The entries in a folder that are out of place, but for those in another owner's folder there.
 fn dissenters(office: Layout, folder: Size) -> List<Size> {
+  claim if office.places[folder].host is not none {
+    every at in result { rules.is_evidence(office, at, folder) }
+  }
+
+  claim every i in 1..result.size { result[i - 1] < result[i] }
+
   var found = List<Size>()
   for at in folder + 1..office.tree.entries[folder].end {
     if office.tree.entries[at].kind is not :link
@@ -58,6 +66,8 @@ fn dissenters(office: Layout, folder: Size) -> List<Size> {
 // Tells a folder that moved from one that some documents were dropped into. If the home still has
 // its own folder of this kind, it takes more to believe that this one came from there too.
 fn moved_whole(office: Layout, folder: Size, leaning: Leaning) -> Bool {
+  claim if result and office.places[folder].host is not none { rules.has_evidence(office, folder) }
+
   // A witness may agree with both sides, as a shared address does. So one dissenter is enough only
   // if it's a document, and the only witness.
   match dissenters(office, folder) {
@@ -86,12 +96,15 @@ fn judge_contents(office: Layout, at: Size, host: Host) -> Stray? {
 }
 
 fn judge_collection(office: Layout, at: Size, host: Host) -> Stray? {
+  claim if result is not none { rules.is_fairly_blamed(office, at) }
+
   if office.is_unfiled(at) or office.is_common_subfolder(at) { return none }
   entries = office.tree.children(at).filter(child => office.tree.entries[child].kind is not :link)
   permits =
     entries.filter(child => office.places[child].is_owner and office.objector(child) is not none)
   if permits.size < 2 or permits.size * 2 <= entries.size { return none }
 
+  prove permits[0] != permits[1]
   subject = office.subjects(permits[0])[0]
   if is_anchored(office, at, subject) { return none }
   Stray { at, subject, cause: :collection(host, permits.size) }
@@ -135,6 +148,7 @@ fn judge(office: Layout, misdated: Map<Size, Misplaced>, at: Size) -> Stray? {
     and every entry, misplaced in misdated { years.keeps_owner(office, entry, misplaced.home) }
   claim if result is some(stray) { rules.can_be_homed(office, stray) }
   claim if result is some(stray) { rules.is_listed_as_house(office, stray) }
+  claim if result is not none { rules.is_fairly_blamed(office, at) }
   claim if result is some(stray) {
     stray.at == at
       and office.tree.entries[at].kind is not :link
@@ -169,6 +183,7 @@ fn judge(office: Layout, misdated: Map<Size, Misplaced>, at: Size) -> Stray? {
 pub fn find(office: Layout) -> List<Stray> {
   claim every stray in result { rules.can_be_homed(office, stray) }
   claim every stray in result { rules.is_listed_as_house(office, stray) }
+  claim every stray in result { rules.is_fairly_blamed(office, stray.at) }
   claim every stray in result { stray.at < office.tree.entries.size }
   claim every i, stray in result {
     every j in 0..i { office.tree.entries[result[j].at].end <= stray.at }

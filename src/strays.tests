@@ -154,6 +154,13 @@ test "two permits that were dropped into an ordinary subfolder are no collection
   expect strays_in(permits + ["BP-20-2/Plans/"]) == permits
 }
 
+test "nor are two houses beside the permit's own papers" {
+  houses: List<Text> = ["PL-22-2/Misc/12 Oak St/BP-20-1/", "PL-22-2/Misc/14 Oak St/BP-20-2/"]
+  expect strays_in(houses, odd_rows) == ["PL-22-2/Misc/"]
+  expect strays_in(houses + ["PL-22-2/Misc/PL-22-2.pdf"], odd_rows)
+    == ["PL-22-2/Misc/12 Oak St/", "PL-22-2/Misc/14 Oak St/"]
+}
+
 test "what a permit links to from its own place is kept there on purpose" {
   link = each(
     "2020/BP-20-2 -> BP-20-1/Shared/BP-20-2",

@@ -131,6 +131,9 @@ pub fn findings(office: Layout) -> List<Finding> {
     }
   }
 
+  // A plain subfolder is never reported in place of the one folder that was dropped in it.
+  claim every finding in result { rules.is_fairly_blamed(office, finding.stray.at) }
+
   // A home is a folder outside the stray, and is never another permit's, address's or street's.
   claim every finding in result {
     rules.is_fit_home(office, finding.stray, finding.home.folder)

@@ -91,6 +91,10 @@ pub spec fn Tree.is_above(self, outer: Int, inner: Int) -> Bool {
 }
 
 pub fn Tree.children(self, folder: Size) -> List<Size> {
+  claim every j in 0..result.size {
+    every i in 0..j { result[i] < result[j] }
+  }
+
   claim every child in result {
     folder < child < @entries[folder].end and @entries[child].parent == folder
   }
