@@ -36,6 +36,20 @@ fn run(options: Options) -> Outcome {
   // A survey that missed part of the tree never passes for a whole one.
   claim if result is :clean | :found_strays { walk.list returned walk.Listing { problems: [], .. } }
 
+  // A whole survey is clean just if the list is empty.
+  claim if result is :clean | :found_strays {
+    last survey.findings returned listed and listed.is_empty() == (result is :clean)
+  }
+
+  // Nothing is left out of the list before it's worded.
+  claim before report.as_text(_, worded, _) {
+    last survey.findings returned listed and worded == listed
+  }
+
+  claim before report.as_csv(_, worded) {
+    last survey.findings returned listed and worded == listed
+  }
+
   known = read_register(options.register) catch e {
     match e {
       register.Invalid(invalid) => warn("{options.register.text()}: {invalid.message}")
@@ -78,6 +92,9 @@ fn outcome(stray_count: Size, problem_count: Size) -> Outcome {
 
 fn main() -> u8 {
   claim never uses files except [files.read]
+  claim if run called {
+    (result == 0) == (run returned :clean) and (result == 1) == (run returned :found_strays)
+  }
 
   options = cli.read<Options>("strays") catch e { return cli.report(e) }
   run(options).exit_code
