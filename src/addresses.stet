@@ -43,10 +43,27 @@ pub data Parts {
   street: Text,
   short_street: Text?,  // Oak, for Oak Street
   is_street_first: Bool,
-} where house.size > 0 and street.size > 0
+} where house.size > 0 and street.size > 0 and short_street != ""
+
+pub spec fn word_spelling(word: Word) -> [u8] {
+  short = street_types.get(word.text) else other_abbreviations.get(word.text)
+  if short is some(text) { text.bytes } else { words.spelling(word) }
+}
+
+pub spec fn spelling(name: [Word]) -> [u8] { name.flat_map(word => word_spelling(word)) }
+
+// Whether a key has both the house number and the street, with or without the street's type.
+pub spec fn Parts.is_spelled(self, key: [u8]) -> Bool {
+  (house, street) = (@house.bytes, @street.bytes)
+  key == house + street
+    or key == street + house
+    or (@short_street is some(short) and key == house + short.bytes)
+}
 
 // Like `words.extend_key`, but Street and St give the same key.
 pub fn extend_key(edit key: Text, word: Word) {
+  claim key.bytes == (old key).bytes + word_spelling(word)
+
   if (street_types.get(word.text) else other_abbreviations.get(word.text)) is some(short) {
     key.add(short)
   } else {
@@ -55,6 +72,8 @@ pub fn extend_key(edit key: Text, word: Word) {
 }
 
 pub fn key_of(address: [Word]) -> Text {
+  claim result.bytes == spelling(address)
+
   var key = ""
   for word in address { extend_key(edit key, word) }
   key

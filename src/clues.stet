@@ -17,6 +17,33 @@ type Spellings { subjects: Map<Text, Subject?> = Map(), longest: Size = 0 }
 // A subject that's spelled by the words before `end`.
 data Match { subject: Subject, end: Size }
 
+spec fn Spellings.has_only_permits(self, register: Register) -> Bool {
+  every _, found in @subjects {
+    found is none or (found is some(:permit(id)) and Int(id) < register.permits.size)
+  }
+}
+
+spec fn is_address_key(register: Register, key: [u8], subject: Subject) -> Bool {
+  subject is :address(id)
+    and register.addresses.get(Int(id)) is some(address)
+    and address.parts.is_spelled(key)
+}
+
+spec fn Spellings.has_only_addresses(self, register: Register) -> Bool {
+  every key, found in @subjects {
+    if found is some(subject) { is_address_key(register, key.bytes, subject) }
+  }
+}
+
+// Whether the subject is a permit, or an address whose number and street the name's words spell.
+pub spec fn is_fair_clue(register: Register, name: [Word], subject: Subject) -> Bool {
+  if subject is :permit(id) { return Int(id) < register.permits.size }
+  any part: List<Word> {
+    (every word in part { name.has(word) })
+      and is_address_key(register, addresses.spelling(part), subject)
+  }
+}
+
 fn Spellings.add(edit self, key: Str, subject: Subject) {
   edit known = @subjects.get_or_insert(key, subject)
   if known != subject { known = none }
@@ -25,10 +52,31 @@ fn Spellings.add(edit self, key: Str, subject: Subject) {
 
 fn Spellings.get(self, key: Str) -> Subject? { try @subjects.get(key) }
 
-fn Spellings.longest_at(self, name: [Word], start: Size, extend: fn(edit Text, Word)) -> Match? {
+// How a key is made from words.
+type Style = exact | plain | address
+
+spec fn Spellings.is_match(self, name: [Word], start: Size, style: Style, found: Match) -> Bool {
+  start <= found.end <= name.size and any key, subject in @subjects {
+    subject == found.subject
+      and if style is :address { key.bytes == addresses.spelling(name[start..found.end]) }
+  }
+}
+
+fn Spellings.longest_at(self, name: [Word], start: Size, style: Style) -> Match? {
+  claim if result is some(best) { @is_match(name, start, style, best) }
+
   var key = "", found: Match? = none
   for at in start..name.size {
-    extend(edit key, name[at])
+    invariant if style is :address and start <= at <= name.size {
+      key.bytes == addresses.spelling(name[start..at])
+    }
+
+    match style {
+      :exact => extend_exactly(edit key, name[at])
+      :plain => words.extend_key(edit key, name[at])
+      :address => addresses.extend_key(edit key, name[at])
+    }
+
     if key.size > @longest { break }
     if @get(key) is some(subject) { found = Match { subject, end: at + 1 } }
   }
@@ -52,6 +100,12 @@ pub type Finder {
   short_addresses: Spellings = Spellings {},
   house_numbers: Set<Text> = Set(),
 }
+  claim @lettered_permits.has_only_permits(@register)
+  claim @run_together_permits.has_only_permits(@register)
+  claim @numeric_permits.has_only_permits(@register)
+  claim @addresses.has_only_addresses(@register)
+  claim @reversed_addresses.has_only_addresses(@register)
+  claim @short_addresses.has_only_addresses(@register)
 
 pub fn Finder.new(register: Register) -> Finder {
   var finder = Finder { register }
@@ -61,6 +115,8 @@ pub fn Finder.new(register: Register) -> Finder {
 }
 
 fn Finder.add_permit(edit self, id: PermitId, number: [Word]) {
+  proved require Int(id) < @register.permits.size
+
   if number[0].is_number {
     var key = ""
     for word in number { extend_exactly(edit key, word) }
@@ -73,6 +129,8 @@ fn Finder.add_permit(edit self, id: PermitId, number: [Word]) {
 }
 
 fn Finder.add_address(edit self, id: AddressId, parts: addresses.Parts) {
+  proved require @register.addresses.get(Int(id))?.parts == parts
+
   @house_numbers.add(parts.house)
   @addresses.add(parts.house + parts.street, :address(id))
   edit reversed = if parts.is_street_first { @addresses } else { @reversed_addresses }
@@ -107,23 +165,32 @@ fn Finder.is_permit_number(self, name: [Word], start: Size, end: Size) -> Bool {
 }
 
 fn Finder.match_at(self, name: [Word], start: Size, is_folder: Bool) -> Match? {
-  address = @addresses.longest_at(name, start, addresses.extend_key)
+  claim if result is some(found) {
+    (found.subject is :permit(id) and Int(id) < @register.permits.size)
+      or (start <= found.end <= name.size
+        and is_address_key(@register, addresses.spelling(name[start..found.end]), found.subject))
+  }
+
+  address = @addresses.longest_at(name, start, :address)
   if address is not none { return address }
 
   if name[start].is_number {
-    found = try @numeric_permits.longest_at(name, start, extend_exactly)
+    found = try @numeric_permits.longest_at(name, start, :exact)
     return if @is_permit_number(name, start, found.end) { found } else { none }
   }
 
-  permit = @lettered_permits.longest_at(name, start, words.extend_key)
-    else @run_together_permits.longest_at(name, start, words.extend_key)
+  permit = @lettered_permits.longest_at(name, start, :plain)
+    else @run_together_permits.longest_at(name, start, :plain)
   if permit is not none or not is_folder { return permit }
 
-  @reversed_addresses.longest_at(name, start, addresses.extend_key)
+  @reversed_addresses.longest_at(name, start, :address)
 }
 
 // Returns the subjects in `name`, and the words that are left over.
 fn Finder.scan(self, name: [Word], is_folder: Bool) -> (List<Subject>, List<Word>) {
+  claim every subject in result.0 { is_fair_clue(@register, name, subject) }
+  claim every word in result.1 { name.has(word) }
+
   var subjects = List<Subject>(), rest = List<Word>(), at: Size = 0, is_after_number = false
   while at < name.size {
     word = name[at]
@@ -160,6 +227,9 @@ fn last_number(name: [Word]) -> u32? {
 }
 
 fn Finder.read(self, name: [Word], is_folder: Bool) -> Clues {
+  // A house number without its street is never a clue.
+  claim every subject in result.subjects { is_fair_clue(@register, name, subject) }
+
   (subjects, rest) = @scan(name, is_folder)
   if rest.first() is some(first) and not first.text.starts_with("0") {
     if @short_addresses.get(addresses.key_of(rest)) is some(address) {
@@ -180,6 +250,10 @@ fn without_extension(name: Str) -> Str {
 }
 
 pub fn Finder.read_file(self, name: Str) -> Clues {
+  claim every subject in result.subjects {
+    is_fair_clue(@register, words.split(without_extension(name)), subject)
+  }
+
   @read(words.split(without_extension(name)), false)
 }
 
@@ -192,6 +266,12 @@ fn Finder.house_on(self, street: StreetId, number: Str) -> Subject? {
 
 // A folder may also be a whole street's, or have just a house number if `parent` is its street's.
 pub fn Finder.read_folder(self, name: Str, parent: Subject? = none) -> Clues {
+  claim every subject in result.subjects {
+    subject is :street(_)
+      or is_fair_clue(@register, words.split(name), subject)
+      or (parent is some(:street(street)) and @register.is_within(subject, :street(street)))
+  }
+
   parts = words.split(name)
   key = addresses.key_of(parts)
   if @register.find_street(key) is some(street) { return Clues { subjects: [:street(street)] } }

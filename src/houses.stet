@@ -5,9 +5,26 @@ import ./register { AddressId, Register }
 import ./tree { Tree }
 import ./words
 
+// Whether a permit that's registered at the address has a folder directly in `folder`.
+spec fn has_permit_at(
+  register: Register,
+  tree: Tree,
+  names: [Clues],
+  folder: Size,
+  address: AddressId,
+) -> Bool {
+  any child, name in names {
+    tree.has_folder(child) and tree.entries[child].parent == folder and any own in name.subjects {
+      own is :permit(permit) and register.is_at(permit, :address(address))
+    }
+  }
+}
+
 // The address that most of the permits' folders directly in `folder` are registered at, if the
 // folder's name gives that address, or is only its house number.
 fn address_of(register: Register, tree: Tree, names: [Clues], folder: Size) -> AddressId? {
+  claim if result is some(found) { has_permit_at(register, tree, names, folder, found) }
+
   permit_folders = tree.children(folder)
     .filter(child => tree.is_folder(child) and names[child].subjects is [:permit(_), ..])
   if permit_folders.is_empty() { return none }
@@ -15,6 +32,8 @@ fn address_of(register: Register, tree: Tree, names: [Clues], folder: Size) -> A
   // A folder that's named for several permits counts once for each of their addresses.
   var tally = Map<AddressId, Int>()
   for child in permit_folders {
+    invariant every counted, _ in tally { has_permit_at(register, tree, names, folder, counted) }
+
     registered = names[child].subjects.filter_map(subject => {
       :permit(permit) = subject else return none
       register.permits[permit].address
@@ -42,6 +61,9 @@ fn address_of(register: Register, tree: Tree, names: [Clues], folder: Size) -> A
 // `names` has each entry's clues, where a number that's a house on the street that it's directly in
 // has its address already.
 pub fn find(register: Register, tree: Tree, names: [Clues]) -> Map<Size, AddressId> {
+  // A number alone never makes a house.
+  claim every at, address in result { has_permit_at(register, tree, names, at, address) }
+
   var found = Map<Size, AddressId>(), street_end: Size = 0
   for at, name in names {
     if not tree.is_folder(at) { continue }

@@ -58,10 +58,17 @@ pub fn split(name: Str) -> List<Word> {
   words
 }
 
+pub spec fn spelling(word: Word) -> [u8] {
+  text = word.text.bytes
+  if word.is_number { ['<'] + text[text.skip(0, "0")..] + ['>'] } else { text }
+}
+
 // Adds a word to a key, which is what two spellings of the same thing have in common. Letters run
 // together, so O'Brien matches OBRIEN. Numbers lose their leading zeros and stay apart, so 21-042
 // matches 21-42 and not 214-2.
 pub fn extend_key(edit key: Text, word: Word) {
+  claim key.bytes == (old key).bytes + spelling(word)
+
   if not word.is_number { return key.add(word.text) }
   key.push('<')
   key.add(word.text[word.text.skip(0, "0")..])
