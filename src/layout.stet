@@ -35,6 +35,7 @@ pub type Layout {
       }
     }
   }
+  claim every place in @places { place.is_registered(@register) }
   claim every at, house in @unlisted_hosts { unlisted.is_below_host(@tree, @places, at, house) }
   claim every subject, folder in @main_folders {
     @places.get(folder) is some(place) and place.is_owner and place.clues.subjects.has(subject)

@@ -20,10 +20,23 @@ fn vote_of(name: Clues) -> Subject? {
 
 data Branch { has_clues: Bool = false, leaning: Leaning? = none }
 
+spec fn is_named_inside(tree: Tree, names: [Clues], folder: Int, subject: Subject) -> Bool {
+  any at, name in names { tree.is_above(folder, at) and name.subjects.has(subject) }
+}
+
 // Returns each entry's leaning. `names` has each entry's clues.
 pub fn gather(register: Register, tree: Tree, names: [Clues]) -> List<Leaning?> {
+  // A folder leans only to something that a name in it gives.
+  claim every at, leaning in result {
+    if leaning is some(found) { is_named_inside(tree, names, at, found.subject) }
+  }
+
   var branches = List.filled(names.size, Branch {})
   for at in reverse 0..names.size {
+    invariant every done, branch in branches {
+      if branch.leaning is some(found) { is_named_inside(tree, names, done, found.subject) }
+    }
+
     is_named = vote_of(names[at]) is not none
     branches[at] = match tree.entries[at].kind {
       :link => Branch {}
@@ -43,6 +56,8 @@ pub fn gather(register: Register, tree: Tree, names: [Clues]) -> List<Leaning?> 
 
 // A tie goes to a permit, which says more than an address.
 fn commonest(votes: [Subject]) -> Subject? {
+  claim if result is some(winner) { votes.has(winner) }
+
   var tally = Map<Subject, Int>()
   for vote in votes { tally.increment(vote) }
   tally.entry_list().max_by(entry => (entry.value, entry.key is :permit(_)))?.key
@@ -68,6 +83,13 @@ fn leaning_of(
   names: [Clues],
   branches: [Branch],
 ) -> Leaning? {
+  claim if result is some(found) {
+    any child in entries {
+      (names.get(child) is some(name) and name.subjects.has(found.subject))
+        or branches.get(child)?.leaning?.subject == found.subject
+    }
+  }
+
   votes =
     entries.filter_map(child => { vote_of(names[child]) else branches[child].leaning?.subject })
 

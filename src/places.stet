@@ -29,6 +29,11 @@ pub fn Place.is_permit_folder(self) -> Bool {
   @is_owner and @clues.subjects.any(subject => subject is :permit(_))
 }
 
+pub spec fn Place.is_registered(self, register: Register) -> Bool {
+  (every subject in @clues.subjects { register.knows(subject) })
+    and if @leaning is some(leaning) { register.knows(leaning.subject) }
+}
+
 // The places, while they're being worked out.
 type Draft { register: read Register, tree: read Tree, places: List<Place> }
 
@@ -87,23 +92,48 @@ pub fn find(register: Register, tree: Tree) -> List<Place> {
   claim every at in 0..result.size { has_true_permit_host(tree, result, at) }
   claim every at in 1..result.size { is_owner_if_named(register, tree, result, at) }
   claim every at in 1..result.size { is_shelved(tree, result, at) }
+  claim every place in result { place.is_registered(register) }
   claim every at, place in result {
     if place.is_owner { tree.has_folder(at) and not place.clues.subjects.is_empty() }
+  }
+
+  var draft = Draft { register, tree, places: read_places(register, tree) }
+  draft.find_owners()
+  draft.find_shelves()
+  draft.places
+}
+
+// What each entry's name and contents say, before any has an owner.
+fn read_places(register: Register, tree: Tree) -> List<Place> {
+  claim result.size == tree.entries.size
+  claim every place in result { place.is_registered(register) }
+  claim every place in result {
+    not place.is_owner and place.host is none and place.permit_host is none
   }
 
   var names = read_names(register, tree)
   found_houses = houses.find(register, tree, names)
   var numbered = Set<Size>()
   for at, address in found_houses {
+    invariant every name in names {
+      every subject in name.subjects { register.knows(subject) }
+    }
+
     if names[at].subjects is [:address(_)] { continue }
     names[at] = Clues { subjects: [:address(address)] }
     _ = numbered.add(at)
   }
 
   gathered = leanings.gather(register, tree, names)
-  var draft = Draft { register, tree, places: [] }
+  prove every leaning in gathered {
+    if leaning is some(found) { register.knows(found.subject) }
+  }
+
+  var places = List<Place>()
   for at, clues in take names {
-    draft.places.push(Place {
+    invariant every place in places { place.is_registered(register) }
+
+    places.push(Place {
       clues,
       leaning: gathered[at],
       is_house: found_houses.has(at),
@@ -111,14 +141,15 @@ pub fn find(register: Register, tree: Tree) -> List<Place> {
     })
   }
 
-  draft.find_owners()
-  draft.find_shelves()
-  draft.places
+  places
 }
 
 // The top's name is ignored, since an office may well name it after its own address.
 fn read_names(register: Register, tree: Tree) -> List<Clues> {
   claim result.size == tree.entries.size
+  claim every name in result {
+    every subject in name.subjects { register.knows(subject) }
+  }
 
   finder = Finder(register)
   var names: List<Clues> = [Clues {}]
@@ -135,12 +166,14 @@ fn read_names(register: Register, tree: Tree) -> List<Clues> {
 }
 
 fn Draft.find_owners(edit self) {
+  proved require every place in @places { place.is_registered(@register) }
   proved require @places.size == @tree.entries.size
   proved require every place in @places {
     not place.is_owner and place.host is none and place.permit_host is none
   }
 
   claim @places.size == @tree.entries.size and not @places[0].is_owner
+  claim every place in @places { place.is_registered(@register) }
   claim every at in 0..@places.size { has_true_host(@tree, @places, at) }
   claim every at in 0..@places.size { has_true_permit_host(@tree, @places, at) }
   claim every at in 1..@places.size { is_owner_if_named(@register, @tree, @places, at) }
@@ -172,6 +205,7 @@ fn Draft.settle_subjects(edit self, at: Size, named: Set<Subject>) {
   claim @places == (old @places).with_item_at(at, @places[at])
   claim @places[at].host == (old @places)[at].host
   claim @places[at].permit_host == (old @places)[at].permit_host
+  claim if (old @places)[at].is_registered(@register) { @places[at].is_registered(@register) }
 
   if @only_mentions_street(at) or @is_range(at) { @places[at].clues.subjects.clear() }
   if @places[at].is_numbered_house and not @is_beneath_street(at) {

@@ -173,6 +173,15 @@ pub fn Register.position_of(self, permit: PermitId) -> Position? {
   Position { series: words.key_of(parts[..last]), serial: try parts[last].text.to_int() }
 }
 
+// Whether the subject's permit or address can be looked up.
+pub spec fn Register.knows(self, subject: Subject) -> Bool {
+  match subject {
+    :permit(id) => Int(id) < @permits.size
+    :address(id) => Int(id) < @addresses.size
+    :street(_) => true
+  }
+}
+
 // The next wider subject: a permit's address, or an address's street.
 pub fn Register.wider(self, subject: Subject) -> Subject? {
   match subject {

@@ -3,6 +3,7 @@ import csv
 import printf
 import ./layout { Layout }
 import ./register { Subject }
+import ./rules
 import ./strays { Host, Stray }
 import ./survey { Finding }
 
@@ -29,6 +30,9 @@ fn filed_under(office: Layout, host: Host) -> Text {
 }
 
 fn why(office: Layout, stray: Stray) -> Text {
+  proved require rules.can_be_worded(office, stray)
+  claim never panics
+
   subject = describe(office, stray.subject, stray.at)
   says = if office.places[stray.at].is_numbered_house {
     "the names in it say"
@@ -112,6 +116,8 @@ fn summary(office: Layout, stray_count: Int, is_complete: Bool) -> Text {
 }
 
 pub fn as_text(office: Layout, findings: [Finding], is_complete: Bool) -> Text {
+  proved require every finding in findings { rules.can_be_worded(office, finding.stray) }
+
   var text = summary(office, findings.size, is_complete)
   for index, finding in findings {
     var lines: List<Text> = [
@@ -132,6 +138,8 @@ pub fn as_text(office: Layout, findings: [Finding], is_complete: Bool) -> Text {
 }
 
 pub fn as_csv(office: Layout, findings: [Finding]) -> Text {
+  proved require every finding in findings { rules.can_be_worded(office, finding.stray) }
+
   var writer = csv.Writer.for_people(',')
   writer.write_row([
     "rank", "confidence", "stray", "files", "why", "home", "gap", "detail", "notes",

@@ -235,6 +235,17 @@ pub spec fn can_be_homed(office: Layout, stray: Stray) -> Bool {
   }
 }
 
+// Whether all that a stray's reason mentions is in the tree or the register.
+pub spec fn can_be_worded(office: Layout, stray: Stray) -> Bool {
+  size = office.tree.entries.size
+  stray.at < size and office.register.knows(stray.subject) and match stray.cause {
+    :name(host) | :contents(host) | :collection(host, _) =>
+      host.at < size and office.register.knows(host.subject)
+    :in_unlisted_house(house) => house < size
+    :loose | :other_year(_) => true
+  }
+}
+
 // An entry's host is its parent, or else its parent's host.
 pub proof fn parent_is_part_of_host(office: Layout, at: Size) {
   require 0 < at < office.places.size

@@ -145,8 +145,9 @@ fn judge_loose(office: Layout, at: Size) -> Stray? {
 // Judges one entry, without asking whether a folder above it has strayed.
 fn judge(office: Layout, misdated: Map<Size, Misplaced>, at: Size) -> Stray? {
   proved require at != 0
-    and every entry, misplaced in misdated { years.keeps_owner(office, entry, misplaced.home) }
+    and every entry, misplaced in misdated { misplaced.is_sound(office, entry) }
   claim if result is some(stray) { rules.can_be_homed(office, stray) }
+  claim if result is some(stray) { rules.can_be_worded(office, stray) }
   claim if result is some(stray) { rules.is_listed_as_house(office, stray) }
   claim if result is not none { rules.is_fairly_blamed(office, at) }
   claim if result is some(stray) {
@@ -182,6 +183,7 @@ fn judge(office: Layout, misdated: Map<Size, Misplaced>, at: Size) -> Stray? {
 // Returns the strays in the tree's order. None of them is inside another.
 pub fn find(office: Layout) -> List<Stray> {
   claim every stray in result { rules.can_be_homed(office, stray) }
+  claim every stray in result { rules.can_be_worded(office, stray) }
   claim every stray in result { rules.is_listed_as_house(office, stray) }
   claim every stray in result { rules.is_fairly_blamed(office, stray.at) }
   claim every stray in result { stray.at < office.tree.entries.size }

@@ -147,6 +147,7 @@ pub fn findings(office: Layout) -> List<Finding> {
     }
   }
 
+  claim every finding in result { rules.can_be_worded(office, finding.stray) }
   claim every i in 1..result.size { result[i - 1].score >= result[i].score }
 
   found = strays.find(office)

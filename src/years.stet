@@ -36,7 +36,9 @@ fn year_in_name(office: Layout, at: Size) -> Year? {
 }
 
 fn dated_permit(office: Layout, at: Size) -> Dated? {
-  claim if result is some(dated) { dated.at == at }
+  claim if result is some(dated) {
+    dated.at == at and office.register.knows(:permit(dated.permit))
+  }
 
   [:permit(permit)] = office.subjects(at) else return none
   if not office.places[at].is_owner { return none }
@@ -44,7 +46,9 @@ fn dated_permit(office: Layout, at: Size) -> Dated? {
 }
 
 fn dated_shelf(office: Layout, at: Size) -> Dated? {
-  claim if result is some(found) { found.at == at }
+  claim if result is some(found) {
+    found.at == at and office.register.knows(:permit(found.permit))
+  }
 
   year = try year_in_name(office, at)
   held = office.tree.children(at).filter_map(child => dated_permit(office, child))
@@ -56,10 +60,15 @@ fn files_by_number(natives: Int, others: Int) -> Bool {
   natives >= 2 and (others == 1 or natives >= 5 * others)
 }
 
-pub spec fn keeps_owner(office: Layout, at: Size, home: Size) -> Bool {
+// Whether the entry at `at` would have the same host in `home`.
+spec fn keeps_owner(office: Layout, at: Size, home: Size) -> Bool {
   office.places.get(at) is some(place)
     and rules.is_part_of(office, home, place.host)
     and rules.is_outside(office, home, at)
+}
+
+pub spec fn Misplaced.is_sound(self, office: Layout, at: Size) -> Bool {
+  office.register.knows(@subject) and keeps_owner(office, at, @home)
 }
 
 // Where something that's on the shelf of another year should be, unless it has a reason to stay.
@@ -79,7 +88,7 @@ fn home_of(office: Layout, dated: Dated, shelf: Size, year: Year) -> Size? {
 
 fn misplaced_on(office: Layout, shelf: Size, year: Year) -> List<(Size, Misplaced)> {
   proved require office.places.get(shelf)?.is_owner == false
-  claim every (at, misplaced) in result { keeps_owner(office, at, misplaced.home) }
+  claim every (at, misplaced) in result { misplaced.is_sound(office, at) }
 
   held = office.tree.children(shelf)
     .filter_map(child => dated_permit(office, child) else dated_shelf(office, child))
@@ -96,7 +105,7 @@ fn misplaced_on(office: Layout, shelf: Size, year: Year) -> List<(Size, Misplace
 
 // Returns what's misplaced, by entry.
 pub fn find(office: Layout) -> Map<Size, Misplaced> {
-  claim every at, misplaced in result { keeps_owner(office, at, misplaced.home) }
+  claim every at, misplaced in result { misplaced.is_sound(office, at) }
 
   var found = Map<Size, Misplaced>()
   for shelf, place in office.places {
