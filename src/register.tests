@@ -1,3 +1,5 @@
+import random
+
 const sample = """
   permit,address,related
   BP-1,12 Oak Street,BP-3
@@ -164,6 +166,31 @@ test "so do streets of one town that end in words the program doesn't know" {
   for second in odd.filter(street => street != first) {
     expect register_of("12 {first} {town}", "12 {second} {town}").streets.size == 2
   }
+}
+
+test "however many rows a town has, and however each is written, its streets stay apart" (
+  seed: u64,
+) {
+  set_time_limit(120s)
+  var rng = random.new(seed)
+  endings = [
+    "", "", " Court", " Road", " St", " Mews", " Chase", " N", " North", " 12", " B", " Extension",
+  ]
+  town = rng.choice(town_names + ["West Haven CT 06516"]) else panic("there are towns")
+  var written = "permit,address", plain = "permit,address"
+  for row in 0..2 + rng.below(8) {
+    street = "Old{endings[2 + rng.below(3)]}{endings[rng.below(12)]}{endings[rng.below(12)]}"
+    joint = ["", "", ",", " Apt 4", " #4"][rng.below(5)]
+    written.add("\nBP-{row},\"12 {street}{joint} {town}\"")
+    plain.add("\nBP-{row},12 {street}")
+  }
+
+  (guessed, truth) = (parse(written).row_streets(), parse(plain).row_streets())
+  for row, street in guessed { expect truth[guessed.find(street) else row] == truth[row] }
+}
+
+fn Register.row_streets(self) -> List<Text> {
+  @permits.map(permit => @addresses[permit.address else panic("it has an address")].parts.street)
 }
 
 test "if it's unclear where a street ends, the warning gives the line" {

@@ -48,8 +48,18 @@ fn is_suffix_at(address: [Word], at: Size) -> Bool {
     or (address[at - 1].is_number and address[at].joint is :touching)
 }
 
+// Whether these words can be dropped without losing what tells streets apart: a number, a street
+// type, or a letter just after the street. A St may mean Saint.
+spec fn can_be_town(town: [Word]) -> Bool {
+  (every word in town {
+    not word.is_number and (word.text == "st" or not addresses.is_street_type(word))
+  }) and if town.first() is some(first) { addresses.word_spelling(first).size != 1 }
+}
+
 // A street runs to its last type or number, and through any suffixes after that.
 fn street_end(address: [Word]) -> Size? {
+  claim if result is some(end) { end <= address.size and can_be_town(address[end..]) }
+
   start = addresses.house_size(address)
   for last in reverse max(start, 1)..address.size {
     if not address[last].is_number and not is_type_at(address, last) { continue }
@@ -70,6 +80,14 @@ fn may_end_in_town(street: [Word]) -> Bool {
 }
 
 fn draft_of(text: Str) -> Draft {
+  // A guess drops only words that can be a town, and reads the street from all the rest.
+  claim if result.guessed_from is some(all) {
+    can_be_town(result.town)
+      and result.town.size <= all.size
+      and result.town == all[all.size - result.town.size..]
+      and result.reading.parts == addresses.parse_line(all[..all.size - result.town.size])
+  }
+
   (line, after) = addresses.street_line(text) else return Draft { reading: Reading { parts: none } }
   whole = line + after
   as_written = Reading { parts: addresses.parse_line(line) }
@@ -80,10 +98,14 @@ fn draft_of(text: Str) -> Draft {
     return Draft { reading: as_written, town: whole[line.size..state] }
   }
 
-  // A flat ends the street too.
+  // A flat ends the street too. Its words go with the town, since only how that ends is compared.
   address = line[..state]
-  if addresses.without_unit(address).size < address.size {
-    return Draft { reading: Reading { parts: addresses.parse_line(address) } }
+  flat = addresses.without_unit(address).size
+  if flat < address.size {
+    return Draft {
+      reading: Reading { parts: addresses.parse_line(address) },
+      town: address[flat..],
+    }
   }
 
   if street_end(address) is some(end)
@@ -100,15 +122,34 @@ fn draft_of(text: Str) -> Draft {
   Draft { reading: Reading { ..as_written, is_unsure: not is_only_street } }
 }
 
-// The words that a street's towns all end in, for each word that one of them ends in.
-data Endings { by_street: Map<Text, Map<Text, List<Word>>> = Map() }
+data Endings {
+  // The words that a street's towns all end in, for each word that one of them ends in.
+  by_street: Map<Text, Map<Text, List<Word>>> = Map(),
+  // Each street, with every ending of two words or more that any of its towns has.
+  longer: Set<(Text, Text)> = Set(),
+}
+
+// Counts the words that both end in.
+fn common_ending(first: [Word], second: [Word]) -> Size {
+  var size: Size = min(first.size, second.size)
+  while words.key_of(first.last_items(size)) != words.key_of(second.last_items(size)) { size -= 1 }
+  size
+}
 
 fn Endings.add(edit self, draft: Draft) {
   (some(parts), some(last)) = (draft.reading.parts, draft.town.last()) else return
-  edit shared = @by_street.get_or_insert(parts.street, Map()).get_or_insert(last.text, draft.town)
-  while words.key_of(shared) != words.key_of(draft.town.last_items(shared.size)) {
-    _ = shared.remove(0)
+  for size in 2..=draft.town.size {
+    _ = @longer.add((parts.street, addresses.key_of(draft.town.last_items(size))))
   }
+
+  edit shared = @by_street.get_or_insert(parts.street, Map()).get_or_insert(last.text, draft.town)
+  shared.remove_range(0, shared.size - common_ending(shared, draft.town))
+}
+
+// How many of the town's last words all of the street's towns that end like it have too.
+fn Endings.shared_size(self, reading: Reading, town: [Word]) -> Size? {
+  endings = try @by_street.get((try reading.parts).street)
+  common_ending(try endings.get((try town.last()).text), town)
 }
 
 // Takes back a guess that may have made two streets into one.
@@ -116,15 +157,24 @@ fn Endings.settle(self, text: Str, draft: Draft) -> Reading {
   (some(parts), some(address)) = (draft.reading.parts, draft.guessed_from) else return draft.reading
   endings = @by_street.get(parts.street) else panic("every draft was added")
 
-  // "Main St North Haven" mustn't join another town's Main St N.
-  if draft.reading.is_unsure and endings.size > 1 {
+  // "Main St North Haven" mustn't join another town's Main St N, or North Haven's own.
+  longer_town = addresses.key_of(address.last_items(draft.town.size + 1))
+  if draft.reading.is_unsure and (endings.size > 1 or @longer.has((parts.street, longer_town))) {
     return Reading { parts: addresses.parse(text), is_unsure: true }
   }
 
-  // Beside "Old Court Salem", the Mews of "Old Court Mews Salem" stays with the street.
-  shared = endings.get(address[address.size - 1].text) else panic("every draft was added")
-  if shared.size >= draft.town.size { return draft.reading }
-  Reading { parts: addresses.parse_line(address[..address.size - shared.size]), is_unsure: true }
+  // Beside "Old Court Salem", the Mews of "Old Court Mews Salem" stays with the street. That longer
+  // street may be another row's too, so it's compared in turn.
+  var reading = draft.reading, dropped = draft.town.size
+  while @shared_size(reading, address.last_items(dropped)) is some(size) and size < dropped {
+    dropped = size
+    reading = Reading {
+      parts: addresses.parse_line(address[..address.size - size]),
+      is_unsure: true,
+    }
+  }
+
+  reading
 }
 
 // Reads all of a register's addresses, in order.

@@ -30,13 +30,26 @@ test "nothing is taken for a town without a state and a ZIP code" {
 test "a word that only some of a street's towns have stays with the street" {
   expect streets([
     "14 Old Court Mews New Haven CT 06510",
-    "14 Old Court{each("", ",")} New Haven CT 06511",
+    "14 Old Court{each("", ",", " Apt 4", " #4")} New Haven CT 06511",
   ]) == ["oldctmews?", "oldct"]
+}
+
+test "and the longer street doesn't join another row's" {
+  expect streets([
+    "14 Old Court Mews Chase Salem OR 97301",
+    "14 Old Court Chase Salem OR 97301",
+    "14 Old Court Mews, Salem OR 97301",
+  ]) == ["oldctmewschase?", "oldct", "oldctmews"]
 }
 
 test "a word that may be the town's stays with the street, but never joins another town's street" {
   expect streets(["100 Main Street North Salem OR 97301"]) == ["mainstn?"]
   expect streets(["100 Main St North Haven CT 06473", "100 Main St N Hamden CT 06514"])
+    == ["mainstnhavenct<6473>?", "mainstn"]
+}
+
+test "nor a street of the town that it may begin" {
+  expect streets(["100 Main St North Haven CT 06473", "100 Main St N, North Haven CT 06473"])
     == ["mainstnhavenct<6473>?", "mainstn"]
 }
 
