@@ -32,34 +32,34 @@ fn Office.is_house_in(self, at: Size, span: Span) -> Bool {
   numbers_in(words.split(parts.house)).any(number => span.has(number))
 }
 
-// The house number in a name that's only that, or is an address. "Oak Street 2" is likelier a
-// second volume, unless the register puts streets first.
-fn Office.house_number(self, name: [Word], is_street_first: Bool) -> [Word]? {
+// The house number in a name that's an address, or is only a number and has a host. "Oak Street 2"
+// is likelier a second volume, unless the register puts streets first.
+fn Office.house_number(self, folder: Size, is_street_first: Bool) -> List<Int>? {
+  name = @name(folder)
   start = try name.find_where(word => word.is_number)
   number = name[start..start + addresses.house_size(name[start..])]
   if number[0].text.starts_with("0") or number[0].text.size > max_digits { return none }
-  if number.size == name.size { return number }
+  if number.size == name.size and @places[folder].host is not none { return numbers_in(number) }
 
   parts = try addresses.parse_line(name)
   is_street = parts.short_street is not none or @register.find_street(parts.street) is not none
-  if is_street and (is_street_first or not parts.is_street_first) { number } else { none }
+  if is_street and (is_street_first or not parts.is_street_first) {
+    numbers_in(number)
+  } else {
+    none
+  }
 }
 
-// Whether a folder with these numbers is a year's, a month's, or a block's that the house is in. If
-// a house with such a number stands beside it, the office doesn't file that way.
-fn Office.is_grouping(self, folder: Size, numbers: [Int], house: Size) -> Bool {
-  parent = @tree.entries[folder].parent
-  is_in_year = numbers_in(@name(parent)).any(number => years.has(number))
-  span = match numbers {
+// What a folder with these numbers would cover, if it were a year's, a month's or a block's.
+fn Office.span_of(self, folder: Size, numbers: [Int]) -> Span? {
+  is_in_year = numbers_in(@name(@tree.entries[folder].parent)).any(number => years.has(number))
+  match numbers {
     [first, ..] if years.has(first) => years
     [first] if is_in_year and months.has(first) => months
     [low, high] => Span { low, high }
     [low] if low % block_size == 0 => Span { low, high: low + block_size - 1 }
-    else => return false
+    else => none
   }
-
-  (span == years or span == months or @is_house_in(house, span))
-    and not @tree.children(parent).any(other => @is_house_in(other, span))
 }
 
 // Whether the folder has three houses in it and none beside it, as a ward's does, or one that's
@@ -76,22 +76,34 @@ fn Office.is_district(self, folder: Size) -> Bool {
   false
 }
 
+// A block is taken for a house by the houses that it doesn't cover.
+type Role = house | block(Span) | other
+
+fn Office.role_of(self, folder: Size, is_street_first: Bool) -> Role {
+  if not @places[folder].clues.subjects.is_empty() { return :other }
+  numbers = @house_number(folder, is_street_first) else return :other
+  if @is_district(folder) { return :other }
+  span = @span_of(folder, numbers) else return :house
+
+  // If a house with such a number stands beside it, the office doesn't file that way.
+  siblings = @tree.children(@tree.entries[folder].parent)
+  if siblings.any(other => @is_house_in(other, span)) { return :house }
+  if span == years or span == months { :other } else { :block(span) }
+}
+
 // If the entry is a house's folder, returns the unlisted house that it's in, below its host.
-fn Office.house_around(self, at: Size) -> Size? {
+// `roles` remembers each folder's, since thousands of houses may ask about the same one.
+fn Office.house_around(self, at: Size, edit roles: Map<(Size, Bool), Role>) -> Size? {
   claim if result is some(house) { is_below_host(@tree, @places, at, house) }
 
-  parts = try @house_at(at)
+  is_street_first = (try @house_at(at)).is_street_first
   var above = @tree.entries[at].parent
   while above > (@places[at].host else tree.top) {
-    name = @name(above)
-    if @places[above].clues.subjects.is_empty()
-        and @house_number(name, parts.is_street_first) is some(number)
-        and not @is_grouping(above, numbers_in(number), at)
-        and not @is_district(above) {
-      return above
+    match roles.get_or_insert_by((above, is_street_first), () => @role_of(above, is_street_first)) {
+      :house => return above
+      :block(span) if not @is_house_in(at, span) => return above
+      :block(_) | :other => above = @tree.entries[above].parent
     }
-
-    above = @tree.entries[above].parent
   }
 
   none
@@ -106,9 +118,9 @@ pub fn find(register: Register, tree: Tree, places: [Place]) -> Map<Size, Size> 
   claim every at, house in result { is_below_host(tree, places, at, house) }
 
   office = Office { register, tree, places }
-  var found = Map<Size, Size>()
+  var found = Map<Size, Size>(), roles = Map<(Size, Bool), Role>()
   for at in 0..places.size {
-    if office.house_around(at) is some(house) { found[at] = house }
+    if office.house_around(at, edit roles) is some(house) { found[at] = house }
   }
 
   found

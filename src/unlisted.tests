@@ -70,6 +70,10 @@ test "a link keeps a house there, and a number alone shows nothing" {
   expect moves(["Oak St/16/14/deed.pdf"]) == []
 }
 
+test "a bare number that's on no street is no house" {
+  expect moves(["16/14 Oak St/BP-20-2/", "2021/12 Oak St/BP-20-1/", "2012 Oak St/PL-22-3/"]) == []
+}
+
 test "a number may be too large for any house" {
   group = each("20210412", "9223372036854775800", "99999999999999999999")
   expect moves(["Oak St/{group}/14/BP-20-2/"]) == []
