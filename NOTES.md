@@ -4,6 +4,9 @@
 - **Is it acceptable that rule 9 rests on a guess where a town has no comma?** The words alone can't
   tell "Old Court Mews" in Salem from "Old Court" in a town called Mews Salem. The two are kept apart
   if the register gives both streets the same town. README.md has the limits.
+- **Should a house in `Oak Street/Archive/` or `Oak Street/2021/` be reported under rule 8?** Names
+  can't tell a slip there from a way of filing, so it's left alone. It's reported if the folder around
+  it is named like a house. README.md says which those are.
 
 ## Rules that must always hold
 1. The survey never changes, moves or removes anything.
@@ -46,22 +49,32 @@
   has one. Otherwise, anywhere beneath a street's folder, it's a *numbered house* if more than half of
   the permits' folders directly in it are at one address with that number. It then counts as if it
   were named for that address. A folder with several permits counts once for each of their addresses.
-- A name with several permits or addresses may stay wherever one of them belongs.
+- A name with several permits or addresses may stay wherever one of them belongs. But an address
+  never excuses a permit's folder in an unrelated permit's.
 - The top folder's name is ignored. So are names that start with a point or `~$`, system files such
   as Thumbs.db and lost+found, trash folders, pipes, sockets and devices.
 
 ### Folders
 - Each entry is judged against the nearest folder above it that has a permit, an address or a street.
+  Rules 3 and 6 look past an address's or a street's folder, to the nearest permit's.
 - A folder such as "Smith garage" is a permit's if at least two of its entries, and most of those
-  with clues, say so, and no folder is named for that permit or its address.
+  with clues, say so, and no folder is named for that permit or its address. Addresses' folders don't
+  count toward a permit that has no address.
 - "BP-100 to 199" is a shelf of permits if it holds BP-100's folder and another in that range.
 - A folder whose name says nothing moved whole if most of its clues point to one other permit, and
   nothing in it belongs only where it is. If the home still has a folder of that name, at least two
   of its entries, and most of all of them, have to point there. One document is enough only if it's
-  alone.
-- A numbered house's address may agree with its place only through a relative, or because it's in a
-  permit with no address. It's still a stray if none of its permits' folders belongs there. Inside a
-  permit's folder, one that doesn't belong is enough.
+  alone, and one that may stay where it is never is.
+- A *house* is a numbered house, or a folder that's named for one address where more than half of the
+  permits' folders directly in it are at that address.
+- A house's address may agree with its place only through a relative, or because it's in a permit with
+  no address. It's still a stray if none of its permits' folders belongs there, not counting those with
+  no address. Inside a permit's folder, one that doesn't belong is enough, or two if the house's name
+  has other words. A street's folder in a permit's is a stray if most of its permits don't belong.
+- Such a street or house stays if something in it names the permit that it's in, unless it's a numbered
+  house. Its buried permits are then listed one by one.
+- A folder that's named for a permit's own address or street is a part of that permit's folder. So is a
+  numbered house, if the permit is itself in that house's folder.
 - A stray inside a stray folder isn't listed. The folder's report says to survey again after the move.
 - A loose document is a stray only if its permit has a folder. A loose folder also has to be of a
   kind that several permits have and its own lacks. So an inbox is left alone.
@@ -73,15 +86,18 @@
 - Every symbolic link is deliberate, since dragging doesn't make one by accident.
 - A Windows shortcut (.lnk) is treated as a link, though its target isn't read.
 - A link in a permit's folder, or one named for the permit beside the other permits' folders, shows
-  that the permit's papers at its target are there on purpose. Other links excuse nothing.
+  that the permit's papers at its target are there on purpose. A relative's link counts too, as does
+  one in the folder of either's address, or one beside the other folders that's named for that address
+  or its street. Other links excuse nothing.
 - An absolute link is understood only if it starts with the top's real path, or the path as given.
 
 ### Homes and ranks
 - A permit's folder goes where a broken link expects it, or to its address's or street's folder, or
-  beside the nearest number in its series, or beside the folder that it was dropped into.
-- A numbered house goes to its street's folder, even if its address has permits elsewhere. If the
-  street still has a folder for that house, other than one that holds only permits' folders, the house
-  didn't move whole, and that folder is the home.
+  beside the nearest number in its series, or beside the folder that it was dropped into. An address's
+  folder that stays in an unrelated permit's is passed over, as is a street's that stays in any.
+- A house goes to its street's folder, or else beside the folder that it was dropped into, and never
+  into one of its permits that's kept elsewhere. If the street still has a folder for that house, other
+  than one that holds only permits' folders, the house didn't move whole, and that folder is the home.
 - If a name gives an address with several permits, the home is the register's last one that has a
   gap, or else its last one, and the report says that there are several.
 - The gap is "unknown" if the place where it would show couldn't be read.

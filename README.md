@@ -53,8 +53,17 @@ it's found when it's dragged into another house, street or permit. The limits:
 - A numbered folder with nothing in it to give its street is left alone.
 - If it lands directly in a street that has a registered 14 of its own, it's taken for that house, and
   only what's in it is listed.
-- On its own street, it isn't noticed in a folder that matches nothing in the register, such as a
-  house with no permits.
+- If it lands outside every street's folder, only what's in it can be listed.
+
+### Houses with no permits
+A house is also found in a house that isn't in the register, as in `Oak Street/16/14/`. That outer
+folder has to be named with an address, or with just a house number beneath a street. These are taken
+for ways of grouping houses, so a house that's dropped in one on its own street isn't noticed:
+- any other name, such as `Archive`, `Even` or `16 Smith`, or a number with a leading zero or more
+  than five digits
+- a year, a month in a year, or a range or a hundred that includes the house, unless a registered house
+  with such a number stands beside it
+- a folder with three or more houses in it, and none beside it.
 
 ### Towns
 A town after a comma is ignored. So is one with no comma, if a US state and a ZIP code follow it, as in
@@ -66,7 +75,8 @@ That's a guess, and a comma before the town always settles it. A warning gives t
 - the rule finds no end or leaves no town, as in `14 Broadway Salem` or `14 Oak St Federal Way`. Names
   without the town won't match that address.
 - the street's last word may be the town's. `14 Oak St West Haven` is read as Oak St West, unless
-  another town has an Oak St West. `14 Oak Court St Louis` is read as Oak Court St.
+  another row has an Oak St West in West Haven or in another town. `14 Oak Court St Louis` is read as
+  Oak Court St.
 - one street's towns end alike but differ, as in `Old Court Mews Salem` and `Old Court Salem`. The
   words that differ are kept with the street, so that the two stay apart.
 
@@ -77,21 +87,51 @@ row has Old Court in that town. If an address has a state and a ZIP code but no 
 taken for the town.
 
 ## What's proved, and what's tested
-Proved:
-- The program only ever reads from the disk.
-- Nothing is listed twice, or inside something else that's listed, and the list is in order of score.
-- No link is listed.
-- Nothing is listed that names the permit whose folder it's in, or a permit that's related to that one.
-- If a name's only clue is a permit, and it sits in a folder whose only clue is an unrelated permit,
-  it's listed or is inside a folder that is. This covers a permit only if no link stands for it, for
-  a relative, or for any address or street.
-- If the walk notes something that it couldn't read, the exit code is neither 0 nor 1.
+The numbers are those of the rules in NOTES.md. The main claims are on `survey.findings` and in
+src/main.stet, and src/rules.stet defines their terms.
 
-Those proofs start from what was read, and end at the list. These are only tested: reading the
-register, its marks and its towns, walking the tree, finding permits and addresses in names (including
-that a house number alone is never a clue), deciding whose folder something is in (including which
-house a numbered folder is), telling that a folder moved whole, homes, gaps, scores and the printed
-text. The tests drag a permit, a subfolder or a document into every other permit under seven filing
-schemes, and a house into every other street, house and permit. They compare registers with and
-without commas, and run the built program on 50,000 real files. Indexes and sums are checked at run
-time.
+Proved of the list, given the clues that were read from each name:
+- Nothing is listed twice, or inside something else that's listed (2). The list is in order of score.
+- A subfolder whose name says nothing, in a permit's or an address's folder, is never listed on account
+  of one folder in it, or if it holds something with just its owner's clues (2).
+- No link is listed (4). Nor is anything that names the nearest permit whose folder it's in, or a
+  relative of that permit (3).
+- A permit's folder in an unrelated permit's is listed, or is inside a folder that is, whatever lies
+  between them and whatever addresses their names give (6). So is a document whose only clue is a
+  permit, where its folder's only clue is an unrelated one. The exception is a link of that permit's,
+  a relative's, or their address's or street's, that leads to it or to a folder around it, up to the
+  other permit's. If its name also gives another address, anyone's link there lifts the proof.
+- A house's folder is listed, or is inside a folder that is, if it's in a house with no permits, or in
+  a house, street or permit that the register shows has nothing to do with it (8). So is one that's
+  named by its number and buries one of its permits in an unrelated one, or that's named by just its
+  address, does so, and holds nothing of that other permit. Anyone's link there lifts the proof.
+- Such a house's home is in its street's folder, if the street has one outside the permits' folders
+  and none in the house, and the house has no other folder (8).
+- A home is a folder outside the stray. It's nobody's, or its owner is the stray's permit, address or
+  street, or is at the stray's address or on its street. What's only in the wrong year may instead
+  keep the owner that it has. That it's the best such folder is only tested.
+
+Proved of the parts:
+- The program only ever reads from the disk (1).
+- If the walk notes something that it couldn't read, the exit code is neither 0 nor 1 (7). A survey
+  exits with 0 only if the list is empty, and with 1 only if it isn't. The whole list is passed on to
+  be worded, and wording a stray's reason can't panic.
+- The owner and the permit that an entry is judged against are the nearest ones above it.
+- Related marks go both ways.
+- A name gives an address only if its words spell both the number and the street, or the folder that
+  it's in is that street's. A numbered folder becomes a house only if a permit of that address has a
+  folder directly in it, and a folder's contents point only to what a name in it gives (5). That a
+  stray's home rests on no other clue is only tested.
+- The words first guessed to be a town have no number, no street type but St, and no single letter at
+  their start (9). **The rest of rule 9 is only tested,** and has the limits under Towns.
+
+Only tested: reading the register and its marks, walking the tree and following its links, splitting
+names into words and finding every clue in them, telling which folders are houses, ranges or known by
+their contents, that a folder whose name says nothing is listed when it moved whole, that a named
+folder isn't listed in place of what was dropped in it, that no move buries a permit, years, loose
+papers, gaps, scores and the printed text.
+
+The tests drag a permit, a subfolder or a document into every other permit under seven filing schemes,
+and a house into every other street, house and permit. They try rules 3, 6 and 8 on random registers
+and trees, and rule 9 on random registers of one town. They also run the built program on 50,000 real
+files. Indexes and sums are checked at run time.

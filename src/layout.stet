@@ -28,6 +28,7 @@ pub type Layout {
   claim every at, place in @places {
     if place.is_owner { @tree.has_folder(at) and not place.clues.subjects.is_empty() }
   }
+  // Nothing is excused without a link.
   claim every target, subjects in @vouchers {
     every voucher in subjects {
       any resolved in @links {
@@ -84,6 +85,7 @@ fn Layout.note_vouchers(edit self) {
   }
 }
 
+// Whether the link is in `voucher`'s folder, or is named for it on a shelf.
 spec fn vouches(tree: Tree, places: [Place], resolved: links.Resolved, voucher: Subject) -> Bool {
   :entry(target) = resolved.destination else return false
   (some(entry), some(place)) =

@@ -121,6 +121,7 @@ pub spec fn must_be_found(office: Layout, at: Size) -> Bool {
     or is_strayed_house(office, at)
 }
 
+// Whether a dragged house is reported by its own address.
 pub spec fn is_listed_as_house(office: Layout, stray: Stray) -> Bool {
   if is_strayed_house(office, stray.at) { named_in(office, stray.at) == [stray.subject] }
 }
@@ -182,7 +183,7 @@ pub spec fn is_outside(office: Layout, folder: Size, stray: Size) -> Bool {
   folder != stray and not office.tree.is_above(stray, folder)
 }
 
-// Whether `owner` is named for the subject, for its address or street, or for a permit at it.
+// Whether `owner` is named for the subject, for its address or street, or for something within it.
 pub spec fn suits(office: Layout, owner: Size, subject: Subject) -> Bool {
   any own in named_in(office, owner) {
     office.register.is_within(subject, own) or office.register.is_within(own, subject)
