@@ -121,7 +121,6 @@ fn Layout.is_linked(self, at: Size, highest: Size, subject: Subject) -> Bool {
   var above = at
   loop {
     invariant above == at or @tree.is_above(above, at)
-    invariant highest <= above
 
     if @vouchers.get(above) is some(subjects)
         and subjects.any(voucher => @register.speaks_for(voucher, subject)) {

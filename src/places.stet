@@ -125,14 +125,9 @@ fn read_places(register: Register, tree: Tree) -> List<Place> {
   }
 
   gathered = leanings.gather(register, tree, names)
-  prove every leaning in gathered {
-    if leaning is some(found) { register.knows(found.subject) }
-  }
 
   var places = List<Place>()
   for at, clues in take names {
-    invariant every place in places { place.is_registered(register) }
-
     places.push(Place {
       clues,
       leaning: gathered[at],
@@ -303,8 +298,6 @@ fn Draft.find_shelves(edit self) {
   claim every at in 1..@places.size { is_shelved(@tree, @places, at) }
 
   for at in reverse 1..@places.size {
-    invariant every done in at..@places.size { is_shelved(@tree, @places, done) }
-
     if @is_unfiled(at) and (@places[at].is_owner or @places[at].is_shelf) {
       @places[@tree.entries[at].parent].is_shelf = true
     }

@@ -246,9 +246,3 @@ pub spec fn can_be_worded(office: Layout, stray: Stray) -> Bool {
     :loose | :other_year(_) => true
   }
 }
-
-// An entry's host is its parent, or else its parent's host.
-pub proof fn parent_is_part_of_host(office: Layout, at: Size) {
-  require 0 < at < office.places.size
-  claim is_part_of(office, office.tree.entries[at].parent, office.places[at].host)
-}

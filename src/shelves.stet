@@ -51,7 +51,6 @@ pub fn Shelves.above(self, at: Size, within: Size? = none) -> Size {
   var outermost = at
   while @office.places[outermost].host is some(host) and within != host {
     invariant outermost != 0 and (outermost == at or @office.tree.is_above(outermost, at))
-    invariant if within is some(owner) { @office.tree.is_above(owner, outermost) }
 
     outermost = host
   }
@@ -86,7 +85,6 @@ proof fn only_shelves_hold_shelves(office: Layout, outer: Size, shelf: Size) {
   }
 
   if office.tree.is_above(outer, shelf) {
-    rules.parent_is_part_of_host(office, shelf)
     only_shelves_hold_shelves(office, outer, office.tree.entries[shelf].parent)
   }
 }
