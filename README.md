@@ -93,18 +93,20 @@ src/main.stet, and src/rules.stet defines their terms.
 Proved of the list, given the clues that were read from each name:
 - Nothing is listed twice, or inside something else that's listed (2). The list is in order of score.
 - A subfolder whose name says nothing, in a permit's or an address's folder, is never listed on account
-  of one folder in it, or if it holds something with just its owner's clues (2).
+  of one folder in it (2). Nor is it listed if it holds something with just its owner's clues, outside
+  any other owner's folder. An *owner* is the folder of a permit, an address or a street.
 - No link is listed (4). Nor is anything that names the nearest permit whose folder it's in, or a
   relative of that permit (3).
 - A permit's folder in an unrelated permit's is listed, or is inside a folder that is, whatever lies
   between them and whatever addresses their names give (6). So is a document whose only clue is a
-  permit, where its folder's only clue is an unrelated one. The exception is a link of that permit's,
+  permit, where its owner's only clue is an unrelated one. The exception is a link of that permit's,
   a relative's, or their address's or street's, that leads to it or to a folder around it, up to the
   other permit's. If its name also gives another address, anyone's link there lifts the proof.
-- A house's folder is listed, or is inside a folder that is, if it's in a house with no permits, or in
-  a house, street or permit that the register shows has nothing to do with it (8). So is one that's
-  named by its number and buries one of its permits in an unrelated one, or that's named by just its
-  address, does so, and holds nothing of that other permit. Anyone's link there lifts the proof.
+- A house's folder is listed, or is inside a folder that is, if it's in what was taken for a house with
+  no permits, or if the register shows that its owner has nothing to do with it (8). So is one whose
+  permit, in a folder with no other clue, it has buried in an unrelated one. That house has to be a
+  numbered one, or be named by just its address and hold nothing of the other permit. Anyone's link
+  there lifts the proof.
 - Such a house's home is in its street's folder, if the street has one outside the permits' folders
   and none in the house, and the house has no other folder (8).
 - A home is a folder outside the stray. It's nobody's, or its owner is the stray's permit, address or
