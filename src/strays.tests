@@ -195,6 +195,17 @@ test "a link from a permit's address, or from a relative, speaks for the permit"
   expect strays_in(["BP-20-2/", "BP-20-3/BP-20-1/", link]) == ["BP-20-3/BP-20-1/"]
 }
 
+test "a link to where its owner belongs anyway doesn't excuse what was dropped there" {
+  link = each("By address/12 Oak St/BP-20-1 -> /office/2020/BP-20-1", "12 Oak St -> 2020/BP-20-1")
+  expect strays_in(["2020/BP-20-1/BP-20-4/", link]) == ["2020/BP-20-1/BP-20-4/"]
+  expect strays_in(["Oak Street/16/14/BP-20-2/", "Oak St -> Oak Street"]) == ["Oak Street/16/14/"]
+}
+
+test "a permit with no address doesn't speak for every address" {
+  stray = each("BP-20-1/7 Elm Rd.pdf", "BP-20-1/BP-20-2 and 7 Elm Rd/")
+  expect strays_in([stray, "PL-22-2/x -> ../BP-20-1"], odd_rows) == [stray]
+}
+
 test "a folder isn't moved from under a link to one of its documents" {
   expect strays_in([
     "BP-20-1/Plans/BP-20-2 a.pdf",
