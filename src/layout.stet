@@ -99,8 +99,16 @@ spec fn vouches(tree: Tree, places: [Place], resolved: links.Resolved, voucher: 
     and owner.clues.subjects.has(voucher)
 }
 
-// Whether such a link of the subject's leads to the entry, or to a folder around it that's no
-// higher than `highest`. For an address or a street, anyone's link is counted.
+// Whether `voucher` has its own business in the folder, which explains any link of its to there.
+spec fn Layout.is_at_home(self, voucher: Subject, folder: Size) -> Bool {
+  @places.get(folder) is some(place) and place.is_owner and any own in place.clues.subjects {
+    own == voucher or (own is :permit(permit) and @register.is_connected(permit, voucher))
+  }
+}
+
+// Whether such a link shows that the subject's papers are at `at` on purpose, though it's in the
+// folder `highest`. It has to be from someone who's tied to the subject. It has to lead to the
+// entry itself, or else to a folder around it and have no other reason to.
 pub spec fn Layout.has_link_for(self, at: Size, highest: Size, subject: Subject) -> Bool {
   any resolved in @links {
     resolved.destination is :entry(target)
@@ -108,7 +116,8 @@ pub spec fn Layout.has_link_for(self, at: Size, highest: Size, subject: Subject)
       and (target == at or @tree.is_above(target, at))
       and any voucher: Subject {
         vouches(@tree, @places, resolved, voucher)
-          and if subject is :permit(permit) { @register.is_connected(permit, voucher) }
+          and @register.are_tied(subject, voucher)
+          and (target == at or voucher == subject or not @is_at_home(voucher, highest))
       }
   }
 }

@@ -235,6 +235,14 @@ pub spec fn Register.is_connected(self, permit: PermitId, subject: Subject) -> B
       and any other in own.related { @is_at(other, subject) })
 }
 
+// Whether they're the same, or a permit is at one of them, and it or a relative is at the other.
+pub spec fn Register.are_tied(self, a: Subject, b: Subject) -> Bool {
+  a == b or any permit: PermitId {
+    (@is_at(permit, a) and @is_connected(permit, b))
+      or (@is_at(permit, b) and @is_connected(permit, a))
+  }
+}
+
 // Whether `other` is this permit or a relative, or the address or the street of one of them.
 fn Register.is_tied(self, permit: PermitId, other: Subject) -> Bool {
   claim result == @is_connected(permit, other)

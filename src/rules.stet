@@ -51,7 +51,7 @@ pub spec fn is_lost_among_strangers(office: Layout, at: Size) -> Bool {
     and (every outer in 1..at {
       not (office.tree.is_above(outer, at) and names_permit_of(office, at, outer))
     })
-    and has_no_link(office, at, 1)
+    and has_no_link(office, at, 0)
 }
 
 // Whether the entry names just one permit, and its host just an unrelated one, with no link to say
