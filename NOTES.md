@@ -89,6 +89,8 @@
   that the permit's papers at its target are there on purpose. A relative's link counts too, as does
   one in the folder of either's address, or one beside the other folders that's named for that address
   or its street. Other links excuse nothing.
+- A link from a relative, an address or a street, to a folder where that one belongs anyway, excuses
+  only the entry that it leads straight to. So an index of links by address hides nothing.
 - An absolute link is understood only if it starts with the top's real path, or the path as given.
 
 ### Homes and ranks

@@ -32,7 +32,8 @@ pub type Layout {
   claim every target, subjects in @vouchers {
     every voucher in subjects {
       any resolved in @links {
-        resolved.destination == :entry(target) and vouches(@tree, @places, resolved, voucher)
+        resolved.destination == :entry(target)
+          and vouches(@register, @tree, @places, resolved, voucher)
       }
     }
   }
@@ -74,29 +75,38 @@ fn Layout.note_vouchers(edit self) {
     :entry(target) = resolved.destination else continue
     if @tree.holds(target, link) { continue }
 
-    is_on_shelf = @places[@tree.entries[link].parent].is_shelf
-    subjects = copy if is_on_shelf { @subjects(link) } else { @host_subjects(link) }
-    for subject in subjects {
-      // A street's folder is only a shelf, so a link in it speaks for nobody.
-      if is_on_shelf or subject is not :street(_) {
-        @vouchers.get_or_insert(target, []).push_unique(subject)
-      }
-    }
+    for subject in @linkers(link) { @vouchers.get_or_insert(target, []).push_unique(subject) }
   }
 }
 
-// Whether the link is in `voucher`'s folder, or is named for it on a shelf.
-spec fn vouches(tree: Tree, places: [Place], resolved: links.Resolved, voucher: Subject) -> Bool {
+// Whose link this is.
+fn Layout.linkers(self, link: Size) -> List<Subject> {
+  if @places[@tree.entries[link].parent].is_shelf { return @subjects(link) }
+
+  // A street's folder is only a shelf, so a link in it speaks for nobody.
+  hosts = @host_subjects(link).filter(host => host is not :street(_))
+  hosts + @subjects(link).filter(own => hosts.any(host => @register.covers(host, own)))
+}
+
+// Whether the link is in `voucher`'s folder, or is named for it on a shelf or at its address.
+spec fn vouches(
+  register: Register,
+  tree: Tree,
+  places: [Place],
+  resolved: links.Resolved,
+  voucher: Subject,
+) -> Bool {
   :entry(target) = resolved.destination else return false
   (some(entry), some(place)) =
     (tree.entries.get(resolved.link), places.get(resolved.link)) else return false
   if tree.is_above(target, resolved.link) { return false }
   if places.get(entry.parent)?.is_shelf == true { return place.clues.subjects.has(voucher) }
 
-  voucher is not :street(_)
-    and place.host is some(host)
-    and places.get(host) is some(owner)
-    and owner.clues.subjects.has(voucher)
+  place.host is some(host) and places.get(host) is some(owner) and any own in owner.clues.subjects {
+    own is not :street(_)
+      and (own == voucher
+        or (place.clues.subjects.has(voucher) and register.is_within(voucher, own)))
+  }
 }
 
 // Whether `voucher` has its own business in the folder, which explains any link of its to there.
@@ -115,14 +125,20 @@ pub spec fn Layout.has_link_for(self, at: Size, highest: Size, subject: Subject)
       and highest <= target
       and (target == at or @tree.is_above(target, at))
       and any voucher: Subject {
-        vouches(@tree, @places, resolved, voucher)
+        vouches(@register, @tree, @places, resolved, voucher)
           and @register.are_tied(subject, voucher)
           and (target == at or voucher == subject or not @is_at_home(voucher, highest))
       }
   }
 }
 
+// Whether `voucher` belongs in the folder, so that a link of its to there needs no explanation.
+fn Layout.belongs_in(self, voucher: Subject, folder: Size) -> Bool {
+  @subjects(folder).any(own => @register.speaks_for(voucher, own))
+}
+
 // Whether the subject links to the entry, or to a folder around it that's no higher than `highest`.
+// An address's link to one of its permits says nothing about another that was dropped in there.
 fn Layout.is_linked(self, at: Size, highest: Size, subject: Subject) -> Bool {
   proved require highest == at or @tree.is_above(highest, at)
   claim if result { @has_link_for(at, highest, subject) }
@@ -131,8 +147,10 @@ fn Layout.is_linked(self, at: Size, highest: Size, subject: Subject) -> Bool {
   loop {
     invariant above == at or @tree.is_above(above, at)
 
-    if @vouchers.get(above) is some(subjects)
-        and subjects.any(voucher => @register.speaks_for(voucher, subject)) {
+    if @vouchers.get(above) is some(subjects) and subjects.any(voucher => {
+      @register.speaks_for(voucher, subject)
+        and (above == at or voucher == subject or not @belongs_in(voucher, highest))
+    }) {
       return true
     }
 

@@ -277,7 +277,13 @@ pub fn Register.agree(self, a: Subject, b: Subject) -> Bool {
 }
 
 // Whether a link of `voucher`'s can excuse something about `subject`. Any address agrees with a
-// permit that has none, but it doesn't speak for that permit.
+// permit that has none, but neither speaks for the other.
 pub fn Register.speaks_for(self, voucher: Subject, subject: Subject) -> Bool {
-  if subject is :permit(permit) { @is_tied(permit, voucher) } else { @agree(subject, voucher) }
+  claim if result { @are_tied(subject, voucher) }
+
+  match (subject, voucher) {
+    (:permit(permit), _) => @is_tied(permit, voucher)
+    (_, :permit(permit)) => @is_tied(permit, subject)
+    else => subject == voucher or @agree(subject, voucher)
+  }
 }

@@ -201,6 +201,11 @@ test "a link to where its owner belongs anyway doesn't excuse what was dropped t
   expect strays_in(["Oak Street/16/14/BP-20-2/", "Oak St -> Oak Street"]) == ["Oak Street/16/14/"]
 }
 
+test "but it excuses what it leads straight to, or the permit that it's named for" {
+  link = each("x -> BP-20-1/BP-20-4", "BP-20-4 -> BP-20-1")
+  expect strays_in(["12 Oak St/BP-20-1/BP-20-4/", "12 Oak St/{link}"]) == []
+}
+
 test "a permit with no address doesn't speak for every address" {
   stray = each("BP-20-1/7 Elm Rd.pdf", "BP-20-1/BP-20-2 and 7 Elm Rd/")
   expect strays_in([stray, "PL-22-2/x -> ../BP-20-1"], odd_rows) == [stray]
