@@ -68,6 +68,17 @@ test "a document that also names the folder's permit may stay" {
   expect strays_in(["BP-20-1/BP-20-2 and BP-20-1 party wall.pdf"]) == []
 }
 
+test "a permit with a number of digits alone is found, whatever follows the number" {
+  rows = "2021-0041,12 Oak Street,\n2021-0042,12 Oak Street,\n2021-11,12 Oak Street,"
+  path = each(
+    "2021-0041 Deck 12 Oak St/2021-0042 Roof 12 Oak St/",
+    "2021-0041/2021-0042 right of way.pdf",
+    "2021-0041/2021-11 12 Oak St/",
+  )
+
+  expect strays_in([path], rows) == [path]
+}
+
 test "a link is never a stray" {
   expect strays_in(["BP-20-1/BP-20-2 -> ../BP-20-2", "BP-20-1/BP-20-3.pdf -> /gone"]) == []
 }
