@@ -89,6 +89,25 @@ test "a permit number of digits alone counts where it's plainly one" {
   expect in_file("Permit No. 1042.pdf") == "1042"
 }
 
+// Each name is built from what it means, so the test knows what has to be found in it.
+test "a name that starts with a permit's number gives that permit, however the office numbers" {
+  number =
+    each("BP-2021-0042", "B21-42", "2021-0042", "2021-11", "21-00042", "2021/104", "20210042")
+  site = each("7 Elm Rd", "14 Oak Street", "1200 West 5th Avenue")
+  known = register.parse("permit,address\n{number},{site}")
+  finder = Finder(known)
+  for work in ["", "Deck", "Lee garage", "plan 2", "2021-04-12"] {
+    for place in ["", site] {
+      for gap in [" ", "_", " - "] {
+        parts: List<Text> = [number.replace("/", "-"), work, place]
+        name = parts.filter(part => part != "").join(gap)
+        expect (name, show(known, finder.read_folder(name))) == (name, number)
+        expect (name, show(known, finder.read_file("{name}.pdf"))) == (name, number)
+      }
+    }
+  }
+}
+
 test "a folder may give the street first" { expect in_folder("Oak St 12") == "12 Oak Street" }
 
 test "a folder may be a street's, and then those in it need only their numbers" {
