@@ -42,7 +42,9 @@
 - Only what's in the register is a clue, and a permit number needs its prefix. Dates are skipped.
 - A permit number of digits alone counts after the word "permit". Otherwise it mustn't be one of the
   register's house numbers, and it needs two groups with five digits in all, or else has to start
-  the name, have four digits and not be a year. It never counts just before a street's name.
+  the name, have four digits and not be a year. One that could be a house's number, or a
+  range of them, never counts just before a street's name.
+- A date's three numbers are separated alike, so "2021-11 12 Oak St" has no date in it.
 - "12 Oak" counts only if that's the whole name, apart from a permit number. "Oak St 12" counts only
   for a folder, or if the register writes it that way.
 - A folder called "12" that's directly in a street's folder is that street's house 12, if the register

@@ -83,6 +83,12 @@ pub fn is_street_type(word: Word) -> Bool {
   street_types.any((long, short) => word.text == long or word.text == short)
 }
 
+// Whether the number that `rest` starts with names a street, as in 5th Avenue or 42 St.
+pub fn is_street_number(rest: [Word]) -> Bool {
+  next = rest.get(1) else return false
+  is_street_type(next) or (next.joint is :touching and next.text is "st" | "nd" | "rd" | "th")
+}
+
 // Counts the words of the house number that `address` starts with, such as 12, 12A or 12-14.
 pub fn house_size(address: [Word]) -> Size {
   if address.is_empty() or not address[0].is_number { return 0 }

@@ -144,20 +144,39 @@ fn is_year(word: Word) -> Bool {
 
 fn starts_with_date(name: [Word]) -> Bool {
   [first, second, third, ..] = name else return false
+
+  // "2021-11 12 Oak St" has a month or a permit, and then a house number.
+  if second.joint != third.joint { return false }
+
   is_short = [first, second, third].map(word => word.is_number and word.text.size <= 2)
   is_short[1] and ((is_year(first) and is_short[2]) or (is_short[0] and is_year(third)))
+}
+
+// Whether this is one number, or a range such as 1042-1044.
+fn could_be_house(number: [Word]) -> Bool {
+  [low, high] = number else return addresses.house_size(number) == number.size
+  not high.is_number or (low.text.size == high.text.size and low.text < high.text)
+}
+
+// Whether a street's name comes next, before any other house number.
+fn starts_with_street(name: [Word]) -> Bool {
+  for at, word in name.first_items(4) {
+    if addresses.is_street_type(word) { return true }
+    if word.is_number and not addresses.is_street_number(name[at..]) { return false }
+  }
+
+  false
 }
 
 // Digits alone may be a house number, a year or a camera's counter. This says whether those in
 // `start..end` are plainly a permit's.
 fn Finder.is_permit_number(self, name: [Word], start: Size, end: Size) -> Bool {
-  after = name[end..].first_items(4)
-  if after.any(addresses.is_street_type) and not after[0].is_number { return false }
+  number = name[start..end]
+  if could_be_house(number) and starts_with_street(name[end..]) { return false }
 
   before = name[..start].last_where(word => word.text != "no" and word.text != "number")
   if before?.text == "permit" { return true }
 
-  number = name[start..end]
   if @house_numbers.has(words.key_of(number)) { return false }
   if number.count(word => word.is_number) > 1 { return number.sum(word => word.text.size) > 4 }
 

@@ -71,6 +71,8 @@ test "dates, counters and ordinary words aren't mistaken for clues" {
       "2021 budget.xls",
       "IMG_5150.jpg",
       "5150 Unlisted Road.pdf",
+      "5150 West 5th Avenue.pdf",
+      "5150 W 42 St.pdf",
       "Roofing permit 1042 Unlisted Road.pdf",
       "3 Front elevation.pdf",
       "Photo 3 Front.jpg",
