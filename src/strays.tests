@@ -370,6 +370,18 @@ test "a permit's folder with another number in its name is not" {
     == ["BP-20-1 deck 2021/BP-20-2/"]
 }
 
+test "a shelf is still one when its first permit has been dragged away" {
+  shelf = "BP-20-1 to 99"
+  stray = "{shelf}/BP-20-2/BP-20-1/"
+  expect strays_in([stray, "{shelf}/BP-20-3/", "{shelf}/BP-20-4/"]) == [stray]
+}
+
+test "and a permit's folder doesn't become one when a neighbor is dropped in it" {
+  folder = each("BP-20-1 (2021)", "BP-20-3 (1)", "BP-20-1 - 12")
+  own = folder.cut(' ').0
+  expect strays_in(["{folder}/{own} plans/", "{folder}/BP-20-2/"]) == ["{folder}/BP-20-2/"]
+}
+
 test "a permit or a whole year among another year's permits is a stray" {
   year: List<Text> = ["2020/BP-20-2/", "2020/BP-20-3/"]
   expect strays_in(year + ["2020/BP-21-1/a.pdf", "2021/"]) == ["2020/BP-21-1/"]
