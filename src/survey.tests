@@ -67,6 +67,8 @@ table Job | number: Str | year: Str | house: Str | street: Str {
 type Scheme =
   | by_number
   | by_year
+  | by_range
+  | by_number_and_date
   | by_address
   | by_address_and_number
   | by_street
@@ -77,6 +79,8 @@ fn Job.folder(self, scheme: Scheme) -> Text {
   match scheme {
     :by_number => "{@number}/"
     :by_year => "{@year}/{@number} {@house} {@street}/"
+    :by_range => "{@number.cut_last('-').0}-1 to 99/{@number}/"
+    :by_number_and_date => "{@number} ({@year})/"
     :by_address => "{@house} {@street}/"
     :by_address_and_number => "{@house} {@street}/{@number}/"
     :by_street => "{@street}/{@house} {@street}/"
@@ -96,6 +100,7 @@ fn tidy_office(scheme: Scheme) -> List<Text> {
       "Photos/{job.house} {job.street} back.jpg",
       "Photos/IMG_0014.jpg",
       "Notes/call.txt",
+      "{job.number} plans/sheet.pdf",
     ]
 
     papers.map(paper => job.folder(scheme) + paper)
