@@ -62,7 +62,8 @@
 - A folder such as "Smith garage" is a permit's if at least two of its entries, and most of those
   with clues, say so, and no folder is named for that permit or its address. Addresses' folders don't
   count toward a permit that has no address.
-- "BP-100 to 199" is a shelf of permits if it holds BP-100's folder and another in that range.
+- "BP-100 to 199" is a shelf of permits if it holds the folder of a permit in that range. With no
+  "to", "thru" or "through", as in "BP-100 - 199", it has to hold three.
 - A folder whose name says nothing moved whole if most of its clues point to one other permit, and
   nothing in it belongs only where it is. If the home still has a folder of that name, at least two
   of its entries, and most of all of them, have to point there. One document is enough only if it's

@@ -6,7 +6,7 @@ import ./register { Register, Subject }
 import ./tree { Tree }
 import ./words
 
-const range_words: List<Text> = ["to", "thru", "through", "permits"]
+const range_words: List<Text> = ["to", "thru", "through"]
 
 // What's known about one entry of the tree.
 pub data Place {
@@ -262,16 +262,16 @@ fn Draft.serials(self, at: Size) -> List<Int> {
   })
 }
 
-// "BP-100 to 199" is a shelf, and not BP-100's folder. Its name has no other words, and it holds a
-// folder for the permit that it names, and one for another in the range.
+// "BP-100 to 199" is a shelf, and not BP-100's folder, if it holds a permit's folder in that range.
+// "BP-100 - 199" reads just as "BP-100 (2021)" does, so it has to hold three, which is more than a
+// permit's own subfolder and one that was dropped beside it.
 fn Draft.is_range(self, at: Size) -> Bool {
   if not @tree.is_folder(at) or not @is_unfiled(at) { return false }
   [:permit(permit), ..] = @subjects(at) else return false
   number = words.split(@register.permits[permit].number).map(word => word.text)
-  has_other_words = words.split(@tree.entries[at].name).any(
-    word => not word.is_number and not number.has(word.text) and not range_words.has(word.text)
-  )
-  if has_other_words { return false }
+  others = words.split(@tree.entries[at].name)
+    .filter(word => not word.is_number and not number.has(word.text) and word.text != "permits")
+  if others.any(word => not range_words.has(word.text)) { return false }
 
   named = @serials(at)
   bounds = if @places[at].clues.serial is some(other) { named + [Int(other)] } else { named }
@@ -279,8 +279,7 @@ fn Draft.is_range(self, at: Size) -> Bool {
 
   held =
     @tree.children(at).filter(child => @tree.is_folder(child)).flat_map(child => @serials(child))
-  held.any(serial => named.has(serial))
-    and held.any(serial => low <= serial <= high and serial != held[0])
+  Set.of(held).count(serial => low <= serial <= high) >= if others.is_empty() { 3 } else { 1 }
 }
 
 // "BP-1 plans" or "12 Oak St photos" in BP-1's folder is only a part of that folder.

@@ -100,10 +100,12 @@ fn tidy_office(scheme: Scheme) -> List<Text> {
       "Photos/{job.house} {job.street} back.jpg",
       "Photos/IMG_0014.jpg",
       "Notes/call.txt",
-      "{job.number} plans/sheet.pdf",
     ]
 
-    papers.map(paper => job.folder(scheme) + paper)
+    // In an address's folder, this would be the permit's own folder, and not a part of it.
+    folder = job.folder(scheme)
+    plans: List<Text> = if folder.contains(job.number) { ["{job.number} plans/a.pdf"] } else { [] }
+    (papers + plans).map(paper => folder + paper)
   })
 }
 
