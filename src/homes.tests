@@ -147,6 +147,14 @@ test "where an office files by street, a folder goes back to its street" {
   expect first_home(["all/Oak St/12/Elm Rd/7/"]) == ("all/", :missing_folder)
 }
 
+test "where each year has its own streets or addresses, a folder stays in its year" {
+  streets: List<Text> = ["2020/Oak St/12/BP-20-1/a.pdf", "2020/Oak St/12/BP-20-1/b.pdf"]
+  expect home_in(streets + ["2021/Oak St/BP-20-4/BP-20-2/"]) == "2021/Oak St/"
+  expect home_in(streets + ["2021/Oak St/12/14/BP-20-2/"]) == "2021/Oak St/"
+  expect home_in(["2020/14 Oak St/deed.pdf", "2021/14 Oak St/", "2021/12 Oak St/BP-20-2/"])
+    == "2021/14 Oak St/"
+}
+
 test "a numbered house goes back to its street, whatever else the office has" {
   other = each(
     "Oak St/BP-20-4/a.pdf",
