@@ -72,6 +72,7 @@ type Scheme =
   | by_address
   | by_address_and_number
   | by_street
+  | by_street_and_number
   | by_street_and_house
   | by_street_house_and_number
 
@@ -84,6 +85,7 @@ fn Job.folder(self, scheme: Scheme) -> Text {
     :by_address => "{@house} {@street}/"
     :by_address_and_number => "{@house} {@street}/{@number}/"
     :by_street => "{@street}/{@house} {@street}/"
+    :by_street_and_number => "{@street}/{@number}/"
     :by_street_and_house => "{@street}/{@house}/"
     :by_street_house_and_number => "{@street}/{@house}/{@number}/"
   }
@@ -119,6 +121,20 @@ test "a tidy office is clean, however it files" {
   expect ranking(tidy_office(each(Scheme.all))) == []
 }
 
+// Drags an entry into `target`, and expects one report, which leads back to a matching gap.
+fn expect_slip_undone(tidy: [Text], dragged: Str, target: Str) {
+  (home, name) = split_path(dragged)
+  dropped = target + name
+  if tidy.any(path => path.starts_with(dropped)) { return }  // The two folders would merge.
+
+  paths =
+    tidy.map(path => if path.strip_prefix(dragged) is some(rest) { dropped + rest } else { path })
+  (register, names) = (samples.known_permits(), samples.tree_of(paths + [home.trim_prefix("./")]))
+  found = findings(Layout(register, names))
+  expect found.map(finding => names.path(finding.stray.at)) == [dropped]
+  expect names.path(found[0].home.folder) == home and found[0].home.gap.fit() is :matching
+}
+
 test "after any one slip there's one report, which leads back to where the thing was" {
   set_time_limit(120s)
   (scheme, from, into) = (each(Scheme.all), each(Job.all), each(Job.all))
@@ -130,18 +146,23 @@ test "after any one slip there's one report, which leads back to where the thing
     "{from.number} application.pdf",
     "Inspections/{from.number} inspection 2.pdf",
   )
-  dragged = from.folder(scheme) + part
-  (home, name) = split_path(dragged)
-  dropped = into.folder(scheme) + each("Notes/", "Inspections/", "") + name
-  tidy = tidy_office(scheme)
-  if tidy.any(path => path.starts_with(dropped)) { return }  // The two folders would merge.
+  target = into.folder(scheme) + each("Notes/", "Inspections/", "")
+  expect_slip_undone(tidy_office(scheme), from.folder(scheme) + part, target)
+}
 
-  paths =
-    tidy.map(path => if path.strip_prefix(dragged) is some(rest) { dropped + rest } else { path })
-  (register, names) = (samples.known_permits(), samples.tree_of(paths + [home.trim_prefix("./")]))
-  found = findings(Layout(register, names))
-  expect found.map(finding => names.path(finding.stray.at)) == [dropped]
-  expect names.path(found[0].home.folder) == home and found[0].home.gap.fit() is :matching
+test "so there is when another part of the office has fuller folders for the same streets" {
+  set_time_limit(120s)
+  scheme: Scheme = each(:by_address_and_number, :by_street_and_number, :by_street_house_and_number)
+  (from, into) = (each(Job.all), each(Job.all))
+  if from == into { return }
+
+  other = each("Closed/", "Withdrawn/")
+  twins = Job.all.flat_map(job => {
+    List.filled_by(40, n => "{other}{split_path(job.folder(scheme)).0}scan {n}.pdf")
+  })
+
+  tidy = tidy_office(scheme).map(path => "Open/{path}") + twins
+  expect_slip_undone(tidy, "Open/{from.folder(scheme)}", "Open/{into.folder(scheme)}")
 }
 
 // Each report's path, home, gap and confidence.
