@@ -100,6 +100,9 @@
 - A permit's folder goes where a broken link expects it, or to its address's or street's folder, or
   beside the nearest number in its series, or beside the folder that it was dropped into. An address's
   folder that stays in an unrelated permit's is passed over, as is a street's that stays in any.
+- If an address or a street has several folders, such as one in each year, the nearest to the stray
+  counts. Of a permit's, the fullest does. A folder that's out of place or shared comes last. An
+  address's or a street's folder isn't sent into its namesake on another shelf.
 - A house goes to its street's folder, or else beside the folder that it was dropped into, and never
   into one of its permits that's kept elsewhere. If the street still has a folder for that house, other
   than one that holds only permits' folders, the house didn't move whole, and that folder is the home.

@@ -121,12 +121,36 @@ fn Guide.is_permit_folder(self, stray: Stray) -> Bool {
     and @office.folder_of(stray.subject, stray.at) is none
 }
 
+// Whether `other` is the same address's or street's folder on another shelf, such as last year's.
+// Where permits stand on the shelves by themselves, no such folder can be missing from one.
+fn Guide.is_counterpart(self, stray: Stray, other: Size) -> Bool {
+  proved require rules.can_be_homed(@office, stray)
+
+  (place, entries) = (@office.places[stray.at], @office.tree.entries)
+  stray.cause is :name(_) | :in_unlisted_house(_)
+    and stray.subject is not :permit(_)
+    and entries[other].name == entries[stray.at].name
+    and not (place.permit_host is some(permit) and @office.places[permit].host is none)
+    and not @office.tree.holds(@shelves.place_for(stray.subject, stray.at), other)
+}
+
 // The folders that the stray may be a part of. A house is no part of a permit, where its own
 // permits would be buried.
 fn Guide.keepers(self, stray: Stray) -> List<Size> {
-  keepers = @office.keepers(stray.subject, stray.at)
-  if not @office.places[stray.at].is_house { return keepers }
-  keepers.filter(keeper => not @office.places[keeper].is_permit_folder())
+  proved require rules.can_be_homed(@office, stray)
+  claim every keeper in result {
+    rules.is_part_of(@office, keeper, keeper)
+      and rules.suits(@office, keeper, stray.subject)
+      and rules.is_outside(@office, keeper, stray.at)
+  }
+
+  var keepers = List<Size>()
+  for other in @office.keepers(stray.subject, stray.at) {
+    would_bury = @office.places[stray.at].is_house and @office.places[other].is_permit_folder()
+    if not would_bury and not @is_counterpart(stray, other) { keepers.push(other) }
+  }
+
+  keepers
 }
 
 // A link that broke when the stray left shows exactly where it was. But many permits have a

@@ -16,6 +16,8 @@ pub type Layout {
   // the subjects that link to an entry from their places
   vouchers: Map<Size, List<Subject>> = Map(),
   main_folders: Map<Subject, Size> = Map(),
+  // An address's or a street's main folder in each branch, since every year may have its own.
+  local_folders: Map<(Subject, Size), Size> = Map(),
   subfolder_hosts: Map<Text, Set<Size>> = Map(),  // by the subfolder's kind
 }
   claim @places.size == @tree.entries.size and not @places[tree.top].is_owner
@@ -42,6 +44,9 @@ pub type Layout {
   claim every subject, folder in @main_folders {
     @places.get(folder) is some(place) and place.is_owner and place.clues.subjects.has(subject)
   }
+  claim every (subject, _), folder in @local_folders {
+    @places.get(folder) is some(place) and place.is_owner and place.clues.subjects.has(subject)
+  }
   claim every resolved in @links {
     if resolved.destination is :missing(folder, _) { @tree.has_folder(folder) }
   }
@@ -63,6 +68,7 @@ pub fn Layout.new(register: Register, tree: Tree) -> Layout {
   var layout = Layout { register, tree, places: found, links: links.resolve(tree), unlisted_hosts }
   layout.note_vouchers()
   layout.choose_main_folders()
+  layout.choose_local_folders()
   layout.note_subfolders()
   layout
 }
@@ -181,12 +187,7 @@ fn Layout.choose_main_folders(edit self) {
       or @unlisted_host(at) is not none
       or @places[@tree.entries[at].parent].is_buried
 
-    // "BP-1 and BP-2 party wall" in BP-1's folder is no home for BP-2.
-    is_shared_part = @subjects(at).size > 1 and not @is_unfiled(at)
-    if not @places[at].is_owner or is_shared_part { continue }
-
-    // Nor is a street's folder that stays in a permit's, where its houses would be buried.
-    if @subjects(at) is [:street(_)] and @lasting_permit(at) is not none { continue }
+    if not @can_be_main(at) { continue }
     for subject in @places[at].clues.subjects {
       if not (@main_folders.get(subject) is some(best) and @standing(best) >= @standing(at)) {
         @main_folders[subject] = at
@@ -195,9 +196,37 @@ fn Layout.choose_main_folders(edit self) {
   }
 }
 
-fn Layout.standing(self, folder: Size) -> (Bool, Bool, Int) {
-  size = @tree.entries[folder].end - folder
-  (not @places[folder].is_buried, @subjects(folder).size == 1, size)
+fn Layout.can_be_main(self, at: Size) -> Bool {
+  // "BP-1 and BP-2 party wall" in BP-1's folder is no home for BP-2.
+  is_shared_part = @subjects(at).size > 1 and not @is_unfiled(at)
+
+  // Nor is a street's folder that stays in a permit's, where its houses would be buried.
+  is_kept_street = @subjects(at) is [:street(_)] and @lasting_permit(at) is not none
+  @places[at].is_owner and not is_shared_part and not is_kept_street
+}
+
+fn Layout.choose_local_folders(edit self) {
+  for at in 1..@places.size {
+    if not @can_be_main(at) { continue }
+    for subject in @places[at].clues.subjects {
+      if subject is :permit(_) { continue }
+      var branch = @tree.entries[at].parent
+      while branch != tree.top {
+        key = (subject, branch)
+        if @local_folders.get(key) is some(best) and @standing(best) >= @standing(at) { break }
+        @local_folders[key] = at
+        branch = @tree.entries[branch].parent
+      }
+    }
+  }
+}
+
+fn Layout.soundness(self, folder: Size) -> (Bool, Bool) {
+  (not @places[folder].is_buried, @subjects(folder).size == 1)
+}
+
+fn Layout.standing(self, folder: Size) -> ((Bool, Bool), Int) {
+  (@soundness(folder), @tree.entries[folder].end - folder)
 }
 
 fn Layout.note_subfolders(edit self) {
@@ -219,10 +248,24 @@ pub fn Layout.is_common_subfolder(self, at: Size) -> Bool {
   not kind.is_empty() and @subfolder_hosts.get(kind) is some(hosts) and hosts.size > 1
 }
 
-// A subject's main folder, unless that's the branch at `outside` or is in it.
+// A subject's main folder, unless that's the branch at `outside` or is in it. A slip of the mouse
+// seldom goes far, so an address's or a street's folder that's nearer and as sound comes first.
 pub fn Layout.folder_of(self, subject: Subject, outside: Size) -> Size? {
-  folder = try @main_folders.get(subject)
-  if @tree.holds(outside, folder) { none } else { folder }
+  main = try @main_folders.get(subject)
+  if @tree.holds(outside, main) { return none }
+
+  var branch = @tree.entries[outside].parent
+  while branch != tree.top {
+    if @local_folders.get((subject, branch)) is some(local)
+        and not @tree.holds(outside, local)
+        and @soundness(local) == @soundness(main) {
+      return local
+    }
+
+    branch = @tree.entries[branch].parent
+  }
+
+  main
 }
 
 // The folders that keep a subject's documents.
