@@ -32,6 +32,12 @@ test "or into the rest of the house, though that's the smaller part" {
     == ["Oak St/16/14/ to Oak St/14/"]
 }
 
+test "a permit or an address that's dropped in such a house is found too" {
+  expect moves(["Oak St/16/BP-20-2/a.pdf", "Oak St/14/deed.pdf"])
+    == ["Oak St/16/BP-20-2/ to Oak St/14/"]
+  expect moves(["16 Oak St/14 Oak St/deed.pdf", "12 Oak St/"]) == ["16 Oak St/14 Oak St/ to ./"]
+}
+
 test "a street's houses may be grouped" {
   group = each(
     "Archive",
