@@ -150,6 +150,24 @@ test "after any one slip there's one report, which leads back to where the thing
   expect_slip_undone(tidy_office(scheme), from.folder(scheme) + part, target)
 }
 
+// The same folder for a house of the job's street that isn't in the register.
+fn Job.unlisted_neighbor(self, scheme: Scheme) -> Text {
+  @folder(scheme)
+    .trim_suffix("{@number}/")
+    .replace(@house + " ", "55 ")
+    .replace("/{@house}/", "/55/")
+}
+
+test "so there is when a folder slips into a house that has no permits" {
+  scheme: Scheme =
+    each(:by_address, :by_address_and_number, :by_street, :by_street_house_and_number)
+  (from, into) = (each(Job.all), each(Job.all))
+  target = into.unlisted_neighbor(scheme) + each("", "Letters/")
+  tidy = tidy_office(scheme) + ["{target}deed.pdf"]
+  expect ranking(tidy) == []
+  expect_slip_undone(tidy, from.folder(scheme), target)
+}
+
 test "so there is when another part of the office has fuller folders for the same streets" {
   set_time_limit(120s)
   scheme: Scheme = each(:by_address_and_number, :by_street_and_number, :by_street_house_and_number)
