@@ -78,6 +78,8 @@
   house. Its buried permits are then listed one by one.
 - A folder that's named for a permit's own address or street is a part of that permit's folder. So is a
   numbered house, if the permit is itself in that house's folder.
+- A permit stays in a house that isn't in the register if it or a relative has that house's number,
+  or has no address, since the register may only spell the house otherwise or leave it out.
 - A stray inside a stray folder isn't listed. The folder's report says to survey again after the move.
 - A loose document is a stray only if its permit has a folder. A loose folder also has to be of a
   kind that several permits have and its own lacks. So an inbox is left alone.

@@ -56,9 +56,11 @@ it's found when it's dragged into another house, street or permit. The limits:
 - If it lands outside every street's folder, only what's in it can be listed.
 
 ### Houses with no permits
-A house is also found in a house that isn't in the register, as in `Oak Street/16/14/`. That outer
-folder has to be named with an address, or with just a house number beneath a street. These are taken
-for ways of grouping houses, so a house that's dropped in one on its own street isn't noticed:
+A house is also found in a house that isn't in the register, as in `Oak Street/16/14/`. So is any
+permit's or address's folder, if a registered address's folder stands beside that 16. A document
+there isn't, unless it's from another street than the street's folder that it's in. The outer folder
+has to be named with an address, or with just a house number beneath a street. These are taken for
+ways of grouping houses, so what's dropped in one on its own street isn't noticed:
 - any other name, such as `Archive`, `Even` or `16 Smith`, or a number with a leading zero or more
   than five digits
 - a year, a month in a year, or a range or a hundred that includes the house, unless a registered house

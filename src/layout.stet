@@ -12,7 +12,7 @@ pub type Layout {
   pub readonly tree: read Tree,
   pub readonly places: List<Place>,
   pub readonly links: List<links.Resolved>,
-  pub readonly unlisted_hosts: Map<Size, Size>,  // by the house that's in each
+  pub readonly unlisted_hosts: Map<Size, Size>,  // by the folder that's in each
   // the subjects that link to an entry from their places
   vouchers: Map<Size, List<Subject>> = Map(),
   main_folders: Map<Subject, Size> = Map(),
@@ -350,7 +350,7 @@ pub fn Layout.objector(self, at: Size) -> Size? {
   if @is_buried_permit(at) { @places[at].permit_host } else { carriers.objector(self, at) }
 }
 
-// The house with no permits that a house's folder was dropped into, if there is one.
+// The house with no permits that a folder was dropped into, if there is one.
 pub fn Layout.unlisted_host(self, at: Size) -> Size? {
   claim if result is some(house) {
     @tree.is_above(house, at) and house > (@places[at].host else 0)

@@ -20,6 +20,7 @@ pub type Shelves {
 pub fn Shelves.new(office: Layout) -> Shelves {
   var shelves = Shelves { office }
   for at, place in office.places {
+    if place.is_buried { continue }
     if place.is_owner and place.host is none and office.subjects(at)[0] is :permit(permit) {
       shelves.add(permit, office.tree.entries[at].parent)
     }

@@ -13,7 +13,7 @@ pub type Cause =
   | name(Host)                       // its own name disagrees with the folder that it's in
   | contents(Host)                   // its name says nothing, but what it holds disagrees
   | collection(Host, permits: Size)  // it holds permits' folders, as a year's does
-  | in_unlisted_house(Size)          // it's a house's folder, in that of one with no permits
+  | in_unlisted_house(Size)          // it's in the folder of a house with no permits
   | loose                            // it lies on a shelf, and not in its subject's folder
   | other_year(home: Size)           // its number or its name is of another year than its shelf
 

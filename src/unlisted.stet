@@ -1,8 +1,8 @@
-// Finds houses that were dropped into a house that has no permits, and so isn't in the register.
-// Only its name shows that such a folder is a house's, and not a year's or a block's.
+// Finds houses and permits that were dropped into a house that has no permits, and so isn't in the
+// register. Only its name shows that such a folder is a house's, and not a year's or a block's.
 import ./addresses
 import ./places { Place }
-import ./register { Register }
+import ./register { PermitId, Register }
 import ./tree { Tree }
 import ./words { Word }
 
@@ -17,19 +17,35 @@ fn Span.has(self, number: Int) -> Bool { @low <= number <= @high }
 
 fn numbers_in(name: [Word]) -> List<Int> { name.filter_map(word => word.text.to_int()) }
 
-type Office { register: read Register, tree: read Tree, places: [Place] }
+type Office {
+  register: read Register,
+  tree: read Tree,
+  places: [Place],
+  // the folders that have a registered address's folder directly in them
+  address_shelves: Set<Size>,
+}
 
 fn Office.name(self, at: Size) -> List<Word> { words.split(@tree.entries[at].name) }
 
-// The address of a registered house's folder.
-fn Office.house_at(self, at: Size) -> read addresses.Parts? {
-  [:address(address)] = @places[at].clues.subjects else return none
-  if @places[at].is_house { @register.addresses[address].parts } else { none }
+// The address of a folder that's named for one address, or for one permit.
+fn Office.site_of(self, at: Size) -> read addresses.Parts? {
+  place = @places[at]
+  if not place.is_house and (not place.is_owner or place.is_inferred) { return none }
+  match place.clues.subjects {
+    [:address(address)] => @register.addresses[address].parts
+    [:permit(permit)] => @register.addresses[try @register.permits[permit].address].parts
+    else => none
+  }
+}
+
+fn house_numbers(site: addresses.Parts) -> List<Int> { numbers_in(words.split(site.house)) }
+
+fn Span.covers(self, site: addresses.Parts) -> Bool {
+  house_numbers(site).any(number => @has(number))
 }
 
 fn Office.is_house_in(self, at: Size, span: Span) -> Bool {
-  parts = @house_at(at) else return false
-  numbers_in(words.split(parts.house)).any(number => span.has(number))
+  @places[at].is_house and @site_of(at) is some(site) and span.covers(site)
 }
 
 // The house number in a name that's an address, or is only a number and has a host. "Oak Street 2"
@@ -91,19 +107,41 @@ fn Office.role_of(self, folder: Size, is_street_first: Bool) -> Role {
   if span == years or span == months { :other } else { :block(span) }
 }
 
-// If the entry is a house's folder, returns the unlisted house that it's in, below its host.
-// `roles` remembers each folder's, since thousands of houses may ask about the same one.
+// Whether the folder may be the permit's own house, which the register spells otherwise or omits.
+fn Office.may_house(self, folder: Size, permit: PermitId) -> Bool {
+  address = @register.permits[permit].address else return true
+  own = house_numbers(@register.addresses[address].parts)
+  numbers_in(@name(folder)).any(number => own.has(number))
+}
+
+// A house can't be at home in another, but permits and papers are kept in all kinds of numbered
+// folders. So one counts against them only if it stands among registered addresses' folders.
+fn Office.counts_against(self, folder: Size, at: Size) -> Bool {
+  if @places[at].is_house { return true }
+  permits = match @places[at].clues.subjects {
+    [:permit(permit)] => [permit] + @register.permits[permit].related
+    [:address(address)] => @register.addresses[address].permits
+    else => panic("it has a site")
+  }
+
+  places.is_unfiled(@places, at)
+    and @address_shelves.has(@tree.entries[folder].parent)
+    and not permits.any(permit => @may_house(folder, permit))
+}
+
+// If the entry is an address's or a permit's folder, returns the unlisted house that it's in, below
+// its host. `roles` remembers each folder's, since thousands may ask about the same one.
 fn Office.house_around(self, at: Size, edit roles: Map<(Size, Bool), Role>) -> Size? {
   claim if result is some(house) { is_below_host(@tree, @places, at, house) }
 
-  is_street_first = (try @house_at(at)).is_street_first
+  site = try @site_of(at)
+  is_street_first = site.is_street_first
   var above = @tree.entries[at].parent
   while above > (@places[at].host else tree.top) {
-    match roles.get_or_insert_by((above, is_street_first), () => @role_of(above, is_street_first)) {
-      :house => return above
-      :block(span) if not @is_house_in(at, span) => return above
-      :block(_) | :other => above = @tree.entries[above].parent
-    }
+    role = roles.get_or_insert_by((above, is_street_first), () => @role_of(above, is_street_first))
+    is_house = role is :house or (role is :block(span) and not span.covers(site))
+    if is_house and @counts_against(above, at) { return above }
+    above = @tree.entries[above].parent
   }
 
   none
@@ -113,11 +151,18 @@ pub spec fn is_below_host(tree: Tree, places: [Place], at: Size, folder: Size) -
   tree.is_above(folder, at) and folder > (places.get(at)?.host else 0)
 }
 
-// Returns the unlisted house that each such house is in.
+// Returns the unlisted house that each such folder is in.
 pub fn find(register: Register, tree: Tree, places: [Place]) -> Map<Size, Size> {
   claim every at, house in result { is_below_host(tree, places, at, house) }
 
-  office = Office { register, tree, places }
+  var address_shelves = Set<Size>()
+  for at, place in places {
+    if place.is_owner and place.clues.subjects is [:address(_)] {
+      _ = address_shelves.add(tree.entries[at].parent)
+    }
+  }
+
+  office = Office { register, tree, places, address_shelves }
   var found = Map<Size, Size>(), roles = Map<(Size, Bool), Role>()
   for at in 0..places.size {
     if office.house_around(at, edit roles) is some(house) { found[at] = house }

@@ -38,6 +38,17 @@ test "a permit or an address that's dropped in such a house is found too" {
   expect moves(["16 Oak St/14 Oak St/deed.pdf", "12 Oak St/"]) == ["16 Oak St/14 Oak St/ to ./"]
 }
 
+test "a permit goes back beside that house, if its address has no folder" {
+  expect moves(["all/16 Oak St/BP-20-2/", "all/12 Oak St/"]) == ["all/16 Oak St/BP-20-2/ to all/"]
+}
+
+test "but it stays in a box, a flat, a block, or what may be its own house" {
+  expect moves(["Oak St/{each("3", "21")}/BP-20-2/", "Oak St/BP-20-1/"]) == []
+  folder = each("12/3/BP-20-1", "14A/BP-20-2", "14 Oak Street West/BP-20-2", "1-99/BP-20-2")
+  expect moves(["Oak St/{folder}/", "Oak St/12/"]) == []
+  expect moves(["12 Birch Lane/EL-21-1/", "14 Oak St/"]) == []
+}
+
 test "a street's houses may be grouped" {
   group = each(
     "Archive",
