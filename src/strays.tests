@@ -237,6 +237,11 @@ test "an office may file by street" {
   expect strays_in([path]) == [path]
 }
 
+test "a permit for half a house, or for a suite, is at home on its street" {
+  address = each("12 1/2 Oak Street", "12-A Oak Street", "12 & 14 Oak Street", "12 Oak St Ste 4")
+  expect strays_in(["Oak St/PL-22-1/"], "PL-22-1,{address},") == []
+}
+
 test "a street's folder that's buried is reported once" {
   expect strays_in(["Oak St/12/Elm Rd/7/BP-20-3.pdf", "Oak St/12/Elm Rd/9/"])
     == ["Oak St/12/Elm Rd/"]
