@@ -21,6 +21,30 @@ test "house numbers may have a letter or a range, and streets may have numbers" 
   expect keys("12 Old Flat Rock Road") == "<12> oldflatrockrd"
 }
 
+test "no way of writing the house or the part of it changes the street" {
+  street = each("Oak Street", "N Main St", "5th Avenue", "42 St", "8 Mile Road", "Rue Ste Anne")
+  house = each(
+    "12",
+    "12A",
+    "12-A",
+    "12 1/2",
+    "12½",
+    "12 ½",
+    "12-14",
+    "12 - 14",
+    "12–14",
+    "12 & 14",
+    "12A-12B",
+  )
+
+  address = "{house} {street}"
+  for part in ["Apt 4", "Unit B", "Suite 200", "Ste. 200", "Bldg C", "Floor 2", "Fl 2", "Lot 4"] {
+    for text in [address, "{address} {part}", "{address}\n{part}", "{part}, {address}"] {
+      expect (text, parse(text)?.street) == (text, key_of(words.split(street)))
+    }
+  }
+}
+
 test "an address needs both a house number and a street" {
   expect parse(each("", "12", "12A", "12 B", "12-14", "Oak Street", "Lot 4", "Lot 4, Oak St"))
     is none
