@@ -33,6 +33,8 @@
   A permit without an address is found by its number alone, and no address contradicts it.
 - Flats and towns are ignored, so "12 Oak St Apt 4, Ely" is 12 Oak St, and streets of one name in two
   towns are one street. README.md says how a town with no comma before it is found.
+- So are Ste, Bldg, Building, Floor, Fl, Room and Lot before a number or a letter. A new line in a cell
+  counts as a comma. 12A, 12-A, 12 1/2, 12-14 and 12 & 14 are each a house of their own.
 - A permit keeps its address when there's a warning about where its street ends. If no end was found,
   the town counts as part of the street.
 

@@ -37,6 +37,11 @@ const other_abbreviations: Map<Text, Text> = Map.of_pairs([
 
 const unit_words: List<Text> = ["apt", "apartment", "unit", "suite", "flat"]
 
+// These may be in a street's name too, as in Rue Ste Anne, so they count only before a label.
+const labeled_unit_words: List<Text> = ["ste", "building", "bldg", "floor", "fl", "room", "lot"]
+
+const line_ends = ascii_set(",\n")
+
 // The parts of an address, as keys. There is no address without a street.
 pub data Parts {
   house: Text,
@@ -83,26 +88,62 @@ pub fn is_street_type(word: Word) -> Bool {
   street_types.any((long, short) => word.text == long or word.text == short)
 }
 
-// Whether the number that `rest` starts with names a street, as in 5th Avenue or 42 St.
-pub fn is_street_number(rest: [Word]) -> Bool {
-  next = rest.get(1) else return false
-  is_street_type(next) or (next.joint is :touching and next.text is "st" | "nd" | "rd" | "th")
+fn is_ordinal(rest: [Word]) -> Bool {
+  rest.get(1) is some(next) and next.joint is :touching and next.text is "st" | "nd" | "rd" | "th"
 }
 
-// Counts the words of the house number that `address` starts with, such as 12, 12A or 12-14.
+// Whether the number that `rest` starts with names a street, as in 5th Avenue or 42 St.
+pub fn is_street_number(rest: [Word]) -> Bool {
+  is_ordinal(rest) or (rest.get(1) is some(next) and is_street_type(next))
+}
+
+// Counts the words of the 12, 12A, 12-A or 12 1/2 that `rest` starts with.
+fn number_size(rest: [Word]) -> Size {
+  match rest {
+    [_, one, two, ..] if one.text == "1" and two.text == "2" and two.joint is not :apart => 3
+    [_, letter, ..] if letter.joint is :touching and letter.text.size == 1 => 2
+    [_, letter, ..]
+      if letter.joint is :hyphen and is_letter(letter) and not is_lettered_street(rest[1..]) => 2
+    else => 1
+  }
+}
+
+fn is_letter(word: Word) -> Bool { not word.is_number and word.text.size == 1 }
+
+// Whether the letter that `rest` starts with is the street's, as in 12-A Street or 12-N-Main-St.
+fn is_lettered_street(rest: [Word]) -> Bool {
+  rest.get(1) is some(next)
+    and not next.is_number
+    and (is_street_type(next) or next.joint is :hyphen)
+}
+
+// Counts the words of the house number that `address` starts with, which may be a pair, as 12-14
+// is.
 pub fn house_size(address: [Word]) -> Size {
+  claim result <= address.size
+
   if address.is_empty() or not address[0].is_number { return 0 }
-  next = address.get(1) else return 1
-  is_letter = next.joint is :touching and next.text.size == 1
-  if is_letter or (next.joint is :hyphen and next.is_number) { 2 } else { 1 }
+  size = number_size(address)
+  rest = address[size..]
+  is_pair = rest.first() is some(second) and second.is_number and second.joint is :hyphen | :linked
+
+  // The 5 of "12 - 5th Avenue" is the street's, but not the 14 of "12-14 St James Place".
+  is_street = is_ordinal(rest) or (rest.size == 2 and is_street_type(rest[1]))
+  if is_pair and not is_street { size + number_size(rest) } else { size }
+}
+
+// Whether `rest` starts with a part of a house, such as Apt 4 or Bldg C.
+fn is_labeled_unit(rest: [Word]) -> Bool {
+  [first, label, ..] = rest else return false
+  (unit_words.has(first.text) or labeled_unit_words.has(first.text))
+    and (label.is_number or is_letter(label))
 }
 
 // Drops a flat or suite from the end. "12 Flat Rock Road" has none.
 pub fn without_unit(address: [Word]) -> [Word] {
   for at in 2..address.size {
-    if unit_words.has(address[at].text) and not address[at..].any(is_street_type) {
-      return address[..at]
-    }
+    is_unit = unit_words.has(address[at].text) or is_labeled_unit(address[at..])
+    if is_unit and not address[at..].any(is_street_type) { return address[..at] }
   }
 
   address
@@ -122,19 +163,14 @@ fn parts_of(house: [Word], street: [Word], is_street_first: Bool) -> Parts? {
   Parts { house: house_key, street: street_key, short_street, is_street_first }
 }
 
-// Whether `line` is only a flat or a lot, as the first part of "Flat 2, 12 Oak Street" is.
-fn is_unit(line: [Word]) -> Bool {
-  [first, second, ..] = line else return false
-  (unit_words.has(first.text) or first.text == "lot") and second.is_number
-}
-
-// The words of the part that has the street, up to a comma or a #, and all the words after them.
+// The words of the part that has the street, up to a comma, a new line or a #, and all the words
+// after them. The first part of "Flat 2, 12 Oak Street" is passed over.
 pub fn street_line(text: Str) -> (List<Word>, List<Word>)? {
   var start: Size = 0
-  for part in text.split(',') {
+  for part in text.split_in(line_ends) {
     before = part.cut('#').0
     line = words.split(before)
-    if not line.is_empty() and not is_unit(line) {
+    if not line.is_empty() and not is_labeled_unit(line) {
       return (line, words.split(text[start + before.size..]))
     }
 

@@ -17,6 +17,11 @@ test "the ways to write one address give the same parts" {
 test "house numbers may have a letter or a range, and streets may have numbers" {
   expect keys("12A Oak St") == "<12>a oakst"
   expect keys("12-14 Oak St") == "<12><14> oakst"
+  expect keys("12-14 St James Place") == "<12><14> stjamespl"
+  expect keys("12 - 5th Avenue") == "<12> <5>thave"
+  expect keys("12 - 42 St") == "<12> <42>st"
+  expect keys("12-A Street") == "<12> ast"
+  expect keys("12-N-Main-St") == "<12> nmainst"
   expect keys("12 West 5th Avenue") == "<12> w<5>thave"
   expect keys("12 Old Flat Rock Road") == "<12> oldflatrockrd"
 }

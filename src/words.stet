@@ -5,6 +5,7 @@ import unicode
 pub type Joint =
   | touching  // as the A in 12A
   | hyphen    // by one hyphen or point, as the 14 in 12-14
+  | linked    // by another dash, a slash or an ampersand, as the 14 in 12 & 14
   | apart
 
 // A run of digits, or a run of letters in lower case and without accents.
@@ -35,6 +36,13 @@ table continues_word(previous: CharKind, next: CharKind) -> Bool {
   _                | _      => false
 }
 
+table joint_after(joint: Joint, separator: Char) -> Joint {
+  :touching | '-' or '.' => :hyphen
+  _         | '-' or '\u{2013}' or '/' or '\u{2044}' or '&' => :linked
+  :linked   | _          => :linked
+  _         | _          => :apart
+}
+
 pub fn split(name: Str) -> List<Word> {
   decomposed: Text = if name.is_ascii() { name } else { unicode.nfkd(name) }
   var words = List<Word>(), previous = CharKind.separator, joint = Joint.apart
@@ -42,7 +50,7 @@ pub fn split(name: Str) -> List<Word> {
     kind = kind_of(char)
     if kind is :accent { continue }
     if kind is :separator {
-      joint = if joint is :touching and char is '-' | '.' { :hyphen } else { :apart }
+      joint = joint_after(joint, char)
     } else {
       if not continues_word(previous, kind) {
         words.push(Word { text: "", is_number: kind is :digit, joint })

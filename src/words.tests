@@ -13,7 +13,8 @@ test "accents don't count, however they were typed" {
 }
 
 test "a word knows how it's attached" {
-  expect split("12A-14 - 3").map(word => word.joint) == [:apart, :touching, :hyphen, :apart]
+  expect split("12A-14 - 3, 4").map(word => word.joint)
+    == [:apart, :touching, :hyphen, :linked, :apart]
 }
 
 test "keys ignore punctuation and leading zeros, but keep numbers apart" {
