@@ -70,6 +70,11 @@ test "a year's folder goes beside the other years" {
   expect home_in(["all/2020/BP-20-1/2021/BP-21-1/", "all/2020/BP-20-1/2021/BP-21-2/"]) == "all/"
 }
 
+test "or to its street, if each street has its own years" {
+  year = "{each("Pine Ave/2020/BP-21-2", "Oak St/2020/BP-20-1")}/2021"
+  expect home_in(["{year}/BP-20-3/", "{year}/BP-21-1/", "Elm Rd/"]) == "Elm Rd/"
+}
+
 test "a permit that has no other folder leaves a gap" {
   expect gap_in(["BP-20-1/BP-20-2/"]) == :missing_folder
   expect first_home(["12 Oak St/BP-20-2/", "14 Oak St/a.pdf"]) == ("14 Oak St/", :missing_folder)

@@ -160,6 +160,11 @@ test "a year's folder that's buried in a permit is reported once" {
     == ["2020/BP-20-1/2021/"]
 }
 
+test "so is one that keeps its permits by month" {
+  year = "2020/01/BP-20-1/2021/"
+  expect strays_in(["{year}01/BP-21-1/", "{year}01/BP-21-2/", "{year}02/BP-21-3/"]) == [year]
+}
+
 test "two permits that were dropped into an ordinary subfolder are no collection" {
   permits: List<Text> = ["BP-20-1/Plans/BP-21-1/", "BP-20-1/Plans/BP-21-2/"]
   expect strays_in(permits + ["BP-20-2/Plans/"]) == permits
