@@ -183,6 +183,33 @@ test "so there is when another part of the office has fuller folders for the sam
   expect_slip_undone(tidy, "Open/{from.folder(scheme)}", "Open/{into.folder(scheme)}")
 }
 
+// Where a year's folder stands, and what lies between it and each of its permits.
+type Shelving = flat | by_month | by_month_and_day | streets_in_years | years_in_streets
+
+fn Job.shelved(self, shelving: Shelving) -> (Text, Text) {
+  match shelving {
+    :flat => ("all/{@year}/", "")
+    :by_month => ("all/{@year}/", "0{Int(self) + 1}/")
+    :by_month_and_day => ("all/{@year}/", "0{Int(self) + 1}/{@house}/")
+    :streets_in_years => ("all/{@year}/", "{@street}/")
+    :years_in_streets => ("all/{@street}/{@year}/", "")
+  }
+}
+
+test "so there is when a whole year slips into a permit, however deep its own permits lie" {
+  (shelving, from, into) = (each(Shelving.all), each(Job.all), each(Job.all))
+  year = from.shelved(shelving).0
+  folders = Job.all.map(job => {
+    (shelf, between) = job.shelved(shelving)
+    "{shelf}{between}{job.number}/"
+  })
+
+  // A folder with one permit can't be told from a subfolder that the permit was dropped in.
+  target = folders[Int(into)]
+  if target.starts_with(year) or folders.count(folder => folder.starts_with(year)) < 2 { return }
+  expect_slip_undone(folders.map(folder => "{folder}fee.pdf"), year, target)
+}
+
 // Each report's path, home, gap and confidence.
 fn advice(paths: [Text], register_text: Str = samples.register_text) -> List<Text> {
   (known, names) = (register.parse(register_text), samples.tree_of(paths))
