@@ -70,6 +70,9 @@
   nothing in it belongs only where it is. If the home still has a folder of that name, at least two
   of its entries, and most of all of them, have to point there. One document is enough only if it's
   alone, and one that may stay where it is never is.
+- So did one in a permit's or an address's folder, such as a year's, if at least two of its entries,
+  and most of them, are strangers' folders or have some below them. It goes to the address or street
+  that they share, or else to where they'd be as deep as the permit that it was dropped in.
 - A *house* is a numbered house, or a folder that's named for one address where more than half of the
   permits' folders directly in it are at that address.
 - A house's address may agree with its place only through a relative, or because it's in a permit with

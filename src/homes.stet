@@ -98,12 +98,20 @@ fn Guide.is_mere_subfolder(self, stray: Stray) -> Bool {
   not @office.places[stray.at].is_owner and @office.is_common_subfolder(stray.at)
 }
 
+// Whether another folder already does the stray's job. Each year may have its own for an address or
+// a street, so one on another shelf doesn't, and none stands in for a whole year.
+fn Guide.is_replaced(self, stray: Stray, shelf: Size) -> Bool {
+  other = @office.folder_of(stray.subject, stray.at) else return false
+  stray.subject is :permit(_)
+    or (stray.cause is not :collection(..) and @office.tree.holds(shelf, other))
+}
+
 fn Guide.home_on_shelf(self, stray: Stray, shelf: Size) -> Home {
   gap: Gap = if @namesake(stray, shelf) is not none {
     :name_taken
   } else if @inventory.is_partly_unread(none) {
     :unreadable
-  } else if @office.folder_of(stray.subject, stray.at) is not none {
+  } else if @is_replaced(stray, shelf) {
     :nothing_missing
   } else if @office.tree.is_folder(stray.at) and not @is_mere_subfolder(stray) {
     :missing_folder
@@ -210,9 +218,8 @@ pub fn Guide.home_of(self, stray: Stray) -> Home {
 
   if stray.cause is :other_year(shelf) { return @home_on_shelf(stray, shelf) }
 
-  // A collection is a shelf itself, so it goes beside the shelf that it's buried in.
   if stray.cause is :collection(..) {
-    return @home_on_shelf(stray, @office.tree.entries[@shelves.above(stray.at)].parent)
+    return @home_on_shelf(stray, @shelves.place_for_collection(stray.subject, stray.at))
   }
 
   if keepers.is_empty() or @is_permit_folder(stray) {

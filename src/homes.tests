@@ -162,7 +162,8 @@ test "where each year has its own streets or addresses, a folder stays in its ye
 
 test "nor does an address's or a street's folder go into last year's" {
   expect home_in(["2020/Elm Rd/7/a.pdf", "2021/Oak St/Elm Rd/9/"]) == "2021/"
-  expect home_in(["2020/14 Oak St/a.pdf", "2021/12 Oak St/14 Oak St/"]) == "2021/"
+  expect first_home(["2020/14 Oak St/a.pdf", "2021/12 Oak St/14 Oak St/"])
+    == ("2021/", :missing_folder)
   expect home_in(["Houses/14 Oak St/a.pdf", "2021/BP-20-1/14 Oak St/"]) == "Houses/14 Oak St/"
 }
 

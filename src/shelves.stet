@@ -113,3 +113,55 @@ pub fn Shelves.place_for(self, subject: Subject, at: Size) -> Size {
   proof only_shelves_hold_shelves(@office, at, shelf)
   shelf
 }
+
+// Whether the owners in the folder at `at` are all at this address or on this street, and the
+// folder has none for that address or street itself.
+fn Shelves.is_all_within(self, at: Size, outer: Subject) -> Bool {
+  @office.places[at..@office.tree.entries[at].end].all(place => {
+    not place.clues.subjects.has(outer)
+      and (not place.is_owner
+        or place.clues.subjects.any(own => @office.register.covers(outer, own)))
+  })
+}
+
+// How many levels below the folder at `at` its nearest owner is.
+fn Shelves.depth_of(self, at: Size) -> Int {
+  var level = @office.tree.children(at), depth = 1
+  while not level.any(inner => @office.places[inner].is_owner) {
+    if level.is_empty() { panic("a collection holds an owner") }
+    level = level.flat_map(inner => @office.tree.children(inner))
+    depth += 1
+  }
+
+  depth
+}
+
+// Where a folder of permits would go, such as a year's. That's the address or the street that they
+// share, or else the place that puts them as deep as those on the shelf that it's buried in.
+pub fn Shelves.place_for_collection(self, subject: Subject, at: Size) -> Size {
+  proved require at != 0
+  claim @office.tree.has_folder(result) and rules.is_outside(@office, result, at)
+  claim if rules.owner_of(@office, result) is some(owner) { rules.suits(@office, owner, subject) }
+
+  var wider = @office.register.wider(subject)
+  while wider is some(outer) {
+    invariant if wider is some(next) { @office.register.is_within(subject, next) }
+
+    if @is_all_within(at, outer)
+        and @office.folder_of(outer, at) is some(folder)
+        and not @office.would_bury(folder, subject) {
+      return folder
+    }
+
+    wider = @office.register.wider(outer)
+  }
+
+  var shelf = @above(at)
+  for _ in 0..@depth_of(at) {
+    invariant @office.tree.is_above(shelf, at) and rules.is_part_of(@office, shelf, none)
+
+    shelf = @office.tree.entries[shelf].parent
+  }
+
+  shelf
+}

@@ -95,14 +95,21 @@ fn judge_contents(office: Layout, at: Size, host: Host) -> Stray? {
   }
 }
 
+// Whether the entry is one of these folders, or has one below it as a month does. A permit's usual
+// subfolder doesn't count, since that was more likely there before. `permits` are in order.
+fn carries(office: Layout, at: Size, permits: [Size]) -> Bool {
+  next = permits.get(permits.partition_point(permit => permit < at)) else return false
+  next == at or (office.tree.holds(at, next) and not office.is_common_subfolder(at))
+}
+
 fn judge_collection(office: Layout, at: Size, host: Host) -> Stray? {
   claim if result is not none { rules.is_fairly_blamed(office, at) }
 
   if office.is_unfiled(at) or office.is_common_subfolder(at) { return none }
   entries = office.tree.children(at).filter(child => office.tree.entries[child].kind is not :link)
-  permits =
-    entries.filter(child => office.places[child].is_owner and office.objector(child) is not none)
-  if permits.size < 2 or permits.size * 2 <= entries.size { return none }
+  permits = dissenters(office, at).filter(inner => office.places[inner].is_owner)
+  carriers = entries.count(child => carries(office, child, permits))
+  if permits.size < 2 or carriers < 2 or carriers * 2 <= entries.size { return none }
 
   prove permits[0] != permits[1]
   subject = office.subjects(permits[0])[0]
