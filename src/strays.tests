@@ -187,6 +187,10 @@ test "what a permit links to from its own place is kept there on purpose" {
   expect strays_in([link, "2020/BP-20-1/Shared/BP-20-2/a.pdf"]) == []
 }
 
+test "so it is if the link climbs above the top and comes back" {
+  expect strays_in(["BP-20-1/BP-20-2/", "BP-20-2 -> ../office/BP-20-1/BP-20-2"]) == []
+}
+
 test "other links excuse nothing" {
   link = each(
     "Recent/BP-20-2 -> ../2020/BP-20-1/BP-20-2",
