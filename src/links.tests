@@ -22,3 +22,10 @@ test "a broken link says where the trail ends" {
 test "a link that leaves the tree or loops leads nowhere" {
   expect leads_to(each("../..", "/etc", "/office2/b", "../b/ring", "../b/c/file/x")) == "unknown"
 }
+
+test "a link leads to the same place however far it climbs first" {
+  (way_back, target) =
+    (each("", "../office/", "../../office/", "/office/"), each("b/c/", "b/c/file"))
+  climb = if way_back.starts_with("/") { "" } else { each("../", "./../", "..//") }
+  expect leads_to("{climb}{way_back}{target}") == target
+}
