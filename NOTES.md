@@ -101,7 +101,8 @@
   or its street. Other links excuse nothing.
 - A link from a relative, an address or a street, to a folder where that one belongs anyway, excuses
   only the entry that it leads straight to. So an index of links by address hides nothing.
-- An absolute link is understood only if it starts with the top's real path, or the path as given.
+- A link that's absolute, or starts by climbing above the top, is understood only if it comes in by
+  the top's real path, or the path as given.
 
 ### Homes and ranks
 - A permit's folder goes where a broken link expects it, or to its address's or street's folder, or

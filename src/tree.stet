@@ -62,11 +62,19 @@ fn names_in(path: Str) -> List<Text> {
   path.split('/').filter(name => name != "" and name != ".").map(name => copy name)
 }
 
-// Records a link's target. An absolute one is dropped unless it starts with one of `top_paths`.
+// Records a link's target. One that starts outside the tree is dropped unless it comes in by one of
+// `top_paths`, of which the first is the top's real path.
 pub fn Tree.set_target(edit self, at: Size, target: Str, top_paths: [Text]) {
-  names = names_in(target)
+  var names = names_in(target)
   if not target.starts_with("/") {
-    return @links.push(Link { at, start: @entries[at].parent, names })
+    start = @entries[at].parent
+    climbs = names.find_where(name => name != "..") else names.size
+    excess = climbs - names_in(@path(start)).size
+    if excess <= 0 { return @links.push(Link { at, start, names }) }
+
+    // The root is its own parent.
+    real = names_in(top_paths[0])
+    names = real[..max(real.size - excess, 0)] + names[climbs..]
   }
 
   for path in top_paths {
