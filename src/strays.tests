@@ -396,6 +396,11 @@ test "and a permit's folder doesn't become one when a neighbor is dropped in it"
   expect strays_in(["{folder}/{own} plans/", "{folder}/BP-20-2/"]) == ["{folder}/BP-20-2/"]
 }
 
+test "nor does a folder for several permits, when one of another series is dropped in it" {
+  stray = "BP-20-1 to BP-20-3/BP-21-2/"
+  expect strays_in([stray]) == [stray]
+}
+
 test "a permit or a whole year among another year's permits is a stray" {
   year: List<Text> = ["2020/BP-20-2/", "2020/BP-20-3/"]
   expect strays_in(year + ["2020/BP-21-1/a.pdf", "2021/"]) == ["2020/BP-21-1/"]
