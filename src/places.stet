@@ -2,7 +2,7 @@
 import ./clues { Clues, Finder }
 import ./houses
 import ./leanings { Leaning }
-import ./register { Register, Subject }
+import ./register { Position, Register, Subject }
 import ./tree { Tree }
 import ./words
 
@@ -254,11 +254,11 @@ fn Draft.is_beneath_street(self, at: Size) -> Bool {
   false
 }
 
-// The serial numbers of the permits in an entry's name.
-fn Draft.serials(self, at: Size) -> List<Int> {
+// The places in their series of the permits in an entry's name.
+fn Draft.positions(self, at: Size) -> List<Position> {
   @subjects(at).filter_map(subject => {
     :permit(permit) = subject else return none
-    @register.position_of(permit)?.serial
+    @register.position_of(permit)
   })
 }
 
@@ -273,13 +273,16 @@ fn Draft.is_range(self, at: Size) -> Bool {
     .filter(word => not word.is_number and not number.has(word.text) and word.text != "permits")
   if others.any(word => not range_words.has(word.text)) { return false }
 
-  named = @serials(at)
-  bounds = if @places[at].clues.serial is some(other) { named + [Int(other)] } else { named }
+  named = @positions(at)
+  var bounds = named.map(position => position.serial)
+  if @places[at].clues.serial is some(other) { bounds.push(Int(other)) }
   [low, high] = bounds.sorted() else return false
 
-  held =
-    @tree.children(at).filter(child => @tree.is_folder(child)).flat_map(child => @serials(child))
-  Set.of(held).count(serial => low <= serial <= high) >= if others.is_empty() { 3 } else { 1 }
+  held = @tree.children(at)
+    .filter(child => @tree.is_folder(child))
+    .flat_map(child => @positions(child))
+    .filter(own => low <= own.serial <= high and named.any(bound => bound.series == own.series))
+  Set.of(held).size >= if others.is_empty() { 3 } else { 1 }
 }
 
 // "BP-1 plans" or "12 Oak St photos" in BP-1's folder is only a part of that folder.

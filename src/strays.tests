@@ -373,7 +373,7 @@ test "so is a subfolder, if its permit is missing one" {
 }
 
 test "a folder that's named for a range of permits is a shelf" {
-  shelf = each("BP-20-1 to BP-20-3", "BP-20-1 - 99", "BP-20-0 thru BP-20-3")
+  shelf = each("BP-20-1 to BP-20-3", "BP-20-1 - 99", "BP-20-0 thru BP-20-3", "BP-20-1 to BP-21-3")
   office: List<Text> = ["{shelf}/BP-20-1/", "{shelf}/BP-20-2/", "{shelf}/BP-20-3/BP-20-4/"]
   expect strays_in(office) == ["{shelf}/BP-20-3/BP-20-4/"]
 }
