@@ -101,19 +101,21 @@ Proved of the list, given the clues that were read from each name:
   relative of that permit (3).
 - A permit's folder in an unrelated permit's is listed, or is inside a folder that is, whatever lies
   between them and whatever addresses their names give (6). So is a document whose only clue is a
-  permit, where its owner's only clue is an unrelated one. The exception is a link of that permit's,
-  a relative's, or their address's or street's, that leads to it or to a folder around it, up to the
-  other permit's. If its name also gives another address, anyone's link there lifts the proof.
+  permit, where its owner's only clue is an unrelated one. The exception is a link to it,
+  from a permit, an address or a street in its name, or from one that the register ties to those. A
+  link to a folder around it counts too, unless it's from a third party that belongs in the other
+  permit's folder anyway.
 - A house's folder is listed, or is inside a folder that is, if it's in what was taken for a house with
   no permits, or if the register shows that its owner has nothing to do with it (8). So is one whose
   permit, in a folder with no other clue, it has buried in an unrelated one. That house has to be a
-  numbered one, or be named by just its address and hold nothing of the other permit. Anyone's link
-  there lifts the proof.
+  numbered one, or be named by just its address and hold nothing of the other permit. A link there
+  from the house, or from something that the register ties to it, lifts the proof.
 - Such a house's home is in its street's folder, if the street has one outside the permits' folders
   and none in the house, and the house has no other folder (8).
 - A home is a folder outside the stray. It's nobody's, or its owner is the stray's permit, address or
   street, or is at the stray's address or on its street. What's only in the wrong year may instead
-  keep the owner that it has. That it's the best such folder is only tested.
+  keep the owner that it has. That it's the best such folder, or even another than the one that the
+  stray is in, is only tested.
 
 Proved of the parts:
 - The program only ever reads from the disk (1).
@@ -132,10 +134,11 @@ Proved of the parts:
 Only tested: reading the register and its marks, walking the tree and following its links, splitting
 names into words and finding every clue in them, telling which folders are houses, ranges or known by
 their contents, that a folder whose name says nothing is listed when it moved whole, that a named
-folder isn't listed in place of what was dropped in it, that no move buries a permit, years, loose
-papers, gaps, scores and the printed text.
+folder isn't listed in place of what was dropped in it, that a permit is found in a house with no
+permits, that a link excuses what it should, that no move buries a permit, years, loose papers, gaps,
+scores and the printed text.
 
-The tests drag a permit, a subfolder or a document into every other permit under seven filing schemes,
-and a house into every other street, house and permit. They try rules 3, 6 and 8 on random registers
-and trees, and rule 9 on random registers of one town. They also run the built program on 50,000 real
-files. Indexes and sums are checked at run time.
+The tests drag a permit, a subfolder or a document into every other permit under ten filing schemes,
+a house into every other street, house and permit, and a year into every other year's permits. They
+try rules 3, 6 and 8 on random registers and trees, and rule 9 on random registers of one town. They
+also run the built program on 50,000 real files. Indexes and sums are checked at run time.
