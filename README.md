@@ -101,10 +101,10 @@ Proved of the list, given the clues that were read from each name:
   relative of that permit (3).
 - A permit's folder in an unrelated permit's is listed, or is inside a folder that is, whatever lies
   between them and whatever addresses their names give (6). So is a document whose only clue is a
-  permit, where its owner's only clue is an unrelated one. The exception is a link to it,
-  from a permit, an address or a street in its name, or from one that the register ties to those. A
-  link to a folder around it counts too, unless it's from a third party that belongs in the other
-  permit's folder anyway.
+  permit, where its owner's only clue is an unrelated one. The exception is a link to it from a
+  permit or an address in its name, or from something that the register ties to those. A link to a
+  folder around it counts too, unless that's from a relative, an address or a street that belongs
+  with the other permit anyway.
 - A house's folder is listed, or is inside a folder that is, if it's in what was taken for a house with
   no permits, or if the register shows that its owner has nothing to do with it (8). So is one whose
   permit, in a folder with no other clue, it has buried in an unrelated one. That house has to be a
@@ -114,8 +114,8 @@ Proved of the list, given the clues that were read from each name:
   and none in the house, and the house has no other folder (8).
 - A home is a folder outside the stray. It's nobody's, or its owner is the stray's permit, address or
   street, or is at the stray's address or on its street. What's only in the wrong year may instead
-  keep the owner that it has. That it's the best such folder, or even another than the one that the
-  stray is in, is only tested.
+  keep the owner that it has. That it's the best such folder, and not the one that the stray is
+  already in, is only tested.
 
 Proved of the parts:
 - The program only ever reads from the disk (1).

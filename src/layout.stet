@@ -188,7 +188,11 @@ fn Layout.choose_main_folders(edit self) {
       or @places[@tree.entries[at].parent].is_buried
 
     if not @can_be_main(at) { continue }
-    for subject in @places[at].clues.subjects {
+    spec before = @main_folders
+    for index, subject in @places[at].clues.subjects {
+      invariant every known, _ in before { @main_folders.has(known) }
+      invariant every done in @places[at].clues.subjects[..index] { @main_folders.has(done) }
+
       if not (@main_folders.get(subject) is some(best) and @standing(best) >= @standing(at)) {
         @main_folders[subject] = at
       }
