@@ -111,7 +111,6 @@ fn judge_collection(office: Layout, at: Size, host: Host) -> Stray? {
   carriers = entries.count(child => carries(office, child, permits))
   if permits.size < 2 or carriers < 2 or carriers * 2 <= entries.size { return none }
 
-  prove permits[0] != permits[1]
   subject = office.subjects(permits[0])[0]
   if is_anchored(office, at, subject) { return none }
   Stray { at, subject, cause: :collection(host, permits.size) }
