@@ -281,3 +281,20 @@ test "a direction before the town is part of the street" with scenarios {
     "   Gap:  yes, its folder is missing there",
   ])
 }
+
+test "a permit is found in one that isn't in the register" with scenarios {
+  paths: List<Text> = [
+    "BP-2021-0041/fee.pdf",
+    "BP-2021-0040/fee.pdf",
+    "BP-2021-0040/Plans/BP-2021-0042/fee.pdf",
+  ]
+  expect_survey(street_register, paths, 1, [
+    "1 likely stray among 3 files in 4 folders (2 matched to the register).",
+    "",
+    "1. BP-2021-0040/Plans/BP-2021-0042/",
+    "   What: a folder with 1 file, high confidence",
+    "   Why:  its name says BP-2021-0042 (14 Oak Street), but it's filed under BP-2021-0040, a permit that isn't in the register",
+    "   Home: ./",
+    "   Gap:  yes, its folder is missing there",
+  ])
+}
