@@ -168,6 +168,23 @@ test "so there is when a folder slips into a house that has no permits" {
   expect_slip_undone(tidy, from.folder(scheme), target)
 }
 
+// The same folder for an old permit at the job's address, which the register omits.
+fn Job.unregistered_neighbor(self, scheme: Scheme) -> Text {
+  (shelf, name) = split_path(@folder(scheme))
+  shelf.trim_prefix("./") + name.replace(@number, "BP-19-7")
+}
+
+test "so there is when a permit slips into one that isn't in the register" {
+  set_time_limit(120s)
+  (scheme, from, into) = (each(Scheme.all), each(Job.all), each(Job.all))
+  if not from.folder(scheme).contains(from.number) { return }
+
+  target = into.unregistered_neighbor(scheme) + each("", "Notes/Old/")
+  tidy = tidy_office(scheme) + ["{target}fee.pdf"]
+  expect ranking(tidy) == []
+  expect_slip_undone(tidy, from.folder(scheme), target)
+}
+
 test "so there is when another part of the office has fuller folders for the same streets" {
   set_time_limit(120s)
   scheme: Scheme = each(:by_address_and_number, :by_street_and_number, :by_street_house_and_number)
