@@ -33,8 +33,9 @@
 3. What names the permit whose folder it's in, or a related permit, is never called a stray.
 4. A symbolic link is never called a stray, and the survey never wanders through one.
 5. A house number without its street never suggests a home.
-6. A permit's folder that's buried in an unrelated permit's folder is found, unless its name also
-   gives that permit or a link shows that it's there on purpose.
+6. A permit's folder that's buried in an unrelated permit's folder is found, even if the outer one is
+   known only by its number's shape, unless its name also gives that permit or a link shows that it's
+   there on purpose.
 7. If part of the tree couldn't be read, I'm told, and the survey doesn't pass for a clean one.
 8. A house's folder that moved whole, and whose permits show its address, is reported once, with its
    own street's folder as its home if there is one.
@@ -104,6 +105,9 @@
   numbered house, if the permit is itself in that house's folder.
 - A permit stays in a house that isn't in the register if it or a relative has that house's number,
   or has no address, since the register may only spell the house otherwise or leave it out.
+- A permit stays in an unregistered permit that its row or its name gives, whatever address or street
+  is around them. But if both are in an unrelated registered permit, it's listed under that one, by
+  rule 6. It also stays if the nearest registered permit around it is itself or a relative.
 - A stray inside a stray folder isn't listed. The folder's report says to survey again after the move.
 - A loose document is a stray only if its permit has a folder. A loose folder also has to be of a
   kind that several permits have and its own lacks. So an inbox is left alone.
@@ -120,6 +124,7 @@
   or its street. Other links excuse nothing.
 - A link from a relative, an address or a street, to a folder where that one belongs anyway, excuses
   only the entry that it leads straight to. So an index of links by address hides nothing.
+  Any address or street may belong in an unregistered permit's folder.
 - A link that's absolute, or starts by climbing above the top, is understood only if it comes in by
   the top's real path, or the path as given.
 

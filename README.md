@@ -67,6 +67,20 @@ ways of grouping houses, so what's dropped in one on its own street isn't notice
   with such a number stands beside it
 - a folder with three or more houses in it, and none beside it.
 
+### Permits that the register omits
+A folder is taken for an unregistered permit's if its name gives no registered permit, but starts with
+a number shaped like one: the same letters, and as many digits in each group. A registered permit's
+folder is listed at any depth inside it, unless its row marks that number as related. That's a guess:
+- Nothing is noticed in a folder whose number has no letters, comes after other words, or has its
+  zeros dropped or its groups run together, as in `Old BP-2021-0040`, `BP-2021-40` or `BP20210040`.
+- Nor is it in a folder with three or more permits' folders directly in it, registered or not, or in
+  a range. That's `BP-100 to 199`, or `BP-100 - 199` if it's the whole name and the second number is
+  larger, has as many digits and isn't a year.
+- A shelf that looks like a permit, as `BP-2021` does where BP-1234 is registered, is taken for one
+  if it has fewer than three directly in it. All the permits below it are then listed.
+- A document there is left alone, unless an address or a street around it disagrees. The unregistered
+  permit's own folder is never listed on account of its number.
+
 ### Towns
 A town after a comma is ignored. So is one with no comma, if a US state and a ZIP code follow it, as in
 `14 Oak Street Springfield IL 62701`. **The street is then taken to end at its last street type (Street,

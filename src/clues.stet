@@ -1,7 +1,7 @@
 // Finds the register's permit numbers and addresses in the name of a file or a folder.
 import ./addresses
 import ./register { AddressId, PermitId, Register, StreetId, Subject }
-import ./words { Word }
+import ./words { Word, is_year }
 
 // What one name says.
 pub data Clues {
@@ -136,10 +136,6 @@ fn Finder.add_address(edit self, id: AddressId, parts: addresses.Parts) {
   edit reversed = if parts.is_street_first { @addresses } else { @reversed_addresses }
   reversed.add(parts.street + parts.house, :address(id))
   if parts.short_street is some(street) { @short_addresses.add(parts.house + street, :address(id)) }
-}
-
-fn is_year(word: Word) -> Bool {
-  word.text.size == 4 and word.text.to_int() is some(1900..=2099)
 }
 
 fn starts_with_date(name: [Word]) -> Bool {

@@ -6,6 +6,7 @@ import ./register { PermitId, Register, Subject }
 import ./rules
 import ./tree { Tree }
 import ./unlisted
+import ./unregistered { Unregistered }
 
 pub type Layout {
   pub readonly register: read Register,
@@ -13,6 +14,9 @@ pub type Layout {
   pub readonly places: List<Place>,
   pub readonly links: List<links.Resolved>,
   pub readonly unlisted_hosts: Map<Size, Size>,  // by the folder that's in each
+  pub readonly unregistered: Unregistered,
+  // the permits' folders whose names or rows give the unregistered permit that they're in
+  pub readonly tied_folders: Set<Size> = Set(),
   // the subjects that link to an entry from their places
   vouchers: Map<Size, List<Subject>> = Map(),
   main_folders: Map<Subject, Size> = Map(),
@@ -41,6 +45,9 @@ pub type Layout {
   }
   claim every place in @places { place.is_registered(@register) }
   claim every at, house in @unlisted_hosts { unlisted.is_below_host(@tree, @places, at, house) }
+  claim every at in @tied_folders { @places.get(at) is some(place) and place.is_permit_folder() }
+  claim identical(@unregistered.tree, @tree)
+  claim every at in 0..@places.size { @unregistered.knows_nearest(at) }
   claim every subject, folder in @main_folders {
     @places.get(folder) is some(place) and place.is_owner and place.clues.subjects.has(subject)
   }
@@ -65,12 +72,37 @@ pub fn Layout.new(register: Register, tree: Tree) -> Layout {
 
   found = places.find(register, tree)
   unlisted_hosts = unlisted.find(register, tree, found)
-  var layout = Layout { register, tree, places: found, links: links.resolve(tree), unlisted_hosts }
+  unregistered = Unregistered(register, tree, found)
+  var layout = Layout {
+    register,
+    tree,
+    places: found,
+    links: links.resolve(tree),
+    unlisted_hosts,
+    unregistered,
+  }
+
+  layout.note_tied_folders()
   layout.note_vouchers()
   layout.choose_main_folders()
   layout.choose_local_folders()
   layout.note_subfolders()
   layout
+}
+
+fn Layout.note_tied_folders(edit self) {
+  for at in 1..@places.size {
+    if not @places[at].is_permit_folder() { continue }
+    host = @unregistered_host(at) else continue
+    var texts: List<Text> = [@tree.entries[at].name]
+    for own in @subjects(at) {
+      if own is :permit(permit) {
+        texts.extend(@register.permits[permit].unregistered_relatives)
+      }
+    }
+
+    if texts.any(text => @unregistered.is_named_by(host, text)) { _ = @tied_folders.add(at) }
+  }
 }
 
 // A link in a permit's folder, or one that stands in for that folder on a shelf, shows that someone
@@ -138,9 +170,11 @@ pub spec fn Layout.has_link_for(self, at: Size, highest: Size, subject: Subject)
   }
 }
 
-// Whether `voucher` belongs in the folder, so that a link of its to there needs no explanation.
-fn Layout.belongs_in(self, voucher: Subject, folder: Size) -> Bool {
+// Whether `voucher` belongs in the folder, so that a link of its to there says nothing about the
+// entry at `at`. An unregistered permit may be at any address.
+fn Layout.belongs_in(self, voucher: Subject, folder: Size, at: Size) -> Bool {
   @subjects(folder).any(own => @register.speaks_for(voucher, own))
+    or (voucher is not :permit(_) and @unregistered.has(folder) and @places[at].is_permit_folder())
 }
 
 // Whether the subject links to the entry, or to a folder around it that's no higher than `highest`.
@@ -155,7 +189,7 @@ fn Layout.is_linked(self, at: Size, highest: Size, subject: Subject) -> Bool {
 
     if @vouchers.get(above) is some(subjects) and subjects.any(voucher => {
       @register.speaks_for(voucher, subject)
-        and (above == at or voucher == subject or not @belongs_in(voucher, highest))
+        and (above == at or voucher == subject or not @belongs_in(voucher, highest, at))
     }) {
       return true
     }
@@ -185,6 +219,7 @@ fn Layout.choose_main_folders(edit self) {
 
     @places[at].is_buried = @objector(at) is not none
       or @unlisted_host(at) is not none
+      or @unregistered_objector(at) is not none
       or @places[@tree.entries[at].parent].is_buried
 
     if not @can_be_main(at) { continue }
@@ -318,10 +353,37 @@ fn Layout.is_related_to(self, owner: Size, permit: PermitId) -> Bool {
   @subjects(owner).any(other => other is :permit(_) and @register.agree(:permit(permit), other))
 }
 
-// Whether the entry names the nearest permit whose folder it's in, or a related one.
+// The unregistered permit whose folder the entry is in, unless a registered one's is nearer.
+pub fn Layout.unregistered_host(self, at: Size) -> Size? {
+  host = try @unregistered.around(@tree.entries[at].parent)
+  if @places[at].permit_host is some(other) and other > host { none } else { host }
+}
+
+// Whether the entry names the nearest permit whose folder it's in, or a related one. An
+// unregistered permit is never listed by its name, so it can't keep a relative inside a registered
+// stranger.
 pub fn Layout.is_with_relative(self, at: Size) -> Bool {
-  host = @places[at].permit_host else return false
-  @subjects(at).any(own => own is :permit(permit) and @is_related_to(host, permit))
+  host = @places[at].permit_host else return @tied_folders.has(at)
+  (@tied_folders.has(at) and @unregistered.has(host))
+    or @subjects(at).any(own => own is :permit(permit) and @is_related_to(host, permit))
+}
+
+// If this is a permit's folder that's buried in an unregistered permit's, returns that one.
+pub fn Layout.unregistered_objector(self, at: Size) -> Size? {
+  claim if rules.is_buried_in_unregistered(self, at) { result is not none }
+  claim if result is some(host) {
+    @tree.is_above(host, at)
+      and @places[at].is_permit_folder()
+      and not rules.names_own_or_related_permit(self, at)
+  }
+
+  if not @places[at].is_permit_folder() { return none }
+  host = try @unregistered_host(at)
+  may_stay = @tied_folders.has(at)
+    or @is_with_relative(at)
+    or @subjects(at).any(own => @is_linked(at, host, own))
+
+  if may_stay { none } else { host }
 }
 
 // Whether this is a permit's folder in an unrelated permit's. No address excuses that, whether it's
@@ -373,7 +435,7 @@ fn Layout.lasting_permit(self, folder: Size) -> Size? {
 
 // Whether a folder for this subject would be a buried permit if it were put in `folder`.
 pub fn Layout.would_bury(self, folder: Size, subject: Subject) -> Bool {
-  subject is :permit(permit)
-    and @lasting_permit(folder) is some(owner)
-    and not @is_related_to(owner, permit)
+  :permit(permit) = subject else return false
+  @unregistered.around(folder) is not none
+    or (@lasting_permit(folder) is some(owner) and not @is_related_to(owner, permit))
 }

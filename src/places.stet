@@ -3,10 +3,9 @@ import ./clues { Clues, Finder }
 import ./houses
 import ./leanings { Leaning }
 import ./register { Position, Register, Subject }
+import ./shapes
 import ./tree { Tree }
 import ./words
-
-const range_words: List<Text> = ["to", "thru", "through"]
 
 // What's known about one entry of the tree.
 pub data Place {
@@ -271,7 +270,7 @@ fn Draft.is_range(self, at: Size) -> Bool {
   number = words.split(@register.permits[permit].number).map(word => word.text)
   others = words.split(@tree.entries[at].name)
     .filter(word => not word.is_number and not number.has(word.text) and word.text != "permits")
-  if others.any(word => not range_words.has(word.text)) { return false }
+  if others.any(word => not shapes.range_words.has(word.text)) { return false }
 
   named = @positions(at)
   var bounds = named.map(position => position.serial)

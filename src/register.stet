@@ -12,6 +12,7 @@ pub data Permit {
   number: Text,
   address: AddressId?,  // none if the register has no house number and street for it
   related: List<PermitId> = [],
+  unregistered_relatives: List<Text> = [],  // as its row writes them
 }
 
 pub data Address {
@@ -155,12 +156,15 @@ fn Register.add_relatives(edit self, permit: PermitId, row: Row) {
       @permits[permit].related.push(other)
       @permits[other].related.push(permit)
     } else {
+      @permits[permit].unregistered_relatives.push(number)
       @warnings.push("line {row.line}: the related permit {number.trim()} isn't in the register")
     }
   }
 }
 
 pub fn Register.find_permit(self, number: Str) -> PermitId? { @permit_ids.get(key_of(number)) }
+
+pub fn Register.has_key(self, permit_key: Str) -> Bool { @permit_ids.has(permit_key) }
 
 pub fn Register.find_street(self, key: Str) -> StreetId? { @street_ids.get(key) }
 

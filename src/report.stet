@@ -26,7 +26,11 @@ fn what(office: Layout, finding: Finding) -> Text {
 }
 
 fn filed_under(office: Layout, host: Host) -> Text {
-  "it's filed under {describe(office, host.subject, host.at)}"
+  if host.subject is some(subject) {
+    "it's filed under {describe(office, subject, host.at)}"
+  } else {
+    "it's filed under {office.tree.entries[host.at].name}, a permit that isn't in the register"
+  }
 }
 
 fn why(office: Layout, stray: Stray) -> Text {

@@ -18,9 +18,17 @@ spec fn names_permit_of(office: Layout, at: Size, owner: Size) -> Bool {
   }
 }
 
+// Whether this is a permit's folder whose name or row gives the unregistered permit that it's in,
+// and that one isn't in a registered permit's.
+spec fn is_with_unregistered_relative(office: Layout, at: Size) -> Bool {
+  office.tied_folders.has(at)
+    and if office.places.get(at)?.permit_host is some(owner) { office.unregistered.has(owner) }
+}
+
 // Whether the entry names the permit whose folder it's in, or one that's marked as related.
 pub spec fn names_own_or_related_permit(office: Layout, at: Size) -> Bool {
-  office.places.get(at)?.permit_host is some(owner) and names_permit_of(office, at, owner)
+  (office.places.get(at)?.permit_host is some(owner) and names_permit_of(office, at, owner))
+    or is_with_unregistered_relative(office, at)
 }
 
 pub spec fn has_no_link(office: Layout, at: Size, highest: Size) -> Bool {
@@ -37,7 +45,7 @@ spec fn is_named_for_permit(office: Layout, at: Size) -> Bool {
 pub spec fn is_buried_permit(office: Layout, at: Size) -> Bool {
   is_named_for_permit(office, at)
     and office.places[at].permit_host is some(owner)
-    and not names_permit_of(office, at, owner)
+    and not names_own_or_related_permit(office, at)
     and has_no_link(office, at, owner)
 }
 
@@ -51,7 +59,30 @@ pub spec fn is_lost_among_strangers(office: Layout, at: Size) -> Bool {
     and (every outer in 1..at {
       not (office.tree.is_above(outer, at) and names_permit_of(office, at, outer))
     })
+    and not is_with_unregistered_relative(office, at)
     and has_no_link(office, at, 0)
+}
+
+// Whether `outer` is an unregistered permit's folder above the entry, and no permit's is nearer.
+spec fn is_nearest_unregistered(office: Layout, outer: Size, at: Size) -> Bool {
+  office.unregistered.has(outer)
+    and office.tree.is_above(outer, at)
+    and every between in outer + 1..at {
+      if office.tree.is_above(between, at) {
+        not office.unregistered.has(between) and not office.places[between].is_permit_folder()
+      }
+    }
+}
+
+// Whether this is a permit's folder in an unregistered permit's, with no mark, name or link to say
+// why.
+pub spec fn is_buried_in_unregistered(office: Layout, at: Size) -> Bool {
+  is_named_for_permit(office, at)
+    and not office.tied_folders.has(at)
+    and not names_own_or_related_permit(office, at)
+    and any outer in 1..at {
+      is_nearest_unregistered(office, outer, at) and has_no_link(office, at, outer)
+    }
 }
 
 // Whether the entry names just one permit, and its host just an unrelated one, with no link to say
@@ -62,6 +93,7 @@ pub spec fn is_in_unrelated_permit(office: Layout, at: Size) -> Bool {
     and named_in(office, at) is [:permit(own)]
     and named_in(office, host) is [:permit(other)]
     and not office.register.is_same_or_related(own, other)
+    and not is_with_unregistered_relative(office, at)
     and has_no_link(office, at, host)
 }
 
@@ -116,6 +148,7 @@ pub spec fn is_strayed_house(office: Layout, at: Size) -> Bool {
 
 pub spec fn must_be_found(office: Layout, at: Size) -> Bool {
   is_buried_permit(office, at)
+    or is_buried_in_unregistered(office, at)
     or is_lost_among_strangers(office, at)
     or is_in_unrelated_permit(office, at)
     or is_strayed_house(office, at)
@@ -240,8 +273,8 @@ pub spec fn can_be_homed(office: Layout, stray: Stray) -> Bool {
 pub spec fn can_be_worded(office: Layout, stray: Stray) -> Bool {
   size = office.tree.entries.size
   stray.at < size and office.register.knows(stray.subject) and match stray.cause {
-    :name(host) | :contents(host) | :collection(host, _) =>
-      host.at < size and office.register.knows(host.subject)
+    :name(host) | :contents(host) | :collection(host, _) => host.at < size
+      and if host.subject is some(subject) { office.register.knows(subject) }
     :in_unlisted_house(house) => house < size
     :loose | :other_year(_) => true
   }

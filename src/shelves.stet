@@ -40,7 +40,7 @@ fn Shelves.add(edit self, permit: PermitId, shelf: Size) {
 }
 
 // The nearest folder above `at` that has no owner, or whose owner is `within`. A house with no
-// permits is passed over too.
+// permits is passed over too, and so is an unregistered permit.
 pub fn Shelves.above(self, at: Size, within: Size? = none) -> Size {
   proved require at != 0
     and if within is some(owner) {
@@ -56,7 +56,14 @@ pub fn Shelves.above(self, at: Size, within: Size? = none) -> Size {
     outermost = host
   }
 
-  @office.tree.entries[@office.unlisted_host(outermost) else outermost].parent
+  var shelf = @office.tree.entries[@office.unlisted_host(outermost) else outermost].parent
+  while @office.unregistered.around(shelf) is some(permit) and permit > (within else 0) {
+    invariant @office.tree.is_above(shelf, at) and rules.is_part_of(@office, shelf, within)
+
+    shelf = @office.tree.entries[permit].parent
+  }
+
+  shelf
 }
 
 // The shelf with the nearest number in the permit's series. A slip of the mouse seldom goes far, so

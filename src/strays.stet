@@ -5,8 +5,8 @@ import ./register { Subject }
 import ./rules
 import ./years { Misplaced }
 
-// The folder that a stray disagrees with, and whose it is.
-pub data Host { at: Size, subject: Subject }
+// The folder that a stray disagrees with, and whose it is. An unregistered permit has no subject.
+pub data Host { at: Size, subject: Subject? }
 
 // Why an entry is taken for a stray.
 pub type Cause =
@@ -107,7 +107,8 @@ fn judge_collection(office: Layout, at: Size, host: Host) -> Stray? {
 
   if office.is_unfiled(at) or office.is_common_subfolder(at) { return none }
   entries = office.tree.children(at).filter(child => office.tree.entries[child].kind is not :link)
-  permits = dissenters(office, at).filter(inner => office.places[inner].is_owner)
+  permits = dissenters(office, at)
+    .filter(inner => office.places[inner].is_owner and office.unregistered_objector(inner) != at)
   carriers = entries.count(child => carries(office, child, permits))
   if permits.size < 2 or carriers < 2 or carriers * 2 <= entries.size { return none }
 
@@ -117,7 +118,12 @@ fn judge_collection(office: Layout, at: Size, host: Host) -> Stray? {
 }
 
 fn judge_name(office: Layout, at: Size) -> Stray? {
-  host = host_at(office, try office.objector(at))
+  host = if office.unregistered_objector(at) is some(permit) {
+    Host { at: permit, subject: none }
+  } else {
+    host_at(office, try office.objector(at))
+  }
+
   cause: Cause = if office.places[at].is_inferred { :contents(host) } else { :name(host) }
   Stray { at, subject: office.subjects(at)[0], cause }
 }
@@ -170,6 +176,12 @@ fn judge(office: Layout, misdated: Map<Size, Misplaced>, at: Size) -> Stray? {
   if office.unlisted_host(at) is some(house) {
     return Stray { at, subject: office.subjects(at)[0], cause: :in_unlisted_house(house) }
   }
+
+  prove not rules.is_buried_in_unregistered(office, at)
+  prove not rules.is_buried_permit(office, at)
+  prove not rules.is_lost_among_strangers(office, at)
+  prove not rules.is_in_unrelated_permit(office, at)
+  prove not rules.is_strayed_house(office, at)
 
   if office.is_unfiled(at) and misdated.get(at) is some(misplaced) {
     return Stray { at, subject: misplaced.subject, cause: :other_year(misplaced.home) }

@@ -66,6 +66,10 @@ pub fn split(name: Str) -> List<Word> {
   words
 }
 
+pub fn is_year(word: Word) -> Bool {
+  word.text.size == 4 and word.text.to_int() is some(1900..=2099)
+}
+
 pub spec fn spelling(word: Word) -> [u8] {
   text = word.text.bytes
   if word.is_number { ['<'] + text[text.skip(0, "0")..] + ['>'] } else { text }
