@@ -66,6 +66,31 @@ test "but not if it would be buried there too, unless that folder has strayed it
   expect home_in(["BP-20-1/BP-20-2/", "BP-20-3/14 Oak St/"]) == "BP-20-3/14 Oak St/"
 }
 
+test "nor does a link, a neighbor or another part of it lead a permit into an unrelated one" {
+  other = each(
+    "link -> BP-19-7/BP-20-2",
+    "link -> BP-20-3/7 Elm Rd and 14 Oak St/BP-20-2",
+    "BP-19-7/BP-20-1 and BP-19-7/",
+    "BP-19-7/BP-20-2/a/b.pdf",
+    "BP-20-3/BP-20-2/a/b.pdf",
+  )
+
+  expect home_in(["A/BP-21-1/BP-20-2/", "BP-19-7/", "BP-20-3/7 Elm Rd and 14 Oak St/", other])
+    == "./"
+  expect home_in(["BP-20-1/BP-20-2 plans/", "BP-20-2/BP-19-7/Plans/"]) == "BP-20-2/"
+}
+
+test "an unregistered permit doesn't displace its address's own folder" {
+  office: List<Text> = ["12 Oak St/BP-20-1/BP-20-2/", "14 Oak St/", "BP-19-7 14 Oak St/a.pdf"]
+  expect home_in(office) == "14 Oak St/"
+}
+
+test "a house isn't sent where its permits would be buried, though a document may go there" {
+  house = "12 Oak St/14 Oak St/{each("", "2020/")}BP-20-2/"
+  expect home_in([house, each("BP-19-7 14 Oak St/a.pdf", "BP-19-7/Oak St/")]) == "./"
+  expect home_in(["12 Oak St/BP-20-2.pdf", "BP-19-7 14 Oak St/"]) == "BP-19-7 14 Oak St/"
+}
+
 test "a year's folder goes beside the other years" {
   expect home_in(["all/2020/BP-20-1/2021/BP-21-1/", "all/2020/BP-20-1/2021/BP-21-2/"]) == "all/"
 }

@@ -298,3 +298,20 @@ test "a permit is found in one that isn't in the register" with scenarios {
     "   Gap:  yes, its folder is missing there",
   ])
 }
+
+test "an unregistered permit at the same address is no home" with scenarios {
+  paths: List<Text> = [
+    "BP-2021-0041 12 Oak St/BP-2021-0042 14 Oak St/fee.pdf",
+    "BP-2019-0007 14 Oak St/fee.pdf",
+    "BP-2021-0043 12 Elm Rd/fee.pdf",
+  ]
+  expect_survey(street_register, paths, 1, [
+    "1 likely stray among 3 files in 4 folders (4 matched to the register).",
+    "",
+    "1. BP-2021-0041 12 Oak St/BP-2021-0042 14 Oak St/",
+    "   What: a folder with 1 file, high confidence",
+    "   Why:  its name says BP-2021-0042 (14 Oak Street), but it's filed under BP-2021-0041 (12 Oak Street)",
+    "   Home: ./",
+    "   Gap:  yes, its folder is missing there",
+  ])
+}
