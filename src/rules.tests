@@ -17,6 +17,7 @@ table House | number: Str | street: Str {
 fn House.address(self) -> Text { "{@number} {@street}" }
 
 const permit_count = 7
+const number_count = 9  // The last two numbers aren't registered.
 
 // Permit n is BP-n. The first four are at the four houses, and the rest anywhere or nowhere.
 data World { houses: List<House?>, marks: List<(Int, Int)> }
@@ -25,7 +26,7 @@ fn World.draw(edit rng: Rng) -> World {
   var world = World { houses: [], marks: [] }
   for permit in 0..permit_count {
     world.houses.push(House.all.get(if permit < 4 { permit } else { rng.below(6) }))
-    if rng.below(4) == 0 { world.marks.push((permit, rng.below(permit_count))) }
+    if rng.below(4) == 0 { world.marks.push((permit, rng.below(number_count))) }
   }
 
   world
@@ -57,7 +58,7 @@ fn World.survey(self, paths: [Text]) -> List<Move> {
 data Name { text: Text, permits: List<Int> = [] }
 
 fn World.draw_name(self, edit rng: Rng) -> Name {
-  (permit, house) = (rng.below(permit_count), House.all[rng.below(4)])
+  (permit, house) = (rng.below(number_count), House.all[rng.below(4)])
   match rng.below(11) {
     0..=3 => Name { text: "BP-{permit}", permits: [permit] }
     4 => Name { text: "BP-{permit} at {house.address()}", permits: [permit] }
@@ -70,14 +71,12 @@ fn World.draw_name(self, edit rng: Rng) -> Name {
   }
 }
 
-// `around` has the permits of the nearest folder above that names any.
+// `around` has the permits that the folders above name, with the nearest last.
 data Item { path: Text, parent: Text, permits: List<Int>, around: List<Int> }
 
 fn Item.is_folder(self) -> Bool { @path.ends_with("/") }
 
-fn Item.innermost(self) -> [Int] {
-  if @permits.is_empty() { @around } else { @permits }
-}
+fn Item.enclosing(self) -> List<Int> { @around + @permits }
 
 fn World.draw_tree(self, edit rng: Rng) -> List<Item> {
   var items: List<Item> = [Item { path: "./", parent: "", permits: [], around: [] }]
@@ -87,23 +86,54 @@ fn World.draw_tree(self, edit rng: Rng) -> List<Item> {
     name = @draw_name(edit rng)
     ending = if rng.below(4) == 0 { ".pdf" } else { "/" }
     path = parent.path.trim_prefix("./") + name.text + ending
+
+    // A third permit would make an unregistered one a shelf, as unregistered.tests shows.
+    held = folders.count(other => other.parent == parent.path and not other.permits.is_empty())
+    if parent.permits is [outer] and outer >= permit_count and held == 2 { continue }
+
     items.push(Item {
       path,
       parent: parent.path,
       permits: name.permits,
-      around: parent.innermost(),
+      around: parent.enclosing(),
     })
   }
 
   items
 }
 
-fn World.is_among_strangers(self, permits: [Int], around: [Int]) -> Bool {
-  permits is [own] and around is [host] and not @relates(own, host)
+fn nearest_registered(around: [Int]) -> Int? {
+  around.filter(permit => permit < permit_count).last()
 }
 
-fn expect_rules(world: World, items: [Item]) {
-  paths = items[1..].map(item => item.path)
+fn World.is_among_strangers(self, permits: [Int], around: [Int]) -> Bool {
+  ([own], some(nearest)) = (permits, around.last()) else return false
+  own < permit_count and not @relates(own, nearest_registered(around) else nearest)
+}
+
+// An unregistered permit keeps only its relatives' folders.
+fn World.is_with_relative(self, item: Item) -> Bool {
+  ([own], some(nearest)) = (item.permits[..], item.around.last()) else return false
+  host = nearest_registered(item.around) else nearest
+  own < permit_count and @relates(own, host) and (item.is_folder() or host < permit_count)
+}
+
+// Links that expect some of the items in other folders.
+fn draw_broken_links(items: [Item], edit rng: Rng) -> List<Text> {
+  var links = List<Text>()
+  for item in items[1..] {
+    folder = items[rng.below(items.size)]
+    name = item.path.trim_prefix(item.parent).trim_suffix("/")
+    if folder.is_folder() and rng.below(3) == 0 {
+      links.push("Recent/link {links.size} -> /office/{folder.path}{name}")
+    }
+  }
+
+  links
+}
+
+fn expect_rules(world: World, items: [Item], links: [Text]) {
+  paths = items[1..].map(item => item.path) + links
   moves = world.survey(paths)
   var broken = List<Text>()
   for item in items {
@@ -113,7 +143,7 @@ fn expect_rules(world: World, items: [Item]) {
     }
 
     move = moves.first_where(move => move.path == item.path) else continue
-    if item.permits is [own] and item.around is [host] and world.relates(own, host) {
+    if world.is_with_relative(item) {
       broken.push("{item.path} is listed, though it's with a relative")
     }
 
@@ -122,10 +152,7 @@ fn expect_rules(world: World, items: [Item]) {
       broken.push("{item.path} can't be moved to {home.path}")
     }
 
-    is_home_listed = moves.any(other => home.path.starts_with(other.path))
-    if item.is_folder()
-        and world.is_among_strangers(item.permits, home.innermost())
-        and not is_home_listed {
+    if item.is_folder() and world.is_among_strangers(item.permits, home.enclosing()) {
       broken.push("{item.path} would be buried in {home.path}")
     }
   }
@@ -139,7 +166,9 @@ test "buried permits are found, relatives are spared, and no move buries a permi
   var rng = random.new(seed)
   for _ in 0..40 {
     world = World.draw(edit rng)
-    expect_rules(world, world.draw_tree(edit rng))
+    items = world.draw_tree(edit rng)
+    expect_rules(world, items, [])
+    expect_rules(world, items, draw_broken_links(items, edit rng))
   }
 }
 
