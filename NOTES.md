@@ -40,6 +40,8 @@
 8. A house's folder that moved whole, and whose permits show its address, is reported once, with its
    own street's folder as its home if there is one.
 9. Ignoring a town never makes two different streets into one.
+10. A permit's folder is never sent where it would be buried in an unrelated permit's, registered or
+    not.
 
 ## Other rules
 ### The register
@@ -130,8 +132,10 @@
 
 ### Homes and ranks
 - A permit's folder goes where a broken link expects it, or to its address's or street's folder, or
-  beside the nearest number in its series, or beside the folder that it was dropped into. An address's
-  folder that stays in an unrelated permit's is passed over, as is a street's that stays in any.
+  beside the nearest number in its series, or beside the folder that it was dropped into.
+- Under rule 10, a folder in an unrelated permit's is passed over even if it's listed itself, or is
+  another folder of the same permit. So is an unregistered permit's, even for a relative, and as the
+  place for a folder that doesn't exist yet. A street's folder that stays in any permit's is no home.
 - If an address or a street has several folders, such as one in each year, the nearest to the stray
   counts. Of a permit's, the fullest does. A folder that's out of place or shared comes last. An
   address's or a street's folder isn't sent into its namesake on another shelf.

@@ -1,8 +1,10 @@
 // Suggests where a stray came from, and looks there for a gap that it would fill.
 import ./inventory { Inventory, Share }
 import ./layout { Layout }
+import ./register { PermitId }
 import ./rules
 import ./shelves { Shelves }
+import ./sites { Sites }
 import ./strays { Stray }
 
 // What the home shows.
@@ -40,11 +42,13 @@ data Trail { link: Size, folder: Size }
 pub type Guide {
   pub readonly office: read Layout,
   shelves: Shelves,
+  sites: Sites,
   pub readonly inventory: Inventory,
   namesakes: Map<(Size, Text), Size>,  // the entries that are called what a stray is, by parent
   trails: Map<Text, List<Trail>>,      // by the missing name
 }
   claim identical(@shelves.office, @office) and identical(@inventory.office, @office)
+  claim identical(@sites.office, @office)
   claim every _, trails in @trails {
     every trail in trails { @office.tree.has_folder(trail.folder) }
   }
@@ -65,7 +69,14 @@ pub fn Guide.new(office: Layout, found: [Stray]) -> Guide {
     trails.get_or_insert(name, []).push(Trail { link: resolved.link, folder })
   }
 
-  Guide { office, shelves: Shelves(office), inventory: Inventory(office, found), namesakes, trails }
+  Guide {
+    office,
+    shelves: Shelves(office),
+    sites: Sites(office),
+    inventory: Inventory(office, found),
+    namesakes,
+    trails,
+  }
 }
 
 // The other entry in `folder` that a move would collide with.
@@ -122,11 +133,23 @@ fn Guide.home_on_shelf(self, stray: Stray, shelf: Size) -> Home {
   Home { folder: shelf, gap }
 }
 
-// Whether the stray is its permit's only folder, and so no part of its address's.
-fn Guide.is_permit_folder(self, stray: Stray) -> Bool {
-  stray.subject is :permit(_)
-    and @office.places[stray.at].is_owner
-    and @office.folder_of(stray.subject, stray.at) is none
+// Whether a move to `folder` would bury the stray, or a permit's folder that came with it.
+fn Guide.would_bury(self, stray: Stray, folder: Size) -> Bool {
+  proved require @office.tree.has_folder(folder)
+  claim result or rules.is_safe_home(@office, stray, folder)
+
+  place = @office.places[stray.at]
+  if place.is_permit_folder() { return @office.would_bury(folder, stray.at) }
+
+  for at in stray.at + 1..@office.tree.entries[stray.at].end {
+    inner = @office.places[at]
+    if not inner.is_permit_folder() or inner.permit_host != place.permit_host { continue }
+    came_along = stray.cause is :collection(..)
+      or inner.clues.subjects.any(own => @office.register.covers(stray.subject, own))
+    if came_along and @office.would_bury(folder, at) { return true }
+  }
+
+  false
 }
 
 // Whether `other` is the same address's or street's folder on another shelf, such as last year's.
@@ -142,23 +165,35 @@ fn Guide.is_counterpart(self, stray: Stray, other: Size) -> Bool {
     and not @office.tree.holds(@shelves.place_for(stray.subject, stray.at), other)
 }
 
-// The folders that the stray may be a part of. A house is no part of a permit, where its own
-// permits would be buried.
+// The folders that the stray may be a part of. A house is no part of a permit.
 fn Guide.keepers(self, stray: Stray) -> List<Size> {
   proved require rules.can_be_homed(@office, stray)
   claim every keeper in result {
     rules.is_part_of(@office, keeper, keeper)
       and rules.suits(@office, keeper, stray.subject)
       and rules.is_outside(@office, keeper, stray.at)
+      and rules.is_safe_home(@office, stray, keeper)
   }
 
   var keepers = List<Size>()
   for other in @office.keepers(stray.subject, stray.at) {
-    would_bury = @office.places[stray.at].is_house and @office.places[other].is_permit_folder()
-    if not would_bury and not @is_counterpart(stray, other) { keepers.push(other) }
+    if @office.places[stray.at].is_house and @office.places[other].is_permit_folder() { continue }
+    if not @would_bury(stray, other) and not @is_counterpart(stray, other) { keepers.push(other) }
   }
 
   keepers
+}
+
+fn Guide.could_have_held(self, stray: Stray, keepers: [Size], folder: Size) -> Bool {
+  if @office.tree.holds(stray.at, folder) { return false }
+  owner = @office.owner_at(folder)
+  if keepers.any(keeper => owner == keeper) { return true }
+  if stray.cause is :contents(_) | :loose and not keepers.is_empty() { return false }
+  if owner is some(at) {
+    @office.subjects(at).any(subject => @office.register.covers(subject, stray.subject))
+  } else {
+    @office.tree.is_folder(stray.at)
+  }
 }
 
 // A link that broke when the stray left shows exactly where it was. But many permits have a
@@ -166,18 +201,11 @@ fn Guide.keepers(self, stray: Stray) -> List<Size> {
 fn Guide.home_by_link(self, stray: Stray, keepers: [Size]) -> Home? {
   proved require every keeper in keepers { rules.suits(@office, keeper, stray.subject) }
   claim if result is some(home) { rules.is_fit_home(@office, stray, home.folder) }
+  claim if result is some(home) { rules.is_safe_home(@office, stray, home.folder) }
 
   trails = try @trails.get(@office.tree.entries[stray.at].name)
   trail = try trails.first_where(trail => {
-    if @office.tree.holds(stray.at, trail.folder) { return false }
-    owner = @office.owner_at(trail.folder)
-    if keepers.any(keeper => owner == keeper) { return true }
-    if stray.cause is :contents(_) | :loose and not keepers.is_empty() { return false }
-    if owner is some(folder) {
-      @office.subjects(folder).any(subject => @office.register.covers(subject, stray.subject))
-    } else {
-      @office.tree.is_folder(stray.at)
-    }
+    @could_have_held(stray, keepers, trail.folder) and not @would_bury(stray, trail.folder)
   })
 
   Home { folder: trail.folder, gap: :broken_link(trail.link) }
@@ -186,7 +214,22 @@ fn Guide.home_by_link(self, stray: Stray, keepers: [Size]) -> Home? {
 // A house goes back to its street's folder, and not to a permit of its own that's kept elsewhere,
 // or to wherever some link misses a "14".
 fn Guide.home_on_street(self, stray: Stray, keepers: [Size]) -> Home? {
-  if not @office.places[stray.at].is_house { return none }
+  claim if result is some(home) {
+    stray.subject is :address(_) and rules.is_fit_home(@office, stray, home.folder)
+  }
+
+  // If it gives no home, none on the street is owed.
+  claim if @office.knows_streets()
+      and @office.places[stray.at].is_house
+      and stray.subject is :address(_) {
+    if result is some(home) {
+      rules.goes_to_street(@office, stray, home.folder)
+    } else {
+      not rules.is_owed_street(@office, stray)
+    }
+  }
+
+  if not @office.places[stray.at].is_house or stray.subject is not :address(_) { return none }
   street = try @office.folder_of(try @office.register.wider(stray.subject), stray.at)
 
   // If the street still has a folder of the house's papers, this is only a part of the house.
@@ -203,9 +246,35 @@ fn Guide.home_on_street(self, stray: Stray, keepers: [Size]) -> Home? {
   @home_on_shelf(stray, street)
 }
 
+// Where a permit's own folder stands.
+fn Guide.shelf_for(self, stray: Stray, permit: PermitId) -> Size {
+  proved require rules.can_be_homed(@office, stray) and rules.is_listed_as_permit(@office, stray)
+  proved require stray.subject == :permit(permit)
+  claim rules.is_fit_home(@office, stray, result) and rules.is_safe_home(@office, stray, result)
+
+  if stray.cause is :other_year(shelf) and not @would_bury(stray, shelf) { return shelf }
+  site = @sites.folder_for(permit, stray.at) else return @shelves.place_in_series(permit, stray.at)
+  @shelves.place_in(site, stray.at)
+}
+
+fn Guide.home_in(self, stray: Stray, owner: Size, rivals: Int) -> Home {
+  proved require @inventory.strays.has(stray.at)
+    and rules.is_part_of(@office, owner, owner)
+    and rules.is_outside(@office, owner, stray.at)
+  proved require rules.suits(@office, owner, stray.subject)
+    and rules.is_safe_home(@office, stray, owner)
+  claim rules.is_fit_home(@office, stray, result.folder)
+  claim rules.is_safe_home(@office, stray, result.folder)
+
+  spot = @inventory.spot_for(stray.at, owner)
+  folder = if @would_bury(stray, spot) { owner } else { spot }
+  Home { folder, gap: @gap_in(stray, owner, folder), rivals }
+}
+
 pub fn Guide.home_of(self, stray: Stray) -> Home {
   proved require @inventory.strays.has(stray.at) and rules.can_be_homed(@office, stray)
   claim rules.is_fit_home(@office, stray, result.folder)
+  claim rules.is_safe_home(@office, stray, result.folder)
   claim if @office.knows_streets()
       and @office.places[stray.at].is_house
       and stray.subject is :address(_) {
@@ -216,20 +285,28 @@ pub fn Guide.home_of(self, stray: Stray) -> Home {
   if @home_on_street(stray, keepers) is some(home) { return home }
   if @home_by_link(stray, keepers) is some(home) { return home }
 
+  // A permit's folder may be a part of another that it has, but is no part of its address's.
+  if stray.subject is :permit(permit) and @office.places[stray.at].is_permit_folder() {
+    if stray.cause is not :other_year(_)
+        and @office.folder_of(stray.subject, stray.at) is some(other)
+        and keepers.has(other) {
+      return @home_in(stray, other, 0)
+    }
+
+    return @home_on_shelf(stray, @shelf_for(stray, permit))
+  }
+
   if stray.cause is :other_year(shelf) { return @home_on_shelf(stray, shelf) }
 
   if stray.cause is :collection(..) {
     return @home_on_shelf(stray, @shelves.place_for_collection(stray.subject, stray.at))
   }
 
-  if keepers.is_empty() or @is_permit_folder(stray) {
+  if keepers.is_empty() {
     return @home_on_shelf(stray, @shelves.place_for(stray.subject, stray.at))
   }
 
-  homes = keepers.map(owner => {
-    folder = @inventory.spot_for(stray.at, owner)
-    Home { folder, gap: @gap_in(stray, owner, folder), rivals: keepers.size - 1 }
-  })
+  homes = keepers.map(owner => @home_in(stray, owner, keepers.size - 1))
 
   // Of an address's permits, the register's last is likeliest to be in use.
   homes.last_where(home => home.gap.fit() is :matching) else homes[homes.size - 1]

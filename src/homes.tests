@@ -59,11 +59,11 @@ test "a buried permit goes to its address's folder, if there is one" {
   expect home_in(["12 Oak St/BP-20-1/BP-20-2/", "14 Oak St/"]) == "14 Oak St/"
 }
 
-test "but not if it would be buried there too, unless that folder has strayed itself" {
+test "but not if it would be buried there too, even if that folder has strayed itself" {
   other = each("all/BP-20-3/7 Elm Rd and 14 Oak St/", "all/BP-20-3 and 14 Oak St/")
   expect home_in(["all/BP-20-1/BP-20-2/", other]) == "all/"
   expect home_in(["{other}BP-20-2/"]) == "all/"
-  expect home_in(["BP-20-1/BP-20-2/", "BP-20-3/14 Oak St/"]) == "BP-20-3/14 Oak St/"
+  expect home_in(["BP-20-1/BP-20-2/", "BP-20-3/14 Oak St/"]) == "./"
 }
 
 test "nor does a link, a neighbor or another part of it lead a permit into an unrelated one" {

@@ -60,10 +60,12 @@ pub type Layout {
 
 // Whether each street that has a folder outside the permits' has a main one.
 pub spec fn Layout.knows_streets(self) -> Bool {
-  every place in @places {
-    if place.is_owner and place.permit_host is none and place.clues.subjects is [:street(street)] {
-      @main_folders.has(:street(street))
-    }
+  every at in 0..@places.size { @knows_street_at(at) }
+}
+
+spec fn Layout.knows_street_at(self, at: Size) -> Bool {
+  if rules.is_owner_outside_permits(self, at) and @places[at].clues.subjects is [:street(street)] {
+    @main_folders.has(:street(street))
   }
 }
 
@@ -209,13 +211,7 @@ fn Layout.choose_main_folders(edit self) {
   claim @knows_streets()
 
   for at in 1..@places.size {
-    invariant every place in @places[..at] {
-      if place.is_owner
-          and place.permit_host is none
-          and place.clues.subjects is [:street(street)] {
-        @main_folders.has(:street(street))
-      }
-    }
+    invariant every done in 0..at { @knows_street_at(done) }
 
     @places[at].is_buried = @objector(at) is not none
       or @unlisted_host(at) is not none
@@ -235,12 +231,12 @@ fn Layout.choose_main_folders(edit self) {
   }
 }
 
-fn Layout.can_be_main(self, at: Size) -> Bool {
+pub fn Layout.can_be_main(self, at: Size) -> Bool {
   // "BP-1 and BP-2 party wall" in BP-1's folder is no home for BP-2.
   is_shared_part = @subjects(at).size > 1 and not @is_unfiled(at)
 
   // Nor is a street's folder that stays in a permit's, where its houses would be buried.
-  is_kept_street = @subjects(at) is [:street(_)] and @lasting_permit(at) is not none
+  is_kept_street = @subjects(at) is [:street(_)] and @stays_in_permit(at)
   @places[at].is_owner and not is_shared_part and not is_kept_street
 }
 
@@ -260,7 +256,7 @@ fn Layout.choose_local_folders(edit self) {
   }
 }
 
-fn Layout.soundness(self, folder: Size) -> (Bool, Bool) {
+pub fn Layout.soundness(self, folder: Size) -> (Bool, Bool) {
   (not @places[folder].is_buried, @subjects(folder).size == 1)
 }
 
@@ -353,6 +349,10 @@ fn Layout.is_related_to(self, owner: Size, permit: PermitId) -> Bool {
   @subjects(owner).any(other => other is :permit(_) and @register.agree(:permit(permit), other))
 }
 
+fn Layout.names_relative_of(self, at: Size, owner: Size) -> Bool {
+  @subjects(at).any(own => own is :permit(permit) and @is_related_to(owner, permit))
+}
+
 // The unregistered permit whose folder the entry is in, unless a registered one's is nearer.
 pub fn Layout.unregistered_host(self, at: Size) -> Size? {
   host = try @unregistered.around(@tree.entries[at].parent)
@@ -364,8 +364,7 @@ pub fn Layout.unregistered_host(self, at: Size) -> Size? {
 // stranger.
 pub fn Layout.is_with_relative(self, at: Size) -> Bool {
   host = @places[at].permit_host else return @tied_folders.has(at)
-  (@tied_folders.has(at) and @unregistered.has(host))
-    or @subjects(at).any(own => own is :permit(permit) and @is_related_to(host, permit))
+  @names_relative_of(at, host) or (@tied_folders.has(at) and @unregistered.has(host))
 }
 
 // If this is a permit's folder that's buried in an unregistered permit's, returns that one.
@@ -426,16 +425,39 @@ pub fn Layout.unlisted_host(self, at: Size) -> Size? {
   if @subjects(at).any(own => @is_vouched_for(at, own)) { none } else { house }
 }
 
-// The permit's folder that `folder` is, or will still be in when the strays have been moved.
-fn Layout.lasting_permit(self, folder: Size) -> Size? {
-  if @places[folder].is_permit_folder() { return folder }
-  host = try @places[folder].permit_host
-  if @places[folder].is_buried and not @places[host].is_buried { none } else { host }
+// Whether the folder is a permit's or is in one, registered or not.
+pub fn Layout.is_in_permit(self, folder: Size) -> Bool {
+  @places[folder].is_permit_folder()
+    or @places[folder].permit_host is not none
+    or @unregistered.around(folder) is not none
 }
 
-// Whether a folder for this subject would be a buried permit if it were put in `folder`.
-pub fn Layout.would_bury(self, folder: Size, subject: Subject) -> Bool {
-  :permit(permit) = subject else return false
-  @unregistered.around(folder) is not none
-    or (@lasting_permit(folder) is some(owner) and not @is_related_to(owner, permit))
+// Whether `folder` will still be in a permit's folder when the strays have been moved.
+fn Layout.stays_in_permit(self, folder: Size) -> Bool {
+  if @unregistered.around(folder) is not none { return true }
+  host = @places[folder].permit_host else return false
+  @places[host].is_buried or not @places[folder].is_buried
+}
+
+// Whether the permit's folder at `at` would be buried if it were put in `folder`. It would be even
+// in its own permit's or a relative's, if that's buried itself, since that may never be moved.
+pub fn Layout.would_bury(self, folder: Size, at: Size) -> Bool {
+  proved require @tree.has_folder(folder)
+  claim result or rules.leaves_unburied(self, folder, at)
+
+  var host: Size? = if @places[folder].is_permit_folder() {
+    folder
+  } else {
+    @places[folder].permit_host
+  }
+
+  if @unregistered.around(folder) is some(other) and other >= (host else tree.top) { return true }
+  if host is some(nearest) and not @names_relative_of(at, nearest) { return true }
+
+  while host is some(outer) {
+    if @is_buried_permit(outer) or @unregistered_objector(outer) is not none { return true }
+    host = @places[outer].permit_host
+  }
+
+  false
 }

@@ -232,14 +232,53 @@ pub spec fn is_fit_home(office: Layout, stray: Stray, home: Size) -> Bool {
     or (stray.cause is :other_year(_) and office.places.get(stray.at)?.host == owner)
 }
 
-// Whether a house's home is in its street's folder. That's owed if the street has a folder that's
-// in no permit's and none in the house, and the house has no other folder.
-pub spec fn goes_to_street(office: Layout, stray: Stray, home: Size) -> Bool {
-  :address(address) = stray.subject else return false
-  registered = office.register.addresses.get(Int(address)) else return true
-  street = Subject.street(registered.street)
-  has_street = any at, place in office.places {
-    place.is_owner and place.permit_host is none and named_in(office, at) == [street]
+spec fn encloses(office: Layout, outer: Size, inner: Size) -> Bool {
+  outer == inner or office.tree.is_above(outer, inner)
+}
+
+// Whether the nearest permit's folder around `home`, if there's any, is a registered one, and is
+// that of a permit that the entry names or of a relative.
+pub spec fn leaves_unburied(office: Layout, home: Size, at: Size) -> Bool {
+  every outer in 1..office.places.size {
+    is_strange = office.unregistered.has(outer)
+      or (office.places[outer].is_permit_folder() and not names_permit_of(office, at, outer))
+
+    if is_strange and encloses(office, outer, home) {
+      any inner in outer + 1..office.places.size {
+        encloses(office, inner, home) and office.places[inner].is_permit_folder()
+      }
+    }
+  }
+}
+
+pub spec fn is_listed_as_permit(office: Layout, stray: Stray) -> Bool {
+  stray.subject is :permit(_)
+    and office.places.get(stray.at) is some(place)
+    and place.is_permit_folder()
+}
+
+pub spec fn is_safe_home(office: Layout, stray: Stray, home: Size) -> Bool {
+  if is_listed_as_permit(office, stray) { leaves_unburied(office, home, stray.at) }
+}
+
+pub spec fn is_owner_outside_permits(office: Layout, at: Size) -> Bool {
+  office.places.get(at) is some(place)
+    and place.is_owner
+    and place.permit_host is none
+    and office.unregistered.around(at) is none
+}
+
+spec fn street_of(office: Layout, house: Subject) -> Subject? {
+  :address(address) = house else return none
+  Subject.street((try office.register.addresses.get(Int(address))).street)
+}
+
+// Whether the house's street has a folder that's in no permit's and none in the house, and the
+// house has no other folder.
+pub spec fn is_owed_street(office: Layout, stray: Stray) -> Bool {
+  street = street_of(office, stray.subject) else return false
+  has_street = any at in 0..office.places.size {
+    is_owner_outside_permits(office, at) and named_in(office, at) == [street]
   }
 
   is_whole = every at, place in office.places {
@@ -247,11 +286,18 @@ pub spec fn goes_to_street(office: Layout, stray: Stray, home: Size) -> Bool {
     not (place.is_owner and place.clues.subjects.has(other))
   }
 
-  if has_street and is_whole {
-    office.tree.has_folder(home)
-      and owner_of(office, home) is some(owner)
-      and named_in(office, owner).has(street)
-  }
+  has_street and is_whole
+}
+
+// Whether a house's home is in its street's folder, if that's owed.
+pub spec fn goes_to_street(office: Layout, stray: Stray, home: Size) -> Bool {
+  stray.subject is :address(_)
+    and if is_owed_street(office, stray) {
+      office.tree.has_folder(home)
+        and owner_of(office, home) is some(owner)
+        and street_of(office, stray.subject) is some(street)
+        and named_in(office, owner).has(street)
+    }
 }
 
 // Whether no shelf of permits that have no owner is in the entry.

@@ -12,17 +12,23 @@ pub type Shelves {
   spans: Map<(Text, Size), Span> = Map(),  // by series and shelf
 }
   claim every _, slots in @slots {
-    every slot in slots {
-      rules.is_part_of(@office, slot.shelf, none) and @office.places[slot.shelf].is_shelf
-    }
+    every slot in slots { is_open_shelf(@office, slot.shelf) }
   }
+
+// Whether this is a shelf that's in nobody's folder, not even an unregistered permit's.
+spec fn is_open_shelf(office: Layout, at: Size) -> Bool {
+  rules.is_part_of(office, at, none)
+    and office.places[at].is_shelf
+    and office.unregistered.around(at) is none
+}
 
 pub fn Shelves.new(office: Layout) -> Shelves {
   var shelves = Shelves { office }
   for at, place in office.places {
-    if place.is_buried { continue }
+    shelf = office.tree.entries[at].parent
+    if place.is_buried or office.unregistered.around(shelf) is not none { continue }
     if place.is_owner and place.host is none and office.subjects(at)[0] is :permit(permit) {
-      shelves.add(permit, office.tree.entries[at].parent)
+      shelves.add(permit, shelf)
     }
   }
 
@@ -31,7 +37,7 @@ pub fn Shelves.new(office: Layout) -> Shelves {
 }
 
 fn Shelves.add(edit self, permit: PermitId, shelf: Size) {
-  proved require rules.is_part_of(@office, shelf, none) and @office.places[shelf].is_shelf
+  proved require is_open_shelf(@office, shelf)
 
   Position { series, serial } = @office.register.position_of(permit) else return
   @slots.get_or_insert(series, []).push(Slot { serial, shelf })
@@ -48,6 +54,7 @@ pub fn Shelves.above(self, at: Size, within: Size? = none) -> Size {
     }
 
   claim @office.tree.is_above(result, at) and rules.is_part_of(@office, result, within)
+  claim if @office.unregistered.around(result) is some(permit) { permit <= (within else 0) }
 
   var outermost = at
   while @office.places[outermost].host is some(host) and within != host {
@@ -69,9 +76,7 @@ pub fn Shelves.above(self, at: Size, within: Size? = none) -> Size {
 // The shelf with the nearest number in the permit's series. A slip of the mouse seldom goes far, so
 // `nearby` wins if it has numbers on both sides, or if it ties.
 fn Shelves.by_number(self, permit: PermitId, nearby: Size) -> Size? {
-  claim if result is some(shelf) and shelf != nearby {
-    rules.is_part_of(@office, shelf, none) and @office.places[shelf].is_shelf
-  }
+  claim if result is some(shelf) and shelf != nearby { is_open_shelf(@office, shelf) }
 
   Position { series, serial } = try @office.register.position_of(permit)
   if @spans.get((series, nearby)) is some(span) and span.lowest < serial < span.highest {
@@ -107,15 +112,32 @@ pub fn Shelves.place_for(self, subject: Subject, at: Size) -> Size {
   while wider is some(outer) {
     invariant if wider is some(next) { @office.register.is_within(subject, next) }
 
-    if @office.folder_of(outer, at) is some(folder) and not @office.would_bury(folder, subject) {
-      return if @office.tree.holds(folder, at) { @above(at, folder) } else { folder }
-    }
+    if @office.folder_of(outer, at) is some(folder) { return @place_in(folder, at) }
 
     wider = @office.register.wider(outer)
   }
 
+  if subject is :permit(permit) { @place_in_series(permit, at) } else { @above(at) }
+}
+
+// Where the stray at `at` goes in an owner's folder, which it may be somewhere in already.
+pub fn Shelves.place_in(self, owner: Size, at: Size) -> Size {
+  proved require at != 0
+    and rules.is_part_of(@office, owner, owner)
+    and rules.is_outside(@office, owner, at)
+  claim rules.is_part_of(@office, result, owner) and rules.is_outside(@office, result, at)
+  claim if rules.leaves_unburied(@office, owner, at) { rules.leaves_unburied(@office, result, at) }
+
+  if @office.tree.holds(owner, at) { @above(at, owner) } else { owner }
+}
+
+// Where the permit's folder would stand if it went by its number alone.
+pub fn Shelves.place_in_series(self, permit: PermitId, at: Size) -> Size {
+  proved require rules.is_off_the_shelves(@office, at)
+  claim rules.is_part_of(@office, result, none) and rules.is_outside(@office, result, at)
+  claim rules.leaves_unburied(@office, result, at)
+
   nearby = @above(at)
-  :permit(permit) = subject else return nearby
   shelf = @by_number(permit, nearby) else return nearby
   proof only_shelves_hold_shelves(@office, at, shelf)
   shelf
@@ -156,7 +178,7 @@ pub fn Shelves.place_for_collection(self, subject: Subject, at: Size) -> Size {
 
     if @is_all_within(at, outer)
         and @office.folder_of(outer, at) is some(folder)
-        and not @office.would_bury(folder, subject) {
+        and not @office.is_in_permit(folder) {
       return folder
     }
 

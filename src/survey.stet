@@ -96,6 +96,7 @@ fn examine(office: Layout, guide: Guide, stray: Stray) -> Finding {
   }
 
   claim rules.is_fit_home(office, stray, result.home.folder)
+  claim rules.is_safe_home(office, stray, result.home.folder)
   claim result.stray == stray
 
   home = guide.home_of(stray)
@@ -139,6 +140,11 @@ pub fn findings(office: Layout) -> List<Finding> {
   // A home is a folder outside the stray, and is never another permit's, address's or street's.
   claim every finding in result {
     rules.is_fit_home(office, finding.stray, finding.home.folder)
+  }
+
+  // A permit's folder is never sent into an unrelated permit's, or into an unregistered one's.
+  claim every finding in result {
+    rules.is_safe_home(office, finding.stray, finding.home.folder)
   }
 
   // A dragged house is reported by its address, and goes back to its street.

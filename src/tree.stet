@@ -92,6 +92,13 @@ pub fn Tree.is_folder(self, at: Size) -> Bool { @entries[at].kind is :folder }
 // Whether `inner` is `outer`, or is anywhere below it.
 pub fn Tree.holds(self, outer: Size, inner: Size) -> Bool { outer <= inner < @entries[outer].end }
 
+// The nearest folder above `at` that holds `other` too.
+pub fn Tree.fork(self, at: Size, other: Size) -> Size {
+  var above = @entries[at].parent
+  while not @holds(above, other) { above = @entries[above].parent }
+  above
+}
+
 pub spec fn Tree.has_folder(self, at: Int) -> Bool { @entries.get(at)?.kind is some(:folder) }
 
 pub spec fn Tree.is_above(self, outer: Int, inner: Int) -> Bool {

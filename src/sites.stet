@@ -1,0 +1,65 @@
+// Chooses the address's or street's folder that a permit's own folder goes back to.
+import ./layout { Layout }
+import ./register { PermitId, Subject }
+import ./rules
+
+pub type Sites {
+  pub readonly office: read Layout,
+  folders: Map<Subject, List<Size>> = Map(),  // by address or street
+}
+  claim every subject, folders in @folders {
+    every folder in folders {
+      @office.places.get(folder) is some(place)
+        and place.is_owner
+        and place.clues.subjects.has(subject)
+    }
+  }
+
+pub fn Sites.new(office: Layout) -> Sites {
+  claim identical(result.office, office)
+
+  var sites = Sites { office }
+  for at in 1..office.places.size {
+    if not office.can_be_main(at) { continue }
+    for subject in office.places[at].clues.subjects {
+      if subject is not :permit(_) { sites.folders.get_or_insert(subject, []).push(at) }
+    }
+  }
+
+  sites
+}
+
+// Of the site's folders that may take the permit's folder at `at`, the soundest, then the nearest,
+// and then the fullest.
+fn Sites.best_folder(self, site: Subject, at: Size) -> Size? {
+  claim if result is some(folder) {
+    rules.is_part_of(@office, folder, folder)
+      and @office.places[folder].clues.subjects.has(site)
+      and rules.is_outside(@office, folder, at)
+      and rules.leaves_unburied(@office, folder, at)
+  }
+
+  tree = @office.tree
+  (try @folders.get(site))
+    .filter(folder => not tree.holds(at, folder) and not @office.would_bury(folder, at))
+    .max_by(
+      folder => (
+        @office.soundness(folder),
+        tree.fork(folder, at),
+        tree.entries[folder].end - folder,
+      )
+    )
+}
+
+// The folder of the permit's address, or else of its street.
+pub fn Sites.folder_for(self, permit: PermitId, at: Size) -> Size? {
+  claim if result is some(folder) {
+    rules.is_part_of(@office, folder, folder)
+      and rules.suits(@office, folder, :permit(permit))
+      and rules.is_outside(@office, folder, at)
+      and rules.leaves_unburied(@office, folder, at)
+  }
+
+  address = try @office.register.wider(:permit(permit))
+  @best_folder(address, at) else @best_folder(try @office.register.wider(address), at)
+}
