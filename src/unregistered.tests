@@ -121,3 +121,17 @@ test "a stray is marked if a permit is buried that way inside it" {
   expect filings(["12 Oak St/14 Oak St/BP-19-7/BP-20-2/"])
     == ["12 Oak St/14 Oak St/ under 12 Oak Street, mixed"]
 }
+
+test "a house, a street or a year that was dragged there is listed once" {
+  expect filings(["Oak St/BP-19-7/14/BP-20-2/"]) == [buried("Oak St/BP-19-7/14/", "BP-19-7")]
+
+  folder = "BP-19-7/{each("12 Oak St", "Oak St", "2020", "Plans/04")}/"
+  expect filings(["{folder}BP-20-1/", "{folder}BP-20-4/"]) == [buried(folder, "BP-19-7")]
+}
+
+test "but not what may be the unregistered permit's own subfolder" {
+  (name, native) = each(("Plans", ""), ("2020", "BP-19-7 fee.pdf"), ("2020", "PL-22-1/"))
+  permits: List<Text> = ["BP-19-7/{name}/BP-20-1/", "BP-19-7/{name}/BP-20-4/"]
+  expect filings(permits + ["BP-19-7/{name}/{native}"])
+    == permits.map(path => buried(path, "BP-19-7"))
+}
