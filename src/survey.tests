@@ -214,6 +214,7 @@ fn Job.shelved(self, shelving: Shelving) -> (Text, Text) {
 }
 
 test "so there is when a whole year slips into a permit, however deep its own permits lie" {
+  set_time_limit(120s)
   (shelving, from, into) = (each(Shelving.all), each(Job.all), each(Job.all))
   year = from.shelved(shelving).0
   folders = Job.all.map(job => {
@@ -222,7 +223,7 @@ test "so there is when a whole year slips into a permit, however deep its own pe
   })
 
   // A folder with one permit can't be told from a subfolder that the permit was dropped in.
-  target = folders[Int(into)]
+  target = folders[Int(into)].replace(into.number, each(into.number, "BP-19-7"))
   if target.starts_with(year) or folders.count(folder => folder.starts_with(year)) < 2 { return }
   expect_slip_undone(folders.map(folder => "{folder}fee.pdf"), year, target)
 }
@@ -240,8 +241,13 @@ test "a house that's dragged anywhere on any street is reported once, and goes b
   set_time_limit(120s)
   (from, into) = (each(Job.all), each(Job.all))
   neighbor = "{into.street}/{into.house}/"
-  target =
-    each("{into.street}/", neighbor, "{neighbor}{into.number}/", "{neighbor}{into.number}/Notes/")
+  target = each(
+    "{into.street}/",
+    neighbor,
+    "{neighbor}{into.number}/",
+    "{neighbor}{into.number}/Notes/",
+    "{into.street}/BP-19-7/",
+  )
   if from == into or target == "{from.street}/" { return }
 
   (dragged, dropped) = ("{from.street}/{from.house}/", "{target}{from.house}/")
