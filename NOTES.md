@@ -110,6 +110,9 @@
 - A permit stays in an unregistered permit that its row or its name gives, whatever address or street
   is around them. But if both are in an unrelated registered permit, it's listed under that one, by
   rule 6. It also stays if the nearest registered permit around it is itself or a relative.
+- Under rules 2 and 8, a numbered house in an unregistered permit is listed in place of its permits.
+  So is another house, a street or a folder with a number in its name, such as a year, if it holds two
+  or more. None is if it holds something that belongs there.
 - A stray inside a stray folder isn't listed. The folder's report says to survey again after the move.
 - A loose document is a stray only if its permit has a folder. A loose folder also has to be of a
   kind that several permits have and its own lacks. So an inbox is left alone.

@@ -78,6 +78,8 @@ folder is listed at any depth inside it, unless its row marks that number as rel
   larger, has as many digits and isn't a year.
 - A shelf that looks like a permit, as `BP-2021` does where BP-1234 is registered, is taken for one
   if it has fewer than three directly in it. All the permits below it are then listed.
+- A house, a street or a year that was dragged there is listed once. But a folder such as `Closed`, or
+  `14 Oak St` or `2021` with just one permit, may be a subfolder, so its permits are listed instead.
 - A document there is left alone, unless an address or a street around it disagrees. The unregistered
   permit's own folder is never listed on account of its number.
 

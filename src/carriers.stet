@@ -105,3 +105,22 @@ pub fn objector(office: Layout, at: Size) -> Size? {
 
   none
 }
+
+// The permits' folders that `folder` has brought into the unregistered permit `host`. There are
+// none if it holds anything that belongs there, which a move would misfile.
+pub fn load_in_unregistered(office: Layout, folder: Size, host: Size) -> List<Size> {
+  var permits = List<Size>()
+  for at in folder + 1..office.tree.entries[folder].end {
+    entry = office.tree.entries[at]
+    if entry.kind is :link or office.unregistered_host(at) != host { continue }
+    if office.unregistered_objector(at) is none {
+      if office.places[at].is_permit_folder() or office.unregistered.is_named_by(host, entry.name) {
+        return []
+      }
+    } else if not office.places[folder].is_owner or not office.dissents(at) {
+      permits.push(at)
+    }
+  }
+
+  permits
+}

@@ -311,6 +311,7 @@ pub spec fn is_off_the_shelves(office: Layout, at: Size) -> Bool {
 pub spec fn can_be_homed(office: Layout, stray: Stray) -> Bool {
   match stray.cause {
     :other_year(home) => is_fit_home(office, stray, home)
+    :collection(..) => stray.at != 0
     else => is_off_the_shelves(office, stray.at)
   }
 }

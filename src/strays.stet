@@ -1,4 +1,5 @@
 // Finds the highest point at which each branch stops agreeing with its surroundings.
+import ./carriers
 import ./layout { Layout }
 import ./leanings { Leaning }
 import ./register { Subject }
@@ -109,8 +110,8 @@ fn judge_collection(office: Layout, at: Size, host: Host) -> Stray? {
   entries = office.tree.children(at).filter(child => office.tree.entries[child].kind is not :link)
   permits = dissenters(office, at)
     .filter(inner => office.places[inner].is_owner and office.unregistered_objector(inner) != at)
-  carriers = entries.count(child => carries(office, child, permits))
-  if permits.size < 2 or carriers < 2 or carriers * 2 <= entries.size { return none }
+  laden = entries.count(child => carries(office, child, permits))
+  if permits.size < 2 or laden < 2 or laden * 2 <= entries.size { return none }
 
   subject = office.subjects(permits[0])[0]
   if is_anchored(office, at, subject) { return none }
@@ -126,6 +127,36 @@ fn judge_name(office: Layout, at: Size) -> Stray? {
 
   cause: Cause = if office.places[at].is_inferred { :contents(host) } else { :name(host) }
   Stray { at, subject: office.subjects(at)[0], cause }
+}
+
+// Nothing says what an unregistered permit's own subfolders are, so one is taken to have moved
+// whole only if it's named as a house or a street is, or with a number as a year or a month is.
+fn judge_in_unregistered(office: Layout, at: Size) -> Stray? {
+  proved require at != 0
+  claim if result is some(stray) {
+    stray.at == at
+      and rules.can_be_homed(office, stray)
+      and rules.can_be_worded(office, stray)
+      and rules.is_fairly_blamed(office, at)
+  }
+
+  if not office.tree.is_folder(at) { return none }
+  host = Host { at: try office.unregistered_host(at), subject: none }
+  place = office.places[at]
+  is_site = place.is_owner and (place.is_house or office.subjects(at) is [:street(_)])
+  is_dated =
+    office.subjects(at).is_empty() and office.is_unfiled(at) and place.clues.serial is not none
+  if not is_site and not is_dated { return none }
+
+  // One permit was more likely dropped there, unless it shows whose house a bare number is.
+  permits = carriers.load_in_unregistered(office, at, host.at)
+  if permits.size < if place.is_numbered_house { 1 } else { 2 } { return none }
+
+  if is_site {
+    Stray { at, subject: office.subjects(at)[0], cause: :name(host) }
+  } else {
+    Stray { at, subject: office.subjects(permits[0])[0], cause: :collection(host, permits.size) }
+  }
 }
 
 // A loose folder might be anything, such as an inbox, so it counts only if it's what permits
@@ -195,6 +226,7 @@ fn judge(office: Layout, misdated: Map<Size, Misplaced>, at: Size) -> Stray? {
     if moved is not none { return moved }
   }
 
+  if judge_in_unregistered(office, at) is some(stray) { return stray }
   if office.is_unfiled(at) { judge_loose(office, at) } else { none }
 }
 
