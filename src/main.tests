@@ -315,3 +315,21 @@ test "an unregistered permit at the same address is no home" with scenarios {
     "   Gap:  yes, its folder is missing there",
   ])
 }
+
+test "nor is a side folder, where the office files by number" with scenarios {
+  paths: List<Text> = [
+    "2021/BP-2021-0041/fee.pdf",
+    "2021/BP-2021-0041/BP-2021-0042/fee.pdf",
+    "2021/BP-2021-0043/fee.pdf",
+    "Complaints/14 Oak St/letter.pdf",
+  ]
+  expect_survey(street_register, paths, 1, [
+    "1 likely stray among 4 files in 6 folders (4 matched to the register).",
+    "",
+    "1. 2021/BP-2021-0041/BP-2021-0042/",
+    "   What: a folder with 1 file, high confidence",
+    "   Why:  its name says BP-2021-0042 (14 Oak Street), but it's filed under BP-2021-0041 (12 Oak Street)",
+    "   Home: 2021/",
+    "   Gap:  yes, its folder is missing there",
+  ])
+}
