@@ -200,6 +200,17 @@ test "so there is when another part of the office has fuller folders for the sam
   expect_slip_undone(tidy, "Open/{from.folder(scheme)}", "Open/{into.folder(scheme)}")
 }
 
+test "so there is when an office that files by number keeps other papers by address or street" {
+  set_time_limit(120s)
+  scheme: Scheme = each(:by_number, :by_year, :by_range, :by_number_and_date)
+  (from, into) = (each(Job.all), each(Job.all))
+  if from == into { return }
+
+  side: Scheme = each(:by_address, :by_street, :by_street_and_house)
+  tidy = tidy_office(scheme) + Job.all.map(job => "Complaints/{job.folder(side)}letter.pdf")
+  expect_slip_undone(tidy, from.folder(scheme), into.folder(scheme))
+}
+
 // Where a year's folder stands, and what lies between it and each of its permits.
 type Shelving = flat | by_month | by_month_and_day | streets_in_years | years_in_streets
 
