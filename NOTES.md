@@ -139,6 +139,8 @@
 - Under rule 10, a folder in an unrelated permit's is passed over even if it's listed itself, or is
   another folder of the same permit. So is an unregistered permit's, even for a relative, and as the
   place for a folder that doesn't exist yet. A street's folder that stays in any permit's is no home.
+- For side folders, a stray in a house with no permits is inside an address's folder. A permit's
+  subfolder that's named for an address or a street doesn't count as one.
 - If an address or a street has several folders, such as one in each year, the nearest to the stray
   counts. Of a permit's, the fullest does. A folder that's out of place or shared comes last. An
   address's or a street's folder isn't sent into its namesake on another shelf.

@@ -83,6 +83,15 @@ folder is listed at any depth inside it, unless its row marks that number as rel
 - A document there is left alone, unless an address or a street around it disagrees. The unregistered
   permit's own folder is never listed on account of its number.
 
+### Side folders
+A permit's folder that strays outside every address's and street's folder isn't sent to one such as
+`Complaints/14 Oak St/`, unless that, or another address's or street's beside it, has a permit's
+folder somewhere inside. An unregistered permit's counts, and a link doesn't. The limits:
+- One permit's folder among the complaints makes homes of all the addresses there.
+- A permit that strays inside an address's or a street's folder may still be sent to a side folder.
+  So may one that a broken link expects there, and so may a document.
+- New folders for addresses are passed over until one of them has a permit.
+
 ### Towns
 A town after a comma is ignored. So is one with no comma, if a US state and a ZIP code follow it, as in
 `14 Oak Street Springfield IL 62701`. **The street is then taken to end at its last street type (Street,

@@ -91,6 +91,25 @@ test "a house isn't sent where its permits would be buried, though a document ma
   expect home_in(["12 Oak St/BP-20-2.pdf", "BP-19-7 14 Oak St/"]) == "BP-19-7 14 Oak St/"
 }
 
+test "a permit that strays outside the addresses passes over those that keep no permits" {
+  stray = each("BP-20-1/BP-20-2/", "BP-19-7 12 Oak St/BP-20-2/", "BP-19-7/14 Oak St/BP-20-2/")
+  other =
+    each("12 Oak St/BP-20-4.pdf", "12 Oak St/BP-20-4 -> /gone", "BP-21-1/", "x/7 Elm Rd/BP-20-3/")
+  expect home_in(["all/{stray}", "side/{each("14 Oak St", "Oak St")}/", "side/{other}"]) == "all/"
+}
+
+test "but not one that has a permit somewhere in it, or in a neighbor" {
+  other = each("14 Oak St/Old/BP-19-7/", "12 Oak St/2020/BP-20-4/", "Elm Rd/7/BP-20-3/")
+  office: List<Text> = ["all/BP-20-1/BP-20-2/", "side/14 Oak St/a/b/c/d.pdf", "sites/14 Oak St/"]
+  expect home_in(office + ["sites/{other}"]) == "sites/14 Oak St/"
+}
+
+test "nor if it strayed among addresses or streets, or a broken link expects it there" {
+  office: List<Text> = ["side/14 Oak St/", "12 Oak St/"]
+  expect home_in(office + ["{each("Elm Rd", "16 Oak St")}/BP-20-2/"]) == "side/14 Oak St/"
+  expect home_in(office + ["BP-20-1/BP-20-2/", "x -> side/14 Oak St/BP-20-2"]) == "side/14 Oak St/"
+}
+
 test "a year's folder goes beside the other years" {
   expect home_in(["all/2020/BP-20-1/2021/BP-21-1/", "all/2020/BP-20-1/2021/BP-21-2/"]) == "all/"
 }

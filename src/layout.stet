@@ -425,6 +425,11 @@ pub fn Layout.unlisted_host(self, at: Size) -> Size? {
   if @subjects(at).any(own => @is_vouched_for(at, own)) { none } else { house }
 }
 
+// Whether the entry is a permit's folder, registered or not.
+pub fn Layout.is_any_permit(self, at: Size) -> Bool {
+  @places[at].is_permit_folder() or @unregistered.has(at)
+}
+
 // Whether the folder is a permit's or is in one, registered or not.
 pub fn Layout.is_in_permit(self, folder: Size) -> Bool {
   @places[folder].is_permit_folder()

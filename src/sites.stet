@@ -6,6 +6,8 @@ import ./rules
 pub type Sites {
   pub readonly office: read Layout,
   folders: Map<Subject, List<Size>> = Map(),  // by address or street
+  // the folders where an address's or a street's folder has a permit's somewhere inside
+  permit_shelves: Set<Size> = Set(),
 }
   claim every subject, folders in @folders {
     every folder in folders {
@@ -20,6 +22,12 @@ pub fn Sites.new(office: Layout) -> Sites {
 
   var sites = Sites { office }
   for at in 1..office.places.size {
+    if office.is_any_permit(at) {
+      for site in sites_around(office, at) {
+        _ = sites.permit_shelves.add(office.tree.entries[site].parent)
+      }
+    }
+
     if not office.can_be_main(at) { continue }
     for subject in office.places[at].clues.subjects {
       if subject is not :permit(_) { sites.folders.get_or_insert(subject, []).push(at) }
@@ -27,6 +35,25 @@ pub fn Sites.new(office: Layout) -> Sites {
   }
 
   sites
+}
+
+// The addresses' and streets' folders that the entry is in.
+fn sites_around(office: Layout, at: Size) -> List<Size> {
+  var found = List<Size>(), above = at
+  while office.places[above].host is some(host) {
+    if not office.is_any_permit(host) { found.push(host) }
+    above = host
+  }
+
+  found
+}
+
+// Whether the folder is only for other papers, such as complaints: no permit is filed in it or
+// beside it, and nor is the one at `at` in a part of the office that files by address or street.
+fn Sites.is_side_folder(self, folder: Size, at: Size) -> Bool {
+  not @permit_shelves.has(@office.tree.entries[folder].parent)
+    and not @office.unlisted_hosts.has(at)
+    and sites_around(@office, at).all(site => @office.is_in_permit(site))
 }
 
 // Of the site's folders that may take the permit's folder at `at`, the soundest, then the nearest,
@@ -41,7 +68,11 @@ fn Sites.best_folder(self, site: Subject, at: Size) -> Size? {
 
   tree = @office.tree
   (try @folders.get(site))
-    .filter(folder => not tree.holds(at, folder) and not @office.would_bury(folder, at))
+    .filter(folder => {
+      not tree.holds(at, folder)
+        and not @is_side_folder(folder, at)
+        and not @office.would_bury(folder, at)
+    })
     .max_by(
       folder => (
         @office.soundness(folder),
