@@ -333,3 +333,50 @@ test "nor is a side folder, where the office files by number" with scenarios {
     "   Gap:  yes, its folder is missing there",
   ])
 }
+
+const two_year_register = """
+  permit,address,related
+  BP-2021-0041,12 Oak Street,
+  BP-2021-0042,14 Oak Street,
+  BP-2021-0043,12 Elm Road,
+  BP-2022-0001,20 Oak Street,
+  BP-2022-0002,22 Elm Road,
+  """
+
+test "a permit that slipped into another year goes to its own year's street" with scenarios {
+  paths: List<Text> = [
+    "2021/Oak Street/BP-2021-0041/fee.pdf",
+    "2021/Elm Road/BP-2021-0043/fee.pdf",
+    "2022/Oak Street/BP-2022-0001/fee.pdf",
+    "2022/Elm Road/BP-2022-0002/fee.pdf",
+    "2022/Oak Street/BP-2022-0001/BP-2021-0042/fee.pdf",
+  ]
+  expect_survey(two_year_register, paths, 1, [
+    "1 likely stray among 5 files in 11 folders (9 matched to the register).",
+    "",
+    "1. 2022/Oak Street/BP-2022-0001/BP-2021-0042/",
+    "   What: a folder with 1 file, high confidence",
+    "   Why:  its name says BP-2021-0042 (14 Oak Street), but it's filed under BP-2022-0001 (20 Oak Street)",
+    "   Home: 2021/Oak Street/",
+    "   Gap:  yes, its folder is missing there",
+  ])
+}
+
+test "unless the office doesn't go by the number's year" with scenarios {
+  paths: List<Text> = [
+    "2021/Oak Street/BP-2021-0041/fee.pdf",
+    "2022/Elm Road/BP-2021-0043/fee.pdf",
+    "2022/Oak Street/BP-2022-0001/fee.pdf",
+    "2022/Elm Road/BP-2022-0002/fee.pdf",
+    "2022/Oak Street/BP-2022-0001/BP-2021-0042/fee.pdf",
+  ]
+  expect_survey(two_year_register, paths, 1, [
+    "1 likely stray among 5 files in 10 folders (8 matched to the register).",
+    "",
+    "1. 2022/Oak Street/BP-2022-0001/BP-2021-0042/",
+    "   What: a folder with 1 file, high confidence",
+    "   Why:  its name says BP-2021-0042 (14 Oak Street), but it's filed under BP-2022-0001 (20 Oak Street)",
+    "   Home: 2022/Oak Street/",
+    "   Gap:  yes, its folder is missing there",
+  ])
+}
