@@ -239,6 +239,23 @@ test "so there is when a whole year slips into a permit, however deep its own pe
   expect_slip_undone(folders.map(folder => "{folder}fee.pdf"), year, target)
 }
 
+test "so there is when a permit slips into another year's, however a year is arranged" {
+  set_time_limit(120s)
+  scheme: Scheme =
+    each(:by_number, :by_address_and_number, :by_street_and_number, :by_street_house_and_number)
+  (from, into) = (each(Job.all), each(Job.all))
+  if from.year == into.year { return }
+
+  // Both years have a folder for every address or street.
+  tidy = Job.all.flat_map(job => {
+    site = split_path(job.folder(scheme)).0.trim_prefix("./")
+    paths: List<Text> = ["{job.year}/{job.folder(scheme)}fee.pdf", "2020/{site}", "2021/{site}"]
+    paths
+  })
+
+  expect_slip_undone(tidy, "{from.year}/{from.folder(scheme)}", "{into.year}/{into.folder(scheme)}")
+}
+
 // Each report's path, home, gap and confidence.
 fn advice(paths: [Text], register_text: Str = samples.register_text) -> List<Text> {
   (known, names) = (register.parse(register_text), samples.tree_of(paths))
