@@ -141,6 +141,8 @@
   place for a folder that doesn't exist yet. A street's folder that stays in any permit's is no home.
 - For side folders, a stray in a house with no permits is inside an address's folder. A permit's
   subfolder that's named for an address or a street doesn't count as one.
+- A permit's own year is the one that's named like the year where it lies, or else one that holds
+  permits. A year's folder in a permit's, or in another address's or street's, doesn't count.
 - If an address or a street has several folders, such as one in each year, the nearest to the stray
   counts. Of a permit's, the fullest does. A folder that's out of place or shared comes last. An
   address's or a street's folder isn't sent into its namesake on another shelf.

@@ -92,6 +92,17 @@ folder somewhere inside. An unregistered permit's counts, and a link doesn't. Th
   So may one that a broken link expects there, and so may a document.
 - New folders for addresses are passed over until one of them has a permit.
 
+### A permit's own year
+A permit's folder that strays under another year goes back under its own: to its address's folder
+there, or else its street's, or else the year's itself. For that, the two years' folders have to stand
+side by side, and at least two, and nine in ten, of the other registered permits' folders under the
+year where it lies have to have that year in their numbers. A broken link that expects it comes first,
+and so does another folder of the same permit. The limits:
+- Other strays count among those permits, so in a small year, a second one can turn the rule off. The
+  permit may then be sent to that year's folder for its street.
+- If its year is divided by months or by ranges of numbers, the home is still the year's folder.
+- The rule finds no strays itself. A permit that lands on its own street in another year isn't listed.
+
 ### Towns
 A town after a comma is ignored. So is one with no comma, if a US state and a ZIP code follow it, as in
 `14 Oak Street Springfield IL 62701`. **The street is then taken to end at its last street type (Street,

@@ -6,6 +6,8 @@ import ./rules
 import ./shelves { Shelves }
 import ./sites { Sites }
 import ./strays { Stray }
+import ./tree
+import ./years { Calendar }
 
 // What the home shows.
 pub type Gap =
@@ -43,12 +45,13 @@ pub type Guide {
   pub readonly office: read Layout,
   shelves: Shelves,
   sites: Sites,
+  calendar: Calendar,
   pub readonly inventory: Inventory,
   namesakes: Map<(Size, Text), Size>,  // the entries that are called what a stray is, by parent
   trails: Map<Text, List<Trail>>,      // by the missing name
 }
   claim identical(@shelves.office, @office) and identical(@inventory.office, @office)
-  claim identical(@sites.office, @office)
+  claim identical(@sites.office, @office) and identical(@calendar.office, @office)
   claim every _, trails in @trails {
     every trail in trails { @office.tree.has_folder(trail.folder) }
   }
@@ -73,6 +76,7 @@ pub fn Guide.new(office: Layout, found: [Stray]) -> Guide {
     office,
     shelves: Shelves(office),
     sites: Sites(office),
+    calendar: Calendar(office),
     inventory: Inventory(office, found),
     namesakes,
     trails,
@@ -252,8 +256,13 @@ fn Guide.shelf_for(self, stray: Stray, permit: PermitId) -> Size {
   proved require stray.subject == :permit(permit)
   claim rules.is_fit_home(@office, stray, result) and rules.is_safe_home(@office, stray, result)
 
+  if @calendar.own_year(permit, stray.at) is some(year) {
+    return @sites.folder_for(permit, stray.at, year) else year
+  }
+
   if stray.cause is :other_year(shelf) and not @would_bury(stray, shelf) { return shelf }
-  site = @sites.folder_for(permit, stray.at) else return @shelves.place_in_series(permit, stray.at)
+  site = @sites.folder_for(permit, stray.at, tree.top)
+    else return @shelves.place_in_series(permit, stray.at)
   @shelves.place_in(site, stray.at)
 }
 

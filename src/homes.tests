@@ -1,14 +1,14 @@
 import ./samples
 
 // The home of the first stray, and its gap. Folders called "locked" can't be read.
-fn first_home(paths: [Text]) -> (Text, Gap) {
-  register = samples.known_permits()
+fn first_home(paths: [Text], rows: Str = "") -> (Text, Gap) {
+  known = register.parse("{samples.register_text}\n{rows}")
   var names = samples.tree_of(paths)
   for at in 0..names.entries.size {
     if names.entries[at].name == "locked" { names.mark_unreadable(at) }
   }
 
-  office = Layout(register, names)
+  office = Layout(known, names)
   found = strays.find(office)
   home = Guide(office, found).home_of(found[0])
   (names.path(home.folder), home.gap)
@@ -265,4 +265,52 @@ test "what's in the wrong year goes to its own" {
   year: List<Text> = ["all/2020/BP-20-2/", "all/2020/BP-20-3/"]
   expect first_home(year + ["all/2020/BP-21-1/", "all/2021/"]) == ("all/2021/", :missing_folder)
   expect first_home(year + ["all/2020/2021/BP-21-1/"]) == ("all/", :missing_folder)
+}
+
+const later_year: List<Text> = ["2021/Pine Ave/BP-21-2/", "2021/Pine Ave/BP-21-3/", "2021/Oak St/"]
+
+test "under its own year, a permit goes to its address, or else its street, or else the year" {
+  stray =
+    "2021/Pine Ave/{each("", "BP-21-2/", "BP-21-2/Photos 2020/", "Jan 2021/BP-19-7/")}BP-20-2/"
+  home = each("2020/Oak St/14/", "2020/Oak St/", "2020/")
+  expect first_home(later_year + [stray, home]) == (home, :missing_folder)
+  expect home_in(["2021/BP-21-2/", "2021/BP-21-3/", "2021/BP-20-2/", "2020/Oak St/BP-20-1/"])
+    == "2020/Oak St/"
+}
+
+test "but not to a side folder there, or into another permit" {
+  other = each("Complaints/14 Oak St/", "BP-19-7 14 Oak St/", "BP-20-3 and 14 Oak St/")
+  expect home_in(["2021/BP-21-2/BP-20-2/", "2021/BP-21-3/", "2020/{other}"]) == "2020/"
+}
+
+test "a broken link comes before its year, and so does the rest of its own folder" {
+  office = later_year + ["2021/Pine Ave/BP-20-2/", "2020/Oak St/", "old/"]
+  expect home_in(office + ["link -> old/BP-20-2"]) == "old/"
+  expect home_in(office + ["old/BP-20-2/a.pdf"]) == "old/BP-20-2/"
+}
+
+test "it takes two of the other permits, and nine in ten, to show that a year goes by number" {
+  (natives, others) = (each(0, 1, 2, 8, 9, 17, 18), each(0..3))
+  numbers = List.filled_by(natives, n => "PL-21-{n}")
+    + List.filled_by(others, n => if n == 0 { "PL-19-1" } else { "RF-5" })
+  paths = numbers.map(number => "2021/Elm Rd/{number}/{number} plans/")
+  rows = numbers.map(number => "{number},7 Elm Road,\n").join("")
+
+  goes_by_number = natives >= [2, 9, 18][others]
+  expect first_home(paths + ["2021/Elm Rd/BP-20-2/", "2021/Oak St/", "2020/Oak St/"], rows).0
+    == if goes_by_number { "2020/Oak St/" } else { "2021/Oak St/" }
+}
+
+test "its own year has to stand beside the other, and be named like it or hold permits" {
+  office = later_year + ["2021/Pine Ave/BP-20-2/", "2020 budget/a.xls"]
+  expect home_in(office + ["old/2020/Oak St/"]) == "2021/Oak St/"
+  expect home_in(office + ["2020 closed/BP-20-3/"]) == "2020 closed/"
+  expect home_in(office + ["2020 closed/BP-20-3/", "2020/"]) == "2020/"
+}
+
+test "where each street has its own years, it goes to no other street's" {
+  street = each("Pine Ave", "Elm Rd")
+  paths: List<Text> = ["Pine Ave/2021/BP-21-2/PL-20-1/", "Pine Ave/2021/BP-21-3/", "Pine Ave/2020/"]
+  expect first_home(paths + ["Elm Rd/"], "PL-20-1,5 {street},").0
+    == if street == "Pine Ave" { "Pine Ave/2020/" } else { "Elm Rd/" }
 }

@@ -56,9 +56,9 @@ fn Sites.is_side_folder(self, folder: Size, at: Size) -> Bool {
     and sites_around(@office, at).all(site => @office.is_in_permit(site))
 }
 
-// Of the site's folders that may take the permit's folder at `at`, the soundest, then the nearest,
-// and then the fullest.
-fn Sites.best_folder(self, site: Subject, at: Size) -> Size? {
+// Of the site's folders in `branch` that may take the permit's folder at `at`, the soundest, then
+// the nearest, and then the fullest.
+fn Sites.best_folder(self, site: Subject, at: Size, branch: Size) -> Size? {
   claim if result is some(folder) {
     rules.is_part_of(@office, folder, folder)
       and @office.places[folder].clues.subjects.has(site)
@@ -69,7 +69,8 @@ fn Sites.best_folder(self, site: Subject, at: Size) -> Size? {
   tree = @office.tree
   (try @folders.get(site))
     .filter(folder => {
-      not tree.holds(at, folder)
+      tree.holds(branch, folder)
+        and not tree.holds(at, folder)
         and not @is_side_folder(folder, at)
         and not @office.would_bury(folder, at)
     })
@@ -82,8 +83,8 @@ fn Sites.best_folder(self, site: Subject, at: Size) -> Size? {
     )
 }
 
-// The folder of the permit's address, or else of its street.
-pub fn Sites.folder_for(self, permit: PermitId, at: Size) -> Size? {
+// The folder in `branch` of the permit's address, or else of its street.
+pub fn Sites.folder_for(self, permit: PermitId, at: Size, branch: Size) -> Size? {
   claim if result is some(folder) {
     rules.is_part_of(@office, folder, folder)
       and rules.suits(@office, folder, :permit(permit))
@@ -92,5 +93,6 @@ pub fn Sites.folder_for(self, permit: PermitId, at: Size) -> Size? {
   }
 
   address = try @office.register.wider(:permit(permit))
-  @best_folder(address, at) else @best_folder(try @office.register.wider(address), at)
+  @best_folder(address, at, branch)
+    else @best_folder(try @office.register.wider(address), at, branch)
 }

@@ -1,4 +1,5 @@
-// Finds permits' folders, and whole years, that were dropped into another year's folder.
+// Finds permits' folders, and whole years, that were dropped into another year's folder, and the
+// year that a stray permit came from.
 import ./layout { Layout }
 import ./register { PermitId, Subject }
 import ./rules
@@ -115,4 +116,99 @@ pub fn find(office: Layout) -> Map<Size, Misplaced> {
   }
 
   found
+}
+
+// The permits' folders anywhere under a year's folder, and how many have that year in their
+// numbers.
+data Tally { year: Year, permits: Int = 0, natives: Int = 0 }
+
+// The years' folders, but for those in a permit's, which are only its subfolders.
+pub type Calendar {
+  pub readonly office: read Layout,
+  tallies: Map<Size, Tally> = Map(),
+  folders: Map<(Size, Year), List<Size>> = Map(),  // by parent
+}
+  claim not @tallies.has(0)
+  claim every (parent, _), folders in @folders {
+    every folder in folders { is_year_in(@office, folder, parent) }
+  }
+
+spec fn is_year_in(office: Layout, folder: Size, parent: Size) -> Bool {
+  office.tree.has_folder(folder)
+    and office.tree.entries[folder].parent == parent
+    and not office.places[folder].is_owner
+    and office.places[folder].permit_host is none
+    and office.unregistered.around(folder) is none
+}
+
+fn Tally.add(edit self, office: Layout, at: Size, count: Int) {
+  @permits += count
+  if office.subjects(at).any(own => own is :permit(id) and year_of_permit(office, id) == @year) {
+    @natives += count
+  }
+}
+
+pub fn Calendar.new(office: Layout) -> Calendar {
+  claim identical(result.office, office)
+
+  var calendar = Calendar { office }
+  for folder in 1..office.places.size {
+    if office.is_in_permit(folder) { continue }
+    year = year_in_name(office, folder) else continue
+    var tally = Tally { year }
+    for at in folder + 1..office.tree.entries[folder].end {
+      if office.places[at].is_permit_folder() { tally.add(office, at, 1) }
+    }
+
+    calendar.tallies[folder] = tally
+    calendar.folders.get_or_insert((office.tree.entries[folder].parent, year), []).push(folder)
+  }
+
+  calendar
+}
+
+// That year's folder beside `other`. "Budget 2021" is none, unless it holds permits.
+fn Calendar.beside(self, other: Size, year: Year) -> Size? {
+  claim if result is some(folder) {
+    is_year_in(@office, folder, @office.tree.entries[other].parent)
+  }
+
+  folders = try @folders.get((@office.tree.entries[other].parent, year))
+  kind = @office.places[other].clues.kind
+  folders.first_where(folder => @office.places[folder].clues.kind == kind)
+    else folders.first_where(folder => @tallies[folder].permits > 0)
+}
+
+// The folder of the permit's own year, if its folder at `at` lies under another year beside that,
+// where the other permits plainly go by their numbers.
+pub fn Calendar.own_year(self, permit: PermitId, at: Size) -> Size? {
+  claim if result is some(folder) {
+    @office.tree.has_folder(folder)
+      and rules.is_outside(@office, folder, at)
+      and rules.leaves_unburied(@office, folder, at)
+      and if rules.owner_of(@office, folder) is some(owner) {
+        rules.suits(@office, owner, :permit(permit))
+      }
+  }
+
+  year = try year_of_permit(@office, permit)
+  var above = at
+  while above != 0 {
+    invariant above == at or @office.tree.is_above(above, at)
+
+    above = @office.tree.entries[above].parent
+    var others = @tallies.get(above) else continue
+    if others.year == year { return none }
+    others.add(@office, at, -1)
+    if others.natives < 2 or others.natives * 10 < others.permits * 9 { continue }
+
+    // If each street has its own years, these may be another street's.
+    folder = @beside(above, year) else continue
+    host = @office.places[folder].host else return folder
+    if @office.subjects(host).any(site => @office.register.covers(site, :permit(permit))) {
+      return folder
+    }
+  }
+
+  none
 }
