@@ -380,3 +380,53 @@ test "unless the office doesn't go by the number's year" with scenarios {
     "   Gap:  yes, its folder is missing there",
   ])
 }
+
+test "marks are read under Related Permit No." with scenarios {
+  register_text = """
+    Permit No.,Site Address,Related Permit No.
+    BP-2021-0041,12 Oak Street,
+    BP-2021-0042,14 Oak Street,BP-2021-0040
+    EL-2021-0007,12 Oak Street,BP-2021-0041
+    """
+
+  paths: List<Text> = [
+    "BP-2021/BP-2021-0041/fee.pdf",
+    "BP-2021/BP-2021-0041/EL-2021-0007/fee.pdf",
+    "BP-2021/BP-2021-0040/BP-2021-0042/fee.pdf",
+  ]
+  expect_survey(
+    register_text,
+    paths,
+    0,
+    ["No likely strays among 3 files in 5 folders (3 matched to the register)."],
+    stderr: "strays: register.csv: line 3: the related permit BP-2021-0040 isn't in the register\n",
+  )
+}
+
+test "marks under an unknown heading get a warning, and change nothing else" with scenarios {
+  register_text = """
+    permit,address,Master
+    BP-2021-0041,12 Oak Street,
+    EL-2021-0007,12 Oak Street,BP-2021-0041
+    """
+
+  paths: List<Text> = [
+    "BP-2021-0041/fee.pdf",
+    "BP-2021-0041/EL-2021-0007/fee.pdf",
+  ]
+  expect_survey(
+    register_text,
+    paths,
+    1,
+    [
+      "1 likely stray among 2 files in 2 folders (2 matched to the register).",
+      "",
+      "1. BP-2021-0041/EL-2021-0007/",
+      "   What: a folder with 1 file, high confidence",
+      "   Why:  its name says EL-2021-0007 (12 Oak Street), but it's filed under BP-2021-0041 (12 Oak Street)",
+      "   Home: ./",
+      "   Gap:  yes, its folder is missing there",
+    ],
+    stderr: "strays: register.csv: the column \"Master\" has other rows' permit numbers but isn't read, so call it \"related\" if it marks relatives\n",
+  )
+}
