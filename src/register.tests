@@ -210,3 +210,31 @@ test "if it's unclear where a street ends, the warning gives the line" {
   warnings = register_of("12 Old Court Springfield IL 62701", address).warnings
   expect warnings.size == 1 and warnings[0].starts_with("line 3: BP-2 ")
 }
+
+test "whatever a column of marks is called, they're either read or warned of once" {
+  known = each(true, false)
+  heading: Text = if known {
+    "Related {each("To", "Permit", "Permits", "Permit No.", "Permit Nos.", "permit_number", "Permit Numbers")}"
+  } else {
+    each("Master", "Parent Permit", "See also", "")
+  }
+
+  marks = each("BP-3", " bp 03 ", "BP-3; BP-4;", "BP-4,BP-3")
+  register = parse(
+    "permit,{heading},address\nBP-1,\"{marks}\",2 Oak St\nBP-2,\"{marks}\",4 Oak St\nBP-3,,6 Oak St\nBP-4,,8 Oak St"
+  )
+  expect register.agree(register.permit("BP-1"), register.permit("BP-3")) == known
+
+  column: Text = if heading.is_empty() { "column 2" } else { "the column \"{heading}\"" }
+  advice =
+    `has other rows' permit numbers but isn't read, so call it "related" if it marks relatives`
+  expect register.warnings.join("\n") == if known { "" } else { "{column} {advice}" }
+}
+
+test "each unread column of marks gets its warning, and no other column does" {
+  cell = each("", " ; ", "BP-1", "BP-1;BP-2", "BP-9", "BP-2;BP-9", "see BP-2", "2")
+  warnings =
+    parse("permit,address,A,B,C\nBP-1,2 Oak St,n/a,{cell},BP-2\nBP-2,4 Oak St,BP-1,,").warnings
+  expect warnings.map(warning => copy warning.cut_text(" has").0)
+    == [`the column "A"`, `the column "C"`]
+}
