@@ -48,8 +48,11 @@
 - It's a CSV file with the columns `permit`, `address` and, optionally, `related`.
 - A mark on either permit's row relates those two permits, and no others, so the relative of a
   relative isn't related. Sharing an address doesn't relate two permits either.
-- Cells may be separated by commas, semicolons, tabs or bars. Other columns are ignored. `Permit No.`,
-  `Permit Number`, `Site Address`, `Related Permits` and a few such headings are understood too.
+- Cells may be separated by commas, semicolons, tabs or bars. `Permit No.`, `Permit Number`,
+  `Site Address`, `Related Permits`, `Related Permit No.`, `Related Permit Numbers` and a few such
+  headings are understood too. Only one column is read for each of the three.
+- An unread column gets one warning if it has a cell that's just other rows' permit numbers. That
+  changes neither the list nor the exit code. A column with no heading is given by its position.
 - A permit number that's repeated or has no digit stops the survey, as does an empty register.
 - An address with no house number and street, or a related permit that isn't listed, gets a warning.
   A permit without an address is found by its number alone, and no address contradicts it.

@@ -103,6 +103,12 @@ and so does another folder of the same permit. The limits:
 - If its year is divided by months or by ranges of numbers, the home is still the year's folder.
 - The rule finds no strays itself. A permit that lands on its own street in another year isn't listed.
 
+### Related permits
+Marks are read from one column, headed `related`, `Related To`, `Related Permit`, `Related Permit No.`
+or `Related Permit Number`, or a plural of the last three. Any unread column gets a warning if one of
+its cells is just other rows' permit numbers. So there's none for `see BP-41`, or for numbers that
+aren't registered, and a column of fees may get one if permit numbers are digits alone.
+
 ### Towns
 A town after a comma is ignored. So is one with no comma, if a US state and a ZIP code follow it, as in
 `14 Oak Street Springfield IL 62701`. **The street is then taken to end at its last street type (Street,

@@ -53,7 +53,12 @@ pub data Invalid { message: Text }
 
 const permit_headings: List<Text> = ["permit", "permitnumber", "permitno", "number"]
 const address_headings: List<Text> = ["address", "siteaddress", "streetaddress"]
-const related_headings: List<Text> = ["related", "relatedto", "relatedpermit", "relatedpermits"]
+
+const related_headings: List<Text> = [
+  "related", "relatedto", "relatedpermit", "relatedpermits", "relatedpermitno", "relatedpermitnos",
+  "relatedpermitnumber", "relatedpermitnumbers",
+]
+
 const list_separators = ascii_set(";,|\n")
 
 fn key_of(text: Str) -> Text { words.key_of(words.split(text)) }
@@ -103,7 +108,40 @@ pub fn parse(text: Str) -> Register {
     register.add_relatives(PermitId.at(register.permits, at), row)
   }
 
+  register.warn_of_unread_marks(text) catch csv.ParseError(e) { fail Invalid { message: "{e}" } }
   register
+}
+
+// This reads the text again, so that the other columns needn't be kept until the permits are known.
+fn Register.warn_of_unread_marks(edit self, text: Str) {
+  var reader = csv.named_reader(text, csv.guess_separator(text))
+  var settled = [permit_headings, address_headings, related_headings].filter_map(
+    headings => find_column(reader.names, headings)
+  )
+  number_column = settled[0]
+
+  while reader.next() {
+    for column, cell in reader.row {
+      if settled.has(column) or not @lists_other_permits(cell, reader.row[number_column]) {
+        continue
+      }
+
+      settled.push(column)
+
+      heading = reader.names[column].trim()
+      name = if heading.is_empty() { "column {column + 1}" } else { "the column \"{heading}\"" }
+      @warnings.push(
+        "{name} has other rows' permit numbers but isn't read, "
+          + `so call it "related" if it marks relatives`
+      )
+    }
+  }
+}
+
+fn Register.lists_other_permits(self, cell: Str, own: Str) -> Bool {
+  cell.bytes.any(byte => byte.is_digit()) and cell.split_in(list_separators).all(number => {
+    number.is_blank() or (@find_permit(number) is some(other) and @find_permit(own) != other)
+  })
 }
 
 fn Register.add_permit(edit self, row: Row, reading: towns.Reading) {

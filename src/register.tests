@@ -236,5 +236,5 @@ test "each unread column of marks gets its warning, and no other column does" {
   warnings =
     parse("permit,address,A,B,C\nBP-1,2 Oak St,n/a,{cell},BP-2\nBP-2,4 Oak St,BP-1,,").warnings
   expect warnings.map(warning => copy warning.cut_text(" has").0)
-    == [`the column "A"`, `the column "C"`]
+    == [`the column "C"`, `the column "A"`]
 }
