@@ -430,3 +430,20 @@ test "marks under an unknown heading get a warning, and change nothing else" wit
     stderr: "strays: register.csv: the column \"Master\" has other rows' permit numbers but isn't read, so call it \"related\" if it marks relatives\n",
   )
 }
+
+test "a second download stays with its permit" with scenarios {
+  register_text = """
+    permit,address,related
+    BP-2021-0041,12 Oak Street,
+    BP-2021-0041-1,12 Oak Street,
+    """
+
+  paths: List<Text> = [
+    "BP-2021-0041/BP-2021-0041.pdf",
+    "BP-2021-0041/BP-2021-0041 (1).pdf",
+    "BP-2021-0041-1/fee.pdf",
+  ]
+  expect_survey(register_text, paths, 0, [
+    "No likely strays among 3 files in 2 folders (2 matched to the register).",
+  ])
+}
