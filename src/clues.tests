@@ -110,6 +110,41 @@ test "a name that starts with a permit's number gives that permit, however the o
   }
 }
 
+test "a copy's name gives the permit that the original's does, however the office numbers" {
+  number = each("BP-2021-0041", "B21", "2021-0041", "5150")
+  (joint, count) = (each("-", ".", " ", "/0"), each(1, 12))
+  known =
+    register.parse("permit,address\n{number},\n{number}{joint}{count},\n{number}-{count}-{count},")
+  finder = Finder(known)
+  stems: List<Text> = [number, "plan {number}", "{number}-{count}"]
+  for stem in stems {
+    for extension in ["", ".pdf", ".tar.gz", ".numbers"] {
+      original = stem + extension
+      for gap in ["", " ", "_"] {
+        name = "{stem}{gap}({count}){extension}"
+        expect (name, finder.read_file(name).subjects)
+          == (name, finder.read_file(original).subjects)
+        expect (name, finder.read_folder(name).subjects)
+          == (name, finder.read_folder(original).subjects)
+      }
+    }
+  }
+}
+
+test "digits in parentheses count if the register has them, or nothing shorter, or more follows" {
+  known = register.parse("permit,address\nBP-1,\nBP-1 (1),\nBP-1-2,\nBP-(1)-3,\nBP-2-1,")
+  (name, number) = each(
+    ("BP-1(1).pdf", "BP-1 (1)"),
+    ("BP-1 (1) (2).pdf", "BP-1 (1)"),
+    ("BP-1 (3).pdf", "BP-1"),
+    ("BP-2 (1).pdf", "BP-2-1"),
+    ("BP-1 (2) plans.pdf", "BP-1-2"),
+    ("plans (BP-1-2).pdf", "BP-1-2"),
+  )
+
+  expect show(known, Finder(known).read_file(name)) == number
+}
+
 test "a folder may give the street first" { expect in_folder("Oak St 12") == "12 Oak Street" }
 
 test "a folder may be a street's, and then those in it need only their numbers" {
