@@ -65,7 +65,7 @@
 
 ### Names
 - Case, accents, punctuation and the usual abbreviations (St, Ave, N) don't count. Nor do leading
-  zeros, except in a permit number that starts with a digit.
+  zeros, except in a permit number that starts with a digit. README.md has the exception for copies.
 - Only what's in the register is a clue, and a permit number needs its prefix. Dates are skipped.
 - A permit number of digits alone counts after the word "permit". Otherwise it mustn't be one of the
   register's house numbers, and it needs two groups with five digits in all, or else has to start

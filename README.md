@@ -109,6 +109,15 @@ or `Related Permit Number`, or a plural of the last three. Any unread column get
 its cells is just other rows' permit numbers. So there's none for `see BP-41`, or for numbers that
 aren't registered, and a column of fees may get one if permit numbers are digits alone.
 
+### Copies and punctuation
+Digits in parentheses at a name's end, before any extension, don't lengthen one registered number into
+another, unless the register writes the longer one with those parentheses. So `BP-41 (1).pdf` is
+BP-41's, even if a clerk meant BP-41-1. It's BP-41-1's if BP-41 isn't registered, and so are
+`BP-41 (1) plans.pdf` and `BP-41 (1) (2).pdf` even if it is.
+
+Spaces and punctuation otherwise don't count. N Ash St and Nash St are one street, and
+`100 Main St north elevation.pdf` is 100 Main St N's. `12 & 14 Oak St.pdf` is only 14's.
+
 ### Towns
 A town after a comma is ignored. So is one with no comma, if a US state and a ZIP code follow it, as in
 `14 Oak Street Springfield IL 62701`. **The street is then taken to end at its last street type (Street,

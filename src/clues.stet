@@ -179,6 +179,27 @@ fn Finder.is_permit_number(self, name: [Word], start: Size, end: Size) -> Bool {
   start == 0 and number[0].text.size - number[0].text.skip(0, "0") >= 4 and not is_year(number[0])
 }
 
+fn Finder.longest_permit_at(self, name: [Word], start: Size) -> Match? {
+  if name[start].is_number { return @numeric_permits.longest_at(name, start, :exact) }
+  @lettered_permits.longest_at(name, start, :plain)
+    else @run_together_permits.longest_at(name, start, :plain)
+}
+
+// "BP-41 (1).pdf" is a second download, and not BP-41-1's, unless the register writes it that way.
+fn Finder.permit_at(self, name: [Word], start: Size) -> Match? {
+  claim if result is some(found) {
+    found.subject is :permit(id) and Int(id) < @register.permits.size
+  }
+
+  longest = try @longest_permit_at(name, start)
+  end = name[..longest.end].find_where(word => word.is_copy_number) else return longest
+  is_written_so = longest.subject is :permit(permit)
+    and words.split(@register.permits[permit].number).any(word => word.is_copy_number)
+  if is_written_so or end <= start { return longest }
+
+  @longest_permit_at(name[..end], start) else longest
+}
+
 fn Finder.match_at(self, name: [Word], start: Size, is_folder: Bool) -> Match? {
   claim if result is some(found) {
     (found.subject is :permit(id) and Int(id) < @register.permits.size)
@@ -190,12 +211,11 @@ fn Finder.match_at(self, name: [Word], start: Size, is_folder: Bool) -> Match? {
   if address is not none { return address }
 
   if name[start].is_number {
-    found = try @numeric_permits.longest_at(name, start, :exact)
+    found = try @permit_at(name, start)
     return if @is_permit_number(name, start, found.end) { found } else { none }
   }
 
-  permit = @lettered_permits.longest_at(name, start, :plain)
-    else @run_together_permits.longest_at(name, start, :plain)
+  permit = @permit_at(name, start)
   if permit is not none or not is_folder { return permit }
 
   @reversed_addresses.longest_at(name, start, :address)

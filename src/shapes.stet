@@ -32,8 +32,11 @@ pub fn Shapes.new(register: Register) -> Shapes {
 pub fn Shapes.first_number(self, name: [Word]) -> [Word]? {
   var shape = "", size: Size = 0
   for at, word in name {
-    // "BP-40 1 Mill Lane" isn't BP-40-1, though the register has numbers like that too.
-    if size > 0 and word.joint is :apart | :linked and word.joint != name[at - 1].joint { break }
+    // "BP-40 1 Mill Lane" and "BP 40 (1)" aren't BP-40-1, even if the register has such numbers.
+    if size > 0 {
+      is_set_off = word.joint is :apart | :linked and word.joint != name[at - 1].joint
+      if is_set_off or word.is_copy_number { break }
+    }
 
     extend_shape(edit shape, word)
     if shape.size > @longest { break }

@@ -86,7 +86,9 @@ test "the reason gives the nearest permit" {
 test "a permit stays if its row or its name gives that number, whatever address is around it" {
   outer = each("BP-19-7", "BP-19-7 12 Oak St", "Elm Rd/BP-19-7/Plans", "BP-19-6 & BP-19-7")
   expect filings(["{outer}/{each("PL-22-1", "BP-20-2 replaces BP-19-7")}/"]) == []
-  expect filings(["RF-2021-0040 {each("(1)", "1 Mill Lane")}/BP-20-2 and RF-2021-0040/"]) == []
+  expect filings([
+    "{each("RF 2021 0040 (1)", "RF-2021-0040 (1)", "RF-2021-0040 1 Mill Lane")}/BP-20-2 and RF-2021-0040/",
+  ]) == []
   expect filings(["BP-19-7/PL-22-1/", "BP-19-7/BP-20-3 a.pdf", "BP-19-7/BP-20-3 b.pdf"]) == []
 }
 

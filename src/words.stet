@@ -9,7 +9,12 @@ pub type Joint =
   | apart
 
 // A run of digits, or a run of letters in lower case and without accents.
-pub data Word { text: Text, is_number: Bool, joint: Joint }
+pub data Word {
+  text: Text,
+  is_number: Bool,
+  joint: Joint,
+  is_copy_number: Bool,  // as the 1 in "plan (1).pdf"
+}
 
 type CharKind = digit | upper | lower | accent | separator
 
@@ -43,17 +48,36 @@ table joint_after(joint: Joint, separator: Char) -> Joint {
   _         | _          => :apart
 }
 
+fn is_extension(text: Str) -> Bool {
+  text.starts_with(".")
+    and text.bytes.all(byte => byte == '.' or byte.is_letter() or byte.is_digit())
+}
+
+// Where the digits start, if the name ends with some in parentheses, before any extension.
+fn copy_number_offset(name: Str) -> Int? {
+  (before, some(rest)) = name.trim_end().cut_last('(') else return none
+  (digits, some(after)) = rest.cut(')') else return none
+  is_last = after.is_empty() or is_extension(after)
+  if is_last and digits.bytes.all(byte => byte.is_digit()) { before.size + 1 } else { none }
+}
+
 pub fn split(name: Str) -> List<Word> {
   decomposed: Text = if name.is_ascii() { name } else { unicode.nfkd(name) }
   var words = List<Word>(), previous = CharKind.separator, joint = Joint.apart
-  for char in decomposed.chars {
+  copy_number = copy_number_offset(decomposed)
+  for (offset, char) in unicode.char_indices(decomposed) {
     kind = kind_of(char)
     if kind is :accent { continue }
     if kind is :separator {
       joint = joint_after(joint, char)
     } else {
       if not continues_word(previous, kind) {
-        words.push(Word { text: "", is_number: kind is :digit, joint })
+        words.push(Word {
+          text: "",
+          is_number: kind is :digit,
+          joint,
+          is_copy_number: copy_number == offset,
+        })
       }
 
       words[words.size - 1].text.push_char(unicode.fold_char(char))
