@@ -1,31 +1,7 @@
 # Notes
 
 ## Open questions
-- **Is it acceptable that rule 9 rests on a guess where a town has no comma?** The words alone can't
-  tell "Old Court Mews" in Salem from "Old Court" in a town called Mews Salem. The two are kept apart
-  if the register gives both streets the same town. README.md has the limits.
-- **Should a house in `Oak Street/Archive/` or `Oak Street/2021/` be reported under rule 8?** Names
-  can't tell a slip there from a way of filing, so it's left alone. It's reported if the folder around
-  it is named like a house. README.md says which those are.
-- **Should more be reported where the folder around a stray isn't in the register?** A permit in an
-  unregistered permit's folder, and a document in an unregistered house's, are left alone. Reporting
-  them would mean guessing which names are permit numbers, and listing a moved subfolder file by file.
-- **Should a folder that's only at the wrong level be reported?** A house that was dragged out of its
-  street to the top is left alone, as is a year with months in it that lies directly in another year.
-  A year that was dragged into another street, or a house onto a street that has a registered house
-  of that number, is listed permit by permit. Each looks just like a mixed way of filing.
-- **Should an address with unknown words after its street get a warning?** "12 Oak St Springfield"
-  (with no state and ZIP code), "12 Oak St Rear" and "12 A Oak St" are each read as a street of their
-  own, so their permits are listed as strays in Oak Street's folder. A warning would also be given for
-  every real street such as Old Court Mews.
-- **Should spaces and punctuation count where a name could mean two things?** They don't, so
-  `BP-1 (1).pdf` is BP-1-1's if that's registered, `100 Main St north elevation.pdf` is 100 Main St N's,
-  and N Ash St and Nash St are one street. `12 & 14 Oak St.pdf` is only 14's, by rule 5.
-- **Should a register with no column of related permits get a warning?** A heading that isn't known,
-  such as `Related Permit No.`, is ignored, and those relatives are then listed as strays.
-- **Should a home go by the permit's year, and pass over side folders?** If each year has its own
-  streets, a permit that slipped into another year is sent to that year's street. And in an office
-  that files by number, `Complaints/14 Oak St/` is offered as the home of 14 Oak Street's permit.
+None.
 
 ## Rules that must always hold
 1. The survey never changes, moves or removes anything.
@@ -38,8 +14,10 @@
    there on purpose.
 7. If part of the tree couldn't be read, I'm told, and the survey doesn't pass for a clean one.
 8. A house's folder that moved whole, and whose permits show its address, is reported once, with its
-   own street's folder as its home if there is one.
-9. Ignoring a town never makes two different streets into one.
+   own street's folder as its home if there is one. But one in a folder such as `Oak Street/Archive/`
+   or `Oak Street/2021/` on its own street is left alone, as is one that's only at the wrong level.
+9. Ignoring a town never makes two different streets into one. Where a town has no comma before it,
+   this rests on the guess that README.md describes.
 10. A permit's folder is never sent where it would be buried in an unrelated permit's, registered or
     not.
 
@@ -67,6 +45,7 @@
 - Case, accents, punctuation and the usual abbreviations (St, Ave, N) don't count. Nor do leading
   zeros, except in a permit number that starts with a digit. README.md has the exception for copies.
 - Only what's in the register is a clue, and a permit number needs its prefix. Dates are skipped.
+  README.md says how an unregistered permit's folder is known by its number's shape.
 - A permit number of digits alone counts after the word "permit". Otherwise it mustn't be one of the
   register's house numbers, and it needs two groups with five digits in all, or else has to start
   the name, have four digits and not be a year. One that could be a house's number, or a

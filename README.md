@@ -46,6 +46,11 @@ A home has a matching gap if the permit's folder is missing, a broken link still
 numbered series skips the stray's number, it lacks what at least half of the other permits have, or
 it's empty. NOTES.md has the finer rules.
 
+### Folders at the wrong level
+Some slips look just like a mixed way of filing. A house that was dragged out of its street to the top
+is left alone, as is a year with months in it that lies directly in another year. A year that was
+dragged into another street is listed permit by permit.
+
 ### Folders named by house number
 Beneath a street's folder, a folder called `14` is known for 14 Oak Street's if it's directly in Oak
 Street's folder, or if more than half of the permits' folders directly in it are registered there. So
@@ -139,23 +144,31 @@ street. And an ending that the rule doesn't know, such as Mews, is dropped with 
 row has Old Court in that town. If an address has a state and a ZIP code but no town, such an ending is
 taken for the town.
 
+Nor do other unknown words in an address get one. `12 Oak St Rear` and `12 A Oak St` are each read as
+a street of their own, so their permits are listed as strays in Oak Street's folder.
+
 ## What's proved, and what's tested
 The numbers are those of the rules in NOTES.md. The main claims are on `survey.findings` and in
 src/main.stet, and src/rules.stet defines their terms.
 
-Proved of the list, given the clues that were read from each name:
+Proved of the list, given the clues that were read from each name, which folders were taken for
+unregistered permits', and which permits' names or rows were found to give those:
 - Nothing is listed twice, or inside something else that's listed (2). The list is in order of score.
 - A subfolder whose name says nothing, in a permit's or an address's folder, is never listed on account
   of one folder in it (2). Nor is it listed if it holds something with just its owner's clues, outside
   any other owner's folder. An *owner* is the folder of a permit, an address or a street.
-- No link is listed (4). Nor is anything that names the nearest permit whose folder it's in, or a
-  relative of that permit (3).
-- A permit's folder in an unrelated permit's is listed, or is inside a folder that is, whatever lies
-  between them and whatever addresses their names give (6). So is a document whose only clue is a
-  permit, where its owner's only clue is an unrelated one. The exception is a link to it from a
-  permit or an address in its name, or from something that the register ties to those. A link to a
-  folder around it counts too, unless that's from a relative, an address or a street that belongs
-  with the other permit anyway.
+- No link is listed (4). Nor is anything that names the nearest registered permit whose folder it's
+  in, or a relative of that permit (3). Nor is a permit's folder whose name or row gives the
+  unregistered permit that it's in, unless that one is in a registered permit's folder.
+- Any other permit's folder in an unrelated permit's, registered or not, is listed, or is inside a
+  folder that is, whatever lies between them and whatever addresses their names give (6). So is a
+  document whose only clue is a permit, where its owner's only clue is an unrelated one. The exception
+  is a link to it from a permit or an address in its name, or from something that the register ties to
+  those. A link to a folder around it counts too, unless that's from a relative, an address or a street
+  that the register puts with the other permit anyway.
+- What's listed as a permit's own folder has a home that's in no permit's folder, or where the nearest
+  one is registered, and is its own or a relative's (10). That this one isn't buried itself, and that a
+  house or a year isn't sent where its permits would be, is only tested.
 - A house's folder is listed, or is inside a folder that is, if it's in what was taken for a house with
   no permits, or if the register shows that its owner has nothing to do with it (8). So is one whose
   permit, in a folder with no other clue, it has buried in an unrelated one. That house has to be a
@@ -183,13 +196,14 @@ Proved of the parts:
   their start (9). **The rest of rule 9 is only tested,** and has the limits under Towns.
 
 Only tested: reading the register and its marks, walking the tree and following its links, splitting
-names into words and finding every clue in them, telling which folders are houses, ranges or known by
-their contents, that a folder whose name says nothing is listed when it moved whole, that a named
-folder isn't listed in place of what was dropped in it, that a permit is found in a house with no
-permits, that a link excuses what it should, that no move buries a permit, years, loose papers, gaps,
-scores and the printed text.
+names into words and finding every clue in them, telling which folders are houses, ranges,
+unregistered permits' or known by their contents, that a folder whose name says nothing, or that's in
+an unregistered permit, is listed when it moved whole, that a named folder isn't listed in place of
+what was dropped in it, that a permit is found in a house with no permits, that a link excuses what it
+should, side folders, years, loose papers, gaps, scores, warnings and the printed text.
 
 The tests drag a permit, a subfolder or a document into every other permit under ten filing schemes,
 a house into every other street, house and permit, and a year into every other year's permits. They
-try rules 3, 6 and 8 on random registers and trees, and rule 9 on random registers of one town. They
-also run the built program on 50,000 real files. Indexes and sums are checked at run time.
+drag permits, houses and years into unregistered permits too. They try rules 3, 6, 8 and 10 on random
+registers and trees, and rule 9 on random registers of one town. They also run the built program on
+50,000 real files. Indexes and sums are checked at run time.
