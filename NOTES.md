@@ -95,7 +95,8 @@ None.
 - Under rules 2 and 8, a numbered house in an unregistered permit is listed in place of its permits.
   So is another house, a street or a folder with a number in its name, such as a year, if it holds two
   or more. None is if it holds something that belongs there.
-- A stray inside a stray folder isn't listed. The folder's report says to survey again after the move.
+- A stray inside a stray folder isn't listed, and has no say in that folder's home. The report says to
+  survey again after the move.
 - A loose document is a stray only if its permit has a folder. A loose folder also has to be of a
   kind that several permits have and its own lacks. So an inbox is left alone.
 - A permit in another year's folder is a stray only if nearly all the permits beside it have that

@@ -117,6 +117,7 @@ fn Guide.is_mere_subfolder(self, stray: Stray) -> Bool {
 // a street, so one on another shelf doesn't, and none stands in for a whole year.
 fn Guide.is_replaced(self, stray: Stray, shelf: Size) -> Bool {
   other = @office.folder_of(stray.subject, stray.at) else return false
+  if @office.places[stray.at].is_permit_folder() and @would_bury(stray, other) { return false }
   stray.subject is :permit(_)
     or (stray.cause is not :collection(..) and @office.tree.holds(shelf, other))
 }

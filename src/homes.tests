@@ -123,6 +123,7 @@ test "a permit that has no other folder leaves a gap" {
   expect gap_in(["BP-20-1/BP-20-2/"]) == :missing_folder
   expect first_home(["12 Oak St/BP-20-2/", "14 Oak St/a.pdf"]) == ("14 Oak St/", :missing_folder)
   expect gap_in(["BP-20-1/BP-20-2/", "BP-20-2/a.pdf"]) == :nothing_missing
+  expect gap_in(["BP-20-1/BP-20-2/", "BP-20-3/BP-20-2/a.pdf"]) == :missing_folder
   expect gap_in(["BP-20-1/BP-20-2.pdf"]) == :no_folder_yet
   expect gap_in(["BP-20-1/Plans/BP-20-2.pdf", "BP-20-3/Plans/"]) == :no_folder_yet
 }
