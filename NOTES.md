@@ -119,6 +119,7 @@ None.
 ### Homes and ranks
 - A permit's folder goes where a broken link expects it, or to its address's or street's folder, or
   beside the nearest number in its series, or beside the folder that it was dropped into.
+  README.md says when its own year comes before those folders, and which are passed over.
 - Under rule 10, a folder in an unrelated permit's is passed over even if it's listed itself, or is
   another folder of the same permit. So is an unregistered permit's, even for a relative, and as the
   place for a folder that doesn't exist yet. A street's folder that stays in any permit's is no home.

@@ -48,8 +48,8 @@ fn sites_around(office: Layout, at: Size) -> List<Size> {
   found
 }
 
-// Whether the folder is only for other papers, such as complaints: no permit is filed in it or
-// beside it, and nor is the one at `at` in a part of the office that files by address or street.
+// A folder with no permit in it or in a neighbor is taken to be for other papers, such as
+// complaints, unless the stray at `at` lies where the office files by address or street.
 fn Sites.is_side_folder(self, folder: Size, at: Size) -> Bool {
   not @permit_shelves.has(@office.tree.entries[folder].parent)
     and not @office.unlisted_hosts.has(at)
