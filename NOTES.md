@@ -4,22 +4,28 @@
 None.
 
 ## Rules that must always hold
-1. The survey never changes, moves or removes anything.
-2. A folder that moved whole is reported once, and nothing inside it is reported separately.
+1. The survey never changes, moves or removes anything. Nothing changes on disk without `--move`.
+2. A folder that moved whole is reported once, and nothing inside a listed folder is listed separately.
 3. What names the permit whose folder it's in, or a related permit, is never called a stray.
 4. A symbolic link is never called a stray, and the survey never wanders through one.
 5. A house number without its street never suggests a home.
 6. A permit's folder that's buried in an unrelated permit's folder is found, even if the outer one is
-   known only by its number's shape, unless its name also gives that permit or a link shows that it's
-   there on purpose.
+   known only by its number's shape, unless its name also gives that permit, a link shows that it's
+   there on purpose, or a clerk has kept it or a folder that excuses it.
 7. If part of the tree couldn't be read, I'm told, and the survey doesn't pass for a clean one.
 8. A house's folder that moved whole, and whose permits show its address, is reported once, with its
    own street's folder as its home if there is one. But one in a folder such as `Oak Street/Archive/`
-   or `Oak Street/2021/` on its own street is left alone, as is one that's only at the wrong level.
+   or `Oak Street/2021/` on its own street is left alone, as is one that's only at the wrong level,
+   and one that a clerk has kept or that a kept folder excuses.
 9. Ignoring a town never makes two different streets into one. Where a town has no comma before it,
    this rests on the guess that README.md describes.
 10. A permit's folder is never sent where it would be buried in an unrelated permit's, registered or
     not.
+11. A move never overwrites or loses anything, even if the run is killed or someone files under that
+    name meanwhile. README.md has the limits of network disks.
+12. Only a listed stray that's marked `move` is moved, only under `--move`, and never out of the tree
+    or through a link.
+13. Keeping a permit's folder never hides an unrelated permit's that's buried in it.
 
 ## Other rules
 ### The register
@@ -95,7 +101,7 @@ None.
 - Under rules 2 and 8, a numbered house in an unregistered permit is listed in place of its permits.
   So is another house, a street or a folder with a number in its name, such as a year, if it holds two
   or more. None is if it holds something that belongs there.
-- A stray inside a stray folder isn't listed, and has no say in that folder's home. The report says to
+- A stray inside a listed folder isn't listed, and has no say in that folder's home. The report says to
   survey again after the move.
 - A loose document is a stray only if its permit has a folder. A loose folder also has to be of a
   kind that several permits have and its own lacks. So an inbox is left alone.
@@ -141,3 +147,31 @@ None.
   year lower it. Of two that rank alike, the one with more files is first.
 - A numbered house with a matching gap always has high confidence.
 - Control characters and bytes that aren't UTF-8 are shown as �.
+
+### Decisions
+- Spaces around a heading or a decision don't count, but in a path they do, as does case. `.` is the
+  top, but `./BP-41` and `2021//BP-41` fit nothing. The `'` that `--csv` puts before `=` may be left off.
+- Two decided rows with the same path are a stray decided twice, even if they agree or it fits nothing.
+- A file with headings and no rows decides nothing.
+
+### Keeping
+- A kept folder excuses what agrees with the permit, address or street that it was listed for. One that
+  was listed for the folders that it holds, as a year is, excuses them all and what agrees with any.
+  An address in the name of a permit's folder doesn't count.
+- It never excuses what would be a stray wherever the folder lay, such as one of its permits in another
+  of them, or a paper that's listed as loose.
+- A keep is ignored, and isn't counted or carried on, if its entry is in a listed folder or is excused.
+- Keeping changes no other stray's home, gap or confidence.
+- The fresh survey reads the keeps' paths as they're written, and doesn't follow a folder that moved.
+
+### Moving
+- Each row is judged by where things lie after the earlier rows, but which folders are permits' is
+  settled by the first survey. Rows are taken even if that survey was incomplete.
+- As with a suggested home, a permit isn't moved into an unregistered permit, even a relative, or into
+  its own or a relative's folder while that's buried, even if it's kept.
+- That goes for every permit's folder in the stray, unless it's in a registered one that moves too. An
+  unregistered permit's folder may only go into a permit whose row or name gives it.
+- A folder that the survey ignores, such as `.snapshot`, is no home.
+- A stray that has turned into another kind of thing since the survey, such as a link, isn't on the list.
+- If the disk reports a failure though the stray has moved, the row says "Moved", with a warning.
+- A line that can't be printed, or a fresh survey that can't start, exits with 3.
