@@ -63,7 +63,7 @@ const list_separators = ascii_set(";,|\n")
 
 fn key_of(text: Str) -> Text { words.key_of(words.split(text)) }
 
-fn find_column(names: [Text], headings: [Text]) -> Size? {
+pub fn find_column(names: [Text], headings: [Text]) -> Size? {
   for heading in headings {
     if names.find_where(name => key_of(name) == heading) is some(column) { return column }
   }
