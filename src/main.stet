@@ -1,6 +1,7 @@
 import cli
 import io
 import system
+import ./decisions { Decisions }
 import ./layout { Layout }
 import ./register
 import ./report
@@ -9,12 +10,15 @@ import ./walk
 
 // Finds misfiled permit documents and dragged folders, and changes nothing.
 data Options {
-  register: cli.File,  // a CSV file with the columns permit, address and, optionally, related
-  folder: cli.File,    // the top of the office's tree
-  csv: Bool,           // print the list as CSV, for a spreadsheet
+  register: cli.File,    // a CSV file with the columns permit, address and, optionally, related
+  folder: cli.File,      // the top of the office's tree
+  csv: Bool,             // print the list as CSV, for a spreadsheet
+  decisions: cli.File?,  // that spreadsheet, with keep or move in its decision column
 }
 
-Options is cli.Cli { register as "REGISTER", folder as "FOLDER" }
+Options is cli.Cli {
+  register as "REGISTER", folder as "FOLDER", decisions as "--decisions FILE"
+}
 
 table Outcome  | exit_code: u8 {
   clean        | 0
@@ -25,11 +29,21 @@ table Outcome  | exit_code: u8 {
 
 fn warn(message: Str) { Log.line("strays: {system.unquoted_line(message)}") }
 
-fn read_register(file: cli.File) -> register.Register {
-  text = io.read(file.path()).into_text()
-    else fail register.Invalid { message: "it isn't UTF-8, so save it as \"CSV UTF-8\"" }
+// If the spreadsheet can't be read, says why and returns none.
+fn read_sheet<T: Owned>(file: cli.File, parse: fn(Str) -> T fails register.Invalid) -> T? {
+  {
+    text = io.read(file.path()).into_text()
+      else fail register.Invalid { message: "it isn't UTF-8, so save it as \"CSV UTF-8\"" }
 
-  register.parse(text)
+    parse(text)
+  } catch e {
+    match e {
+      register.Invalid(invalid) => warn("{file.text()}: {invalid.message}")
+      io.Error(error) => warn(error.unquoted())
+    }
+
+    return none
+  }
 }
 
 fn run(options: Options) -> Outcome {
@@ -50,16 +64,13 @@ fn run(options: Options) -> Outcome {
     last survey.findings returned listed and worded == listed
   }
 
-  known = read_register(options.register) catch e {
-    match e {
-      register.Invalid(invalid) => warn("{options.register.text()}: {invalid.message}")
-      io.Error(error) => warn(error.unquoted())
-    }
-
-    return :not_started
-  }
-
+  known = read_sheet(options.register, register.parse) else return :not_started
   for warning in known.warnings { warn("{options.register.text()}: {warning}") }
+
+  decided = match options.decisions {
+    some(file) => read_sheet(file, decisions.parse) else return :not_started
+    none => Decisions {}
+  }
 
   listing = walk.list(options.folder.path()) catch e {
     warn(e.unquoted())
@@ -71,7 +82,7 @@ fn run(options: Options) -> Outcome {
   }
 
   office = Layout(known, listing.tree)
-  found = survey.findings(office)
+  found = survey.findings(office, decided.keeps_in(listing.tree))
   text = if options.csv {
     report.as_csv(office, found)
   } else {
@@ -83,7 +94,7 @@ fn run(options: Options) -> Outcome {
     return :incomplete
   }
 
-  outcome(found.size, listing.problems.size)
+  outcome(found.count(finding => not finding.is_kept), listing.problems.size)
 }
 
 fn outcome(stray_count: Size, problem_count: Size) -> Outcome {

@@ -54,10 +54,10 @@ test "a name can't run in a terminal or a spreadsheet" with scenarios {
     write_file("office/=BP-20-1/BP-20-2\n\u{1b}[2J/scan.pdf", "")
     expect run_survey().stdout.contains("1. =BP-20-1/BP-20-2\u{fffd}\u{fffd}[2J/\n")
     expect run_command("--csv register.csv office").stdout
-      == "\u{feff}rank,confidence,stray,files,why,home,gap,detail,notes\r\n"
+      == "\u{feff}rank,confidence,stray,files,why,home,gap,detail,notes,decision\r\n"
         + "\"1\",\"high\",\"'=BP-20-1/BP-20-2\u{fffd}\u{fffd}[2J/\",\"1\","
         + `"its name says BP-20-2 (14 Oak Street), but it's filed under BP-20-1 (12 Oak Street)",`
-        + `"./","yes","its folder is missing there",""`
+        + `"./","yes","its folder is missing there","",""`
         + "\r\n"
   })
 }
@@ -446,4 +446,126 @@ test "a second download stays with its permit" with scenarios {
   expect_survey(register_text, paths, 0, [
     "No likely strays among 3 files in 2 folders (2 matched to the register).",
   ])
+}
+
+const decided_register = """
+  permit,address,related
+  BP-2021-0041,12 Oak Street,
+  BP-2021-0042,14 Oak Street,
+  BP-2021-0043,12 Elm Road,
+  BP-2021-0044,9 Mill Lane,
+  """
+
+// Each file holds the path that it starts at.
+fn with_files(paths: [Text], scene: fn()) {
+  scenarios.run(main, autostart: false, files: [("register.csv", decided_register)], () => {
+    for path in paths { write_file("office/{path}", path) }
+    scene()
+  })
+}
+
+fn decide(rows: [Text]) {
+  write_file("decisions.csv", "stray,home,decision\n" + rows.join("\n"))
+}
+
+fn run_decided(options: Str = "") -> CommandResult {
+  run_command("--decisions decisions.csv {options} register.csv office")
+}
+
+fn printed(exit_code: u8, lines: [Text]) -> CommandResult {
+  CommandResult { exit_code, stdout: lines.join("\n") + "\n" }
+}
+
+test "kept strays aren't listed, and other keeps are ignored" with scenarios {
+  paths: List<Text> = [
+    "BP-2021-0041/fee.pdf",
+    "BP-2021-0041/Notice to 14 Oak St.pdf",
+    "BP-2021-0041/Precedent/BP-2021-0043 plan.pdf",
+    "BP-2021-0041/Precedent/BP-2021-0043 ruling.pdf",
+    "BP-2021-0042/fee.pdf",
+    "BP-2021-0043/fee.pdf",
+  ]
+  with_files(paths, () => {
+    write_file(
+      "decisions.csv",
+      "\u{feff}rank;stray;home;decision\r\n"
+        + "1;BP-2021-0041/Precedent;BP-2021-0043/;Keep\r\n"
+        + "2;BP-2021-0041/Notice to 14 Oak St.pdf;BP-2021-0042/;keep\r\n"
+        + "3;BP-2021-0043/gone.pdf;BP-2021-0042/;keep\r\n",
+    )
+    expect run_decided() == printed(0, [
+      "No likely strays among 6 files in 4 folders (3 matched to the register).",
+      "Kept as decided: 2.",
+    ])
+  })
+}
+
+test "a permit that's buried in a kept one is listed" with scenarios {
+  paths: List<Text> = [
+    "BP-2021-0041/fee.pdf",
+    "BP-2021-0041/BP-2021-0042/fee.pdf",
+    "BP-2021-0041/BP-2021-0042/BP-2021-0043/fee.pdf",
+  ]
+  with_files(paths, () => {
+    decide([
+      "BP-2021-0041/BP-2021-0042/,./,keep",
+      "BP-2021-0041/BP-2021-0042/BP-2021-0043/,./,move",
+    ])
+    expect run_decided() == printed(1, [
+      "1 likely stray among 3 files in 3 folders (3 matched to the register).",
+      "Kept as decided: 1.",
+      "",
+      "1. BP-2021-0041/BP-2021-0042/BP-2021-0043/",
+      "   What: a folder with 1 file, high confidence",
+      "   Why:  its name says BP-2021-0043 (12 Elm Road), but it's filed under BP-2021-0042 (14 Oak Street)",
+      "   Home: ./",
+      "   Gap:  yes, its folder is missing there",
+    ])
+  })
+}
+
+test "the next spreadsheet carries on keeps, and not moves" with scenarios {
+  paths: List<Text> = [
+    "BP-2021-0041/fee.pdf",
+    "BP-2021-0041/Notice to 14 Oak St.pdf",
+    "BP-2021-0042/fee.pdf",
+    "BP-2021-0043/fee.pdf",
+    "BP-2021-0043/BP-2021-0041 letter.pdf",
+  ]
+  with_files(paths, () => {
+    decide([
+      "BP-2021-0041/Notice to 14 Oak St.pdf,BP-2021-0042/,keep",
+      "BP-2021-0043/BP-2021-0041 letter.pdf,BP-2021-0041/,move",
+    ])
+    next = run_decided("--csv")
+    expect next == printed(1, [
+      "\u{feff}rank,confidence,stray,files,why,home,gap,detail,notes,decision\r",
+      "1,medium,BP-2021-0043/BP-2021-0041 letter.pdf,1,\"its name says BP-2021-0041 (12 Oak Street), but it's filed under BP-2021-0043 (12 Elm Road)\",BP-2021-0041/,no,nothing like it seems to be missing there,,\r",
+      ",medium,BP-2021-0041/Notice to 14 Oak St.pdf,1,\"its name says 14 Oak Street, but it's filed under BP-2021-0041 (12 Oak Street)\",BP-2021-0042/,no,nothing like it seems to be missing there,,keep\r",
+    ])
+
+    write_file("decisions.csv", next.stdout)
+    expect run_decided("--csv") == next
+  })
+}
+
+test "the count of keeps ends the summary, even of an incomplete survey" with scenarios {
+  with_files(["BP-2021-0041/BP-2021-0042.pdf", "Locked/a.pdf"], () => {
+    main_host().edit_disk(disk => disk.denied = ["office/Locked"])
+    decide(["BP-2021-0041/BP-2021-0042.pdf,,keep"])
+    result = run_decided()
+    expect result.exit_code == 3 and result.stdout.ends_with("may be more.\nKept as decided: 1.\n")
+  })
+}
+
+test "a survey doesn't start with decisions that can't be read" with scenarios {
+  with_office(() => {
+    expect run_decided() == refusal("decisions.csv: no such file or folder")
+
+    write_file("decisions.csv", [0xff, 0xfe])
+    expect run_decided() == refusal(`decisions.csv: it isn't UTF-8, so save it as "CSV UTF-8"`)
+
+    decide(["a/,./,keep", "a,./,move"])
+    expect run_decided() == refusal("decisions.csv: line 3: a was already decided on line 2")
+  })
 }

@@ -122,8 +122,12 @@ fn summary(office: Layout, stray_count: Int, is_complete: Bool) -> Text {
 pub fn as_text(office: Layout, findings: [Finding], is_complete: Bool) -> Text {
   proved require every finding in findings { rules.can_be_worded(office, finding.stray) }
 
-  var text = summary(office, findings.size, is_complete)
-  for index, finding in findings {
+  listed = findings.filter(finding => not finding.is_kept)
+  kept_count = findings.size - listed.size
+  var text = summary(office, listed.size, is_complete)
+  if kept_count > 0 { text.add("Kept as decided: {kept_count.with_commas()}.\n") }
+
+  for index, finding in listed {
     var lines: List<Text> = [
       "{index + 1}. {office.tree.path(finding.stray.at)}",
       "   What: {what(office, finding)}, {finding.confidence().name} confidence",
@@ -141,27 +145,39 @@ pub fn as_text(office: Layout, findings: [Finding], is_complete: Bool) -> Text {
   text
 }
 
+// A kept stray has no rank.
+fn csv_row(office: Layout, finding: Finding, rank: Str) -> List<Text> {
+  proved require rules.can_be_worded(office, finding.stray)
+
+  cells: List<Text> = [
+    rank,
+    finding.confidence().name,
+    office.tree.path(finding.stray.at),
+    "{finding.file_count}",
+    why(office, finding.stray),
+    office.tree.path(finding.home.folder),
+    gap_answer(finding),
+    gap_detail(office, finding),
+    notes(finding).join("; "),
+    if finding.is_kept { "keep" } else { "" },
+  ]
+
+  cells.map(cell => printf.replace_control_chars(cell))
+}
+
 pub fn as_csv(office: Layout, findings: [Finding]) -> Text {
   proved require every finding in findings { rules.can_be_worded(office, finding.stray) }
 
   var writer = csv.Writer.for_people(',')
   writer.write_row([
-    "rank", "confidence", "stray", "files", "why", "home", "gap", "detail", "notes",
+    "rank", "confidence", "stray", "files", "why", "home", "gap", "detail", "notes", "decision",
   ])
-  for index, finding in findings {
-    cells: List<Text> = [
-      "{index + 1}",
-      finding.confidence().name,
-      office.tree.path(finding.stray.at),
-      "{finding.file_count}",
-      why(office, finding.stray),
-      office.tree.path(finding.home.folder),
-      gap_answer(finding),
-      gap_detail(office, finding),
-      notes(finding).join("; "),
-    ]
+  for index, finding in findings.filter(finding => not finding.is_kept) {
+    writer.write_row(csv_row(office, finding, "{index + 1}"))
+  }
 
-    writer.write_row(cells.map(cell => printf.replace_control_chars(cell)))
+  for finding in findings {
+    if finding.is_kept { writer.write_row(csv_row(office, finding, "")) }
   }
 
   // Without the byte-order mark, Excel garbles accented names.

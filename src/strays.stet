@@ -1,5 +1,6 @@
 // Finds the highest point at which each branch stops agreeing with its surroundings.
 import ./carriers
+import ./keeps { Kept }
 import ./layout { Layout }
 import ./leanings { Leaning }
 import ./register { Subject }
@@ -230,8 +231,9 @@ fn judge(office: Layout, misdated: Map<Size, Misplaced>, at: Size) -> Stray? {
   if office.is_unfiled(at) { judge_loose(office, at) } else { none }
 }
 
-// Returns the strays in the tree's order. None of them is inside another.
-pub fn find(office: Layout) -> List<Stray> {
+// Returns the strays in the tree's order, including those in `to_keep`. Only a kept one has others
+// inside it.
+pub fn find(office: Layout, to_keep: Set<Size> = Set()) -> List<Stray> {
   claim every stray in result { rules.can_be_homed(office, stray) }
   claim every stray in result { rules.can_be_worded(office, stray) }
   claim every stray in result { rules.is_listed_as_house(office, stray) }
@@ -254,17 +256,25 @@ pub fn find(office: Layout) -> List<Stray> {
 
   misdated = years.find(office)
   var strays = List<Stray>(), at: Size = 1
+  var kept_around = List<Kept>()
   while at < office.tree.entries.size {
     invariant every stray in strays {
       stray.at < office.tree.entries.size and office.tree.entries[stray.at].end <= at
     }
 
-    if judge(office, misdated, at) is some(stray) {
+    kept_around.retain(kept => office.tree.holds(kept.at, at))
+    if judge(office, misdated, at) is some(stray)
+        and not kept_around.any(kept => kept.excuses(office, stray)) {
       strays.push(stray)
-      at = office.tree.entries[at].end
-    } else {
-      at += 1
+      if not to_keep.has(at) {
+        at = office.tree.entries[at].end
+        continue
+      }
+
+      kept_around.push(Kept(office, stray))
     }
+
+    at += 1
   }
 
   strays

@@ -11,6 +11,7 @@ pub data Finding {
   file_count: Int,
   // Whether something in the folder will still be out of place after the folder is moved.
   is_mixed: Bool,
+  is_kept: Bool,  // whether a clerk has decided that it stays, so that it isn't listed
 }
 
 pub type Confidence = high | medium | low
@@ -87,7 +88,7 @@ fn is_mixed(office: Layout, stray: Stray) -> Bool {
   false
 }
 
-fn examine(office: Layout, guide: Guide, stray: Stray) -> Finding {
+fn examine(office: Layout, guide: Guide, stray: Stray, is_kept: Bool) -> Finding {
   proved require identical(guide.office, office) and guide.inventory.strays.has(stray.at)
   proved require rules.can_be_homed(office, stray) and rules.is_listed_as_house(office, stray)
   proved require office.knows_streets()
@@ -106,12 +107,13 @@ fn examine(office: Layout, guide: Guide, stray: Stray) -> Finding {
     score: signs(office, stray, home).sum(sign => sign.points),
     file_count: office.tree.file_count(stray.at),
     is_mixed: is_mixed(office, stray),
+    is_kept,
   }
 }
 
 // Returns the likeliest stray first. Of two that are as likely, the one that hides more files
 // leads.
-pub fn findings(office: Layout) -> List<Finding> {
+pub fn findings(office: Layout, to_keep: Set<Size> = Set()) -> List<Finding> {
   proved require office.knows_streets()
 
   // Nothing is reported twice, or inside something else that's reported.
@@ -158,9 +160,9 @@ pub fn findings(office: Layout) -> List<Finding> {
   claim every finding in result { rules.can_be_worded(office, finding.stray) }
   claim every i in 1..result.size { result[i - 1].score >= result[i].score }
 
-  found = strays.find(office)
+  found = strays.find(office, to_keep)
   guide = Guide(office, found)
   found
-    .map(stray => examine(office, guide, stray))
+    .map(stray => examine(office, guide, stray, to_keep.has(stray.at)))
     .sorted_by(finding => (-finding.score, -finding.file_count))
 }
