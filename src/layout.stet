@@ -96,15 +96,20 @@ fn Layout.note_tied_folders(edit self) {
   for at in 1..@places.size {
     if not @places[at].is_permit_folder() { continue }
     host = @unregistered_host(at) else continue
-    var texts: List<Text> = [@tree.entries[at].name]
-    for own in @subjects(at) {
-      if own is :permit(permit) {
-        texts.extend(@register.permits[permit].unregistered_relatives)
-      }
-    }
-
-    if texts.any(text => @unregistered.is_named_by(host, text)) { _ = @tied_folders.add(at) }
+    if @gives_number_of(at, host) { _ = @tied_folders.add(at) }
   }
+}
+
+// Whether the name or the row of the permit's folder at `at` gives that unregistered permit.
+fn Layout.gives_number_of(self, at: Size, other: Size) -> Bool {
+  var texts: List<Text> = [@tree.entries[at].name]
+  for own in @subjects(at) {
+    if own is :permit(permit) {
+      texts.extend(@register.permits[permit].unregistered_relatives)
+    }
+  }
+
+  texts.any(text => @unregistered.is_named_by(other, text))
 }
 
 // A link in a permit's folder, or one that stands in for that folder on a shelf, shows that someone
@@ -351,6 +356,15 @@ fn Layout.is_related_to(self, owner: Size, permit: PermitId) -> Bool {
 
 fn Layout.names_relative_of(self, at: Size, owner: Size) -> Bool {
   @subjects(at).any(own => own is :permit(permit) and @is_related_to(owner, permit))
+}
+
+// Whether the permit's folder at `at`, registered or not, is `owner`'s permit's or a relative's.
+pub fn Layout.is_kin(self, at: Size, owner: Size) -> Bool {
+  if @places[at].is_permit_folder() {
+    @names_relative_of(at, owner)
+  } else {
+    @gives_number_of(owner, at)
+  }
 }
 
 // The unregistered permit whose folder the entry is in, unless a registered one's is nearer.

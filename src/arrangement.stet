@@ -1,0 +1,80 @@
+// Where the surveyed entries lie, now that some strays have been moved.
+import ./layout { Layout }
+import ./tree
+
+pub type Arrangement {
+  pub readonly office: read Layout,
+  homes: Map<Size, Size> = Map(),           // by the stray that was moved there
+  arrivals: Map<Size, List<Size>> = Map(),  // the same strays, by home
+}
+
+pub fn Arrangement.new(office: Layout) -> Arrangement { Arrangement { office } }
+
+pub fn Arrangement.note_move(edit self, stray: Size, home: Size) {
+  require not @homes.has(stray)
+
+  @homes[stray] = home
+  @arrivals.get_or_insert(home, []).push(stray)
+}
+
+fn Arrangement.parent(self, at: Size) -> Size {
+  @homes.get(at) else @office.tree.entries[at].parent
+}
+
+// The entry and the folders around it, nearest first, without the top.
+fn Arrangement.chain(self, at: Size) -> List<Size> {
+  var chain = List<Size>(), above = at
+  while above != tree.top {
+    chain.push(above)
+    above = @parent(above)
+  }
+
+  chain
+}
+
+// Whether `inner` is the stray, or is anywhere below it.
+pub fn Arrangement.holds(self, stray: Size, inner: Size) -> Bool { @chain(inner).has(stray) }
+
+// The names that lead from the top to the entry.
+pub fn Arrangement.route(self, at: Size) -> List<Text> {
+  @chain(at).reversed().map(step => @office.tree.entries[step].name)
+}
+
+// The permits' folders that move with the stray, but for those in a registered one that moves too.
+fn Arrangement.permits_in(self, stray: Size) -> List<Size> {
+  var permits = List<Size>(), pending: List<Size> = [stray]
+  while pending.pop() is some(at) {
+    if @office.is_any_permit(at) { permits.push(at) }
+    if @office.places[at].is_permit_folder() { continue }
+
+    // Nothing has left the stray, since nothing in it is listed.
+    pending.append(@office.tree.children(at))
+    if @arrivals.get(at) is some(arrived) { pending.extend(arrived) }
+  }
+
+  permits
+}
+
+// Whether the permit's folder is still buried as it was when surveyed. No move buries one anew.
+// `around` has the permits' folders that it's now in, nearest first.
+fn Arrangement.is_still_buried(self, permit: Size, around: [Size]) -> Bool {
+  nearest = around.first() else return false
+  registered = around.first_where(outer => @office.places[outer].is_permit_folder())
+  @office.unregistered_objector(permit) == nearest
+    or (@office.is_buried_permit(permit) and @office.places[permit].permit_host == registered)
+}
+
+// Whether moving the stray to `home` would bury a permit's folder. This is `Layout.would_bury`, for
+// things as they now lie.
+pub fn Arrangement.would_bury(self, stray: Size, home: Size) -> Bool {
+  hosts = @chain(home).filter(at => @office.is_any_permit(at))
+  nearest = hosts.first() else return false
+  permits = @permits_in(stray)
+  if permits.is_empty() { return false }
+
+  for index, host in hosts {
+    if @is_still_buried(host, hosts[index + 1..]) { return true }
+  }
+
+  @office.unregistered.has(nearest) or not permits.all(at => @office.is_kin(at, nearest))
+}

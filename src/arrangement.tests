@@ -1,0 +1,63 @@
+import ./decisions { Lookup }
+import ./register
+import ./samples
+
+// Whether the last move would bury a permit, after the others. Each is "STRAY to HOME", as
+// surveyed.
+fn buries(moves: [Text], other_paths: [Text] = []) -> Bool {
+  paths = moves.flat_map(move => move.split_text(" to ").map(path => copy path))
+  known = register.parse("{samples.register_text}\nPL-22-1,1 Mill Lane,BP-19-7")
+  names = samples.tree_of(paths.filter(path => path != "./") + other_paths)
+  (office, lookup) = (Layout(known, names), Lookup(names, paths))
+  entries = paths.map(path => lookup.entry(path) else panic("it's in the tree"))
+
+  var now = Arrangement(office), would_bury = false
+  for pair in entries.chunks(2) {
+    expect not would_bury
+    would_bury = now.would_bury(pair[0], pair[1])
+    now.note_move(pair[0], pair[1])
+  }
+
+  would_bury
+}
+
+test "a permit may go to a shelf, an address, its own folder or a relative's" {
+  home = each("./", "2020/", "7 Elm Rd/", "BP-20-1/Plans/", "EL-21-1/")
+  expect not buries(["BP-20-3/BP-20-1/ to {home}"])
+}
+
+test "but not into a stranger's, whatever lies between" {
+  home = each("BP-20-2/", "BP-20-4/", "BP-19-7/", "BP-20-2/12 Oak St/", "EL-21-1/BP-19-7/Plans/")
+  expect buries(["BP-20-3/BP-20-1/ to {home}"])
+  expect not buries(["BP-20-3/BP-20-1.pdf to {home}"])
+}
+
+test "every permit that a folder brings counts, unless it's in another that moves" {
+  move = "BP-20-3/Old/ to BP-20-1/"
+  expect not buries([move], ["BP-20-3/Old/EL-21-1/BP-20-2/"])
+  expect buries([move], ["BP-20-3/Old/EL-21-1/", "BP-20-3/Old/More/{each("BP-20-2", "BP-19-7")}/"])
+}
+
+test "so does one that an earlier row put there" {
+  expect not buries(["7 Elm Rd/14 Oak St/ to BP-20-1/"])
+  expect buries(["BP-20-3/BP-20-2/ to 7 Elm Rd/14 Oak St/", "7 Elm Rd/14 Oak St/ to BP-20-1/"])
+}
+
+test "a home is judged by where it now lies" {
+  (house, into_house) = ("BP-20-3/14 Oak St/", "BP-20-1/BP-20-2/ to BP-20-3/14 Oak St/")
+  expect buries([into_house])
+  expect not buries(["{house} to ./", into_house])
+  expect buries(["7 Elm Rd/Photos/ to BP-20-4/", "BP-20-1/BP-20-2/ to 7 Elm Rd/Photos/"])
+}
+
+test "a relative's folder is no home until it's dug out itself" {
+  relative = each("BP-20-2/BP-20-1/", "BP-19-7/BP-20-1/")
+  expect buries(["BP-20-3/EL-21-1/ to {relative}"])
+  expect not buries(["{relative} to ./", "BP-20-3/EL-21-1/ to {relative}"])
+}
+
+test "an unregistered permit goes only into one that marks it, and takes in none" {
+  expect buries(["7 Elm Rd/BP-19-7 14 Oak St/ to BP-20-2/"])
+  expect not buries(["7 Elm Rd/BP-19-7 14 Oak St/ to PL-22-1/"])
+  expect buries(["BP-20-1/PL-22-1/ to BP-19-7/"])
+}
