@@ -1,7 +1,9 @@
 # Notes
 
 ## Open questions
-None.
+- Does any office name its register through a link that lies in the tree and leads out of it? Now that
+  the program may edit the tree, Stet refuses such a path, even without `--move`, and the run exits
+  with 2. The file's own path works. Only `may read anything` in package.stet would allow the link.
 
 ## Rules that must always hold
 1. The survey never changes, moves or removes anything. Nothing changes on disk without `--move`.

@@ -3,18 +3,22 @@ import io
 import system
 import ./decisions { Decisions }
 import ./layout { Layout }
-import ./register
+import ./moves
+import ./register { Register }
 import ./report
 import ./survey
 import ./walk
 
-// Finds misfiled permit documents and dragged folders, and changes nothing.
+// Finds misfiled permit documents and dragged folders. It changes nothing without --move.
 data Options {
   register: cli.File,    // a CSV file with the columns permit, address and, optionally, related
   folder: cli.File,      // the top of the office's tree
   csv: Bool,             // print the list as CSV, for a spreadsheet
   decisions: cli.File?,  // that spreadsheet, with keep or move in its decision column
+  move: Bool,            // move the strays that are marked move, and then survey again
 }
+  where not move or decisions is not none, "--move needs --decisions",
+    not (move and csv), "--move can't be used with --csv"
 
 Options is cli.Cli {
   register as "REGISTER", folder as "FOLDER", decisions as "--decisions FILE"
@@ -24,7 +28,7 @@ table Outcome  | exit_code: u8 {
   clean        | 0
   found_strays | 1
   not_started  | 2
-  incomplete   | 3  // part of the tree couldn't be read, or the list couldn't be written
+  incomplete   | 3  // part of the tree couldn't be read, output was lost or a row was left
 }
 
 fn warn(message: Str) { Log.line("strays: {system.unquoted_line(message)}") }
@@ -46,7 +50,21 @@ fn read_sheet<T: Owned>(file: cli.File, parse: fn(Str) -> T fails register.Inval
   }
 }
 
-fn run(options: Options) -> Outcome {
+// Warns of each part of the tree that can't be read, and returns none if that's the top.
+fn read_tree(top: Path) -> walk.Listing? {
+  listing = walk.list(top) catch e {
+    warn(e.unquoted())
+    return none
+  }
+
+  for problem in listing.problems {
+    warn("couldn't read {listing.tree.path(problem.at)}: {problem.reason}")
+  }
+
+  listing
+}
+
+fn report_survey(options: Options, known: Register, decided: Decisions) -> Outcome {
   // A survey that missed part of the tree never passes for a whole one.
   claim if result is :clean | :found_strays { walk.list returned walk.Listing { problems: [], .. } }
 
@@ -64,23 +82,7 @@ fn run(options: Options) -> Outcome {
     last survey.findings returned listed and worded == listed
   }
 
-  known = read_sheet(options.register, register.parse) else return :not_started
-  for warning in known.warnings { warn("{options.register.text()}: {warning}") }
-
-  decided = match options.decisions {
-    some(file) => read_sheet(file, decisions.parse) else return :not_started
-    none => Decisions {}
-  }
-
-  listing = walk.list(options.folder.path()) catch e {
-    warn(e.unquoted())
-    return :not_started
-  }
-
-  for problem in listing.problems {
-    warn("couldn't read {listing.tree.path(problem.at)}: {problem.reason}")
-  }
-
+  listing = read_tree(options.folder.path()) else return :not_started
   office = Layout(known, listing.tree)
   found = survey.findings(office, decided.keeps_in(listing.tree))
   text = if options.csv {
@@ -89,7 +91,8 @@ fn run(options: Options) -> Outcome {
     report.as_text(office, found, listing.problems.is_empty())
   }
 
-  io.with_stdout(add => add(text)) catch e {
+  // A closed pipe ends a mere survey quietly, but after moves the exit code has to be ours.
+  (if options.move { io.write_stdout(text) } else { io.with_stdout(add => add(text)) }) catch e {
     warn("the list is incomplete: {e.unquoted()}")
     return :incomplete
   }
@@ -97,12 +100,51 @@ fn run(options: Options) -> Outcome {
   outcome(found.count(finding => not finding.is_kept), listing.problems.size)
 }
 
+fn move_and_report(options: Options, known: Register, decided: Decisions) -> Outcome {
+  top = io.Folder.open_to_edit(options.folder.path()) catch e {
+    warn(e.unquoted())
+    return :not_started
+  }
+
+  // The first survey ends with this block, so that two are never in memory at once.
+  is_complete = {
+    listing = read_tree(options.folder.path()) else return :not_started
+    office = Layout(known, listing.tree)
+    found = survey.findings(office, decided.keeps_in(listing.tree))
+    are_all_moved = moves.carry_out(top, office, found, decided.moves) catch e {
+      warn("stopped, since a line couldn't be printed: {e.unquoted()}")
+      return :incomplete
+    }
+
+    are_all_moved and listing.problems.is_empty()
+  }
+
+  fresh = report_survey(options, known, decided)
+  if is_complete and fresh is not :not_started { fresh } else { :incomplete }
+}
+
+fn run(options: Options) -> Outcome {
+  known = read_sheet(options.register, register.parse) else return :not_started
+  for warning in known.warnings { warn("{options.register.text()}: {warning}") }
+
+  decided = match options.decisions {
+    some(file) => read_sheet(file, decisions.parse) else return :not_started
+    none => Decisions {}
+  }
+
+  if options.move {
+    move_and_report(options, known, decided)
+  } else {
+    report_survey(options, known, decided)
+  }
+}
+
 fn outcome(stray_count: Size, problem_count: Size) -> Outcome {
   if problem_count > 0 { :incomplete } else if stray_count > 0 { :found_strays } else { :clean }
 }
 
 fn main() -> u8 {
-  claim never uses files except [files.read]
+  claim never uses files except [files.read, io.Folder.open_to_edit, io.Folder.rename_new]
   claim if run called {
     (result == 0) == (run returned :clean) and (result == 1) == (run returned :found_strays)
   }
