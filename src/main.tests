@@ -1,5 +1,6 @@
 // These tests run the real main on a simulated machine.
-import server/scenarios { CommandResult, main_host, run_command, write_file }
+import sim
+import server/scenarios { CommandResult, main_host, read_file, run_command, write_file }
 import ./samples
 
 fn with_office(scene: fn()) {
@@ -707,5 +708,102 @@ test "with no rows to move, there's only the report" with scenarios {
   with_office(() => {
     decide([])
     expect run_decided("--move") == run_survey()
+  })
+}
+
+test "an incomplete survey still moves, and exits with 3" with scenarios {
+  with_files(["BP-2021-0041/BP-2021-0042/fee.pdf", "Locked/a.pdf"], () => {
+    main_host().edit_disk(disk => disk.denied = ["office/Locked"])
+    decide(["BP-2021-0041/BP-2021-0042,.,move"])
+    result = run_decided("--move")
+    expect result.exit_code == 3 and result.stdout.starts_with("Moved ")
+  })
+}
+
+const fee = "BP-2021-0041/BP-2021-0042/fee.pdf"
+const roof = "BP-2021-0043/BP-2021-0042 roof.pdf"
+
+// The permit goes to the top, and then its paper follows it.
+fn with_two_moves(scene: fn()) {
+  with_files([fee, roof], () => {
+    decide(["BP-2021-0041/BP-2021-0042/,./,move", "{roof},BP-2021-0041/BP-2021-0042/,move"])
+    scene()
+  })
+}
+
+// How many of the places that those moves could reach have a file with these contents.
+fn copies_of(contents: Str) -> Int {
+  ["BP-2021-0041/BP-2021-0042", "BP-2021-0042", "BP-2021-0043"].sum(folder => {
+    ["fee.pdf", "BP-2021-0042 roof.pdf"].count(
+      name => read_file("office/{folder}/{name}") == contents
+    )
+  })
+}
+
+test "a line that can't be printed stops the moves" with scenarios {
+  with_two_moves(() => {
+    process = scenarios.start_command(
+      "--decisions decisions.csv --move register.csv office",
+      has_piped_output: true,
+    )
+
+    process.close_output()
+    expect process.wait_for_exit(1m) == 3
+    expect read_file("office/BP-2021-0042/fee.pdf") == fee and read_file("office/{roof}") == roof
+  })
+}
+
+const operation_limit = 120
+
+// Runs the moves, and calls `meanwhile` before one of their file operations, trying each in turn.
+fn interrupt_moves(meanwhile: concurrent fn(Int)) -> CommandResult {
+  operation = each(1..=operation_limit)
+  (result, interruption) = sim.pause_at_file_operation(
+    operation,
+    1m,
+    () => run_decided("--move"),
+    caller => meanwhile(caller),
+  )
+  if operation == operation_limit { expect interruption is none }
+  result
+}
+
+test "a kill at any moment leaves each file in just one place" with scenarios {
+  with_two_moves(() => {
+    _ = interrupt_moves(caller => sim.kill(caller))
+    expect copies_of(fee) == 1 and copies_of(roof) == 1
+  })
+}
+
+test "a failing disk loses nothing, even if the power is then cut" with scenarios {
+  with_two_moves(() => {
+    result = simulate(() => run_decided("--move"))
+    expect copies_of(fee) >= 1 and copies_of(roof) >= 1
+
+    // An old name can come back only if the move couldn't be saved.
+    if result.exit_code == 0 and result.stderr == "" {
+      expect copies_of(fee) + copies_of(roof) == 2
+    }
+  })
+}
+
+test "what someone files under that name meanwhile is never overwritten" with scenarios {
+  with_two_moves(() => {
+    path = "office/BP-2021-0042/BP-2021-0042 roof.pdf"
+    _ = interrupt_moves(_ => if read_file(path) is none {
+      write_file(path, "new")
+      write_file("filed", "")
+    })
+
+    expect copies_of(fee) == 1 and copies_of(roof) == 1
+    expect read_file(path) == if read_file("filed") is none { roof } else { "new" }
+  })
+}
+
+test "two runs at once lose nothing" with scenarios {
+  with_two_moves(() => {
+    _ = interrupt_moves(_ => { _ = run_decided("--move") })
+    expect read_file("office/BP-2021-0042/fee.pdf") == fee
+    expect copies_of(fee) == 1 and copies_of(roof) == 1
   })
 }

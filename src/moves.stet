@@ -31,7 +31,9 @@ fn rename(top: io.Folder, from: Str, to: Str, is_folder: Bool) {
     // A disk may fail only as it saves a move that it has made.
     has_moved = top.stat(to) is some(there) and there.is_same_file(stray) and not top.exists(from)
     if has_moved {
-      Log.line("strays: the disk failed after moving {to}, so a power cut may undo that move")
+      Log.line(
+        "strays: the disk failed after moving {to}, so a power cut may bring its old name back"
+      )
     } else if e.reason is :exists {
       fail Refusal.name_taken
     } else {
