@@ -4,6 +4,9 @@
 - Does any office name its register through a link that lies in the tree and leads out of it? Now that
   the program may edit the tree, Stet refuses such a path, even without `--move`, and the run exits
   with 2. The file's own path works. Only `may read anything` in package.stet would allow the link.
+- Should its contents ever make an unregistered permit's folder a registered one's? If `BP-19-7/` holds
+  only `BP-20-1.pdf` and a relative's folder, and BP-20-1 has no folder, it's taken for BP-20-1's. The
+  relative then stays by rule 3, though rule 6 would list it.
 
 ## Rules that must always hold
 1. The survey never changes, moves or removes anything. Nothing changes on disk without `--move`.

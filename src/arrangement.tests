@@ -61,3 +61,8 @@ test "an unregistered permit goes only into one that marks it, and takes in none
   expect not buries(["7 Elm Rd/BP-19-7 14 Oak St/ to PL-22-1/"])
   expect buries(["BP-20-1/PL-22-1/ to BP-19-7/"])
 }
+
+test "a home isn't blamed for a permit that already lay in the unregistered one that moves" {
+  folder = "BP-20-1/BP-19-7 9 Elm Rd/"
+  expect not buries(["{folder} to ./"], ["{folder}EL-21-1/"])
+}

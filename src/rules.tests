@@ -1,6 +1,7 @@
 // Tries the rules of NOTES.md on random registers and trees. A name here is built from what it
 // means, so these tests know the truth without reading names or finding hosts as the program does.
 import random { Rng }
+import ./arrangement { Arrangement }
 import ./layout { Layout }
 import ./register
 import ./report
@@ -38,14 +39,18 @@ fn World.relates(self, a: Int, b: Int) -> Bool {
 
 data Move { path: Text, home: Text }
 
-fn World.survey(self, paths: [Text]) -> List<Move> {
+fn World.register(self) -> register.Register {
   var text = "permit,address,related\n"
   for permit, house in @houses {
     related = @marks.filter(mark => mark.0 == permit).map(mark => "BP-{mark.1}").join(";")
     text.add("BP-{permit},{house?.address() else ""},{related}\n")
   }
 
-  (known, names) = (register.parse(text), samples.tree_of(paths))
+  register.parse(text)
+}
+
+fn World.survey(self, paths: [Text]) -> List<Move> {
+  (known, names) = (@register(), samples.tree_of(paths))
   office = Layout(known, names)
   found = survey.findings(office)
   expect report.as_text(office, found, true).count("Why:") == found.size
@@ -169,6 +174,96 @@ test "buried permits are found, relatives are spared, and no move buries a permi
     items = world.draw_tree(edit rng)
     expect_rules(world, items, [])
     expect_rules(world, items, draw_broken_links(items, edit rng))
+  }
+}
+
+// The folders around an item, nearest first. `model` has each item by its first path.
+fn Item.folders_around(self, model: Map<Text, Item>) -> List<Item> {
+  outer = model.get(@parent) else return []
+  [outer] + outer.folders_around(model)
+}
+
+// The folder of the stranger that an item is buried in.
+fn World.burier(self, item: Item, model: Map<Text, Item>) -> Item? {
+  folders = item.folders_around(model)
+  around = folders.reversed().flat_map(outer => outer.permits)
+  if not item.is_folder() or not @is_among_strangers(item.permits, around) { return none }
+  stranger = nearest_registered(around) else around[around.size - 1]
+  folders.first_where(outer => outer.permits == [stranger])
+}
+
+fn expect_fair_keeps(world: World, items: [Item], edit rng: Rng) {
+  (known, names) = (world.register(), samples.tree_of(items[1..].map(item => item.path)))
+  office = Layout(known, names)
+  var to_keep = Set<Size>()
+  for at in 0..names.entries.size {
+    if rng.below(4) > 0 { _ = to_keep.add(at) }
+  }
+
+  found = survey.findings(office, to_keep)
+
+  // Keeping only uncovers strays, and doesn't change what's said of the others.
+  for first in survey.findings(office) {
+    expect found.has(survey.Finding { ..first, is_kept: to_keep.has(first.stray.at) })
+  }
+
+  for finding in found {
+    expect finding.home.folder != names.entries[finding.stray.at].parent
+  }
+
+  model = Map.of(items, item => (item.path, item))
+  entries = Map.of_pairs(List.filled_by(names.entries.size, at => (names.path(at), at)))
+  for item in items {
+    burier = world.burier(item, model)?.path else continue
+
+    // Its contents may make an unregistered permit's folder a relative's, with or without keeps.
+    if office.places[entries[burier]].is_inferred and office.is_with_relative(entries[item.path]) {
+      continue
+    }
+
+    expect found.any(finding => {
+      path = names.path(finding.stray.at)
+      item.path.starts_with(path) and not (finding.is_kept and burier.starts_with(path))
+    })
+  }
+}
+
+test "keeping a permit, or a folder around it, never hides one that's buried in it" (seed: u64) {
+  set_time_limit(120s)
+  var rng = random.new(seed)
+  for _ in 0..40 {
+    world = World.draw(edit rng)
+    expect_fair_keeps(world, world.draw_tree(edit rng), edit rng)
+  }
+}
+
+fn expect_safe_moves(world: World, items: [Item], edit rng: Rng) {
+  (known, names) = (world.register(), samples.tree_of(items[1..].map(item => item.path)))
+  office = Layout(known, names)
+  var now = Arrangement(office), model = Map.of(items, item => (item.path, item))
+  for finding in survey.findings(office) {
+    (stray, home) = (finding.stray.at, rng.below(names.entries.size))
+    if not names.is_folder(home) or now.holds(stray, home) or now.would_bury(stray, home) {
+      continue
+    }
+
+    now.note_move(stray, home)
+    model[names.path(stray)].parent = names.path(home)
+    outside = model[names.path(stray)].folders_around(model)
+    for _, item in model {
+      burier = world.burier(item, model) else continue
+      expect not outside.has(burier)
+        or not ([item] + item.folders_around(model)).any(moved => moved.path == names.path(stray))
+    }
+  }
+}
+
+test "whatever homes clerks write, no series of moves buries a permit" (seed: u64) {
+  set_time_limit(120s)
+  var rng = random.new(seed)
+  for _ in 0..40 {
+    world = World.draw(edit rng)
+    expect_safe_moves(world, world.draw_tree(edit rng), edit rng)
   }
 }
 

@@ -101,6 +101,10 @@ test "it stays with a registered relative too" {
   expect filings(["BP-20-1/BP-19-7/{each("EL-21-1", "BP-20-1 plans")}/"]) == []
 }
 
+test "and where the folder's contents make it a relative's, which NOTES.md questions" {
+  expect filings(["BP-19-7/BP-20-1.pdf", "BP-19-7/EL-21-1/"]) == []
+}
+
 test "a link keeps it there, but an index of links by address doesn't" {
   path = "BP-19-7/BP-20-2/"
   link = each("BP-20-2 -> BP-19-7", "BP-20-2 -> {path}", "14 Oak St/x -> ../{path}")

@@ -1,5 +1,5 @@
 #!/usr/bin/env python3
-"""Drags things about in a large office on the real disk, and checks the whole list.
+"""Drags things about in a large office on the real disk, checks the list, and acts on it.
 
 An argument sets the number of permits, each of which has ten files.
 """
@@ -67,3 +67,32 @@ assert (run.returncode, run.stderr) == (1, b""), (run.returncode, run.stderr)
 rows = list(csv.DictReader(io.StringIO(run.stdout.decode("utf-8-sig"))))
 found = {(row["stray"], row["home"], row["gap"]) for row in rows}
 assert found == expected and len(rows) == len(expected), sorted(found ^ expected)[:6]
+
+
+def run_decided(option):
+    command = [os.environ["PROGRAM"], "--decisions", "decisions.csv", option, "register.csv", "office"]
+    start = time.monotonic()
+    run = subprocess.run(command, capture_output=True)
+    print(f"{option} with {len(rows)} decisions in {time.monotonic() - start:.1f} s")
+    assert (run.returncode, run.stderr) == (0, b""), (run.returncode, run.stderr)
+    return run.stdout.decode("utf-8-sig")
+
+
+def inodes():
+    return sorted(entry.inode() for *_, folder in os.fwalk("office") for entry in os.scandir(folder))
+
+
+# One whole round: a third are kept, and the rest go home, including the deep one.
+for index, row in enumerate(rows):
+    row["decision"] = "keep" if index % 3 == 0 and "old-version" not in row["stray"] else "move"
+with open("decisions.csv", "w", newline="") as decisions:
+    csv.writer(decisions).writerows([rows[0].keys()] + [row.values() for row in rows])
+
+before = inodes()
+moved = [f"Moved {row['stray']} to {row['home']}" for row in rows if row["decision"] == "move"]
+kept = sorted(row["stray"] for row in rows if row["decision"] == "keep")
+*lines, summary, kept_line = run_decided("--move").splitlines()
+assert lines == moved + [""] and summary.startswith("No likely strays")
+assert kept_line == f"Kept as decided: {len(kept):,}."
+assert inodes() == before
+assert sorted(row["stray"] for row in csv.DictReader(io.StringIO(run_decided("--csv")))) == kept

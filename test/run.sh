@@ -52,6 +52,17 @@ for top in "$(pwd -P)/office" "$PWD/by-another-name"; do
   expect_exit 0 "$PROGRAM" register.csv "$PWD/by-another-name"
 done
 
+# A stray is moved under its real name, however that's printed, and never through a link.
+printf 'stray,home,decision\nBP-1/caf��14 Oak St.pdf,BP-1/outside,move\n' > decisions.csv
+rm office/BP-2
+expect_exit 3 "$PROGRAM" --decisions decisions.csv --move register.csv by-another-name
+expect_text out "its home isn't a folder in the tree"
+
+printf 'stray,home,decision\nBP-1/BP-2,.,move\nBP-1/caf��14 Oak St.pdf,BP-1/BP-2,move\n' > decisions.csv
+expect_exit 0 "$PROGRAM" --decisions decisions.csv --move register.csv by-another-name
+expect_text out 'Moved BP-1/caf��14 Oak St.pdf to BP-2/'
+[ -f "office/BP-2/$(printf 'caf\351\n14 Oak St.pdf')" ]
+
 expect_exit 2 "$PROGRAM" register.csv missing
 expect_text err 'no such file or folder'
 
