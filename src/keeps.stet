@@ -1,13 +1,23 @@
 // What else a clerk accepts by keeping a folder where it is.
 import ./layout { Layout }
 import ./register { Subject }
+import ./rules
 import ./strays { Stray }
 
 // A kept stray, and the subjects that it was listed for.
-pub data Kept { at: Size, grounds: Set<Subject> }
+pub data Kept { stray: Stray, grounds: Set<Subject> }
+
+// Whether a folder that was listed for its contents has no other grounds than their subject.
+pub spec fn Kept.is_sound(self, office: Layout) -> Bool {
+  if @stray.cause is :contents(_) and office.places.get(@stray.at)?.clues.subjects is some([]) {
+    every ground in @grounds { ground == @stray.subject }
+  }
+}
 
 pub fn Kept.new(office: Layout, stray: Stray) -> Kept {
-  Kept { at: stray.at, grounds: Set.of(grounds_of(office, stray)) }
+  claim result.stray == stray and result.is_sound(office)
+
+  Kept { stray, grounds: Set.of(grounds_of(office, stray)) }
 }
 
 // An address never speaks for a permit's folder, since it agrees with too much.
@@ -36,6 +46,8 @@ fn grounds_of(office: Layout, stray: Stray) -> List<Subject> {
 
 // Whether a stray in the folder would be one wherever that folder lay.
 fn is_astray_within(office: Layout, stray: Stray, folder: Size) -> Bool {
+  claim if rules.is_buried_within(office, stray.at, folder) { result }
+
   has_cause_within = match stray.cause {
     :name(host) | :contents(host) | :collection(host, _) => host.at >= folder
     :in_unlisted_house(house) => house > folder
@@ -45,6 +57,7 @@ fn is_astray_within(office: Layout, stray: Stray, folder: Size) -> Bool {
   // The cause is only the first objection that was found, and there may be a nearer one.
   has_cause_within
     or (office.objector(stray.at) is some(host) and host >= folder)
+    or (office.unregistered_objector(stray.at) is some(permit) and permit >= folder)
     or (office.unlisted_host(stray.at) is some(house) and house > folder)
 }
 
@@ -57,6 +70,11 @@ fn Kept.agrees_with(self, office: Layout, subject: Subject) -> Bool {
 
 // Whether a stray in the kept folder caused its listing, or agrees with what did.
 pub fn Kept.excuses(self, office: Layout, inner: Stray) -> Bool {
-  not is_astray_within(office, inner, @at)
+  claim if result { not rules.is_buried_within(office, inner.at, @stray.at) }
+  claim if result and @is_sound(office) and @stray.at < office.places.size {
+    not rules.is_third_permit(office, inner.at, @stray)
+  }
+
+  not is_astray_within(office, inner, @stray.at)
     and grounds_of(office, inner).any(subject => @agrees_with(office, subject))
 }

@@ -68,9 +68,10 @@ fn report_survey(options: Options, known: Register, decided: Decisions) -> Outco
   // A survey that missed part of the tree never passes for a whole one.
   claim if result is :clean | :found_strays { walk.list returned walk.Listing { problems: [], .. } }
 
-  // A whole survey is clean just if the list is empty.
+  // A whole survey is clean just if every stray is kept.
   claim if result is :clean | :found_strays {
-    last survey.findings returned listed and listed.is_empty() == (result is :clean)
+    last survey.findings returned found
+      and found.all(finding => finding.is_kept) == (result is :clean)
   }
 
   // Nothing is left out of the list before it's worded.
@@ -100,30 +101,68 @@ fn report_survey(options: Options, known: Register, decided: Decisions) -> Outco
   outcome(found.count(finding => not finding.is_kept), listing.problems.size)
 }
 
-fn move_and_report(options: Options, known: Register, decided: Decisions) -> Outcome {
-  top = io.Folder.open_to_edit(options.folder.path()) catch e {
+type Progress =
+  | complete
+  | partial  // a row was left, or part of the tree couldn't be read
+  | stopped  // a line couldn't be printed
+  | not_started
+
+// Surveys, and takes the `move` rows.
+fn move_marked(folder: Path, known: Register, decided: Decisions) -> Progress {
+  claim if result is :complete {
+    walk.list returned walk.Listing { problems: [], .. } and moves.carry_out returned true
+  }
+
+  claim before moves.carry_out(_, _, listed, rows) {
+    rows == decided.moves and last survey.findings returned found and listed == found
+  }
+
+  top = io.Folder.open_to_edit(folder) catch e {
     warn(e.unquoted())
     return :not_started
   }
 
-  // The first survey ends with this block, so that two are never in memory at once.
-  is_complete = {
-    listing = read_tree(options.folder.path()) else return :not_started
-    office = Layout(known, listing.tree)
-    found = survey.findings(office, decided.keeps_in(listing.tree))
-    are_all_moved = moves.carry_out(top, office, found, decided.moves) catch e {
-      warn("stopped, since a line couldn't be printed: {e.unquoted()}")
-      return :incomplete
-    }
-
-    are_all_moved and listing.problems.is_empty()
+  listing = read_tree(folder) else return :not_started
+  office = Layout(known, listing.tree)
+  found = survey.findings(office, decided.keeps_in(listing.tree))
+  are_all_moved = moves.carry_out(top, office, found, decided.moves) catch e {
+    warn("stopped, since a line couldn't be printed: {e.unquoted()}")
+    return :stopped
   }
 
+  if are_all_moved and listing.problems.is_empty() { :complete } else { :partial }
+}
+
+fn move_and_report(options: Options, known: Register, decided: Decisions) -> Outcome {
+  // A row that was left never passes for a finished job.
+  claim if result is :clean | :found_strays {
+    move_marked returned :complete and last report_survey returned fresh and fresh == result
+  }
+
+  claim if result is :not_started { moves.carry_out never called }
+
+  progress = move_marked(options.folder.path(), known, decided)
+  if progress is :not_started { return :not_started }
+  if progress is :stopped { return :incomplete }
+
   fresh = report_survey(options, known, decided)
-  if is_complete and fresh is not :not_started { fresh } else { :incomplete }
+  if progress is :complete and fresh is not :not_started { fresh } else { :incomplete }
 }
 
 fn run(options: Options) -> Outcome {
+  claim if not options.move {
+    io.Folder.open_to_edit never called and io.Folder.rename_new never called
+  }
+
+  claim never uses io.Folder.rename_new except [moves.carry_out]
+  claim if result is :clean | :found_strays {
+    if options.move {
+      last move_and_report returned own and own == result
+    } else {
+      last report_survey returned own and own == result
+    }
+  }
+
   known = read_sheet(options.register, register.parse) else return :not_started
   for warning in known.warnings { warn("{options.register.text()}: {warning}") }
 

@@ -43,6 +43,10 @@ fn rename(top: io.Folder, from: Str, to: Str, is_folder: Bool) {
 }
 
 fn move_stray(top: io.Folder, now: Arrangement, stray: Size, home: Size) {
+  claim before io.Folder.rename_new(_, _, _, _, _) {
+    Arrangement.would_bury(_, stray, home) returned false
+  }
+
   if now.holds(stray, home) { fail Refusal.home_inside }
 
   names = now.office.tree
@@ -84,6 +88,22 @@ fn print_line(line: Str) { io.write_stdout(printf.replace_control_chars(line) + 
 // Takes the rows in order, and returns whether all were moved. It fails only if a line can't be
 // printed, since clerks would have no record of any later move.
 pub fn carry_out(top: io.Folder, office: Layout, found: [Finding], rows: [Move]) -> Bool {
+  // Only a listed stray is moved, and only to the home that a row gives it.
+  claim never uses io.Folder.rename_new except [move_stray]
+  claim before move_stray(_, _, stray, _) {
+    any finding in found { finding.stray.at == stray and not finding.is_kept }
+  }
+
+  claim before move_stray(_, _, stray, home) {
+    any row in rows {
+      (any Lookup.entry(_, path) returned at { path == row.stray and at == stray })
+        and (any Lookup.entry(_, path) returned at { path == row.home and at == home })
+    }
+  }
+
+  claim before move_stray(_, _, _, _) { print_line never failed }
+  claim if succeeds { result == (take_row never failed) }
+
   listed = Set.of(found.filter(finding => not finding.is_kept).map(finding => finding.stray.at))
   lookup = Lookup(office.tree, rows.map(row => row.stray) + rows.map(row => row.home))
   var now = Arrangement(office), are_all_moved = true

@@ -154,6 +154,39 @@ pub spec fn must_be_found(office: Layout, at: Size) -> Bool {
     or is_strayed_house(office, at)
 }
 
+// Whether the entry is buried in an unrelated permit's folder that is `folder`, or is inside it.
+pub spec fn is_buried_within(office: Layout, at: Size, folder: Size) -> Bool {
+  (is_buried_permit(office, at)
+      and office.places[at].permit_host is some(owner)
+      and owner >= folder)
+    or (is_in_unrelated_permit(office, at)
+      and office.places[at].host is some(host)
+      and host >= folder)
+    or (is_buried_in_unregistered(office, at)
+      and any outer in folder..at { is_nearest_unregistered(office, outer, at) })
+}
+
+// Whether the stray was listed for one permit's papers, and the entry is an unrelated one's folder.
+pub spec fn is_third_permit(office: Layout, at: Size, stray: Stray) -> Bool {
+  stray.cause is :contents(_)
+    and named_in(office, stray.at).is_empty()
+    and stray.subject is :permit(listed)
+    and office.places.get(at) is some(place)
+    and place.is_permit_folder()
+    and every own in named_in(office, at) {
+      not (own is :permit(other) and office.register.is_same_or_related(other, listed))
+    }
+}
+
+// Whether the entry is this stray, or is in it. A kept folder answers for less than a listed one.
+pub spec fn answers_for(office: Layout, stray: Stray, is_kept: Bool, at: Size) -> Bool {
+  stray.at == at
+    or (office.tree.is_above(stray.at, at)
+      and if is_kept {
+        not is_buried_within(office, at, stray.at) and not is_third_permit(office, at, stray)
+      })
+}
+
 // Whether a dragged house is reported by its own address.
 pub spec fn is_listed_as_house(office: Layout, stray: Stray) -> Bool {
   if is_strayed_house(office, stray.at) { named_in(office, stray.at) == [stray.subject] }

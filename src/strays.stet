@@ -240,7 +240,10 @@ pub fn find(office: Layout, to_keep: Set<Size> = Set()) -> List<Stray> {
   claim every stray in result { rules.is_fairly_blamed(office, stray.at) }
   claim every stray in result { stray.at < office.tree.entries.size }
   claim every i, stray in result {
-    every j in 0..i { office.tree.entries[result[j].at].end <= stray.at }
+    every j in 0..i {
+      result[j].at < stray.at
+        and (to_keep.has(result[j].at) or office.tree.entries[result[j].at].end <= stray.at)
+    }
   }
 
   claim every stray in result {
@@ -250,7 +253,7 @@ pub fn find(office: Layout, to_keep: Set<Size> = Set()) -> List<Stray> {
 
   claim every at in 1..office.tree.entries.size {
     if rules.must_be_found(office, at) {
-      any stray in result { office.tree.holds(stray.at, at) }
+      any stray in result { rules.answers_for(office, stray, to_keep.has(stray.at), at) }
     }
   }
 
@@ -259,10 +262,13 @@ pub fn find(office: Layout, to_keep: Set<Size> = Set()) -> List<Stray> {
   var kept_around = List<Kept>()
   while at < office.tree.entries.size {
     invariant every stray in strays {
-      stray.at < office.tree.entries.size and office.tree.entries[stray.at].end <= at
+      stray.at < min(at, office.tree.entries.size)
+        and (to_keep.has(stray.at) or office.tree.entries[stray.at].end <= at)
     }
 
-    kept_around.retain(kept => office.tree.holds(kept.at, at))
+    invariant every kept in kept_around { strays.has(kept.stray) and kept.is_sound(office) }
+
+    kept_around.retain(kept => office.tree.holds(kept.stray.at, at))
     if judge(office, misdated, at) is some(stray)
         and not kept_around.any(kept => kept.excuses(office, stray)) {
       strays.push(stray)

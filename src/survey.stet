@@ -98,7 +98,7 @@ fn examine(office: Layout, guide: Guide, stray: Stray, is_kept: Bool) -> Finding
 
   claim rules.is_fit_home(office, stray, result.home.folder)
   claim rules.is_safe_home(office, stray, result.home.folder)
-  claim result.stray == stray
+  claim result.stray == stray and result.is_kept == is_kept
 
   home = guide.home_of(stray)
   Finding {
@@ -116,12 +116,17 @@ fn examine(office: Layout, guide: Guide, stray: Stray, is_kept: Bool) -> Finding
 pub fn findings(office: Layout, to_keep: Set<Size> = Set()) -> List<Finding> {
   proved require office.knows_streets()
 
-  // Nothing is reported twice, or inside something else that's reported.
+  // Nothing is reported twice, or inside something else that's listed.
   claim every i, outer in result {
     every j, inner in result {
-      i == j or not office.tree.holds(outer.stray.at, inner.stray.at)
+      i == j
+        or not office.tree.holds(outer.stray.at, inner.stray.at)
+        or (outer.is_kept and outer.stray.at != inner.stray.at)
     }
   }
+
+  // A stray is kept just if a clerk has said so.
+  claim every finding in result { finding.is_kept == to_keep.has(finding.stray.at) }
 
   // No link is reported, and nothing that names its folder's permit or a related one.
   claim every finding in result {
@@ -129,10 +134,13 @@ pub fn findings(office: Layout, to_keep: Set<Size> = Set()) -> List<Finding> {
       and not rules.names_own_or_related_permit(office, finding.stray.at)
   }
 
-  // A buried permit or a dragged house is reported, or is in a folder that is.
+  // A buried permit or a dragged house is reported, or is in a folder that is. Keeping a folder
+  // never hides what's buried in a permit that it is or holds.
   claim every at in 1..office.tree.entries.size {
     if rules.must_be_found(office, at) {
-      any finding in result { office.tree.holds(finding.stray.at, at) }
+      any finding in result {
+        rules.answers_for(office, finding.stray, finding.is_kept, at)
+      }
     }
   }
 
