@@ -2,10 +2,11 @@
 
 Finds misfiled permit documents and accidentally dragged folders, by comparing what their names say
 with where they sit. Clerks get a ranked list, with each stray's probable home and whether that home
-has a matching gap. It reads only names, and moves nothing.
+has a matching gap. It reads only names, and moves only what clerks have marked, under `--move`.
 
 ## Running it
-Build it with `stet release -o out/strays`, and run `out/strays [--csv] REGISTER FOLDER`.
+Build it with `stet release -o out/strays`, and run
+`out/strays [--csv] [--decisions FILE] [--move] REGISTER FOLDER`.
 
 REGISTER is a CSV file in UTF-8 with the columns `permit`, `address` and, optionally, `related`,
 which lists permit numbers with semicolons between them. FOLDER is the top of the office's tree.
@@ -32,8 +33,70 @@ That prints:
        Gap:  yes, its folder is missing there
 
 It exits with 0 if there are no strays, 1 if there are, 2 if it couldn't start, and 3 if part of the
-tree couldn't be read or the list couldn't be written. A million files take about 5 seconds and
-500 MB, on a local disk whose names are already cached.
+tree couldn't be read, output couldn't be written or a stray that was to move was left. A million files
+take about 5 seconds and 500 MB, on a local disk whose names are already cached. `--move` surveys
+twice, and each move takes a few milliseconds.
+
+## Keeping strays, and moving them back
+One round, in the office above, with a notice that's rightly filed under the neighbor's permit:
+
+    touch "/tmp/office/2021/BP-2021-0041/Notice to 14 Oak St.pdf"
+    out/strays --csv /tmp/register.csv /tmp/office > /tmp/january.csv
+
+Clerks open that spreadsheet, write `keep` or `move` in its last column, and correct `home` if it's
+wrong. They may leave a row undecided. Only these three columns are read:
+
+    stray,home,decision
+    2021/BP-2021-0041/BP-2021-0042/,2021/,move
+    2021/BP-2021-0041/Notice to 14 Oak St.pdf,2021/BP-2021-0041/BP-2021-0042/,keep
+
+Once it's saved as "CSV UTF-8", this makes the moves and surveys again:
+
+    out/strays --decisions /tmp/january.csv --move /tmp/register.csv /tmp/office
+
+That prints:
+
+    Moved 2021/BP-2021-0041/BP-2021-0042/ to 2021/
+
+    No likely strays among 2 files in 4 folders (3 matched to the register).
+    Kept as decided: 1.
+
+The next round's spreadsheet has any new strays, and then the kept ones, with `keep` filled in. Give it
+a new name, or the shell will empty the old one before it's read:
+
+    out/strays --decisions /tmp/january.csv --csv /tmp/register.csv /tmp/office > /tmp/february.csv
+
+A keep holds for that exact path, so it lapses if the stray or a folder above it is renamed or moved.
+Keeping a folder also excuses what in it caused its listing, or agrees with that. Any other stray in it
+is then listed. A folder that's listed for the permits that it holds, as a year is, excuses them all,
+even one that's dropped beside them later.
+
+Rows are moved in the file's order, and their paths mean the tree as it was before the first. Nothing
+is copied or merged, and no folder is made. A row that can't be moved prints "Left", with the first
+reason that applies, and the others go on:
+1. it isn't on the list
+2. its home isn't a folder in the tree, also if it's empty or absolute, or goes through `..` or a link
+3. its home is inside it
+4. that name is taken there
+5. a permit would be buried there
+6. the system's own reason, such as no permission or another disk.
+
+A run that's killed may not have printed its last move. It's safe to run it again, and the rows that
+were done then say that they aren't on the list. Links aren't rewritten, so a move may break one.
+Nothing is locked, so if someone drags the home away at the very instant of a move, the stray follows.
+
+### Network disks
+On a local disk, a move is one rename that refuses to replace anything. Some disks, such as NFS, have
+no such rename. There it's best to move while nobody is filing, because:
+- A document gets a hard link in its home, and then loses its old name. A kill in between leaves both
+  names, and a version that's saved over the old name in between is lost.
+- A folder is renamed just after a look at its new name. It may replace an empty folder that's made in
+  that instant, but never one with anything in it.
+- If the disk has no hard links either, a document is renamed in that way too, and **could replace one
+  that's filed under its name in that instant.** The program can't tell that a disk is of this kind.
+
+A share may also be slow to show other computers' changes, and if the connection drops, a stray that's
+said to be left may have moved. The next survey shows where it is. Nothing is moved between two shares.
 
 ## What it finds
 The office may file by permit number, year, address or street, or by a mix of them. A stray is:
@@ -148,8 +211,8 @@ Nor do other unknown words in an address get one. `12 Oak St Rear` and `12 A Oak
 a street of their own, so their permits are listed as strays in Oak Street's folder.
 
 ## What's proved, and what's tested
-The numbers are those of the rules in NOTES.md. The main claims are on `survey.findings` and in
-src/main.stet, and src/rules.stet defines their terms.
+The numbers are those of the rules in NOTES.md. The main claims are on `survey.findings`,
+`moves.carry_out` and in src/main.stet, and src/rules.stet defines their terms.
 
 Proved of the list, given the clues that were read from each name, which folders were taken for
 unregistered permits', and which permits' names or rows were found to give those:
@@ -166,6 +229,11 @@ unregistered permits', and which permits' names or rows were found to give those
   is a link to it from a permit or an address in its name, or from something that the register ties to
   those. A link to a folder around it counts too, unless that's from a relative, an address or a street
   that the register puts with the other permit anyway.
+- Here and for houses below, a stray may be kept instead, but only if it's among the entries found to be
+  marked `keep`. It may also be in a kept folder. But a kept folder never hides such a permit's folder or
+  document if it is, or holds, the permit that it's buried in (13). Nor does a plain subfolder that's kept
+  for one permit's papers hide an unrelated permit's buried folder. What else a keep excuses is only
+  tested.
 - What's listed as a permit's own folder has a home that's in no permit's folder, or where the nearest
   one is registered, and is its own or a relative's (10). That this one isn't buried itself, and that a
   house or a year isn't sent where its permits would be, is only tested.
@@ -182,7 +250,13 @@ unregistered permits', and which permits' names or rows were found to give those
   already in, is only tested.
 
 Proved of the parts:
-- The program only ever reads from the disk (1).
+- Without `--move`, the program only reads from the disk (1). With it, its only change is Stet's rename
+  within an open folder, which replaces nothing and follows no link (11, 12). That the rename does as
+  Stet says is only tested, and has the limits under Network disks.
+- A move is only tried for a stray that's listed and not kept, with the home from its `move` row (12),
+  and is only made if the check for burying a permit passed. Reading the rows, finding the entries that
+  they mean, spelling the paths for the rename and that check itself are only tested.
+- No move follows a line that couldn't be printed. If a row is left, the exit code is neither 0 nor 1.
 - If the walk notes something that it couldn't read, the exit code is neither 0 nor 1 (7). A survey
   exits with 0 only if the list is empty, and with 1 only if it isn't. The whole list is passed on to
   be worded, and wording a stray's reason can't panic.
@@ -200,10 +274,12 @@ names into words and finding every clue in them, telling which folders are house
 unregistered permits' or known by their contents, that a folder whose name says nothing, or that's in
 an unregistered permit, is listed when it moved whole, that a named folder isn't listed in place of
 what was dropped in it, that a permit is found in a house with no permits, that a link excuses what it
-should, side folders, years, loose papers, gaps, scores, warnings and the printed text.
+should, side folders, years, loose papers, the reasons to leave a stray, gaps, scores, warnings and the
+printed text.
 
 The tests drag a permit, a subfolder or a document into every other permit under ten filing schemes,
 a house into every other street, house and permit, and a year into every other year's permits. They
-drag permits, houses and years into unregistered permits too. They try rules 3, 6, 8 and 10 on random
-registers and trees, and rule 9 on random registers of one town. They also run the built program on
-50,000 real files. Indexes and sums are checked at run time.
+drag permits, houses and years into unregistered permits too. They try rules 3, 6, 8, 10 and 13 on
+random registers and trees, and rule 9 on random registers of one town. They interrupt `--move` at each
+file operation, with a kill, a second run or a file of the same name, and try it on a failing disk. They
+also take the built program through a whole round on 50,000 real files. Indexes and sums are checked at run time.

@@ -261,6 +261,7 @@ pub fn find(office: Layout, to_keep: Set<Size> = Set()) -> List<Stray> {
   var strays = List<Stray>(), at: Size = 1
   var kept_around = List<Kept>()
   while at < office.tree.entries.size {
+    // The search skips what's in a listed stray, and goes on into a kept one.
     invariant every stray in strays {
       stray.at < min(at, office.tree.entries.size)
         and (to_keep.has(stray.at) or office.tree.entries[stray.at].end <= at)
