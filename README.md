@@ -81,9 +81,12 @@ reason that applies, and the others go on:
 5. a permit would be buried there
 6. the system's own reason, such as no permission or another disk.
 
-A run that's killed may not have printed its last move. It's safe to run it again, and the rows that
-were done then say that they aren't on the list. Links aren't rewritten, so a move may break one.
-Nothing is locked, so if someone drags the home away at the very instant of a move, the stray follows.
+A run that's killed may not have printed its last move. If it's run again, the rows that were done
+say that they aren't on the list, and a row whose home has moved needs the new path. Links aren't
+rewritten, so a move may break one. Nothing is locked, so if someone drags the home away at the very
+instant of a move, the stray follows it.
+
+Neither spreadsheet can be named through a link that's in the tree and leads out of it.
 
 ### Network disks
 On a local disk, a move is one rename that refuses to replace anything. Some disks, such as NFS, have
