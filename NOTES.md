@@ -1,12 +1,9 @@
 # Notes
 
 ## Open questions
-- Does any office name its register through a link that lies in the tree and leads out of it? Now that
-  the program may edit the tree, Stet refuses such a path, even without `--move`, and the run exits
-  with 2. The file's own path works. Only `may read anything` in package.stet would allow the link.
-- Should its contents ever make an unregistered permit's folder a registered one's? If `BP-19-7/` holds
-  only `BP-20-1.pdf` and a relative's folder, and BP-20-1 has no folder, it's taken for BP-20-1's. The
-  relative then stays by rule 3, though rule 6 would list it.
+- What should a new folder be called if its permit's number can't be a folder's name? For now a slash
+  becomes a hyphen, so 2021/104 gets `2021-104/`, and any `.` or `~` at the start is dropped, since it
+  could hide the folder.
 
 ## Rules that must always hold
 1. The survey never changes, moves or removes anything. Nothing changes on disk without `--move`.
@@ -16,7 +13,8 @@
 5. A house number without its street never suggests a home.
 6. A permit's folder that's buried in an unrelated permit's folder is found, even if the outer one is
    known only by its number's shape, unless its name also gives that permit, a link shows that it's
-   there on purpose, or a clerk has kept it or a folder that excuses it.
+   there on purpose, or a clerk has kept it or a folder that excuses it. An unregistered permit's folder
+   that's known by its contents for a registered one's may hold that one's relatives.
 7. If part of the tree couldn't be read, I'm told, and the survey doesn't pass for a clean one.
 8. A house's folder that moved whole, and whose permits show its address, is reported once, with its
    own street's folder as its home if there is one. But one in a folder such as `Oak Street/Archive/`
@@ -31,6 +29,9 @@
 12. Only a listed stray that's marked `move` is moved, only under `--move`, and never out of the tree
     or through a link.
 13. Keeping a permit's folder never hides an unrelated permit's that's buried in it.
+14. A folder is made only under `--move`, and only for a listed document that's marked `move`.
+15. A document that's said to have moved is in the folder that its line gives. A later row may then move
+    a folder around it, and has its own line.
 
 ## Other rules
 ### The register
@@ -180,3 +181,16 @@
 - A stray that has turned into another kind of thing since the survey, such as a link, isn't on the list.
 - If the disk reports a failure though the stray has moved, the row says "Moved", with a warning.
 - A line that can't be printed, or a fresh survey that can't start, exits with 3.
+
+### New folders
+- A document that names several permits gets the folder of the one that its "Why" gives.
+- A new folder is a permit's folder under rule 10. It isn't made where it would be buried, and a later
+  row can't bury it by moving a folder around it.
+- The same home is the same folder, however its path is written and wherever an earlier row has put it.
+  Rows with the same permit and different homes get a folder in each.
+- A new folder can't be a later row's home, since paths mean the tree as surveyed.
+- Anything but a folder takes the folder's name, even a link to one. So does a folder that the survey
+  took for a registered house's or for a shelf of permits, such as a year. Any other folder of that name
+  is used, without "(a new folder)".
+- If a move fails after its folder was made, the folder stays, and later rows use it without "(a new
+  folder)". Saving the new folder to the disk counts as the first step of the move.

@@ -86,7 +86,8 @@ say that they aren't on the list, and a row whose home has moved needs the new p
 rewritten, so a move may break one. Nothing is locked, so if someone drags the home away at the very
 instant of a move, the stray follows it.
 
-Neither spreadsheet can be named through a link that's in the tree and leads out of it.
+Neither spreadsheet can be named through a link that's in the tree and leads out of it, even without
+`--move`. The run exits with 2, so give the file's own path.
 
 ### Network disks
 On a local disk, a move is one rename that refuses to replace anything. Some disks, such as NFS, have
@@ -153,6 +154,8 @@ folder is listed at any depth inside it, unless its row marks that number as rel
   `14 Oak St` or `2021` with just one permit, may be a subfolder, so its permits are listed instead.
 - A document there is left alone, unless an address or a street around it disagrees. The unregistered
   permit's own folder is never listed on account of its number.
+- Its number may only be mistyped, so it may be known by its contents for a registered permit's that has
+  no folder. That permit's relatives then aren't listed in it.
 
 ### Side folders
 A permit's folder that strays outside every address's and street's folder isn't sent to one such as

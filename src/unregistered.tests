@@ -101,7 +101,7 @@ test "it stays with a registered relative too" {
   expect filings(["BP-20-1/BP-19-7/{each("EL-21-1", "BP-20-1 plans")}/"]) == []
 }
 
-test "and where the folder's contents make it a relative's, which NOTES.md questions" {
+test "and where the folder's contents make it a relative's, since its number may be mistyped" {
   expect filings(["BP-19-7/BP-20-1.pdf", "BP-19-7/EL-21-1/"]) == []
 }
 
