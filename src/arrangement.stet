@@ -1,11 +1,13 @@
-// Where the surveyed entries lie, now that some strays have been moved.
+// Where the surveyed entries lie, now that some strays have been moved and some folders made.
 import ./layout { Layout }
+import ./register { PermitId }
 import ./tree
 
 pub type Arrangement {
   pub readonly office: read Layout,
-  homes: Map<Size, Size> = Map(),           // by the stray that was moved there
-  arrivals: Map<Size, List<Size>> = Map(),  // the same strays, by home
+  homes: Map<Size, Size> = Map(),                 // by the stray that was moved there
+  arrivals: Map<Size, List<Size>> = Map(),        // the same strays, by home
+  new_folders: Map<Size, Set<PermitId>> = Map(),  // the permits that were given one, by home
 }
 
 pub fn Arrangement.new(office: Layout) -> Arrangement { Arrangement { office } }
@@ -15,6 +17,10 @@ pub fn Arrangement.note_move(edit self, stray: Size, home: Size) {
 
   @homes[stray] = home
   @arrivals.get_or_insert(home, []).push(stray)
+}
+
+pub fn Arrangement.note_new_folder(edit self, permit: PermitId, home: Size) {
+  _ = @new_folders.get_or_insert(home, Set()).add(permit)
 }
 
 fn Arrangement.parent(self, at: Size) -> Size {
@@ -40,12 +46,16 @@ pub fn Arrangement.route(self, at: Size) -> List<Text> {
   @chain(at).reversed().map(step => @office.tree.entries[step].name)
 }
 
+type PermitFolder = surveyed(Size) | new(PermitId)
+
 // The permits' folders that move with the stray, but for those in a registered one that moves too.
-fn Arrangement.permits_in(self, stray: Size) -> List<Size> {
-  var permits = List<Size>(), pending: List<Size> = [stray]
+fn Arrangement.permits_in(self, stray: Size) -> List<PermitFolder> {
+  var permits = List<PermitFolder>(), pending: List<Size> = [stray]
   while pending.pop() is some(at) {
-    if @office.is_any_permit(at) { permits.push(at) }
+    if @office.is_any_permit(at) { permits.push(:surveyed(at)) }
     if @office.places[at].is_permit_folder() { continue }
+
+    if @new_folders.get(at) is some(made) { permits.append(made.map(id => PermitFolder.new(id))) }
 
     // Nothing has left the stray, since nothing in it is listed.
     pending.append(@office.tree.children(at))
@@ -64,17 +74,28 @@ fn Arrangement.is_still_buried(self, permit: Size, around: [Size]) -> Bool {
     or (@office.is_buried_permit(permit) and @office.places[permit].permit_host == registered)
 }
 
-// Whether moving the stray to `home` would bury a permit's folder. This is `Layout.would_bury`, for
-// things as they now lie.
-pub fn Arrangement.would_bury(self, stray: Size, home: Size) -> Bool {
+// Whether one of these folders would be buried in `home`. This is `Layout.would_bury`, for things
+// as they now lie.
+fn Arrangement.would_bury_any(self, permits: [PermitFolder], home: Size) -> Bool {
   hosts = @chain(home).filter(at => @office.is_any_permit(at))
   nearest = hosts.first() else return false
-  permits = @permits_in(stray)
   if permits.is_empty() { return false }
 
   for index, host in hosts {
     if @is_still_buried(host, hosts[index + 1..]) { return true }
   }
 
-  @office.unregistered.has(nearest) or not permits.all(at => @office.is_kin(at, nearest))
+  @office.unregistered.has(nearest) or not permits.all(folder => match folder {
+    :surveyed(at) => @office.is_kin(at, nearest)
+    :new(permit) => @office.is_related_to(nearest, permit)
+  })
+}
+
+// Whether moving the stray to `home` would bury a permit's folder.
+pub fn Arrangement.would_bury(self, stray: Size, home: Size) -> Bool {
+  @would_bury_any(@permits_in(stray), home)
+}
+
+pub fn Arrangement.would_bury_new_folder(self, permit: PermitId, home: Size) -> Bool {
+  @would_bury_any([:new(permit)], home)
 }

@@ -66,3 +66,33 @@ test "a home isn't blamed for a permit that already lay in the unregistered one 
   folder = "BP-20-1/BP-19-7 9 Elm Rd/"
   expect not buries(["{folder} to ./"], ["{folder}EL-21-1/"])
 }
+
+fn entry_at(names: tree.Tree, path: Str) -> Size {
+  Lookup(names, [path]).entry(path) else panic("it's in the tree")
+}
+
+fn buries_new_folder(number: Str, home: Str) -> Bool {
+  (known, names) = (samples.known_permits(), samples.tree_of([home]))
+  office = Layout(known, names)
+  permit = known.find_permit(number) else panic("it's registered")
+  Arrangement(office).would_bury_new_folder(permit, entry_at(names, home))
+}
+
+test "a new folder may stand on a shelf, at an address or in a relative's" {
+  expect not buries_new_folder("BP-20-1", each("2020/", "7 Elm Rd/", "EL-21-1/Plans/"))
+}
+
+test "but not in a stranger's, or in a relative's that's buried" {
+  home = each("BP-20-2/", "BP-20-4/", "BP-19-7/", "BP-20-2/12 Oak St/", "BP-20-2/EL-21-1/")
+  expect buries_new_folder("BP-20-1", home)
+}
+
+test "a new folder counts among the permits that a later move brings" {
+  (stray, home) = ("BP-20-3/Old/", each("BP-20-1/", "BP-20-2/"))
+  (known, names) = (samples.known_permits(), samples.tree_of(["{stray}More/", home]))
+  office = Layout(known, names)
+  var now = Arrangement(office)
+  permit = known.find_permit("EL-21-1") else panic("it's registered")
+  now.note_new_folder(permit, entry_at(names, stray + each("", "More/")))
+  expect now.would_bury(entry_at(names, stray), entry_at(names, home)) == (home == "BP-20-2/")
+}

@@ -350,7 +350,7 @@ pub fn Layout.rejects(self, at: Size, subject: Subject) -> Bool {
 }
 
 // Whether `owner` is the folder of this permit, or of a related one.
-fn Layout.is_related_to(self, owner: Size, permit: PermitId) -> Bool {
+pub fn Layout.is_related_to(self, owner: Size, permit: PermitId) -> Bool {
   @subjects(owner).any(other => other is :permit(_) and @register.agree(:permit(permit), other))
 }
 
