@@ -193,4 +193,4 @@
   took for a registered house's or for a shelf of permits, such as a year. Any other folder of that name
   is used, without "(a new folder)".
 - If a move fails after its folder was made, the folder stays, and later rows use it without "(a new
-  folder)". Saving the new folder to the disk counts as the first step of the move.
+  folder)". But if the disk can't save the new folder, the row is left and the folder is removed again.

@@ -23,6 +23,10 @@ pub fn Arrangement.note_new_folder(edit self, permit: PermitId, home: Size) {
   _ = @new_folders.get_or_insert(home, Set()).add(permit)
 }
 
+pub fn Arrangement.has_new_folder(self, permit: PermitId, home: Size) -> Bool {
+  @new_folders.get(home) is some(permits) and permits.has(permit)
+}
+
 fn Arrangement.parent(self, at: Size) -> Size {
   @homes.get(at) else @office.tree.entries[at].parent
 }
@@ -44,6 +48,18 @@ pub fn Arrangement.holds(self, stray: Size, inner: Size) -> Bool { @chain(inner)
 // The names that lead from the top to the entry.
 pub fn Arrangement.route(self, at: Size) -> List<Text> {
   @chain(at).reversed().map(step => @office.tree.entries[step].name)
+}
+
+// Whether the survey took what has this name in `home` for a shelf, or for some subject's folder.
+pub fn Arrangement.has_known_folder(self, home: Size, name: Str) -> Bool {
+  var inside = @office.tree.children(home)
+  if @arrivals.get(home) is some(arrived) { inside.extend(arrived) }
+
+  inside.any(at => {
+    @office.tree.entries[at].name == name
+      and @parent(at) == home
+      and (@office.places[at].is_owner or @office.places[at].is_shelf)
+  })
 }
 
 type PermitFolder = surveyed(Size) | new(PermitId)

@@ -183,7 +183,13 @@ fn outcome(stray_count: Size, problem_count: Size) -> Outcome {
 }
 
 fn main() -> u8 {
-  claim never uses files except [files.read, io.Folder.open_to_edit, io.Folder.rename_new]
+  claim never uses files except [
+    files.read,
+    io.Folder.open_to_edit,
+    io.Folder.rename_new,
+    io.Folder.make_folders,
+    io.Folder.remove_folder_if_empty,
+  ]
   claim if run called {
     (result == 0) == (run returned :clean) and (result == 1) == (run returned :found_strays)
   }

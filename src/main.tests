@@ -807,3 +807,113 @@ test "two runs at once lose nothing" with scenarios {
     expect copies_of(fee) == 1 and copies_of(roof) == 1
   })
 }
+
+const letter = "BP-2021-0041/BP-2021-0042 letter.pdf"
+
+const letter_listing: List<Text> = [
+  "",
+  "1. BP-2021-0041/BP-2021-0042 letter.pdf",
+  "   What: a document, medium confidence",
+  "   Why:  its name says BP-2021-0042 (14 Oak Street), but it's filed under BP-2021-0041 (12 Oak Street)",
+  "   Home: ./",
+  "   Gap:  no, there's no folder for it yet, and this is where one would go",
+]
+
+test "a document gets the folder that it's waiting for, named as in the register" with scenarios {
+  with_files(["2021/BP-2021-0041/fee.pdf", "2021/BP-2021-0041/bp_2021_42 letter.pdf"], () => {
+    decide(["2021/BP-2021-0041/bp_2021_42 letter.pdf,2021/,move"])
+    expect run_decided("--move") == printed(0, [
+      "Moved 2021/BP-2021-0041/bp_2021_42 letter.pdf to 2021/BP-2021-0042/ (a new folder)",
+      "",
+      "No likely strays among 2 files in 3 folders (2 matched to the register).",
+    ])
+  })
+}
+
+test "later rows with the same permit and home go into the same folder" with scenarios {
+  paths: List<Text> = [
+    "BP-2021-0041/fee.pdf",
+    "BP-2021-0043/fee.pdf",
+    letter,
+    "BP-2021-0041/BP-2021-0044 notice.pdf",
+    "BP-2021-0043/BP-2021-0042 plan.pdf",
+  ]
+  with_files(paths, () => {
+    decide([
+      "{letter},./,move",
+      "BP-2021-0041/BP-2021-0044 notice.pdf,./,move",
+      "BP-2021-0043/BP-2021-0042 plan.pdf,.,move",
+    ])
+    expect run_decided("--move") == printed(0, [
+      "Moved {letter} to BP-2021-0042/ (a new folder)",
+      "Moved BP-2021-0041/BP-2021-0044 notice.pdf to BP-2021-0044/ (a new folder)",
+      "Moved BP-2021-0043/BP-2021-0042 plan.pdf to BP-2021-0042/",
+      "",
+      "No likely strays among 5 files in 4 folders (4 matched to the register).",
+    ])
+  })
+}
+
+test "the folder is made in a home that a clerk corrected" with scenarios {
+  with_files(["BP-2021-0041/fee.pdf", "Pending/checklist.txt", letter], () => {
+    decide(["{letter},Pending/,move"])
+    expect run_decided("--move") == printed(0, [
+      "Moved {letter} to Pending/BP-2021-0042/ (a new folder)",
+      "",
+      "No likely strays among 3 files in 3 folders (2 matched to the register).",
+    ])
+  })
+}
+
+test "none is made for an address, or for a permit that has one" with scenarios {
+  paths: List<Text> = [
+    "BP-2021-0041/fee.pdf",
+    "BP-2021-0043/fee.pdf",
+    "BP-2021-0041/9 Mill Lane letter.pdf",
+    "BP-2021-0041/BP-2021-0043 plan.pdf",
+  ]
+  with_files(paths, () => {
+    decide([
+      "BP-2021-0041/9 Mill Lane letter.pdf,./,move",
+      "BP-2021-0041/BP-2021-0043 plan.pdf,BP-2021-0043/,move",
+    ])
+    expect run_decided("--move") == printed(0, [
+      "Moved BP-2021-0041/9 Mill Lane letter.pdf to ./",
+      "Moved BP-2021-0041/BP-2021-0043 plan.pdf to BP-2021-0043/",
+      "",
+      "No likely strays among 4 files in 2 folders (2 matched to the register).",
+    ])
+  })
+}
+
+test "nor is a home that's missing" with scenarios {
+  with_files(["BP-2021-0041/fee.pdf", letter], () => {
+    decide(["{letter},2021/,move"])
+    lines: List<Text> = [
+      "Left {letter}: its home isn't a folder in the tree",
+      "",
+      "1 likely stray among 2 files in 1 folder (1 matched to the register).",
+    ]
+    expect run_decided("--move") == printed(3, lines + letter_listing)
+  })
+}
+
+test "a file may have taken the folder's name" with scenarios {
+  with_files(["BP-2021-0041/fee.pdf", "BP-2021-0042", letter], () => {
+    decide(["{letter},./,move"])
+    lines: List<Text> = [
+      "Left {letter}: that name is taken there",
+      "",
+      "1 likely stray among 3 files in 1 folder (1 matched to the register).",
+    ]
+    expect run_decided("--move") == printed(3, lines + letter_listing)
+  })
+}
+
+test "no folder is made without --move" with scenarios {
+  with_files(["BP-2021-0041/fee.pdf", letter], () => {
+    decide(["{letter},./,move"])
+    lines: List<Text> = ["1 likely stray among 2 files in 1 folder (1 matched to the register)."]
+    expect run_decided() == printed(1, lines + letter_listing)
+  })
+}
