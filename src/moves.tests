@@ -17,8 +17,9 @@ fn office_disk() -> FakeDisk {
 with Fs, Disk, FileInfo, FileControl = office_disk(), Stdout = system.FakeStdout.new()
 
 // Returns each row's line. `meanwhile` is called between the survey and the moves.
-fn lines_after<E>(rows: [Move], meanwhile: fn() fails E) -> List<Text> {
-  (known, names) = (samples.known_permits(), walk.list("office").tree)
+fn lines_after<E>(rows: [Move], extra_permit: Str = "", meanwhile: fn() fails E) -> List<Text> {
+  known = register.parse("{samples.register_text}\n{extra_permit},,")
+  names = walk.list("office").tree
   office = Layout(known, names)
   meanwhile()
   _ = carry_out(io.Folder.open_to_edit("office"), office, survey.findings(office), rows)
@@ -149,4 +150,150 @@ test "strays are moved on a network disk too" {
     [Move { stray: permit, home: "." }, Move { stray: paper, home: "Shelf" }],
     () => {},
   ) == ["Moved {permit}/ to ./", "Moved {paper} to Shelf/"]
+}
+
+// These are waiting for BP-21-1's folder.
+const letter = "BP-20-1/BP-21-1 letter.pdf"
+const plan = "BP-20-3/BP-21-1 plan.pdf"
+
+fn add_files(paths: [Text]) {
+  for path in paths { Fs.files["office/{path}"] = [] }
+}
+
+fn both_to(home: Str) -> List<Move> { [Move { stray: letter, home }, Move { stray: plan, home }] }
+
+test "the folder is that of the first permit that a document names" {
+  shared_paper = "BP-20-1/14 Oak St BP-21-3 and BP-21-2.pdf"
+  add_files([shared_paper])
+  expect line_for(shared_paper, ".") == "Moved {shared_paper} to BP-21-3/ (a new folder)"
+}
+
+test "a subfolder with that gap gets no folder" {
+  add_files(["BP-20-3/Plans/BP-21-1.pdf"])
+  expect line_for("BP-20-3/Plans", "Shelf") == "Moved BP-20-3/Plans/ to Shelf/"
+}
+
+test "nor does a document with another gap" {
+  add_files([letter, each("BP-21-1 letter.pdf", "9 Elm Rd/deed.pdf")])
+  expect line_for(letter, "Shelf") == "Moved {letter} to Shelf/"
+}
+
+test "the document's name need only be free in the permit's folder" {
+  twin = "BP-20-3/BP-21-1 letter.pdf"
+  add_files([letter, twin])
+  rows = [Move { stray: letter, home: "Shelf" }, Move { stray: twin, home: "Shelf" }]
+  expect lines_after(rows, () => add_files(["Shelf/BP-21-1 letter.pdf"]))
+    == ["Moved {letter} to Shelf/BP-21-1/ (a new folder)", "Left {twin}: that name is taken there"]
+}
+
+test "each home gets its own folder" {
+  add_files([letter, plan])
+  rows = [Move { stray: letter, home: "Shelf" }, Move { stray: plan, home: "." }]
+  expect lines_after(rows, () => {})[1] == "Moved {plan} to BP-21-1/ (a new folder)"
+}
+
+test "a new folder is no home, since it wasn't surveyed" {
+  add_files([letter, plan])
+  rows = [Move { stray: letter, home: "." }, Move { stray: plan, home: "BP-21-1" }]
+  expect lines_after(rows, () => {})[1] == "Left {plan}: its home isn't a folder in the tree"
+}
+
+test "a new folder is followed when its home moves" {
+  street = "Oak St/Pine Ave/"
+  add_files([letter, plan, "{street}map.pdf"])
+  var rows = both_to(street)
+  rows.insert(1, Move { stray: street, home: "." })
+  expect lines_after(rows, () => {}) == [
+    "Moved {letter} to {street}BP-21-1/ (a new folder)",
+    "Moved {street} to ./",
+    "Moved {plan} to Pine Ave/BP-21-1/",
+  ]
+}
+
+test "and a later row can't bury it" {
+  street = "Oak St/Pine Ave/"
+  add_files([letter, "{street}map.pdf"])
+  rows = [Move { stray: letter, home: street }, Move { stray: street, home: "BP-20-3" }]
+  expect lines_after(rows, () => {})[1] == "Left {street}: a permit would be buried there"
+}
+
+test "no folder is made where it would be buried" {
+  add_files([letter, "BP-19-7/b.pdf"])
+  home = each("BP-20-3", "BP-19-7")
+  expect line_for(letter, home) == "Left {letter}: a permit would be buried there"
+  expect io.list_names("office/{home}") == ["b.pdf"]
+}
+
+test "anything but a folder takes the folder's name, and that's said before it would be buried" {
+  add_files([letter])
+  home = each("Shelf", "BP-20-3")
+  taken: Path = "office/{home}/BP-21-1"
+  match each(0..4) {
+    0 => io.save(taken, "")
+    1 => file_details.make_symlink("nothing", taken)
+    2 => file_details.make_symlink("/here/outside", taken)
+    else => file_details.make_pipe(taken, 0o600)
+  }
+
+  expect line_for(letter, home) == "Left {letter}: that name is taken there"
+}
+
+test "a folder that someone made after the survey is used" {
+  add_files([letter])
+  expect line_after(letter, "Shelf", () => io.make_folders("office/Shelf/BP-21-1"))
+    == "Moved {letter} to Shelf/BP-21-1/"
+}
+
+test "no folder is made for a document that has gone since the survey" {
+  add_files([letter, plan])
+  expect lines_after(both_to("Shelf"), () => {
+    io.remove("office/BP-20-1/BP-21-1 letter.pdf")
+    replace_with_link("office/BP-20-3/BP-21-1 plan.pdf")
+  }) == ["Left {letter}: {system.FsError.missing}", "Left {plan}: it isn't on the list"]
+
+  expect io.list_names("office/Shelf") == ["c.pdf"]
+}
+
+test "if the move itself fails, the next row uses the folder" {
+  add_files([letter, plan])
+  file_details.chmod("office/BP-20-1", 0o500)
+  expect lines_after(both_to("Shelf"), () => {})
+    == ["Left {letter}: access is denied", "Moved {plan} to Shelf/BP-21-1/"]
+}
+
+test "a permit's number makes one folder that can be seen, whatever its punctuation" {
+  (number, name) =
+    each(("PL/22/7", "PL-22-7"), ("../PL 22.7", "-PL 22.7"), ("~$PL-22-7", "$PL-22-7"))
+  stray = "BP-20-1/PL-22-7.pdf"
+  add_files([stray])
+  expect lines_after([Move { stray, home: "Shelf" }], number, () => {})
+    == ["Moved {stray} to Shelf/{name}/ (a new folder)"]
+  expect Fs.files.has("office/Shelf/{name}/PL-22-7.pdf")
+}
+
+test "a folder with a permit's bare digits is used, unless it's a house's or a shelf" {
+  stray = "BP-20-1/Permit 30.pdf"
+  (other, home, line) = each(
+    ("Shelf/30/fee.pdf", "Shelf", "Moved {stray} to Shelf/30/"),
+    ("Shelf/30/BP-21-2/fee.pdf", "Shelf", "Left {stray}: that name is taken there"),
+    ("Pine Ave/30/deed.pdf", "Pine Ave", "Left {stray}: that name is taken there"),
+  )
+  add_files([stray, other])
+  expect lines_after([Move { stray, home }], "30", () => {}) == [line]
+}
+
+test "a house that an earlier row brought there takes the name too" {
+  (stray, house) = ("BP-20-1/Permit 30.pdf", "Oak St/30")
+  add_files([stray, "{house}/BP-21-2/fee.pdf"])
+  rows = [Move { stray: house, home: "Shelf" }, Move { stray, home: "Shelf" }]
+  expect lines_after(rows, "30", () => {})
+    == ["Moved {house}/ to Shelf/", "Left {stray}: that name is taken there"]
+}
+
+test "a folder is made on a network disk too, with no right to change the top" {
+  add_files([letter])
+  file_details.chmod("office", 0o500)
+  Fs.supports_new_renames = false
+  Fs.can_sync_folders = false
+  expect line_for(letter, "Shelf") == "Moved {letter} to Shelf/BP-21-1/ (a new folder)"
 }
