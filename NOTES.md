@@ -1,6 +1,9 @@
 # Notes
 
 ## Open questions
+- Should a document ever be moved loose onto a shelf, if it names a permit? The ticket has other gaps move
+  as before, so it still is if its gap is unknown, or if a killed run's spreadsheet is used again after
+  the folder was made. README.md warns of both.
 - What should a new folder be called if its permit's number can't be a folder's name? For now a slash
   becomes a hyphen, so 2021/104 gets `2021-104/`, and any `.` or `~` at the start is dropped, since it
   could hide the folder.
@@ -31,7 +34,7 @@
 13. Keeping a permit's folder never hides an unrelated permit's that's buried in it.
 14. A folder is made only under `--move`, and only for a listed document that's marked `move`.
 15. A document that's said to have moved is in the folder that its line gives. A later row may then move
-    a folder around it, and has its own line.
+    a folder around it, and has its own line. A power cut can undo a move only if the run warned of that.
 
 ## Other rules
 ### The register

@@ -917,3 +917,105 @@ test "no folder is made without --move" with scenarios {
     expect run_decided() == printed(1, lines + letter_listing)
   })
 }
+
+// Two documents are waiting for one folder, in a home that's empty.
+fn with_waiting_documents(scene: fn()) {
+  with_files([letter, roof], () => {
+    main_host().edit_disk(disk => disk.folders["office/Pending"] = true)
+    decide(["{letter},Pending/,move", "{roof},Pending/,move"])
+    scene()
+  })
+}
+
+const new_folder = "Pending/BP-2021-0042/"
+
+fn path_in(folder: Str, document: Str) -> Text {
+  (_, some(name)) = document.cut_last('/') else panic("it starts in a folder")
+  folder + name
+}
+
+fn is_in(folder: Str, document: Str) -> Bool {
+  read_file("office/{path_in(folder, document)}") == document
+}
+
+fn is_unmoved(document: Str) -> Bool { read_file("office/{document}") == document }
+
+// The folders that the output says the document has moved to.
+fn folders_given(output: Str, document: Str) -> List<Text> {
+  output.lines().filter_map(line => {
+    copy try line.trim_suffix(" (a new folder)").strip_prefix("Moved {document} to ")
+  })
+}
+
+fn expect_true_lines(result: CommandResult) {
+  // If part of the tree couldn't be read, the gap may be unknown, and then no folder is made.
+  var folders: List<Text> = [new_folder]
+  if result.stderr.contains("couldn't read") { folders.push("Pending/") }
+
+  for document in [letter, roof] {
+    if folders_given(result.stdout, document).first() is some(folder) {
+      // A move that was printed may be undone only by the power cut that the run has warned of.
+      was_warned = result.stderr.contains("failed after moving \"{path_in(folder, document)}\"")
+      expect folders.has(folder)
+      expect is_in(folder, document) or (was_warned and is_unmoved(document))
+    } else {
+      expect is_unmoved(document) or folders.any(folder => is_in(folder, document))
+    }
+  }
+}
+
+test "a kill at any moment leaves each waiting document in just one place" with scenarios {
+  with_waiting_documents(() => {
+    expect_true_lines(interrupt_moves(caller => sim.kill(caller)))
+    for document in [letter, roof] { expect is_in(new_folder, document) != is_unmoved(document) }
+  })
+}
+
+test "a failing disk or a power cut loses nothing with a new folder" with scenarios {
+  with_waiting_documents(() => expect_true_lines(simulate(() => run_decided("--move"))))
+}
+
+test "a document whose gap is unknown gets no folder" with scenarios {
+  with_files([letter, "Locked/a.pdf"], () => {
+    main_host().edit_disk(disk => disk.denied = ["office/Locked"])
+    decide(["{letter},./,move"])
+    result = run_decided("--move")
+    expect result.exit_code == 3 and folders_given(result.stdout, letter) == ["./"]
+  })
+}
+
+test "an old row sends a document beside the folder that's been made since, where it's listed"
+    with scenarios {
+  with_waiting_documents(() => {
+    main_host().edit_disk(disk => disk.folders["office/Pending/BP-2021-0042"] = true)
+    result = run_decided("--move")
+    expect result.exit_code == 1 and folders_given(result.stdout, letter) == ["Pending/"]
+    expect result.stdout.count("Home: {new_folder}") == 2
+  })
+}
+
+test "two runs that make one folder lose nothing, and say where each document is" with scenarios {
+  with_waiting_documents(() => {
+    first = interrupt_moves(_ => write_file("second.txt", run_decided("--move").stdout))
+    output = first.stdout + (read_file("second.txt") else "")
+    for document in [letter, roof] {
+      folders = folders_given(output, document)
+      expect not folders.is_empty() and not is_unmoved(document)
+      expect folders.all(folder => is_in(folder, document))
+    }
+  })
+}
+
+test "a home that's removed at any moment isn't made again" with scenarios {
+  with_waiting_documents(() => {
+    result = interrupt_moves(_ => main_host().edit_disk(disk => {
+      if not disk.is_folder("office/Pending/BP-2021-0042") {
+        _ = disk.folders.swap_remove("office/Pending")
+        disk.write_file("removed", "")
+      }
+    }))
+
+    expect_true_lines(result)
+    expect is_unmoved(letter) == (read_file("removed") is not none)
+  })
+}

@@ -297,3 +297,28 @@ test "a folder is made on a network disk too, with no right to change the top" {
   Fs.can_sync_folders = false
   expect line_for(letter, "Shelf") == "Moved {letter} to Shelf/BP-21-1/ (a new folder)"
 }
+
+test "a folder that the disk can't save isn't left behind" {
+  add_files([letter, plan])
+  expect lines_after(both_to("Shelf"), () => { Fs.failing_syncs = 1 })
+    == ["Left {letter}: {system.FsError.other}", "Moved {plan} to Shelf/BP-21-1/ (a new folder)"]
+}
+
+test "whichever change fails, the line says where the waiting document is" {
+  add_files([letter])
+  line = line_after(letter, "Shelf", () => { Fs.failing_changes = [each(0..10)] })
+  expect Fs.files.has("office/Shelf/BP-21-1/BP-21-1 letter.pdf")
+    == (line == "Moved {letter} to Shelf/BP-21-1/ (a new folder)")
+  expect Fs.files.has("office/{letter}") == line.starts_with("Left")
+}
+
+test "a power cut doesn't take the folder, even if whoever made it didn't save it" {
+  add_files([letter])
+  is_there = each(false, true)
+  _ = line_after(letter, "Shelf", () => if is_there {
+    io.make_folders("office/Shelf/BP-21-1", durable: false)
+  })
+
+  Fs.restart(each(0..9))
+  expect Fs.files.has("office/Shelf/BP-21-1/BP-21-1 letter.pdf")
+}

@@ -42,8 +42,9 @@ def make_deep_folder(top, depth):
 
 
 permits = [make_permit(index) for index in range(permit_count)]
+unfiled = [(f"EL-2025-{n:04}", f"{n} New Road") for n in range(1, permit_count // 50 + 1)]
 with open("register.csv", "w", newline="") as register:
-    csv.writer(register).writerows([("permit", "address")] + [permit[:2] for permit in permits])
+    csv.writer(register).writerows([("permit", "address")] + [permit[:2] for permit in permits] + unfiled)
 
 expected = set()
 (_, _, deep_host), (deep_number, _, deep_home), *chosen = rng.sample(permits, 2 + permit_count // 10)
@@ -53,6 +54,14 @@ for (number, _, source), (_, _, host) in zip(chosen[::2], chosen[1::2]):
     os.rename(f"office/{home}/{name}", f"office/{host}/Plans/{name}")
     slash = "" if name.endswith(".pdf") else "/"
     expected.add((f"{host}/Plans/{name}{slash}", f"{home}/", "yes"))
+
+# Each permit with no folder has two documents waiting for one.
+awaited = {}
+for (number, _), (_, _, host) in zip(unfiled, chosen[1::2]):
+    for stray in (f"{host}/{number} letter.pdf", f"{host}/{number.lower()} plan.pdf"):
+        open(f"office/{stray}", "w").close()
+        expected.add((stray, f"{os.path.dirname(host)}/", "no"))
+        awaited[stray] = f"{number}/"
 
 bottom = make_deep_folder(f"office/{deep_host}", 500)
 for name in ("notes.txt", f"{deep_number}.pdf"):
@@ -89,10 +98,19 @@ with open("decisions.csv", "w", newline="") as decisions:
     csv.writer(decisions).writerows([rows[0].keys()] + [row.values() for row in rows])
 
 before = inodes()
-moved = [f"Moved {row['stray']} to {row['home']}" for row in rows if row["decision"] == "move"]
+moved, new_paths, made = [], [], set()
+for row in rows:
+    if row["decision"] == "move":
+        folder = row["home"] + awaited.get(row["stray"], "")
+        is_new = row["stray"] in awaited and folder not in made
+        if is_new:
+            made.add(folder)
+        moved.append(f"Moved {row['stray']} to {folder}{' (a new folder)' if is_new else ''}")
+        new_paths.append(folder + os.path.basename(row["stray"].rstrip("/")))
 kept = sorted(row["stray"] for row in rows if row["decision"] == "keep")
 *lines, summary, kept_line = run_decided("--move").splitlines()
 assert lines == moved + [""] and summary.startswith("No likely strays")
 assert kept_line == f"Kept as decided: {len(kept):,}."
-assert inodes() == before
+assert made and inodes() == sorted(before + [os.stat(f"office/{folder}").st_ino for folder in made])
+assert all(os.path.exists(f"office/{path}") for path in new_paths)
 assert sorted(row["stray"] for row in csv.DictReader(io.StringIO(run_decided("--csv")))) == kept
