@@ -151,10 +151,15 @@ fn move_and_report(options: Options, known: Register, decided: Decisions) -> Out
 
 fn run(options: Options) -> Outcome {
   claim if not options.move {
-    io.Folder.open_to_edit never called and io.Folder.rename_new never called
+    io.Folder.open_to_edit never called
+      and io.Folder.rename_new never called
+      and io.Folder.make_folders never called
+      and io.Folder.remove_folder_if_empty never called
   }
 
   claim never uses io.Folder.rename_new except [moves.carry_out]
+  claim never uses io.Folder.make_folders except [moves.carry_out]
+  claim never uses io.Folder.remove_folder_if_empty except [moves.make_folder]
   claim if result is :clean | :found_strays {
     if options.move {
       last move_and_report returned own and own == result

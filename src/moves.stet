@@ -32,6 +32,8 @@ const hiding_marks = ascii_set(".~")
 // A permit's number, as one name that clerks and the survey will see.
 fn folder_name(number: Str) -> Text { number[number.skip(0, hiding_marks)..].replace("/", "-") }
 
+fn path_in(route: [Text], name: Str) -> Text { (route + [name]).join("/") }
+
 // Whether the disk has a folder there, with no link on the way.
 fn has_folder(top: io.Folder, path: Str) -> Bool {
   found = top.stat(path) catch io.Error { reason: :link, .. } { return false }
@@ -58,6 +60,10 @@ fn needs_making(
 // This saves even a folder that was there, since a power cut could take one that a killed run made,
 // and the document with it. The home is opened first so that it's never made again if it has gone.
 fn make_folder(top: io.Folder, path: Str, is_new: Bool) {
+  claim before io.Folder.remove_folder_if_empty(_, removed, _) {
+    removed == path and is_new and io.Folder.with_parent failed
+  }
+
   top.with_parent(path, (home, name) => home.make_folders(name)) catch e {
     // A disk may fail only as it saves a folder that it has made. The first failure is the reason.
     if is_new {
@@ -78,6 +84,13 @@ fn stat_stray(top: io.Folder, path: Str, is_folder: Bool) -> system.Stat {
 // The system checks that the name is free and renames in one step, so neither a kill nor another
 // clerk can come between them.
 fn rename(top: io.Folder, from: Str, to: Str, stray: system.Stat) {
+  claim if succeeds {
+    io.Folder.rename_new(_, from, to) returned _
+      or any io.Folder.stat(_, path) returned some(there) {
+        path == to and there.is_same_file(stray)
+      }
+  }
+
   top.rename_new(from, to) catch e {
     // A disk may fail only as it saves a move that it has made.
     has_moved = top.stat(to) is some(there) and there.is_same_file(stray) and not top.exists(from)
@@ -105,6 +118,21 @@ fn move_stray(
     Arrangement.would_bury(_, stray, home) returned false
   }
 
+  claim before io.Folder.make_folders(_, _, _, _) {
+    awaited is some(permit) and Arrangement.would_bury_new_folder(_, permit, home) returned false
+  }
+
+  // Once the folder is made, only a failure of the move itself leaves the row.
+  claim if fails { make_folder never returned _ or rename failed }
+  claim if succeeds { (make_folder returned _) == (awaited is not none) }
+
+  // The stray was renamed into the folder that's returned, under its own name.
+  claim if succeeds {
+    any rename(_, _, path, _) returned _ {
+      path == path_in(result.route, (old now).office.tree.entries[stray].name)
+    }
+  }
+
   if now.holds(stray, home) { fail Refusal.home_inside }
 
   var route = now.route(home), would_bury = now.would_bury(stray, home), is_new = false
@@ -115,7 +143,7 @@ fn move_stray(
   }
 
   from = now.route(stray).join("/")
-  to = (route + [now.office.tree.entries[stray].name]).join("/")
+  to = path_in(route, now.office.tree.entries[stray].name)
   {
     if not has_folder(top, home_path) { fail Refusal.no_home }
     is_new = awaited is some(permit) and needs_making(top, now, permit, home, route)
@@ -167,18 +195,33 @@ fn print_move(stray: Str, destination: Destination) {
 pub fn carry_out(top: io.Folder, office: Layout, found: [Finding], rows: [Move]) -> Bool {
   // Only a listed stray is moved, and only to the home that a row gives it.
   claim never uses io.Folder.rename_new except [move_stray]
-  claim before move_stray(_, _, stray, _) {
+  claim before move_stray(_, _, stray, _, _) {
     any finding in found { finding.stray.at == stray and not finding.is_kept }
   }
 
-  claim before move_stray(_, _, stray, home) {
+  claim before move_stray(_, _, stray, home, _) {
     any row in rows {
       (any Lookup.entry(_, path) returned at { path == row.stray and at == stray })
         and (any Lookup.entry(_, path) returned at { path == row.home and at == home })
     }
   }
 
-  claim before move_stray(_, _, _, _) { print_line never failed }
+  // A folder is made for a listed document that names a permit with none, and for nothing else.
+  claim never uses io.Folder.make_folders except [move_stray]
+  claim before move_stray(_, _, stray, _, awaited) {
+    any finding in found {
+      is_waiting = finding.home.gap is :no_folder_yet and not office.tree.has_folder(stray)
+      finding.stray.at == stray and not finding.is_kept and match awaited {
+        some(permit) => is_waiting and finding.stray.subject == :permit(permit)
+        none => not (is_waiting and finding.stray.subject is :permit(_))
+      }
+    }
+  }
+
+  // A line gives the folder that its own move went into.
+  claim before print_move(_, given) { last move_stray returned reached and given == reached }
+
+  claim before move_stray(_, _, _, _, _) { print_line never failed }
   claim if succeeds { result == (take_row never failed) }
 
   listed = Map.of(
