@@ -72,8 +72,8 @@ is then listed. A folder that's listed for the permits that it holds, as a year 
 even one that's dropped beside them later.
 
 Rows are moved in the file's order, and their paths mean the tree as it was before the first. Nothing
-is copied or merged, and no folder is made. A row that can't be moved prints "Left", with the first
-reason that applies, and the others go on:
+is copied or merged, and a folder is made only as described under New folders. A row that can't be
+moved prints "Left", with the first reason that applies, and the others go on:
 1. it isn't on the list
 2. its home isn't a folder in the tree, also if it's empty or absolute, or goes through `..` or a link
 3. its home is inside it
@@ -88,6 +88,25 @@ instant of a move, the stray follows it.
 
 Neither spreadsheet can be named through a link that's in the tree and leads out of it, even without
 `--move`. The run exits with 2, so give the file's own path.
+
+### New folders
+A document may be listed with the gap "there's no folder for it yet, and this is where one would go". If
+its "Why" names a permit, `--move` makes that permit's folder in the row's home, even one that a clerk
+corrected, and moves the document into it. Later rows with the same permit and home go there too:
+
+    Moved 2021/BP-2021-0041/bp_2021_42 letter.pdf to 2021/BP-2021-0042/ (a new folder)
+    Moved 2021/BP-2021-0041/BP-2021-0042 plan.pdf to 2021/BP-2021-0042/
+
+The folder is named with the number in the register, with a hyphen for any slash. The same reasons leave
+a row: the name is taken if a file or a link in the home has the folder's, or something in the folder
+has the document's, and no folder is made where it would be buried. A row that's left makes no folder.
+An empty one may stay if the run is killed, if the move itself then fails, or if a failing disk can
+neither save it nor remove it again. The limits:
+- Every other stray goes straight into its row's home. So does a document that's listed for an address,
+  or with another gap, as when part of the tree couldn't be read. It may then lie loose and unlisted.
+- Once the folder exists, its documents no longer have that gap. So **after a kill or a failed move, make
+  a new spreadsheet.** The old one would put them beside the folder, and not in it.
+- The survey may not know the new folder for the permit's if the number is digits alone, such as 104.
 
 ### Network disks
 On a local disk, a move is one rename that refuses to replace anything. Some disks, such as NFS, have
@@ -256,12 +275,18 @@ unregistered permits', and which permits' names or rows were found to give those
   already in, is only tested.
 
 Proved of the parts:
-- Without `--move`, the program only reads from the disk (1). With it, its only change is Stet's rename
-  within an open folder, which replaces nothing and follows no link (11, 12). That the rename does as
-  Stet says is only tested, and has the limits under Network disks.
+- Without `--move`, the program only reads from the disk (1). With it, its only changes are Stet's
+  calls within an open folder, which follow no link: a rename that replaces nothing, making a folder,
+  and removing that folder if it's empty and making it failed (11, 12). That those do as Stet says is
+  only tested, and has the limits under Network disks.
 - A move is only tried for a stray that's listed and not kept, with the home from its `move` row (12),
   and is only made if the check for burying a permit passed. Reading the rows, finding the entries that
   they mean, spelling the paths for the rename and that check itself are only tested.
+- A folder is made only under `--move`, for such a stray that's no folder and is listed for a permit
+  with no folder yet (14), and only if the check for burying it passed. Once it's made, only a failure
+  of the move itself leaves the row. The folder's name and place are only tested.
+- The folder that's passed on to be worded in a "Moved" line is the one that the stray was renamed into,
+  under its own name, and the disk either reported success or then showed the stray there (15).
 - No move follows a line that couldn't be printed. If a row is left, the exit code is neither 0 nor 1.
 - If the walk notes something that it couldn't read, the exit code is neither 0 nor 1 (7). A survey
   exits with 0 only if the list is empty, and with 1 only if it isn't. The whole list is passed on to
@@ -287,5 +312,6 @@ The tests drag a permit, a subfolder or a document into every other permit under
 a house into every other street, house and permit, and a year into every other year's permits. They
 drag permits, houses and years into unregistered permits too. They try rules 3, 6, 8, 10 and 13 on
 random registers and trees, and rule 9 on random registers of one town. They interrupt `--move` at each
-file operation, with a kill, a second run or a file of the same name, and try it on a failing disk. They
-also take the built program through a whole round on 50,000 real files. Indexes and sums are checked at run time.
+file operation, with a kill, a second run or a file of the same name, or by removing a new folder's home,
+and try it on a failing disk. They also take the built program through a whole round on 50,000 real
+files. Indexes and sums are checked at run time.
