@@ -239,58 +239,75 @@ a street of their own, so their permits are listed as strays in Oak Street's fol
 The numbers are those of the rules in NOTES.md. The main claims are on `survey.findings`,
 `moves.carry_out` and in src/main.stet, and src/rules.stet defines their terms.
 
-Proved of the list, given the clues that were read from each name, which folders were taken for
-unregistered permits', and which permits' names or rows were found to give those:
-- Nothing is listed twice, or inside something else that's listed (2). The list is in order of score.
+**The proofs about the list start from what each name and folder was taken for, and that's only tested.**
+If a permit number is missed, or a year is taken for a permit's folder, they still hold and the list is
+wrong. REVIEWS.md has such cases. Below, an *owner* is a folder that was taken for a registered permit's,
+an address's or a street's.
+
+Proved of what isn't listed:
+- Nothing is listed twice, or inside something else that's listed (2).
 - A subfolder whose name says nothing, in a permit's or an address's folder, is never listed on account
   of one folder in it (2). Nor is it listed if it holds something with just its owner's clues, outside
-  any other owner's folder. An *owner* is the folder of a permit, an address or a street.
-- No link is listed (4). Nor is anything that names the nearest registered permit whose folder it's
-  in, or a relative of that permit (3). Nor is a permit's folder whose name or row gives the
-  unregistered permit that it's in, unless that one is in a registered permit's folder.
-- Any other permit's folder in an unrelated permit's, registered or not, is listed, or is inside a
-  folder that is, whatever lies between them and whatever addresses their names give (6). So is a
-  document whose only clue is a permit, where its owner's only clue is an unrelated one. The exception
-  is a link to it from a permit or an address in its name, or from something that the register ties to
-  those. A link to a folder around it counts too, unless that's from a relative, an address or a street
-  that the register puts with the other permit anyway.
-- Here and for houses below, a stray may be kept instead, but only if it's among the entries found to be
-  marked `keep`. It may also be in a kept folder. But a kept folder never hides such a permit's folder or
-  document if it is, or holds, the permit that it's buried in (13). Nor does a plain subfolder that's kept
+  any other owner's folder.
+- No link is listed (4).
+- Nothing is listed that names the nearest registered permit around it, or a relative of that permit
+  (3). Nor is a permit's folder whose name or row was found to give the unregistered permit that it's in,
+  unless both are in a registered permit's folder.
+
+Proved to be found, which means listed, kept, or inside a folder that's listed or kept:
+- A permit's folder in an unrelated permit's, unless the rule just above lets it stay (6). It doesn't
+  matter what lies between them, or what addresses their names give. The inner permit has to be
+  registered, but the outer one needn't be.
+- A document whose only clue is a permit, where its owner's only clue is an unrelated one.
+- A house's folder in a house with no permits, or in an owner that the register shows has nothing to do
+  with it (8).
+- A house that has brought one of its permits into an unrelated permit's folder. Its own permit's folder
+  must have no other clue. The house must be a numbered one, or else be named by just its address and
+  hold nothing of the outer permit.
+
+Links and keeps limit those four:
+- Nothing is proved of a stray that has a link to it from its own permit or address, or from something
+  that the register ties to those. A link to a folder around it counts too, unless that's from a relative,
+  an address or a street that the register puts with the outer permit anyway.
+- A stray is kept only if it was found to be marked `keep`. Keeping a permit's folder, or a folder around
+  it, never hides the first two kinds of stray in that permit (13). Nor does a plain subfolder that's kept
   for one permit's papers hide an unrelated permit's buried folder. What else a keep excuses is only
   tested.
+
+Proved of homes:
+- A home is a folder outside the stray. If it has an owner, the nearest one is the stray's permit, address
+  or street, or is at the stray's address or on its street. What's only in the wrong year may instead
+  keep the owner that it has. **A home may still be in another stray, a side folder or the wrong year.**
+  That it's the right one, and not where the stray already lies, is only tested.
 - What's listed as a permit's own folder has a home that's in no permit's folder, or where the nearest
   one is registered, and is its own or a relative's (10). That this one isn't buried itself, and that a
   house or a year isn't sent where its permits would be, is only tested.
-- A house's folder is listed, or is inside a folder that is, if it's in what was taken for a house with
-  no permits, or if the register shows that its owner has nothing to do with it (8). So is one whose
-  permit, in a folder with no other clue, it has buried in an unrelated one. That house has to be a
-  numbered one, or be named by just its address and hold nothing of the other permit. A link there
-  from the house, or from something that the register ties to it, lifts the proof.
-- Such a house's home is in its street's folder, if the street has one outside the permits' folders
-  and none in the house, and the house has no other folder (8).
-- A home is a folder outside the stray. It's nobody's, or its owner is the stray's permit, address or
-  street, or is at the stray's address or on its street. What's only in the wrong year may instead
-  keep the owner that it has. That it's the best such folder, and not the one that the stray is
-  already in, is only tested.
+- A house that's proved to be found has its home in its street's folder. For that, the street has to have
+  a folder outside the permits' and none in the house, and the house has to have no other folder (8).
 
-Proved of the parts:
-- Without `--move`, the program only reads from the disk (1). With it, its only changes are Stet's
-  calls within an open folder, which follow no link: a rename that replaces nothing, making a folder,
-  and removing that folder if it's empty and making it failed (11, 12). That those do as Stet says is
-  only tested, and has the limits under Network disks.
+Proved of moves:
+- Without `--move`, the program only reads from the disk (1). With it, it can only rename without
+  replacing, make a folder, and remove that folder if it's empty and making it failed (11, 12). That
+  Stet's calls for these replace nothing and follow no link is only tested, and has the limits under
+  Network disks.
 - A move is only tried for a stray that's listed and not kept, with the home from its `move` row (12),
-  and is only made if the check for burying a permit passed. Reading the rows, finding the entries that
-  they mean, spelling the paths for the rename and that check itself are only tested.
-- A folder is made only under `--move`, for such a stray that's no folder and is listed for a permit
-  with no folder yet (14), and only if the check for burying it passed. Once it's made, only a failure
-  of the move itself leaves the row. The folder's name and place are only tested.
-- The folder that's passed on to be worded in a "Moved" line is the one that the stray was renamed into,
-  under its own name, and the disk either reported success or then showed the stray there (15).
+  and only if the check for burying a permit passed.
+- A folder is made only for such a stray, if it's a document that's listed for a permit with the gap
+  "there's no folder for it yet" (14), and only if the check for burying the new folder passed. Once it's
+  made, only a failure of the move itself leaves the row.
+- The folder that's passed on to a "Moved" line is the one that its rename led into, under the stray's
+  own name. The disk either reported success, or then showed the file or folder there (15).
 - No move follows a line that couldn't be printed. If a row is left, the exit code is neither 0 nor 1.
+
+The rest of moving is only tested: reading the rows, finding the entries that they mean, spelling the
+paths for the rename, the checks for burying, and that every row is tried and gets its line. So are a new
+folder's name and place, and that its permit really had none.
+
+Proved of the other parts:
 - If the walk notes something that it couldn't read, the exit code is neither 0 nor 1 (7). A survey
-  exits with 0 only if the list is empty, and with 1 only if it isn't. The whole list is passed on to
-  be worded, and wording a stray's reason can't panic.
+  exits with 0 only if the list is empty, and with 1 only if it isn't.
+- The list is in order of score. All of it is passed on to be worded, and wording a stray's reason can't
+  panic.
 - The owner and the permit that an entry is judged against are the nearest ones above it.
 - Related marks go both ways.
 - A name gives an address only if its words spell both the number and the street, or the folder that
