@@ -1019,3 +1019,26 @@ test "a home that's removed at any moment isn't made again" with scenarios {
     expect is_unmoved(letter) == (read_file("removed") is not none)
   })
 }
+
+test "a buried permit is found, though its number and its house's look like a date" with scenarios {
+  register_text = """
+    permit,address,related
+    2021-41,12 Oak Street,
+    2021-42,14 Oak Street,
+    2021-11,9 Mill Lane,
+    """
+
+  paths: List<Text> = [
+    "2021-41-12-Oak-St/2021-42-14-Oak-St/fee.pdf",
+    "2021-41-12-Oak-St/2021-11-05 inspection.pdf",
+  ]
+  expect_survey(register_text, paths, 1, [
+    "1 likely stray among 2 files in 2 folders (2 matched to the register).",
+    "",
+    "1. 2021-41-12-Oak-St/2021-42-14-Oak-St/",
+    "   What: a folder with 1 file, high confidence",
+    "   Why:  its name says 2021-42 (14 Oak Street), but it's filed under 2021-41 (12 Oak Street)",
+    "   Home: ./",
+    "   Gap:  yes, its folder is missing there",
+  ])
+}
