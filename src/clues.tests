@@ -110,6 +110,43 @@ test "a name that starts with a permit's number gives that permit, however the o
   }
 }
 
+// The ways to write the numbers from 1 to `last` in a date.
+fn written_up_to(last: Size) -> List<Text> {
+  List.filled_by(last, n => "{n + 1}") + List.filled_by(last, n => (n + 1).zero_pad(2))
+}
+
+test "three numbers hide a permit just if they could be a date" {
+  set_time_limit(120s)
+  (months, days) = (written_up_to(12), written_up_to(31))
+  numbers = Set.of(written_up_to(33) + ["0", "00", "99"])
+  (joint, is_year_first) = (each("-", "_"), each(true, false))
+  for first in numbers {
+    for second in numbers {
+      parts: List<Text> = if is_year_first {
+        ["2021", first, second]
+      } else {
+        [first, second, "2021"]
+      }
+
+      is_date = (months.has(first) and days.has(second))
+        or (not is_year_first and days.has(first) and months.has(second))
+
+      number = parts[..if is_year_first { 2 } else { 3 }].join("-")
+      known = register.parse("permit,address\n{number},")
+      name = "{parts.join(joint)} plans"
+      expect (name, show(known, Finder(known).read_folder(name)))
+        == (name, if is_date { "" } else { number })
+    }
+  }
+}
+
+test "a permit is found after a date, even an impossible one" {
+  date = each("2021-11-05", "2021-13-05", "2021-00-00", "45-45-2021")
+  name = "{date}-2021-42".replace("-", each("-", ".", "_"))
+  known = register.parse("permit,address\n2021-42,")
+  expect show(known, Finder(known).read_folder(name)) == "2021-42"
+}
+
 test "a copy's name gives the permit that the original's does, however the office numbers" {
   number = each("BP-2021-0041", "B21", "2021-0041", "5150")
   (joint, count) = (each("-", ".", " ", "/0"), each(1, 12))
