@@ -35,6 +35,7 @@
 14. A folder is made only under `--move`, and only for a listed document that's marked `move`.
 15. A document that's said to have moved is in the folder that its line gives. A later row may then move
     a folder around it, and has its own line. A power cut can undo a move only if the run warned of that.
+16. A buried permit is never missed on account of an impossible date.
 
 ## Other rules
 ### The register
@@ -65,7 +66,6 @@
   register's house numbers, and it needs two groups with five digits in all, or else has to start
   the name, have four digits and not be a year. One that could be a house's number, or a
   range of them, never counts just before a street's name.
-- A date's three numbers are separated alike, so "2021-11 12 Oak St" has no date in it.
 - "12 Oak" counts only if that's the whole name, apart from a permit number. "Oak St 12" counts only
   for a folder, or if the register writes it that way.
 - A folder called "12" that's directly in a street's folder is that street's house 12, if the register

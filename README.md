@@ -211,6 +211,12 @@ BP-41's, even if a clerk meant BP-41-1. It's BP-41-1's if BP-41 isn't registered
 Spaces and punctuation otherwise don't count. N Ash St and Nash St are one street, and
 `100 Main St north elevation.pdf` is 100 Main St N's. `12 & 14 Oak St.pdf` is only 14's.
 
+### Dates
+A date in a name is skipped. Three numbers are one only if they're separated alike, and are a year, a
+month (1 to 12) and a day (1 to 31), or a month and a day in either order and then a year. Any month may
+have 31 days. So `2021-42-14-Oak-St` and `2021-11 12 Oak St` name permits, but **`2021-11-12-Oak-St` is a
+date,** even if 2021-11 is registered, and that name won't show that the folder is buried.
+
 ### Towns
 A town after a comma is ignored. So is one with no comma, if a US state and a ZIP code follow it, as in
 `14 Oak Street Springfield IL 62701`. **The street is then taken to end at its last street type (Street,

@@ -138,7 +138,7 @@ fn Finder.add_address(edit self, id: AddressId, parts: addresses.Parts) {
   if parts.short_street is some(street) { @short_addresses.add(parts.house + street, :address(id)) }
 }
 
-fn starts_with_date(name: [Word]) -> Bool {
+fn starts_like_date(name: [Word]) -> Bool {
   [first, second, third, ..] = name else return false
 
   // "2021-11 12 Oak St" has a month or a permit, and then a house number.
@@ -146,6 +146,16 @@ fn starts_with_date(name: [Word]) -> Bool {
 
   is_short = [first, second, third].map(word => word.is_number and word.text.size <= 2)
   is_short[1] and ((is_year(first) and is_short[2]) or (is_short[0] and is_year(third)))
+}
+
+fn is_month_and_day(month: Word, day: Word) -> Bool {
+  month.text.to_int() is some(1..=12) and day.text.to_int() is some(1..=31)
+}
+
+fn starts_with_date(name: [Word]) -> Bool {
+  if not starts_like_date(name) { return false }
+  if is_year(name[0]) { return is_month_and_day(name[1], name[2]) }
+  is_month_and_day(name[0], name[1]) or is_month_and_day(name[1], name[0])
 }
 
 // Whether this is one number, or a range such as 1042-1044.
@@ -221,6 +231,12 @@ fn Finder.match_at(self, name: [Word], start: Size, is_folder: Bool) -> Match? {
   @reversed_addresses.longest_at(name, start, :address)
 }
 
+// "2021-00-00" has no clue in it, and mustn't run on into one that follows.
+fn Finder.is_mistyped_date(self, name: [Word], start: Size, is_folder: Bool) -> Bool {
+  starts_like_date(name[start..])
+    and [start, start + 1, start + 2].all(at => @match_at(name, at, is_folder) is none)
+}
+
 // Returns the subjects in `name`, and the words that are left over.
 fn Finder.scan(self, name: [Word], is_folder: Bool) -> (List<Subject>, List<Word>) {
   claim every subject in result.0 { is_fair_clue(@register, name, subject) }
@@ -238,6 +254,9 @@ fn Finder.scan(self, name: [Word], is_folder: Bool) -> (List<Subject>, List<Word
     } else if not is_continuation and @match_at(name, at, is_folder) is some(found) {
       subjects.push_unique(found.subject)
       at = found.end
+    } else if not is_continuation and @is_mistyped_date(name, at, is_folder) {
+      rest.extend(name[at..at + 3])
+      at += 3
     } else {
       rest.push(word)
       is_after_number = word.is_number
