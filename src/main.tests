@@ -1042,3 +1042,55 @@ test "a buried permit is found, though its number and its house's look like a da
     "   Gap:  yes, its folder is missing there",
   ])
 }
+
+// Its last cell is left open for a mark.
+const yearly_register = """
+  permit,address,related
+  BP-2021-0041,12 Oak Street,
+  BP-2021-0042,14 Oak Street,
+  BP-2021-0043,12 Elm Road,
+  BP-2021-0044,9 Mill Lane,
+  BP-2022-0001,3 Ash Way,
+  BP-2022-0002,5 Ash Way,
+  BP-2022-0008,3 Elm Road,
+  BP-2022-0009,1 Elm Road,
+  """
+
+test "a dragged year is listed once, though it holds a relative" with scenarios {
+  paths: List<Text> = [
+    "2021/BP-2021-0041/fee.pdf",
+    "2021/BP-2021-0041/2022/BP-2022-0001/fee.pdf",
+    "2021/BP-2021-0041/2022/BP-2022-0002/fee.pdf",
+    "2021/BP-2021-0041/2022/BP-2022-0008/fee.pdf",
+    "2021/BP-2021-0041/2022/BP-2022-0009/fee.pdf",
+  ]
+  expect_survey(yearly_register + "BP-2021-0041", paths, 1, [
+    "1 likely stray among 5 files in 7 folders (5 matched to the register).",
+    "",
+    "1. 2021/BP-2021-0041/2022/",
+    "   What: a folder with 4 files, high confidence",
+    "   Why:  it holds the folders of BP-2022-0001 (3 Ash Way) and 3 more, but it's filed under BP-2021-0041 (12 Oak Street)",
+    "   Home: ./",
+    "   Gap:  yes, its folder is missing there",
+  ])
+}
+
+test "and though a permit has a subfolder that's named like it" with scenarios {
+  paths: List<Text> = [
+    "Permits 2021/BP-2021-0041/fee.pdf",
+    "Permits 2021/BP-2021-0042/Permits/issued.pdf",
+    "Permits 2021/BP-2021-0041/Permits 2022/BP-2022-0001/fee.pdf",
+    "Permits 2021/BP-2021-0041/Permits 2022/BP-2022-0002/fee.pdf",
+    "Permits 2021/BP-2021-0041/Permits 2022/BP-2022-0008/fee.pdf",
+    "Permits 2021/BP-2021-0041/Permits 2022/BP-2022-0009/fee.pdf",
+  ]
+  expect_survey(yearly_register, paths, 1, [
+    "1 likely stray among 6 files in 9 folders (6 matched to the register).",
+    "",
+    "1. Permits 2021/BP-2021-0041/Permits 2022/",
+    "   What: a folder with 4 files, high confidence",
+    "   Why:  it holds the folders of BP-2022-0001 (3 Ash Way) and 3 more, but it's filed under BP-2021-0041 (12 Oak Street)",
+    "   Home: ./",
+    "   Gap:  yes, its folder is missing there",
+  ])
+}
