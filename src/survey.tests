@@ -296,6 +296,53 @@ test "a house with a matching gap ranks high, whatever is in it or around it" {
   expect ranking(inferred + ["Oak St/Lee/14/BP-20-2/"]) == ["Oak St/Lee/14/ high"]
 }
 
+// The first two share an address or a street with the permit that their year is dragged into.
+const sites_of_2022: List<Text> = ["12 Oak St", "14 Oak St", "7 Elm Rd", "9 Elm Rd", "30 Pine Ave"]
+
+// PL-22-n is at the nth of those, and is related to `outer` if n is one of `relatives`.
+fn register_with_2022(outer: Str, relatives: [Int]) -> register.Register {
+  var text = copy samples.register_text
+  for n, site in sites_of_2022 {
+    text.add("\nPL-22-{n},{site},{if relatives.has(n) { outer } else { "" }}")
+  }
+
+  register.parse(text)
+}
+
+type Division = undivided | months | streets | addresses
+
+fn folders_of_2022(division: Division) -> List<Text> {
+  List.filled_by(sites_of_2022.size, n => match division {
+    :undivided => "PL-22-{n}/"
+    :months => "{["March", "May"][n % 2]}/PL-22-{n}/"
+    :streets => "{sites_of_2022[n].trim_chars(ascii_set("0123456789 "))}/PL-22-{n}/"
+    :addresses => "{sites_of_2022[n]}/PL-22-{n}/"
+  })
+}
+
+test "a dragged year is one report, whatever it's called and whichever few are relatives" {
+  set_time_limit(120s)
+  (outer, host) =
+    each(("BP-20-1", "BP-20-1"), ("BP-19-7", "BP-19-7"), ("BP-19-7", "BP-19-7 1 Mill Lane"))
+  year = "2020/{host}/{each("2022", "Permits 2022")}/"
+  subfolders: List<Text> = ["2020/BP-21-3/Permits/", "2020/BP-21-3/Photos/March/"]
+  names = samples.tree_of(subfolders + folders_of_2022(each(Division.all)).map(path => year + path))
+
+  known = register_with_2022(outer, [])
+  unmarked = findings(Layout(known, names))
+  expect unmarked.map(found => (names.path(found.stray.at), names.path(found.home.folder)))
+    == [(year, "./")]
+
+  for first in 0..sites_of_2022.size {
+    for second in first..sites_of_2022.size {
+      marked = register_with_2022(outer, [first, second])
+      office = Layout(marked, names)
+      expect (first, second, findings(office)) == (first, second, unmarked)
+      expect findings(office, Set.of([unmarked[0].stray.at])).all(found => found.is_kept)
+    }
+  }
+}
+
 table Name     | text: Str {
   first        | "BP-20-1"
   second       | "BP-20-2"
