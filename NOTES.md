@@ -36,6 +36,8 @@
 15. A document that's said to have moved is in the folder that its line gives. A later row may then move
     a folder around it, and has its own line. A power cut can undo a move only if the run warned of that.
 16. A buried permit is never missed on account of an impossible date.
+17. A year that moved whole is reported once, even with a relative among its many permits. README.md has
+    the limits.
 
 ## Other rules
 ### The register

@@ -137,6 +137,16 @@ Some slips look just like a mixed way of filing. A house that was dragged out of
 is left alone, as is a year with months in it that lies directly in another year. A year that was
 dragged into another street is listed permit by permit.
 
+### Dragged years
+A folder with a year in its name, such as `2022` or `Permits 2022`, is listed once when it's dragged into
+a permit's or an address's folder. It may hold relatives of the outer permit, so long as at least two, and
+most, of its registered permits are unrelated. The relatives then move with it. What's in it is listed
+piece by piece if:
+- it holds something of the outer permit or address, a paper of a relative that has no folder in it, or
+  something that a link keeps there
+- its permits are all in one subfolder, or at least half of its entries have no registered permit's folder
+- it's named like `Photos 2022` where a permit has a `Photos 2021`, and no shelf of permits is named so.
+
 ### Folders named by house number
 Beneath a street's folder, a folder called `14` is known for 14 Oak Street's if it's directly in Oak
 Street's folder, or if more than half of the permits' folders directly in it are registered there. So

@@ -1,6 +1,6 @@
 // Finds a house's or a street's folder that brought permits where they don't belong. Its own name
 // may not show that, since an address agrees with any permit that has none, and with the relatives
-// of all its permits.
+// of all its permits. It also says what a year's folder has brought.
 import ./layout { Layout }
 import ./register { Subject }
 import ./rules
@@ -21,6 +21,8 @@ fn holds_papers_of(office: Layout, folder: Size, permit_host: Size) -> Bool {
 
 // How many of the permits' folders in a folder are out of place where it is, and how many aren't.
 data Load { strangers: Int = 0, natives: Int = 0 }
+
+fn Load.is_mostly_strangers(self) -> Bool { @strangers >= 2 and @strangers > @natives }
 
 // A permit that disagrees with the folder too didn't come with it, and isn't counted.
 fn load_in_permit(office: Layout, folder: Size, permit_host: Size) -> Load {
@@ -106,21 +108,65 @@ pub fn objector(office: Layout, at: Size) -> Size? {
   none
 }
 
+// Whether the owner at `at` is out of place where the year's folder around it lies.
+fn is_stranger_around(office: Layout, at: Size, year: Size) -> Bool {
+  if office.is_with_relative(at) { return false }
+  office.is_buried_permit(at)
+    or office.unregistered_objector(at) is not none
+    or office.subjects(at).all(own => office.rejects(year, own))
+}
+
+// If the folder is a year of mostly strangers, returns its permits, with their addresses and
+// streets. They came with it, even those that happen to agree with its host.
+pub fn load_of_year(office: Layout, folder: Size) -> Set<Subject> {
+  if not office.may_be_year(folder) { return Set() }
+
+  var load = Load {}, brought = Set<Subject>()
+  for at in folder + 1..office.tree.entries[folder].end {
+    place = office.places[at]
+    if not place.is_owner or place.permit_host != office.places[folder].permit_host { continue }
+
+    // An address's folder counts only where its permits have none of their own.
+    if not place.is_permit_folder() and office.holds_owner(at) { continue }
+
+    if is_stranger_around(office, at, folder) { load.strangers += 1 } else { load.natives += 1 }
+    for own in office.subjects(at) {
+      // An address may keep its own permits by year.
+      is_hosts_own = office.unregistered_host(at) is none
+        and office.host_subjects(folder).any(host => office.register.covers(host, own))
+      if is_hosts_own { continue }
+
+      var next: Subject? = own
+      while next is some(subject) {
+        _ = brought.add(subject)
+        next = office.register.wider(subject)
+      }
+    }
+  }
+
+  if load.is_mostly_strangers() { brought } else { Set() }
+}
+
 // The permits' folders that `folder` has brought into the unregistered permit `host`. There are
-// none if it holds anything that belongs there, which a move would misfile.
+// none if it holds anything that belongs there, which a move would misfile, but a year may bring a
+// few relatives.
 pub fn load_in_unregistered(office: Layout, folder: Size, host: Size) -> List<Size> {
-  var permits = List<Size>()
+  var permits = List<Size>(), relatives = 0
   for at in folder + 1..office.tree.entries[folder].end {
     entry = office.tree.entries[at]
     if entry.kind is :link or office.unregistered_host(at) != host { continue }
     if office.unregistered_objector(at) is none {
-      if office.places[at].is_permit_folder() or office.unregistered.is_named_by(host, entry.name) {
-        return []
-      }
+      if office.unregistered.is_named_by(host, entry.name) { return [] }
+      if not office.places[at].is_permit_folder() { continue }
+      if not office.tied_folders.has(at) or not office.may_be_year(folder) { return [] }
+
+      permits.push(at)
+      relatives += 1
     } else if not office.places[folder].is_owner or not office.dissents(at) {
       permits.push(at)
     }
   }
 
-  permits
+  load = Load { strangers: permits.size - relatives, natives: relatives }
+  if relatives == 0 or load.is_mostly_strangers() { permits } else { [] }
 }

@@ -35,7 +35,8 @@ fn grounds_of(office: Layout, stray: Stray) -> List<Subject> {
     is_stranger = if host.subject is none {
       office.unregistered_objector(at) == host.at
     } else {
-      office.places[at].host == host.at and office.objector(at) is not none
+      (office.objector(at) else office.unregistered_objector(at)) is some(outer)
+        and outer < stray.at
     }
 
     if is_stranger { grounds.append(telling_subjects(office, at)) }

@@ -7,6 +7,7 @@ import ./rules
 import ./tree { Tree }
 import ./unlisted
 import ./unregistered { Unregistered }
+import ./words
 
 pub type Layout {
   pub readonly register: read Register,
@@ -23,6 +24,7 @@ pub type Layout {
   // An address's or a street's main folder in each branch, since every year may have its own.
   local_folders: Map<(Subject, Size), Size> = Map(),
   subfolder_hosts: Map<Text, Set<Size>> = Map(),  // by the subfolder's kind
+  yearly_kinds: Set<Text> = Set(),                // of subfolders such as "Photos 2021"
 }
   claim @places.size == @tree.entries.size and not @places[tree.top].is_owner
   // Each entry's host is the nearest owner above it, and its permit host the nearest permit's
@@ -270,11 +272,35 @@ fn Layout.standing(self, folder: Size) -> ((Bool, Bool), Int) {
 }
 
 fn Layout.note_subfolders(edit self) {
+  var shelf_kinds = Set<Text>()
   for at, place in @places {
-    if @tree.is_folder(at) and not place.is_owner and place.host is some(host) {
-      _ = @subfolder_hosts.get_or_insert(place.clues.kind, Set()).add(host)
+    if not @tree.is_folder(at) or place.is_owner { continue }
+    kind = place.clues.kind
+    if place.is_shelf { _ = shelf_kinds.add(kind) }
+    host = place.host else continue
+    _ = @subfolder_hosts.get_or_insert(kind, Set()).add(host)
+    if not kind.is_empty() and @names_year(at) and not @holds_owner(at) {
+      _ = @yearly_kinds.add(kind)
     }
   }
+
+  @yearly_kinds.retain(kind => not shelf_kinds.has(kind))
+}
+
+pub fn Layout.holds_owner(self, folder: Size) -> Bool {
+  @places[folder + 1..@tree.entries[folder].end].any(place => place.is_owner)
+}
+
+fn Layout.names_year(self, at: Size) -> Bool {
+  @subjects(at).is_empty()
+    and @places[at].clues.serial is not none
+    and words.split(@tree.entries[at].name).any(words.is_year)
+}
+
+// "Permits 2022" may be a whole year of permits, even if some permit has a "Permits". But
+// "Photos 2022" isn't, if one has a "Photos 2021".
+pub fn Layout.may_be_year(self, folder: Size) -> Bool {
+  @names_year(folder) and not @yearly_kinds.has(@places[folder].clues.kind)
 }
 
 // Whether `owner` has a subfolder of the same kind as the one at `at`.

@@ -25,9 +25,19 @@ fn host_at(office: Layout, owner: Size) -> Host {
   Host { at: owner, subject: office.subjects(owner)[0] }
 }
 
-// Whether the folder holds something that belongs where it is, and wouldn't with `subject`. A clerk
-// who moved the folder would misfile that.
-fn is_anchored(office: Layout, folder: Size, subject: Subject) -> Bool {
+// Whether the entry is only about what a year has `brought`, and no link keeps it where it is.
+fn came_along(office: Layout, at: Size, brought: Set<Subject>) -> Bool {
+  office.subjects(at).all(own => brought.has(own) and not office.is_vouched_for(at, own))
+}
+
+// Whether the folder holds something that belongs where it is, and wouldn't with `subject` or with
+// what it has `brought`. A clerk who moved the folder would misfile that.
+fn is_anchored(
+  office: Layout,
+  folder: Size,
+  subject: Subject,
+  brought: Set<Subject> = Set(),
+) -> Bool {
   claim result or rules.holds_nothing_of_host(office, folder)
 
   for at in folder + 1..office.tree.entries[folder].end {
@@ -39,7 +49,9 @@ fn is_anchored(office: Layout, folder: Size, subject: Subject) -> Bool {
     subjects = office.subjects(at)
     if subjects == office.host_subjects(at) or office.is_vouched_for(at, subject) { return true }
     belongs = not subjects.is_empty() and office.objector(at) is none
-    if belongs and not office.agrees(subject, subjects) { return true }
+    if belongs and not office.agrees(subject, subjects) and not came_along(office, at, brought) {
+      return true
+    }
   }
 
   false
@@ -97,25 +109,59 @@ fn judge_contents(office: Layout, at: Size, host: Host) -> Stray? {
   }
 }
 
+fn is_usual_subfolder(office: Layout, at: Size) -> Bool {
+  office.is_common_subfolder(at) and not office.may_be_year(at)
+}
+
 // Whether the entry is one of these folders, or has one below it as a month does. A permit's usual
-// subfolder doesn't count, since that was more likely there before. `permits` are in order.
+// subfolder doesn't count, since that was more likely there before, unless it has two and is in a
+// year. `permits` are in order.
 fn carries(office: Layout, at: Size, permits: [Size]) -> Bool {
-  next = permits.get(permits.partition_point(permit => permit < at)) else return false
-  next == at or (office.tree.holds(at, next) and not office.is_common_subfolder(at))
+  rest = permits[permits.partition_point(permit => permit < at)..]
+  held = rest.partition_point(permit => office.tree.holds(at, permit))
+  if held == 0 { return false }
+
+  rest[0] == at
+    or not is_usual_subfolder(office, at)
+    or (held >= 2 and office.may_be_year(office.tree.entries[at].parent))
+}
+
+// The outermost owners in a folder that are out of place, or that came along with those.
+fn collected(office: Layout, folder: Size, brought: Set<Subject>) -> List<Size> {
+  claim if office.places[folder].host is not none {
+    every at in result { office.is_with_relative(at) or rules.is_evidence(office, at, folder) }
+  }
+
+  claim every i in 1..result.size { result[i - 1] < result[i] }
+
+  var found = List<Size>()
+  for at in folder + 1..office.tree.entries[folder].end {
+    if office.places[at].is_owner
+        and office.places[at].host == office.places[folder].host
+        and office.unregistered_objector(at) != folder
+        and (office.objector(at) is not none or came_along(office, at, brought)) {
+      found.push(at)
+    }
+  }
+
+  found
 }
 
 fn judge_collection(office: Layout, at: Size, host: Host) -> Stray? {
   claim if result is not none { rules.is_fairly_blamed(office, at) }
 
-  if office.is_unfiled(at) or office.is_common_subfolder(at) { return none }
+  if office.is_unfiled(at) or is_usual_subfolder(office, at) { return none }
+  brought = carriers.load_of_year(office, at)
+  permits = collected(office, at, brought)
+  strangers = permits.filter(inner => not office.is_with_relative(inner))
   entries = office.tree.children(at).filter(child => office.tree.entries[child].kind is not :link)
-  permits = dissenters(office, at)
-    .filter(inner => office.places[inner].is_owner and office.unregistered_objector(inner) != at)
   laden = entries.count(child => carries(office, child, permits))
-  if permits.size < 2 or laden < 2 or laden * 2 <= entries.size { return none }
+  if strangers.size < 2 or laden < 2 or laden * 2 <= entries.size { return none }
 
+  prove rules.is_evidence(office, strangers[0], at) and rules.is_evidence(office, strangers[1], at)
+  prove strangers[0] != strangers[1]
   subject = office.subjects(permits[0])[0]
-  if is_anchored(office, at, subject) { return none }
+  if is_anchored(office, at, subject, brought) { return none }
   Stray { at, subject, cause: :collection(host, permits.size) }
 }
 

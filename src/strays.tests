@@ -165,6 +165,58 @@ test "so is one that keeps its permits by month" {
   expect strays_in(["{year}01/BP-21-1/", "{year}01/BP-21-2/", "{year}02/BP-21-3/"]) == [year]
 }
 
+test "a year moved whole if at least two, and most, of its permits are unrelated to its host" {
+  (strangers, relatives) = (each(1..=3), each(1..=3))
+  (host, outer) = each(("BP-20-1", "BP-20-1"), ("12 Oak St", "BP-20-1"), ("BP-19-7", "BP-19-7"))
+  rows = List.filled_by(relatives, n => "PL-21-{n},{n + 3} Mill Lane,{outer}\n").join("")
+  buried = List.filled_by(strangers, n => "{host}/2021/BP-21-{n + 1}/")
+  paths = buried + List.filled_by(relatives, n => "{host}/2021/PL-21-{n}/")
+  expect strays_in(paths, rows) == if strangers > relatives { ["{host}/2021/"] } else { buried }
+}
+
+fn in_folder(folder: Str, paths: [Text]) -> List<Text> { paths.map(path => folder + path) }
+
+test "a relative's papers, or its address's folder, come with the year too" {
+  year = "BP-20-1/2021/"
+  paper = each("EL-21-1.pdf", "1 Mill Lane.pdf")
+  expect strays_in(in_folder(year, ["BP-21-1/", "BP-21-2/", "EL-21-1/", paper])) == [year]
+  expect strays_in(in_folder(year, ["9 Elm Rd/", "30 Pine Ave/", "1 Mill Lane/"])) == [year]
+}
+
+test "but a year stays if it holds what belongs only there, or what a link keeps there" {
+  (year, native) = each(
+    ("BP-20-1/2021/", "BP-20-1.pdf"),
+    ("BP-20-1/2021/", "BP-20-1 and BP-21-3 wall/"),
+    ("BP-20-1/2021/", "EL-21-1.pdf"),
+    ("BP-20-1/2021/", "BP-21-3/"),
+    ("BP-19-7/2021/", "BP-19-7.pdf"),
+    ("12 Oak St/2021/", "BP-20-4/"),
+  )
+
+  buried = in_folder(year, ["BP-21-1/", "BP-21-2/"])
+  expect strays_in(buried + [year + native, "BP-21-3 -> {year}BP-21-3"]) == buried
+}
+
+test "and a relative keeps any other subfolder where it is" {
+  folder = "BP-20-1/{each("Trades", "Phase 2")}/"
+  buried = in_folder(folder, ["BP-21-1/", "BP-21-2/"])
+  expect strays_in(buried + ["{folder}EL-21-1/"]) == buried
+}
+
+test "a folder is no year if permits have such folders by year, unless the shelves are named so" {
+  shelf = each("2020", "Permits 2020")
+  folder = "{shelf}/BP-20-1/Permits 2021/"
+  buried = in_folder(folder, ["BP-21-1/", "BP-21-2/"])
+  expect strays_in(buried + ["{shelf}/BP-20-2/Permits 2020/a.pdf"])
+    == if shelf == "2020" { buried } else { [folder] }
+}
+
+test "two dragged years don't make each other usual subfolders" {
+  (first, second) = ("BP-20-1/Closed 2021/", "BP-20-2/Closed 2020/")
+  paths = in_folder(first, ["BP-21-1/", "BP-21-2/"]) + in_folder(second, ["BP-20-3/", "BP-20-4/"])
+  expect strays_in(paths) == [first, second]
+}
+
 test "two permits that were dropped into an ordinary subfolder are no collection" {
   permits: List<Text> = ["BP-20-1/Plans/BP-21-1/", "BP-20-1/Plans/BP-21-2/"]
   expect strays_in(permits + ["BP-20-2/Plans/"]) == permits

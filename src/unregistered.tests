@@ -135,8 +135,14 @@ test "a house, a street or a year that was dragged there is listed once" {
   expect filings(["{folder}BP-20-1/", "{folder}BP-20-4/"]) == [buried(folder, "BP-19-7")]
 }
 
+test "a year is, even with a relative in it" {
+  year = "BP-19-7/2020/"
+  expect filings(["{year}BP-20-1/", "{year}BP-20-4/", "{year}PL-22-1/"])
+    == [buried(year, "BP-19-7")]
+}
+
 test "but not what may be the unregistered permit's own subfolder" {
-  (name, native) = each(("Plans", ""), ("2020", "BP-19-7 fee.pdf"), ("2020", "PL-22-1/"))
+  (name, native) = each(("Plans", ""), ("2020", "BP-19-7 fee.pdf"), ("04", "PL-22-1/"))
   permits: List<Text> = ["BP-19-7/{name}/BP-20-1/", "BP-19-7/{name}/BP-20-4/"]
   expect filings(permits + ["BP-19-7/{name}/{native}"])
     == permits.map(path => buried(path, "BP-19-7"))
