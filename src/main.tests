@@ -1094,3 +1094,38 @@ test "and though a permit has a subfolder that's named like it" with scenarios {
     "   Gap:  yes, its folder is missing there",
   ])
 }
+
+test "a waiting document under another year goes to its own year's street" with scenarios {
+  paths: List<Text> = [
+    "2021/Oak Street/BP-2021-0041/BP-2022-0009 letter.pdf",
+    "2021/Oak Street/BP-2021-0042/fee.pdf",
+    "2021/Elm Road/BP-2021-0043/fee.pdf",
+    "2022/Elm Road/BP-2022-0008/fee.pdf",
+  ]
+  expect_survey(yearly_register, paths, 1, [
+    "1 likely stray among 4 files in 9 folders (7 matched to the register).",
+    "",
+    "1. 2021/Oak Street/BP-2021-0041/BP-2022-0009 letter.pdf",
+    "   What: a document, medium confidence",
+    "   Why:  its name says BP-2022-0009 (1 Elm Road), but it's filed under BP-2021-0041 (12 Oak Street)",
+    "   Home: 2022/Elm Road/",
+    "   Gap:  no, there's no folder for it yet, and this is where one would go",
+  ])
+}
+
+test "and one under its own year isn't drawn out by another year's street" with scenarios {
+  paths: List<Text> = [
+    "2021/Elm Road/BP-2021-0043/fee.pdf",
+    "2022/Ash Way/BP-2022-0001/BP-2022-0009 letter.pdf",
+    "2022/Ash Way/BP-2022-0002/fee.pdf",
+  ]
+  expect_survey(yearly_register, paths, 1, [
+    "1 likely stray among 3 files in 7 folders (5 matched to the register).",
+    "",
+    "1. 2022/Ash Way/BP-2022-0001/BP-2022-0009 letter.pdf",
+    "   What: a document, medium confidence",
+    "   Why:  its name says BP-2022-0009 (1 Elm Road), but it's filed under BP-2022-0001 (3 Ash Way)",
+    "   Home: 2022/",
+    "   Gap:  no, there's no folder for it yet, and this is where one would go",
+  ])
+}
