@@ -315,3 +315,21 @@ test "where each street has its own years, it goes to no other street's" {
   expect first_home(paths + ["Elm Rd/"], "PL-20-1,5 {street},").0
     == if street == "Pine Ave" { "Pine Ave/2020/" } else { "Elm Rd/" }
 }
+
+// The folders that a year may have for BP-20-2's site, best first.
+const oak_sites: List<Text> = ["Oak St/14/", "Oak St/", ""]
+
+test "a permit or its waiting document gets its own year's best place, whatever other years have" {
+  set_time_limit(120s)
+  permits: List<Text> = ["2020/Elm Rd/BP-20-3/", "2021/Pine Ave/BP-21-2/", "2021/Pine Ave/BP-21-3/"]
+
+  own = "2020/{each(oak_sites)}"
+  other = "{each("2019", "2021", "Archive/Permits 2019")}/{each(oak_sites)}"
+  photos = "2020/Elm Rd/BP-20-3/Photos 2021/"
+  for host in permits + ["2020/Elm Rd/", photos] {
+    for name in ["BP-20-2/", "BP-20-2 letter.pdf"] {
+      stray = host + name
+      expect (stray, home_in(permits + [own, other, "{photos}a.jpg", stray])) == (stray, own)
+    }
+  }
+}
