@@ -144,6 +144,8 @@
   subfolder that's named for an address or a street doesn't count as one.
 - A permit's own year is the one that's named like the year where it lies, or else one that holds
   permits. A year's folder in a permit's, or in another address's or street's, doesn't count.
+- A loose document under its own year, whose address has a folder only in other years, is still listed.
+  Its home may be the folder that it lies in, where a move makes its permit's folder.
 - If an address or a street has several folders, such as one in each year, the nearest to the stray
   counts. Of a permit's, the fullest does. A folder that's out of place or shared comes last. An
   address's or a street's folder isn't sent into its namesake on another shelf.

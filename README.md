@@ -200,10 +200,18 @@ A permit's folder that strays under another year goes back under its own: to its
 there, or else its street's, or else the year's itself. For that, the two years' folders have to stand
 side by side, and at least two, and nine in ten, of the other registered permits' folders under the
 year where it lies have to have that year in their numbers. A broken link that expects it comes first,
-and so does another folder of the same permit. The limits:
+and so does another folder of the same permit. The same goes for a document that's listed for a permit
+with no folder.
+
+If either already lies under its own year, it isn't sent to an address's or a street's folder in another,
+however few permits there are. Its home is then chosen within its own year in the same way, or outside
+other years if that year's folder is another street's or house's. The limits:
 - Other strays count among those permits, so in a small year, a second one can turn the rule off. The
   permit may then be sent to that year's folder for its street.
 - If its year is divided by months or by ranges of numbers, the home is still the year's folder.
+- With no folder for its address or street, what's under its own year still goes beside the nearest
+  number in its series, even one that's filed in another year.
+- A document that's listed for an address has no year, and nor has a subfolder such as `Plans`.
 - The rule finds no strays itself. A permit that lands on its own street in another year isn't listed.
 
 ### Related permits

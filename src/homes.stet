@@ -6,7 +6,6 @@ import ./rules
 import ./shelves { Shelves }
 import ./sites { Sites }
 import ./strays { Stray }
-import ./tree
 import ./years { Calendar }
 
 // What the home shows.
@@ -252,6 +251,36 @@ fn Guide.home_on_street(self, stray: Stray, keepers: [Size]) -> Home? {
   @home_on_shelf(stray, street)
 }
 
+// The permit's place in an allowed folder of its address or its street, or else in its series.
+fn Guide.place_among(self, permit: PermitId, at: Size, is_allowed: fn(Size) -> Bool) -> Size {
+  proved require rules.is_off_the_shelves(@office, at)
+  claim rules.is_place_for(@office, result, permit, at)
+
+  site = @sites.folder_for(permit, at, is_allowed) else return @shelves.place_in_series(permit, at)
+  @shelves.place_in(site, at)
+}
+
+// The folder of the permit's address in that year's, or else of its street, or else the year's.
+fn Guide.place_in_year(self, permit: PermitId, at: Size, year: Size) -> Size {
+  proved require at != 0 and rules.is_place_for(@office, year, permit, at)
+  claim rules.is_place_for(@office, result, permit, at)
+
+  site = @sites.folder_for(permit, at, folder => @office.tree.holds(year, folder)) else return year
+  @shelves.place_in(site, at)
+}
+
+// If the stray at `at` lies under its permit's year, and `usual` is an address's or a street's
+// folder in another, returns the place to use instead.
+fn Guide.instead_of_other_year(self, permit: PermitId, at: Size, usual: Size) -> Size? {
+  proved require rules.is_off_the_shelves(@office, at)
+  claim if result is some(folder) { rules.is_place_for(@office, folder, permit, at) }
+
+  year = try @calendar.own_year_around(permit, at)
+  if not @calendar.changes_year(year, try @office.owner_at(usual)) { return none }
+  if @calendar.may_hold(year, permit, at) { return @place_in_year(permit, at, year) }
+  @place_among(permit, at, site => not @calendar.changes_year(year, site))
+}
+
 // Where a permit's own folder stands.
 fn Guide.shelf_for(self, stray: Stray, permit: PermitId) -> Size {
   proved require rules.can_be_homed(@office, stray) and rules.is_listed_as_permit(@office, stray)
@@ -259,13 +288,12 @@ fn Guide.shelf_for(self, stray: Stray, permit: PermitId) -> Size {
   claim rules.is_fit_home(@office, stray, result) and rules.is_safe_home(@office, stray, result)
 
   if @calendar.own_year(permit, stray.at) is some(year) {
-    return @sites.folder_for(permit, stray.at, year) else year
+    return @place_in_year(permit, stray.at, year)
   }
 
   if stray.cause is :other_year(shelf) and not @would_bury(stray, shelf) { return shelf }
-  site = @sites.folder_for(permit, stray.at, tree.top)
-    else return @shelves.place_in_series(permit, stray.at)
-  @shelves.place_in(site, stray.at)
+  usual = @place_among(permit, stray.at, _ => true)
+  @instead_of_other_year(permit, stray.at, usual) else usual
 }
 
 fn Guide.home_in(self, stray: Stray, owner: Size, rivals: Int) -> Home {
@@ -280,6 +308,35 @@ fn Guide.home_in(self, stray: Stray, owner: Size, rivals: Int) -> Home {
   spot = @inventory.spot_for(stray.at, owner)
   folder = if @would_bury(stray, spot) { owner } else { spot }
   Home { folder, gap: @gap_in(stray, owner, folder), rivals }
+}
+
+// The home of a document whose permit has no folder, if the permit's year overrules the usual one.
+fn Guide.home_by_year(self, stray: Stray) -> Home? {
+  proved require @inventory.strays.has(stray.at) and rules.is_off_the_shelves(@office, stray.at)
+  claim if result is some(home) { rules.is_fit_home(@office, stray, home.folder) }
+  claim if result is some(home) { rules.is_safe_home(@office, stray, home.folder) }
+
+  :permit(permit) = stray.subject else return none
+  if @office.tree.is_folder(stray.at) or @office.folder_of(stray.subject, stray.at) is not none {
+    return none
+  }
+
+  usual = @shelves.place_for(stray.subject, stray.at)
+  place = if @calendar.own_year(permit, stray.at) is some(year) {
+    // Unlike a permit's folder, a document may go to a side folder there.
+    is_site = @office.places[usual].is_owner and not @office.is_in_permit(usual)
+    if is_site and @office.tree.holds(year, usual) { return none }
+    @place_in_year(permit, stray.at, year)
+  } else {
+    try @instead_of_other_year(permit, stray.at, usual)
+  }
+
+  // An address's folder keeps the papers of a permit that has none.
+  if @office.places[place].is_owner and @office.subjects(place) is not [:street(_)] {
+    @home_in(stray, place, 0)
+  } else {
+    @home_on_shelf(stray, place)
+  }
 }
 
 pub fn Guide.home_of(self, stray: Stray) -> Home {
@@ -313,6 +370,7 @@ pub fn Guide.home_of(self, stray: Stray) -> Home {
     return @home_on_shelf(stray, @shelves.place_for_collection(stray.subject, stray.at))
   }
 
+  if @home_by_year(stray) is some(home) { return home }
   if keepers.is_empty() {
     return @home_on_shelf(stray, @shelves.place_for(stray.subject, stray.at))
   }

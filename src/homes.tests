@@ -333,3 +333,43 @@ test "a permit or its waiting document gets its own year's best place, whatever 
     }
   }
 }
+
+test "a document leaves a year on the same showing as its permit's folder would" {
+  office: List<Text> = ["2021/BP-21-2/BP-20-2.pdf", "2020/"]
+  expect first_home(office + ["2021/BP-21-3/"]) == ("2020/", :no_folder_yet)
+  expect home_in(office) == "2021/"
+  expect home_in(office + ["2021/BP-21-3/", "2021/Old/BP-20-3/"]) == "2021/Old/"
+}
+
+test "its permit's folder comes before its year, and so does a broken link" {
+  office = later_year + ["2021/Pine Ave/BP-21-2/BP-20-2.pdf", "2020/Oak St/"]
+  expect home_in(office + ["2019/BP-20-2/"]) == "2019/BP-20-2/"
+  expect home_in(office + ["link -> 2021/Oak St/BP-20-2.pdf"]) == "2021/Oak St/"
+}
+
+test "its address's folder in its own year still keeps it, with no new folder" {
+  office: List<Text> = ["2021/BP-21-2/BP-20-2.pdf", "2021/BP-21-3/"]
+  expect first_home(office + ["2020/14 Oak St/"]) == ("2020/14 Oak St/", :empty)
+  expect first_home(office + ["2020/BP-19-7 14 Oak St/"]) == ("2020/", :no_folder_yet)
+
+  by_address: List<Text> = ["2021/14 Oak St/", "2020/14 Oak St/", "2020/7 Elm Rd/BP-20-3/"]
+  expect first_home(office + by_address) == ("2020/14 Oak St/", :empty)
+}
+
+test "what's under its own year may still go to a folder that's in no other" {
+  stray = "To 2025/2020/Jan 2020/Elm Rd/BP-20-3/BP-20-2{each("/", ".pdf")}"
+  home = each("Oak St/", "To 2025/Oak St/", "Backup 2019/2020/Oak St/")
+  expect home_in([stray, home]) == home
+  expect home_in([stray, "2019/Oak St/"]) == "To 2025/2020/"
+}
+
+test "where each street has its own years, it goes neither to another's nor into another year" {
+  stray = "Elm Rd/2020/BP-20-3/BP-20-2{each("/", ".pdf")}"
+  expect home_in([stray, "Oak St/2019/14 Oak St/"]) == "Oak St/"
+  expect home_in(["16 Oak St/2020/BP-20-2/", "12 Oak St/", "2019/14 Oak St/"]) == "./"
+}
+
+test "a loose document gets a folder where it lies, if its address's is in another year" {
+  expect first_home(["2020/BP-20-2.pdf", "2020/BP-20-3/", "2019/14 Oak St/"])
+    == ("2020/", :no_folder_yet)
+}

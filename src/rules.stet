@@ -284,6 +284,14 @@ pub spec fn leaves_unburied(office: Layout, home: Size, at: Size) -> Bool {
   }
 }
 
+// Whether the permit's folder could stand in `folder`, if it's the entry at `at` or is made for it.
+pub spec fn is_place_for(office: Layout, folder: Size, permit: PermitId, at: Size) -> Bool {
+  office.tree.has_folder(folder)
+    and is_outside(office, folder, at)
+    and leaves_unburied(office, folder, at)
+    and if owner_of(office, folder) is some(owner) { suits(office, owner, :permit(permit)) }
+}
+
 pub spec fn is_listed_as_permit(office: Layout, stray: Stray) -> Bool {
   stray.subject is :permit(_)
     and office.places.get(stray.at) is some(place)

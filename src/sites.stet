@@ -56,9 +56,9 @@ fn Sites.is_side_folder(self, folder: Size, at: Size) -> Bool {
     and sites_around(@office, at).all(site => @office.is_in_permit(site))
 }
 
-// Of the site's folders in `branch` that may take the permit's folder at `at`, the soundest, then
-// the nearest, and then the fullest.
-fn Sites.best_folder(self, site: Subject, at: Size, branch: Size) -> Size? {
+// Of the site's allowed folders that may take the stray at `at`, the soundest, then the nearest,
+// and then the fullest.
+fn Sites.best_folder(self, site: Subject, at: Size, is_allowed: fn(Size) -> Bool) -> Size? {
   claim if result is some(folder) {
     rules.is_part_of(@office, folder, folder)
       and @office.places[folder].clues.subjects.has(site)
@@ -69,7 +69,7 @@ fn Sites.best_folder(self, site: Subject, at: Size, branch: Size) -> Size? {
   tree = @office.tree
   (try @folders.get(site))
     .filter(folder => {
-      tree.holds(branch, folder)
+      is_allowed(folder)
         and not tree.holds(at, folder)
         and not @is_side_folder(folder, at)
         and not @office.would_bury(folder, at)
@@ -83,8 +83,8 @@ fn Sites.best_folder(self, site: Subject, at: Size, branch: Size) -> Size? {
     )
 }
 
-// The folder in `branch` of the permit's address, or else of its street.
-pub fn Sites.folder_for(self, permit: PermitId, at: Size, branch: Size) -> Size? {
+// An allowed folder of the permit's address, or else of its street.
+pub fn Sites.folder_for(self, permit: PermitId, at: Size, is_allowed: fn(Size) -> Bool) -> Size? {
   claim if result is some(folder) {
     rules.is_part_of(@office, folder, folder)
       and rules.suits(@office, folder, :permit(permit))
@@ -93,6 +93,6 @@ pub fn Sites.folder_for(self, permit: PermitId, at: Size, branch: Size) -> Size?
   }
 
   address = try @office.register.wider(:permit(permit))
-  @best_folder(address, at, branch)
-    else @best_folder(try @office.register.wider(address), at, branch)
+  @best_folder(address, at, is_allowed)
+    else @best_folder(try @office.register.wider(address), at, is_allowed)
 }

@@ -129,7 +129,9 @@ fn carries(office: Layout, at: Size, permits: [Size]) -> Bool {
 // The outermost owners in a folder that are out of place, or that came along with those.
 fn collected(office: Layout, folder: Size, brought: Set<Subject>) -> List<Size> {
   claim if office.places[folder].host is not none {
-    every at in result { office.is_with_relative(at) or rules.is_evidence(office, at, folder) }
+    every at in result {
+      office.is_with_relative(at) or rules.is_evidence(office, at, folder)
+    }
   }
 
   claim every i in 1..result.size { result[i - 1] < result[i] }

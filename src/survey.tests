@@ -379,7 +379,8 @@ test "in any tree, reports don't nest, spare links, and lead to a folder elsewhe
   for index, finding in found {
     (path, home) = (paths[index], names.path(finding.home.folder))
     expect not path.ends_with("link") and home.ends_with("/")
-    expect not home.starts_with(path) and home != split_path(path).0
+    gets_folder = finding.stray.cause is :loose and finding.home.gap is :no_folder_yet
+    expect not home.starts_with(path) and (home != split_path(path).0 or gets_folder)
     expect not paths.any(other => other != path and other.starts_with(path))
   }
 

@@ -179,36 +179,55 @@ fn Calendar.beside(self, other: Size, year: Year) -> Size? {
     else folders.first_where(folder => @tallies[folder].permits > 0)
 }
 
-// The folder of the permit's own year, if its folder at `at` lies under another year beside that,
-// where the other permits plainly go by their numbers.
+// Whether the permit's folder may stand in that year's, if it's the stray at `at` or is made for
+// it. Where each street or house has its own years, this may be another's.
+pub fn Calendar.may_hold(self, year: Size, permit: PermitId, at: Size) -> Bool {
+  claim if result { rules.is_place_for(@office, year, permit, at) }
+
+  if not @office.tree.is_folder(year) or @office.is_in_permit(year) { return false }
+  if @office.tree.holds(@office.unlisted_host(at) else at, year) { return false }
+
+  owner = @office.owner_at(year) else return true
+  @office.subjects(owner).any(site => @office.register.covers(site, :permit(permit)))
+}
+
+// The folder of the permit's own year, if its folder or document at `at` lies under another year
+// beside that, where the other permits plainly go by their numbers.
 pub fn Calendar.own_year(self, permit: PermitId, at: Size) -> Size? {
-  claim if result is some(folder) {
-    @office.tree.has_folder(folder)
-      and rules.is_outside(@office, folder, at)
-      and rules.leaves_unburied(@office, folder, at)
-      and if rules.owner_of(@office, folder) is some(owner) {
-        rules.suits(@office, owner, :permit(permit))
-      }
-  }
+  claim if result is some(folder) { rules.is_place_for(@office, folder, permit, at) }
 
   year = try year_of_permit(@office, permit)
-  var above = at
-  while above != 0 {
-    invariant above == at or @office.tree.is_above(above, at)
-
-    above = @office.tree.entries[above].parent
-    var others = @tallies.get(above) else continue
+  for above in @years_around(at) {
+    var others = @tallies[above]
     if others.year == year { return none }
-    others.add(@office, at, -1)
+    if @office.places[at].is_permit_folder() { others.add(@office, at, -1) }
     if others.natives < 2 or others.natives * 10 < others.permits * 9 { continue }
-
-    // If each street has its own years, these may be another street's.
-    folder = @beside(above, year) else continue
-    host = @office.places[folder].host else return folder
-    if @office.subjects(host).any(site => @office.register.covers(site, :permit(permit))) {
-      return folder
-    }
+    if @beside(above, year) is some(folder) and @may_hold(folder, permit, at) { return folder }
   }
 
   none
+}
+
+// The years' folders that the entry lies under, nearest first.
+fn Calendar.years_around(self, at: Size) -> List<Size> {
+  var found = List<Size>(), above = at
+  while above != 0 {
+    above = @office.tree.entries[above].parent
+    if @tallies.has(above) { found.push(above) }
+  }
+
+  found
+}
+
+// The folder of the permit's own year, if the entry already lies under it. It's the outermost,
+// since a month's name may have the year too.
+pub fn Calendar.own_year_around(self, permit: PermitId, at: Size) -> Size? {
+  year = try year_of_permit(@office, permit)
+  @years_around(at).last_where(folder => @tallies[folder].year == year)
+}
+
+// Whether a move from under the year's folder `own` to `site` would be into another year.
+pub fn Calendar.changes_year(self, own: Size, site: Size) -> Bool {
+  other = @years_around(site).first() else return false
+  @tallies[other].year != @tallies[own].year and not @office.tree.holds(other, own)
 }
