@@ -1129,3 +1129,26 @@ test "and one under its own year isn't drawn out by another year's street" with 
     "   Gap:  no, there's no folder for it yet, and this is where one would go",
   ])
 }
+
+test "a year or an inbox isn't one permit's folder, whatever papers wait there" with scenarios {
+  paths: List<Text> = [
+    "2021/BP-2021-0041/fee.pdf",
+    "2021/BP-2021-0041/BP-2021-0044 letter.pdf",
+    "2021/BP-2021-0043/fee.pdf",
+    "2021/BP-2021-0042 form.pdf",
+    "2021/BP-2021-0042 plan.pdf",
+    "2021/BP-2021-0042 survey.pdf",
+    "Inbox/BP-2021-0044 form.pdf",
+    "Inbox/BP-2021-0044 plan.pdf",
+    "Inbox/BP-2022-0001 form.pdf",
+  ]
+  expect_survey(yearly_register, paths, 1, [
+    "1 likely stray among 9 files in 4 folders (2 matched to the register).",
+    "",
+    "1. 2021/BP-2021-0041/BP-2021-0044 letter.pdf",
+    "   What: a document, medium confidence",
+    "   Why:  its name says BP-2021-0044 (9 Mill Lane), but it's filed under BP-2021-0041 (12 Oak Street)",
+    "   Home: 2021/",
+    "   Gap:  no, there's no folder for it yet, and this is where one would go",
+  ])
+}
