@@ -84,7 +84,7 @@
   Rules 3 and 6 look past an address's or a street's folder, to the nearest permit's.
 - A folder such as "Smith garage" is a permit's if at least two of its entries, and most of those
   with clues, say so, and no folder is named for that permit or its address. Addresses' folders don't
-  count toward a permit that has no address.
+  count toward a permit that has no address. README.md says which folders are never known this way.
 - "BP-100 to 199" is a shelf of permits if it holds the folder of a permit in that range. With no
   "to", "thru" or "through", as in "BP-100 - 199", it has to hold three.
 - A folder whose name says nothing moved whole if most of its clues point to one other permit, and

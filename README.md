@@ -147,6 +147,17 @@ piece by piece if:
 - its permits are all in one subfolder, or at least half of its entries have no registered permit's folder
 - it's named like `Photos 2022` where a permit has a `Photos 2021`, and no shelf of permits is named so.
 
+### Folders known by their contents
+A folder such as `Smith garage` is taken for a permit's, or an address's, if most of its clues say so and
+no other folder is named for that one. Names can't always tell it from a shelf or an inbox. So that's never
+done if its whole name is a year, `Inbox`, `Incoming` or `Scans`, in any case, or if three or more folders of
+unrelated permits, registered or not, are directly in it. The limits:
+- `To file`, `Permits 2021` or `Inbox/Monday` may still be taken for the permit whose papers wait there, if it
+  has fewer than three such folders. Those named only for addresses don't count. What else is in it is then
+  listed, and it becomes the home of that permit's papers.
+- A permit's real folder isn't known if it's called `Scans`, or once three strangers have been dropped in it.
+  They then aren't listed.
+
 ### Folders named by house number
 Beneath a street's folder, a folder called `14` is known for 14 Oak Street's if it's directly in Oak
 Street's folder, or if more than half of the permits' folders directly in it are registered there. So

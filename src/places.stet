@@ -3,9 +3,14 @@ import ./clues { Clues, Finder }
 import ./houses
 import ./leanings { Leaning }
 import ./register { Position, Register, Subject }
-import ./shapes
+import ./shapes { Shapes }
 import ./tree { Tree }
 import ./words
+
+// A folder with this many permits' folders directly in it is a shelf, whatever it's called.
+pub const shelf_size = 3
+
+const inbox_names: List<Text> = ["inbox", "incoming", "scans"]
 
 // What's known about one entry of the tree.
 pub data Place {
@@ -34,7 +39,7 @@ pub spec fn Place.is_registered(self, register: Register) -> Bool {
 }
 
 // The places, while they're being worked out.
-type Draft { register: read Register, tree: read Tree, places: List<Place> }
+type Draft { register: read Register, tree: read Tree, shapes: Shapes, places: List<Place> }
 
 // Whether the entry's `host` is the nearest owner above it.
 pub spec fn has_true_host(tree: Tree, places: [Place], at: Int) -> Bool {
@@ -96,7 +101,13 @@ pub fn find(register: Register, tree: Tree) -> List<Place> {
     if place.is_owner { tree.has_folder(at) and not place.clues.subjects.is_empty() }
   }
 
-  var draft = Draft { register, tree, places: read_places(register, tree) }
+  var draft = Draft {
+    register,
+    tree,
+    shapes: Shapes(register),
+    places: read_places(register, tree),
+  }
+
   draft.find_owners()
   draft.find_shelves()
   draft.places
@@ -226,11 +237,39 @@ fn Draft.subjects_with_folders(self) -> Set<Subject> {
 // "Smith garage" is a permit's folder if its contents say so, and no folder is named for that
 // permit.
 fn Draft.inferred_subject(self, at: Size, named: Set<Subject>) -> Subject? {
+  claim if result is some(found) { @places[at].leaning?.subject == found }
+
   leaning = try @places[at].leaning
   if not @subjects(at).is_empty() or not @is_unfiled(at) or leaning.witnesses < 2 { return none }
   subject = leaning.subject
   has_folder = named.has(subject) or @register.stand_ins(subject).any(other => named.has(other))
-  if has_folder { none } else { subject }
+  if has_folder or is_year_or_inbox(@tree.entries[at].name) { return none }
+
+  strangers = @tree.children(at).count(child => @is_strangers_folder(child, subject, named))
+  if strangers < shelf_size { subject } else { none }
+}
+
+fn is_year_or_inbox(name: Str) -> Bool {
+  parts = words.split(name)
+  (parts is [only] and words.is_year(only)) or inbox_names.has(words.key_of(parts))
+}
+
+// Whether the entry is the folder of a permit, registered or not, that's unrelated to `subject`.
+fn Draft.is_strangers_folder(self, at: Size, subject: Subject, named: Set<Subject>) -> Bool {
+  if not @tree.is_folder(at) { return false }
+
+  permits = @subjects(at).filter(own => own is :permit(_))
+  if not permits.is_empty() {
+    return not permits.any(own => @register.speaks_for(own, subject))
+  }
+
+  name = words.split(@tree.entries[at].name)
+  if @shapes.first_number(name) is some(number) {
+    return not @register.marks_unregistered(subject, words.key_of(number))
+  }
+
+  @inferred_subject(at, named) is some(:permit(own))
+    and not @register.speaks_for(:permit(own), subject)
 }
 
 // "Elm Road" in a permit's folder may be photos from around the corner. It's the street's own

@@ -204,6 +204,15 @@ pub fn Register.find_permit(self, number: Str) -> PermitId? { @permit_ids.get(ke
 
 pub fn Register.has_key(self, permit_key: Str) -> Bool { @permit_ids.has(permit_key) }
 
+// Whether the row of this permit, or of one at this address, marks that unregistered one as
+// related.
+pub fn Register.marks_unregistered(self, subject: Subject, permit_key: Str) -> Bool {
+  ([subject] + @stand_ins(subject)).any(own => {
+    own is :permit(id)
+      and @permits[id].unregistered_relatives.any(mark => key_of(mark) == permit_key)
+  })
+}
+
 pub fn Register.find_street(self, key: Str) -> StreetId? { @street_ids.get(key) }
 
 // A permit number as a place in a series. BP-2021-0042 is number 42 of the series BP-2021.

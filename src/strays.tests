@@ -410,6 +410,12 @@ test "an inbox belongs to no permit" {
     == []
 }
 
+test "but a Scans that's in a permit's folder is a subfolder like any other" {
+  scans: List<Text> = ["Scans/BP-20-2 a.pdf", "Scans/BP-20-2 b.pdf"]
+  expect strays_in(in_folder("BP-20-1/", scans)) == ["BP-20-1/Scans/"]
+  expect strays_in(in_folder("Lee/", scans + ["BP-20-2.pdf", "BP-20-1/"])) == ["Lee/BP-20-1/"]
+}
+
 test "a document that was dropped beside the permits' folders is a stray, if it has a home" {
   loose = each("2020/BP-20-1 plan.pdf", "BP-20-1 plan.pdf")
   expect strays_in(["2020/BP-20-1/", loose]) == [loose]

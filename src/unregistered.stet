@@ -1,13 +1,10 @@
 // Finds the folders of permits that the register omits. They aren't owners, since nothing is known
 // of what belongs in them, but another permit's folder doesn't.
-import ./places { Place }
+import ./places { Place, shelf_size }
 import ./register { Register }
 import ./shapes { Shapes }
 import ./tree { Tree }
 import ./words
-
-// A folder with this many permits' folders directly in it is a shelf, whatever it's called.
-const shelf_size = 3
 
 pub type Unregistered {
   register: read Register,
