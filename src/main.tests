@@ -975,22 +975,46 @@ test "a failing disk or a power cut loses nothing with a new folder" with scenar
   with_waiting_documents(() => expect_true_lines(simulate(() => run_decided("--move"))))
 }
 
-test "a document whose gap is unknown gets no folder" with scenarios {
+test "a document gets its folder though some other part of the tree can't be read" with scenarios {
   with_files([letter, "Locked/a.pdf"], () => {
     main_host().edit_disk(disk => disk.denied = ["office/Locked"])
     decide(["{letter},./,move"])
     result = run_decided("--move")
-    expect result.exit_code == 3 and folders_given(result.stdout, letter) == ["./"]
+    expect result.exit_code == 3
+    expect result.stdout.lines()[0] == "Moved {letter} to BP-2021-0042/ (a new folder)"
   })
 }
 
-test "an old row sends a document beside the folder that's been made since, where it's listed"
-    with scenarios {
-  with_waiting_documents(() => {
-    main_host().edit_disk(disk => disk.folders["office/Pending/BP-2021-0042"] = true)
-    result = run_decided("--move")
-    expect result.exit_code == 1 and folders_given(result.stdout, letter) == ["Pending/"]
-    expect result.stdout.count("Home: {new_folder}") == 2
+const plan = "2021/BP-2021-0041/BP-2021-0042 plan.pdf"
+
+test "an old row sends a document into the folder that's been made since" with scenarios {
+  with_files(
+    ["2021/BP-2021-0041/fee.pdf", plan, "2021/BP-2021-0042/BP-2021-0042 letter.pdf"],
+    () => {
+      decide(["{plan},2021/,move"])
+      expect run_decided("--move") == printed(0, [
+        "Moved {plan} to 2021/BP-2021-0042/",
+        "",
+        "No likely strays among 3 files in 3 folders (2 matched to the register).",
+      ])
+    },
+  )
+}
+
+test "unless its name is taken in that folder" with scenarios {
+  with_files(["2021/BP-2021-0041/fee.pdf", plan, "2021/BP-2021-0042/BP-2021-0042 plan.pdf"], () => {
+    decide(["{plan},2021/,move"])
+    expect run_decided("--move") == printed(3, [
+      "Left {plan}: that name is taken there",
+      "",
+      "1 likely stray among 3 files in 3 folders (2 matched to the register).",
+      "",
+      "1. {plan}",
+      "   What: a document, medium confidence",
+      "   Why:  its name says BP-2021-0042 (14 Oak Street), but it's filed under BP-2021-0041 (12 Oak Street)",
+      "   Home: 2021/BP-2021-0042/",
+      "   Gap:  no, that name is already taken there, so compare the two before moving it",
+    ])
   })
 }
 
