@@ -948,18 +948,14 @@ fn folders_given(output: Str, document: Str) -> List<Text> {
 }
 
 fn expect_true_lines(result: CommandResult) {
-  // If part of the tree couldn't be read, the gap may be unknown, and then no folder is made.
-  var folders: List<Text> = [new_folder]
-  if result.stderr.contains("couldn't read") { folders.push("Pending/") }
-
   for document in [letter, roof] {
     if folders_given(result.stdout, document).first() is some(folder) {
       // A move that was printed may be undone only by the power cut that the run has warned of.
       was_warned = result.stderr.contains("failed after moving \"{path_in(folder, document)}\"")
-      expect folders.has(folder)
+      expect folder == new_folder
       expect is_in(folder, document) or (was_warned and is_unmoved(document))
     } else {
-      expect is_unmoved(document) or folders.any(folder => is_in(folder, document))
+      expect is_unmoved(document) or is_in(new_folder, document)
     }
   }
 }
@@ -968,6 +964,41 @@ test "a kill at any moment leaves each waiting document in just one place" with 
   with_waiting_documents(() => {
     expect_true_lines(interrupt_moves(caller => sim.kill(caller)))
     for document in [letter, roof] { expect is_in(new_folder, document) != is_unmoved(document) }
+  })
+}
+
+test "after a kill at any moment, the same spreadsheet finishes the job" with scenarios {
+  set_time_limit(120s)
+  with_waiting_documents(() => {
+    _ = interrupt_moves(caller => sim.kill(caller))
+    expect_true_lines(run_decided("--move"))
+    for document in [letter, roof] { expect is_in(new_folder, document) }
+  })
+}
+
+test "a permit's papers end up in one folder, whichever day each is marked" with scenarios {
+  set_time_limit(120s)
+  (number, name) = each(("EL-7", "EL-7"), ("2021/104", "2021-104"), ("104", "104"))
+  papers = List.filled_by(3, n => "BP-2021-0041/Permit {name} page {n}.pdf")
+  (home, first_day, is_locked) = (each("./", "Pending/"), each(1..=3), each(false, true))
+  with_files(papers + ["Pending/a.txt", "Personnel/a.txt"], () => {
+    write_file("register.csv", "{decided_register}\n{number},3 Ash Way,")
+    if is_locked {
+      main_host().edit_disk(disk => disk.denied = ["office/Personnel"])
+    }
+
+    var output = ""
+    for marked in [first_day, papers.size] {
+      decide(papers[..marked].map(paper => "{paper},{home},move"))
+      output.add(run_decided("--move").stdout)
+    }
+
+    folder = "{home.trim_prefix("./")}{name}/"
+    for paper in papers {
+      expect folders_given(output, paper) == [folder] and is_in(folder, paper)
+    }
+
+    expect output.count("(a new folder)") == 1
   })
 }
 
@@ -1025,7 +1056,7 @@ test "two runs that make one folder lose nothing, and say where each document is
     for document in [letter, roof] {
       folders = folders_given(output, document)
       expect not folders.is_empty() and not is_unmoved(document)
-      expect folders.all(folder => is_in(folder, document))
+      expect folders.all(folder => folder == new_folder) and is_in(new_folder, document)
     }
   })
 }
