@@ -1,12 +1,9 @@
 # Notes
 
 ## Open questions
-- Should a document ever be moved loose onto a shelf, if it names a permit? The ticket has other gaps move
-  as before, so it still is if its gap is unknown, or if a killed run's spreadsheet is used again after
-  the folder was made. README.md warns of both.
-- What should a new folder be called if its permit's number can't be a folder's name? For now a slash
-  becomes a hyphen, so 2021/104 gets `2021-104/`, and any `.` or `~` at the start is dropped, since it
-  could hide the folder.
+- Should a year or an inbox count toward the folder around it? For now it does, since a permit's folder
+  may have a `Scans` or a `2021`. So `Permits/` is taken for one permit's if it holds just `2021/` and
+  `Inbox/`, and that permit's waiting papers are most of each.
 
 ## Rules that must always hold
 1. The survey never changes, moves or removes anything. Nothing changes on disk without `--move`.
@@ -38,6 +35,7 @@
 16. A buried permit is never missed on account of an impossible date.
 17. A year that moved whole is reported once, even with a relative among its many permits. README.md has
     the limits.
+18. A document that's listed for a permit never lands beside the folder that was made for that permit.
 
 ## Other rules
 ### The register
@@ -196,8 +194,13 @@
 - The same home is the same folder, however its path is written and wherever an earlier row has put it.
   Rows with the same permit and different homes get a folder in each.
 - A new folder can't be a later row's home, since paths mean the tree as surveyed.
-- Anything but a folder takes the folder's name, even a link to one. So does a folder that the survey
-  took for a registered house's or for a shelf of permits, such as a year. Any other folder of that name
-  is used, without "(a new folder)".
+- If a folder has to be made, anything but a folder takes its name, even a link to one. Whatever the gap,
+  so does a folder that the survey took for a registered house's, another permit's or a shelf of permits.
+- A document whose permit has a folder goes into the one in its row's home even if that's buried, since
+  the move buries nothing.
+- A home is the permit's own folder if it's named for the permit, or as a new one would be. One that's
+  known only by its contents isn't, so a folder of that name in it is used.
+- An address's folder keeps the papers of a permit that has none, so none is made, even if part of the
+  address's folder couldn't be read.
 - If a move fails after its folder was made, the folder stays, and later rows use it without "(a new
   folder)". But if the disk can't save the new folder, the row is left and the folder is removed again.

@@ -97,15 +97,22 @@ corrected, and moves the document into it. Later rows with the same permit and h
     Moved 2021/BP-2021-0041/bp_2021_42 letter.pdf to 2021/BP-2021-0042/ (a new folder)
     Moved 2021/BP-2021-0041/BP-2021-0042 plan.pdf to 2021/BP-2021-0042/
 
-The folder is named with the number in the register, with a hyphen for any slash. The same reasons leave
-a row: the name is taken if a file or a link in the home has the folder's, or something in the folder
-has the document's, and no folder is made where it would be buried. A row that's left makes no folder.
-An empty one may stay if the run is killed, if the move itself then fails, or if a failing disk can
-neither save it nor remove it again. The limits:
+The folder is also made if the gap would be that one, but is unknown because something such as
+`Personnel/` couldn't be read. It's named with the number in the register, with a hyphen for any slash,
+and without any `.` or `~` at the start.
+
+Whatever its gap, a document that's listed for a permit goes into a folder of that name if its row's home
+holds one, unless the home is that permit's own folder or is inside it. So the same spreadsheet can be
+used again the next day, or after a kill.
+
+The same reasons leave a row: the name is taken if a file or a link in the home has a new folder's, or
+something in the folder has the document's, and no folder is made where it would be buried. A row that's
+left makes no folder. An empty one may stay if the run is killed, if the move itself then fails, or if a
+failing disk can neither save it nor remove it again. The limits:
 - Every other stray goes straight into its row's home. So does a document that's listed for an address,
-  or with another gap, as when part of the tree couldn't be read. It may then lie loose and unlisted.
-- Once the folder exists, its documents no longer have that gap. So **after a kill or a failed move, make
-  a new spreadsheet.** The old one would put them beside the folder, and not in it.
+  or one with another gap whose home has no such folder. It may then lie loose and unlisted. One that
+  lands beside a folder that's been renamed, as to `BP-2021-0042 Smith`, is listed again.
+- If the permit's folder is in the part that couldn't be read, it gets a second one.
 - The survey may not know the new folder for the permit's if the number is digits alone, such as 104.
 
 ### Network disks
@@ -144,19 +151,20 @@ most, of its registered permits are unrelated. The relatives then move with it. 
 piece by piece if:
 - it holds something of the outer permit or address, a paper of a relative that has no folder in it, or
   something that a link keeps there
-- its permits are all in one subfolder, or at least half of its entries have no registered permit's folder
+- its permits are all in one subfolder, or at least half of its entries have no registered permit's or
+  address's folder
 - it's named like `Photos 2022` where a permit has a `Photos 2021`, and no shelf of permits is named so.
 
 ### Folders known by their contents
-A folder such as `Smith garage` is taken for a permit's, or an address's, if most of its clues say so and
-no other folder is named for that one. Names can't always tell it from a shelf or an inbox. So that's never
-done if its whole name is a year, `Inbox`, `Incoming` or `Scans`, in any case, or if three or more folders of
-unrelated permits, registered or not, are directly in it. The limits:
-- `To file`, `Permits 2021` or `Inbox/Monday` may still be taken for the permit whose papers wait there, if it
-  has fewer than three such folders. Those named only for addresses don't count. What else is in it is then
-  listed, and it becomes the home of that permit's papers.
-- A permit's real folder isn't known if it's called `Scans`, or once three strangers have been dropped in it.
-  They then aren't listed.
+A folder such as `Smith garage` is taken for a permit's, or an address's, if most of its clues say so
+and no other folder is named for that one. Names can't always tell it from a shelf or an inbox. So
+that's never done if its whole name is a year, `Inbox`, `Incoming` or `Scans`, in any case, or if three
+or more folders of unrelated permits, registered or not, are directly in it. The limits:
+- `To file`, `Permits 2021` or `Inbox/Monday` may still be taken for the permit whose papers wait there,
+  if it has fewer than three such folders. Those named only for addresses don't count. What else is in
+  it is then listed, and it becomes the home of that permit's papers.
+- A permit's real folder isn't known if it's called `Scans`, or once three strangers have been dropped
+  in it. They then aren't listed.
 
 ### Folders named by house number
 Beneath a street's folder, a folder called `14` is known for 14 Oak Street's if it's directly in Oak
@@ -327,16 +335,19 @@ Proved of moves:
   Network disks.
 - A move is only tried for a stray that's listed and not kept, with the home from its `move` row (12),
   and only if the check for burying a permit passed.
-- A folder is made only for such a stray, if it's a document that's listed for a permit with the gap
-  "there's no folder for it yet" (14), and only if the check for burying the new folder passed. Once it's
-  made, only a failure of the move itself leaves the row.
+- A folder is made only for such a stray, if it's a document that's listed for a permit (14), and only if
+  the check for burying that folder passed. Either the survey found no folder for it, or the disk has just
+  shown that one. Once it's made, only a failure of the move itself leaves the row.
+- Such a document is moved into a folder with the name that was chosen for its permit's (18). It goes
+  anywhere else only if its home was found to be in its permit's own folder, or if it wasn't waiting for a
+  folder and the disk showed none of that name there.
 - The folder that's passed on to a "Moved" line is the one that its rename led into, under the stray's
   own name. The disk either reported success, or then showed the file or folder there (15).
 - No move follows a line that couldn't be printed. If a row is left, the exit code is neither 0 nor 1.
 
 The rest of moving is only tested: reading the rows, finding the entries that they mean, spelling the
 paths for the rename, the checks for burying, and that every row is tried and gets its line. So are a new
-folder's name and place, and that its permit really had none.
+folder's name and place, that its permit really had none, and whether a home is in a permit's own folder.
 
 Proved of the other parts:
 - If the walk notes something that it couldn't read, the exit code is neither 0 nor 1 (7). A survey
@@ -360,10 +371,10 @@ what was dropped in it, that a permit is found in a house with no permits, that 
 should, side folders, years, loose papers, the reasons to leave a stray, gaps, scores, warnings and the
 printed text.
 
-The tests drag a permit, a subfolder or a document into every other permit under ten filing schemes,
-a house into every other street, house and permit, and a year into every other year's permits. They
-drag permits, houses and years into unregistered permits too. They try rules 3, 6, 8, 10 and 13 on
-random registers and trees, and rule 9 on random registers of one town. They interrupt `--move` at each
-file operation, with a kill, a second run or a file of the same name, or by removing a new folder's home,
-and try it on a failing disk. They also take the built program through a whole round on 50,000 real
-files. Indexes and sums are checked at run time.
+The tests drag a permit, a subfolder or a document into every other permit under ten filing schemes, a
+house into every other street, house and permit, and a year into every other year's permits. They drag
+permits, houses and years into unregistered permits too, and years with relatives in them. They try
+rules 3, 6, 8, 10 and 13 on random registers and trees, and rule 9 on random registers of one town. They
+interrupt `--move` at each file operation, with a kill, a second run or a file of the same name, or by
+removing a new folder's home, and try it on a failing disk. They also take the built program through a
+whole round on 50,000 real files. Indexes and sums are checked at run time.

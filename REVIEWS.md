@@ -1,4 +1,6 @@
 # Reviews
+Bugs 1, 4, 5 and 8 have been fixed since, within README.md's limits, and so has 3 apart from its range. An
+old spreadsheet or an unreadable folder no longer gets a permit's document moved loose.
 
 ## 2027-01-08, of b2bd237
 Seven bugs, all seen on the built program. None loses a file, but 1 to 4 misfile papers if clerks

@@ -50,15 +50,37 @@ pub fn Arrangement.route(self, at: Size) -> List<Text> {
   @chain(at).reversed().map(step => @office.tree.entries[step].name)
 }
 
-// Whether the survey took what has this name in `home` for a shelf, or for some subject's folder.
-pub fn Arrangement.has_known_folder(self, home: Size, name: Str) -> Bool {
+// Whether the survey took the entry for a shelf, or for another subject's folder than this
+// permit's.
+fn Arrangement.is_anothers(self, at: Size, permit: PermitId) -> Bool {
+  place = @office.places[at]
+  is_own = place.clues.subjects.any(own => {
+    own == :permit(permit) or (place.is_inferred and @office.register.covers(own, :permit(permit)))
+  })
+
+  (place.is_owner or place.is_shelf) and not is_own
+}
+
+// Whether `home` is the permit's own folder or is inside it. `name` is what a new one would be
+// called, which the survey may not know for the permit's.
+pub fn Arrangement.is_in_own_folder(self, permit: PermitId, home: Size, name: Str) -> Bool {
+  @chain(home).any(at => {
+    if @office.tree.entries[at].name == name { return not @is_anothers(at, permit) }
+
+    // What's known only by its contents may be the shelf that the permit's folder was made on.
+    @office.subjects(at).has(:permit(permit))
+      and @office.can_be_main(at)
+      and not @office.places[at].is_inferred
+  })
+}
+
+// Whether what has this name in `home` is known not to be the permit's folder.
+pub fn Arrangement.has_anothers_folder(self, permit: PermitId, home: Size, name: Str) -> Bool {
   var inside = @office.tree.children(home)
   if @arrivals.get(home) is some(arrived) { inside.extend(arrived) }
 
   inside.any(at => {
-    @office.tree.entries[at].name == name
-      and @parent(at) == home
-      and (@office.places[at].is_owner or @office.places[at].is_shelf)
+    @office.tree.entries[at].name == name and @parent(at) == home and @is_anothers(at, permit)
   })
 }
 

@@ -16,7 +16,8 @@ pub type Gap =
   | lacks_usual(Share)
   | empty
   | name_taken
-  | no_folder_yet  // the stray belongs in a folder that doesn't exist
+  | no_folder_yet    // the stray belongs in a folder that doesn't exist
+  | no_folder_found  // the same, unless that folder is in a part that couldn't be read
   | nothing_missing
   | unreadable
 
@@ -26,7 +27,7 @@ pub fn Gap.fit(self) -> Fit {
   match self {
     :missing_folder | :broken_link(_) | :skipped_number(_) | :lacks_usual(_) | :empty => :matching
     :name_taken | :no_folder_yet | :nothing_missing => :absent
-    :unreadable => :unknown
+    :no_folder_found | :unreadable => :unknown
   }
 }
 
@@ -122,11 +123,16 @@ fn Guide.is_replaced(self, stray: Stray, shelf: Size) -> Bool {
     or (stray.cause is not :collection(..) and @office.tree.holds(shelf, other))
 }
 
+// What can still be said of a gap, if part of the shelves couldn't be read.
+table in_doubt(gap: Gap) -> Gap {
+  :name_taken    => :name_taken
+  :no_folder_yet => :no_folder_found
+  else           => :unreadable
+}
+
 fn Guide.home_on_shelf(self, stray: Stray, shelf: Size) -> Home {
   gap: Gap = if @namesake(stray, shelf) is not none {
     :name_taken
-  } else if @inventory.is_partly_unread(none) {
-    :unreadable
   } else if @is_replaced(stray, shelf) {
     :nothing_missing
   } else if @office.tree.is_folder(stray.at) and not @is_mere_subfolder(stray) {
@@ -135,7 +141,7 @@ fn Guide.home_on_shelf(self, stray: Stray, shelf: Size) -> Home {
     :no_folder_yet
   }
 
-  Home { folder: shelf, gap }
+  Home { folder: shelf, gap: if @inventory.is_partly_unread(none) { in_doubt(gap) } else { gap } }
 }
 
 // Whether a move to `folder` would bury the stray, or a permit's folder that came with it.

@@ -20,11 +20,28 @@ table Refusal | reason: Str {
 // The folder that a stray has moved to. `route` has the names that lead there from the top.
 data Destination { route: List<Text>, is_new: Bool }
 
-// The permit whose folder the stray is waiting for, if it's a document that names one with none.
-fn awaited_permit(office: Layout, finding: Finding) -> PermitId? {
+// The folder of the permit that a document is listed for. It's awaited if the survey found none.
+data Wanted { permit: PermitId, name: Text, is_awaited: Bool }
+
+spec fn is_wanted_by(office: Layout, finding: Finding, wanted: Wanted?) -> Bool {
+  is_document = not office.tree.has_folder(finding.stray.at)
+  folder = wanted else return not (is_document and finding.stray.subject is :permit(_))
+  is_document
+    and finding.stray.subject == :permit(folder.permit)
+    and folder.is_awaited == (finding.home.gap is :no_folder_yet | :no_folder_found)
+}
+
+fn wanted_folder(office: Layout, finding: Finding) -> Wanted? {
+  claim is_wanted_by(office, finding, result)
+
   :permit(permit) = finding.stray.subject else return none
-  is_waiting = finding.home.gap is :no_folder_yet and not office.tree.is_folder(finding.stray.at)
-  if is_waiting { permit } else { none }
+  if office.tree.is_folder(finding.stray.at) { return none }
+
+  Wanted {
+    permit,
+    name: folder_name(office.register.permits[permit].number),
+    is_awaited: finding.home.gap is :no_folder_yet | :no_folder_found,
+  }
 }
 
 const hiding_marks = ascii_set(".~")
@@ -40,21 +57,28 @@ fn has_folder(top: io.Folder, path: Str) -> Bool {
   found?.kind is some(:folder)
 }
 
-// Whether the permit's folder at `route` has yet to be made. One that's there already will do,
-// unless it's known to be another's, as a house's or a year's may be if the number is digits alone.
-fn needs_making(
-  top: io.Folder,
-  now: Arrangement,
-  permit: PermitId,
-  home: Size,
-  route: [Text],
-) -> Bool {
-  found = top.stat(route.join("/")) else return true
-  is_usable = found.kind is :folder
-    and (now.has_new_folder(permit, home) or not now.has_known_folder(home, route[route.size - 1]))
-  if not is_usable { fail Refusal.name_taken }
+// Where in its home a stray goes.
+type Spot = home_itself | old_folder | new_folder
 
-  false
+// A folder that's already at `path` will do, unless it's known to be another's, as a house's or a
+// year's may be if the number is digits alone.
+fn choose_spot(top: io.Folder, now: Arrangement, wanted: Wanted, home: Size, path: Str) -> Spot {
+  claim if succeeds {
+    last io.Folder.stat(_, path) returned there
+      and (result is :old_folder) == (there?.kind is some(:folder))
+  }
+
+  found = top.stat(path)
+  if found?.kind is some(:folder) {
+    is_usable = now.has_new_folder(wanted.permit, home)
+      or not now.has_anothers_folder(wanted.permit, home, wanted.name)
+    if not is_usable { fail Refusal.name_taken }
+    return :old_folder
+  }
+
+  if not wanted.is_awaited { return :home_itself }
+  if found is not none { fail Refusal.name_taken }
+  :new_folder
 }
 
 // This saves even a folder that was there, since a power cut could take one that a killed run made,
@@ -106,25 +130,36 @@ fn rename(top: io.Folder, from: Str, to: Str, stray: system.Stat) {
   }
 }
 
-// Moves the stray into its home, or into the folder there of the permit that it's waiting for.
+// Moves the stray into its home, or into the folder there of the permit that it's listed for.
 fn move_stray(
   top: io.Folder,
   edit now: Arrangement,
   stray: Size,
   home: Size,
-  awaited: PermitId?,
+  wanted: Wanted?,
 ) -> Destination {
   claim before io.Folder.rename_new(_, _, _, _, _) {
     Arrangement.would_bury(_, stray, home) returned false
   }
 
   claim before io.Folder.make_folders(_, _, _, _) {
-    awaited is some(permit) and Arrangement.would_bury_new_folder(_, permit, home) returned false
+    wanted is some(Wanted { permit, is_awaited, .. })
+      and Arrangement.would_bury_new_folder(_, permit, home) returned false
+      and (is_awaited or choose_spot returned :old_folder)
   }
 
   // Once the folder is made, only a failure of the move itself leaves the row.
   claim if fails { make_folder never returned _ or rename failed }
-  claim if succeeds { (make_folder returned _) == (awaited is not none) }
+  claim if succeeds and wanted?.is_awaited == true { make_folder returned _ }
+
+  // A document goes into its permit's folder, unless none is awaited and the disk showed none
+  // there.
+  claim if succeeds and wanted is some(folder) {
+    result.route.last() == folder.name
+      or (not folder.is_awaited and any io.Folder.stat(_, path) returned there {
+        path == path_in(result.route, folder.name) and there?.kind is not some(:folder)
+      })
+  }
 
   // The stray was renamed into the folder that's returned, under its own name.
   claim if succeeds {
@@ -135,42 +170,44 @@ fn move_stray(
 
   if now.holds(stray, home) { fail Refusal.home_inside }
 
-  var route = now.route(home), would_bury = now.would_bury(stray, home), is_new = false
-  home_path = route.join("/")
-  if awaited is some(permit) {
-    route.push(folder_name(now.office.register.permits[permit].number))
-    would_bury = would_bury or now.would_bury_new_folder(permit, home)
-  }
+  is_folder_buried = wanted is some(folder) and now.would_bury_new_folder(folder.permit, home)
+  would_bury = now.would_bury(stray, home) or (is_folder_buried and wanted?.is_awaited == true)
 
-  from = now.route(stray).join("/")
-  to = path_in(route, now.office.tree.entries[stray].name)
+  var route = now.route(home), spot = Spot.home_itself
+  (home_path, name) = (route.join("/"), now.office.tree.entries[stray].name)
   {
     if not has_folder(top, home_path) { fail Refusal.no_home }
-    is_new = awaited is some(permit) and needs_making(top, now, permit, home, route)
-    if top.exists(to) { fail Refusal.name_taken }
+    if wanted is some(folder) {
+      spot = choose_spot(top, now, folder, home, path_in(route, folder.name))
+      if spot is not :home_itself { route.push(folder.name) }
+    }
+
+    if top.exists(path_in(route, name)) { fail Refusal.name_taken }
   } catch io.Error(e) {
     if not would_bury { fail e }
   }
 
   if would_bury { fail Refusal.would_bury }
+  from = now.route(stray).join("/")
   found = stat_stray(top, from, now.office.tree.is_folder(stray))
 
-  if awaited is some(permit) {
-    make_folder(top, route.join("/"), is_new)
-    now.note_new_folder(permit, home)
+  // A document may follow a folder that's buried already, but no run has made that one.
+  if wanted is some(folder) and spot is not :home_itself and not is_folder_buried {
+    make_folder(top, route.join("/"), spot is :new_folder)
+    now.note_new_folder(folder.permit, home)
   }
 
-  rename(top, from, to, found)
+  rename(top, from, path_in(route, name), found)
   now.note_move(stray, home)
-  Destination { route, is_new }
+  Destination { route, is_new: spot is :new_folder }
 }
 
 // Moves the row's stray, or fails with the reason to leave it. `listed` has each listed stray, with
-// any permit whose folder it's waiting for.
+// any permit's folder that it should go into.
 fn take_row(
   top: io.Folder,
   edit now: Arrangement,
-  listed: Map<Size, PermitId?>,
+  listed: Map<Size, Wanted?>,
   lookup: Lookup,
   row: Move,
 ) -> Destination {
@@ -180,7 +217,9 @@ fn take_row(
   home = lookup.entry(row.home) else fail Refusal.no_home
   if not now.office.tree.is_folder(home) { fail Refusal.no_home }
 
-  move_stray(top, edit now, stray, home, listed[stray])
+  wanted = listed[stray]
+  is_there = wanted is some(folder) and now.is_in_own_folder(folder.permit, home, folder.name)
+  move_stray(top, edit now, stray, home, if is_there { none } else { wanted })
 }
 
 fn print_line(line: Str) { io.write_stdout(printf.replace_control_chars(line) + "\n") }
@@ -207,14 +246,17 @@ pub fn carry_out(top: io.Folder, office: Layout, found: [Finding], rows: [Move])
   }
 
   // A folder is made for a listed document that names a permit with none, and for nothing else.
+  // Every document that names one looks for its folder, unless its home is in that already.
   claim never uses io.Folder.make_folders except [move_stray]
-  claim before move_stray(_, _, stray, _, awaited) {
+  claim before move_stray(_, _, stray, home, wanted) {
     any finding in found {
-      is_waiting = finding.home.gap is :no_folder_yet and not office.tree.has_folder(stray)
-      finding.stray.at == stray and not finding.is_kept and match awaited {
-        some(permit) => is_waiting and finding.stray.subject == :permit(permit)
-        none => not (is_waiting and finding.stray.subject is :permit(_))
-      }
+      finding.stray.at == stray
+        and not finding.is_kept
+        and (is_wanted_by(office, finding, wanted)
+          or (wanted is none
+            and any Arrangement.is_in_own_folder(_, permit, folder, _) returned true {
+              finding.stray.subject == :permit(permit) and folder == home
+            }))
     }
   }
 
@@ -224,10 +266,17 @@ pub fn carry_out(top: io.Folder, office: Layout, found: [Finding], rows: [Move])
   claim before move_stray(_, _, _, _, _) { print_line never failed }
   claim if succeeds { result == (take_row never failed) }
 
-  listed = Map.of(
-    found.filter(finding => not finding.is_kept),
-    finding => (finding.stray.at, awaited_permit(office, finding)),
-  )
+  var listed = Map<Size, Wanted?>()
+  for finding in found {
+    invariant every stray, wanted in listed {
+      any done in found {
+        done.stray.at == stray and not done.is_kept and is_wanted_by(office, done, wanted)
+      }
+    }
+
+    if not finding.is_kept { listed[finding.stray.at] = wanted_folder(office, finding) }
+  }
+
   lookup = Lookup(office.tree, rows.map(row => row.stray) + rows.map(row => row.home))
   var now = Arrangement(office), are_all_moved = true
   for row in rows {

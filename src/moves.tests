@@ -322,3 +322,66 @@ test "a power cut doesn't take the folder, even if whoever made it didn't save i
   Fs.restart(each(0..9))
   expect Fs.files.has("office/Shelf/BP-21-1/BP-21-1 letter.pdf")
 }
+
+test "a document goes into its permit's folder in the home, whatever its gap" {
+  add_files([letter, each("BP-21-1/a.pdf", "BP-21-1 letter.pdf", "9 Elm Rd/deed.pdf")])
+  Fs.can_sync_folders = each(true, false)
+  expect line_after(letter, "Shelf", () => io.make_folders("office/Shelf/BP-21-1"))
+    == "Moved {letter} to Shelf/BP-21-1/"
+}
+
+test "even one that an earlier row brought there, or that's still buried" {
+  stray = "BP-20-3/BP-20-2.pdf"
+  add_files([stray])
+  (rows, folder): (List<Move>, Text) = each(
+    ([Move { stray: permit, home: "Shelf" }, Move { stray, home: "Shelf" }], "Shelf/BP-20-2"),
+    ([Move { stray, home: "BP-20-1" }], permit),
+  )
+
+  expect lines_after(rows, () => {}).last() == "Moved {stray} to {folder}/"
+}
+
+test "but no further, if its home is its permit's own folder or is inside it" {
+  home = each("BP-20-3", "BP-20-3/Plans", "Shelf/BP-20-3 Lee")
+  add_files(["{home}/BP-20-3/a.pdf"])
+  expect line_for(paper, home) == "Moved {paper} to {home}/"
+}
+
+test "even if the survey doesn't know that folder by its bare digits" {
+  (stray, home) = ("BP-20-1/Permit 104.pdf", each("Shelf/104", "Shelf/104/Plans"))
+  add_files([stray, "{home}/a.pdf"])
+  expect lines_after([Move { stray, home }], "104", () => {}) == ["Moved {stray} to {home}/"]
+}
+
+test "loose papers don't make a shelf pass for the folder that was made on it" {
+  stray = "BP-20-1/Permit 104.pdf"
+  add_files([stray, "Shelf/104/Permit 104 a.pdf", "Shelf/Permit 104 b.pdf"])
+  expect lines_after([Move { stray, home: "Shelf" }], "104", () => {})
+    == ["Moved {stray} to Shelf/104/"]
+}
+
+test "if its permit has a folder elsewhere, a file or a link of that name is passed by" {
+  taken: Path = "office/Shelf/BP-20-3"
+  if each(true, false) {
+    io.save(taken, "")
+  } else {
+    file_details.make_symlink("/here/outside", taken)
+  }
+
+  expect line_for(paper, "Shelf") == "Moved {paper} to Shelf/"
+}
+
+test "but a house's folder of that name leaves the row" {
+  stray = "BP-20-1/Permit 30.pdf"
+  add_files([stray, "Permit 30/a.pdf", "Pine Ave/30/deed.pdf"])
+  expect lines_after([Move { stray, home: "Pine Ave" }], "30", () => {})
+    == ["Left {stray}: that name is taken there"]
+}
+
+test "a power cut doesn't take a folder that a killed run made before the survey" {
+  add_files([letter])
+  io.make_folders("office/Shelf/BP-21-1", durable: false)
+  _ = line_for(letter, "Shelf")
+  Fs.restart(each(0..9))
+  expect Fs.files.has("office/Shelf/BP-21-1/BP-21-1 letter.pdf")
+}

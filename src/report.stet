@@ -80,7 +80,7 @@ fn gap_detail(office: Layout, finding: Finding) -> Text {
     :name_taken => "that name is already taken there, so compare the two before moving it"
     :no_folder_yet => "there's no folder for it yet, and this is where one would go"
     :nothing_missing => "nothing like it seems to be missing there"
-    :unreadable => "part of the tree couldn't be read"
+    :no_folder_found | :unreadable => "part of the tree couldn't be read"
   }
 }
 
