@@ -137,13 +137,31 @@ fn draw_broken_links(items: [Item], edit rng: Rng) -> List<Text> {
   links
 }
 
+// Rule 6's exception: the item is in an unregistered permit's folder, which is known by its
+// contents for a relative's.
+fn World.is_in_mistyped_relative(self, item: Item, paths: [Text]) -> Bool {
+  (known, names) = (@register(), samples.tree_of(paths))
+  for at, place in Layout(known, names).places {
+    if place.is_inferred
+        and item.path.starts_with(names.path(at))
+        and item.around.any(outer => names.entries[at].name == "BP-{outer}")
+        and place.clues.subjects is [:permit(other)] {
+      return nearest_registered(item.around) is none and @relates(item.permits[0], Int(other))
+    }
+  }
+
+  false
+}
+
 fn expect_rules(world: World, items: [Item], links: [Text]) {
   paths = items[1..].map(item => item.path) + links
   moves = world.survey(paths)
   var broken = List<Text>()
   for item in items {
     is_buried = item.is_folder() and world.is_among_strangers(item.permits, item.around)
-    if is_buried and not moves.any(move => item.path.starts_with(move.path)) {
+    if is_buried
+        and not moves.any(move => item.path.starts_with(move.path))
+        and not world.is_in_mistyped_relative(item, paths) {
       broken.push("{item.path} is missed")
     }
 
@@ -175,6 +193,19 @@ test "buried permits are found, relatives are spared, and no move buries a permi
     expect_rules(world, items, [])
     expect_rules(world, items, draw_broken_links(items, edit rng))
   }
+}
+
+test "a paper in a subfolder may make an unregistered permit's folder a relative's" {
+  world = World { houses: [:oak_12, :oak_14, :elm_7], marks: [(2, 1)] }
+  items = [
+    Item { path: "./", parent: "", permits: [], around: [] },
+    Item { path: "BP-8/", parent: "./", permits: [8], around: [] },
+    Item { path: "BP-8/BP-1 at 14 Oak St/", parent: "BP-8/", permits: [1], around: [8] },
+    Item { path: "BP-8/12/BP-2.pdf", parent: "BP-8/12/", permits: [2], around: [8] },
+  ]
+
+  expect world.survey(items[1..].map(item => item.path)) == []
+  expect_rules(world, items, [])
 }
 
 // The folders around an item, nearest first. `model` has each item by its first path.
