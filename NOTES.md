@@ -1,67 +1,54 @@
 # Notes
 
-## Open questions
-- Should a year or an inbox count toward the folder around it? For now it does, since a permit's folder
-  may have a `Scans` or a `2021`. So `Permits/` is taken for one permit's if it holds just `2021/` and
-  `Inbox/`, and that permit's waiting papers are most of each.
+README.md's known limits say where the program falls short of these rules.
 
 ## Rules that must always hold
-1. The survey never changes, moves or removes anything. Nothing changes on disk without `--move`.
-2. A folder that moved whole is reported once, and nothing inside a listed folder is listed separately.
+1. Nothing changes on disk without `--move`. With it, only a listed stray that's marked `move` is moved,
+   never out of the tree or through a link, and a folder is made only for a document that's such a stray.
+2. A folder that moved whole is reported once, even a year with a relative among its many permits, and
+   nothing inside a listed folder is listed separately.
 3. What names the permit whose folder it's in, or a related permit, is never called a stray.
 4. A symbolic link is never called a stray, and the survey never wanders through one.
 5. A house number without its street never suggests a home.
-6. A permit's folder that's buried in an unrelated permit's folder is found, even if the outer one is
-   known only by its number's shape, unless its name also gives that permit, a link shows that it's
-   there on purpose, or a clerk has kept it or a folder that excuses it. An unregistered permit's folder
-   that's known by its contents for a registered one's may hold that one's relatives.
+6. A permit's folder that's buried in an unrelated permit's folder is found, even if its name starts like
+   an impossible date, or the outer one is kept or is known only by its number's shape. It may stay only
+   if its name also gives the outer permit, a link shows that it's there on purpose, a clerk has kept it
+   or a folder that excuses it, or the outer one is unregistered and known by its contents for a
+   relative's.
 7. If part of the tree couldn't be read, I'm told, and the survey doesn't pass for a clean one.
-8. A house's folder that moved whole, and whose permits show its address, is reported once, with its
-   own street's folder as its home if there is one. But one in a folder such as `Oak Street/Archive/`
+8. A house's folder that moved whole, and whose permits show its address, is found, and has its own
+   street's folder as its home if there is one. But one in a folder such as `Oak Street/Archive/`
    or `Oak Street/2021/` on its own street is left alone, as is one that's only at the wrong level,
    and one that a clerk has kept or that a kept folder excuses.
 9. Ignoring a town never makes two different streets into one. Where a town has no comma before it,
    this rests on the guess that README.md describes.
-10. A permit's folder is never sent where it would be buried in an unrelated permit's, registered or
-    not.
+10. A permit's folder is never sent or made where it would be buried in an unrelated permit's,
+    registered or not.
 11. A move never overwrites or loses anything, even if the run is killed or someone files under that
     name meanwhile. README.md has the limits of network disks.
-12. Only a listed stray that's marked `move` is moved, only under `--move`, and never out of the tree
-    or through a link.
-13. Keeping a permit's folder never hides an unrelated permit's that's buried in it.
-14. A folder is made only under `--move`, and only for a listed document that's marked `move`.
-15. A document that's said to have moved is in the folder that its line gives. A later row may then move
+12. A document that's said to have moved is in the folder that its line gives. A later row may then move
     a folder around it, and has its own line. A power cut can undo a move only if the run warned of that.
-16. A buried permit is never missed on account of an impossible date.
-17. A year that moved whole is reported once, even with a relative among its many permits. README.md has
-    the limits.
-18. A document that's listed for a permit never lands beside the folder that was made for that permit.
+13. A document that's listed for a permit never lands beside the folder that was made for that permit.
 
 ## Other rules
 ### The register
-- It's a CSV file with the columns `permit`, `address` and, optionally, `related`.
 - A mark on either permit's row relates those two permits, and no others, so the relative of a
   relative isn't related. Sharing an address doesn't relate two permits either.
 - Cells may be separated by commas, semicolons, tabs or bars. `Permit No.`, `Permit Number`,
-  `Site Address`, `Related Permits`, `Related Permit No.`, `Related Permit Numbers` and a few such
-  headings are understood too. Only one column is read for each of the three.
-- An unread column gets one warning if it has a cell that's just other rows' permit numbers. That
-  changes neither the list nor the exit code. A column with no heading is given by its position.
+  `Site Address` and a few such headings are understood too.
+- An unread column of marks gets just one warning, which gives its position if it has no heading.
 - A permit number that's repeated or has no digit stops the survey, as does an empty register.
 - An address with no house number and street, or a related permit that isn't listed, gets a warning.
   A permit without an address is found by its number alone, and no address contradicts it.
-- Flats and towns are ignored, so "12 Oak St Apt 4, Ely" is 12 Oak St, and streets of one name in two
-  towns are one street. README.md says how a town with no comma before it is found.
-- So are Ste, Bldg, Building, Floor, Fl, Room and Lot before a number or a letter. A new line in a cell
-  counts as a comma. 12A, 12-A, 12 1/2, 12-14 and 12 & 14 are each a house of their own.
-- A permit keeps its address when there's a warning about where its street ends. If no end was found,
-  the town counts as part of the street.
+- Flats are ignored as towns are, so "12 Oak St Apt 4, Ely" is 12 Oak St. So are Ste, Bldg, Building,
+  Floor, Fl, Room and Lot before a number or a letter. Streets of one name in two towns are one street.
+- A new line in a cell counts as a comma. 12A, 12-A, 12 1/2, 12-14 and 12 & 14 are each a house of their
+  own.
 
 ### Names
 - Case, accents, punctuation and the usual abbreviations (St, Ave, N) don't count. Nor do leading
-  zeros, except in a permit number that starts with a digit. README.md has the exception for copies.
-- Only what's in the register is a clue, and a permit number needs its prefix. Dates are skipped.
-  README.md says how an unregistered permit's folder is known by its number's shape.
+  zeros, except in a permit number that starts with a digit.
+- Only what's in the register is a clue, and a permit number needs its prefix.
 - A permit number of digits alone counts after the word "permit". Otherwise it mustn't be one of the
   register's house numbers, and it needs two groups with five digits in all, or else has to start
   the name, have four digits and not be a year. One that could be a house's number, or a
@@ -82,9 +69,9 @@
   Rules 3 and 6 look past an address's or a street's folder, to the nearest permit's.
 - A folder such as "Smith garage" is a permit's if at least two of its entries, and most of those
   with clues, say so, and no folder is named for that permit or its address. Addresses' folders don't
-  count toward a permit that has no address. README.md says which folders are never known this way.
-- "BP-100 to 199" is a shelf of permits if it holds the folder of a permit in that range. With no
-  "to", "thru" or "through", as in "BP-100 - 199", it has to hold three.
+  count toward a permit that has no address.
+- "BP-100 to 199" is a shelf of permits if the folder of a permit in that range is directly in it. With
+  no "to", "thru" or "through", as in "BP-100 - 199", it has to hold three.
 - A folder whose name says nothing moved whole if most of its clues point to one other permit, and
   nothing in it belongs only where it is. If the home still has a folder of that name, at least two
   of its entries, and most of all of them, have to point there. One document is enough only if it's
@@ -110,8 +97,8 @@
 - Under rules 2 and 8, a numbered house in an unregistered permit is listed in place of its permits.
   So is another house, a street or a folder with a number in its name, such as a year, if it holds two
   or more. None is if it holds something that belongs there.
-- A stray inside a listed folder isn't listed, and has no say in that folder's home. The report says to
-  survey again after the move.
+- A stray inside a listed folder has no say in that folder's home. The report says to survey again after
+  the move.
 - A loose document is a stray only if its permit has a folder. A loose folder also has to be of a
   kind that several permits have and its own lacks. So an inbox is left alone.
 - A permit in another year's folder is a stray only if nearly all the permits beside it have that
@@ -134,7 +121,6 @@
 ### Homes and ranks
 - A permit's folder goes where a broken link expects it, or to its address's or street's folder, or
   beside the nearest number in its series, or beside the folder that it was dropped into.
-  README.md says when its own year comes before those folders, and which are passed over.
 - Under rule 10, a folder in an unrelated permit's is passed over even if it's listed itself, or is
   another folder of the same permit. So is an unregistered permit's, even for a relative, and as the
   place for a folder that doesn't exist yet. A street's folder that stays in any permit's is no home.
@@ -142,8 +128,8 @@
   subfolder that's named for an address or a street doesn't count as one.
 - A permit's own year is the one that's named like the year where it lies, or else one that holds
   permits. A year's folder in a permit's, or in another address's or street's, doesn't count.
-- A loose document under its own year, whose address has a folder only in other years, is still listed.
-  Its home may be the folder that it lies in, where a move makes its permit's folder.
+- If a loose document is under its own year, and its address has a folder only in other years, its home
+  may be the folder that it lies in, where a move makes its permit's folder.
 - If an address or a street has several folders, such as one in each year, the nearest to the stray
   counts. Of a permit's, the fullest does. A folder that's out of place or shared comes last. An
   address's or a street's folder isn't sent into its namesake on another shelf.
@@ -166,11 +152,10 @@
 - A file with headings and no rows decides nothing.
 
 ### Keeping
-- A kept folder excuses what agrees with the permit, address or street that it was listed for. One that
-  was listed for the folders that it holds, as a year is, excuses them all and what agrees with any.
-  An address in the name of a permit's folder doesn't count.
-- It never excuses what would be a stray wherever the folder lay, such as one of its permits in another
-  of them, or a paper that's listed as loose.
+- A folder that's kept for the folders that it holds, as a year is, also excuses what agrees with any of
+  them. An address in the name of a permit's folder doesn't count toward what a keep excuses.
+- A kept folder never excuses what would be a stray wherever that folder lay, such as one of its permits
+  in another of them, or a paper that's listed as loose.
 - A keep is ignored, and isn't counted or carried on, if its entry is in a listed folder or is excused.
 - Keeping changes no other stray's home, gap or confidence.
 - The fresh survey reads the keeps' paths as they're written, and doesn't follow a folder that moved.
@@ -185,22 +170,20 @@
 - A folder that the survey ignores, such as `.snapshot`, is no home.
 - A stray that has turned into another kind of thing since the survey, such as a link, isn't on the list.
 - If the disk reports a failure though the stray has moved, the row says "Moved", with a warning.
-- A line that can't be printed, or a fresh survey that can't start, exits with 3.
+- If the fresh survey can't start, the run exits with 3.
 
 ### New folders
-- A document that names several permits gets the folder of the one that its "Why" gives.
-- A new folder is a permit's folder under rule 10. It isn't made where it would be buried, and a later
-  row can't bury it by moving a folder around it.
+- Under rule 10, a later row can't bury a new folder by moving a folder around it.
 - The same home is the same folder, however its path is written and wherever an earlier row has put it.
   Rows with the same permit and different homes get a folder in each.
 - A new folder can't be a later row's home, since paths mean the tree as surveyed.
-- If a folder has to be made, anything but a folder takes its name, even a link to one. Whatever the gap,
-  so does a folder that the survey took for a registered house's, another permit's or a shelf of permits.
+- If a folder has to be made, even a pipe or a link to a folder takes its name. Whatever the gap, so does
+  a folder that the survey took for a registered house's, another permit's or a shelf of permits.
 - A document whose permit has a folder goes into the one in its row's home even if that's buried, since
   the move buries nothing.
 - A home is the permit's own folder if it's named for the permit, or as a new one would be. One that's
   known only by its contents isn't, so a folder of that name in it is used.
 - An address's folder keeps the papers of a permit that has none, so none is made, even if part of the
   address's folder couldn't be read.
-- If a move fails after its folder was made, the folder stays, and later rows use it without "(a new
-  folder)". But if the disk can't save the new folder, the row is left and the folder is removed again.
+- If a move fails after its folder was made, later rows use that folder without "(a new folder)". But if
+  the disk can't save a new folder, the row is left and the folder is removed again.

@@ -163,6 +163,8 @@ or more folders of unrelated permits, registered or not, are directly in it. The
 - `To file`, `Permits 2021` or `Inbox/Monday` may still be taken for the permit whose papers wait there,
   if it has fewer than three such folders. Those named only for addresses don't count. What else is in
   it is then listed, and it becomes the home of that permit's papers.
+- A year or an inbox counts toward the folder around it. So `Permits/` is taken for one permit's if it
+  holds just `2021/` and `Inbox/`, and that permit's waiting papers are most of each.
 - A permit's real folder isn't known if it's called `Scans`, or once three strangers have been dropped
   in it. They then aren't listed.
 
@@ -261,8 +263,8 @@ Rd, Court and so on) or number,** with any direction, single letter, Extension, 
 or Loop after that. After a Street, Avenue, Road, Drive, Lane or Boulevard, a St begins the town.
 
 That's a guess, and a comma before the town always settles it. A warning gives the line if:
-- the rule finds no end or leaves no town, as in `14 Broadway Salem` or `14 Oak St Federal Way`. Names
-  without the town won't match that address.
+- the rule finds no end or leaves no town, as in `14 Broadway Salem` or `14 Oak St Federal Way`. The town
+  then counts as part of the street, so names without it won't match that address.
 - the street's last word may be the town's. `14 Oak St West Haven` is read as Oak St West, unless
   another row has an Oak St West in West Haven or in another town. `14 Oak Court St Louis` is read as
   Oak Court St.
@@ -313,7 +315,7 @@ Links and keeps limit those four:
   that the register ties to those. A link to a folder around it counts too, unless that's from a relative,
   an address or a street that the register puts with the outer permit anyway.
 - A stray is kept only if it was found to be marked `keep`. Keeping a permit's folder, or a folder around
-  it, never hides the first two kinds of stray in that permit (13). Nor does a plain subfolder that's kept
+  it, never hides the first two kinds of stray in that permit (6). Nor does a plain subfolder that's kept
   for one permit's papers hide an unrelated permit's buried folder. What else a keep excuses is only
   tested.
 
@@ -330,19 +332,19 @@ Proved of homes:
 
 Proved of moves:
 - Without `--move`, the program only reads from the disk (1). With it, it can only rename without
-  replacing, make a folder, and remove that folder if it's empty and making it failed (11, 12). That
+  replacing, make a folder, and remove that folder if it's empty and making it failed (1, 11). That
   Stet's calls for these replace nothing and follow no link is only tested, and has the limits under
   Network disks.
-- A move is only tried for a stray that's listed and not kept, with the home from its `move` row (12),
+- A move is only tried for a stray that's listed and not kept, with the home from its `move` row (1),
   and only if the check for burying a permit passed.
-- A folder is made only for such a stray, if it's a document that's listed for a permit (14), and only if
+- A folder is made only for such a stray, if it's a document that's listed for a permit (1), and only if
   the check for burying that folder passed. Either the survey found no folder for it, or the disk has just
   shown that one. Once it's made, only a failure of the move itself leaves the row.
-- Such a document is moved into a folder with the name that was chosen for its permit's (18). It goes
+- Such a document is moved into a folder with the name that was chosen for its permit's (13). It goes
   anywhere else only if its home was found to be in its permit's own folder, or if it wasn't waiting for a
   folder and the disk showed none of that name there.
 - The folder that's passed on to a "Moved" line is the one that its rename led into, under the stray's
-  own name. The disk either reported success, or then showed the file or folder there (15).
+  own name. The disk either reported success, or then showed the file or folder there (12).
 - No move follows a line that couldn't be printed. If a row is left, the exit code is neither 0 nor 1.
 
 The rest of moving is only tested: reading the rows, finding the entries that they mean, spelling the
@@ -374,7 +376,7 @@ printed text.
 The tests drag a permit, a subfolder or a document into every other permit under ten filing schemes, a
 house into every other street, house and permit, and a year into every other year's permits. They drag
 permits, houses and years into unregistered permits too, and years with relatives in them. They try
-rules 3, 6, 8, 10 and 13 on random registers and trees, and rule 9 on random registers of one town. They
+rules 3, 6, 8 and 10 on random registers and trees, and rule 9 on random registers of one town. They
 interrupt `--move` at each file operation, with a kill, a second run or a file of the same name, or by
 removing a new folder's home, and try it on a failing disk. They also take the built program through a
 whole round on 50,000 real files. Indexes and sums are checked at run time.
