@@ -1207,3 +1207,185 @@ test "a year or an inbox isn't one permit's folder, whatever papers wait there" 
     "   Gap:  no, there's no folder for it yet, and this is where one would go",
   ])
 }
+
+const five_permit_register = """
+  permit,address,related
+  BP-2021-0041,12 Oak Street,
+  BP-2021-0042,14 Oak Street,
+  BP-2021-0043,12 Elm Road,
+  BP-2021-0044,9 Mill Lane,
+  BP-2022-0001,3 Ash Way,
+  """
+
+test "a document goes to the subfolder whose series skips its number" with scenarios {
+  paths: List<Text> = [
+    "BP-2021-0041/BP-2021-0042 inspection 2.pdf",
+    "BP-2021-0042/Inspections/inspection 1.pdf",
+    "BP-2021-0042/Inspections/inspection 3.pdf",
+  ]
+  expect_survey(five_permit_register, paths, 1, [
+    "1 likely stray among 3 files in 3 folders (2 matched to the register).",
+    "",
+    "1. BP-2021-0041/BP-2021-0042 inspection 2.pdf",
+    "   What: a document, high confidence",
+    "   Why:  its name says BP-2021-0042 (14 Oak Street), but it's filed under BP-2021-0041 (12 Oak Street)",
+    "   Home: BP-2021-0042/Inspections/",
+    "   Gap:  yes, the series there skips number 2",
+  ])
+}
+
+test "a dragged subfolder goes to the permit that lacks one" with scenarios {
+  paths: List<Text> = [
+    "BP-2021-0041/Plans/Photos/BP-2021-0042 front.jpg",
+    "BP-2021-0041/Plans/Photos/14 Oak St back.jpg",
+    "BP-2021-0041/Plans/site.pdf",
+    "BP-2021-0041/Photos/front.jpg",
+    "BP-2021-0042/Plans/site.pdf",
+    "BP-2021-0043/Photos/front.jpg",
+  ]
+  expect_survey(five_permit_register, paths, 1, [
+    "1 likely stray among 6 files in 8 folders (3 matched to the register).",
+    "",
+    "1. BP-2021-0041/Plans/Photos/",
+    "   What: a folder with 2 files, high confidence",
+    "   Why:  the names in it say BP-2021-0042 (14 Oak Street), but it's filed under BP-2021-0041 (12 Oak Street)",
+    "   Home: BP-2021-0042/",
+    "   Gap:  yes, it has none, unlike 2 of 2 other permit folders",
+  ])
+}
+
+test "a permit in another year ranks above a loose document" with scenarios {
+  paths: List<Text> = [
+    "2021/BP-2021-0041/fee.pdf",
+    "2021/BP-2021-0042/fee.pdf",
+    "2021/BP-2021-0042 letter.pdf",
+    "2021/BP-2022-0001/fee.pdf",
+    "2022/index.txt",
+  ]
+  expect_survey(five_permit_register, paths, 1, [
+    "2 likely strays among 5 files in 5 folders (3 matched to the register).",
+    "",
+    "1. 2021/BP-2022-0001/",
+    "   What: a folder with 1 file, medium confidence",
+    "   Why:  it is the folder of BP-2022-0001 (3 Ash Way), but it's among another year's permits",
+    "   Home: 2022/",
+    "   Gap:  yes, its folder is missing there",
+    "",
+    "2. 2021/BP-2021-0042 letter.pdf",
+    "   What: a document, low confidence",
+    "   Why:  it's about BP-2021-0042 (14 Oak Street), but lies outside every permit's folder",
+    "   Home: 2021/BP-2021-0042/",
+    "   Gap:  no, nothing like it seems to be missing there",
+  ])
+}
+
+test "a buried permit goes back to its range, with a note on the stray in it" with scenarios {
+  register_text = """
+    permit,address
+    BP-100,12 Oak Street
+    BP-150,14 Oak Street
+    BP-151,12 Elm Road
+    """
+
+  paths: List<Text> = [
+    "BP-100 to 199/BP-100/fee.pdf",
+    "BP-100 to 199/BP-150/BP-151/fee.pdf",
+    "BP-100 to 199/BP-150/BP-151/BP-100 letter.pdf",
+  ]
+  expect_survey(register_text, paths, 1, [
+    "1 likely stray among 3 files in 4 folders (3 matched to the register).",
+    "",
+    "1. BP-100 to 199/BP-150/BP-151/",
+    "   What: a folder with 2 files, high confidence",
+    "   Why:  its name says BP-151 (12 Elm Road), but it's filed under BP-150 (14 Oak Street)",
+    "   Home: BP-100 to 199/",
+    "   Gap:  yes, its folder is missing there",
+    "   Note: not everything in it belongs together, so survey again after moving it",
+  ])
+}
+
+test "a folder that's known by its contents can bury a permit, and be a home" with scenarios {
+  paths: List<Text> = [
+    "Smith garage/BP-2021-0041 form.pdf",
+    "Smith garage/BP-2021-0041 plan.pdf",
+    "Smith garage/BP-2021-0043/fee.pdf",
+    "BP-2021-0042/BP-2021-0041 letter.pdf",
+  ]
+  expect_survey(five_permit_register, paths, 1, [
+    "2 likely strays among 4 files in 3 folders (3 matched to the register).",
+    "",
+    "1. Smith garage/BP-2021-0043/",
+    "   What: a folder with 1 file, high confidence",
+    "   Why:  its name says BP-2021-0043 (12 Elm Road), but it's filed under BP-2021-0041 (12 Oak Street)",
+    "   Home: ./",
+    "   Gap:  yes, its folder is missing there",
+    "",
+    "2. BP-2021-0042/BP-2021-0041 letter.pdf",
+    "   What: a document, medium confidence",
+    "   Why:  its name says BP-2021-0041 (12 Oak Street), but it's filed under BP-2021-0042 (14 Oak Street)",
+    "   Home: Smith garage/",
+    "   Gap:  no, nothing like it seems to be missing there",
+  ])
+}
+
+test "a document of an address with two permits goes to the last, with a note" with scenarios {
+  register_text = """
+    permit;address
+    BP-2021-0041;12 Oak Street
+    BP-2021-0042;14 Oak Street
+    BP-2021-0044;14 Oak Street
+    """
+
+  paths: List<Text> = [
+    "BP-2021-0041/14 Oak St survey.pdf",
+    "BP-2021-0041/14 sketch.pdf",
+    "BP-2021-0042/fee.pdf",
+    "BP-2021-0044/fee.pdf",
+  ]
+  expect_survey(register_text, paths, 1, [
+    "1 likely stray among 4 files in 3 folders (3 matched to the register).",
+    "",
+    "1. BP-2021-0041/14 Oak St survey.pdf",
+    "   What: a document, medium confidence",
+    "   Why:  its name says 14 Oak Street, but it's filed under BP-2021-0041 (12 Oak Street)",
+    "   Home: BP-2021-0044/",
+    "   Gap:  no, nothing like it seems to be missing there",
+    "   Note: 2 permits at this address have folders",
+  ])
+}
+
+test "a survey doesn't start if a permit's number is repeated in another spelling" with scenarios {
+  with_files(["BP-2021-0041/fee.pdf"], () => {
+    write_file("register.csv", "{five_permit_register}\nbp 2021 42,5 Ash Way,")
+    expect run_survey() == refusal("register.csv: line 7: bp 2021 42 repeats BP-2021-0042")
+  })
+}
+
+test "a permit follows a relative that's been dug out, and no new folder is buried" with scenarios {
+  paths: List<Text> = [
+    "BP-2021-0041/BP-2021-0042/fee.pdf",
+    "BP-2021-0041/BP-2021-0044 letter.pdf",
+    "BP-2021-0043/EL-2021-0007/fee.pdf",
+  ]
+  with_files(paths, () => {
+    write_file("register.csv", "{five_permit_register}\nEL-2021-0007,14 Oak Street,BP-2021-0042")
+    decide([
+      "BP-2021-0041/BP-2021-0042/,./,move",
+      "BP-2021-0043/EL-2021-0007/,BP-2021-0041/BP-2021-0042/,move",
+      "BP-2021-0041/BP-2021-0044 letter.pdf,BP-2021-0043/,move",
+    ])
+    expect run_decided("--move") == printed(3, [
+      "Moved BP-2021-0041/BP-2021-0042/ to ./",
+      "Moved BP-2021-0043/EL-2021-0007/ to BP-2021-0042/",
+      "Left BP-2021-0041/BP-2021-0044 letter.pdf: a permit would be buried there",
+      "",
+      "1 likely stray among 3 files in 4 folders (4 matched to the register).",
+      "",
+      "1. BP-2021-0041/BP-2021-0044 letter.pdf",
+      "   What: a document, medium confidence",
+      "   Why:  its name says BP-2021-0044 (9 Mill Lane), but it's filed under BP-2021-0041 (12 Oak Street)",
+      "   Home: ./",
+      "   Gap:  no, there's no folder for it yet, and this is where one would go",
+    ])
+  })
+}
