@@ -5,9 +5,10 @@ import ./tree
 
 pub type Arrangement {
   pub readonly office: read Layout,
-  homes: Map<Size, Size> = Map(),                 // by the stray that was moved there
-  arrivals: Map<Size, List<Size>> = Map(),        // the same strays, by home
-  new_folders: Map<Size, Set<PermitId>> = Map(),  // the permits that were given one, by home
+  homes: Map<Size, Size> = Map(),           // by the stray that was moved there
+  arrivals: Map<Size, List<Size>> = Map(),  // the same strays, by home
+  // By home, the permits whose folders a row has made or found there for a document.
+  used_folders: Map<Size, Set<PermitId>> = Map(),
 }
 
 pub fn Arrangement.new(office: Layout) -> Arrangement { Arrangement { office } }
@@ -19,12 +20,12 @@ pub fn Arrangement.note_move(edit self, stray: Size, home: Size) {
   @arrivals.get_or_insert(home, []).push(stray)
 }
 
-pub fn Arrangement.note_new_folder(edit self, permit: PermitId, home: Size) {
-  _ = @new_folders.get_or_insert(home, Set()).add(permit)
+pub fn Arrangement.note_used_folder(edit self, permit: PermitId, home: Size) {
+  _ = @used_folders.get_or_insert(home, Set()).add(permit)
 }
 
-pub fn Arrangement.has_new_folder(self, permit: PermitId, home: Size) -> Bool {
-  @new_folders.get(home) is some(permits) and permits.has(permit)
+pub fn Arrangement.has_used_folder(self, permit: PermitId, home: Size) -> Bool {
+  @used_folders.get(home) is some(permits) and permits.has(permit)
 }
 
 fn Arrangement.parent(self, at: Size) -> Size {
@@ -84,7 +85,7 @@ pub fn Arrangement.has_anothers_folder(self, permit: PermitId, home: Size, name:
   })
 }
 
-type PermitFolder = surveyed(Size) | new(PermitId)
+type PermitFolder = surveyed(Size) | used(PermitId)
 
 // The permits' folders that move with the stray, but for those in a registered one that moves too.
 fn Arrangement.permits_in(self, stray: Size) -> List<PermitFolder> {
@@ -93,7 +94,7 @@ fn Arrangement.permits_in(self, stray: Size) -> List<PermitFolder> {
     if @office.is_any_permit(at) { permits.push(:surveyed(at)) }
     if @office.places[at].is_permit_folder() { continue }
 
-    if @new_folders.get(at) is some(made) { permits.append(made.map(id => PermitFolder.new(id))) }
+    if @used_folders.get(at) is some(used) { permits.append(used.map(id => PermitFolder.used(id))) }
 
     // Nothing has left the stray, since nothing in it is listed.
     pending.append(@office.tree.children(at))
@@ -125,7 +126,7 @@ fn Arrangement.would_bury_any(self, permits: [PermitFolder], home: Size) -> Bool
 
   @office.unregistered.has(nearest) or not permits.all(folder => match folder {
     :surveyed(at) => @office.is_kin(at, nearest)
-    :new(permit) => @office.is_related_to(nearest, permit)
+    :used(permit) => @office.is_related_to(nearest, permit)
   })
 }
 
@@ -134,6 +135,7 @@ pub fn Arrangement.would_bury(self, stray: Size, home: Size) -> Bool {
   @would_bury_any(@permits_in(stray), home)
 }
 
-pub fn Arrangement.would_bury_new_folder(self, permit: PermitId, home: Size) -> Bool {
-  @would_bury_any([:new(permit)], home)
+// Whether a folder of the permit, new or old, would be buried in `home`.
+pub fn Arrangement.would_bury_folder_of(self, permit: PermitId, home: Size) -> Bool {
+  @would_bury_any([:used(permit)], home)
 }

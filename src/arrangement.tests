@@ -75,7 +75,7 @@ fn buries_new_folder(number: Str, home: Str) -> Bool {
   (known, names) = (samples.known_permits(), samples.tree_of([home]))
   office = Layout(known, names)
   permit = known.find_permit(number) else panic("it's registered")
-  Arrangement(office).would_bury_new_folder(permit, entry_at(names, home))
+  Arrangement(office).would_bury_folder_of(permit, entry_at(names, home))
 }
 
 test "a new folder may stand on a shelf, at an address or in a relative's" {
@@ -93,6 +93,6 @@ test "a new folder counts among the permits that a later move brings" {
   office = Layout(known, names)
   var now = Arrangement(office)
   permit = known.find_permit("EL-21-1") else panic("it's registered")
-  now.note_new_folder(permit, entry_at(names, stray + each("", "More/")))
+  now.note_used_folder(permit, entry_at(names, stray + each("", "More/")))
   expect now.would_bury(entry_at(names, stray), entry_at(names, home)) == (home == "BP-20-2/")
 }

@@ -17,8 +17,15 @@ table Refusal | reason: Str {
   would_bury  | "a permit would be buried there"
 }
 
-// The folder that a stray has moved to. `route` has the names that lead there from the top.
-data Destination { route: List<Text>, is_new: Bool }
+// Where in its home a stray goes. All but the first are the folder of a document's permit.
+type Spot =
+  | home_itself
+  | new_folder(PermitId)
+  | old_folder(PermitId)
+  | buried_folder  // an old one too, but no run can have made it, so it needn't be saved
+
+// The folder that a stray moves to. `route` has the names that lead there from the top.
+data Destination { route: List<Text>, spot: Spot }
 
 // The folder of the permit that a document is listed for. It's awaited if the survey found none.
 data Wanted { permit: PermitId, name: Text, is_awaited: Bool }
@@ -31,17 +38,21 @@ spec fn is_wanted_by(office: Layout, finding: Finding, wanted: Wanted?) -> Bool 
     and folder.is_awaited == (finding.home.gap is :no_folder_yet | :no_folder_found)
 }
 
-fn wanted_folder(office: Layout, finding: Finding) -> Wanted? {
-  claim is_wanted_by(office, finding, result)
+// The folder to look for in `home`. Only a permit's document has one, and not if its home is in
+// that permit's folder already.
+fn wanted_folder(now: Arrangement, finding: Finding, home: Size) -> Wanted? {
+  claim is_wanted_by(now.office, finding, result)
+    or (result is none
+      and any Arrangement.is_in_own_folder(_, own, folder, _) returned true {
+        finding.stray.subject == :permit(own) and folder == home
+      })
 
   :permit(permit) = finding.stray.subject else return none
-  if office.tree.is_folder(finding.stray.at) { return none }
+  if now.office.tree.is_folder(finding.stray.at) { return none }
 
-  Wanted {
-    permit,
-    name: folder_name(office.register.permits[permit].number),
-    is_awaited: finding.home.gap is :no_folder_yet | :no_folder_found,
-  }
+  name = folder_name(now.office.register.permits[permit].number)
+  if now.is_in_own_folder(permit, home, name) { return none }
+  Wanted { permit, name, is_awaited: finding.home.gap is :no_folder_yet | :no_folder_found }
 }
 
 const hiding_marks = ascii_set(".~")
@@ -57,28 +68,78 @@ fn has_folder(top: io.Folder, path: Str) -> Bool {
   found?.kind is some(:folder)
 }
 
-// Where in its home a stray goes.
-type Spot = home_itself | old_folder | new_folder
-
 // A folder that's already at `path` will do, unless it's known to be another's, as a house's or a
 // year's may be if the number is digits alone.
 fn choose_spot(top: io.Folder, now: Arrangement, wanted: Wanted, home: Size, path: Str) -> Spot {
   claim if succeeds {
     last io.Folder.stat(_, path) returned there
-      and (result is :old_folder) == (there?.kind is some(:folder))
+      and (result is :old_folder(_) | :buried_folder) == (there?.kind is some(:folder))
   }
 
   found = top.stat(path)
   if found?.kind is some(:folder) {
-    is_usable = now.has_new_folder(wanted.permit, home)
+    is_usable = now.has_used_folder(wanted.permit, home)
       or not now.has_anothers_folder(wanted.permit, home, wanted.name)
     if not is_usable { fail Refusal.name_taken }
-    return :old_folder
+    is_buried = now.would_bury_folder_of(wanted.permit, home)
+    return if is_buried { :buried_folder } else { :old_folder(wanted.permit) }
   }
 
   if not wanted.is_awaited { return :home_itself }
   if found is not none { fail Refusal.name_taken }
-  :new_folder
+  :new_folder(wanted.permit)
+}
+
+// Where the stray would go as the disk now is. Fails if its home has gone, or a name is taken.
+fn find_destination(
+  top: io.Folder,
+  now: Arrangement,
+  stray: Size,
+  home: Size,
+  wanted: Wanted?,
+) -> Destination {
+  var route = now.route(home), spot = Spot.home_itself
+  if not has_folder(top, route.join("/")) { fail Refusal.no_home }
+  if wanted is some(folder) {
+    spot = choose_spot(top, now, folder, home, path_in(route, folder.name))
+    if spot is not :home_itself { route.push(folder.name) }
+  }
+
+  if top.exists(path_in(route, now.office.tree.entries[stray].name)) { fail Refusal.name_taken }
+  Destination { route, spot }
+}
+
+// A document may follow its permit's folder where that's buried already, but can't await one there.
+fn would_bury(now: Arrangement, stray: Size, home: Size, wanted: Wanted?) -> Bool {
+  now.would_bury(stray, home)
+    or (wanted is some(folder)
+      and folder.is_awaited
+      and now.would_bury_folder_of(folder.permit, home))
+}
+
+// Returns where the stray will go, or fails with the first reason to leave it. It changes nothing.
+fn plan_move(
+  top: io.Folder,
+  now: Arrangement,
+  stray: Size,
+  home: Size,
+  wanted: Wanted?,
+) -> Destination {
+  claim if succeeds and wanted?.is_awaited == true {
+    result.spot is :new_folder(_) | :old_folder(_)
+  }
+
+  if now.holds(stray, home) { fail Refusal.home_inside }
+
+  buries = would_bury(now, stray, home, wanted)
+  destination = find_destination(top, now, stray, home, wanted) catch io.Error(e) {
+    // The disk's error comes last, since mending it wouldn't let such a row move.
+    if buries { fail Refusal.would_bury }
+    fail e
+  }
+
+  if buries { fail Refusal.would_bury }
+  destination
 }
 
 // This saves even a folder that was there, since a power cut could take one that a killed run made,
@@ -144,8 +205,8 @@ fn move_stray(
 
   claim before io.Folder.make_folders(_, _, _, _) {
     wanted is some(Wanted { permit, is_awaited, .. })
-      and Arrangement.would_bury_new_folder(_, permit, home) returned false
-      and (is_awaited or choose_spot returned :old_folder)
+      and Arrangement.would_bury_folder_of(_, permit, home) returned false
+      and (is_awaited or choose_spot returned :old_folder(_))
   }
 
   // Once the folder is made, only a failure of the move itself leaves the row.
@@ -168,76 +229,50 @@ fn move_stray(
     }
   }
 
-  if now.holds(stray, home) { fail Refusal.home_inside }
-
-  is_folder_buried = wanted is some(folder) and now.would_bury_new_folder(folder.permit, home)
-  would_bury = now.would_bury(stray, home) or (is_folder_buried and wanted?.is_awaited == true)
-
-  var route = now.route(home), spot = Spot.home_itself
-  (home_path, name) = (route.join("/"), now.office.tree.entries[stray].name)
-  {
-    if not has_folder(top, home_path) { fail Refusal.no_home }
-    if wanted is some(folder) {
-      spot = choose_spot(top, now, folder, home, path_in(route, folder.name))
-      if spot is not :home_itself { route.push(folder.name) }
-    }
-
-    if top.exists(path_in(route, name)) { fail Refusal.name_taken }
-  } catch io.Error(e) {
-    if not would_bury { fail e }
-  }
-
-  if would_bury { fail Refusal.would_bury }
+  destination = plan_move(top, now, stray, home, wanted)
   from = now.route(stray).join("/")
   found = stat_stray(top, from, now.office.tree.is_folder(stray))
 
-  // A document may follow a folder that's buried already, but no run has made that one.
-  if wanted is some(folder) and spot is not :home_itself and not is_folder_buried {
-    make_folder(top, route.join("/"), spot is :new_folder)
-    now.note_new_folder(folder.permit, home)
+  if destination.spot is :new_folder(permit) | :old_folder(permit) {
+    make_folder(top, destination.route.join("/"), destination.spot is :new_folder(_))
+    now.note_used_folder(permit, home)
   }
 
-  rename(top, from, path_in(route, name), found)
+  rename(top, from, path_in(destination.route, now.office.tree.entries[stray].name), found)
   now.note_move(stray, home)
-  Destination { route, is_new: spot is :new_folder }
+  destination
 }
 
-// Moves the row's stray, or fails with the reason to leave it. `listed` has each listed stray, with
-// any permit's folder that it should go into.
+// Moves the row's stray, or fails with the reason to leave it. `listed` is by the stray's entry.
 fn take_row(
   top: io.Folder,
   edit now: Arrangement,
-  listed: Map<Size, Wanted?>,
+  listed: Map<Size, Finding>,
   lookup: Lookup,
   row: Move,
 ) -> Destination {
   stray = lookup.entry(row.stray) else fail Refusal.not_listed
-  if not listed.has(stray) { fail Refusal.not_listed }
+  finding = listed.get(stray) else fail Refusal.not_listed
 
   home = lookup.entry(row.home) else fail Refusal.no_home
   if not now.office.tree.is_folder(home) { fail Refusal.no_home }
 
-  wanted = listed[stray]
-  is_there = wanted is some(folder) and now.is_in_own_folder(folder.permit, home, folder.name)
-  move_stray(top, edit now, stray, home, if is_there { none } else { wanted })
+  move_stray(top, edit now, stray, home, wanted_folder(now, finding, home))
 }
 
 fn print_line(line: Str) { io.write_stdout(printf.replace_control_chars(line) + "\n") }
 
 fn print_move(stray: Str, destination: Destination) {
   folder = if destination.route.is_empty() { "." } else { destination.route.join("/") }
-  print_line("Moved {stray} to {folder}/{if destination.is_new { " (a new folder)" } else { "" }}")
+  remark = if destination.spot is :new_folder(_) { " (a new folder)" } else { "" }
+  print_line("Moved {stray} to {folder}/{remark}")
 }
 
 // Takes the rows in order, and returns whether all were moved. It fails only if a line can't be
 // printed, since clerks would have no record of any later move.
 pub fn carry_out(top: io.Folder, office: Layout, found: [Finding], rows: [Move]) -> Bool {
-  // Only a listed stray is moved, and only to the home that a row gives it.
+  // A stray is moved only if it has a row, and only to that row's home.
   claim never uses io.Folder.rename_new except [move_stray]
-  claim before move_stray(_, _, stray, _, _) {
-    any finding in found { finding.stray.at == stray and not finding.is_kept }
-  }
-
   claim before move_stray(_, _, stray, home, _) {
     any row in rows {
       (any Lookup.entry(_, path) returned at { path == row.stray and at == stray })
@@ -245,8 +280,9 @@ pub fn carry_out(top: io.Folder, office: Layout, found: [Finding], rows: [Move])
     }
   }
 
-  // A folder is made for a listed document that names a permit with none, and for nothing else.
-  // Every document that names one looks for its folder, unless its home is in that already.
+  // It has to be listed, and not kept. A folder is made for a document that names a permit with
+  // none, and for nothing else. Every document that names one looks for its folder, unless its home
+  // is in that already.
   claim never uses io.Folder.make_folders except [move_stray]
   claim before move_stray(_, _, stray, home, wanted) {
     any finding in found {
@@ -266,15 +302,13 @@ pub fn carry_out(top: io.Folder, office: Layout, found: [Finding], rows: [Move])
   claim before move_stray(_, _, _, _, _) { print_line never failed }
   claim if succeeds { result == (take_row never failed) }
 
-  var listed = Map<Size, Wanted?>()
+  var listed = Map<Size, Finding>()
   for finding in found {
-    invariant every stray, wanted in listed {
-      any done in found {
-        done.stray.at == stray and not done.is_kept and is_wanted_by(office, done, wanted)
-      }
+    invariant every stray, done in listed {
+      found.has(done) and done.stray.at == stray and not done.is_kept
     }
 
-    if not finding.is_kept { listed[finding.stray.at] = wanted_folder(office, finding) }
+    if not finding.is_kept { listed[finding.stray.at] = finding }
   }
 
   lookup = Lookup(office.tree, rows.map(row => row.stray) + rows.map(row => row.home))
