@@ -1,5 +1,7 @@
 // Finds the highest point at which each branch stops agreeing with its surroundings.
+import ./anchors
 import ./carriers
+import ./collections
 import ./keeps { Kept }
 import ./layout { Layout }
 import ./leanings { Leaning }
@@ -23,38 +25,6 @@ pub data Stray { at: Size, subject: Subject, cause: Cause }
 
 fn host_at(office: Layout, owner: Size) -> Host {
   Host { at: owner, subject: office.subjects(owner)[0] }
-}
-
-// Whether the entry is only about what a year has `brought`, and no link keeps it where it is.
-fn came_along(office: Layout, at: Size, brought: Set<Subject>) -> Bool {
-  office.subjects(at).all(own => brought.has(own) and not office.is_vouched_for(at, own))
-}
-
-// Whether the folder holds something that belongs where it is, and wouldn't with `subject` or with
-// what it has `brought`. A clerk who moved the folder would misfile that.
-fn is_anchored(
-  office: Layout,
-  folder: Size,
-  subject: Subject,
-  brought: Set<Subject> = Set(),
-) -> Bool {
-  claim result or rules.holds_nothing_of_host(office, folder)
-
-  for at in folder + 1..office.tree.entries[folder].end {
-    if office.tree.entries[at].kind is :link
-        or office.places[at].host != office.places[folder].host {
-      continue
-    }
-
-    subjects = office.subjects(at)
-    if subjects == office.host_subjects(at) or office.is_vouched_for(at, subject) { return true }
-    belongs = not subjects.is_empty() and office.objector(at) is none
-    if belongs and not office.agrees(subject, subjects) and not came_along(office, at, brought) {
-      return true
-    }
-  }
-
-  false
 }
 
 // The entries in a folder that are out of place, but for those in another owner's folder there.
@@ -96,11 +66,12 @@ fn moved_whole(office: Layout, folder: Size, leaning: Leaning) -> Bool {
   is_dominant or (is_missed and leaning.is_firm)
 }
 
-fn judge_contents(office: Layout, at: Size, host: Host) -> Stray? {
+fn judge_contents(office: Layout, at: Size) -> Stray? {
   leaning = try office.places[at].leaning
+  host = host_at(office, try office.places[at].host)
   is_stray = office.rejects(at, leaning.subject)
     and moved_whole(office, at, leaning)
-    and not is_anchored(office, at, leaning.subject)
+    and not anchors.is_anchored(office, at, leaning.subject)
 
   if is_stray {
     Stray { at, subject: leaning.subject, cause: :contents(host) }
@@ -109,62 +80,20 @@ fn judge_contents(office: Layout, at: Size, host: Host) -> Stray? {
   }
 }
 
-fn is_usual_subfolder(office: Layout, at: Size) -> Bool {
-  office.is_common_subfolder(at) and not office.may_be_year(at)
-}
-
-// Whether the entry is one of these folders, or has one below it as a month does. A permit's usual
-// subfolder doesn't count, since that was more likely there before, unless it has two and is in a
-// year. `permits` are in order.
-fn carries(office: Layout, at: Size, permits: [Size]) -> Bool {
-  rest = permits[permits.partition_point(permit => permit < at)..]
-  held = rest.partition_point(permit => office.tree.holds(at, permit))
-  if held == 0 { return false }
-
-  rest[0] == at
-    or not is_usual_subfolder(office, at)
-    or (held >= 2 and office.may_be_year(office.tree.entries[at].parent))
-}
-
-// The outermost owners in a folder that are out of place, or that came along with those.
-fn collected(office: Layout, folder: Size, brought: Set<Subject>) -> List<Size> {
-  claim if office.places[folder].host is not none {
-    every at in result {
-      office.is_with_relative(at) or rules.is_evidence(office, at, folder)
-    }
-  }
-
-  claim every i in 1..result.size { result[i - 1] < result[i] }
-
-  var found = List<Size>()
-  for at in folder + 1..office.tree.entries[folder].end {
-    if office.places[at].is_owner
-        and office.places[at].host == office.places[folder].host
-        and office.unregistered_objector(at) != folder
-        and (office.objector(at) is not none or came_along(office, at, brought)) {
-      found.push(at)
-    }
-  }
-
-  found
-}
-
-fn judge_collection(office: Layout, at: Size, host: Host) -> Stray? {
+// Judges a folder whose name has no subject by the permits' folders in it. A registered permit or
+// an address around it comes before an unregistered permit, since more is known of what belongs
+// there.
+fn judge_collection(office: Layout, at: Size) -> Stray? {
   claim if result is not none { rules.is_fairly_blamed(office, at) }
 
-  if office.is_unfiled(at) or is_usual_subfolder(office, at) { return none }
-  brought = carriers.load_of_year(office, at)
-  permits = collected(office, at, brought)
-  strangers = permits.filter(inner => not office.is_with_relative(inner))
-  entries = office.tree.children(at).filter(child => office.tree.entries[child].kind is not :link)
-  laden = entries.count(child => carries(office, child, permits))
-  if strangers.size < 2 or laden < 2 or laden * 2 <= entries.size { return none }
+  (host, permits) = if office.places[at].host is some(owner) and not office.is_unfiled(at) {
+    (host_at(office, owner), try collections.in_owner(office, at))
+  } else {
+    permit = try office.unregistered_host(at)
+    (Host { at: permit, subject: none }, try collections.in_unregistered(office, at, permit))
+  }
 
-  prove rules.is_evidence(office, strangers[0], at) and rules.is_evidence(office, strangers[1], at)
-  prove strangers[0] != strangers[1]
-  subject = office.subjects(permits[0])[0]
-  if is_anchored(office, at, subject, brought) { return none }
-  Stray { at, subject, cause: :collection(host, permits.size) }
+  Stray { at, subject: office.subjects(permits[0])[0], cause: :collection(host, permits.size) }
 }
 
 fn judge_name(office: Layout, at: Size) -> Stray? {
@@ -178,8 +107,7 @@ fn judge_name(office: Layout, at: Size) -> Stray? {
   Stray { at, subject: office.subjects(at)[0], cause }
 }
 
-// Nothing says what an unregistered permit's own subfolders are, so one is taken to have moved
-// whole only if it's named as a house or a street is, or with a number as a year or a month is.
+// A house or a street in an unregistered permit is listed by its own name.
 fn judge_in_unregistered(office: Layout, at: Size) -> Stray? {
   proved require at != 0
   claim if result is some(stray) {
@@ -189,23 +117,8 @@ fn judge_in_unregistered(office: Layout, at: Size) -> Stray? {
       and rules.is_fairly_blamed(office, at)
   }
 
-  if not office.tree.is_folder(at) { return none }
-  host = Host { at: try office.unregistered_host(at), subject: none }
-  place = office.places[at]
-  is_site = place.is_owner and (place.is_house or office.subjects(at) is [:street(_)])
-  is_dated =
-    office.subjects(at).is_empty() and office.is_unfiled(at) and place.clues.serial is not none
-  if not is_site and not is_dated { return none }
-
-  // One permit was more likely dropped there, unless it shows whose house a bare number is.
-  permits = carriers.load_in_unregistered(office, at, host.at)
-  if permits.size < if place.is_numbered_house { 1 } else { 2 } { return none }
-
-  if is_site {
-    Stray { at, subject: office.subjects(at)[0], cause: :name(host) }
-  } else {
-    Stray { at, subject: office.subjects(permits[0])[0], cause: :collection(host, permits.size) }
-  }
+  host = Host { at: try carriers.unregistered_objector(office, at), subject: none }
+  Stray { at, subject: office.subjects(at)[0], cause: :name(host) }
 }
 
 // A loose folder might be anything, such as an inbox, so it counts only if it's what permits
@@ -267,11 +180,8 @@ fn judge(office: Layout, misdated: Map<Size, Misplaced>, at: Size) -> Stray? {
     return Stray { at, subject: misplaced.subject, cause: :other_year(misplaced.home) }
   }
 
-  if office.tree.is_folder(at)
-      and office.subjects(at).is_empty()
-      and office.places[at].host is some(owner) {
-    host = host_at(office, owner)
-    moved = judge_contents(office, at, host) else judge_collection(office, at, host)
+  if office.tree.is_folder(at) and office.subjects(at).is_empty() {
+    moved = judge_contents(office, at) else judge_collection(office, at)
     if moved is not none { return moved }
   }
 
