@@ -257,49 +257,60 @@ fn Guide.home_on_street(self, stray: Stray, keepers: [Size]) -> Home? {
   @home_on_shelf(stray, street)
 }
 
-// The permit's place in an allowed folder of its address or its street, or else in its series.
-fn Guide.place_among(self, permit: PermitId, at: Size, is_allowed: fn(Size) -> Bool) -> Size {
-  proved require rules.is_off_the_shelves(@office, at)
+// Where to look for a permit's place. Each Size is the folder of its own year.
+type Scope = anywhere | within(Size) | outside_other_years(Size)
+
+// The permit's place in its address's folder, or else in its street's. If the scope has neither,
+// it's the year that the scope is within, or else the permit's place in its series.
+fn Guide.place_of(self, permit: PermitId, at: Size, scope: Scope) -> Size {
+  proved require at != 0
+    and if scope is :within(year) {
+      rules.is_place_for(@office, year, permit, at)
+    } else {
+      rules.is_off_the_shelves(@office, at)
+    }
+
   claim rules.is_place_for(@office, result, permit, at)
 
-  site = @sites.folder_for(permit, at, is_allowed) else return @shelves.place_in_series(permit, at)
-  @shelves.place_in(site, at)
+  site = @sites.folder_for(permit, at, folder => match scope {
+    :anywhere => true
+    :within(year) => @office.tree.holds(year, folder)
+    :outside_other_years(year) => not @calendar.changes_year(year, folder)
+  })
+
+  if site is some(folder) { return @shelves.place_in(folder, at) }
+  if scope is :within(year) { year } else { @shelves.place_in_series(permit, at) }
 }
 
-// The folder of the permit's address in that year's, or else of its street, or else the year's.
-fn Guide.place_in_year(self, permit: PermitId, at: Size, year: Size) -> Size {
-  proved require at != 0 and rules.is_place_for(@office, year, permit, at)
-  claim rules.is_place_for(@office, result, permit, at)
-
-  site = @sites.folder_for(permit, at, folder => @office.tree.holds(year, folder)) else return year
-  @shelves.place_in(site, at)
-}
-
-// If the stray at `at` lies under its permit's year, and `usual` is an address's or a street's
-// folder in another, returns the place to use instead.
-fn Guide.instead_of_other_year(self, permit: PermitId, at: Size, usual: Size) -> Size? {
-  proved require rules.is_off_the_shelves(@office, at)
-  claim if result is some(folder) { rules.is_place_for(@office, folder, permit, at) }
-
-  year = try @calendar.own_year_around(permit, at)
-  if not @calendar.changes_year(year, try @office.owner_at(usual)) { return none }
-  if @calendar.may_hold(year, permit, at) { return @place_in_year(permit, at, year) }
-  @place_among(permit, at, site => not @calendar.changes_year(year, site))
-}
-
-// Where a permit's own folder stands.
-fn Guide.shelf_for(self, stray: Stray, permit: PermitId) -> Size {
-  proved require rules.can_be_homed(@office, stray) and rules.is_listed_as_permit(@office, stray)
+// The rule for a permit's own year. The stray is the permit's folder or is waiting for one, and
+// would go to `usual`. If its year overrules that, returns the place to use instead.
+fn Guide.place_by_year(self, stray: Stray, permit: PermitId, usual: Size) -> Size? {
+  proved require rules.can_be_homed(@office, stray) and rules.is_off_the_shelves(@office, stray.at)
   proved require stray.subject == :permit(permit)
-  claim rules.is_fit_home(@office, stray, result) and rules.is_safe_home(@office, stray, result)
-
-  if @calendar.own_year(permit, stray.at) is some(year) {
-    return @place_in_year(permit, stray.at, year)
+  claim if result is some(folder) {
+    rules.is_fit_home(@office, stray, folder) and rules.is_safe_home(@office, stray, folder)
   }
 
+  claim if result is some(folder) and stray.cause is not :other_year(_) {
+    rules.is_place_for(@office, folder, permit, stray.at)
+  }
+
+  // From under another year, it goes back to its own. An address's or a street's folder there will
+  // do as it is, since a document, unlike a permit's folder, may go to a side folder.
+  if @calendar.own_year(permit, stray.at) is some(year) {
+    is_site = @office.places[usual].is_owner and not @office.is_in_permit(usual)
+    if is_site and @office.tree.holds(year, usual) { return none }
+    return @place_of(permit, stray.at, :within(year))
+  }
+
+  // It takes less to list a folder for its year than to satisfy `own_year`.
   if stray.cause is :other_year(shelf) and not @would_bury(stray, shelf) { return shelf }
-  usual = @place_among(permit, stray.at, _ => true)
-  @instead_of_other_year(permit, stray.at, usual) else usual
+
+  // From under its own year, it isn't drawn to an address's or a street's folder in another.
+  year = try @calendar.own_year_around(permit, stray.at)
+  if not @calendar.changes_year(year, try @office.owner_at(usual)) { return none }
+  may_stay = @calendar.may_hold(year, permit, stray.at)
+  @place_of(permit, stray.at, if may_stay { :within(year) } else { :outside_other_years(year) })
 }
 
 fn Guide.home_in(self, stray: Stray, owner: Size, rivals: Int) -> Home {
@@ -316,9 +327,28 @@ fn Guide.home_in(self, stray: Stray, owner: Size, rivals: Int) -> Home {
   Home { folder, gap: @gap_in(stray, owner, folder), rivals }
 }
 
+// A permit's folder may be a part of another that it has, but is no part of its address's.
+fn Guide.home_of_permit(self, stray: Stray, permit: PermitId, keepers: [Size]) -> Home {
+  proved require @inventory.strays.has(stray.at) and stray.subject == :permit(permit)
+  proved require rules.can_be_homed(@office, stray) and rules.is_listed_as_permit(@office, stray)
+  proved require every keeper in keepers { rules.is_safe_home(@office, stray, keeper) }
+  claim rules.is_fit_home(@office, stray, result.folder)
+  claim rules.is_safe_home(@office, stray, result.folder)
+
+  if stray.cause is not :other_year(_)
+      and @office.folder_of(stray.subject, stray.at) is some(other)
+      and keepers.has(other) {
+    return @home_in(stray, other, 0)
+  }
+
+  usual = @place_of(permit, stray.at, :anywhere)
+  @home_on_shelf(stray, @place_by_year(stray, permit, usual) else usual)
+}
+
 // The home of a document whose permit has no folder, if the permit's year overrules the usual one.
 fn Guide.home_by_year(self, stray: Stray) -> Home? {
   proved require @inventory.strays.has(stray.at) and rules.is_off_the_shelves(@office, stray.at)
+  proved require stray.cause is not :other_year(_)
   claim if result is some(home) { rules.is_fit_home(@office, stray, home.folder) }
   claim if result is some(home) { rules.is_safe_home(@office, stray, home.folder) }
 
@@ -327,15 +357,7 @@ fn Guide.home_by_year(self, stray: Stray) -> Home? {
     return none
   }
 
-  usual = @shelves.place_for(stray.subject, stray.at)
-  place = if @calendar.own_year(permit, stray.at) is some(year) {
-    // Unlike a permit's folder, a document may go to a side folder there.
-    is_site = @office.places[usual].is_owner and not @office.is_in_permit(usual)
-    if is_site and @office.tree.holds(year, usual) { return none }
-    @place_in_year(permit, stray.at, year)
-  } else {
-    try @instead_of_other_year(permit, stray.at, usual)
-  }
+  place = try @place_by_year(stray, permit, @shelves.place_for(stray.subject, stray.at))
 
   // An address's folder keeps the papers of a permit that has none.
   if @office.places[place].is_owner and @office.subjects(place) is not [:street(_)] {
@@ -345,6 +367,13 @@ fn Guide.home_by_year(self, stray: Stray) -> Home? {
   }
 }
 
+// The first of these that applies gives the home:
+// 1. A house's street. It comes before links, since any street's link may miss a "14".
+// 2. A broken link, which shows where the stray was, while the rest only guess.
+// 3. A shelf, for a permit's folder and then for a folder of permits. Either would otherwise be
+//    filed like a paper. A permit's folder is first since its own rule covers the wrong year too.
+// 4. A waiting document's year, since the next step could take it to its address in another year.
+// 5. A folder that has its subject's papers, or else the place where one would go.
 pub fn Guide.home_of(self, stray: Stray) -> Home {
   proved require @inventory.strays.has(stray.at) and rules.can_be_homed(@office, stray)
   claim rules.is_fit_home(@office, stray, result.folder)
@@ -359,19 +388,11 @@ pub fn Guide.home_of(self, stray: Stray) -> Home {
   if @home_on_street(stray, keepers) is some(home) { return home }
   if @home_by_link(stray, keepers) is some(home) { return home }
 
-  // A permit's folder may be a part of another that it has, but is no part of its address's.
   if stray.subject is :permit(permit) and @office.places[stray.at].is_permit_folder() {
-    if stray.cause is not :other_year(_)
-        and @office.folder_of(stray.subject, stray.at) is some(other)
-        and keepers.has(other) {
-      return @home_in(stray, other, 0)
-    }
-
-    return @home_on_shelf(stray, @shelf_for(stray, permit))
+    return @home_of_permit(stray, permit, keepers)
   }
 
   if stray.cause is :other_year(shelf) { return @home_on_shelf(stray, shelf) }
-
   if stray.cause is :collection(..) {
     return @home_on_shelf(stray, @shelves.place_for_collection(stray.subject, stray.at))
   }
