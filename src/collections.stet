@@ -9,7 +9,7 @@ import ./rules
 // A relative of its host usually holds a folder in place. But a year of mostly strangers has one
 // only by chance, so it's taken to have brought its whole load.
 fn is_dragged_year(office: Layout, folder: Size, load: Load) -> Bool {
-  load.strangers >= 2 and load.strangers > load.natives() and office.may_be_year(folder)
+  load.strangers >= 2 and load.strangers > load.natives() and office.may_be_year_of_permits(folder)
 }
 
 // The permits in a dragged year's load, with their addresses and streets.
@@ -34,7 +34,7 @@ fn subjects_brought(office: Layout, year: Size, load: Load) -> Set<Subject> {
 }
 
 fn is_usual_subfolder(office: Layout, at: Size) -> Bool {
-  office.is_common_subfolder(at) and not office.may_be_year(at)
+  office.is_common_subfolder(at) and not office.may_be_year_of_permits(at)
 }
 
 // Whether the entry is one of these folders, or has one below it as a month does. A permit's usual
@@ -47,7 +47,7 @@ fn carries(office: Layout, at: Size, permits: [Size]) -> Bool {
 
   rest[0] == at
     or not is_usual_subfolder(office, at)
-    or (held >= 2 and office.may_be_year(office.tree.entries[at].parent))
+    or (held >= 2 and office.may_be_year_of_permits(office.tree.entries[at].parent))
 }
 
 // Whether at least two of the folder's entries, and most of them, carry one of these permits.

@@ -110,7 +110,8 @@ fn Guide.gap_in(self, stray: Stray, owner: Size, folder: Size) -> Gap {
 }
 
 fn Guide.is_mere_subfolder(self, stray: Stray) -> Bool {
-  is_year = stray.cause is :collection(..) | :other_year(_) and @office.may_be_year(stray.at)
+  is_year =
+    stray.cause is :collection(..) | :other_year(_) and @office.may_be_year_of_permits(stray.at)
   not @office.places[stray.at].is_owner and @office.is_common_subfolder(stray.at) and not is_year
 }
 

@@ -279,7 +279,7 @@ fn Layout.note_subfolders(edit self) {
     if place.is_shelf { _ = shelf_kinds.add(kind) }
     host = place.host else continue
     _ = @subfolder_hosts.get_or_insert(kind, Set()).add(host)
-    if not kind.is_empty() and @names_year(at) and not @holds_owner(at) {
+    if not kind.is_empty() and @has_year_in_name(at) and not @holds_owner(at) {
       _ = @yearly_kinds.add(kind)
     }
   }
@@ -291,7 +291,8 @@ pub fn Layout.holds_owner(self, folder: Size) -> Bool {
   @places[folder + 1..@tree.entries[folder].end].any(place => place.is_owner)
 }
 
-fn Layout.names_year(self, at: Size) -> Bool {
+// Whether the name has no subject, and any of its numbers is a year.
+fn Layout.has_year_in_name(self, at: Size) -> Bool {
   @subjects(at).is_empty()
     and @places[at].clues.serial is not none
     and words.split(@tree.entries[at].name).any(words.is_year)
@@ -299,8 +300,8 @@ fn Layout.names_year(self, at: Size) -> Bool {
 
 // "Permits 2022" may be a whole year of permits, even if some permit has a "Permits". But
 // "Photos 2022" isn't, if one has a "Photos 2021".
-pub fn Layout.may_be_year(self, folder: Size) -> Bool {
-  @names_year(folder) and not @yearly_kinds.has(@places[folder].clues.kind)
+pub fn Layout.may_be_year_of_permits(self, folder: Size) -> Bool {
+  @has_year_in_name(folder) and not @yearly_kinds.has(@places[folder].clues.kind)
 }
 
 // Whether `owner` has a subfolder of the same kind as the one at `at`.

@@ -8,7 +8,8 @@ import ./words { Word }
 
 data Span { low: Int, high: Int }
 
-const years = Span { low: 1900, high: 2099 }
+// Houses are compared by value, so unlike `words.is_year`, this doesn't count a number's digits.
+const years = Span { low: words.first_year, high: words.last_year }
 const months = Span { low: 1, high: 12 }
 const block_size = 100
 const max_digits = 5  // A longer number is likelier a date or a parcel than a house.

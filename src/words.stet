@@ -90,8 +90,11 @@ pub fn split(name: Str) -> List<Word> {
   words
 }
 
+pub const first_year = 1900
+pub const last_year = 2099
+
 pub fn is_year(word: Word) -> Bool {
-  word.text.size == 4 and word.text.to_int() is some(1900..=2099)
+  word.text.size == 4 and word.text.to_int() is some(number) and first_year <= number <= last_year
 }
 
 pub spec fn spelling(word: Word) -> [u8] {

@@ -13,19 +13,20 @@ pub data Misplaced { subject: Subject, home: Size }
 // A folder that's plainly of one year, with a permit that shows it.
 data Dated { at: Size, year: Year, permit: PermitId }
 
-fn full_year(word: words.Word) -> Year? {
-  number = try word.text.to_int()
-  if word.text.size == 4 and 1900 <= number <= 2099 { number % 100 } else { none }
+fn year_of_word(word: words.Word) -> Year? {
+  if words.is_year(word) { (try word.text.to_int()) % 100 } else { none }
 }
 
 // BP-2021-0042 and BP-21-0042 have a year, and BP-2021 doesn't.
 fn year_of_permit(office: Layout, permit: PermitId) -> Year? {
   numbers = words.split(office.register.permits[permit].number).filter(word => word.is_number)
   [first, _, ..] = numbers else return none
-  if first.text.size == 2 { Year.of(try first.text.to_int()) } else { full_year(first) }
+  if first.text.size == 2 { Year.of(try first.text.to_int()) } else { year_of_word(first) }
 }
 
-fn year_in_name(office: Layout, at: Size) -> Year? {
+// Which year a folder is. That has to be the only number in its name, so "2021-03" is none, though
+// `Layout.has_year_in_name` accepts it.
+fn sole_year_in_name(office: Layout, at: Size) -> Year? {
   claim if result is not none {
     office.tree.has_folder(at) and not office.places[at].is_owner
   }
@@ -33,7 +34,7 @@ fn year_in_name(office: Layout, at: Size) -> Year? {
   if not office.tree.is_folder(at) or not office.subjects(at).is_empty() { return none }
   [number] =
     words.split(office.tree.entries[at].name).filter(word => word.is_number) else return none
-  full_year(number)
+  year_of_word(number)
 }
 
 fn dated_permit(office: Layout, at: Size) -> Dated? {
@@ -51,7 +52,7 @@ fn dated_shelf(office: Layout, at: Size) -> Dated? {
     found.at == at and office.register.knows(:permit(found.permit))
   }
 
-  year = try year_in_name(office, at)
+  year = try sole_year_in_name(office, at)
   held = office.tree.children(at).filter_map(child => dated_permit(office, child))
   Dated { ..try held.first_where(dated => dated.year == year), at }
 }
@@ -84,7 +85,8 @@ fn home_of(office: Layout, dated: Dated, shelf: Size, year: Year) -> Size? {
 
   relatives = office.register.permits[dated.permit].related
   if relatives.any(relative => year_of_permit(office, relative) == year) { return none }
-  office.tree.children(above).first_where(sibling => year_in_name(office, sibling) == dated.year)
+  office.tree.children(above)
+    .first_where(sibling => sole_year_in_name(office, sibling) == dated.year)
 }
 
 fn misplaced_on(office: Layout, shelf: Size, year: Year) -> List<(Size, Misplaced)> {
@@ -110,7 +112,7 @@ pub fn find(office: Layout) -> Map<Size, Misplaced> {
 
   var found = Map<Size, Misplaced>()
   for shelf, place in office.places {
-    if place.is_shelf and year_in_name(office, shelf) is some(year) {
+    if place.is_shelf and sole_year_in_name(office, shelf) is some(year) {
       for (at, misplaced) in misplaced_on(office, shelf, year) { found[at] = misplaced }
     }
   }
@@ -154,7 +156,7 @@ pub fn Calendar.new(office: Layout) -> Calendar {
   var calendar = Calendar { office }
   for folder in 1..office.places.size {
     if office.is_in_permit(folder) { continue }
-    year = year_in_name(office, folder) else continue
+    year = sole_year_in_name(office, folder) else continue
     var tally = Tally { year }
     for at in folder + 1..office.tree.entries[folder].end {
       if office.places[at].is_permit_folder() { tally.add(office, at, 1) }
