@@ -65,7 +65,7 @@ pub fn is_anchored_in_unregistered(
 
     if office.unregistered.is_named_by(host, entry.name) { return true }
     if office.places[at].is_permit_folder()
-        and not (is_dragged_year and office.tied_folders.has(at)) {
+        and not (is_dragged_year and office.relatives_of_unregistered.has(at)) {
       return true
     }
   }

@@ -170,7 +170,7 @@ fn Guide.is_counterpart(self, stray: Stray, other: Size) -> Bool {
   proved require rules.can_be_homed(@office, stray)
 
   (place, entries) = (@office.places[stray.at], @office.tree.entries)
-  stray.cause is :name(_) | :in_unlisted_house(_)
+  stray.cause is :name(_) | :in_permitless_house(_)
     and stray.subject is not :permit(_)
     and entries[other].name == entries[stray.at].name
     and not (place.permit_host is some(permit) and @office.places[permit].host is none)
@@ -178,29 +178,31 @@ fn Guide.is_counterpart(self, stray: Stray, other: Size) -> Bool {
 }
 
 // The folders that the stray may be a part of. A house is no part of a permit.
-fn Guide.keepers(self, stray: Stray) -> List<Size> {
+fn Guide.candidates(self, stray: Stray) -> List<Size> {
   proved require rules.can_be_homed(@office, stray)
-  claim every keeper in result {
-    rules.is_part_of(@office, keeper, keeper)
-      and rules.suits(@office, keeper, stray.subject)
-      and rules.is_outside(@office, keeper, stray.at)
-      and rules.is_safe_home(@office, stray, keeper)
+  claim every candidate in result {
+    rules.is_part_of(@office, candidate, candidate)
+      and rules.suits(@office, candidate, stray.subject)
+      and rules.is_outside(@office, candidate, stray.at)
+      and rules.is_safe_home(@office, stray, candidate)
   }
 
-  var keepers = List<Size>()
-  for other in @office.keepers(stray.subject, stray.at) {
+  var candidates = List<Size>()
+  for other in @office.filing_folders(stray.subject, stray.at) {
     if @office.places[stray.at].is_house and @office.places[other].is_permit_folder() { continue }
-    if not @would_bury(stray, other) and not @is_counterpart(stray, other) { keepers.push(other) }
+    if not @would_bury(stray, other) and not @is_counterpart(stray, other) {
+      candidates.push(other)
+    }
   }
 
-  keepers
+  candidates
 }
 
-fn Guide.could_have_held(self, stray: Stray, keepers: [Size], folder: Size) -> Bool {
+fn Guide.could_have_held(self, stray: Stray, candidates: [Size], folder: Size) -> Bool {
   if @office.tree.holds(stray.at, folder) { return false }
   owner = @office.owner_at(folder)
-  if keepers.any(keeper => owner == keeper) { return true }
-  if stray.cause is :contents(_) | :loose and not keepers.is_empty() { return false }
+  if candidates.any(candidate => owner == candidate) { return true }
+  if stray.cause is :contents(_) | :loose and not candidates.is_empty() { return false }
   if owner is some(at) {
     @office.subjects(at).any(subject => @office.register.covers(subject, stray.subject))
   } else {
@@ -210,14 +212,14 @@ fn Guide.could_have_held(self, stray: Stray, keepers: [Size], folder: Size) -> B
 
 // A link that broke when the stray left shows exactly where it was. But many permits have a
 // "Plans", so the place has to suit the stray too.
-fn Guide.home_by_link(self, stray: Stray, keepers: [Size]) -> Home? {
-  proved require every keeper in keepers { rules.suits(@office, keeper, stray.subject) }
+fn Guide.home_by_link(self, stray: Stray, candidates: [Size]) -> Home? {
+  proved require every candidate in candidates { rules.suits(@office, candidate, stray.subject) }
   claim if result is some(home) { rules.is_fit_home(@office, stray, home.folder) }
   claim if result is some(home) { rules.is_safe_home(@office, stray, home.folder) }
 
   trails = try @trails.get(@office.tree.entries[stray.at].name)
   trail = try trails.first_where(trail => {
-    @could_have_held(stray, keepers, trail.folder) and not @would_bury(stray, trail.folder)
+    @could_have_held(stray, candidates, trail.folder) and not @would_bury(stray, trail.folder)
   })
 
   Home { folder: trail.folder, gap: :broken_link(trail.link) }
@@ -225,7 +227,7 @@ fn Guide.home_by_link(self, stray: Stray, keepers: [Size]) -> Home? {
 
 // A house goes back to its street's folder, and not to a permit of its own that's kept elsewhere,
 // or to wherever some link misses a "14".
-fn Guide.home_on_street(self, stray: Stray, keepers: [Size]) -> Home? {
+fn Guide.home_on_street(self, stray: Stray, candidates: [Size]) -> Home? {
   claim if result is some(home) {
     stray.subject is :address(_) and rules.is_fit_home(@office, stray, home.folder)
   }
@@ -247,7 +249,7 @@ fn Guide.home_on_street(self, stray: Stray, keepers: [Size]) -> Home? {
   // If the street still has a folder of the house's papers, this is only a part of the house.
   if @office.folder_of(stray.subject, stray.at) is some(other)
       and @office.places[other].host == street
-      and keepers.has(other) {
+      and candidates.has(other) {
     return none
   }
 
@@ -329,16 +331,16 @@ fn Guide.home_in(self, stray: Stray, owner: Size, rivals: Int) -> Home {
 }
 
 // A permit's folder may be a part of another that it has, but is no part of its address's.
-fn Guide.home_of_permit(self, stray: Stray, permit: PermitId, keepers: [Size]) -> Home {
+fn Guide.home_of_permit(self, stray: Stray, permit: PermitId, candidates: [Size]) -> Home {
   proved require @inventory.strays.has(stray.at) and stray.subject == :permit(permit)
   proved require rules.can_be_homed(@office, stray) and rules.is_listed_as_permit(@office, stray)
-  proved require every keeper in keepers { rules.is_safe_home(@office, stray, keeper) }
+  proved require every candidate in candidates { rules.is_safe_home(@office, stray, candidate) }
   claim rules.is_fit_home(@office, stray, result.folder)
   claim rules.is_safe_home(@office, stray, result.folder)
 
   if stray.cause is not :other_year(_)
       and @office.folder_of(stray.subject, stray.at) is some(other)
-      and keepers.has(other) {
+      and candidates.has(other) {
     return @home_in(stray, other, 0)
   }
 
@@ -385,12 +387,12 @@ pub fn Guide.home_of(self, stray: Stray) -> Home {
     rules.goes_to_street(@office, stray, result.folder)
   }
 
-  keepers = @keepers(stray)
-  if @home_on_street(stray, keepers) is some(home) { return home }
-  if @home_by_link(stray, keepers) is some(home) { return home }
+  candidates = @candidates(stray)
+  if @home_on_street(stray, candidates) is some(home) { return home }
+  if @home_by_link(stray, candidates) is some(home) { return home }
 
   if stray.subject is :permit(permit) and @office.places[stray.at].is_permit_folder() {
-    return @home_of_permit(stray, permit, keepers)
+    return @home_of_permit(stray, permit, candidates)
   }
 
   if stray.cause is :other_year(shelf) { return @home_on_shelf(stray, shelf) }
@@ -399,11 +401,11 @@ pub fn Guide.home_of(self, stray: Stray) -> Home {
   }
 
   if @home_by_year(stray) is some(home) { return home }
-  if keepers.is_empty() {
+  if candidates.is_empty() {
     return @home_on_shelf(stray, @shelves.place_for(stray.subject, stray.at))
   }
 
-  homes = keepers.map(owner => @home_in(stray, owner, keepers.size - 1))
+  homes = candidates.map(owner => @home_in(stray, owner, candidates.size - 1))
 
   // Of an address's permits, the register's last is likeliest to be in use.
   homes.last_where(home => home.gap.fit() is :matching) else homes[homes.size - 1]

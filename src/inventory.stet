@@ -62,7 +62,7 @@ fn Inventory.parent_kind(self, at: Size) -> Text {
 }
 
 // The permit's or address's folder that an entry is, or is in. A street's is only a shelf.
-fn Inventory.keeper_at(self, at: Size) -> Size? {
+fn Inventory.filing_folder_at(self, at: Size) -> Size? {
   owner = try @office.owner_at(at)
   if @office.subjects(owner)[0] is :street(_) { none } else { owner }
 }
@@ -70,10 +70,10 @@ fn Inventory.keeper_at(self, at: Size) -> Size? {
 fn Inventory.add(edit self, at: Size) {
   proved require every stray in @strays { rules.is_outside(@office, at, stray) }
 
-  if @office.tree.entries[at].is_unreadable { _ = @partly_unread.add(@keeper_at(at)) }
+  if @office.tree.entries[at].is_unreadable { _ = @partly_unread.add(@filing_folder_at(at)) }
   place = @office.places[at]
   if place.is_owner { return }
-  owner = @keeper_at(at) else return
+  owner = @filing_folder_at(at) else return
 
   role = @role_of(at)
   _ = @stocked_owners.add(owner)

@@ -51,7 +51,7 @@ fn is_astray_within(office: Layout, stray: Stray, folder: Size) -> Bool {
 
   has_cause_within = match stray.cause {
     :name(host) | :contents(host) | :collection(host, _) => host.at >= folder
-    :in_unlisted_house(house) => house > folder
+    :in_permitless_house(house) => house > folder
     :loose | :other_year(_) => true
   }
 
@@ -59,7 +59,7 @@ fn is_astray_within(office: Layout, stray: Stray, folder: Size) -> Bool {
   has_cause_within
     or (office.objector(stray.at) is some(host) and host >= folder)
     or (office.unregistered_objector(stray.at) is some(permit) and permit >= folder)
-    or (office.unlisted_host(stray.at) is some(house) and house > folder)
+    or (office.permitless_host(stray.at) is some(house) and house > folder)
 }
 
 fn Kept.agrees_with(self, office: Layout, subject: Subject) -> Bool {

@@ -5,7 +5,7 @@ import ./places { Place }
 import ./register { PermitId, Register, Subject }
 import ./rules
 import ./tree { Tree }
-import ./unlisted
+import ./permitless
 import ./unregistered { Unregistered }
 import ./words
 
@@ -14,10 +14,10 @@ pub type Layout {
   pub readonly tree: read Tree,
   pub readonly places: List<Place>,
   pub readonly links: List<links.Resolved>,
-  pub readonly unlisted_hosts: Map<Size, Size>,  // by the folder that's in each
+  pub readonly permitless_hosts: Map<Size, Size>,  // by the folder that's in each
   pub readonly unregistered: Unregistered,
   // the permits' folders whose names or rows give the unregistered permit that they're in
-  pub readonly tied_folders: Set<Size> = Set(),
+  pub readonly relatives_of_unregistered: Set<Size> = Set(),
   // the subjects that link to an entry from their places
   vouchers: Map<Size, List<Subject>> = Map(),
   main_folders: Map<Subject, Size> = Map(),
@@ -46,8 +46,10 @@ pub type Layout {
     }
   }
   claim every place in @places { place.is_registered(@register) }
-  claim every at, house in @unlisted_hosts { unlisted.is_below_host(@tree, @places, at, house) }
-  claim every at in @tied_folders { @places.get(at) is some(place) and place.is_permit_folder() }
+  claim every at, house in @permitless_hosts { permitless.is_below_host(@tree, @places, at, house) }
+  claim every at in @relatives_of_unregistered {
+    @places.get(at) is some(place) and place.is_permit_folder()
+  }
   claim identical(@unregistered.tree, @tree)
   claim every at in 0..@places.size { @unregistered.knows_nearest(at) }
   claim every subject, folder in @main_folders {
@@ -75,18 +77,18 @@ pub fn Layout.new(register: Register, tree: Tree) -> Layout {
   claim result.knows_streets()
 
   found = places.find(register, tree)
-  unlisted_hosts = unlisted.find(register, tree, found)
+  permitless_hosts = permitless.find(register, tree, found)
   unregistered = Unregistered(register, tree, found)
   var layout = Layout {
     register,
     tree,
     places: found,
     links: links.resolve(tree),
-    unlisted_hosts,
+    permitless_hosts,
     unregistered,
   }
 
-  layout.note_tied_folders()
+  layout.note_relatives_of_unregistered()
   layout.note_vouchers()
   layout.choose_main_folders()
   layout.choose_local_folders()
@@ -94,11 +96,11 @@ pub fn Layout.new(register: Register, tree: Tree) -> Layout {
   layout
 }
 
-fn Layout.note_tied_folders(edit self) {
+fn Layout.note_relatives_of_unregistered(edit self) {
   for at in 1..@places.size {
     if not @places[at].is_permit_folder() { continue }
     host = @unregistered_host(at) else continue
-    if @gives_number_of(at, host) { _ = @tied_folders.add(at) }
+    if @gives_number_of(at, host) { _ = @relatives_of_unregistered.add(at) }
   }
 }
 
@@ -173,7 +175,7 @@ pub spec fn Layout.has_link_for(self, at: Size, highest: Size, subject: Subject)
       and (target == at or @tree.is_above(target, at))
       and any voucher: Subject {
         vouches(@register, @tree, @places, resolved, voucher)
-          and @register.are_tied(subject, voucher)
+          and @register.are_connected(subject, voucher)
           and (target == at or voucher == subject or not @is_at_home(voucher, highest))
       }
   }
@@ -221,7 +223,7 @@ fn Layout.choose_main_folders(edit self) {
     invariant every done in 0..at { @knows_street_at(done) }
 
     @places[at].is_buried = @objector(at) is not none
-      or @unlisted_host(at) is not none
+      or @permitless_host(at) is not none
       or @unregistered_objector(at) is not none
       or @places[@tree.entries[at].parent].is_buried
 
@@ -243,8 +245,8 @@ pub fn Layout.can_be_main(self, at: Size) -> Bool {
   is_shared_part = @subjects(at).size > 1 and not @is_unfiled(at)
 
   // Nor is a street's folder that stays in a permit's, where its houses would be buried.
-  is_kept_street = @subjects(at) is [:street(_)] and @stays_in_permit(at)
-  @places[at].is_owner and not is_shared_part and not is_kept_street
+  is_permits_street = @subjects(at) is [:street(_)] and @stays_in_permit(at)
+  @places[at].is_owner and not is_shared_part and not is_permits_street
 }
 
 fn Layout.choose_local_folders(edit self) {
@@ -335,12 +337,12 @@ pub fn Layout.folder_of(self, subject: Subject, outside: Size) -> Size? {
   main
 }
 
-// The folders that keep a subject's documents.
-pub fn Layout.keepers(self, subject: Subject, outside: Size) -> List<Size> {
-  claim every keeper in result {
-    rules.is_part_of(self, keeper, keeper)
-      and rules.suits(self, keeper, subject)
-      and rules.is_outside(self, keeper, outside)
+// The folders in which a subject's documents are filed.
+pub fn Layout.filing_folders(self, subject: Subject, outside: Size) -> List<Size> {
+  claim every owner in result {
+    rules.is_part_of(self, owner, owner)
+      and rules.suits(self, owner, subject)
+      and rules.is_outside(self, owner, outside)
   }
 
   others = @register.stand_ins(subject).filter_map(other => @folder_of(other, outside))
@@ -404,8 +406,8 @@ pub fn Layout.unregistered_host(self, at: Size) -> Size? {
 // unregistered permit is never listed by its name, so it can't keep a relative inside a registered
 // stranger.
 pub fn Layout.is_with_relative(self, at: Size) -> Bool {
-  host = @places[at].permit_host else return @tied_folders.has(at)
-  @names_relative_of(at, host) or (@tied_folders.has(at) and @unregistered.has(host))
+  host = @places[at].permit_host else return @relatives_of_unregistered.has(at)
+  @names_relative_of(at, host) or (@relatives_of_unregistered.has(at) and @unregistered.has(host))
 }
 
 // If this is a permit's folder that's buried in an unregistered permit's, returns that one.
@@ -419,7 +421,7 @@ pub fn Layout.unregistered_objector(self, at: Size) -> Size? {
 
   if not @places[at].is_permit_folder() { return none }
   host = try @unregistered_host(at)
-  may_stay = @tied_folders.has(at)
+  may_stay = @relatives_of_unregistered.has(at)
     or @is_with_relative(at)
     or @subjects(at).any(own => @is_linked(at, host, own))
 
@@ -449,7 +451,7 @@ pub fn Layout.objector(self, at: Size) -> Size? {
     not @places[at].clues.subjects.is_empty() and not rules.names_own_or_related_permit(self, at)
   }
 
-  claim if rules.is_strayed_house(self, at) and not @unlisted_hosts.has(at) { result is not none }
+  claim if rules.is_strayed_house(self, at) and not @permitless_hosts.has(at) { result is not none }
 
   if @is_with_relative(at) { return none }
   if @dissents(at) { return @places[at].host }
@@ -457,12 +459,12 @@ pub fn Layout.objector(self, at: Size) -> Size? {
 }
 
 // The house with no permits that a folder was dropped into, if there is one.
-pub fn Layout.unlisted_host(self, at: Size) -> Size? {
+pub fn Layout.permitless_host(self, at: Size) -> Size? {
   claim if result is some(house) {
     @tree.is_above(house, at) and house > (@places[at].host else 0)
   }
 
-  house = try @unlisted_hosts.get(at)
+  house = try @permitless_hosts.get(at)
   if @subjects(at).any(own => @is_vouched_for(at, own)) { none } else { house }
 }
 

@@ -287,7 +287,7 @@ pub spec fn Register.is_connected(self, permit: PermitId, subject: Subject) -> B
 }
 
 // Whether they're the same, or a permit is at one of them, and it or a relative is at the other.
-pub spec fn Register.are_tied(self, a: Subject, b: Subject) -> Bool {
+pub spec fn Register.are_connected(self, a: Subject, b: Subject) -> Bool {
   a == b or any permit: PermitId {
     (@is_at(permit, a) and @is_connected(permit, b))
       or (@is_at(permit, b) and @is_connected(permit, a))
@@ -295,7 +295,7 @@ pub spec fn Register.are_tied(self, a: Subject, b: Subject) -> Bool {
 }
 
 // Whether `other` is this permit or a relative, or the address or the street of one of them.
-fn Register.is_tied(self, permit: PermitId, other: Subject) -> Bool {
+fn Register.connects(self, permit: PermitId, other: Subject) -> Bool {
   claim result == @is_connected(permit, other)
 
   @covers(other, :permit(permit))
@@ -304,7 +304,7 @@ fn Register.is_tied(self, permit: PermitId, other: Subject) -> Bool {
 
 fn Register.permit_agrees(self, permit: PermitId, other: Subject) -> Bool {
   // An address can't contradict a permit whose own address isn't known.
-  (other is not :permit(_) and @permits[permit].address is none) or @is_tied(permit, other)
+  (other is not :permit(_) and @permits[permit].address is none) or @connects(permit, other)
 }
 
 pub spec fn Register.is_same_or_related(self, first: PermitId, second: PermitId) -> Bool {
@@ -330,11 +330,11 @@ pub fn Register.agree(self, a: Subject, b: Subject) -> Bool {
 // Whether a link of `voucher`'s can excuse something about `subject`. Any address agrees with a
 // permit that has none, but neither speaks for the other.
 pub fn Register.speaks_for(self, voucher: Subject, subject: Subject) -> Bool {
-  claim if result { @are_tied(subject, voucher) }
+  claim if result { @are_connected(subject, voucher) }
 
   match (subject, voucher) {
-    (:permit(permit), _) => @is_tied(permit, voucher)
-    (_, :permit(permit)) => @is_tied(permit, subject)
+    (:permit(permit), _) => @connects(permit, voucher)
+    (_, :permit(permit)) => @connects(permit, subject)
     else => subject == voucher or @agree(subject, voucher)
   }
 }

@@ -47,7 +47,7 @@ fn why(office: Layout, stray: Stray) -> Text {
   match stray.cause {
     :name(host) => "{says} {subject}, but {filed_under(office, host)}"
     :contents(host) => "the names in it say {subject}, but {filed_under(office, host)}"
-    :in_unlisted_house(house) => {
+    :in_permitless_house(house) => {
       name = office.tree.entries[house].name
       "{says} {subject}, but it's filed under {name}, a house that isn't in the register"
     }

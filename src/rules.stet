@@ -21,7 +21,7 @@ spec fn names_permit_of(office: Layout, at: Size, owner: Size) -> Bool {
 // Whether this is a permit's folder whose name or row gives the unregistered permit that it's in,
 // and that one isn't in a registered permit's.
 spec fn is_with_unregistered_relative(office: Layout, at: Size) -> Bool {
-  office.tied_folders.has(at)
+  office.relatives_of_unregistered.has(at)
     and if office.places.get(at)?.permit_host is some(owner) { office.unregistered.has(owner) }
 }
 
@@ -78,7 +78,7 @@ spec fn is_nearest_unregistered(office: Layout, outer: Size, at: Size) -> Bool {
 // why.
 pub spec fn is_buried_in_unregistered(office: Layout, at: Size) -> Bool {
   is_named_for_permit(office, at)
-    and not office.tied_folders.has(at)
+    and not office.relatives_of_unregistered.has(at)
     and not names_own_or_related_permit(office, at)
     and any outer in 1..at {
       is_nearest_unregistered(office, outer, at) and has_no_link(office, at, outer)
@@ -137,7 +137,7 @@ pub spec fn buries_own_permit(office: Layout, house: Size) -> Bool {
 pub spec fn is_strayed_house(office: Layout, at: Size) -> Bool {
   [:address(address)] = named_in(office, at) else return false
   if not office.tree.has_folder(at) or not office.places[at].is_house { return false }
-  if office.unlisted_hosts.has(at) {
+  if office.permitless_hosts.has(at) {
     return has_no_link(office, at, office.places[at].host else 0)
   }
 
@@ -363,7 +363,7 @@ pub spec fn can_be_worded(office: Layout, stray: Stray) -> Bool {
   stray.at < size and office.register.knows(stray.subject) and match stray.cause {
     :name(host) | :contents(host) | :collection(host, _) => host.at < size
       and if host.subject is some(subject) { office.register.knows(subject) }
-    :in_unlisted_house(house) => house < size
+    :in_permitless_house(house) => house < size
     :loose | :other_year(_) => true
   }
 }

@@ -63,7 +63,7 @@ pub fn Shelves.above(self, at: Size, within: Size? = none) -> Size {
     outermost = host
   }
 
-  var shelf = @office.tree.entries[@office.unlisted_host(outermost) else outermost].parent
+  var shelf = @office.tree.entries[@office.permitless_host(outermost) else outermost].parent
   while @office.unregistered.around(shelf) is some(permit) and permit > (within else 0) {
     invariant @office.tree.is_above(shelf, at) and rules.is_part_of(@office, shelf, within)
 

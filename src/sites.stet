@@ -52,7 +52,7 @@ fn sites_around(office: Layout, at: Size) -> List<Size> {
 // complaints, unless the stray at `at` lies where the office files by address or street.
 fn Sites.is_side_folder(self, folder: Size, at: Size) -> Bool {
   not @permit_shelves.has(@office.tree.entries[folder].parent)
-    and not @office.unlisted_hosts.has(at)
+    and not @office.permitless_hosts.has(at)
     and sites_around(@office, at).all(site => @office.is_in_permit(site))
 }
 

@@ -17,7 +17,7 @@ pub type Cause =
   | name(Host)                       // its own name disagrees with the folder that it's in
   | contents(Host)                   // its name says nothing, but what it holds disagrees
   | collection(Host, permits: Size)  // it holds permits' folders, as a year's does
-  | in_unlisted_house(Size)          // it's in the folder of a house with no permits
+  | in_permitless_house(Size)        // it's in the folder of a house with no permits
   | loose                            // it lies on a shelf, and not in its subject's folder
   | other_year(home: Size)           // its number or its name is of another year than its shelf
 
@@ -60,8 +60,8 @@ fn moved_whole(office: Layout, folder: Size, leaning: Leaning) -> Bool {
     else => {}
   }
 
-  keepers = office.keepers(leaning.subject, folder)
-  is_missed = keepers.is_empty() or keepers.any(home => not office.has_subfolder_like(home, folder))
+  homes = office.filing_folders(leaning.subject, folder)
+  is_missed = homes.is_empty() or homes.any(home => not office.has_subfolder_like(home, folder))
   is_dominant = leaning.witnesses > 1 and leaning.witnesses * 2 > leaning.entries
   is_dominant or (is_missed and leaning.is_firm)
 }
@@ -133,7 +133,7 @@ fn judge_loose(office: Layout, at: Size) -> Stray? {
 
   if not office.tree.is_folder(at) {
     [subject] = office.subjects(at) else return none
-    has_home = not office.keepers(subject, at).is_empty()
+    has_home = not office.filing_folders(subject, at).is_empty()
     is_stray = has_home and not office.is_vouched_for(at, subject)
     return if is_stray { Stray { at, subject, cause: :loose } } else { none }
   }
@@ -141,7 +141,8 @@ fn judge_loose(office: Layout, at: Size) -> Stray? {
   leaning = try place.leaning
   is_stray = leaning.is_firm
     and office.is_common_subfolder(at)
-    and office.keepers(leaning.subject, at).any(home => not office.has_subfolder_like(home, at))
+    and office.filing_folders(leaning.subject, at)
+      .any(home => not office.has_subfolder_like(home, at))
     and not office.is_vouched_for(at, leaning.subject)
 
   if is_stray { Stray { at, subject: leaning.subject, cause: :loose } } else { none }
@@ -166,8 +167,8 @@ fn judge(office: Layout, misdated: Map<Size, Misplaced>, at: Size) -> Stray? {
   if office.tree.entries[at].kind is :link or office.is_with_relative(at) { return none }
   if judge_name(office, at) is some(stray) { return stray }
 
-  if office.unlisted_host(at) is some(house) {
-    return Stray { at, subject: office.subjects(at)[0], cause: :in_unlisted_house(house) }
+  if office.permitless_host(at) is some(house) {
+    return Stray { at, subject: office.subjects(at)[0], cause: :in_permitless_house(house) }
   }
 
   prove not rules.is_buried_in_unregistered(office, at)

@@ -71,7 +71,7 @@ fn signs(office: Layout, stray: Stray, home: Home) -> List<Sign> {
 fn is_mixed(office: Layout, stray: Stray) -> Bool {
   for at in stray.at + 1..office.tree.entries[stray.at].end {
     if office.tree.entries[at].kind is :link or office.subjects(at).is_empty() { continue }
-    if office.tied_folders.has(at) and office.is_with_relative(at) { continue }
+    if office.relatives_of_unregistered.has(at) and office.is_with_relative(at) { continue }
     if office.unregistered_objector(at) is some(permit) and permit >= stray.at { return true }
     if office.places[at].permit_host != office.places[stray.at].permit_host
         and office.is_buried_permit(at) {

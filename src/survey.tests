@@ -151,7 +151,7 @@ test "after any one slip there's one report, which leads back to where the thing
 }
 
 // The same folder for a house of the job's street that isn't in the register.
-fn Job.unlisted_neighbor(self, scheme: Scheme) -> Text {
+fn Job.permitless_neighbor(self, scheme: Scheme) -> Text {
   @folder(scheme)
     .trim_suffix("{@number}/")
     .replace(@house + " ", "55 ")
@@ -162,7 +162,7 @@ test "so there is when a folder slips into a house that has no permits" {
   scheme: Scheme =
     each(:by_address, :by_address_and_number, :by_street, :by_street_house_and_number)
   (from, into) = (each(Job.all), each(Job.all))
-  target = into.unlisted_neighbor(scheme) + each("", "Letters/")
+  target = into.permitless_neighbor(scheme) + each("", "Letters/")
   tidy = tidy_office(scheme) + ["{target}deed.pdf"]
   expect ranking(tidy) == []
   expect_slip_undone(tidy, from.folder(scheme), target)

@@ -63,21 +63,21 @@ fn files_by_number(natives: Int, others: Int) -> Bool {
 }
 
 // Whether the entry at `at` would have the same host in `home`.
-spec fn keeps_owner(office: Layout, at: Size, home: Size) -> Bool {
+spec fn has_same_host(office: Layout, at: Size, home: Size) -> Bool {
   office.places.get(at) is some(place)
     and rules.is_part_of(office, home, place.host)
     and rules.is_outside(office, home, at)
 }
 
 pub spec fn Misplaced.is_sound(self, office: Layout, at: Size) -> Bool {
-  office.register.knows(@subject) and keeps_owner(office, at, @home)
+  office.register.knows(@subject) and has_same_host(office, at, @home)
 }
 
 // Where something that's on the shelf of another year should be, unless it has a reason to stay.
 fn home_of(office: Layout, dated: Dated, shelf: Size, year: Year) -> Size? {
   proved require shelf < dated.at and office.tree.entries.get(dated.at)?.parent == shelf
   proved require not office.places[shelf].is_owner
-  claim if result is some(home) { keeps_owner(office, dated.at, home) }
+  claim if result is some(home) { has_same_host(office, dated.at, home) }
 
   if office.is_vouched_for(dated.at, :permit(dated.permit)) { return none }
   above = office.tree.entries[shelf].parent
@@ -187,7 +187,7 @@ pub fn Calendar.may_hold(self, year: Size, permit: PermitId, at: Size) -> Bool {
   claim if result { rules.is_place_for(@office, year, permit, at) }
 
   if not @office.tree.is_folder(year) or @office.is_in_permit(year) { return false }
-  if @office.tree.holds(@office.unlisted_host(at) else at, year) { return false }
+  if @office.tree.holds(@office.permitless_host(at) else at, year) { return false }
 
   owner = @office.owner_at(year) else return true
   @office.subjects(owner).any(site => @office.register.covers(site, :permit(permit)))

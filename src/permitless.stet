@@ -130,8 +130,8 @@ fn Office.counts_against(self, folder: Size, at: Size) -> Bool {
     and not permits.any(permit => @may_house(folder, permit))
 }
 
-// If the entry is an address's or a permit's folder, returns the unlisted house that it's in, below
-// its host. `roles` remembers each folder's, since thousands may ask about the same one.
+// If the entry is an address's or a permit's folder, returns the permitless house that it's in,
+// below its host. `roles` remembers each folder's, since thousands may ask about the same one.
 fn Office.house_around(self, at: Size, edit roles: Map<(Size, Bool), Role>) -> Size? {
   claim if result is some(house) { is_below_host(@tree, @places, at, house) }
 
@@ -152,7 +152,7 @@ pub spec fn is_below_host(tree: Tree, places: [Place], at: Size, folder: Size) -
   tree.is_above(folder, at) and folder > (places.get(at)?.host else 0)
 }
 
-// Returns the unlisted house that each such folder is in.
+// Returns the permitless house that each such folder is in.
 pub fn find(register: Register, tree: Tree, places: [Place]) -> Map<Size, Size> {
   claim every at, house in result { is_below_host(tree, places, at, house) }
 
