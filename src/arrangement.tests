@@ -26,7 +26,7 @@ test "a permit may go to a shelf, an address, its own folder or a relative's" {
   expect not buries(["BP-20-3/BP-20-1/ to {home}"])
 }
 
-test "but not into a stranger's, whatever lies between" {
+test "a permit may not go into a stranger's folder, whatever lies between" {
   home = each("BP-20-2/", "BP-20-4/", "BP-19-7/", "BP-20-2/12 Oak St/", "EL-21-1/BP-19-7/Plans/")
   expect buries(["BP-20-3/BP-20-1/ to {home}"])
   expect not buries(["BP-20-3/BP-20-1.pdf to {home}"])
@@ -38,7 +38,7 @@ test "every permit that a folder brings counts, unless it's in another that move
   expect buries([move], ["BP-20-3/Old/EL-21-1/", "BP-20-3/Old/More/{each("BP-20-2", "BP-19-7")}/"])
 }
 
-test "so does one that an earlier row put there" {
+test "a permit that an earlier row put in a folder counts among those that it brings" {
   expect not buries(["7 Elm Rd/14 Oak St/ to BP-20-1/"])
   expect buries(["BP-20-3/BP-20-2/ to 7 Elm Rd/14 Oak St/", "7 Elm Rd/14 Oak St/ to BP-20-1/"])
 }
@@ -82,7 +82,7 @@ test "a new folder may stand on a shelf, at an address or in a relative's" {
   expect not buries_new_folder("BP-20-1", each("2020/", "7 Elm Rd/", "EL-21-1/Plans/"))
 }
 
-test "but not in a stranger's, or in a relative's that's buried" {
+test "a new folder may not stand in a stranger's, or in a relative's that's buried" {
   home = each("BP-20-2/", "BP-20-4/", "BP-19-7/", "BP-20-2/12 Oak St/", "BP-20-2/EL-21-1/")
   expect buries_new_folder("BP-20-1", home)
 }

@@ -48,7 +48,7 @@ test "a buried permit goes back beside its neighbors in number" {
   expect home_in(["low/BP-20-1/", "high/BP-20-4/BP-20-2/"]) == "low/"
 }
 
-test "it stays on the same shelf if that's as likely as another" {
+test "a buried permit stays on the same shelf if that's as likely as another" {
   expect home_in(["open/BP-20-1/BP-20-2/", "closed/BP-20-3/"]) == "open/"
   expect home_in(["open/BP-20-1/BP-20-3/", "open/BP-20-4/", "closed/BP-20-2/"]) == "open/"
   expect home_in(["2020/BP-20-1/BP-21-1/"]) == "2020/"
@@ -59,14 +59,14 @@ test "a buried permit goes to its address's folder, if there is one" {
   expect home_in(["12 Oak St/BP-20-1/BP-20-2/", "14 Oak St/"]) == "14 Oak St/"
 }
 
-test "but not if it would be buried there too, even if that folder has strayed itself" {
+test "a permit isn't sent to an address's folder that would bury it, even one that has strayed" {
   other = each("all/BP-20-3/7 Elm Rd and 14 Oak St/", "all/BP-20-3 and 14 Oak St/")
   expect home_in(["all/BP-20-1/BP-20-2/", other]) == "all/"
   expect home_in(["{other}BP-20-2/"]) == "all/"
   expect home_in(["BP-20-1/BP-20-2/", "BP-20-3/14 Oak St/"]) == "./"
 }
 
-test "nor does a link, a neighbor or another part of it lead a permit into an unrelated one" {
+test "no link, neighbor or other part of a permit leads it into an unrelated one" {
   other = each(
     "link -> BP-19-7/BP-20-2",
     "link -> BP-20-3/7 Elm Rd and 14 Oak St/BP-20-2",
@@ -98,13 +98,13 @@ test "a permit that strays outside the addresses passes over those that keep no 
   expect home_in(["all/{stray}", "side/{each("14 Oak St", "Oak St")}/", "side/{other}"]) == "all/"
 }
 
-test "but not one that has a permit somewhere in it, or in a neighbor" {
+test "an address's folder isn't passed over if it, or a neighbor, has a permit somewhere in it" {
   other = each("14 Oak St/Old/BP-19-7/", "12 Oak St/2020/BP-20-4/", "Elm Rd/7/BP-20-3/")
   office: List<Text> = ["all/BP-20-1/BP-20-2/", "side/14 Oak St/a/b/c/d.pdf", "sites/14 Oak St/"]
   expect home_in(office + ["sites/{other}"]) == "sites/14 Oak St/"
 }
 
-test "nor if it strayed among addresses or streets, or a broken link expects it there" {
+test "a side folder may take a permit that strayed among addresses, or that a link expects" {
   office: List<Text> = ["side/14 Oak St/", "12 Oak St/"]
   expect home_in(office + ["{each("Elm Rd", "16 Oak St")}/BP-20-2/"]) == "side/14 Oak St/"
   expect home_in(office + ["BP-20-1/BP-20-2/", "x -> side/14 Oak St/BP-20-2"]) == "side/14 Oak St/"
@@ -114,7 +114,7 @@ test "a year's folder goes beside the other years" {
   expect home_in(["all/2020/BP-20-1/2021/BP-21-1/", "all/2020/BP-20-1/2021/BP-21-2/"]) == "all/"
 }
 
-test "or to its street, if each street has its own years" {
+test "a year's folder goes to its street, if each street has its own years" {
   year = "{each("Pine Ave/2020/BP-21-2", "Oak St/2020/BP-20-1")}/2021"
   expect home_in(["{year}/BP-20-3/", "{year}/BP-21-1/", "Elm Rd/"]) == "Elm Rd/"
 }
@@ -148,7 +148,7 @@ test "a document is missed if most permits have one, and goes where they keep th
   expect gap_in(office + ["BP-20-2/application.pdf"]) == :nothing_missing
 }
 
-test "so is a subfolder" {
+test "a subfolder is missed if most permits have one" {
   expect first_home([
     "BP-20-1/Plans/Photos/BP-20-2 a.jpg",
     "BP-20-1/Photos/a.jpg",
@@ -185,7 +185,7 @@ test "a link that broke shows where the stray was" {
   expect folder == "closed/" and gap is :broken_link(_)
 }
 
-test "but only if it leads to a place that suits the stray" {
+test "a broken link counts only if it leads to a place that suits the stray" {
   office: List<Text> = ["BP-20-1/Plans/BP-20-2.pdf", "BP-20-2/Old/", "BP-20-3/"]
   expect home_in(office + ["link -> BP-20-2/Old/Plans"]) == "BP-20-2/Old/"
   expect home_in(office + ["link -> {each("BP-20-3/Plans", "Plans")}"]) == "BP-20-2/"
@@ -205,7 +205,7 @@ test "where each year has its own streets or addresses, a folder stays in its ye
     == "2021/14 Oak St/"
 }
 
-test "nor does an address's or a street's folder go into last year's" {
+test "an address's or a street's folder doesn't go into last year's" {
   expect home_in(["2020/Elm Rd/7/a.pdf", "2021/Oak St/Elm Rd/9/"]) == "2021/"
   expect first_home(["2020/14 Oak St/a.pdf", "2021/12 Oak St/14 Oak St/"])
     == ("2021/", :missing_folder)
@@ -225,7 +225,7 @@ test "a numbered house goes back to its street, whatever else the office has" {
   expect home_in(["{host}/12/BP-20-1/", "Oak St/", "Scans/", other]) == "Oak St/"
 }
 
-test "so does a house that's named with its whole address, and it never goes into a permit" {
+test "a house goes back to its street however it's named, and never into a permit" {
   office: List<Text> = [
     "all/Elm Rd/{each("12", "12 Oak St", "12 Oak St (Lee)")}/BP-20-1/",
     "Archive/BP-20-4/a.pdf",
@@ -244,7 +244,7 @@ test "a street's folder that belongs to a permit is no home for a house" {
   expect home_in(["EL-21-1/Oak St/BP-20-1/", "EL-21-1/Oak St/14/BP-20-2/"]) == "./"
 }
 
-test "its gap is told as any folder's is" {
+test "a house's gap is told as any folder's is" {
   house = "Oak St/14/12/BP-20-1/"
   expect gap_in([house, "Archive/BP-20-4/"]) == :missing_folder
   expect gap_in([house, "link -> Oak St/12"]) is :broken_link(_)
@@ -279,12 +279,12 @@ test "under its own year, a permit goes to its address, or else its street, or e
     == "2020/Oak St/"
 }
 
-test "but not to a side folder there, or into another permit" {
+test "under its own year, a permit goes neither to a side folder nor into another permit" {
   other = each("Complaints/14 Oak St/", "BP-19-7 14 Oak St/", "BP-20-3 and 14 Oak St/")
   expect home_in(["2021/BP-21-2/BP-20-2/", "2021/BP-21-3/", "2020/{other}"]) == "2020/"
 }
 
-test "a broken link comes before its year, and so does the rest of its own folder" {
+test "a broken link comes before a permit's year, and so does the rest of its own folder" {
   office = later_year + ["2021/Pine Ave/BP-20-2/", "2020/Oak St/", "old/"]
   expect home_in(office + ["link -> old/BP-20-2"]) == "old/"
   expect home_in(office + ["old/BP-20-2/a.pdf"]) == "old/BP-20-2/"
@@ -302,14 +302,14 @@ test "it takes two of the other permits, and nine in ten, to show that a year go
     == if goes_by_number { "2020/Oak St/" } else { "2021/Oak St/" }
 }
 
-test "its own year has to stand beside the other, and be named like it or hold permits" {
+test "a permit's own year has to stand beside the other, and be named like it or hold permits" {
   office = later_year + ["2021/Pine Ave/BP-20-2/", "2020 budget/a.xls"]
   expect home_in(office + ["old/2020/Oak St/"]) == "2021/Oak St/"
   expect home_in(office + ["2020 closed/BP-20-3/"]) == "2020 closed/"
   expect home_in(office + ["2020 closed/BP-20-3/", "2020/"]) == "2020/"
 }
 
-test "where each street has its own years, it goes to no other street's" {
+test "where each street has its own years, a permit goes to no other street's" {
   street = each("Pine Ave", "Elm Rd")
   paths: List<Text> = ["Pine Ave/2021/BP-21-2/PL-20-1/", "Pine Ave/2021/BP-21-3/", "Pine Ave/2020/"]
   expect first_home(paths + ["Elm Rd/"], "PL-20-1,5 {street},").0
@@ -341,13 +341,13 @@ test "a document leaves a year on the same showing as its permit's folder would"
   expect home_in(office + ["2021/BP-21-3/", "2021/Old/BP-20-3/"]) == "2021/Old/"
 }
 
-test "its permit's folder comes before its year, and so does a broken link" {
+test "a document's permit's folder comes before its year, and so does a broken link" {
   office = later_year + ["2021/Pine Ave/BP-21-2/BP-20-2.pdf", "2020/Oak St/"]
   expect home_in(office + ["2019/BP-20-2/"]) == "2019/BP-20-2/"
   expect home_in(office + ["link -> 2021/Oak St/BP-20-2.pdf"]) == "2021/Oak St/"
 }
 
-test "its address's folder in its own year still keeps it, with no new folder" {
+test "a document goes to its address's folder in its own year, and needs no new folder" {
   office: List<Text> = ["2021/BP-21-2/BP-20-2.pdf", "2021/BP-21-3/"]
   expect first_home(office + ["2020/14 Oak St/"]) == ("2020/14 Oak St/", :empty)
   expect first_home(office + ["2020/BP-19-7 14 Oak St/"]) == ("2020/", :no_folder_yet)
@@ -363,7 +363,7 @@ test "what's under its own year may still go to a folder that's in no other" {
   expect home_in([stray, "2019/Oak St/"]) == "To 2025/2020/"
 }
 
-test "where each street has its own years, it goes neither to another's nor into another year" {
+test "a stray in another street's folder for its year neither stays there nor changes year" {
   stray = "Elm Rd/2020/BP-20-3/BP-20-2{each("/", ".pdf")}"
   expect home_in([stray, "Oak St/2019/14 Oak St/"]) == "Oak St/"
   expect home_in(["16 Oak St/2020/BP-20-2/", "12 Oak St/", "2019/14 Oak St/"]) == "./"

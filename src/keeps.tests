@@ -27,7 +27,7 @@ test "a folder that's kept for its contents excuses whatever agrees with them" {
   expect listed_in("BP-20-3/Precedent/", precedent + [other]) == []
 }
 
-test "but not a third permit, even at the same address" {
+test "a folder that's kept for its contents excuses no third permit, even at the same address" {
   stray = each("BP-21-1/", "BP-21-1.pdf", "9 Elm Rd.pdf", "BP-20-4.pdf", "BP-20-4 12 Oak St/")
   expect listed_in("BP-20-3/Precedent/", precedent + ["12 Oak St.pdf", stray]) == [stray]
 
@@ -45,7 +45,7 @@ test "a kept house, street or year excuses the permits that it brought" {
   expect listed_in(year, ["Elm Rd/BP-21-1/", "Pine Ave/BP-21-2/", "Pine Ave/BP-21-3/"]) == []
 }
 
-test "and papers that agree with any of those, but no others" {
+test "a kept year excuses papers that agree with any of its permits, but no others" {
   paths: List<Text> = ["BP-21-1/", "BP-21-2/", "BP-21-3/", "32 Pine Ave.pdf", "BP-20-2.pdf"]
   expect listed_in("BP-20-1/2021/", paths) == ["BP-20-2.pdf"]
 }

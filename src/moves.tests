@@ -69,7 +69,7 @@ test "a folder can't go into itself" {
   expect line_for(permit, permit + each("", "/Plans")) == "Left {permit}/: its home is inside it"
 }
 
-test "nor into what an earlier row put in it" {
+test "a folder can't go into what an earlier row put in it" {
   other = "BP-20-3/14 Oak St/"
   io.make_folders("office/BP-20-3/14 Oak St")
   expect lines_after(
@@ -128,12 +128,12 @@ test "a link that replaces the home after the survey isn't followed" {
     == "Left {paper}: its home isn't a folder in the tree"
 }
 
-test "nor is one that replaces a folder above the stray" {
+test "a link that replaces a folder above the stray isn't followed" {
   expect line_after(paper, "Shelf", () => replace_with_link("office/BP-20-1"))
     == "Left {paper}: {system.FsError.link}"
 }
 
-test "one that replaces the stray isn't moved" {
+test "a link that replaces the stray isn't moved" {
   expect line_after(permit, ".", () => replace_with_link("office/BP-20-1/BP-20-2"))
     == "Left {permit}/: it isn't on the list"
 }
@@ -162,23 +162,23 @@ fn add_files(paths: [Text]) {
 
 fn both_to(home: Str) -> List<Move> { [Move { stray: letter, home }, Move { stray: plan, home }] }
 
-test "the folder is that of the first permit that a document names" {
+test "a new folder is that of the first permit that a document names" {
   shared_paper = "BP-20-1/14 Oak St BP-21-3 and BP-21-2.pdf"
   add_files([shared_paper])
   expect line_for(shared_paper, ".") == "Moved {shared_paper} to BP-21-3/ (a new folder)"
 }
 
-test "a subfolder with that gap gets no folder" {
+test "a subfolder gets no new folder, though its permit has none" {
   add_files(["BP-20-3/Plans/BP-21-1.pdf"])
   expect line_for("BP-20-3/Plans", "Shelf") == "Moved BP-20-3/Plans/ to Shelf/"
 }
 
-test "nor does a document with another gap" {
+test "a document gets no new folder unless its gap says that it's waiting for one" {
   add_files([letter, each("BP-21-1 letter.pdf", "9 Elm Rd/deed.pdf")])
   expect line_for(letter, "Shelf") == "Moved {letter} to Shelf/"
 }
 
-test "the document's name need only be free in the permit's folder" {
+test "a waiting document's name need only be free in its permit's folder" {
   twin = "BP-20-3/BP-21-1 letter.pdf"
   add_files([letter, twin])
   rows = [Move { stray: letter, home: "Shelf" }, Move { stray: twin, home: "Shelf" }]
@@ -210,7 +210,7 @@ test "a new folder is followed when its home moves" {
   ]
 }
 
-test "and a later row can't bury it" {
+test "a later row can't bury a new folder" {
   street = "Oak St/Pine Ave/"
   add_files([letter, "{street}map.pdf"])
   rows = [Move { stray: letter, home: street }, Move { stray: street, home: "BP-20-3" }]
@@ -330,7 +330,7 @@ test "a document goes into its permit's folder in the home, whatever its gap" {
     == "Moved {letter} to Shelf/BP-21-1/"
 }
 
-test "even one that an earlier row brought there, or that's still buried" {
+test "a document goes into a folder that an earlier row brought to its home, or that's buried" {
   stray = "BP-20-3/BP-20-2.pdf"
   add_files([stray])
   (rows, folder): (List<Move>, Text) = each(
@@ -341,13 +341,13 @@ test "even one that an earlier row brought there, or that's still buried" {
   expect lines_after(rows, () => {}).last() == "Moved {stray} to {folder}/"
 }
 
-test "but no further, if its home is its permit's own folder or is inside it" {
+test "a document goes no further, if its home is its permit's own folder or is inside it" {
   home = each("BP-20-3", "BP-20-3/Plans", "Shelf/BP-20-3 Lee")
   add_files(["{home}/BP-20-3/a.pdf"])
   expect line_for(paper, home) == "Moved {paper} to {home}/"
 }
 
-test "even if the survey doesn't know that folder by its bare digits" {
+test "a home is a permit's own folder even if the survey doesn't know it by its bare digits" {
   (stray, home) = ("BP-20-1/Permit 104.pdf", each("Shelf/104", "Shelf/104/Plans"))
   add_files([stray, "{home}/a.pdf"])
   expect lines_after([Move { stray, home }], "104", () => {}) == ["Moved {stray} to {home}/"]
@@ -360,7 +360,7 @@ test "loose papers don't make a shelf pass for the folder that was made on it" {
     == ["Moved {stray} to Shelf/104/"]
 }
 
-test "if its permit has a folder elsewhere, a file or a link of that name is passed by" {
+test "if a document's permit has a folder elsewhere, a file or a link of that name is passed by" {
   taken: Path = "office/Shelf/BP-20-3"
   if each(true, false) {
     io.save(taken, "")
@@ -371,7 +371,7 @@ test "if its permit has a folder elsewhere, a file or a link of that name is pas
   expect line_for(paper, "Shelf") == "Moved {paper} to Shelf/"
 }
 
-test "but a house's folder of that name leaves the row" {
+test "a house with a permit's name leaves the row, though the permit has a folder elsewhere" {
   stray = "BP-20-1/Permit 30.pdf"
   add_files([stray, "Permit 30/a.pdf", "Pine Ave/30/deed.pdf"])
   expect lines_after([Move { stray, home: "Pine Ave" }], "30", () => {})

@@ -21,28 +21,28 @@ test "a house in a house that has no permits goes back to its street" {
   expect moves(["{house}BP-20-2/a.pdf", "{house}deed.pdf"]) == ["{house} to Oak St/"]
 }
 
-test "or beside that house, if its street has no folder" {
+test "a house goes beside the permitless one that it's in, if its street has no folder" {
   house = "all/{each("16 Oak Street", "5 Birch Lane")}/14 Oak St/"
   expect moves(["{house}BP-20-2/"]) == ["{house} to all/"]
   expect moves(["Hauptstraße 8/Hauptstraße 6/PL-22-4/"]) == ["Hauptstraße 8/Hauptstraße 6/ to ./"]
 }
 
-test "or into the rest of the house, though that's the smaller part" {
+test "part of a house leaves a permitless one for the rest, though that's the smaller part" {
   expect moves(["Oak St/16/14/BP-20-2/a.pdf", "Oak St/14/deed.pdf"])
     == ["Oak St/16/14/ to Oak St/14/"]
 }
 
-test "a permit or an address that's dropped in such a house is found too" {
+test "a permit or an address that's dropped in a house with no permits is found" {
   expect moves(["Oak St/16/BP-20-2/a.pdf", "Oak St/14/deed.pdf"])
     == ["Oak St/16/BP-20-2/ to Oak St/14/"]
   expect moves(["16 Oak St/14 Oak St/deed.pdf", "12 Oak St/"]) == ["16 Oak St/14 Oak St/ to ./"]
 }
 
-test "a permit goes back beside that house, if its address has no folder" {
+test "a permit goes beside the permitless house that it's in, if its address has no folder" {
   expect moves(["all/16 Oak St/BP-20-2/", "all/12 Oak St/"]) == ["all/16 Oak St/BP-20-2/ to all/"]
 }
 
-test "but it stays in a box, a flat, a block, or what may be its own house" {
+test "a permit stays in a box, a flat, a block, or what may be its own house" {
   expect moves(["Oak St/{each("3", "21")}/BP-20-2/", "Oak St/BP-20-1/"]) == []
   folder = each("12/3/BP-20-1", "14A/BP-20-2", "14 Oak Street West/BP-20-2", "1-99/BP-20-2")
   expect moves(["Oak St/{folder}/", "Oak St/12/"]) == []
@@ -82,7 +82,7 @@ test "a folder of many houses is no house, unless others stand beside it" {
   expect moves(houses + ["Oak St/116/PL-22-2/"]).size == 3
 }
 
-test "a link keeps a house there, and a number alone shows nothing" {
+test "a link keeps a house in a permitless one, and a number alone shows nothing" {
   expect moves(["Oak St/16/14/BP-20-2/", "Oak St/14 -> 16/14"]) == []
   expect moves(["Oak St/16/14/deed.pdf"]) == []
 }

@@ -31,7 +31,7 @@ table Neighbor          | paths: Str                        | is_stranger: Bool 
   deeper                | "Old #/BP-20-1/"                  | false
 }
 
-test "any other folder is, unless three strangers' folders are directly in it" {
+test "an ordinary folder is known by its contents, unless three strangers are directly in it" {
   set_time_limit(120s)
   subject = each("PL-22-1", "5 Ash Way")
   (two, third) = (each(Neighbor.all), each(Neighbor.all))

@@ -154,7 +154,7 @@ test "two streets stay two, with or without a town after them" {
   }
 }
 
-test "so do streets of one town that end in words the program doesn't know" {
+test "streets of one town stay apart though they end in words the program doesn't know" {
   odd: List<Text> = [
     "Old Court", "Old Court Mews", "Old Court Chase", "Old Court St", "Old Court North",
     "Old Court South", "County Road JJ", "County Road KK", "Avenue of Oaks", "Avenue of Elms",

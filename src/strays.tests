@@ -41,7 +41,7 @@ test "sharing an address doesn't put a permit in its place" {
 // A permit with no address, and one at the address of BP-20-1's relative.
 const odd_rows = "PL-22-1,1 Mill Lane,\nPL-22-2,,"
 
-test "nor does an address in either name, or on a folder between them" {
+test "an address in either name, or on a folder between them, excuses no buried permit" {
   path = each(
     "PL-22-2 14 Oak St/BP-20-2/",
     "PL-22-2/BP-20-2 and 7 Elm Rd/",
@@ -54,7 +54,7 @@ test "nor does an address in either name, or on a folder between them" {
   expect strays_in([path], odd_rows) == [path]
 }
 
-test "a relative or a link still excuses a permit beyond such a folder" {
+test "a relative or a link excuses a permit, even with an address's folder in between" {
   expect strays_in(["BP-20-1/1 Mill Lane photos/EL-21-1/"]) == []
   expect strays_in(["PL-22-2/14 Oak St/BP-20-2/", "BP-20-2 -> PL-22-2"], odd_rows) == []
 }
@@ -110,7 +110,7 @@ test "the report is for the highest folder that moved" {
   ]) == ["BP-20-1/Inspections/"]
 }
 
-test "the folder that it was dropped into isn't blamed" {
+test "the subfolder that a stray was dropped into isn't blamed" {
   moved: List<Text> = ["BP-20-1/Plans/Photos/BP-20-2 a.jpg", "BP-20-1/Plans/Photos/BP-20-2 b.jpg"]
   expect strays_in(moved + ["BP-20-1/Plans/sheet.pdf", "BP-20-2/"]) == ["BP-20-1/Plans/Photos/"]
   expect strays_in(moved + ["BP-20-2/Plans/"]) == ["BP-20-1/Plans/Photos/"]
@@ -129,7 +129,7 @@ test "a folder stays if it holds something that belongs here" {
   expect strays_in(documents + [native, "BP-20-2/"]) == documents
 }
 
-test "but not for what would be just as well placed at its home" {
+test "a folder doesn't stay for what would be just as well placed at its home" {
   expect strays_in([
     "BP-20-1/Plans/12 Oak St.pdf",
     "BP-20-1/Plans/BP-20-4 a.pdf",
@@ -145,7 +145,7 @@ test "a folder isn't blamed for a document that may stay" {
   expect strays_in(["BP-20-1/1 Mill Lane/Plans/PL-22-1.pdf"], "PL-22-1,3 Mill Lane,BP-20-1") == []
 }
 
-test "nor for one permit's folder, though that holds a stray of its own" {
+test "a subfolder isn't blamed for one permit's folder, though that holds a stray of its own" {
   expect strays_in(["BP-20-1/Photos/12 Oak St.jpg", "BP-20-1/Photos/BP-20-4/BP-20-2.pdf"])
     == ["BP-20-1/Photos/BP-20-4/"]
 }
@@ -160,7 +160,7 @@ test "a year's folder that's buried in a permit is reported once" {
     == ["2020/BP-20-1/2021/"]
 }
 
-test "so is one that keeps its permits by month" {
+test "a buried year that keeps its permits by month is reported once" {
   year = "2020/01/BP-20-1/2021/"
   expect strays_in(["{year}01/BP-21-1/", "{year}01/BP-21-2/", "{year}02/BP-21-3/"]) == [year]
 }
@@ -176,14 +176,14 @@ test "a year moved whole if at least two, and most, of its permits are unrelated
 
 fn in_folder(folder: Str, paths: [Text]) -> List<Text> { paths.map(path => folder + path) }
 
-test "a relative's papers, or its address's folder, come with the year too" {
+test "a relative's papers, or its address's folder, come with a dragged year" {
   year = "BP-20-1/2021/"
   paper = each("EL-21-1.pdf", "1 Mill Lane.pdf")
   expect strays_in(in_folder(year, ["BP-21-1/", "BP-21-2/", "EL-21-1/", paper])) == [year]
   expect strays_in(in_folder(year, ["9 Elm Rd/", "30 Pine Ave/", "1 Mill Lane/"])) == [year]
 }
 
-test "but a year stays if it holds what belongs only there, or what a link keeps there" {
+test "a year stays if it holds what belongs only there, or what a link keeps there" {
   (year, native) = each(
     ("BP-20-1/2021/", "BP-20-1.pdf"),
     ("BP-20-1/2021/", "BP-20-1 and BP-21-3 wall/"),
@@ -197,7 +197,7 @@ test "but a year stays if it holds what belongs only there, or what a link keeps
   expect strays_in(buried + [year + native, "BP-21-3 -> {year}BP-21-3"]) == buried
 }
 
-test "and a relative keeps any other subfolder where it is" {
+test "a relative holds a subfolder in place, unless that's a year" {
   folder = "BP-20-1/{each("Trades", "Phase 2")}/"
   buried = in_folder(folder, ["BP-21-1/", "BP-21-2/"])
   expect strays_in(buried + ["{folder}EL-21-1/"]) == buried
@@ -222,7 +222,7 @@ test "two permits that were dropped into an ordinary subfolder are no collection
   expect strays_in(permits + ["BP-20-2/Plans/"]) == permits
 }
 
-test "nor are two houses beside the permit's own papers" {
+test "two houses are no collection if the permit's own papers are beside them" {
   houses: List<Text> = ["PL-22-2/Misc/12 Oak St/BP-20-1/", "PL-22-2/Misc/14 Oak St/BP-20-2/"]
   expect strays_in(houses, odd_rows) == ["PL-22-2/Misc/"]
   expect strays_in(houses + ["PL-22-2/Misc/PL-22-2.pdf"], odd_rows)
@@ -239,11 +239,11 @@ test "what a permit links to from its own place is kept there on purpose" {
   expect strays_in([link, "2020/BP-20-1/Shared/BP-20-2/a.pdf"]) == []
 }
 
-test "so it is if the link climbs above the top and comes back" {
+test "a link excuses its target even if it climbs above the top and comes back" {
   expect strays_in(["BP-20-1/BP-20-2/", "BP-20-2 -> ../office/BP-20-1/BP-20-2"]) == []
 }
 
-test "other links excuse nothing" {
+test "a link that's not in the permit's place, or that only leads up, excuses nothing" {
   link = each(
     "Recent/BP-20-2 -> ../2020/BP-20-1/BP-20-2",
     "2020/BP-20-3/neighbor -> ../BP-20-1/BP-20-2",
@@ -255,7 +255,7 @@ test "other links excuse nothing" {
   expect strays_in([link, "2020/BP-20-1/BP-20-2/a.pdf"]) == ["2020/BP-20-1/BP-20-2/"]
 }
 
-test "nor do a street's list of recent files, or the links of another address" {
+test "a street's list of recent files, or the links of another address, excuse nothing" {
   buried = "Oak St/BP-20-1/{each("BP-20-2", "PL-22-2")}/"
   link = each("Oak St/Recent/x -> ../BP-20-1", "7 Elm Rd/x -> /office/{buried}")
   expect strays_in([buried, link], odd_rows) == [buried]
@@ -273,7 +273,7 @@ test "a link to where its owner belongs anyway doesn't excuse what was dropped t
   expect strays_in(["Oak Street/16/14/BP-20-2/", "Oak St -> Oak Street"]) == ["Oak Street/16/14/"]
 }
 
-test "but it excuses what it leads straight to, or the permit that it's named for" {
+test "an address's link excuses what it leads straight to, or the permit that it's named for" {
   link = each("x -> BP-20-1/BP-20-4", "BP-20-4 -> BP-20-1")
   expect strays_in(["12 Oak St/BP-20-1/BP-20-4/", "12 Oak St/{link}"]) == []
 }
@@ -319,7 +319,7 @@ test "a numbered folder is a house if more than half of its permits' folders say
   expect strays_in(house + ["Elm Rd/7/12/BP-20-4 -> /gone", "Elm Rd/7/12/BP-20-3.pdf"]) == house
 }
 
-test "but only beneath a street's folder, by its number alone, and for what's directly in it" {
+test "a numbered house has to be beneath a street, be just a number and hold its permits directly" {
   path = each(
     "BP-20-1/14/BP-20-2/",
     "BP-20-1/Elm Rd/14/BP-20-2/",
@@ -343,7 +343,7 @@ test "a numbered house may stay with a relative, or where a link keeps it" {
   expect strays_in(["Oak St/12/14/BP-20-2/", "Oak St/14 -> 12/14"]) == []
 }
 
-test "but not for the sake of a relative that it doesn't hold" {
+test "a numbered house may not stay for the sake of a relative that it doesn't hold" {
   host = each("Oak St", "Oak St/12", "Oak St/12/BP-20-1")
   expect strays_in(["{host}/1/PL-22-1/"], "PL-22-1,1 Mill Lane,") == ["{host}/1/"]
 }
@@ -356,7 +356,7 @@ test "a numbered house never hides a permit that's buried in an unrelated one" {
   expect strays_in(["Oak St/12/BP-20-1/12/BP-20-4/"]) == ["Oak St/12/BP-20-1/12/BP-20-4/"]
 }
 
-test "nor does a house that's named with its whole address, or a street" {
+test "a street, or a house that's named with its whole address, hides no buried permit" {
   expect strays_in(["PL-22-2/14 Oak St/BP-20-2/"], odd_rows) == ["PL-22-2/14 Oak St/"]
   expect strays_in(
     ["PL-22-2/12 Oak St (Lee)/BP-20-1/", "PL-22-2/12 Oak St (Lee)/BP-20-4/"],
@@ -369,7 +369,7 @@ test "nor does a house that's named with its whole address, or a street" {
   expect strays_in(["{host}/1 Mill Lane/PL-22-1/"], odd_rows) == ["{host}/1 Mill Lane/"]
 }
 
-test "but such a folder stays if it holds papers of the permit that it's in" {
+test "a house or a street stays if it holds papers of the permit that it's in" {
   folder = each("PL-22-2/14 Oak St", "PL-22-2/Oak St")
   expect strays_in(["{folder}/BP-20-2/", "{folder}/PL-22-2.pdf"], odd_rows) == ["{folder}/BP-20-2/"]
 }
@@ -410,7 +410,7 @@ test "an inbox belongs to no permit" {
     == []
 }
 
-test "but a Scans that's in a permit's folder is a subfolder like any other" {
+test "a Scans that's in a permit's folder is a subfolder like any other" {
   scans: List<Text> = ["Scans/BP-20-2 a.pdf", "Scans/BP-20-2 b.pdf"]
   expect strays_in(in_folder("BP-20-1/", scans)) == ["BP-20-1/Scans/"]
   expect strays_in(in_folder("Lee/", scans + ["BP-20-2.pdf", "BP-20-1/"])) == ["Lee/BP-20-1/"]
@@ -424,7 +424,7 @@ test "a document that was dropped beside the permits' folders is a stray, if it 
   expect strays_in(["2020/BP-20-1/", "2020/BP-20-1 to BP-20-4 index.pdf"]) == []
 }
 
-test "so is a subfolder, if its permit is missing one" {
+test "a subfolder beside the permits' folders is a stray, if its permit is missing one" {
   office: List<Text> = ["BP-20-1/", "BP-20-2/Plans/", "BP-20-3/Plans/", "Plans/BP-20-1.pdf"]
   expect strays_in(office) == ["Plans/"]
   expect strays_in(office + ["BP-20-1/Plans/"]) == []
@@ -436,7 +436,7 @@ test "a folder that's named for a range of permits is a shelf" {
   expect strays_in(office) == ["{shelf}/BP-20-3/BP-20-4/"]
 }
 
-test "a permit's folder with another number in its name is not" {
+test "a permit's folder with another number in its name is no shelf" {
   expect strays_in(["BP-20-1 deck 2021/BP-20-2/"]) == ["BP-20-1 deck 2021/BP-20-2/"]
   expect strays_in(["BP-20-1 deck 2021/BP-20-1 plans/", "BP-20-1 deck 2021/BP-20-2/"])
     == ["BP-20-1 deck 2021/BP-20-2/"]
@@ -448,13 +448,13 @@ test "a shelf is still one when its first permit has been dragged away" {
   expect strays_in([stray, "{shelf}/BP-20-3/", "{shelf}/BP-20-4/"]) == [stray]
 }
 
-test "and a permit's folder doesn't become one when a neighbor is dropped in it" {
+test "a permit's folder doesn't become a shelf when a neighbor is dropped in it" {
   folder = each("BP-20-1 (2021)", "BP-20-3 (1)", "BP-20-1 - 12")
   own = folder.cut(' ').0
   expect strays_in(["{folder}/{own} plans/", "{folder}/BP-20-2/"]) == ["{folder}/BP-20-2/"]
 }
 
-test "nor does a folder for several permits, when one of another series is dropped in it" {
+test "a folder for several permits doesn't become a shelf for one of another series" {
   stray = "BP-20-1 to BP-20-3/BP-21-2/"
   expect strays_in([stray]) == [stray]
 }
@@ -465,7 +465,7 @@ test "a permit or a whole year among another year's permits is a stray" {
   expect strays_in(year + ["2020/2021/BP-21-1/", "2020/2021/BP-21-2/"]) == ["2020/2021/"]
 }
 
-test "unless the office plainly doesn't go by the number's year, or has a reason" {
+test "a permit may stay in another year if the office doesn't go by numbers, or has a reason" {
   year: List<Text> = ["2020/BP-20-1/", "2020/BP-20-2/"]
   expect strays_in(year + ["2020/BP-21-1/", "2020/BP-21-2/", "2021/"]) == []
   expect strays_in(year + ["2020/BP-21-1/"]) == []

@@ -158,7 +158,7 @@ fn Job.permitless_neighbor(self, scheme: Scheme) -> Text {
     .replace("/{@house}/", "/55/")
 }
 
-test "so there is when a folder slips into a house that has no permits" {
+test "one report leads back when a folder slips into a house that has no permits" {
   scheme: Scheme =
     each(:by_address, :by_address_and_number, :by_street, :by_street_house_and_number)
   (from, into) = (each(Job.all), each(Job.all))
@@ -174,7 +174,7 @@ fn Job.unregistered_neighbor(self, scheme: Scheme) -> Text {
   shelf.trim_prefix("./") + name.replace(@number, "BP-19-7")
 }
 
-test "so there is when a permit slips into one that isn't in the register" {
+test "one report leads back when a permit slips into one that isn't in the register" {
   set_time_limit(120s)
   (scheme, from, into) = (each(Scheme.all), each(Job.all), each(Job.all))
   if not from.folder(scheme).contains(from.number) { return }
@@ -185,7 +185,7 @@ test "so there is when a permit slips into one that isn't in the register" {
   expect_slip_undone(tidy, from.folder(scheme), target)
 }
 
-test "so there is when another part of the office has fuller folders for the same streets" {
+test "one report leads back though another part of the office has fuller folders for its streets" {
   set_time_limit(120s)
   scheme: Scheme = each(:by_address_and_number, :by_street_and_number, :by_street_house_and_number)
   (from, into) = (each(Job.all), each(Job.all))
@@ -200,7 +200,7 @@ test "so there is when another part of the office has fuller folders for the sam
   expect_slip_undone(tidy, "Open/{from.folder(scheme)}", "Open/{into.folder(scheme)}")
 }
 
-test "so there is when an office that files by number keeps other papers by address or street" {
+test "one report leads back where permits go by number, and other papers by address or street" {
   set_time_limit(120s)
   scheme: Scheme = each(:by_number, :by_year, :by_range, :by_number_and_date)
   (from, into) = (each(Job.all), each(Job.all))
@@ -224,7 +224,7 @@ fn Job.shelved(self, shelving: Shelving) -> (Text, Text) {
   }
 }
 
-test "so there is when a whole year slips into a permit, however deep its own permits lie" {
+test "one report leads back when a year slips into a permit, however deep its own permits lie" {
   set_time_limit(120s)
   (shelving, from, into) = (each(Shelving.all), each(Job.all), each(Job.all))
   year = from.shelved(shelving).0
@@ -239,7 +239,7 @@ test "so there is when a whole year slips into a permit, however deep its own pe
   expect_slip_undone(folders.map(folder => "{folder}fee.pdf"), year, target)
 }
 
-test "so there is when a permit slips into another year's, however a year is arranged" {
+test "one report leads back when a permit slips into another year's, however a year is arranged" {
   set_time_limit(120s)
   scheme: Scheme =
     each(:by_number, :by_address_and_number, :by_street_and_number, :by_street_house_and_number)

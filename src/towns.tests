@@ -34,7 +34,7 @@ test "a word that only some of a street's towns have stays with the street" {
   ]) == ["oldctmews?", "oldct"]
 }
 
-test "and the longer street doesn't join another row's" {
+test "a street that's lengthened by a word of its town doesn't join another row's" {
   expect streets([
     "14 Old Court Mews Chase Salem OR 97301",
     "14 Old Court Chase Salem OR 97301",
@@ -48,7 +48,7 @@ test "a word that may be the town's stays with the street, but never joins anoth
     == ["mainstnhavenct<6473>?", "mainstn"]
 }
 
-test "nor a street of the town that it may begin" {
+test "a word that may begin a town never joins a street to one of that town" {
   expect streets(["100 Main St North Haven CT 06473", "100 Main St N, North Haven CT 06473"])
     == ["mainstnhavenct<6473>?", "mainstn"]
 }

@@ -44,7 +44,7 @@ test "a folder that can't be read is noted, and the walk goes on" {
   expect listing.tree.entries[1].is_unreadable
 }
 
-test "so is one in a folder that can be listed but not entered" {
+test "a folder is noted as unread if the one around it can be listed but not entered" {
   file_details.chmod("office/a", 0o400)
   listing = list("office")
   expect listing.problems.map(problem => listing.tree.path(problem.at)) == ["a/b/"]
