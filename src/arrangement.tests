@@ -1,17 +1,13 @@
-import ./decisions { Lookup }
-import ./register
-import ./samples
+import ./samples { Office }
 
 // Whether the last move would bury a permit, after the others. Each is "STRAY to HOME", as
 // surveyed.
 fn buries(moves: [Text], other_paths: [Text] = []) -> Bool {
   paths = moves.flat_map(move => move.split_text(" to ").map(path => copy path))
-  known = register.parse("{samples.register_text}\nPL-22-1,1 Mill Lane,BP-19-7")
-  names = samples.tree_of(paths.filter(path => path != "./") + other_paths)
-  (office, lookup) = (Layout(known, names), Lookup(names, paths))
-  entries = paths.map(path => lookup.entry(path) else panic("it's in the tree"))
+  office = Office(paths.filter(path => path != "./") + other_paths, "PL-22-1,1 Mill Lane,BP-19-7")
+  (layout, entries) = (office.layout(), paths.map(path => office.entry(path)))
 
-  var now = Arrangement(office), would_bury = false
+  var now = Arrangement(layout), would_bury = false
   for pair in entries.chunks(2) {
     expect not would_bury
     would_bury = now.would_bury(pair[0], pair[1])
@@ -67,15 +63,9 @@ test "a home isn't blamed for a permit that already lay in the unregistered one 
   expect not buries(["{folder} to ./"], ["{folder}EL-21-1/"])
 }
 
-fn entry_at(names: tree.Tree, path: Str) -> Size {
-  Lookup(names, [path]).entry(path) else panic("it's in the tree")
-}
-
 fn buries_new_folder(number: Str, home: Str) -> Bool {
-  (known, names) = (samples.known_permits(), samples.tree_of([home]))
-  office = Layout(known, names)
-  permit = known.find_permit(number) else panic("it's registered")
-  Arrangement(office).would_bury_folder_of(permit, entry_at(names, home))
+  office = Office([home])
+  Arrangement(office.layout()).would_bury_folder_of(office.permit(number), office.entry(home))
 }
 
 test "a new folder may stand on a shelf, at an address or in a relative's" {
@@ -89,10 +79,9 @@ test "a new folder may not stand in a stranger's, or in a relative's that's buri
 
 test "a new folder counts among the permits that a later move brings" {
   (stray, home) = ("BP-20-3/Old/", each("BP-20-1/", "BP-20-2/"))
-  (known, names) = (samples.known_permits(), samples.tree_of(["{stray}More/", home]))
-  office = Layout(known, names)
-  var now = Arrangement(office)
-  permit = known.find_permit("EL-21-1") else panic("it's registered")
-  now.note_used_folder(permit, entry_at(names, stray + each("", "More/")))
-  expect now.would_bury(entry_at(names, stray), entry_at(names, home)) == (home == "BP-20-2/")
+  office = Office(["{stray}More/", home])
+  layout = office.layout()
+  var now = Arrangement(layout)
+  now.note_used_folder(office.permit("EL-21-1"), office.entry(stray + each("", "More/")))
+  expect now.would_bury(office.entry(stray), office.entry(home)) == (home == "BP-20-2/")
 }

@@ -1,17 +1,14 @@
-import ./samples
+import ./samples { Office }
 
-// The home of the first stray, and its gap. Folders called "locked" can't be read.
+// The home of the tree's first stray, and its gap. Folders called "locked" can't be read.
 fn first_home(paths: [Text], rows: Str = "") -> (Text, Gap) {
-  known = register.parse("{samples.register_text}\n{rows}")
-  var names = samples.tree_of(paths)
-  for at in 0..names.entries.size {
-    if names.entries[at].name == "locked" { names.mark_unreadable(at) }
+  var office = Office(paths, rows)
+  for at in 0..office.names.entries.size {
+    if office.names.entries[at].name == "locked" { office.names.mark_unreadable(at) }
   }
 
-  office = Layout(known, names)
-  found = strays.find(office)
-  home = Guide(office, found).home_of(found[0])
-  (names.path(home.folder), home.gap)
+  first = office.survey().min_by(row => row.finding.stray.at) else panic("it has a stray")
+  (first.home, first.finding.home.gap)
 }
 
 fn home_in(paths: [Text]) -> Text { first_home(paths).0 }

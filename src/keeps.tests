@@ -1,13 +1,12 @@
 import ./decisions { Decisions }
-import ./samples
-import ./survey
+import ./samples { Office }
 
 // What's listed when `kept` are kept, each of which has to be a stray.
 fn listed(kept: [Text], paths: [Text]) -> List<Text> {
-  (known, names) = (samples.known_permits(), samples.tree_of(paths))
-  found = survey.findings(Layout(known, names), Decisions { keeps: kept }.keeps_in(names))
-  expect found.count(finding => finding.is_kept) == kept.size
-  found.filter(finding => not finding.is_kept).map(finding => names.path(finding.stray.at)).sorted()
+  office = Office(paths)
+  rows = office.survey(Decisions { keeps: kept }.keeps_in(office.names))
+  expect rows.count(row => row.finding.is_kept) == kept.size
+  rows.filter(row => not row.finding.is_kept).map(row => row.path).sorted()
 }
 
 // The same for one kept folder, with paths that start in it.

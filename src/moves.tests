@@ -1,6 +1,6 @@
 import file_details
 import system { FakeDisk }
-import ./samples
+import ./samples { Office }
 import ./walk
 
 const permit = "BP-20-1/BP-20-2"
@@ -18,11 +18,10 @@ with Fs, Disk, FileInfo, FileControl = office_disk(), Stdout = system.FakeStdout
 
 // Returns each row's line. `meanwhile` is called between the survey and the moves.
 fn lines_after<E>(rows: [Move], extra_permit: Str = "", meanwhile: fn() fails E) -> List<Text> {
-  known = register.parse("{samples.register_text}\n{extra_permit},,")
-  names = walk.list("office").tree
-  office = Layout(known, names)
+  office = Office { ..Office([], "{extra_permit},,"), names: walk.list("office").tree }
+  layout = office.layout()
   meanwhile()
-  _ = carry_out(io.Folder.open_to_edit("office"), office, survey.findings(office), rows)
+  _ = carry_out(io.Folder.open_to_edit("office"), layout, survey.findings(layout), rows)
   Stdout.write_unbuffered.calls[..rows.size].map(
     call => copy call.args.data.utf8_lossy().trim_end()
   )

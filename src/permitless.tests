@@ -1,6 +1,4 @@
-import ./layout { Layout }
-import ./samples
-import ./survey
+import ./samples { Office }
 
 const rows = """
   PL-22-1,114 Oak Street,
@@ -10,9 +8,7 @@ const rows = """
   """
 
 fn moves(paths: [Text]) -> List<Text> {
-  (known, names) = (register.parse("{samples.register_text}\n{rows}"), samples.tree_of(paths))
-  survey.findings(Layout(known, names))
-    .map(finding => "{names.path(finding.stray.at)} to {names.path(finding.home.folder)}")
+  Office(paths, rows).survey().map(row => "{row.path} to {row.home}")
 }
 
 test "a house in a house that has no permits goes back to its street" {

@@ -1,12 +1,12 @@
-import ./samples
+import ./samples { Office }
 
 // Whether `folder` is known by its contents, when most of them are papers that name `subject`.
 // PL-22-1 is related to BP-21-1, and to BP-19-1, which isn't registered.
 fn is_known(folder: Str, subject: Str, others: [Text] = []) -> Bool {
-  known = register.parse("{samples.register_text}\nPL-22-1,5 Ash Way,BP-21-1;BP-19-1")
   papers = List.filled_by(others.size + 2, n => "{subject} page {n}.pdf")
-  names = samples.tree_of((papers + others).map(path => "{folder}/{path}"))
-  find(known, names)[folder.split('/').count()].is_inferred
+  paths = (papers + others).map(path => "{folder}/{path}")
+  office = Office(paths, "PL-22-1,5 Ash Way,BP-21-1;BP-19-1")
+  find(office.known, office.names)[folder.split('/').count()].is_inferred
 }
 
 test "a year or an inbox is never known by its contents, but a name with more in it may be" {

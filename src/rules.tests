@@ -2,10 +2,8 @@
 // means, so these tests know the truth without reading names or finding hosts as the program does.
 import random { Rng }
 import ./arrangement { Arrangement }
-import ./layout { Layout }
 import ./register
-import ./report
-import ./samples
+import ./samples { Office }
 import ./survey
 
 table House | number: Str | street: Str {
@@ -39,25 +37,21 @@ fn World.relates(self, a: Int, b: Int) -> Bool {
 
 data Move { path: Text, home: Text }
 
-fn World.register(self) -> register.Register {
+fn World.office(self, paths: [Text]) -> Office {
   var text = "permit,address,related\n"
   for permit, house in @houses {
     related = @marks.filter(mark => mark.0 == permit).map(mark => "BP-{mark.1}").join(";")
     text.add("BP-{permit},{house?.address() else ""},{related}\n")
   }
 
-  register.parse(text)
+  Office { known: register.parse(text), names: samples.tree_of(paths) }
 }
 
 fn World.survey(self, paths: [Text]) -> List<Move> {
-  (known, names) = (@register(), samples.tree_of(paths))
-  office = Layout(known, names)
-  found = survey.findings(office)
-  expect report.as_text(office, found, true).count("Why:") == found.size
-  found.map(finding => Move {
-    path: names.path(finding.stray.at),
-    home: names.path(finding.home.folder),
-  })
+  office = @office(paths)
+  rows = office.survey()
+  expect office.reasons().size == rows.size
+  rows.map(row => Move { path: row.path, home: row.home })
 }
 
 data Name { text: Text, permits: List<Int> = [] }
@@ -140,8 +134,9 @@ fn draw_broken_links(items: [Item], edit rng: Rng) -> List<Text> {
 // Rule 6's exception: the item is in an unregistered permit's folder, which is known by its
 // contents for a relative's.
 fn World.is_in_mistyped_relative(self, item: Item, paths: [Text]) -> Bool {
-  (known, names) = (@register(), samples.tree_of(paths))
-  for at, place in Layout(known, names).places {
+  office = @office(paths)
+  names = office.names
+  for at, place in office.layout().places {
     if place.is_inferred
         and item.path.starts_with(names.path(at))
         and item.around.any(outer => names.entries[at].name == "BP-{outer}")
@@ -224,8 +219,8 @@ fn World.burier(self, item: Item, model: Map<Text, Item>) -> Item? {
 }
 
 fn expect_fair_keeps(world: World, items: [Item], edit rng: Rng) {
-  (known, names) = (world.register(), samples.tree_of(items[1..].map(item => item.path)))
-  office = Layout(known, names)
+  sample = world.office(items[1..].map(item => item.path))
+  (office, names) = (sample.layout(), sample.names)
   var to_keep = Set<Size>()
   for at in 0..names.entries.size {
     if rng.below(4) > 0 { _ = to_keep.add(at) }
@@ -269,8 +264,8 @@ test "keeping a permit, or a folder around it, never hides one that's buried in 
 }
 
 fn expect_safe_moves(world: World, items: [Item], edit rng: Rng) {
-  (known, names) = (world.register(), samples.tree_of(items[1..].map(item => item.path)))
-  office = Layout(known, names)
+  sample = world.office(items[1..].map(item => item.path))
+  (office, names) = (sample.layout(), sample.names)
   var now = Arrangement(office), model = Map.of(items, item => (item.path, item))
   for finding in survey.findings(office) {
     (stray, home) = (finding.stray.at, rng.below(names.entries.size))

@@ -1,10 +1,12 @@
-import ./samples
+import ./samples { Office }
 
-// `rows` are added to the sample register.
+// The strays in the tree's order.
 fn strays_in(paths: [Text], rows: Str = "") -> List<Text> {
-  (known, names) = (register.parse("{samples.register_text}\n{rows}"), samples.tree_of(paths))
-  find(Layout(known, names)).map(stray => names.path(stray.at))
+  office = Office(paths, rows)
+  find(office.layout()).map(stray => office.names.path(stray.at))
 }
+
+fn in_folder(folder: Str, paths: [Text]) -> List<Text> { paths.map(path => folder + path) }
 
 test "a tidy office has no strays" {
   expect strays_in([
@@ -173,8 +175,6 @@ test "a year moved whole if at least two, and most, of its permits are unrelated
   paths = buried + List.filled_by(relatives, n => "{host}/2021/PL-21-{n}/")
   expect strays_in(paths, rows) == if strangers > relatives { ["{host}/2021/"] } else { buried }
 }
-
-fn in_folder(folder: Str, paths: [Text]) -> List<Text> { paths.map(path => folder + path) }
 
 test "a relative's papers, or its address's folder, come with a dragged year" {
   year = "BP-20-1/2021/"

@@ -1,13 +1,7 @@
-import ./register
-import ./report
-import ./samples
+import ./samples { Office }
 
 fn ranking(paths: [Text]) -> List<Text> {
-  (register, names) = (samples.known_permits(), samples.tree_of(paths))
-  findings(Layout(register, names)).map(finding => {
-    mixed = if finding.is_mixed { ", mixed" } else { "" }
-    "{names.path(finding.stray.at)} {finding.confidence().name}{mixed}"
-  })
+  Office(paths).survey().map(row => "{row.path} {row.finding.confidence().name}{row.mixed_mark()}")
 }
 
 test "stronger evidence ranks higher, and then more files" {
@@ -129,10 +123,9 @@ fn expect_slip_undone(tidy: [Text], dragged: Str, target: Str) {
 
   paths =
     tidy.map(path => if path.strip_prefix(dragged) is some(rest) { dropped + rest } else { path })
-  (register, names) = (samples.known_permits(), samples.tree_of(paths + [home.trim_prefix("./")]))
-  found = findings(Layout(register, names))
-  expect found.map(finding => names.path(finding.stray.at)) == [dropped]
-  expect names.path(found[0].home.folder) == home and found[0].home.gap.fit() is :matching
+  rows = Office(paths + [home.trim_prefix("./")]).survey()
+  expect rows.map(row => row.path) == [dropped]
+  expect rows[0].home == home and rows[0].finding.home.gap.fit() is :matching
 }
 
 test "after any one slip there's one report, which leads back to where the thing was" {
@@ -257,11 +250,9 @@ test "one report leads back when a permit slips into another year's, however a y
 }
 
 // Each report's path, home, gap and confidence.
-fn advice(paths: [Text], register_text: Str = samples.register_text) -> List<Text> {
-  (known, names) = (register.parse(register_text), samples.tree_of(paths))
-  findings(Layout(known, names)).map(finding => {
-    (path, home) = (names.path(finding.stray.at), names.path(finding.home.folder))
-    "{path} to {home}, {finding.home.gap.fit().name}, {finding.confidence().name}"
+fn advice(paths: [Text], rows: Str) -> List<Text> {
+  Office(paths, rows).survey().map(row => {
+    "{row.path} to {row.home}, {row.finding.home.gap.fit().name}, {row.finding.confidence().name}"
   })
 }
 
@@ -284,7 +275,7 @@ test "a house that's dragged anywhere on any street is reported once, and goes b
     path => if path.strip_prefix(dragged) is some(rest) { dropped + rest } else { path }
   )
 
-  expect advice(paths, "{samples.register_text}\nPL-22-1,{from.house} {from.street},")
+  expect advice(paths, "PL-22-1,{from.house} {from.street},")
     == ["{dropped} to {from.street}/, matching, high"]
 }
 
@@ -300,13 +291,13 @@ test "a house with a matching gap ranks high, whatever is in it or around it" {
 const sites_of_2022: List<Text> = ["12 Oak St", "14 Oak St", "7 Elm Rd", "9 Elm Rd", "30 Pine Ave"]
 
 // PL-22-n is at the nth of those, and is related to `outer` if n is one of `relatives`.
-fn register_with_2022(outer: Str, relatives: [Int]) -> register.Register {
-  var text = copy samples.register_text
+fn rows_of_2022(outer: Str, relatives: [Int]) -> Text {
+  var rows = ""
   for n, site in sites_of_2022 {
-    text.add("\nPL-22-{n},{site},{if relatives.has(n) { outer } else { "" }}")
+    rows.add("PL-22-{n},{site},{if relatives.has(n) { outer } else { "" }}\n")
   }
 
-  register.parse(text)
+  rows
 }
 
 type Division = undivided | months | streets | addresses
@@ -326,19 +317,16 @@ test "a dragged year is one report, whatever it's called and whichever few are r
     each(("BP-20-1", "BP-20-1"), ("BP-19-7", "BP-19-7"), ("BP-19-7", "BP-19-7 1 Mill Lane"))
   year = "2020/{host}/{each("2022", "Permits 2022")}/"
   subfolders: List<Text> = ["2020/BP-21-3/Permits/", "2020/BP-21-3/Photos/March/"]
-  names = samples.tree_of(subfolders + folders_of_2022(each(Division.all)).map(path => year + path))
+  paths = subfolders + folders_of_2022(each(Division.all)).map(path => year + path)
 
-  known = register_with_2022(outer, [])
-  unmarked = findings(Layout(known, names))
-  expect unmarked.map(found => (names.path(found.stray.at), names.path(found.home.folder)))
-    == [(year, "./")]
+  unmarked = Office(paths, rows_of_2022(outer, [])).survey()
+  expect unmarked.map(row => (row.path, row.home)) == [(year, "./")]
 
   for first in 0..sites_of_2022.size {
     for second in first..sites_of_2022.size {
-      marked = register_with_2022(outer, [first, second])
-      office = Layout(marked, names)
-      expect (first, second, findings(office)) == (first, second, unmarked)
-      expect findings(office, Set.of([unmarked[0].stray.at])).all(found => found.is_kept)
+      marked = Office(paths, rows_of_2022(outer, [first, second]))
+      expect (first, second, marked.survey()) == (first, second, unmarked)
+      expect marked.survey(Set.of([marked.entry(year)])).all(row => row.finding.is_kept)
     }
   }
 }
@@ -372,19 +360,18 @@ fn Line.path(self) -> Text {
 test "in any tree, reports don't nest, spare links, and lead to a folder elsewhere" (
   lines: List<Line>,
 ) {
-  (register, names) = (samples.known_permits(), samples.tree_of(lines.map(line => line.path())))
-  office = Layout(register, names)
-  found = findings(office)
-  paths = found.map(finding => names.path(finding.stray.at))
-  for index, finding in found {
-    (path, home) = (paths[index], names.path(finding.home.folder))
+  office = Office(lines.map(line => line.path()))
+  rows = office.survey()
+  paths = rows.map(row => row.path)
+  for row in rows {
+    samples.Row { finding, path, home } = row
     expect not path.ends_with("link") and home.ends_with("/")
     gets_folder = finding.stray.cause is :loose and finding.home.gap is :no_folder_yet
     expect not home.starts_with(path) and (home != split_path(path).0 or gets_folder)
     expect not paths.any(other => other != path and other.starts_with(path))
   }
 
-  expect report.as_text(office, found, true).count("Home:") == found.size
+  expect office.report().count("Home:") == rows.size
 }
 
 test "house numbers alone never lead anywhere" (lines: List<List<u8>>) {
@@ -394,12 +381,7 @@ test "house numbers alone never lead anywhere" (lines: List<List<u8>>) {
   expect ranking(paths + ["BP-20-2/", "7 Elm Rd/", "Oak St/"]) == []
 }
 
-fn reasons(paths: [Text]) -> List<Text> {
-  (known, names) = (samples.known_permits(), samples.tree_of(paths))
-  office = Layout(known, names)
-  text = report.as_text(office, findings(office), true)
-  text.lines().filter_map(line => line.strip_prefix("   Why:  ")).map(reason => copy reason)
-}
+fn reasons(paths: [Text]) -> List<Text> { Office(paths).reasons() }
 
 test "each kind of stray has its reason" {
   (first, second) = ("BP-20-1 (12 Oak Street)", "BP-21-1 (9 Elm Road)")

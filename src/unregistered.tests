@@ -1,7 +1,4 @@
-import ./layout { Layout }
-import ./report
-import ./samples
-import ./survey
+import ./samples { Office }
 
 // PL-22-1 is related to BP-19-7, which isn't registered.
 const rows = """
@@ -14,13 +11,11 @@ const rows = """
 
 // Each stray, and what its reason says that it's filed under.
 fn filings(paths: [Text]) -> List<Text> {
-  (known, names) = (register.parse("{samples.register_text}\n{rows}"), samples.tree_of(paths))
-  office = Layout(known, names)
-  survey.findings(office).map(finding => {
-    text = report.as_text(office, [finding], true)
-    host = text.cut_text("filed under ").1 else panic("it's filed under something")
-    mixed = if finding.is_mixed { ", mixed" } else { "" }
-    "{names.path(finding.stray.at)} under {host.cut('\n').0}{mixed}"
+  office = Office(paths, rows)
+  (found, reasons) = (office.survey(), office.reasons())
+  List.filled_by(found.size, n => {
+    host = reasons[n].cut_text("filed under ").1 else panic("it's filed under something")
+    "{found[n].path} under {host}{found[n].mixed_mark()}"
   })
 }
 
