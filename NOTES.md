@@ -1,6 +1,6 @@
 # Notes
 
-README.md's known limits say where the program falls short of these rules.
+README.md's known limits and fine print say where the program falls short of these rules.
 
 ## Rules that must always hold
 1. Nothing changes on disk without `--move`. With it, only a listed stray that's marked `move` is moved,

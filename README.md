@@ -1,76 +1,333 @@
 # strays
 
-Finds misfiled permit documents and accidentally dragged folders, by comparing what their names say
-with where they sit. Clerks get a ranked list, with each stray's probable home and whether that home
-has a matching gap. It reads only names, and moves only what clerks have marked, under `--move`.
+One slip of the mouse can bury a whole building permit inside its neighbor's folder. This program finds
+such folders, and misfiled documents, by comparing what their names say with where they sit. It calls
+them *strays*. You get a list with the likeliest first, and each stray's probable *home*. You decide
+which to keep and which to move, and the program can then move them for you.
 
-## Running it
-Build it with `stet release -o out/strays`, and run
-`out/strays [--csv] [--decisions FILE] [--move] REGISTER FOLDER`.
+## What to know first
+- **Check each home before you mark it `move`.** A home is a guess, even with high confidence. A wrong
+  move can leave the next survey clean, so you may get no second warning. There is no undo, so save the
+  lines that say what moved where.
+- **A clean survey doesn't mean that nothing is misfiled.** The program reads only names, and knows only
+  the permits and addresses in your register. It can't tell whose a lone `scan 7.pdf` is.
+- **Look at how many folders were "matched to the register".** If there are far too few, it has the wrong
+  register, the wrong column or the wrong folder.
+- **Keep backups outside the folder that you survey,** or they may be suggested as homes.
+- **On a network disk, move while nobody is filing.** Read [Network disks](#network-disks) first.
 
-REGISTER is a CSV file in UTF-8 with the columns `permit`, `address` and, optionally, `related`,
-which lists permit numbers with semicolons between them. FOLDER is the top of the office's tree.
-`--csv` prints the list for a spreadsheet. To try it:
+A survey changes nothing. Things move only when you give the option `--move`.
 
-    cat > /tmp/register.csv <<END
-    permit,address,related
-    BP-2021-0041,12 Oak Street,
-    BP-2021-0042,14 Oak Street,
-    EL-2021-0007,12 Oak Street,BP-2021-0041
-    END
-    mkdir -p /tmp/office/2021/BP-2021-0041/EL-2021-0007 /tmp/office/2021/BP-2021-0041/BP-2021-0042
-    touch "/tmp/office/2021/BP-2021-0041/BP-2021-0042/14 Oak St plan.pdf"
-    out/strays /tmp/register.csv /tmp/office
+## Surveying
+You need the top folder of the office's files, and the register of permits, saved from a spreadsheet as
+"CSV UTF-8". The register has the columns `permit` and `address`. It may also have `related`, which lists
+the permits that may be filed together with this one, with semicolons between them.
 
-That prints:
+You can paste the commands below into a Linux terminal, in order. Start in this project's folder. These
+build the program and set up a small office to practice on:
 
-    1 likely stray among 1 file in 4 folders (3 matched to the register).
+```sh
+stet release -o out/strays
+PATH="$PWD/out:$PATH"
+cd "$(mktemp -d)"
 
-    1. 2021/BP-2021-0041/BP-2021-0042/
-       What: a folder with 1 file, high confidence
-       Why:  its name says BP-2021-0042 (14 Oak Street), but it's filed under BP-2021-0041 (12 Oak Street)
-       Home: 2021/
-       Gap:  yes, its folder is missing there
+cat > register.csv <<END
+permit,address,related
+BP-2021-0041,12 Oak Street,
+BP-2021-0042,14 Oak Street,
+EL-2021-0007,12 Oak Street,BP-2021-0041
+END
+mkdir -p office/2021/BP-2021-0041/EL-2021-0007 office/2021/BP-2021-0041/BP-2021-0042
+touch "office/2021/BP-2021-0041/BP-2021-0042/14 Oak St plan.pdf"
+touch "office/2021/BP-2021-0041/Notice to 14 Oak St.pdf"
+```
+
+Now survey it:
+
+```sh
+strays register.csv office
+```
+```text
+2 likely strays among 2 files in 4 folders (3 matched to the register).
+
+1. 2021/BP-2021-0041/BP-2021-0042/
+   What: a folder with 1 file, high confidence
+   Why:  its name says BP-2021-0042 (14 Oak Street), but it's filed under BP-2021-0041 (12 Oak Street)
+   Home: 2021/
+   Gap:  yes, its folder is missing there
+
+2. 2021/BP-2021-0041/Notice to 14 Oak St.pdf
+   What: a document, medium confidence
+   Why:  its name says 14 Oak Street, but it's filed under BP-2021-0041 (12 Oak Street)
+   Home: 2021/BP-2021-0041/BP-2021-0042/
+   Gap:  no, nothing like it seems to be missing there
+```
+
+The first stray is a *buried* permit, which is one whose folder lies in an unrelated permit's. It's listed
+once, without its files. The second is a notice to the neighbor, which is rightly filed where it is.
+"Gap" says whether something like the stray is missing from its home. EL-2021-0007 isn't listed, because
+the register marks it as related. A home of `./` would mean the top folder.
+
+## Keeping strays, and moving them back
+To decide what happens to each stray, get the list as a spreadsheet:
+
+```sh
+strays --csv register.csv office > january.csv
+```
+
+Open it, write `keep` or `move` in the `decision` column, and correct `home` if it's wrong. You may leave
+a row undecided. Then save it as "CSV UTF-8". Only three columns are read back, so for practice, this
+command does your editing:
+
+```sh
+cat > january.csv <<END
+stray,home,decision
+2021/BP-2021-0041/BP-2021-0042/,2021/,move
+2021/BP-2021-0041/Notice to 14 Oak St.pdf,2021/BP-2021-0041/BP-2021-0042/,keep
+END
+```
+
+This makes the moves, and surveys again:
+
+```sh
+strays --decisions january.csv --move register.csv office
+```
+```text
+Moved 2021/BP-2021-0041/BP-2021-0042/ to 2021/
+
+No likely strays among 2 files in 4 folders (3 matched to the register).
+Kept as decided: 1.
+```
+
+If a stray can't be moved, as when its name is taken in its home, its line says "Left" and gives the
+reason. The other rows still go ahead. If a document is waiting for its permit's folder, so that its gap says
+"there's no folder for it yet", that folder is made in its home.
+
+Next time, pass in the last spreadsheet so that you needn't decide the same things again. The new one has
+any new strays, and then the kept ones, with `keep` filled in. **Give it a new name,** or the old one will
+be emptied before it's read:
+
+```sh
+strays --decisions january.csv --csv register.csv office > february.csv
+```
+
+## Network disks
+On a local disk, a move is one rename that refuses to replace anything. Some disks, such as NFS, have
+no such rename. There it's best to move while nobody is filing, because:
+- A document gets a second name (a hard link) in its home, and then loses its old name. A kill in between leaves both
+  names, and a version that's saved over the old name in between is lost.
+- If the share lets you add files but not remove them, a document that's "Left" because access is denied
+  may have both names too.
+- A folder is renamed just after a look at its new name. It may replace an empty folder that's made in
+  that instant, but never one with anything in it.
+- If the disk has no hard links either, a document is renamed in that way too, and **could replace one
+  that's filed under its name in that instant.** The program can't tell that a disk is of this kind.
+
+A share may also be slow to show other computers' changes, and if the connection drops, a stray that's
+said to be left may have moved. The next survey shows where it is. Nothing is moved between two shares.
+
+## Known limits
+Each group starts with what an ordinary office is likeliest to meet. The [fine print](#fine-print) has the
+exact edges of each rule.
+
+A register or a spreadsheet that can't be read stops the run before anything moves. One row with too few
+cells is enough, even if only its empty last cell is missing. The message gives the line.
+
+### A stray may be missed
+- **The wrong column may be read, with no warning.** With the headings `Number,Permit ID,Address`, the
+  rows' counters are taken for the permits, and the survey may be clean. Use the headings `permit` and
+  `address` for the right columns.
+- **Permits that aren't in the register are mostly unseen.** One that's buried isn't listed for its number,
+  and what's dropped in one is found only [in some cases](#permits-that-the-register-omits).
+- **Keeping a folder may hide a whole permit in it.** A kept `14 Oak St notices/` hides the folder of a
+  permit at that address, or of one with no address. A kept year hides any permit dropped beside its own.
+- **A folder at the wrong level may pass for a way of filing.** A range in a range, such as
+  `BP-200 to 299/` in `BP-100 to 199/`, isn't listed. Nor is a permit on its own street in another year.
+
+These are rarer:
+- A folder that's renamed during a survey may be skipped with no warning, until the next survey.
+- A permit number of digits alone is missed if "1st", "3rd", "court" or "way" comes soon after it, as in
+  `10042 1st floor remodel/`.
+- `20210412-14-oak-st.pdf` isn't read as an address, since a hyphen joins the 14 to another number.
+- `Smith garage/` is no longer known for BP-41's folder once there's a `BP-41 plans/` in it, or a folder
+  for its address elsewhere. A permit that's buried in it is then missed, and its own papers are listed.
+
+### There may be a false alarm
+- **A permit's own subfolder may be listed for what was dropped in it.** Two permits in the office's only
+  `Plans/` get `Plans/` listed. Two letters that name another permit can get all of `Correspondence/`
+  listed, if the other names there say nothing. Look inside a folder before you move it.
+- **A number just before a street is read as a house.** `Sheet 14 - Oak Street elevation.pdf` is taken to be
+  about 14 Oak Street, if that's registered.
+- **Extra words in the register's address can change its street.** Permits at `12 Oak St Rear`,
+  `12 A Oak St`, `16 Oak St Salem` or `2nd Floor, 12 Oak Street` are listed in Oak Street's folder, with no
+  warning. The last is read as the address "2nd Floor", so it also draws any `2nd floor plan.pdf`.
+
+These are rarer:
+- `BP-100 to 199/` is taken for BP-100's own folder if its permits are all in subfolders such as `Closed/`,
+  or its name has more words, as in `Building Permits BP-100 to 199/`. What's in it is then listed.
+- If BP-41-1 is registered, `BP-41 1st inspection.pdf`, `BP-41 01-03-2021 letter.pdf` and
+  `BP-41 1 Mill Lane/` are taken for that permit's, and not for BP-41's.
+- A registered house number can capture a year or a range. `Oak Street/2021/`, `1 to 99 Oak St/` and
+  `Oak Street (2)/` are taken for houses 2021, 99 and 2, and the permits in them are listed.
+- `12½ Oak St` is read as 2 Oak Street, if that's registered.
+- Two `--move` runs at once may both report the same move, and warn that a healthy disk failed. Nothing is
+  lost.
+
+### A home may be wrong
+- **A backup in the tree may become the home,** as in `Backup/2021/BP-41/`.
+- **A permit may be sent into its namesake.** If the stray is a copy, or someone has made a new, empty
+  `2021/BP-42/`, the move gives `2021/BP-42/BP-42/`, and nothing says that the name was taken.
+- **The wrong address column may be read, with no warning.** An applicant's `Address` wins over
+  `Site Address`, so permits are listed and sent to the applicant's street.
+- **A subfolder gets no new folder.** The `Photos/` of a permit with no folder is moved loose into the
+  year. So is a document that names only an address with no folder.
+- **A folder that's for other papers may become the home.** A letter whose permit has no folder may go to
+  `Complaints/14 Oak St/`, or get its new folder in `Roadworks/Oak Street/`.
+- **A document may be sent into an unrelated permit.** `14 Oak St plan.pdf` may go to
+  `BP-41/14 Oak St objections/`, or to an unregistered `BP-07 14 Oak St/`, though the address's own permit
+  has a folder. In a tree without years, that unregistered permit also draws the papers of a permit at its
+  address that has no folder.
+
+These are rarer:
+- A permit goes beside the nearest number, even in the wrong range. BP-201's folder may be sent to, or made
+  in, `BP-100 to 199/`.
+- A permit that lies directly in the wrong year may be sent to `Budget 2022/`, and not `Permits 2022/`.
+- A document may be sent to one subfolder, such as `Obsolete/`, though the gap that's reported is in
+  another, such as `Plans/`.
+- `Elm Road/` may be sent into another year's `Elm Rd/`, if the two are spelled differently.
+- A folder that only mentions a permit, such as `BP-41 (see BP-42)/`, may become that permit's home.
+- Homes ignore the kind of permit, so an electrical one may go to `Building/Oak St/`. They also ignore that
+  its papers are filed with a relative's, and which year a dragged `March/` came from.
+- A permit may get a second folder, if its first is only a link, or is a `Smith garage/` in which just one
+  paper names it.
+
+## What's proved, and what's only tested
+*Proved* means that the compiler has checked a statement for every possible office. *Tested* means that it
+has been tried on examples. The rule numbers are those of NOTES.md.
+
+**That every name is read correctly is only tested,** and so is telling which folder is a permit's, a
+house's, a street's or a year's. The proofs about the list start from that reading. If it's wrong, as in
+many of the known limits, the proofs still hold and the list is still wrong. Below, a permit, an address
+or a street is one in the register, unless the sentence says otherwise.
+
+### Moving
+It's proved that:
+- Without `--move`, the program only reads from the disk. With it, it can only rename without replacing,
+  make a folder, and remove that folder if it's empty and making it failed (rules 1 and 11).
+- A move is tried only for a stray that's listed and not kept, with the home from its `move` row, and only
+  after the check that it buries no permit has passed (rule 1).
+- A folder is made only for such a stray, if it's a document that's listed for a permit, and only after
+  the check that the folder wouldn't be buried has passed. Either the survey found no folder for the
+  permit, or that very folder is there already. After that, only a failure of the move leaves the row.
+- Such a document goes into the folder that's named for its permit (rule 13). The exceptions are when its
+  home is already in its permit's folder, and when it isn't waiting for a folder and its home has none.
+- The folder that's handed to a "Moved" line is the one that the stray was renamed into, under its own
+  name. The disk either reported success, or then showed the stray there (rule 12).
+- Nothing more is moved after a line that couldn't be printed. If a row is left, the exit code is neither
+  0 nor 1.
+
+The rest of moving is only tested. That includes reading the rows, finding the files that they mean, the
+checks for burying, a new folder's name and place, and that every row is tried and gets its line. It's
+also only tested that the system's rename replaces nothing and follows no link, and network disks limit
+that.
+
+### What's found
+It's proved that each of these is listed or kept, or is inside a folder that's listed or kept:
+- A registered permit's folder is in an unrelated permit's, registered or not (rule 6). It doesn't matter
+  what lies between them, or what addresses their names give. The next section says when it may stay.
+- A document names just one permit, and the folder that it's filed under names just an unrelated one.
+- A house's folder is in a house with no permits, or is filed under a permit, an address or a street that
+  the register shows has nothing to do with it (rule 8).
+- A house has brought one of its permits into an unrelated permit's folder. Its own permit's folder must
+  name no other permit or address. The house's name must be just its number, or else be just its address,
+  with nothing of the outer permit inside.
+
+Nothing is proved of a stray if a symbolic link leads to it from its own permit or address, or from one
+that the register connects with those. The same goes for a link to a folder around it, unless the link is
+from a relative, an address or a street that belongs with the outer permit anyway.
+
+It's proved that a stray is kept only if it was found to be marked `keep`. Keeping a permit's folder, or a
+folder around it, never hides the first two kinds of stray in that permit (rule 6). Nor does a subfolder
+such as `Precedent/`, kept for one permit's papers, hide an unrelated permit's buried folder. What else a
+keep or a link excuses is only tested, and so is finding any other kind of stray, such as a dragged year
+or subfolder, or a loose paper.
+
+### What's left alone
+It's proved that:
+- Nothing is listed twice, or inside something else that's listed (rule 2).
+- Nothing is listed that names the nearest registered permit around it, or a relative of that permit
+  (rule 3). Nor is a permit's folder whose name or row was found to give the unregistered permit that it's
+  in, unless both are in a registered permit's folder.
+- No link is listed (rule 4).
+- A permit's or an address's subfolder whose name says nothing, such as `Plans/`, is never listed on
+  account of just one folder in it. Nor is it listed if a file or a folder in it names just that permit or
+  address, unless that lies in a further permit's, address's or street's folder.
+
+### Homes
+It's proved that:
+- A home is a folder outside the stray. If it's filed under a permit, an address or a street, that's the
+  stray's own, or is at the stray's address or on its street. What's only in the wrong year may instead
+  stay under the one that it has.
+- A permit's folder is sent outside all permits' folders, registered or not, or else the nearest one
+  around its home is its own or a relative's (rule 10).
+- A house that's proved to be found is sent to its street's folder (rule 8). For that, the street must have
+  a folder outside the permits' and none in the house, and the house must have no other folder.
+
+**That a home is the right one is only tested.** It may still be in another stray, a backup or the wrong
+year. It's also only tested that a home isn't where the stray already lies, that a relative's folder isn't
+buried itself, and that a house or a year isn't sent where its permits would be buried.
+
+### The register, the names and the report
+It's proved that:
+- If the program notes that part of the tree couldn't be read, the exit code is neither 0 nor 1 (rule 7).
+  A survey exits with 0 only if the list is empty, and with 1 only if it isn't.
+- The list is in order of score, all of it is handed to the report, and wording a reason can't crash.
+- Each file or folder is judged against the nearest permit, address or street above it, and against the
+  nearest permit.
+- If one permit is marked as related to another, the other is related to it.
+- A name gives an address only if it has both the number and the street, or it's in that street's folder.
+  Any other numbered folder is taken for a house only if a permit of that address has a folder directly in
+  it. A folder's contents point only to what a name in it gives (rule 5).
+- The words first guessed to be a town have no number, no street type but St, and no single letter at
+  their start. The rest of rule 9, that two streets are never taken for one, is only tested.
+
+Everything else is only tested. That includes reading the register, walking the tree, following links,
+that a home rests on no other clue than those above, and the gaps, scores, warnings and printed text.
+
+### The tests
+The tests drag a permit, a subfolder or a document into every other permit under ten filing schemes, a
+house into every other street, house and permit, and a year into every other year's permits. They drag
+permits, houses and years into unregistered permits too, and years with relatives in them. They try
+rules 3, 6, 8 and 10 on random registers and trees, and rule 9 on random registers of one town. They
+interrupt `--move` at each file operation, with a kill, a second run or a file of the same name, or by
+removing a new folder's home, and try it on a failing disk. They also take the built program through a
+whole round on 50,000 real files. Indexes and sums are checked at run time.
+
+For programmers, the main claims are on `survey.findings`, on `moves.carry_out` and in src/main.stet, and
+src/rules.stet defines their terms. `stet prove --thorough` checks the proofs, and
+`stet test --thorough --scripts` runs the tests.
+
+## Fine print
+NOTES.md has the rules that are finer still.
+
+### The command
+The whole command is `strays [--csv] [--decisions FILE] [--move] REGISTER FOLDER`.
 
 It exits with 0 if there are no strays, 1 if there are, 2 if it couldn't start, and 3 if part of the
 tree couldn't be read, output couldn't be written or a stray that was to move was left. A million files
 take about 5 seconds and 500 MB, on a local disk whose names are already cached. `--move` surveys
 twice, and each move takes a few milliseconds.
 
-## Keeping strays, and moving them back
-One round, in the office above, with a notice that's rightly filed under the neighbor's permit:
+Neither spreadsheet can be named through a link that's in the tree and leads out of it, even without
+`--move`. The run exits with 2, so give the file's own path.
 
-    touch "/tmp/office/2021/BP-2021-0041/Notice to 14 Oak St.pdf"
-    out/strays --csv /tmp/register.csv /tmp/office > /tmp/january.csv
-
-Clerks open that spreadsheet, write `keep` or `move` in its last column, and correct `home` if it's
-wrong. They may leave a row undecided. Only these three columns are read:
-
-    stray,home,decision
-    2021/BP-2021-0041/BP-2021-0042/,2021/,move
-    2021/BP-2021-0041/Notice to 14 Oak St.pdf,2021/BP-2021-0041/BP-2021-0042/,keep
-
-Once it's saved as "CSV UTF-8", this makes the moves and surveys again:
-
-    out/strays --decisions /tmp/january.csv --move /tmp/register.csv /tmp/office
-
-That prints:
-
-    Moved 2021/BP-2021-0041/BP-2021-0042/ to 2021/
-
-    No likely strays among 2 files in 4 folders (3 matched to the register).
-    Kept as decided: 1.
-
-The next round's spreadsheet has any new strays, and then the kept ones, with `keep` filled in. Give it
-a new name, or the shell will empty the old one before it's read:
-
-    out/strays --decisions /tmp/january.csv --csv /tmp/register.csv /tmp/office > /tmp/february.csv
-
+### Keeps
 A keep holds for that exact path, so it lapses if the stray or a folder above it is renamed or moved.
 Keeping a folder also excuses what in it caused its listing, or agrees with that. Any other stray in it
 is then listed. A folder that's listed for the permits that it holds, as a year is, excuses them all,
 even one that's dropped beside them later.
 
+### Moves
 Rows are moved in the file's order, and their paths mean the tree as it was before the first. Nothing
 is copied or merged, and a folder is made only as described under New folders. A row that can't be
 moved prints "Left", with the first reason that applies, and the others go on:
@@ -85,9 +342,6 @@ A run that's killed may not have printed its last move. If it's run again, the r
 say that they aren't on the list, and a row whose home has moved needs the new path. Links aren't
 rewritten, so a move may break one. Nothing is locked, so if someone drags the home away at the very
 instant of a move, the stray follows it.
-
-Neither spreadsheet can be named through a link that's in the tree and leads out of it, even without
-`--move`. The run exits with 2, so give the file's own path.
 
 ### New folders
 A document may be listed with the gap "there's no folder for it yet, and this is where one would go". If
@@ -115,20 +369,7 @@ failing disk can neither save it nor remove it again. The limits:
 - If the permit's folder is in the part that couldn't be read, it gets a second one.
 - The survey may not know the new folder for the permit's if the number is digits alone, such as 104.
 
-### Network disks
-On a local disk, a move is one rename that refuses to replace anything. Some disks, such as NFS, have
-no such rename. There it's best to move while nobody is filing, because:
-- A document gets a hard link in its home, and then loses its old name. A kill in between leaves both
-  names, and a version that's saved over the old name in between is lost.
-- A folder is renamed just after a look at its new name. It may replace an empty folder that's made in
-  that instant, but never one with anything in it.
-- If the disk has no hard links either, a document is renamed in that way too, and **could replace one
-  that's filed under its name in that instant.** The program can't tell that a disk is of this kind.
-
-A share may also be slow to show other computers' changes, and if the connection drops, a stray that's
-said to be left may have moved. The next survey shows where it is. Nothing is moved between two shares.
-
-## What it finds
+### What it finds
 The office may file by permit number, year, address or street, or by a mix of them. A stray is:
 - a document or a folder whose name disagrees with the folder that it's in
 - a folder such as `Photos` or `2021` whose name says nothing, but whose contents disagree
@@ -137,7 +378,7 @@ The office may file by permit number, year, address or street, or by a mix of th
 
 A home has a matching gap if the permit's folder is missing, a broken link still points there, a
 numbered series skips the stray's number, it lacks what at least half of the other permits have, or
-it's empty. NOTES.md has the finer rules.
+it's empty.
 
 ### Folders at the wrong level
 Some slips look just like a mixed way of filing. A house that was dragged out of its street to the top
@@ -276,107 +517,3 @@ with a street type or an initial in it, such as Circle Pines or N Haven, loses t
 street. And an ending that the rule doesn't know, such as Mews, is dropped with the town if no other
 row has Old Court in that town. If an address has a state and a ZIP code but no town, such an ending is
 taken for the town.
-
-Nor do other unknown words in an address get one. `12 Oak St Rear` and `12 A Oak St` are each read as
-a street of their own, so their permits are listed as strays in Oak Street's folder.
-
-## What's proved, and what's tested
-The numbers are those of the rules in NOTES.md. The main claims are on `survey.findings`,
-`moves.carry_out` and in src/main.stet, and src/rules.stet defines their terms.
-
-**The proofs about the list start from what each name and folder was taken for, and that's only tested.**
-If a permit number is missed, or a year is taken for a permit's folder, they still hold and the list is
-wrong. REVIEWS.md has such cases. Below, an *owner* is a folder that was taken for a registered permit's,
-an address's or a street's.
-
-Proved of what isn't listed:
-- Nothing is listed twice, or inside something else that's listed (2).
-- A subfolder whose name says nothing, in a permit's or an address's folder, is never listed on account
-  of one folder in it (2). Nor is it listed if it holds something with just its owner's clues, outside
-  any other owner's folder.
-- No link is listed (4).
-- Nothing is listed that names the nearest registered permit around it, or a relative of that permit
-  (3). Nor is a permit's folder whose name or row was found to give the unregistered permit that it's in,
-  unless both are in a registered permit's folder.
-
-Proved to be found, which means listed, kept, or inside a folder that's listed or kept:
-- A permit's folder in an unrelated permit's, unless the rule just above lets it stay (6). It doesn't
-  matter what lies between them, or what addresses their names give. The inner permit has to be
-  registered, but the outer one needn't be.
-- A document whose only clue is a permit, where its owner's only clue is an unrelated one.
-- A house's folder in a house with no permits, or in an owner that the register shows has nothing to do
-  with it (8).
-- A house that has brought one of its permits into an unrelated permit's folder. Its own permit's folder
-  must have no other clue. The house must be a numbered one, or else be named by just its address and
-  hold nothing of the outer permit.
-
-Links and keeps limit those four:
-- Nothing is proved of a stray that has a link to it from its own permit or address, or from something
-  that the register ties to those. A link to a folder around it counts too, unless that's from a relative,
-  an address or a street that the register puts with the outer permit anyway.
-- A stray is kept only if it was found to be marked `keep`. Keeping a permit's folder, or a folder around
-  it, never hides the first two kinds of stray in that permit (6). Nor does a plain subfolder that's kept
-  for one permit's papers hide an unrelated permit's buried folder. What else a keep excuses is only
-  tested.
-
-Proved of homes:
-- A home is a folder outside the stray. If it has an owner, the nearest one is the stray's permit, address
-  or street, or is at the stray's address or on its street. What's only in the wrong year may instead
-  keep the owner that it has. **A home may still be in another stray, a side folder or the wrong year.**
-  That it's the right one, and not where the stray already lies, is only tested.
-- What's listed as a permit's own folder has a home that's in no permit's folder, or where the nearest
-  one is registered, and is its own or a relative's (10). That this one isn't buried itself, and that a
-  house or a year isn't sent where its permits would be, is only tested.
-- A house that's proved to be found has its home in its street's folder. For that, the street has to have
-  a folder outside the permits' and none in the house, and the house has to have no other folder (8).
-
-Proved of moves:
-- Without `--move`, the program only reads from the disk (1). With it, it can only rename without
-  replacing, make a folder, and remove that folder if it's empty and making it failed (1, 11). That
-  Stet's calls for these replace nothing and follow no link is only tested, and has the limits under
-  Network disks.
-- A move is only tried for a stray that's listed and not kept, with the home from its `move` row (1),
-  and only if the check for burying a permit passed.
-- A folder is made only for such a stray, if it's a document that's listed for a permit (1), and only if
-  the check for burying that folder passed. Either the survey found no folder for it, or the disk has just
-  shown that one. Once it's made, only a failure of the move itself leaves the row.
-- Such a document is moved into a folder with the name that was chosen for its permit's (13). It goes
-  anywhere else only if its home was found to be in its permit's own folder, or if it wasn't waiting for a
-  folder and the disk showed none of that name there.
-- The folder that's passed on to a "Moved" line is the one that its rename led into, under the stray's
-  own name. The disk either reported success, or then showed the file or folder there (12).
-- No move follows a line that couldn't be printed. If a row is left, the exit code is neither 0 nor 1.
-
-The rest of moving is only tested: reading the rows, finding the entries that they mean, spelling the
-paths for the rename, the checks for burying, and that every row is tried and gets its line. So are a new
-folder's name and place, that its permit really had none, and whether a home is in a permit's own folder.
-
-Proved of the other parts:
-- If the walk notes something that it couldn't read, the exit code is neither 0 nor 1 (7). A survey
-  exits with 0 only if the list is empty, and with 1 only if it isn't.
-- The list is in order of score. All of it is passed on to be worded, and wording a stray's reason can't
-  panic.
-- The owner and the permit that an entry is judged against are the nearest ones above it.
-- Related marks go both ways.
-- A name gives an address only if its words spell both the number and the street, or the folder that
-  it's in is that street's. A numbered folder becomes a house only if a permit of that address has a
-  folder directly in it, and a folder's contents point only to what a name in it gives (5). That a
-  stray's home rests on no other clue is only tested.
-- The words first guessed to be a town have no number, no street type but St, and no single letter at
-  their start (9). **The rest of rule 9 is only tested,** and has the limits under Towns.
-
-Only tested: reading the register and its marks, walking the tree and following its links, splitting
-names into words and finding every clue in them, telling which folders are houses, ranges,
-unregistered permits' or known by their contents, that a folder whose name says nothing, or that's in
-an unregistered permit, is listed when it moved whole, that a named folder isn't listed in place of
-what was dropped in it, that a permit is found in a house with no permits, that a link excuses what it
-should, side folders, years, loose papers, the reasons to leave a stray, gaps, scores, warnings and the
-printed text.
-
-The tests drag a permit, a subfolder or a document into every other permit under ten filing schemes, a
-house into every other street, house and permit, and a year into every other year's permits. They drag
-permits, houses and years into unregistered permits too, and years with relatives in them. They try
-rules 3, 6, 8 and 10 on random registers and trees, and rule 9 on random registers of one town. They
-interrupt `--move` at each file operation, with a kill, a second run or a file of the same name, or by
-removing a new folder's home, and try it on a failing disk. They also take the built program through a
-whole round on 50,000 real files. Indexes and sums are checked at run time.
