@@ -67,20 +67,23 @@ fn Sites.best_folder(self, site: Subject, at: Size, is_allowed: fn(Size) -> Bool
   }
 
   tree = @office.tree
-  (try @folders.get(site))
-    .filter(folder => {
-      is_allowed(folder)
-        and not tree.holds(at, folder)
-        and not @is_side_folder(folder, at)
-        and not @office.would_bury(folder, at)
-    })
-    .max_by(
-      folder => (
-        @office.soundness(folder),
-        tree.fork(folder, at),
-        tree.entries[folder].end - folder,
-      )
-    )
+  usable = (try @folders.get(site)).filter(folder => {
+    is_allowed(folder)
+      and not tree.holds(at, folder)
+      and not @is_side_folder(folder, at)
+      and not @office.would_bury(folder, at)
+  })
+
+  // The proof is much quicker if it settles this before the best is chosen.
+  prove every folder in usable {
+    @folders[site].has(folder)
+      and rules.is_outside(@office, folder, at)
+      and rules.leaves_unburied(@office, folder, at)
+  }
+
+  usable.max_by(folder => {
+    (@office.soundness(folder), tree.fork(folder, at), tree.entries[folder].end - folder)
+  })
 }
 
 // An allowed folder of the permit's address, or else of its street.
