@@ -306,7 +306,8 @@ fn Guide.place_by_year(self, stray: Stray, permit: PermitId, usual: Size) -> Siz
     return @place_of(permit, stray.at, :within(year))
   }
 
-  // It takes less to list a folder for its year than to satisfy `own_year`.
+  // A folder that's listed for lying in another year comes with a shelf. `years.find` chooses that
+  // by a looser rule than `own_year`'s, so it's only the second choice.
   if stray.cause is :other_year(shelf) and not @would_bury(stray, shelf) { return shelf }
 
   // From under its own year, it isn't drawn to an address's or a street's folder in another.
